@@ -1,0 +1,204 @@
+// Who sits where. Only this file can change a Plan, so nothing elsewhere can break its claims.
+import json { Json }
+import ./guests { Guest, GuestId, HouseholdId }
+import ./tables { Seat, Table, TableId }
+
+pub type Plan {
+  pub readonly guests: Map<GuestId, Guest> = Map(),
+  pub readonly tables: Map<TableId, Table> = Map(),
+  // A guest is a key here at most once, so nobody has two chairs.
+  pub readonly seats: Map<GuestId, Seat> = Map(),
+  pub readonly pinned: Set<GuestId> = Set(),
+  next_id: Int = 1,
+}
+  // Babies, and guests who haven't said that they're coming, take no chair.
+  claim every id, _ in @seats { @guests.get(id) is some(guest) and guest.needs_chair() }
+  // Everyone sits on a chair that's really there.
+  claim every _, seat in @seats {
+    @tables.get(seat.table) is some(table) and 0 <= seat.chair < table.chairs
+  }
+  // No two guests share a chair.
+  // allow(slow-guard): It's only tested when a plan is loaded, and a wedding has hundreds of guests.
+  claim every one, seat in @seats {
+    every other, other_seat in @seats { one == other or seat != other_seat }
+  }
+  claim every id in @pinned { @seats.has(id) }
+  claim every id, _ in @guests { Int(id) < @next_id }
+  claim every id, _ in @tables { Int(id) < @next_id }
+
+pub Plan is Json
+
+pub type Refusal =
+  | gone  // The guest, the table or the chair has been removed, perhaps in another tab.
+  | needs_no_chair(GuestId)
+  | pinned(GuestId)
+  | too_few_chairs(table: TableId, free: Int, needed: Int)
+
+pub fn Plan.new() -> Plan { Plan {} }
+
+pub fn Plan.has_chair(self, seat: Seat) -> Bool {
+  @tables.get(seat.table) is some(table) and 0 <= seat.chair < table.chairs
+}
+
+pub fn Plan.table_of(self, id: GuestId) -> TableId? { @seats.get(id)?.table }
+
+pub fn Plan.occupant(self, seat: Seat) -> GuestId? {
+  claim match result {
+    some(id) => @seats.get(id) == seat
+    none => every _, taken in @seats { taken != seat }
+  }
+
+  for id, taken in @seats {
+    if taken == seat { return id }
+  }
+
+  none
+}
+
+// The guests who are still waiting for a chair.
+pub fn Plan.unseated(self) -> List<GuestId> {
+  // Everyone who is coming either has a chair or is listed, and never both. Babies have neither.
+  claim every id, guest in @guests {
+    if guest.reply == :attending and guest.age != :baby {
+      result.has(id) != @seats.has(id)
+    } else {
+      not result.has(id) and not @seats.has(id)
+    }
+  }
+
+  @guests.keys().filter(id => @guests[id].needs_chair() and not @seats.has(id))
+}
+
+pub fn Plan.unused_household(self) -> HouseholdId {
+  claim every _, guest in @guests { guest.household != result }
+
+  highest = @guests.values().map(guest => Int(guest.household)).max() else 0
+  HouseholdId(highest + 1)
+}
+
+pub fn Plan.add_guest(edit self, take guest: Guest) -> GuestId {
+  claim not (old @guests).has(result) and @guests.get(result) == old guest
+  claim identical(@seats, old @seats)
+
+  id = GuestId(@next_id)
+  @guests[id] = guest
+  @next_id += 1
+  id
+}
+
+// A guest who no longer needs a chair gives it up, even if they were pinned to it.
+pub fn Plan.change_guest(edit self, id: GuestId, take guest: Guest) {
+  claim every other: GuestId { other == id or @seats.get(other) == (old @seats).get(other) }
+  claim if (old guest).needs_chair() { @seats.get(id) == (old @seats).get(id) }
+
+  if not @guests.has(id) { fail Refusal.gone }
+  if not guest.needs_chair() {
+    @pinned.swap_remove(id)
+    @seats.swap_remove(id)
+  }
+
+  @guests[id] = guest
+}
+
+pub fn Plan.remove_guest(edit self, id: GuestId) {
+  claim every other: GuestId { other == id or @seats.get(other) == (old @seats).get(other) }
+
+  @pinned.swap_remove(id)
+  @seats.swap_remove(id)
+  @guests.retain((other, _) => other != id)
+}
+
+pub fn Plan.add_table(edit self, take table: Table) -> TableId {
+  claim not (old @tables).has(result) and identical(@seats, old @seats)
+
+  id = TableId(@next_id)
+  @tables[id] = table
+  @next_id += 1
+  id
+}
+
+// Whoever sat on a chair that's taken away becomes unseated. It's refused if they're pinned.
+pub fn Plan.change_table(edit self, id: TableId, take table: Table) {
+  claim keeps_pins(old self, self) and identical(@guests, old @guests)
+  claim every guest, seat in old @seats { not @has_chair(seat) or @seats.get(guest) == seat }
+  claim if fails { identical(self, old self) }
+
+  if not @tables.has(id) { fail Refusal.gone }
+  for guest in @pinned {
+    seat = @seats[guest]
+    if seat.table == id and seat.chair >= table.chairs { fail Refusal.pinned(guest) }
+  }
+
+  @seats.retain((_, seat) => seat.table != id or seat.chair < table.chairs)
+  @tables[id] = table
+}
+
+// Everyone who sat there becomes unseated.
+pub fn Plan.remove_table(edit self, id: TableId) {
+  claim every guest, seat in old @seats { seat.table == id or @seats.get(guest) == seat }
+
+  @seats.retain((_, seat) => seat.table != id)
+  @pinned.retain(guest => @seats.has(guest))
+  @tables.retain((other, _) => other != id)
+}
+
+// Puts a guest on a chair. If it's taken, the two trade places, so its occupant becomes unseated
+// if the guest had no chair to give.
+pub fn Plan.sit(edit self, id: GuestId, seat: Seat) {
+  claim keeps_pins(old self, self)
+  claim identical(@guests, old @guests) and identical(@tables, old @tables)
+  claim if fails { identical(self, old self) } else { @seats.get(id) == seat }
+  claim every other, was in old @seats {
+    other == id
+      or fails
+      or @seats.get(other) == if was == seat { (old @seats).get(id) } else { was }
+  }
+
+  // A guest who is free to move is never refused an empty chair.
+  claim if (old self).is_free_to_move(id) and (old self).is_empty_chair(seat) { succeeds }
+
+  if not @has_chair(seat) or not @guests.has(id) { fail Refusal.gone }
+  if not @guests[id].needs_chair() { fail Refusal.needs_no_chair(id) }
+  if @seats.get(id) == seat { return }
+  if @pinned.has(id) { fail Refusal.pinned(id) }
+  if @occupant(seat) is some(occupant) {
+    if @pinned.has(occupant) { fail Refusal.pinned(occupant) }
+    match copy @seats.get(id) {
+      some(vacated) => @seats[occupant] = vacated
+      none => @seats.swap_remove(occupant)
+    }
+  }
+
+  @seats[id] = seat
+}
+
+pub fn Plan.unseat(edit self, id: GuestId) {
+  claim keeps_pins(old self, self) and fails == (old @pinned).has(id)
+  claim if succeeds { not @seats.has(id) }
+  claim every other: GuestId { other == id or @seats.get(other) == (old @seats).get(other) }
+
+  if @pinned.has(id) { fail Refusal.pinned(id) }
+  @seats.swap_remove(id)
+}
+
+// Only a guest who has a chair can be pinned to it.
+pub fn Plan.set_pinned(edit self, id: GuestId, is_pinned: Bool) {
+  claim @pinned.has(id) == (is_pinned and @seats.has(id)) and identical(@seats, old @seats)
+
+  if is_pinned and @seats.has(id) { @pinned.add(id) } else { @pinned.swap_remove(id) }
+}
+
+pub fn Plan.is_free_to_move(self, id: GuestId) -> Bool {
+  @guests.get(id) is some(guest) and guest.needs_chair() and not @pinned.has(id)
+}
+
+pub fn Plan.is_empty_chair(self, seat: Seat) -> Bool {
+  @has_chair(seat) and @seats.all((_, taken) => taken != seat)
+}
+
+// Every pinned guest is still pinned, and on the same chair.
+pub spec fn keeps_pins(before: Plan, after: Plan) -> Bool {
+  every id in before.pinned {
+    after.pinned.has(id) and after.seats.get(id) == before.seats.get(id)
+  }
+}
