@@ -26,10 +26,17 @@ pub data Guest is Json {
   household: HouseholdId,
   age: Age = :adult,
   reply: Reply = :attending,
-  lap: GuestId? = none,  // The adult who would rather hold this baby.
+  circles: List<Text> = [],  // Everyone in a circle, such as "Choir", knows everyone else in it.
+  lap: GuestId? = none,      // The adult who would rather hold this baby.
 }
 
 pub fn Guest.needs_chair(self) -> Bool { @reply == :attending and @age != :baby }
+
+pub fn Guest.knows(self, other: Guest) -> Bool {
+  claim result == (@household == other.household or any one in @circles { other.circles.has(one) })
+
+  @household == other.household or @circles.any(circle => other.circles.has(circle))
+}
 
 pub fn Guest.full_name(self) -> Text {
   if @last_name.is_empty() { @first_name } else { "{@first_name} {@last_name}" }

@@ -1,0 +1,72 @@
+// Questions about households, and about who is at which table.
+import ./guests { Guest, GuestId, HouseholdId }
+import ./plan { Plan }
+import ./tables { TableId }
+
+// Everyone in a household, whatever they've replied.
+pub fn members(plan: Plan, household: HouseholdId) -> List<GuestId> {
+  plan.guests.filter_map((id, guest) => if guest.household == household { id } else { none })
+}
+
+// The members of a household who need a chair.
+pub fn party(plan: Plan, household: HouseholdId) -> List<GuestId> {
+  members(plan, household).filter(id => plan.guests[id].needs_chair())
+}
+
+// A guest, with those of their party who share their table, or who are unseated as they are.
+pub fn company(plan: Plan, id: GuestId) -> List<GuestId> {
+  party(plan, plan.guests[id].household).filter(other => plan.table_of(other) == plan.table_of(id))
+}
+
+pub fn by_household(plan: Plan, ids: [GuestId]) -> Map<HouseholdId, List<GuestId>> {
+  ids.group_by(id => plan.guests[id].household)
+}
+
+pub fn name(plan: Plan, ids: [GuestId]) -> Text {
+  guests.party_name(ids.map(id => plan.guests[id]))
+}
+
+// Who is on each of a table's chairs, in order.
+pub fn row(plan: Plan, table: TableId) -> List<GuestId?> {
+  var chairs = List<GuestId?>.filled(plan.tables[table].chairs, none)
+  for id, seat in plan.seats {
+    if seat.table == table { chairs[seat.chair] = id }
+  }
+
+  chairs
+}
+
+pub fn seated_at(plan: Plan, table: TableId) -> List<GuestId> {
+  row(plan, table).filter_map(occupant => occupant)
+}
+
+// Whether these different chairs, out of a table's `count`, make one unbroken run.
+pub fn is_side_by_side(chairs: [Int], count: Int, is_circuit: Bool) -> Bool {
+  ends = chairs.count(chair => {
+    next = if is_circuit and chair == count - 1 { 0 } else { chair + 1 }
+    not chairs.has(next)
+  })
+
+  ends <= 1
+}
+
+// The adult who holds a baby. It's the one who was chosen, as long as they're coming, and otherwise
+// another from the household, preferably one who has a chair.
+pub fn lap_of(plan: Plan, baby: Guest) -> GuestId? {
+  adults = party(plan, baby.household).filter(id => plan.guests[id].age == :adult)
+  if baby.lap is some(chosen) and adults.has(chosen) { return chosen }
+  copy (adults.first_where(id => plan.seats.has(id)) else try adults.first())
+}
+
+pub fn babies(plan: Plan) -> List<GuestId> {
+  plan.guests.filter_map((id, guest) => {
+    if guest.age == :baby and guest.reply == :attending { id } else { none }
+  })
+}
+
+// The table where a guest will be found, on a chair or on a lap.
+pub fn whereabouts(plan: Plan, id: GuestId) -> TableId? {
+  guest = try plan.guests.get(id)
+  is_held = guest.age == :baby and guest.reply == :attending
+  plan.table_of(if is_held { try lap_of(plan, guest) } else { id })
+}

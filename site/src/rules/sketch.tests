@@ -1,0 +1,74 @@
+// Lets a test draw a wedding in a line or two.
+import ./guests { Age, Guest, GuestId, HouseholdId }
+import ./parties
+import ./plan { Plan }
+import ./tables { ChairCount, Coordinate, Seat, Table, TableId }
+import ./wedding { Feud, Wedding }
+
+const table_names: List<Text> = ["Oak", "Elm", "Ash", "Yew", "Fir"]
+
+// Each of `rows` is a round table. They stand in a line, where each adjoins only its neighbors.
+// A word is a guest, or "_" for an empty chair. Guests with the same initial are a household.
+// After a name, "!" pins the guest, "-" makes them a child, "~" a baby, and each digit is a circle.
+pub fn sketch(rows: [Str], unseated: Str = "") -> Wedding {
+  var plan = Plan()
+  for at, row in rows {
+    words = row.words().list()
+    table = plan.add_table(Table {
+      name: table_names[at],
+      shape: :round,
+      chairs: ChairCount.of(words.size) else panic("a table needs a chair"),
+      x: Coordinate.of(at * 260) else panic("too many tables"),
+      y: 0,
+    })
+
+    for chair, word in words {
+      if word == "_" { continue }
+      id = plan.add_guest(guest_from(word))
+      plan.sit(id, Seat { table, chair }) catch _ { panic("{word} can't have a chair") }
+      plan.set_pinned(id, word.has('!'))
+    }
+  }
+
+  for word in unseated.words() { _ = plan.add_guest(guest_from(word)) }
+  Wedding { plan }
+}
+
+fn guest_from(word: Str) -> Guest {
+  letters = word.bytes.count(byte => byte is 'a'..='z' | 'A'..='Z')
+  Guest {
+    first_name: "{word.first_bytes(letters)}",
+    household: HouseholdId(Int(word[0])),
+    age: if word.has('-') { Age.child } else if word.has('~') { :baby } else { :adult },
+    circles: word.bytes.filter(byte => byte.is_digit()).map(byte => "Circle {Char(byte)}"),
+  }
+}
+
+// The opposite of `sketch`, with names alone.
+pub fn rows_of(plan: Plan) -> List<Text> {
+  plan.tables.keys().map(table => {
+    parties.row(plan, table)
+      .map(chair => "{plan.guests.get(chair else return "_")?.first_name else ""}")
+      .join(" ")
+  })
+}
+
+pub fn id_of(wedding: Wedding, name: Str) -> GuestId {
+  ids = wedding.plan.guests.keys()
+  copy ids.first_where(id => wedding.plan.guests[id].first_name == name) else panic("no {name}")
+}
+
+pub fn table_named(wedding: Wedding, name: Str) -> TableId {
+  ids = wedding.plan.tables.keys()
+  copy ids.first_where(id => wedding.plan.tables[id].name == name) else panic("no {name}")
+}
+
+pub fn with_feud(take wedding: Wedding, one: Str, other: Str) -> Wedding {
+  wedding.keep_apart(Feud { one: id_of(wedding, one), other: id_of(wedding, other) })
+  wedding
+}
+
+pub fn cancel(edit wedding: Wedding, name: Str) {
+  id = id_of(wedding, name)
+  wedding.change_guest(id, Guest { ..wedding.plan.guests[id], reply: :declined })
+}

@@ -1,0 +1,51 @@
+// All that the couple have entered. The feuds are kept out of the Plan, so that code which is given
+// only a Plan can't give them away.
+import json { Json }
+import ./guests { Guest, GuestId }
+import ./plan { Plan }
+import ./tables { Seat }
+
+// Two people who are best kept apart.
+pub data Feud is Json { one: GuestId, other: GuestId, note: Text = "" }
+
+// The chair that a guest had when they canceled.
+pub data Vacancy is Json { guest: GuestId, seat: Seat }
+
+pub data Wedding is Json {
+  couple: Text = "",
+  plan: Plan = Plan(),
+  feuds: List<Feud> = [],
+  vacancies: List<Vacancy> = [],
+}
+
+pub fn Feud.is_between(self, first: GuestId, second: GuestId) -> Bool {
+  (@one == first and @other == second) or (@one == second and @other == first)
+}
+
+pub fn Wedding.are_feuding(self, first: GuestId, second: GuestId) -> Bool {
+  @feuds.any(feud => feud.is_between(first, second))
+}
+
+// Entering the same two people again replaces their note.
+pub fn Wedding.keep_apart(edit self, take feud: Feud) {
+  @feuds.retain(known => not known.is_between(feud.one, feud.other))
+  @feuds.push(feud)
+}
+
+pub fn Wedding.change_guest(edit self, id: GuestId, take guest: Guest) {
+  if guest.reply == :declined and @plan.seats.get(id) is some(seat) {
+    @vacancies.push(Vacancy { guest: id, seat })
+  }
+
+  @plan.change_guest(id, guest)
+}
+
+pub fn Wedding.remove_guest(edit self, id: GuestId) {
+  @plan.remove_guest(id)
+  @feuds.retain(feud => feud.one != id and feud.other != id)
+}
+
+// Whether the guest still can't come, and their chair is still there and empty.
+pub fn Vacancy.is_open(self, plan: Plan) -> Bool {
+  plan.guests.get(@guest)?.reply == some(:declined) and plan.is_empty_chair(@seat)
+}
