@@ -1,6 +1,7 @@
 // All that the couple have entered. The feuds are kept out of the Plan, so that code which is given
 // only a Plan can't give them away.
 import json { Json }
+import ./concerns { Concern }
 import ./guests { Guest, GuestId }
 import ./plan { Plan }
 import ./tables { Seat }
@@ -16,6 +17,7 @@ pub data Wedding is Json {
   plan: Plan = Plan(),
   feuds: List<Feud> = [],
   vacancies: List<Vacancy> = [],
+  dismissed: List<Concern> = [],
 }
 
 pub fn Feud.is_between(self, first: GuestId, second: GuestId) -> Bool {
@@ -49,3 +51,5 @@ pub fn Wedding.remove_guest(edit self, id: GuestId) {
 pub fn Vacancy.is_open(self, plan: Plan) -> Bool {
   plan.guests.get(@guest)?.reply == some(:declined) and plan.is_empty_chair(@seat)
 }
+
+pub fn Wedding.open_vacancies(self) -> List<Vacancy> { @vacancies.filter(it => it.is_open(@plan)) }

@@ -1,0 +1,57 @@
+import ./sketch { cancel, id_of, sketch, table_named, with_feud }
+
+fn household(initial: u8) -> HouseholdId { HouseholdId(Int(initial)) }
+
+test "a good plan has no concerns, and nor has an empty one" {
+  expect find(sketch(["Ada Ali- Bo1 Cy1 _ Abe"], unseated: "Ari~")) == []
+  expect find(Wedding {}) == []
+}
+
+test "a guest is lonely without a housemate or a friend at their own table" {
+  wedding = sketch(["Ada1 Abe Bo2 Cy13", "Di2 Eve2"])
+  expect find(wedding) == [:lonely(id_of(wedding, "Bo"), table_named(wedding, "Oak"))]
+}
+
+test "a child needs an adult of their own household, and a brother or a friend won't do" {
+  wedding = sketch(["Ali-1 Amy- Bo1", "Ada Abe"])
+  oak = table_named(wedding, "Oak")
+  expect find(wedding) == [
+    :child_alone(id_of(wedding, "Ali"), oak),
+    :child_alone(id_of(wedding, "Amy"), oak),
+    :split(household('A')),
+  ]
+}
+
+test "a feud is flagged at one table and at adjoining tables, and not beyond" {
+  calm = sketch(["Ada1 Bo1", "Cy1 Di1", "Eve1 Flo1"])
+  (ada, bo, cy) = (id_of(calm, "Ada"), id_of(calm, "Bo"), id_of(calm, "Cy"))
+  expect find(with_feud(calm, "Ada", "Bo")) == [:feud(ada, bo, :same_table)]
+  expect find(with_feud(calm, "Cy", "Ada")) == [:feud(cy, ada, :adjoining_tables)]
+  expect find(with_feud(calm, "Ada", "Eve")) == []
+}
+
+test "a household may be scattered round a table, or still waiting" {
+  expect find(sketch(["Ada Bo1 Abe Cy1"])) == [:scattered(household('A'))]
+  expect find(sketch(["Ada Abe _"], unseated: "Amy")) == [:waiting(household('A'))]
+}
+
+test "a cancellation can leave a baby without a lap, as well as an empty chair" {
+  var wedding = sketch(["Ada1 Bo1 Cy1"], unseated: "Ari~")
+  cancel(edit wedding, "Ada")
+  expect find(wedding)
+    == [:no_lap(id_of(wedding, "Ari")), :empty_chairs(table_named(wedding, "Oak"), 1)]
+}
+
+test "a dismissed concern stays quiet until it has been settled and comes back" {
+  var wedding = sketch(["Ada Bo1 Cy1 _"], unseated: "Abe")
+  lonely = Concern.lonely(id_of(wedding, "Ada"), table_named(wedding, "Oak"))
+  wedding.dismissed.push(lonely)
+  forget_settled(edit wedding)
+  expect not outstanding(wedding).has(lonely)
+
+  abe = id_of(wedding, "Abe")
+  wedding.plan.sit(abe, tables.Seat { table: table_named(wedding, "Oak"), chair: 3 })
+  forget_settled(edit wedding)
+  wedding.plan.unseat(abe)
+  expect outstanding(wedding).has(lonely)
+}
