@@ -1,0 +1,66 @@
+import ./sketch { id_of, rows_of, sketch, table_named }
+import ./tables { ChairCount }
+import ./wedding { Wedding }
+
+// Seats the named guests at Oak, and draws the result.
+fn seat(
+  take wedding: Wedding,
+  names: Str,
+  start: Int? = none,
+  neighbors: Neighbors = :stay,
+) -> List<Text> {
+  movers = names.words().list().map(name => id_of(wedding, name))
+  oak = table_named(wedding, "Oak")
+  seat_together(edit wedding.plan, movers, oak, start: start, neighbors: neighbors)
+  rows_of(wedding.plan)
+}
+
+fn resize(row: Str, chairs: ChairCount) -> List<Text> {
+  var wedding = sketch([row])
+  oak = table_named(wedding, "Oak")
+  change_table(edit wedding.plan, oak, Table { ..wedding.plan.tables[oak], chairs })
+  rows_of(wedding.plan)
+}
+
+test "a party takes chairs that are side by side, even round the end of the numbering" {
+  expect seat(sketch(["Bo _ Cy _ _"], unseated: "Ada Abe"), "Ada Abe") == ["Bo _ Cy Ada Abe"]
+  expect seat(sketch(["_ Bo _ Cy _"], unseated: "Ada Abe"), "Ada Abe") == ["Abe Bo _ Cy Ada"]
+}
+
+test "a party that's dropped on a chair starts there, and goes whichever way has room" {
+  wedding = sketch(["_ _ _ Bo _"], unseated: "Ada Abe")
+  expect seat(wedding, "Ada Abe", start: 2) == ["_ Abe Ada Bo _"]
+}
+
+test "a latecomer sits by their partner" {
+  expect seat(sketch(["_ Bo _ Cy Ada _"], unseated: "Abe"), "Abe") == ["_ Bo _ Cy Ada Abe"]
+}
+
+test "neighbors shift along only if they may, and never if they're pinned" {
+  wedding = sketch(["Ada Bo _ Cy Cal"], unseated: "Abe")
+  expect seat(wedding, "Ada Abe") == ["Ada Bo Abe Cy Cal"]
+  expect seat(wedding, "Ada Abe", neighbors: :may_shift) == ["Ada Abe Bo Cy Cal"]
+  pinned = sketch(["Ada Bo! _ Cy Cal"], unseated: "Abe")
+  expect seat(pinned, "Ada Abe", neighbors: :may_shift) == ["Abe Bo Cal Cy Ada"]
+}
+
+test "a party that doesn't fit is refused whole" {
+  wedding = sketch(["Bo _", "Ada Abe"])
+  expect seat(wedding, "Ada Abe") fails Refusal.too_few_chairs(_, 1, 2)
+}
+
+test "a pinned member stays behind when their party is moved" {
+  expect seat(sketch(["Bo _", "Ada! Abe"]), "Ada Abe") == ["Bo Abe", "Ada _"]
+  expect seat(sketch(["Bo _", "Ada! Abe"]), "Ada") fails Refusal.pinned(_)
+}
+
+test "a table that shrinks loses its empty chairs first" {
+  expect resize("Ada _ Bo _ Cy Cal", 4) == ["Ada Bo Cy Cal"]
+  expect resize("_ Ada! Bo Cy", 3) == ["Bo Ada Cy"]
+  expect resize("Ada Bo Cy", 2) == ["Ada Bo"]
+  expect resize("_ Ada Bo!", 2) fails Refusal.pinned(_)
+}
+
+test "nobody moves when a table loses only the empty chairs at its end" {
+  expect resize("Ada _ Bo _", 3) == ["Ada _ Bo"]
+}
