@@ -98,8 +98,8 @@ fn best_row(
     }
   }
 
-  best = options.min_by(row => (breaks(plan, table, row), shifts(before, row), runs(row)))
-  copy best else fail Refusal.gone
+  best = options.find_min_by(row => (breaks(plan, table, row), shifts(before, row), runs(row)))
+  options.swap_remove(best else fail Refusal.gone)
 }
 
 // Each mover takes the next chair that isn't fixed. Whoever was there takes the one after, and so

@@ -1,0 +1,112 @@
+// What a suggestion may and may not do. The search in suggestions.stet can propose anything, but
+// only this file can make a Repair, and only a Repair can be offered or accepted.
+import ./guests { GuestId }
+import ./plan { Plan, Refusal, keeps_pins }
+
+pub type Repair { pub readonly before: Plan, pub readonly after: Plan }
+  claim keeps_pins(@before, @after) and leaves_pinned_tables(@before, @after)
+  claim keeps_everyone_seated(@before, @after)
+  claim splits_no_party(@before, @after)
+  claim @after.guests == @before.guests
+
+// Adding or removing a chair respaces a table, which would carry a pinned guest along with it.
+spec fn leaves_pinned_tables(before: Plan, after: Plan) -> Bool {
+  every id in before.pinned {
+    after.tables.get(before.seats[id].table) == before.tables.get(before.seats[id].table)
+  }
+}
+
+spec fn keeps_everyone_seated(before: Plan, after: Plan) -> Bool {
+  every id, _ in before.seats { after.seats.has(id) }
+}
+
+spec fn splits_no_party(before: Plan, after: Plan) -> Bool {
+  every id, _ in after.seats {
+    // Housemates who shared a table still do, and those who were waiting are seated together.
+    (every other, _ in before.guests {
+      not are_party(before, id, other)
+        or before.table_of(other) != before.table_of(id)
+        or after.table_of(other) == after.table_of(id)
+    })
+      // A latecomer joins someone of their household, if any of it was already seated.
+      and (before.seats.has(id)
+        or (every other, _ in before.seats { not are_party(before, id, other) })
+        or (any other, _ in before.seats {
+          are_party(before, id, other) and after.table_of(other) == after.table_of(id)
+        }))
+  }
+}
+
+// Whether two guests are of one household, and both need a chair.
+fn are_party(plan: Plan, one: GuestId, other: GuestId) -> Bool {
+  plan.guests.get(one) is some(first)
+    and plan.guests.get(other) is some(second)
+    and first.household == second.household
+    and first.needs_chair()
+    and second.needs_chair()
+}
+
+// It's none if going from one plan to the other would break a rule, and only then.
+pub fn Repair.of(take before: Plan, take after: Plan) -> Repair? {
+  claim (result is not none)
+    == (keeps_pins(old before, old after)
+      and leaves_pinned_tables(old before, old after)
+      and keeps_everyone_seated(old before, old after)
+      and splits_no_party(old before, old after)
+      and (old after).guests == (old before).guests)
+
+  is_gentle = before.pinned.all(id => stays_put(before, after, id))
+    and before.seats.all((id, _) => after.seats.has(id))
+    and after.guests == before.guests
+    and after.seats.all((id, _) => stays_with_party(before, after, id))
+
+  if is_gentle { Repair { before, after } } else { none }
+}
+
+fn stays_put(before: Plan, after: Plan, id: GuestId) -> Bool {
+  seat = before.seats[id]
+  after.pinned.has(id)
+    and after.seats.get(id) == seat
+    and after.tables.get(seat.table) == before.tables.get(seat.table)
+}
+
+fn stays_with_party(before: Plan, after: Plan, id: GuestId) -> Bool {
+  (was, now) = (before.table_of(id), after.table_of(id))
+
+  // If a housemate has left this guest, it's found when that housemate's turn comes.
+  if was == now { return true }
+  keeps_company = before.guests.all((other, _) => {
+    not are_party(before, id, other)
+      or before.table_of(other) != was
+      or after.table_of(other) == now
+  })
+
+  keeps_company and (was is not none or joins_party(before, after, id))
+}
+
+fn joins_party(before: Plan, after: Plan, id: GuestId) -> Bool {
+  before.seats.all((other, _) => not are_party(before, id, other))
+    or before.seats.any((other, _) => {
+      are_party(before, id, other) and after.table_of(other) == after.table_of(id)
+    })
+}
+
+// A repair that was worked out for an earlier plan is refused, since it would undo what came after.
+pub fn Repair.apply(self, edit plan: Plan) {
+  claim succeeds == (old plan == @before)
+  claim if succeeds { plan == @after } else { identical(plan, old plan) }
+
+  // These are the harms that accepting must never do, to the plan as it stands at that moment.
+  claim every id in (old plan).pinned { plan.seats.get(id) == (old plan).seats.get(id) }
+  claim every id, _ in (old plan).seats { plan.seats.has(id) }
+  claim every one, seat in (old plan).seats {
+    every other, other_seat in (old plan).seats {
+      seat.table != other_seat.table
+        or (old plan).guests[one].household != (old plan).guests[other].household
+        or plan.seats[one].table == plan.seats[other].table
+    }
+  }
+
+  if plan != @before { fail Refusal.gone }
+  plan = copy @after
+}
