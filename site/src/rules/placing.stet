@@ -2,7 +2,7 @@
 import ./guests { GuestId }
 import ./parties
 import ./plan { Plan, Refusal }
-import ./tables { Seat, Table, TableId }
+import ./tables { ChairCount, Seat, Table, TableId }
 
 type Row = List<GuestId?>
 
@@ -65,16 +65,32 @@ pub fn change_table(edit plan: Plan, id: TableId, take table: Table) {
   plan = draft
 }
 
-// Those who sit after the last gap move up by one chair, stepping past any pinned guest.
+// Takes one empty chair away from a table.
+pub fn remove_chair(edit plan: Plan, seat: Seat) {
+  table = copy plan.tables[seat.table]
+  chairs = ChairCount.of(table.chairs - 1) else fail Refusal.gone
+  close_gap(edit plan, seat)
+  plan.change_table(seat.table, Table { ..table, chairs })
+}
+
 fn close_last_gap(edit plan: Plan, table: TableId) {
   row = parties.row(plan, table)
   last_taken = row.find_last_where(chair => chair is not none) else return
-  var gap = row[..last_taken].find_last_where(chair => chair is none) else return
-  for chair in gap + 1..=last_taken {
-    if row[chair] is some(id) and not plan.pinned.has(id) {
-      plan.sit(id, Seat { table, chair: gap })
-      gap = chair
+  chair = row[..last_taken].find_last_where(occupant => occupant is none) else return
+  close_gap(edit plan, Seat { table, chair })
+}
+
+// Those who sit after the gap move up by one chair, stepping past any pinned guest.
+fn close_gap(edit plan: Plan, first_gap: Seat) {
+  var gap = first_gap
+  for chair, occupant in parties.row(plan, gap.table) {
+    if chair <= gap.chair { continue }
+    if occupant is some(id) {
+      if plan.pinned.has(id) { continue }
+      plan.sit(id, gap)
     }
+
+    gap.chair = chair
   }
 }
 

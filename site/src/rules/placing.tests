@@ -1,5 +1,4 @@
 import ./sketch { id_of, rows_of, sketch, table_named }
-import ./tables { ChairCount }
 import ./wedding { Wedding }
 
 // Seats the named guests at Oak, and draws the result.

@@ -3,7 +3,9 @@
 import json { Json }
 import ./concerns { Concern }
 import ./guests { Guest, GuestId }
+import ./parties
 import ./plan { Plan }
+import ./repair { Repair }
 import ./tables { Seat }
 
 // Two people who are best kept apart.
@@ -45,6 +47,15 @@ pub fn Wedding.change_guest(edit self, id: GuestId, take guest: Guest) {
 pub fn Wedding.remove_guest(edit self, id: GuestId) {
   @plan.remove_guest(id)
   @feuds.retain(feud => feud.one != id and feud.other != id)
+}
+
+// A repair that rearranges a table has dealt with the vacancies there.
+pub fn Wedding.accept(edit self, repair: Repair) {
+  repair.apply(edit @plan)
+  @vacancies.retain(vacancy => {
+    table = vacancy.seat.table
+    vacancy.is_open(@plan) and parties.row(repair.before, table) == parties.row(@plan, table)
+  })
 }
 
 // Whether the guest still can't come, and their chair is still there and empty.

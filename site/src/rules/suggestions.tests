@@ -1,0 +1,96 @@
+import ./wedding { Feud }
+import ./sketch { cancel, id_of, rows_of, sketch, with_feud }
+
+// What the tables would look like after each suggestion for the weightiest concern.
+fn outcomes(wedding: Wedding) -> List<Text> {
+  concern = copy concerns.outstanding(wedding)[0]
+  for_concern(wedding, concern).map(it => rows_of(it.repair.after).join(" | "))
+}
+
+test "a new partner gets the next chair, and the neighbor shifts along" {
+  wedding = sketch(["Ada1 Bo1 _ Cy1 Cal"], unseated: "Abe")
+  expect outcomes(wedding) == ["Ada Abe Bo Cy Cal"]
+}
+
+test "at a full table, a new partner gets an extra chair, or someone moves" {
+  wedding = sketch(["Bo1 Cy12 Ada1", "Di2 Dot _ _"], unseated: "Abe")
+  expect outcomes(wedding)
+    == ["Bo Abe Ada | Di Dot Cy _", "Bo Cy Ada Abe | Di Dot _ _", "Bo Cy _ | Di Dot Ada Abe"]
+}
+
+test "nothing is suggested when pins leave no way" {
+  expect outcomes(sketch(["Ada!1 Bo!1", "_ _"], unseated: "Abe")) == []
+}
+
+test "a feud is settled by moving a whole party out of earshot" {
+  wedding = with_feud(sketch(["Ada! Abe Bo Bea", "_ _", "_ _"]), "Ada", "Bo")
+  expect outcomes(wedding) == ["Ada Abe _ _ | _ _ | Bo Bea"]
+}
+
+test "two lonely guests trade places when the room is full" {
+  wedding = sketch(["Ada1 Bo!2 Bea", "Cy2 Di!1 Dot"])
+  expect outcomes(wedding) == ["Cy Bo Bea | Ada Di Dot"]
+  suggestion = copy for_concern(wedding, concerns.outstanding(wedding)[0])[0]
+  expect suggestion.settles == [concerns.outstanding(wedding)[1]] and suggestion.raises == []
+}
+
+test "a child is brought back to their adults" {
+  expect outcomes(sketch(["Ada! Abe _", "Ali- Bo Bea"])) == ["Ada Abe Ali | _ Bo Bea"]
+}
+
+test "a canceled guest's chair can be given away or taken away" {
+  var wedding = sketch(["Ada1 Bo1 Cy1 Di1"], unseated: "Eve1")
+  cancel(edit wedding, "Bo")
+  empty_chair = copy concerns.outstanding(wedding)[1]
+  offered = for_concern(wedding, empty_chair).map(it => rows_of(it.repair.after)[0])
+  expect offered == ["Ada Eve Cy Di", "Ada Cy Di"]
+}
+
+// Few households and circles, so that they overlap. A guest with no household is an empty chair.
+type Few = Int where 0 <= it <= 7
+data Sitter { household: Few, circle: Few, is_child: Bool, is_pinned: Bool }
+
+fn word_for(sitter: Sitter) -> Text {
+  if sitter.household == 0 { return "_" }
+  marks = (if sitter.is_child { "-" } else { "" })
+    + (if sitter.is_pinned and sitter.circle < 3 { "!" } else { "" })
+  "{Char(u8(64 + sitter.household))}{marks}{sitter.circle % 3}"
+}
+
+test "every suggestion keeps its promises" (
+  sitters: [Sitter; 15],
+  feuds: [(Few, Few); 2],
+  canceled: Few,
+) {
+  set_time_limit(120s)
+  words = sitters.chunks(4).list().map(chunk => chunk.map(word_for).join(" "))
+  var wedding = sketch([words[0], words[1], words[2], "_ _ _"], unseated: words[3].replace("_", ""))
+  ids = wedding.plan.guests.keys()
+  for (one, other) in feuds {
+    if one < other < ids.size {
+      wedding.keep_apart(Feud { one: ids[one], other: ids[other] })
+    }
+  }
+
+  if ids.get(canceled) is some(id) {
+    wedding.change_guest(id, guests.Guest { ..wedding.plan.guests[id], reply: :declined })
+  }
+
+  before = copy wedding.plan
+  for concern in concerns.outstanding(wedding) {
+    for suggestion in for_concern(wedding, concern) {
+      var repaired = copy wedding
+      repaired.accept(suggestion.repair)
+      after = repaired.plan
+      expect not concerns.outstanding(repaired).has(concern)
+      expect before.pinned.all(id => after.seats[id] == before.seats[id])
+      for id, _ in before.seats {
+        expect parties.company(before, id).all(other => after.table_of(other) == after.table_of(id))
+      }
+
+      // It's small, since no more than two households change tables.
+      movers = ids.filter(id => after.table_of(id) != before.table_of(id))
+      expect parties.by_household(after, movers).size <= 2
+    }
+  }
+}

@@ -1,0 +1,70 @@
+// How well a table would suit some guests, and seating everyone by that measure.
+import ./concerns
+import ./guests { GuestId }
+import ./parties
+import ./placing
+import ./plan { Plan }
+import ./repair { Repair }
+import ./tables { TableId }
+import ./wedding { Wedding }
+
+pub data Welcome {
+  room: Int,       // The chairs that the guests could use.
+  friends: Int,    // The others at the table whom any of the guests knows.
+  has_feud: Bool,  // Whether they're at odds with someone there, or at an adjoining table.
+}
+
+pub fn at(wedding: Wedding, movers: [GuestId], table: TableId) -> Welcome {
+  plan = wedding.plan
+  others = parties.seated_at(plan, table).filter(id => not movers.has(id))
+  Welcome {
+    room: placing.room_for(plan, movers, table),
+    friends: others.count(other => movers.any(id => plan.guests[id].knows(plan.guests[other]))),
+    has_feud: wedding.feuds.any(feud => {
+      (movers.has(feud.one) and is_near(plan, feud.other, table))
+        or (movers.has(feud.other) and is_near(plan, feud.one, table))
+    }),
+  }
+}
+
+fn is_near(plan: Plan, id: GuestId, table: TableId) -> Bool {
+  plan.table_of(id) is some(theirs) and concerns.nearness(plan, theirs, table) is not none
+}
+
+// Who sits at a top table is the couple's choice, so only their housemates are suggested for it.
+pub fn is_open_to(plan: Plan, movers: [GuestId], table: TableId) -> Bool {
+  plan.tables[table].shape != :top or has_housemate(plan, movers, table)
+}
+
+fn has_housemate(plan: Plan, movers: [GuestId], table: TableId) -> Bool {
+  household = plan.guests[movers[0]].household
+  plan.seats.any((id, seat) => seat.table == table and plan.guests[id].household == household)
+}
+
+// Of the tables that have room and no feud, the one with the most friends, and then the most room.
+pub fn best_table(wedding: Wedding, movers: [GuestId], choices: [TableId]) -> TableId? {
+  suitable = choices
+    .filter(table => is_open_to(wedding.plan, movers, table))
+    .map(table => (table, at(wedding, movers, table)))
+    .filter(((_, welcome)) => welcome.room >= movers.size and not welcome.has_feud)
+
+  (try suitable.min_by(((_, welcome)) => (-welcome.friends, -welcome.room))).0
+}
+
+// Seats as many waiting parties as will fit without a feud, and moves nobody who has a chair.
+// Large parties go first, since they're the hardest to fit.
+pub fn seat_everyone(wedding: Wedding) -> Repair? {
+  var draft = copy wedding
+  waiting = parties.by_household(wedding.plan, wedding.plan.unseated()).values()
+  for movers in waiting.sorted_by(ids => (-ids.size, wedding.plan.guests[ids[0]].circles)) {
+    all_tables = draft.plan.tables.keys()
+    with_family = all_tables.filter(table => has_housemate(draft.plan, movers, table))
+    choices = if with_family.is_empty() { all_tables } else { with_family }
+    table = best_table(draft, movers, choices) else continue
+    placing.seat_together(edit draft.plan, movers, table) catch _ {
+      panic("a table with room refused a waiting party")
+    }
+  }
+
+  if draft.plan == wedding.plan { none } else { Repair.of(wedding.plan, draft.plan) }
+}

@@ -1,0 +1,32 @@
+import ./sketch { id_of, rows_of, sketch, table_named, with_feud }
+
+fn after_seating_everyone(wedding: Wedding) -> List<Text> {
+  rows_of((seat_everyone(wedding) else panic("nobody was seated")).after)
+}
+
+test "a table's welcome counts the room, the friends and any feud within earshot" {
+  wedding = with_feud(sketch(["Ada1 Bo1 Cy2 _", "_ _", "Di _"], unseated: "Eve1"), "Di", "Eve")
+  eve = [id_of(wedding, "Eve")]
+  expect at(wedding, eve, table_named(wedding, "Oak"))
+    == Welcome { room: 1, friends: 2, has_feud: false }
+  expect at(wedding, eve, table_named(wedding, "Elm"))
+    == Welcome { room: 2, friends: 0, has_feud: true }
+}
+
+test "everyone is seated with their friends, and large parties go first" {
+  wedding = sketch(["_ _ _ _", "_ _ _ _"], unseated: "Di2 Cy1 Bo2 Bea Ada1 Abe Ali-")
+  expect after_seating_everyone(wedding) == ["Ada Abe Ali Cy", "Bo Bea Di _"]
+}
+
+test "a party is left waiting rather than be split, or put within earshot of a feud" {
+  wedding = with_feud(sketch(["Ada _", "_", "_"], unseated: "Bo Bea Cy Di"), "Ada", "Cy")
+  expect after_seating_everyone(wedding) == ["Ada Di", "_", "Cy"]
+  expect seat_everyone(sketch(["Ada", "_"], unseated: "Abe")) is none
+}
+
+test "a top table is left for the couple to fill" {
+  var wedding = sketch(["Ada1 _ _"], unseated: "Abe Bo1")
+  oak = table_named(wedding, "Oak")
+  wedding.plan.change_table(oak, tables.Table { ..wedding.plan.tables[oak], shape: :top })
+  expect after_seating_everyone(wedding) == ["Ada Abe _"]
+}
