@@ -86,7 +86,7 @@ fn seat_latecomers(plan: Plan, party: [GuestId]) -> List<Move> {
   waiting = party.filter(id => not plan.seats.has(id))
   seated = party.filter(id => plan.seats.has(id)).group_by(id => plan.seats[id].table)
   if seated.is_empty() { return anywhere(plan, waiting) }
-  seated.values().flat_map(company => anywhere(plan, company + waiting))
+  seated.values().flat_map(company => anywhere(plan, company + copy waiting))
 }
 
 fn ways_to_make(wedding: Wedding, move: Move) -> List<Idea> {

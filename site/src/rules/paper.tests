@@ -1,0 +1,63 @@
+import ./guests { HouseholdId }
+import ./sketch { cancel, id_of, sketch, table_named }
+import ./tables { Seat, Table }
+
+fn words(batch: [Card]) -> List<Text> { batch.map(card => "{card.name} at {card.table}") }
+
+test "the list is in order of last name, whatever the accents, capitals and punctuation" {
+  var plan = Plan()
+  names = [
+    ("Zoe", "Li"), ("Al", "Lin"), ("Sean", "O'Neill"), ("Ada", "Okafor"), ("Gran", ""),
+    ("Eva", "de Wit"), ("Luc", "Émond"), ("Amy", "Li"), ("Tom", "Dean"), ("Fay", "Evans"),
+  ]
+
+  for (first, last) in names {
+    _ = plan.add_guest(Guest { first_name: "{first}", last_name: last, household: HouseholdId(1) })
+  }
+
+  list = seating_list(plan)
+  expect list.map(it => it.name).join("; ")
+    == "Dean, Tom; de Wit, Eva; Émond, Luc; Evans, Fay; Gran; Li, Amy; Li, Zoe; Lin, Al; Okafor, Ada; O'Neill, Sean"
+  expect list.map(it => it.initial()).join("") == "DDEEGLLLOO"
+}
+
+test "the list has babies and the unseated, but nobody who isn't coming" {
+  var wedding = sketch(["Bo Cy", "Ada"], unseated: "Ari~ Di")
+  cancel(edit wedding, "Cy")
+  lines = seating_list(wedding.plan).map(it => "{it.name} {it.table else "-"} {it.is_on_lap}")
+  expect lines == ["Ada Elm false", "Ari Elm true", "Bo Oak false", "Di - false"]
+  expect words(cards(wedding.plan)) == ["Bo at Oak", "Ada at Elm"]
+}
+
+test "only a new name or a new table means a new card" {
+  var wedding = sketch(["Ada Bo Cy Di _", "Eve _"]), printed = Printed {}
+  (oak, elm) = (table_named(wedding, "Oak"), table_named(wedding, "Elm"))
+  printed.add(cards(wedding.plan))
+  wedding.plan.sit(id_of(wedding, "Ada"), Seat { table: oak, chair: 4 })
+  expect changed_cards(wedding.plan, printed) == []
+
+  wedding.plan.sit(id_of(wedding, "Bo"), Seat { table: elm, chair: 1 })
+  cancel(edit wedding, "Cy")
+  di = id_of(wedding, "Di")
+  wedding.change_guest(di, Guest { ..wedding.plan.guests[di], first_name: "Diana" })
+  expect words(changed_cards(wedding.plan, printed)) == ["Diana at Oak", "Bo at Elm"]
+  expect words(outdated_cards(wedding.plan, printed)) == ["Bo at Oak", "Cy at Oak", "Di at Oak"]
+
+  printed.add(changed_cards(wedding.plan, printed))
+  wedding.plan.change_table(elm, Table { ..wedding.plan.tables[elm], name: "Larch" })
+  expect words(changed_cards(wedding.plan, printed)) == ["Eve at Larch", "Bo at Larch"]
+}
+
+test "a guest who moves back needs a card again, if theirs was replaced meanwhile" {
+  var wedding = sketch(["Ada", "_"]), printed = Printed {}
+  ada = id_of(wedding, "Ada")
+  for table in ["Oak", "Elm", "Oak"] {
+    wedding.plan.sit(ada, Seat { table: table_named(wedding, table), chair: 0 })
+    expect words(changed_cards(wedding.plan, printed)) == ["Ada at {table}"]
+    printed.add(changed_cards(wedding.plan, printed))
+  }
+
+  expect words(outdated_cards(wedding.plan, printed)) == ["Ada at Oak", "Ada at Elm"]
+  printed.throw_away_outdated(wedding.plan)
+  expect outdated_cards(wedding.plan, printed) == [] and changed_cards(wedding.plan, printed) == []
+}
