@@ -1,0 +1,71 @@
+// Reads a guest list that has been typed or pasted, with a household on each line:
+//
+//     Ada & Ben Okafor, Cleo (child), Dot (baby) #Choir #Neighbors
+import unicode
+import ./circles
+import ./guests { Age, Guest, HouseholdId, Name, Reply }
+import ./plan { Plan }
+
+// A last name begins at the first of these words, as in "Eva van der Berg".
+const particles: List<Text> = [
+  "al", "bin", "da", "de", "del", "della", "di", "du", "el", "la", "le", "van", "von",
+]
+
+// The guests all have the household 0, until they're added to a plan.
+pub fn read_households(text: Str, reply: Reply) -> List<List<Guest>> {
+  text.lines().map(line => read_household(line, reply)).filter(members => not members.is_empty())
+}
+
+pub fn add_households(edit plan: Plan, households: [List<Guest>]) {
+  for members in households {
+    household = plan.unused_household()
+    for guest in members {
+      _ = plan.add_guest(Guest {
+        ..guest,
+        household,
+        circles: circles.spelled_as_before(plan, guest.circles),
+      })
+    }
+  }
+}
+
+fn read_household(line: Str, reply: Reply) -> List<Guest> {
+  (people, tags) = line.cut('#')
+  in_circles =
+    (tags else "").split('#').list().map(tag => unicode.trim(tag)).filter(tag => not tag.is_empty())
+  separated = people.replace("&", ",").replace(" and ", ",").replace(";", ",")
+  var members = separated.split(',').list().filter_map(person => read_person(person))
+
+  // In "Ada & Ben Okafor, Cleo", a missing last name is the next one given, or else the one before.
+  last_names = members.map(guest => copy guest.last_name)
+  for at, edit guest in members {
+    guest.last_name = last_names[at..].first_where(name => name != "")
+      else last_names.last_where(name => name != "")
+      else ""
+    guest.circles = in_circles.map(tag => Text(tag))
+    guest.reply = reply
+  }
+
+  members
+}
+
+fn read_person(text: Str) -> Guest? {
+  var age = Age.adult, words = List<Text>()
+  for word in unicode.trim(text).words() {
+    match word.lower_ascii() {
+      "(child)" => age = :child
+      "(baby)" => age = :baby
+      else => words.push(word)
+    }
+  }
+
+  if words.is_empty() { return none }
+  particle = words[1..].find_where(word => particles.has(word.lower_ascii()))
+  last_begins = max(1, if particle is some(at) { at + 1 } else { words.size - 1 })
+  Guest {
+    first_name: try Name.of(words[..last_begins].join(" ")),
+    last_name: words[last_begins..].join(" "),
+    household: HouseholdId(0),
+    age,
+  }
+}
