@@ -48,3 +48,25 @@
   flex: 1;
   min-height: 0;
 }
+
+.panel-heading {
+  display: flex;
+  align-items: center;
+  justify-content: space-between;
+  gap: 0.5rem;
+  min-height: 3.25rem;
+  padding-top: 0.5rem;
+}
+
+.panel-heading h2 {
+  margin: 0;
+  font-size: 1.15rem;
+}
+
+.panel-heading .badge { font-family: var(--font-sans); }
+
+.note {
+  margin: 0 0 0.75rem;
+  font-size: 0.825rem;
+  color: var(--muted-foreground);
+}

@@ -2,12 +2,25 @@
 import ./guests { GuestId }
 import ./parties
 import ./plan { Plan, Refusal }
+import ./room { Spot }
 import ./tables { ChairCount, Seat, Table, TableId }
 
 type Row = List<GuestId?>
 
 // Whether the guests who are already at a table may be asked to shift along.
 pub type Neighbors = stay | may_shift
+
+// What happens when guests are dropped on a chair or a table. One guest trades places with whoever
+// has the chair. A party takes only empty chairs, and its first member gets the one that was
+// chosen.
+pub fn drop(edit plan: Plan, movers: [GuestId], spot: Spot) {
+  :chair(seat) = spot else return seat_together(edit plan, movers, spot.table_id())
+  if movers is [only] { return plan.sit(only, seat) }
+  occupant = plan.occupant(seat)
+  if occupant is some(id) and movers.first() == id { return }
+  is_free = occupant is none or movers.any(id => occupant == id and not plan.pinned.has(id))
+  seat_together(edit plan, movers, seat.table, start: if is_free { seat.chair } else { none })
+}
 
 // Seats `movers` at a table, from the chair `start` if that's given. Any of them who are pinned
 // stay where they are. Nobody at the table loses their chair, and if there isn't room for all the

@@ -63,3 +63,19 @@ test "a table that shrinks loses its empty chairs first" {
 test "nobody moves when a table loses only the empty chairs at its end" {
   expect resize("Ada _ Bo _", 3) == ["Ada _ Bo"]
 }
+
+fn drop_on(take wedding: Wedding, names: Str, chair: Int) -> List<Text> {
+  movers = names.words().list().map(name => id_of(wedding, name))
+  drop(edit wedding.plan, movers, :chair(Seat { table: table_named(wedding, "Oak"), chair }))
+  rows_of(wedding.plan)
+}
+
+test "one guest trades places with a chair's occupant, but a party displaces nobody" {
+  wedding = sketch(["Bo _ _", "Ada Abe"])
+  expect drop_on(wedding, "Ada", 0) == ["Ada _ _", "Bo Abe"]
+  expect drop_on(wedding, "Ada Abe", 0) == ["Bo Ada Abe", "_ _"]
+}
+
+test "a party that's put back where it was stays as it was" {
+  expect drop_on(sketch(["Amy Abe Ada _"]), "Abe Ada Amy", 1) == ["Amy Abe Ada _"]
+}

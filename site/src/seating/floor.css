@@ -18,3 +18,23 @@ svg {
   overflow: visible;
   user-select: none;
 }
+
+#room { fill: none; }
+
+.toolbar {
+  display: flex;
+  align-items: center;
+  gap: 0.5rem;
+  min-height: 3.25rem;
+  padding: 0.5rem 1rem 0;
+  font-size: 0.875rem;
+}
+
+.prompt {
+  flex: 1;
+  margin: 0;
+  padding: 0.35rem 0.75rem;
+  border-radius: var(--radius);
+  background: var(--primary);
+  color: var(--primary-foreground);
+}

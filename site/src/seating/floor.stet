@@ -1,21 +1,54 @@
 // The room, seen from above.
 import extra/zoomable { Zoomable }
-import ../rules/room
 import ../store
 import ./colors { Legend }
 import ./furniture { Furniture }
-
-live bounds = room.bounds(store.plan)
+import ./hand
 
 pub view Floor() {
-  <section class="floor" aria-label="The room">
-    <div class="drawing">
+  <section class="floor" id="floor" aria-label="The room">
+    <Toolbar/>
+    <div class="drawing" id="drawing">
       <Zoomable label="Floor plan" fills={true} most={5.0}>
-        <svg viewBox="{@bounds.left} {@bounds.top} {@bounds.width} {@bounds.height}">
+        <svg viewBox="{hand.bounds.left} {hand.bounds.top} {hand.bounds.width} {hand.bounds.height}">
+          <rect
+            id="room"
+            x={hand.bounds.left}
+            y={hand.bounds.top}
+            width={hand.bounds.width}
+            height={hand.bounds.height}
+          />
           for id in store.plan.tables.keys() key id { <Furniture id={id}/> }
         </svg>
       </Zoomable>
     </div>
     <Legend/>
   </section>
+}
+
+view Toolbar() {
+  <div class="toolbar">
+    if hand.is_choosing {
+      <p class="prompt" role="status">"Choose a chair or a table for " <b>{hand.held_name}</b></p>
+      <button class="small" on.click={hand.let_go()}>"Cancel"</button>
+    } else {
+      <span class="muted wide-only">"Drag"</span>
+      <div class="segmented" role="group" aria-label="What a drag moves">
+        <button
+          class="small"
+          aria-pressed={hand.drags_households}
+          on.click={hand.set_drags_households(true)}
+        >
+          "Households"
+        </button>
+        <button
+          class="small"
+          aria-pressed={not hand.drags_households}
+          on.click={hand.set_drags_households(false)}
+        >
+          "One guest"
+        </button>
+      </div>
+    }
+  </div>
 }

@@ -26,25 +26,12 @@ text {
   pointer-events: none;
 }
 
-.vacant {
-  fill: var(--floor);
-  stroke: var(--input);
-  stroke-width: 1.2;
-  stroke-dasharray: 3 4;
-}
-
-.sitter circle {
-  fill: var(--tone-fill);
-  stroke: var(--tone-edge);
-  stroke-width: 1.5;
-}
-
-.sitter text {
-  fill: var(--tone-ink);
-  font-weight: 500;
-}
-
-.baby text { font-size: 10px; }
-.sitter .baby circle { fill: var(--cloth); }
-.pin line { stroke: var(--foreground); stroke-width: 1.5; }
-.sitter .pin circle { fill: var(--foreground); stroke: var(--cloth); }
+.table { cursor: grab; outline: none; }
+.top { transition: fill 0.15s, stroke 0.15s; }
+.friendly .top { fill: var(--success-soft); stroke: var(--success-mark); }
+.friendly .free { fill: var(--success); font-weight: 600; }
+.tense .top { fill: var(--destructive-soft); stroke: var(--destructive); }
+.tense .free { fill: var(--destructive); font-weight: 600; }
+.cramped { opacity: 0.5; }
+.aimed .top { stroke-width: 3; }
+.table:focus-visible .top { stroke: var(--ring); stroke-width: 3; }

@@ -1,26 +1,37 @@
 // One table on the floor plan, with its chairs and whoever is on them.
-import ../rules/guests { GuestId }
 import ../rules/parties
 import ../rules/room
 import ../rules/tables { Seat, Table, TableId, chair_radius }
 import ../store
-import ./colors
+import ./chair { Chair, fitted }
+import ./hand
 
 pub view Furniture(id: TableId) {
+  fn choose() { hand.put_down(:table(id)) }
+
   table = store.plan.tables.get(id) else return
   row = parties.row(store.plan, id)
-  free = row.count(chair => chair is none)
 
   <g class="furniture" transform="translate({table.x} {table.y})">
-    <g class="table" role="button" tabindex="0" aria-label="Table {table.name}">
+    <g
+      class="table {outlook(id)?.name else "idle"}"
+      class.aimed={hand.aimed_table == id}
+      role="button"
+      tabindex="0"
+      aria-label="Table {table.name}"
+      on.pointerdown={event.stop_propagation()}
+      on.pointerenter={hand.hover(:table(id))}
+      on.pointerleave={hand.hover(none)}
+      on.click={choose()}
+      on.keydown.enter.prevent={choose()}
+      on.keydown.space.prevent={choose()}
+    >
       <Top table={table}/>
       <g transform={label_transform(table)}>
         <text class="name" y="-1" font-size={fitted(table.name, 17, name_room(table))}>
           {table.name}
         </text>
-        <text class="free" y="15">
-          if free == 0 { "full" } else { "{free} free" }
-        </text>
+        <text class="free" y="15">{caption(id, row.count(chair => chair is none))}</text>
       </g>
     </g>
     for chair in room.linked_chairs(store.plan, id) {
@@ -32,6 +43,25 @@ pub view Furniture(id: TableId) {
       <Chair table={table} seat={Seat { table: id, chair }} occupant={occupant}/>
     }
   </g>
+}
+
+// How a table looks to the guests who are being moved.
+type Outlook = cramped | tense | friendly | strangers
+
+fn outlook(id: TableId) -> Outlook? {
+  welcome = try hand.welcomes.get(id)
+  if welcome.room < hand.movers.size { return :cramped }
+  if welcome.has_feud { :tense } else if welcome.friends > 0 { :friendly } else { :strangers }
+}
+
+fn caption(id: TableId, free: Int) -> Text {
+  match outlook(id) {
+    some(:cramped) => "no room"
+    some(:tense) => "feud nearby"
+    some(:friendly) => "knows {hand.welcomes[id].friends}"
+    some(:strangers) => "knows nobody"
+    none => if free == 0 { "full" } else { "{free} free" }
+  }
 }
 
 view Top(table: Table) {
@@ -60,49 +90,4 @@ fn name_room(table: Table) -> Int {
     } else {
       table.half_length() - 6
     })
-}
-
-// The font size at which some text fits a width, going by a typical letter.
-fn fitted(text: Str, largest: Int, width: Int) -> F64 {
-  min(F64(largest), F64(width) / (0.53 * F64(max(1, text.char_count()))))
-}
-
-view Chair(table: Table, seat: Seat, occupant: GuestId?) {
-  at = table.chair_offset(seat.chair)
-  place = "{table.name}, chair {seat.chair + 1}"
-
-  <g class="chair" transform="translate({at.x} {at.y})" role="button" aria-label={place}>
-    if occupant is some(id) {
-      <Sitter id={id}/>
-    } else {
-      <circle class="vacant" r={chair_radius - 4}/>
-    }
-  </g>
-}
-
-view Sitter(id: GuestId) {
-  guest = store.plan.guests.get(id) else return
-  radius = if guest.age == :child { chair_radius - 5 } else { chair_radius }
-
-  <g class="sitter tone-{colors.hue_of(guest)}">
-    <circle r={radius}/>
-    <text y="4.5" font-size={fitted(guest.first_name, 14, 2 * radius - 6)}>{guest.first_name}</text>
-    if store.plan.pinned.has(id) {
-      <g class="pin" transform="translate(0 -22)"><line y2="9"/><circle r="4.5"/></g>
-    }
-    for i, baby in babies_held_by(id) key i {
-      <g class="baby" transform="translate({17 - 16 * i} 20)">
-        <circle r="9"/>
-        <text y="3.5">{baby.chars.list().first() else '?'}</text>
-      </g>
-    }
-  </g>
-}
-
-live laps = parties.babies(store.plan).map(baby => {
-  (parties.lap_of(store.plan, store.plan.guests[baby]), copy store.plan.guests[baby].first_name)
-})
-
-fn babies_held_by(id: GuestId) -> List<Text> {
-  @laps.filter(((adult, _)) => adult == id).map(((_, name)) => Text(name))
 }

@@ -1,0 +1,146 @@
+// The guests who have been picked up, by a drag or by a click, and where they would land.
+import browser
+import page
+import extra/sortable/dragging { Point }
+import widgets/toasts
+import ../rules/guests { GuestId }
+import ../rules/parties
+import ../rules/placing
+import ../rules/room { Spot }
+import ../rules/tables { Seat }
+import ../rules/welcome
+import ../store
+import ../wording
+
+pub var drags_households = true
+
+var held = List<GuestId>()
+var aim: Spot? = none
+
+live drag = dragging.drag<List<GuestId>>(
+  on.lift: lift(value),
+  on.follow: @aim = spot_under(@drag.pointer),
+  on.drop: drop(),
+  on.cancel: let_go(),
+)
+
+pub live bounds = room.bounds(store.plan)
+
+// The plan can change while they're held, by Undo or from another tab.
+pub live movers = @held.filter(id => store.plan.is_free_to_move(id))
+pub live held_name = parties.name(store.plan, @movers)
+pub live is_dragging = @drag.is_lifted and not @movers.is_empty()
+pub live is_choosing = not @drag.is_lifted and not @movers.is_empty()
+pub live aimed_table = if @movers.is_empty() { none } else { @aim?.table_id() }
+pub live landing = if @aim is some(spot) { landing_at(spot) } else { [] }
+
+pub live welcomes = Map.of(
+  if @movers.is_empty() { [] } else { store.plan.tables.keys() },
+  table => (table, welcome.at(store.wedding, @movers, table)),
+)
+
+fn landing_at(spot: Spot) -> List<Seat> {
+  if @movers.is_empty() { return [] }
+  var plan = copy store.plan
+  placing.drop(edit plan, @movers, spot) catch _ { return [] }
+  @movers.filter_map(id => copy plan.seats.get(id))
+}
+
+pub fn set_drags_households(is_on: Bool) { @drags_households = is_on }
+
+// A guest's party, with that guest first so that it's they who land on the chosen chair.
+pub fn party_led_by(id: GuestId) -> List<GuestId> {
+  household = store.plan.guests.get(id)?.household else return []
+  [id] + parties.party(store.plan, household).filter(other => other != id)
+}
+
+pub fn press_guest(id: GuestId, event: PointerEvent) {
+  takes_party = @drags_households != event.shift and not store.plan.pinned.has(id)
+  press(if takes_party { party_led_by(id) } else { [id] }, event)
+}
+
+pub fn press(ids: List<GuestId>, event: PointerEvent) {
+  // Otherwise the floor plan would pan too.
+  event.stop_propagation()
+  @drag.begin(ids, event.handle)
+}
+
+fn lift(ids: List<GuestId>) {
+  @drag.capture_in(floor_element())
+  pick_up(ids)
+  @aim = spot_under(@drag.pointer)
+}
+
+// A drag's release is sent here, so that it isn't also a click on whatever was dragged.
+pub fn floor_element() -> HTMLElement {
+  document.get_element_by_id("floor")?.as<HTMLElement>()
+    else panic("a drag begins beside the floor")
+}
+
+pub fn pick_up(ids: List<GuestId>) {
+  (@held, @aim) = (ids, none)
+  if @movers.is_empty() and ids.first() is some(id) {
+    toasts.show(wording.refusal(store.plan, :pinned(id)))
+  }
+}
+
+pub fn hover(spot: Spot?) {
+  if @is_choosing { @aim = spot }
+}
+
+pub fn let_go() {
+  @drag.stop()
+  (@held, @aim) = ([], none)
+}
+
+// If they don't fit, they're still held, so that another place can be chosen.
+pub fn put_down(spot: Spot) {
+  (ids, were_seated) = (copy @movers, store.plan.seats.keys())
+  if ids.is_empty() or not store.change(it => placing.drop(edit it.plan, ids, spot)) { return }
+  let_go()
+  for id in were_seated.filter(id => not store.plan.seats.has(id)) {
+    toasts.show("{wording.first_name(store.plan, id)} gave up that chair, and is now unseated.")
+  }
+}
+
+fn drop() {
+  ids = copy @movers
+  if spot_under(@drag.pointer) is some(spot) {
+    put_down(spot)
+  } else if is_over("#waiting", @drag.pointer) {
+    store.change(it => placing.unseat_all(edit it.plan, ids))
+  }
+
+  let_go()
+}
+
+fn is_over(selector: Str, pointer: Point) -> Bool {
+  box = page.rect(selector) else return false
+  0.0 <= pointer.x - box.x <= box.width and 0.0 <= pointer.y - box.y <= box.height
+}
+
+// When the plan is zoomed in, part of the room lies hidden behind the lists at its sides.
+fn spot_under(pointer: Point) -> Spot? {
+  if not is_over("#drawing", pointer) { return none }
+  room.spot_at(store.plan, try in_room(pointer))
+}
+
+// Turns a point of the window into a point of the room.
+pub fn in_room(pointer: Point) -> tables.Point? {
+  box = try page.rect("#room")
+  scale = F64(@bounds.width) / box.width
+  tables.Point {
+    x: F64(@bounds.left) + (pointer.x - box.x) * scale,
+    y: F64(@bounds.top) + (pointer.y - box.y) * scale,
+  }
+}
+
+// The names that follow the pointer during a drag.
+pub view Ghost() {
+  if @is_dragging {
+    <div class="ghost-names" style.left="{@drag.pointer.x}px" style.top="{@drag.pointer.y}px">
+      {wording.capitalized(@held_name)}
+      if @movers.size > 1 { <b>"{@movers.size}"</b> }
+    </div>
+  }
+}

@@ -1,0 +1,84 @@
+import test_tabs { css }
+import ../helpers { chair_of, open_with, rows_shown, toasts_shown, unseated_shown }
+import ../rules/sketch { sketch, with_feud }
+
+with test_tabs
+
+test "a household is dragged from the list to a table, and is there after a reload" {
+  tab = open_with(sketch(["Bo _ _ _", "_ _"], unseated: "Ada Abe Ari~ Cy"))
+  expect unseated_shown(tab) == ["Ada", "Abe", "Cy"] and tab.is_visible("Ari, on a lap")
+  tab.drag("Seat Ada & Abe", "Table Oak")
+  tab.reload()
+  expect rows_shown(tab) == ["Bo Ada Abe _", "_ _"] and unseated_shown(tab) == ["Cy"]
+  expect tab.texts(css(".baby")) == ["A"] and tab.count(css(".link")) == 1
+  expect tab.texts(css(".table .free")) == ["1 free", "2 free"]
+}
+
+test "a drag from a chair moves the household, or one guest if that's chosen" {
+  tab = open_with(sketch(["Ada Abe Bo", "_ _ _ _"]))
+  tab.drag(chair_of("Abe"), "Empty, Elm chair 2")
+  expect rows_shown(tab) == ["_ _ Bo", "_ Abe Ada _"]
+  tab.click("One guest")
+  tab.drag(chair_of("Ada"), chair_of("Bo"))
+  expect rows_shown(tab) == ["_ _ Ada", "_ Abe Bo _"]
+  tab.drag(chair_of("Bo"), css("#waiting"))
+  expect unseated_shown(tab) == ["Bo"]
+}
+
+test "a party that doesn't fit, and a pinned guest, stay where they were" {
+  tab = open_with(sketch(["Ada Abe", "Bo! _"]))
+  tab.drag(chair_of("Ada"), "Table Elm")
+  expect toasts_shown(tab).contains("Elm has room for 1, and they need 2.")
+  tab.drag(chair_of("Bo"), "Empty, Elm chair 2")
+  expect toasts_shown(tab).contains("Bo is pinned to that chair.")
+  expect rows_shown(tab) == ["Ada Abe", "Bo _"] and not tab.is_visible(css(".prompt"))
+}
+
+test "a drag that's dropped on the floor, or stopped by Escape, changes nothing" {
+  tab = open_with(sketch(["Ada _", "_ _"]))
+  tab.drag(chair_of("Ada"), css(".toolbar .muted"))
+  tab.hover(chair_of("Ada"))
+  tab.pointer_down()
+  tab.point_at(css("#drawing svg[viewBox^='-']"), 260.0, 0.0)
+  expect tab.texts(css(".ghost-names")) == ["Ada"] and tab.count(css(".landing")) == 1
+  tab.press("escape")
+  tab.pointer_up()
+  expect rows_shown(tab) == ["Ada _", "_ _"] and not tab.is_visible(css(".ghost-names"))
+  expect not tab.is_visible(css("dialog"))
+}
+
+test "a finger rests on a guest to lift them, and an interrupted touch puts them back" {
+  tab = open_with(sketch(["Ada _", "_ _"]))
+  room = css("#drawing svg[viewBox^='-']")
+  for is_interrupted in [true, false] {
+    tab.finger_down(room, 0.0, -78.0)
+    test_tabs.wait(1s)
+    tab.finger_move(room, 260.0, 78.0)
+    if is_interrupted { tab.cancel_touch() } else { tab.finger_up() }
+    expect rows_shown(tab) == if is_interrupted { ["Ada _", "_ _"] } else { ["_ _", "_ Ada"] }
+  }
+}
+
+test "clicks and keys do what a drag does, and each table says how it would suit" {
+  tab = open_with(
+    with_feud(sketch(["Bo1 Cy1 _", "Di", "_ _", "Eve _", "_"], unseated: "Ada1"), "Ada", "Eve")
+  )
+  tab.click("Seat Ada")
+  expect tab.texts(css(".table .free"))
+    == ["knows 2", "no room", "feud nearby", "feud nearby", "feud nearby"]
+  tab.click("Table Elm")
+  expect toasts_shown(tab).contains("Elm is full.") and tab.is_visible(css(".prompt"))
+  tab.press_in(chair_of("Cy"), "enter")
+  expect rows_shown(tab)[0] == "Bo Ada _" and unseated_shown(tab) == ["Cy"]
+  expect toasts_shown(tab).contains("Cy gave up that chair, and is now unseated.")
+  tab.click("Seat Cy")
+  tab.press("escape")
+  expect not tab.is_visible(css(".prompt"))
+}
+
+test "Seat all says who is left over" {
+  tab = open_with(sketch(["_ _ _"], unseated: "Ada Abe Bo Bea"))
+  tab.click("Seat all")
+  expect rows_shown(tab) == ["Ada Abe _"] and unseated_shown(tab) == ["Bo", "Bea"]
+  expect toasts_shown(tab).starts_with("Seated 2 of 4.")
+}

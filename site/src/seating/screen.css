@@ -1,0 +1,8 @@
+.seating { height: 100%; }
+.room { height: min(75dvh, 100vw + 7rem); }
+
+.side {
+  display: flex;
+  flex-direction: column;
+  min-height: 100%;
+}

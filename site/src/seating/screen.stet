@@ -1,0 +1,40 @@
+// The main screen: who is waiting, the room, and what's worth a look.
+import extra/panes { Pane, Panes }
+import ./floor { Floor }
+import ./hand
+import ./waiting { Waiting }
+
+const layout = [
+  Pane { label: "Guests", size: 250, least: 200, collapses: true },
+  Pane { label: "The room", least: 320 },
+]
+
+const narrow_screen = "(max-width: 860px)"
+
+var is_narrow = Window.matches_media(narrow_screen)
+
+task follow_width {
+  loop {
+    await Window.wait_for(["resize"])
+    @is_narrow = Window.matches_media(narrow_screen)
+  }
+}
+
+pub view Seating() {
+  <div class="seating" on.touchmove={if hand.is_dragging { event.prevent_default() }}>
+    if @is_narrow {
+      <div class="room"><Floor/></div>
+      <Waiting/>
+    } else {
+      <Panes panes={layout}>
+        view pane(index) {
+          match index {
+            0 => <div class="side"><Waiting/></div>
+            else => <Floor/>
+          }
+        }
+      </Panes>
+    }
+    <hand.Ghost/>
+  </div>
+}
