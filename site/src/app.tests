@@ -1,4 +1,6 @@
 import test_tabs { css, open_tab }
+import ./helpers { open_with, rows_shown }
+import ./rules/sketch { sketch }
 
 with test_tabs
 
@@ -11,4 +13,30 @@ test "a first visit shows the sample wedding" {
     == "full, 2 free, 1 free, full, 2 free, 3 free, 4 free"
   expect tab.count(css(".sitter")) == 42 and tab.count(css(".pin")) == 7
   expect tab.count(css(".baby")) == 1
+}
+
+test "Undo and Redo go a change at a time, by button or by key" {
+  tab = open_with(sketch(["_ _"], unseated: "Ada Bo"))
+  expect tab.is_disabled("Undo")
+  for name in ["Ada", "Bo"] {
+    tab.click("Seat {name}")
+    tab.click("Table Oak")
+  }
+
+  tab.click("Undo")
+  expect rows_shown(tab) == ["Ada _"]
+  tab.press("ctrl+z")
+  expect rows_shown(tab) == ["_ _"] and tab.is_disabled("Undo")
+  tab.press("ctrl+shift+z")
+  tab.click("Redo")
+  expect rows_shown(tab) == ["Ada Bo"] and tab.is_disabled("Redo")
+}
+
+test "Undo doesn't erase what another tab has done" {
+  tab = open_with(sketch(["_ _"], unseated: "Ada Bo"))
+  other = open_tab("/")
+  tab.click("Seat Ada")
+  tab.click("Table Oak")
+  other.click("Seat all")
+  expect rows_shown(tab) == ["Ada Bo"] and tab.is_disabled("Undo")
 }

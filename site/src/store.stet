@@ -1,6 +1,7 @@
 // The wedding, as it's saved in the browser. Every change to it goes through this file.
 import json { Json }
 import storage
+import extra/undo
 import widgets/toasts
 import ./rules/concerns
 import ./rules/plan { Refusal }
@@ -12,22 +13,41 @@ data Saved is Json { wedding: Wedding, is_sample: Bool = false }
 
 const first_visit = Saved { wedding: sample(), is_sample: true }
 
-live slot = storage.slot("wedding", first_visit, area: :unsent)
+live slot = storage.slot("wedding", first_visit, area: :unsent, on.outside_change: @history.clear())
 
+var history = undo.History<Wedding>.new(max_steps: 100)
+
+pub live can_undo = @history.can_undo()
+pub live can_redo = @history.can_redo()
 pub live wedding = @slot.value.wedding
 pub live plan = @wedding.plan
 
 // Returns false if the change was refused. Then none of it is made, and the person is told why.
 pub fn change(make_change: pure fn(edit Wedding) fails Refusal) -> ignorable Bool {
-  @slot.change(saved => {
+  before = @slot.change(saved => {
     var draft = copy saved.wedding
     make_change(edit draft)
     concerns.forget_settled(edit draft)
-    saved.wedding = draft
+    replace(edit saved.wedding, draft)
   }) catch refusal {
     toasts.show(wording.refusal(@plan, refusal))
     return false
   }
 
+  if before != @wedding { @history.record(before) }
   true
+}
+
+pub type Direction = back | forward
+
+pub fn step(direction: Direction) {
+  // If another tab has saved since, this clears the history, so that its work isn't undone.
+  @slot.read_again()
+  var restored = copy @wedding
+  has_moved = match direction {
+    :back => @history.undo(edit restored)
+    :forward => @history.redo(edit restored)
+  }
+
+  if has_moved { @slot.change(saved => saved.wedding = copy restored) }
 }

@@ -4,23 +4,30 @@ import ../rules/parties
 import ../rules/tables { Seat, Table, chair_radius }
 import ../store
 import ./colors
+import ./guest_menu
 import ./hand
 
 pub view Chair(table: Table, seat: Seat, occupant: GuestId?) {
   fn choose() {
-    if hand.is_choosing { hand.put_down(:chair(seat)) }
+    if hand.is_choosing {
+      hand.put_down(:chair(seat))
+    } else if occupant is some(id) {
+      guest_menu.open(id, "#chair-{Int(seat.table)}-{seat.chair}")
+    }
   }
 
   at = table.chair_offset(seat.chair)
   name = occupant.map(id => parties.name(store.plan, [id]))
 
   <g
+    id="chair-{Int(seat.table)}-{seat.chair}"
     class="chair"
     class.landing={hand.landing.has(seat)}
     transform="translate({at.x} {at.y})"
     role="button"
     tabindex={if occupant is none and not hand.is_choosing { -1 } else { 0 }}
     aria-label="{name else "Empty"}, {table.name} chair {seat.chair + 1}"
+    data-tip={name}
     on.pointerdown={
       if occupant is some(id) {
         hand.press_guest(id, event)

@@ -82,3 +82,36 @@ test "Seat all says who is left over" {
   expect rows_shown(tab) == ["Ada Abe _"] and unseated_shown(tab) == ["Bo", "Bea"]
   expect toasts_shown(tab).starts_with("Seated 2 of 4.")
 }
+
+test "a guest's menu moves, pins and unseats them" {
+  tab = open_with(sketch(["Ada Abe", "_ _ _"]))
+  tab.click(chair_of("Ada"))
+  tab.click("Move the household")
+  tab.click("Table Elm")
+  tab.click(chair_of("Abe"))
+  tab.click("Move only Abe")
+  tab.click("Empty, Elm chair 3")
+  expect rows_shown(tab) == ["_ _", "Ada _ Abe"]
+
+  tab.click(chair_of("Ada"))
+  tab.click("Pin to this chair")
+  tab.click(chair_of("Ada"))
+  expect tab.count(css(".pin")) == 1 and not tab.is_visible("Unseat")
+  tab.click("Unpin")
+  tab.click(chair_of("Ada"))
+  tab.click("Unseat")
+  expect unseated_shown(tab) == ["Ada"]
+}
+
+test "a guest who is held in one tab and pinned in another is let go" {
+  tab = open_with(sketch(["Ada _"]))
+  other = test_tabs.open_tab("/")
+  tab.click(chair_of("Ada"))
+  tab.click("Move Ada")
+  expect tab.is_visible(css(".prompt"))
+  other.click(chair_of("Ada"))
+  other.click("Pin to this chair")
+  expect not tab.is_visible(css(".prompt"))
+  tab.click("Empty, Oak chair 2")
+  expect rows_shown(tab) == ["Ada _"]
+}

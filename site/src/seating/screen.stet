@@ -1,6 +1,7 @@
 // The main screen: who is waiting, the room, and what's worth a look.
 import extra/panes { Pane, Panes }
 import ./floor { Floor }
+import ./guest_menu { GuestMenu }
 import ./hand
 import ./waiting { Waiting }
 
@@ -36,5 +37,6 @@ pub view Seating() {
       </Panes>
     }
     <hand.Ghost/>
+    <GuestMenu/>
   </div>
 }

@@ -1,0 +1,29 @@
+// The bar along the top of the page.
+import icons { Icon }
+import ./store
+
+pub view Masthead() {
+  <header class="masthead">
+    <h1><Icon name={icons.heart}/><span>{store.wedding.couple}</span></h1>
+    <div class="tools">
+      <button
+        class="ghost icon"
+        aria-label="Undo"
+        data-tip="Undo"
+        disabled={not store.can_undo}
+        on.click={store.step(:back)}
+      >
+        <Icon name={icons.undo_2}/>
+      </button>
+      <button
+        class="ghost icon"
+        aria-label="Redo"
+        data-tip="Redo"
+        disabled={not store.can_redo}
+        on.click={store.step(:forward)}
+      >
+        <Icon name={icons.redo_2}/>
+      </button>
+    </div>
+  </header>
+}

@@ -1,0 +1,56 @@
+// The menu that opens when a seated guest is clicked.
+import icons { Icon }
+import widgets/menus { MenuItem }
+import ../rules/guests { GuestId }
+import ../store
+import ./hand
+
+// The guest, and a selector for their chair.
+var opened: (GuestId, Text)? = none
+
+pub fn open(id: GuestId, chair: Text) { @opened = (id, chair) }
+
+pub view GuestMenu() {
+  (id, chair) = @opened else return
+  guest = store.plan.guests.get(id) else return
+
+  <menus.ContextMenu
+    anchor={:element(chair)}
+    popup_label={guest.full_name()}
+    on.close={@opened = none}
+  >
+    <p class="who">
+      <b>{guest.full_name()}</b>
+      <small>{guest.circles.join(" · ")}</small>
+    </p>
+    if store.plan.pinned.has(id) {
+      <MenuItem on.click={set_pinned(id, false)}><Icon name={icons.pin_off}/>"Unpin"</MenuItem>
+    } else {
+      <Moves id={id} name={guest.first_name}/>
+      <MenuItem on.click={set_pinned(id, true)}>
+        <Icon name={icons.pin}/>"Pin to this chair"
+      </MenuItem>
+      <MenuItem on.click={store.change(it => it.plan.unseat(id))}>
+        <Icon name={icons.log_out}/>"Unseat"
+      </MenuItem>
+    }
+  </menus.ContextMenu>
+}
+
+view Moves(id: GuestId, name: Text) {
+  party = hand.party_led_by(id)
+
+  if party.size > 1 {
+    <MenuItem on.click={hand.pick_up(party)}>
+      <Icon name={icons.users}/>"Move the household"
+    </MenuItem>
+  }
+  <MenuItem on.click={hand.pick_up([id])}>
+    <Icon name={icons.move}/>
+    if party.size > 1 { "Move only {name}" } else { "Move {name}" }
+  </MenuItem>
+}
+
+fn set_pinned(id: GuestId, is_pinned: Bool) {
+  store.change(it => it.plan.set_pinned(id, is_pinned))
+}
