@@ -70,3 +70,6 @@
   font-size: 0.825rem;
   color: var(--muted-foreground);
 }
+
+/* The button at the far end of a dialog's footer, such as Remove. */
+footer .apart { margin-inline-end: auto; }

@@ -12,7 +12,7 @@
   min-height: 0;
 }
 
-svg {
+.plan {
   width: 100%;
   height: 100%;
   overflow: visible;
@@ -38,3 +38,17 @@ svg {
   background: var(--primary);
   color: var(--primary-foreground);
 }
+
+.end { margin-inline-start: auto; }
+
+.bare {
+  display: grid;
+  place-content: center;
+  justify-items: center;
+  gap: 0.75rem;
+  height: 100%;
+  padding: 1rem;
+  text-align: center;
+}
+
+.bare > * { margin: 0; }

@@ -1,29 +1,46 @@
 // The room, seen from above.
+import icons { Icon }
 import extra/zoomable { Zoomable }
 import ../store
 import ./colors { Legend }
 import ./furniture { Furniture }
 import ./hand
+import ./table_form
 
 pub view Floor() {
   <section class="floor" id="floor" aria-label="The room">
     <Toolbar/>
     <div class="drawing" id="drawing">
-      <Zoomable label="Floor plan" fills={true} most={5.0}>
-        <svg viewBox="{hand.bounds.left} {hand.bounds.top} {hand.bounds.width} {hand.bounds.height}">
-          <rect
-            id="room"
-            x={hand.bounds.left}
-            y={hand.bounds.top}
-            width={hand.bounds.width}
-            height={hand.bounds.height}
-          />
-          for id in store.plan.tables.keys() key id { <Furniture id={id}/> }
-        </svg>
-      </Zoomable>
+      if store.plan.tables.is_empty() {
+        <div class="bare">
+          <h2>"The room is empty"</h2>
+          <p class="muted">"Add your tables, and drag them to where they'll stand on the day."</p>
+          <button class="primary" on.click={table_form.add()}>"Add the first table"</button>
+        </div>
+      } else {
+        <Drawing/>
+      }
     </div>
     <Legend/>
   </section>
+}
+
+view Drawing() {
+  <Zoomable label="Floor plan" fills={true} most={5.0}>
+    <svg
+      class="plan"
+      viewBox="{hand.bounds.left} {hand.bounds.top} {hand.bounds.width} {hand.bounds.height}"
+    >
+      <rect
+        id="room"
+        x={hand.bounds.left}
+        y={hand.bounds.top}
+        width={hand.bounds.width}
+        height={hand.bounds.height}
+      />
+      for id in store.plan.tables.keys() key id { <Furniture id={id}/> }
+    </svg>
+  </Zoomable>
 }
 
 view Toolbar() {
@@ -49,6 +66,9 @@ view Toolbar() {
           "One guest"
         </button>
       </div>
+      <button class="small end" on.click={table_form.add()}>
+        <Icon name={icons.plus}/>"Add a table"
+      </button>
     }
   </div>
 }

@@ -32,6 +32,7 @@ text {
 .friendly .free { fill: var(--success); font-weight: 600; }
 .tense .top { fill: var(--destructive-soft); stroke: var(--destructive); }
 .tense .free { fill: var(--destructive); font-weight: 600; }
+.adjoining .top { fill: var(--warning-soft); stroke: var(--warning-mark); }
 .cramped { opacity: 0.5; }
 .aimed .top { stroke-width: 3; }
 .table:focus-visible .top { stroke: var(--ring); stroke-width: 3; }

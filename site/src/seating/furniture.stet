@@ -3,23 +3,29 @@ import ../rules/parties
 import ../rules/room
 import ../rules/tables { Seat, Table, TableId, chair_radius }
 import ../store
+import ./arranging
 import ./chair { Chair, fitted }
 import ./hand
+import ./table_form
 
 pub view Furniture(id: TableId) {
-  fn choose() { hand.put_down(:table(id)) }
+  fn choose() {
+    if hand.is_choosing { hand.put_down(:table(id)) } else { table_form.open(id) }
+  }
 
-  table = store.plan.tables.get(id) else return
+  table = arranging.shown(id) else return
   row = parties.row(store.plan, id)
 
   <g class="furniture" transform="translate({table.x} {table.y})">
     <g
       class="table {outlook(id)?.name else "idle"}"
       class.aimed={hand.aimed_table == id}
+      class.adjoining={arranging.adjoins_dragged(id)}
       role="button"
       tabindex="0"
       aria-label="Table {table.name}"
-      on.pointerdown={event.stop_propagation()}
+      on.pointerdown={arranging.press(id, event)}
+      on.keydown={arranging.press_key(id, event)}
       on.pointerenter={hand.hover(:table(id))}
       on.pointerleave={hand.hover(none)}
       on.click={choose()}
@@ -55,6 +61,7 @@ fn outlook(id: TableId) -> Outlook? {
 }
 
 fn caption(id: TableId, free: Int) -> Text {
+  if arranging.adjoins_dragged(id) { return "adjoining" }
   match outlook(id) {
     some(:cramped) => "no room"
     some(:tense) => "feud nearby"

@@ -39,7 +39,7 @@ test "a drag that's dropped on the floor, or stopped by Escape, changes nothing"
   tab.drag(chair_of("Ada"), css(".toolbar .muted"))
   tab.hover(chair_of("Ada"))
   tab.pointer_down()
-  tab.point_at(css("#drawing svg[viewBox^='-']"), 260.0, 0.0)
+  tab.point_at(css(".plan"), 260.0, 0.0)
   expect tab.texts(css(".ghost-names")) == ["Ada"] and tab.count(css(".landing")) == 1
   tab.press("escape")
   tab.pointer_up()
@@ -49,7 +49,7 @@ test "a drag that's dropped on the floor, or stopped by Escape, changes nothing"
 
 test "a finger rests on a guest to lift them, and an interrupted touch puts them back" {
   tab = open_with(sketch(["Ada _", "_ _"]))
-  room = css("#drawing svg[viewBox^='-']")
+  room = css(".plan")
   for is_interrupted in [true, false] {
     tab.finger_down(room, 0.0, -78.0)
     test_tabs.wait(1s)

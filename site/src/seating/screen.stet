@@ -1,8 +1,10 @@
 // The main screen: who is waiting, the room, and what's worth a look.
 import extra/panes { Pane, Panes }
+import ./arranging
 import ./floor { Floor }
 import ./guest_menu { GuestMenu }
 import ./hand
+import ./table_form { TableForm }
 import ./waiting { Waiting }
 
 const layout = [
@@ -22,7 +24,10 @@ task follow_width {
 }
 
 pub view Seating() {
-  <div class="seating" on.touchmove={if hand.is_dragging { event.prevent_default() }}>
+  <div
+    class="seating"
+    on.touchmove={if hand.is_dragging or arranging.is_dragging { event.prevent_default() }}
+  >
     if @is_narrow {
       <div class="room"><Floor/></div>
       <Waiting/>
@@ -38,5 +43,6 @@ pub view Seating() {
     }
     <hand.Ghost/>
     <GuestMenu/>
+    <TableForm/>
   </div>
 }
