@@ -58,9 +58,12 @@
   padding-top: 0.5rem;
 }
 
+h2,
+h3 { font-family: var(--font-heading); }
+
 .panel-heading h2 {
   margin: 0;
-  font-size: 1.15rem;
+  font-size: 1.25rem;
 }
 
 .panel-heading .badge { font-family: var(--font-sans); }

@@ -1,7 +1,11 @@
 // Puts what the rules have found into sentences.
 import unicode
-import ./rules/guests { GuestId }
+import ./rules/concerns { Concern }
+import ./rules/guests { GuestId, HouseholdId, in_words }
+import ./rules/parties
 import ./rules/plan { Plan, Refusal }
+import ./rules/repair { Repair }
+import ./rules/tables { TableId }
 
 pub fn refusal(plan: Plan, refused: Refusal) -> Text {
   match refused {
@@ -9,7 +13,7 @@ pub fn refusal(plan: Plan, refused: Refusal) -> Text {
     :needs_no_chair(id) => "{first_name(plan, id)} doesn't need a chair."
     :pinned(id) => "{first_name(plan, id)} is pinned to that chair. Unpin them first."
     :too_few_chairs(table, free, needed) => {
-      name = plan.tables.get(table)?.name else "That table"
+      name = table_name(plan, table)
       if free == 0 {
         "{name} is full."
       } else {
@@ -23,7 +27,91 @@ pub fn first_name(plan: Plan, id: GuestId) -> Text {
   plan.guests.get(id)?.first_name else "Someone"
 }
 
+pub fn first_names(plan: Plan, ids: [GuestId]) -> Text {
+  in_words(ids.map(id => first_name(plan, id)))
+}
+
 pub fn capitalized(text: Str) -> Text {
   first = text.chars.list().first() else return ""
   unicode.upper("{first}") + (text.strip_prefix("{first}") else "")
+}
+
+pub fn headline(plan: Plan, concern: Concern) -> Text {
+  match concern {
+    :feud(one, other, :same_table) => "{pair(plan, one, other)} share a table"
+    :feud(one, other, :adjoining_tables) => "{pair(plan, one, other)} are at adjoining tables"
+    :child_alone(id, table) =>
+      "{full_name(plan, id)} has none of their adults at {table_name(plan, table)}"
+    :no_lap(id) => "Baby {first_name(plan, id)} has no lap to sit on"
+    :lonely(id, table) => "{full_name(plan, id)} knows nobody at {table_name(plan, table)}"
+    :split(household) => capitalized("{party_name(plan, household)} are at different tables")
+    :scattered(household) => capitalized("{party_name(plan, household)} aren't side by side")
+    :waiting(household) => {
+      ids = parties.party(plan, household).filter(id => not plan.seats.has(id))
+      needs = if ids.size == 1 { "needs a chair" } else { "need {ids.size} chairs" }
+      capitalized("{parties.name(plan, ids)} {needs}")
+    }
+    :empty_chairs(table, 1) => "A cancellation left an empty chair at {table_name(plan, table)}"
+    :empty_chairs(table, count) =>
+      "Cancellations left {count} empty chairs at {table_name(plan, table)}"
+  }
+}
+
+// What a repair does. It's read from the two plans, so it can't leave a move out.
+pub fn steps(repair: Repair) -> List<Text> {
+  chair_steps(repair) + move_steps(repair) + shift_steps(repair)
+}
+
+fn chair_steps(repair: Repair) -> List<Text> {
+  repair.after.tables.filter_map((id, table) => {
+    added = table.chairs - repair.before.tables[id].chairs
+    chairs = if added.abs() == 1 { "a chair" } else { "{added.abs()} chairs" }
+    if added > 0 {
+      "Add {chairs} at {table.name}"
+    } else if added < 0 {
+      "Take {chairs} away from {table.name}"
+    } else {
+      none
+    }
+  })
+}
+
+fn move_steps(repair: Repair) -> List<Text> {
+  (before, after) = (repair.before, repair.after)
+  movers = after.guests.keys().filter(id => after.table_of(id) != before.table_of(id))
+  movers.group_by(id => (after.guests[id].household, before.table_of(id))).values().map(ids => {
+    names = first_names(after, ids)
+    to = table_name(after, after.seats[ids[0]].table)
+    match before.table_of(ids[0]) {
+      some(from) => "Move {names} from {table_name(before, from)} to {to}"
+      none => "Seat {names} at {to}"
+    }
+  })
+}
+
+fn shift_steps(repair: Repair) -> List<Text> {
+  (before, after) = (repair.before, repair.after)
+  shifters = before.seats.keys().filter(id => {
+    after.table_of(id) == before.table_of(id) and after.seats[id] != before.seats[id]
+  })
+
+  shifters.group_by(id => after.seats[id].table).map((table, ids) => {
+    who = if ids.size > 3 { "{ids.size} guests" } else { first_names(after, ids) }
+
+    "Shift {who} along at {table_name(after, table)}"
+  })
+}
+
+pub fn full_name(plan: Plan, id: GuestId) -> Text {
+  plan.guests.get(id)?.full_name() else "Someone"
+}
+
+pub fn pair(plan: Plan, one: GuestId, other: GuestId) -> Text {
+  "{full_name(plan, one)} and {full_name(plan, other)}"
+}
+
+fn table_name(plan: Plan, id: TableId) -> Text { plan.tables.get(id)?.name else "That table" }
+
+fn party_name(plan: Plan, household: HouseholdId) -> Text {
+  parties.name(plan, parties.party(plan, household).filter(id => plan.seats.has(id)))
 }

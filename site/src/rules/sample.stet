@@ -11,7 +11,7 @@ const coming = """
   Funmi & Dele Adeyemi #Theo's family
   Astrid Lindqvist #Nora's family
   Erik & Maja Holm, Ebba (child), Nils (baby) #Nora's family
-  Sven & Karin Ek #Nora's family
+  Sven & Karin Ek #Nora's family #Work
   Gunnar Berg #Nora's family #Choir
   Bisi & Kunle Okafor, Tayo (child), Simi (child) #Theo's family
   Yemi Adeyemi #Theo's family

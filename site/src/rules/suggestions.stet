@@ -109,3 +109,13 @@ fn is_same_outcome(one: Repair, other: Repair) -> Bool {
   one.after.tables == other.after.tables
     and one.after.guests.all((id, _) => one.after.table_of(id) == other.after.table_of(id))
 }
+
+// The parties of two or more that a repair brings to a table where they know nobody else.
+pub fn among_strangers(repair: Repair) -> List<List<GuestId>> {
+  (before, after) = (repair.before, repair.after)
+  movers = after.guests.keys().filter(id => after.table_of(id) != before.table_of(id))
+  parties.by_household(after, movers)
+    .values()
+    .map(ids => parties.company(after, ids[0]))
+    .filter(ids => ids.size > 1 and ids.all(id => comfort(after, id) == 0))
+}

@@ -3,6 +3,7 @@ import extra/sortable/dragging
 import ../rules/plan { Refusal }
 import ../rules/tables { Coordinate, Table, TableId, room_limit }
 import ../store
+import ./advice
 import ./hand
 
 // Tables line up more easily when they move in steps.
@@ -27,7 +28,7 @@ pub live is_dragging = @grip is not none
 
 // A table as it should be drawn now.
 pub fn shown(id: TableId) -> Table? {
-  table = try store.plan.tables.get(id)
+  table = try advice.shown_plan.tables.get(id)
   if @grip?.table == id { shifted(table, @shift.0, @shift.1) } else { table }
 }
 

@@ -2,15 +2,17 @@
 import icons { Icon }
 import extra/zoomable { Zoomable }
 import ../store
+import ./advice
 import ./colors { Legend }
 import ./furniture { Furniture }
 import ./hand
+import ./marks { Marks }
 import ./table_form
 
 pub view Floor() {
   <section class="floor" id="floor" aria-label="The room">
     <Toolbar/>
-    <div class="drawing" id="drawing">
+    <div class="drawing" id="drawing" on.pointerenter={advice.point_at(none)}>
       if store.plan.tables.is_empty() {
         <div class="bare">
           <h2>"The room is empty"</h2>
@@ -39,6 +41,7 @@ view Drawing() {
         height={hand.bounds.height}
       />
       for id in store.plan.tables.keys() key id { <Furniture id={id}/> }
+      <Marks/>
     </svg>
   </Zoomable>
 }

@@ -2,7 +2,7 @@
 import ../rules/parties
 import ../rules/room
 import ../rules/tables { Seat, Table, TableId, chair_radius }
-import ../store
+import ./advice
 import ./arranging
 import ./chair { Chair, fitted }
 import ./hand
@@ -14,7 +14,7 @@ pub view Furniture(id: TableId) {
   }
 
   table = arranging.shown(id) else return
-  row = parties.row(store.plan, id)
+  row = parties.row(advice.shown_plan, id)
 
   <g class="furniture" transform="translate({table.x} {table.y})">
     <g
@@ -40,7 +40,7 @@ pub view Furniture(id: TableId) {
         <text class="free" y="15">{caption(id, row.count(chair => chair is none))}</text>
       </g>
     </g>
-    for chair in room.linked_chairs(store.plan, id) {
+    for chair in room.linked_chairs(advice.shown_plan, id) {
       from = table.chair_offset(chair)
       to = table.chair_offset((chair + 1) % table.chairs)
       <line class="link" x1={from.x} y1={from.y} x2={to.x} y2={to.y}/>

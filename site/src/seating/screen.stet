@@ -1,6 +1,7 @@
 // The main screen: who is waiting, the room, and what's worth a look.
 import extra/panes { Pane, Panes }
 import ./arranging
+import ./concern_list { ConcernList }
 import ./floor { Floor }
 import ./guest_menu { GuestMenu }
 import ./hand
@@ -10,6 +11,7 @@ import ./waiting { Waiting }
 const layout = [
   Pane { label: "Guests", size: 250, least: 200, collapses: true },
   Pane { label: "The room", least: 320 },
+  Pane { label: "Worth a look", size: 310, least: 240, collapses: true },
 ]
 
 const narrow_screen = "(max-width: 860px)"
@@ -30,13 +32,15 @@ pub view Seating() {
   >
     if @is_narrow {
       <div class="room"><Floor/></div>
+      <ConcernList/>
       <Waiting/>
     } else {
       <Panes panes={layout}>
         view pane(index) {
           match index {
             0 => <div class="side"><Waiting/></div>
-            else => <Floor/>
+            1 => <Floor/>
+            else => <ConcernList/>
           }
         }
       </Panes>

@@ -16,6 +16,8 @@ ul {
 }
 
 .party {
+  display: grid;
+  grid-template-columns: 1fr auto;
   border: 1px solid var(--border);
   border-radius: var(--radius);
   background: var(--card);
@@ -28,19 +30,24 @@ ul {
 .grip {
   display: flex;
   align-items: center;
+  justify-content: start;
   gap: 0.25rem;
   width: 100%;
   padding: 0.5rem 0.6rem 0.35rem 0.4rem;
   font-size: 0.875rem;
   font-weight: 500;
   text-align: start;
+  white-space: normal;
   overflow-wrap: anywhere;
   cursor: grab;
 }
 
 .grip :global(svg) { flex: none; color: var(--muted-foreground); }
 
+.suggest { margin: 0.2rem; }
+
 .names {
+  grid-column: 1 / -1;
   display: flex;
   flex-wrap: wrap;
   align-items: baseline;

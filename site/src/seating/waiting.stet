@@ -6,6 +6,7 @@ import ../rules/parties
 import ../rules/welcome
 import ../store
 import ../wording
+import ./advice
 import ./colors
 import ./hand
 
@@ -46,6 +47,14 @@ view Party(ids: List<GuestId>) {
     >
       <Icon name={icons.grip_vertical}/>
       {wording.capitalized(name)}
+    </button>
+    <button
+      class="ghost icon small suggest"
+      aria-label="Suggest a table for {name}"
+      data-tip="Suggest a table"
+      on.click={advice.open(:waiting(store.plan.guests[ids[0]].household))}
+    >
+      <Icon name={icons.lightbulb}/>
     </button>
     <div class="names">
       for id in ids key Int(id) { <Name id={id}/> }

@@ -1,0 +1,81 @@
+import test_tabs { BrowserTab, css, open_tab }
+import ../helpers { chair_of, open_with, rows_shown }
+import ../rules/sketch { sketch, with_feud }
+
+with test_tabs
+
+fn headlines(tab: BrowserTab) -> List<Text> { tab.texts(css(".headline")) }
+
+test "the sample's concerns are listed, marked on the plan, and can all be repaired" {
+  tab = open_tab("/")
+  expect headlines(tab)
+    == ["Gunnar Berg and Sven Ek are at adjoining tables", "Felix Grant knows nobody at Linden"]
+  expect tab.texts(css("q")) == ["The summer house, still"]
+  expect tab.count(css(".mark .flag")) == 3 and tab.count(css(".mark .feud")) == 1
+  for _ in 0..2 { tab.click(css(".offer:first-of-type")) }
+  tab.click("Seat all")
+  expect tab.is_visible("Everyone has a chair, and there's nothing left to look at.")
+}
+
+test "each kind of concern says who and where, with the gravest first" {
+  tab = open_with(
+    with_feud(sketch(["Ada Bo1 Abe Cy1 Eli-", "Eve Di Dot _"], unseated: "Dan Flo"), "Bo", "Cy")
+  )
+  expect headlines(tab) == [
+    "Bo and Cy share a table",
+    "Eli has none of their adults at Oak",
+    "Dan needs a chair",
+    "Eli & Eve are at different tables",
+    "Eve knows nobody at Elm",
+    "Ada & Abe aren't side by side",
+  ]
+}
+
+test "a repair shows its moves on the plan, does what it says, and can be undone" {
+  tab = open_with(sketch(["Ada1 Bo!2 Bea", "Cy2 Di!1 Dot"]))
+  expect tab.texts(css(".step")) == ["Move Ada from Oak to Elm.", "Move Cy from Elm to Oak."]
+  expect tab.texts(css(".offer small")) == ["Also settles: Cy knows nobody at Elm."]
+  tab.hover(css(".offer"))
+  expect tab.count(css(".arrow")) == 2
+  expect tab.texts(css(".arrival[transform='translate(260 -78)']")) == ["Ada"]
+  tab.click(css(".offer"))
+  expect rows_shown(tab) == ["Cy Bo Bea", "Ada Di Dot"] and tab.count(css(".arrow")) == 0
+  tab.click("Undo")
+  expect rows_shown(tab) == ["Ada Bo Bea", "Cy Di Dot"]
+}
+
+test "a repair warns of what it would bring, and pinning a guest withdraws it" {
+  tab = open_with(with_feud(sketch(["Ada!1 Abe Bo1", "_", "Cy Cal _"]), "Ada", "Bo"))
+  expect tab.texts(css(".offer small")) == ["But then: Bo knows nobody at Ash."]
+  tab.click(chair_of("Bo"))
+  tab.click("Pin to this chair")
+  expect tab.count(css(".offer")) == 0
+    and tab.has_text(css(".repairs"), "No small repair was found.")
+}
+
+test "a double click accepts one repair, and not the next one too" {
+  tab = open_with(sketch(["Ada1 Bo2 Bea Cy3", "Di13 Dot _ _"]))
+  tab.double_click(css(".offer:first-of-type"))
+  tab.click("Undo")
+  expect rows_shown(tab) == ["Ada Bo Bea Cy", "Di Dot _ _"]
+}
+
+test "a concern can be waved away, and brought back" {
+  tab = open_with(sketch(["Ada"]))
+  tab.click("It's fine as it is")
+  tab.reload()
+  expect headlines(tab) == [] and tab.count(css(".mark")) == 0
+  tab.click("Show 1 that you said was fine")
+  expect headlines(tab) == ["Ada knows nobody at Oak"]
+}
+
+test "a waiting household can ask for a suggestion" {
+  tab = open_with(sketch(["Bo2 Bea _ _", "Cy1 Cal _ _"], unseated: "Ada1 Abe"))
+  expect headlines(tab) == []
+  tab.click("Suggest a table for Ada & Abe")
+  expect headlines(tab) == ["Ada & Abe need 2 chairs"]
+  expect tab.texts(css(".step")) == ["Seat Ada and Abe at Elm.", "Seat Ada and Abe at Oak."]
+  expect tab.texts(css(".offer:nth-of-type(2) small"))
+    == ["But then: Ada and Abe know only each other."]
+  expect tab.count(css(".offer small")) == 1
+}
