@@ -76,3 +76,16 @@ h3 { font-family: var(--font-heading); }
 
 /* The button at the far end of a dialog's footer, such as Remove. */
 footer .apart { margin-inline-end: auto; }
+
+/* Two fields side by side. */
+.pair {
+  display: grid;
+  grid-template-columns: 1fr 1fr;
+  gap: 0.75rem;
+}
+
+/* A field that can't go inside its label. */
+.field {
+  display: grid;
+  gap: 0.375rem;
+}

@@ -2,6 +2,7 @@
 import widgets/shortcuts { Command }
 import widgets/toasts
 import widgets/tooltips
+import ./guests/guest_form { GuestForm }
 import ./masthead { Masthead }
 import ./seating/hand
 import ./seating/screen { Seating }
@@ -24,6 +25,7 @@ view Page() {
   <div class="app" on.keydown={press(event)}>
     <Masthead/>
     <main><Seating/></main>
+    <GuestForm/>
     <toasts.ToastList/>
     <tooltips.Tooltips/>
   </div>

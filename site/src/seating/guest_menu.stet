@@ -1,7 +1,10 @@
 // The menu that opens when a seated guest is clicked.
 import icons { Icon }
 import widgets/menus { MenuItem }
+import ../guests/guest_form
+import ../guests/replies
 import ../rules/guests { GuestId }
+import ../rules/parties
 import ../store
 import ./hand
 
@@ -13,6 +16,7 @@ pub fn open(id: GuestId, chair: Text) { @opened = (id, chair) }
 pub view GuestMenu() {
   (id, chair) = @opened else return
   guest = store.plan.guests.get(id) else return
+  party = hand.party_led_by(id)
 
   <menus.ContextMenu
     anchor={:element(chair)}
@@ -26,7 +30,7 @@ pub view GuestMenu() {
     if store.plan.pinned.has(id) {
       <MenuItem on.click={set_pinned(id, false)}><Icon name={icons.pin_off}/>"Unpin"</MenuItem>
     } else {
-      <Moves id={id} name={guest.first_name}/>
+      <Moves id={id} party={party} name={guest.first_name}/>
       <MenuItem on.click={set_pinned(id, true)}>
         <Icon name={icons.pin}/>"Pin to this chair"
       </MenuItem>
@@ -34,12 +38,23 @@ pub view GuestMenu() {
         <Icon name={icons.log_out}/>"Unseat"
       </MenuItem>
     }
+    <hr/>
+    <MenuItem on.click={guest_form.add_partner(id)}>
+      <Icon name={icons.user_round_plus}/>"Add a partner"
+    </MenuItem>
+    <MenuItem on.click={replies.set([id], :declined)}>
+      <Icon name={icons.user_round_x}/>"Can't come"
+    </MenuItem>
+    if party.size > 1 {
+      <MenuItem on.click={replies.set(parties.members(store.plan, guest.household), :declined)}>
+        <Icon name={icons.house}/>"None of the household can come"
+      </MenuItem>
+    }
+    <MenuItem on.click={guest_form.open(id)}><Icon name={icons.pencil}/>"Change details"</MenuItem>
   </menus.ContextMenu>
 }
 
-view Moves(id: GuestId, name: Text) {
-  party = hand.party_led_by(id)
-
+view Moves(id: GuestId, party: List<GuestId>, name: Text) {
   if party.size > 1 {
     <MenuItem on.click={hand.pick_up(party)}>
       <Icon name={icons.users}/>"Move the household"

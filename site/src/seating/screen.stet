@@ -1,6 +1,7 @@
 // The main screen: who is waiting, the room, and what's worth a look.
 import extra/panes { Pane, Panes }
 import ./arranging
+import ./awaited { Awaited }
 import ./concern_list { ConcernList }
 import ./floor { Floor }
 import ./guest_menu { GuestMenu }
@@ -34,11 +35,12 @@ pub view Seating() {
       <div class="room"><Floor/></div>
       <ConcernList/>
       <Waiting/>
+      <Awaited/>
     } else {
       <Panes panes={layout}>
         view pane(index) {
           match index {
-            0 => <div class="side"><Waiting/></div>
+            0 => <div class="side"><Waiting/><Awaited/></div>
             1 => <Floor/>
             else => <ConcernList/>
           }

@@ -1,0 +1,217 @@
+// The dialog that adds a guest, or changes one.
+import text_search
+import unicode
+import extra/text_order
+import widgets/combobox { MultiSelect, Option }
+import widgets/dialog
+import ../rules/circles
+import ../rules/guests { Age, Guest, GuestId, HouseholdId, Name, Reply }
+import ../rules/parties
+import ../store
+import ../wording
+import ./replies
+
+// The ids that a <select> chooses are plain numbers here. No household means a new one.
+data Draft {
+  id: GuestId? = none,
+  title: Text = "Add a guest",
+  first_name: Text = "",
+  last_name: Text = "",
+  household: Int? = none,
+  age: Age = :adult,
+  reply: Reply = :attending,
+  circles: List<Text> = [],
+  lap: Int? = none,
+}
+
+var draft: Draft? = none
+var lacks_name = false
+
+pub fn add() { show(Draft {}) }
+
+// A partner isn't put in the guest's circles, since they may not know anyone there.
+pub fn add_partner(id: GuestId) {
+  guest = store.plan.guests.get(id) else return
+  show(Draft { title: "Add a partner for {guest.first_name}", household: Int(guest.household) })
+}
+
+pub fn open(id: GuestId) {
+  guest = store.plan.guests.get(id) else return
+  show(Draft {
+    id,
+    title: "Change {guest.first_name}'s details",
+    first_name: guest.first_name,
+    last_name: guest.last_name,
+    household: Int(guest.household),
+    age: guest.age,
+    reply: guest.reply,
+    circles: guest.circles,
+    lap: guest.lap.map(adult => Int(adult)),
+  })
+}
+
+fn show(opened: Draft) { (@draft, @lacks_name) = (opened, false) }
+
+// Returns the guest's household, or none if they weren't saved.
+fn save() -> HouseholdId? {
+  entered = copy (try @draft)
+  first_name = Name.of(unicode.trim(entered.first_name)) else {
+    @lacks_name = true
+    Window.focus("first-name")
+    return none
+  }
+
+  guest = Guest {
+    first_name,
+    last_name: unicode.trim(entered.last_name),
+    household: entered.household.map(it => HouseholdId(it)) else store.plan.unused_household(),
+    age: entered.age,
+    reply: entered.reply,
+    circles: circles.spelled_as_before(store.plan, entered.circles),
+    lap: entered.lap.map(it => GuestId(it)),
+  }
+
+  is_saved = replies.record(it => match entered.id {
+    some(id) => it.change_guest(id, guest)
+    none => _ = it.plan.add_guest(guest)
+  })
+
+  if is_saved { guest.household } else { none }
+}
+
+fn save_and_close() {
+  if save() is not none { @draft = none }
+}
+
+fn save_and_go_on() {
+  household = save() else return
+  saved = copy (@draft else return)
+  show(Draft {
+    ..saved,
+    title: "Add to the household",
+    first_name: "",
+    household: Int(household),
+    age: :adult,
+  })
+
+  Window.focus("first-name")
+}
+
+fn remove(id: GuestId) {
+  replies.record(it => it.remove_guest(id))
+  @draft = none
+}
+
+pub view GuestForm() {
+  if @draft is some(draft) {
+    <dialog.Dialog aria-label={draft.title} on.close={@draft = none}>
+      <form on.submit={save_and_close()}>
+        <h2>{draft.title}</h2>
+        <div class="pair">
+          <label>
+            "First name"
+            <input
+              id="first-name"
+              autofocus
+              autocomplete="off"
+              maxlength="60"
+              value={edit draft.first_name}
+            />
+          </label>
+          <label>
+            "Last name" <input autocomplete="off" maxlength="60" value={edit draft.last_name}/>
+          </label>
+        </div>
+        if @lacks_name {
+          <p class="alert danger" role="alert">"Give the guest a first name."</p>
+        }
+        <div class="pair">
+          <label>
+            "Age"
+            <select value={edit draft.age}>
+              for age in Age.all { <option value={age.name}>{age.label}</option> }
+            </select>
+          </label>
+          <label>
+            "Reply"
+            <select value={edit draft.reply}>
+              for reply in Reply.all { <option value={reply.name}>{reply.label}</option> }
+            </select>
+          </label>
+        </div>
+        <HouseholdField household={edit draft.household}/>
+        if draft.age == :baby and draft.household is some(household) {
+          <LapField household={HouseholdId(household)} lap={edit draft.lap}/>
+        }
+        <CirclesField chosen={edit draft.circles}/>
+        <footer>
+          if draft.id is some(id) {
+            <button type="button" class="ghost danger apart" on.click={remove(id)}>"Remove"</button>
+          } else {
+            <button type="button" class="ghost apart" on.click={save_and_go_on()}>
+              "Save, and add a housemate"
+            </button>
+          }
+          <button type="button" on.click={@draft = none}>"Cancel"</button>
+          <button class="primary">"Save"</button>
+        </footer>
+      </form>
+    </dialog.Dialog>
+  }
+}
+
+// Each household's id and name, in order of name.
+fn households() -> List<(Int, Text)> {
+  var named = parties.by_household(store.plan, store.plan.guests.keys())
+    .map((household, ids) => (Int(household), wording.capitalized(parties.name(store.plan, ids))))
+
+  text_order.sort_by(edit named, ((_, name)) => name)
+  named
+}
+
+view HouseholdField(edit household: Int?) {
+  <label>
+    "Household"
+    <select value={edit @household}>
+      <option value="">"A new household"</option>
+      for (id, name) in households() key id { <option value="{id}">{name}</option> }
+    </select>
+  </label>
+}
+
+view LapField(household: HouseholdId, edit lap: Int?) {
+  <label>
+    "On whose lap"
+    <select value={edit @lap}>
+      <option value="">"Any adult of the household"</option>
+      for id in parties.members(store.plan, household) key id {
+        if store.plan.guests[id].age == :adult {
+          <option value="{Int(id)}">{wording.full_name(store.plan, id)}</option>
+        }
+      }
+    </select>
+  </label>
+}
+
+view CirclesField(edit chosen: List<Text>) {
+  var query = ""
+  live known = circles.all(store.plan).map(circle => copy circle.name)
+
+  <div class="field">
+    <label for="guest-circles">"Circles"</label>
+    <MultiSelect
+      id="guest-circles"
+      allows_custom={true}
+      no_options=""
+      chosen={@chosen.map(as_option)}
+      options={@known.filter(name => text_search.contains(name, @query)).map(as_option)}
+      on.search={@query = value}
+      on.change={@chosen = value.map(option => copy option.value)}
+    />
+    <small class="muted">
+      "Groups who all know each other, such as “Choir”. Type a name to start one."
+    </small>
+  </div>
+}
+
+fn as_option(name: Text) -> Option { Option { value: name, label: name } }

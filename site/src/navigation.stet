@@ -1,0 +1,9 @@
+// Which of the page's screens is showing.
+pub table Screen | label: Str {
+  seating        | "Seating"
+  guests         | "Guests"
+}
+
+pub var screen = Screen.seating
+
+pub fn go_to(chosen: Screen) { @screen = chosen }
