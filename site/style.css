@@ -44,10 +44,16 @@
   height: 100dvh;
 }
 
-.app > main {
+.screen {
   flex: 1;
   min-height: 0;
+  margin: 0;
+  padding: 0;
+  overflow: auto;
 }
+
+.flow > header h2 { font-size: 1.75rem; }
+dialog h2 { font-size: 1.3rem; }
 
 .panel-heading {
   display: flex;

@@ -1,9 +1,12 @@
 // A seating planner for a wedding. The rules are in rules/, and what's saved is in store.stet.
 import widgets/shortcuts { Command }
+import widgets/tabs
 import widgets/toasts
 import widgets/tooltips
 import ./guests/guest_form { GuestForm }
+import ./guests/guest_list { GuestList }
 import ./masthead { Masthead }
+import ./navigation
 import ./seating/hand
 import ./seating/screen { Seating }
 import ./store { Direction }
@@ -24,7 +27,12 @@ fn press(event: KeyEvent) {
 view Page() {
   <div class="app" on.keydown={press(event)}>
     <Masthead/>
-    <main><Seating/></main>
+    <tabs.Panel id="screens" class="screen" key={navigation.screen}>
+      match navigation.screen {
+        :seating => <Seating/>
+        :guests => <GuestList/>
+      }
+    </tabs.Panel>
     <GuestForm/>
     <toasts.ToastList/>
     <tooltips.Tooltips/>

@@ -35,3 +35,11 @@ h1 :global(svg) {
   grid-area: 1 / 3;
   justify-content: end;
 }
+
+.screens { border: none; box-shadow: none; }
+
+@media (max-width: 860px) {
+  .masthead { grid-template-columns: minmax(0, 1fr) auto; padding-bottom: 0; }
+  .tools { grid-area: 1 / 2; }
+  .screens { grid-column: 1 / -1; }
+}

@@ -1,10 +1,22 @@
 // The bar along the top of the page.
 import icons { Icon }
+import widgets/tabs
+import ./navigation { Screen }
 import ./store
 
 pub view Masthead() {
   <header class="masthead">
     <h1><Icon name={icons.heart}/><span>{store.wedding.couple}</span></h1>
+    <tabs.Tabs
+      id="screens"
+      class="screens"
+      aria-label="Screens"
+      items={Screen.all}
+      selected={navigation.screen}
+      on.select={navigation.go_to(value)}
+    >
+      view label(screen) { {screen.label} }
+    </tabs.Tabs>
     <div class="tools">
       <button
         class="ghost icon"

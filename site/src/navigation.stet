@@ -1,4 +1,6 @@
 // Which of the page's screens is showing.
+import ./seating/hand
+
 pub table Screen | label: Str {
   seating        | "Seating"
   guests         | "Guests"
@@ -6,4 +8,7 @@ pub table Screen | label: Str {
 
 pub var screen = Screen.seating
 
-pub fn go_to(chosen: Screen) { @screen = chosen }
+pub fn go_to(chosen: Screen) {
+  hand.let_go()
+  @screen = chosen
+}

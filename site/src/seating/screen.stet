@@ -10,7 +10,7 @@ import ./table_form { TableForm }
 import ./waiting { Waiting }
 
 const layout = [
-  Pane { label: "Guests", size: 250, least: 200, collapses: true },
+  Pane { label: "Waiting guests", size: 250, least: 200, collapses: true },
   Pane { label: "The room", least: 320 },
   Pane { label: "Worth a look", size: 310, least: 240, collapses: true },
 ]
@@ -27,7 +27,7 @@ task follow_width {
 }
 
 pub view Seating() {
-  <div
+  <main
     class="seating"
     on.touchmove={if hand.is_dragging or arranging.is_dragging { event.prevent_default() }}
   >
@@ -50,5 +50,5 @@ pub view Seating() {
     <hand.Ghost/>
     <GuestMenu/>
     <TableForm/>
-  </div>
+  </main>
 }

@@ -1,0 +1,10 @@
+.reply {
+  min-height: 1.9rem;
+  padding-block: 0;
+  border-color: transparent;
+  box-shadow: none;
+}
+
+.attending { background-color: var(--success-soft); }
+.awaited { background-color: var(--warning-soft); }
+.declined { background-color: var(--secondary); }
