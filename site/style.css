@@ -52,7 +52,8 @@
   overflow: auto;
 }
 
-.flow > header h2 { font-size: 1.75rem; }
+.flow hgroup h2 { font-size: 1.75rem; }
+.flow .columns > section { border-top: none; padding-top: 0; }
 dialog h2 { font-size: 1.3rem; }
 
 .panel-heading {

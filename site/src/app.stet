@@ -10,6 +10,7 @@ import ./navigation
 import ./seating/hand
 import ./seating/screen { Seating }
 import ./store { Direction }
+import ./ties/ties { Ties }
 
 const commands = [
   Command { id: Direction.back, label: "Undo", keys: "mod+z" },
@@ -31,6 +32,7 @@ view Page() {
       match navigation.screen {
         :seating => <Seating/>
         :guests => <GuestList/>
+        :ties => <Ties/>
       }
     </tabs.Panel>
     <GuestForm/>

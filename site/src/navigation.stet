@@ -4,6 +4,7 @@ import ./seating/hand
 pub table Screen | label: Str {
   seating        | "Seating"
   guests         | "Guests"
+  ties           | "Friends & feuds"
 }
 
 pub var screen = Screen.seating

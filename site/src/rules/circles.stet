@@ -19,7 +19,11 @@ pub fn all(plan: Plan) -> List<Circle> {
 
 // Typing "choir" joins the circle "Choir", and doesn't start another.
 pub fn spelled_as_before(plan: Plan, typed: [Text]) -> List<Text> {
-  var known = all(plan).map(circle => copy circle.name), names = List<Text>()
+  spelled_like(all(plan).map(circle => copy circle.name), typed)
+}
+
+fn spelled_like(take known: List<Text>, typed: [Text]) -> List<Text> {
+  var names = List<Text>()
   for text in typed {
     name = unicode.trim(text)
     if name.is_empty() { continue }
@@ -31,19 +35,16 @@ pub fn spelled_as_before(plan: Plan, typed: [Text]) -> List<Text> {
   names
 }
 
-pub fn remove(edit plan: Plan, name: Str) {
+// Adds a circle, or puts it in the place of another. If there's already one of its name, its
+// members join that. A circle with no members is gone.
+pub fn save(edit plan: Plan, circle: Circle, replaces: Text? = none) {
+  others = all(plan).map(it => copy it.name).filter(name => replaces != name)
+  names = spelled_like(others, [circle.name])
   for id, guest in copy plan.guests {
-    if guest.circles.has(name) {
-      plan.change_guest(id, Guest { ..guest, circles: guest.circles.filter(it => it != name) })
-    }
-  }
-}
+    joined = if circle.members.has(id) { names } else { [] }
 
-// If there's already a circle of that name, these members join it.
-pub fn add(edit plan: Plan, circle: Circle) {
-  for id in circle.members {
-    guest = copy plan.guests.get(id) else continue
-    names = spelled_as_before(plan, guest.circles + [circle.name])
-    plan.change_guest(id, Guest { ..guest, circles: names })
+    // A renamed circle keeps its place, since a guest's first circle gives them their color.
+    renamed = guest.circles.flat_map(name => if replaces == name { copy joined } else { [name] })
+    plan.change_guest(id, Guest { ..guest, circles: spelled_like(others, renamed + joined) })
   }
 }

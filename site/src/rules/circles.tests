@@ -8,11 +8,18 @@ test "a circle's name is spelled as it was first, and given only once" {
 test "circles are listed by name, and can be added, merged and removed" {
   var wedding = sketch(["Ada21 Bo2 Cy"])
   (ada, bo, cy) = (id_of(wedding, "Ada"), id_of(wedding, "Bo"), id_of(wedding, "Cy"))
-  add(edit wedding.plan, Circle { name: "circle 1", members: [ada, cy] })
+  save(edit wedding.plan, Circle { name: "circle 1", members: [ada, cy] })
   expect all(wedding.plan) == [
     Circle { name: "Circle 1", members: [ada, cy] },
     Circle { name: "Circle 2", members: [ada, bo] },
   ]
-  remove(edit wedding.plan, "Circle 1")
+  save(edit wedding.plan, Circle { name: "", members: [] }, replaces: "Circle 1")
   expect all(wedding.plan).map(circle => circle.members) == [[ada, bo]]
+}
+
+test "a circle that's renamed, even just by a capital, keeps its place among a guest's circles" {
+  var wedding = sketch(["Ada21"])
+  ada = id_of(wedding, "Ada")
+  save(edit wedding.plan, Circle { name: "CIRCLE 2", members: [ada] }, replaces: "Circle 2")
+  expect wedding.plan.guests[ada].circles == ["CIRCLE 2", "Circle 1"]
 }

@@ -4,7 +4,7 @@ import json { Json }
 import ./concerns { Concern }
 import ./guests { Guest, GuestId }
 import ./parties
-import ./plan { Plan }
+import ./plan { Plan, Refusal }
 import ./repair { Repair }
 import ./tables { Seat }
 
@@ -32,6 +32,7 @@ pub fn Wedding.are_feuding(self, first: GuestId, second: GuestId) -> Bool {
 
 // Entering the same two people again replaces their note.
 pub fn Wedding.keep_apart(edit self, take feud: Feud) {
+  if not @plan.guests.has(feud.one) or not @plan.guests.has(feud.other) { fail Refusal.gone }
   @feuds.retain(known => not known.is_between(feud.one, feud.other))
   @feuds.push(feud)
 }

@@ -1,0 +1,93 @@
+// The circles of friends, and the dialog that changes one.
+import icons { Icon }
+import widgets/dialog
+import ../rules/circles { Circle }
+import ../rules/guests { GuestId }
+import ../seating/colors
+import ../store
+import ../wording
+import ./guest_picker { GuestPicker }
+
+// `was` is the name that the circle had, or none for a new one.
+data Draft { was: Text? = none, name: Text = "", members: List<GuestId> = [] }
+
+var draft: Draft? = none
+
+live outsiders = store.plan.guests.keys().filter(id => {
+  guest = store.plan.guests[id]
+  guest.circles.is_empty() and guest.age == :adult and guest.reply != :declined
+})
+
+pub view CircleList() {
+  <section class="wide">
+    <header>
+      <hgroup>
+        <h2>"Circles"</h2>
+        <p>
+          "Everyone in a circle knows everyone else in it. That's how lonely guests are noticed."
+        </p>
+      </hgroup>
+      <button on.click={@draft = Draft {}}><Icon name={icons.plus}/>"Add a circle"</button>
+    </header>
+    <ul class="circles">
+      for circle in circles.all(store.plan) { <CircleCard circle={circle}/> }
+    </ul>
+    if not @outsiders.is_empty() {
+      <p class="note outsiders">"In no circle yet: {names_of(@outsiders)}."</p>
+    }
+    <CircleForm/>
+  </section>
+}
+
+fn names_of(ids: [GuestId]) -> Text { ids.map(id => wording.full_name(store.plan, id)).join(", ") }
+
+view CircleCard(circle: Circle) {
+  <li class="circle tone-{colors.hue_of_circle(circle.name)}">
+    <h3>{circle.name} " " <small>"{circle.members.size}"</small></h3>
+    <button
+      class="ghost icon small"
+      aria-label="Change {circle.name}"
+      on.click={@draft = Draft { was: circle.name, name: circle.name, members: circle.members }}
+    >
+      <Icon name={icons.pencil}/>
+    </button>
+    <p>{names_of(circle.members)}</p>
+  </li>
+}
+
+fn save(entered: Draft) {
+  circle = Circle { name: entered.name, members: entered.members }
+  store.change(it => circles.save(edit it.plan, circle, replaces: entered.was))
+  @draft = none
+}
+
+view CircleForm() {
+  if @draft is some(draft) {
+    title = if draft.was is none { "Add a circle" } else { "Change this circle" }
+
+    <dialog.Dialog aria-label={title} on.close={@draft = none}>
+      <form on.submit={save(draft)}>
+        <h2>{title}</h2>
+        <label>
+          "Name" <input autofocus maxlength="40" placeholder="University" value={edit draft.name}/>
+        </label>
+        <GuestPicker id="members" label="Who is in it" chosen={edit draft.members}/>
+        <footer>
+          if draft.was is not none {
+            <button
+              type="button"
+              class="ghost danger apart"
+              on.click={save(Draft { was: draft.was })}
+            >
+              "Remove"
+            </button>
+          }
+          <button type="button" on.click={@draft = none}>"Cancel"</button>
+          <button class="primary" disabled={draft.name.is_blank() or draft.members.is_empty()}>
+            "Save"
+          </button>
+        </footer>
+      </form>
+    </dialog.Dialog>
+  }
+}

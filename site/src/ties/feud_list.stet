@@ -1,0 +1,84 @@
+// The people who are best kept apart.
+import icons { Icon }
+import ../rules/concerns
+import ../rules/guests { GuestId }
+import ../rules/wedding { Feud }
+import ../store
+import ../wording
+import ./guest_picker { GuestPicker }
+
+pub view FeudList() {
+  <section>
+    <header>
+      <hgroup>
+        <h2>"Best kept apart"</h2>
+        <p><Icon name={icons.lock}/>" Only for your eyes. None of this is ever printed."</p>
+      </hgroup>
+    </header>
+    <ul class="list" tabindex="-1">
+      for feud in store.wedding.feuds key (feud.one, feud.other) { <FeudRow feud={feud}/> }
+    </ul>
+    <FeudForm/>
+  </section>
+}
+
+view FeudRow(feud: Feud) {
+  names = wording.pair(store.plan, feud.one, feud.other)
+
+  <li class="feud">
+    <div>
+      {names}
+      if feud.note != "" { <small>{feud.note}</small> }
+    </div>
+    if store.plan.table_of(feud.one) is some(here)
+        and store.plan.table_of(feud.other) is some(there) {
+      match concerns.nearness(store.plan, here, there) {
+        some(:same_table) => <span class="badge danger">"Same table"</span>
+        some(:adjoining_tables) => <span class="badge danger">"Adjoining"</span>
+        none => <span class="badge success">"Well apart"</span>
+      }
+    }
+    <button
+      class="ghost icon small"
+      aria-label="Stop keeping {names} apart"
+      data-tip="They've made up"
+      on.click={
+        if event.click_count <= 1 { store.change(it => it.feuds.retain(other => other != feud)) }
+      }
+    >
+      <Icon name={icons.x}/>
+    </button>
+  </li>
+}
+
+view FeudForm() {
+  var ones = List<GuestId>()
+  var others = List<GuestId>()
+  var note = ""
+  var problem: Text? = none
+
+  fn add() {
+    @problem = problem_with(@ones, @others)
+    if @problem is not none { return }
+    feuds = @ones.flat_map(one => @others.map(other => Feud { one, other, note: @note.trim() }))
+    if store.change(it => for feud in feuds { it.keep_apart(feud) }) {
+      (@ones, @others, @note) = ([], [], "")
+    }
+  }
+
+  <form class="card" on.submit={add()}>
+    <GuestPicker id="ones" label="Keep" chosen={edit @ones}/>
+    <GuestPicker id="others" label="Away from" chosen={edit @others}/>
+    <label>
+      "A note to yourselves" <input maxlength="200" placeholder="Optional" value={edit @note}/>
+    </label>
+    if @problem is some(message) { <p class="alert danger" role="alert">{message}</p> }
+    <button>"Keep them apart"</button>
+  </form>
+}
+
+fn problem_with(ones: [GuestId], others: [GuestId]) -> Text? {
+  if ones.is_empty() or others.is_empty() { return "Choose a guest for each side." }
+  both = try ones.first_where(id => others.has(id))
+  "{wording.first_name(store.plan, both)} can't be on both sides."
+}
