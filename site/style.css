@@ -96,3 +96,16 @@ footer .apart { margin-inline-end: auto; }
   display: grid;
   gap: 0.375rem;
 }
+
+/*
+ * Notes about feuds must never be printed. So on paper the whole app is hidden, with its dialogs,
+ * menus and toasts, and only the sheet shows. Anything new belongs inside .app.
+ */
+@media screen {
+  .on-paper { display: none; }
+}
+
+@media print {
+  @page { margin: 14mm; }
+  .app { display: none !important; }
+}

@@ -7,6 +7,7 @@ import ./guests/guest_form { GuestForm }
 import ./guests/guest_list { GuestList }
 import ./masthead { Masthead }
 import ./navigation
+import ./print/printing { OnPaper, Printing }
 import ./seating/hand
 import ./seating/screen { Seating }
 import ./store { Direction }
@@ -26,17 +27,21 @@ fn press(event: KeyEvent) {
 }
 
 view Page() {
-  <div class="app" on.keydown={press(event)}>
-    <Masthead/>
-    <tabs.Panel id="screens" class="screen" key={navigation.screen}>
-      match navigation.screen {
-        :seating => <Seating/>
-        :guests => <GuestList/>
-        :ties => <Ties/>
-      }
-    </tabs.Panel>
-    <GuestForm/>
-    <toasts.ToastList/>
-    <tooltips.Tooltips/>
+  <div on.keydown={press(event)}>
+    <div class="app">
+      <Masthead/>
+      <tabs.Panel id="screens" class="screen" key={navigation.screen}>
+        match navigation.screen {
+          :seating => <Seating/>
+          :guests => <GuestList/>
+          :ties => <Ties/>
+          :print => <Printing/>
+        }
+      </tabs.Panel>
+      <GuestForm/>
+      <toasts.ToastList/>
+      <tooltips.Tooltips/>
+    </div>
+    <OnPaper/>
   </div>
 }

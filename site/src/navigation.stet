@@ -5,6 +5,7 @@ pub table Screen | label: Str {
   seating        | "Seating"
   guests         | "Guests"
   ties           | "Friends & feuds"
+  print          | "Print"
 }
 
 pub var screen = Screen.seating

@@ -4,12 +4,14 @@ import storage
 import extra/undo
 import widgets/toasts
 import ./rules/concerns
+import ./rules/paper { Card, Printed }
 import ./rules/plan { Refusal }
 import ./rules/sample { sample }
 import ./rules/wedding { Wedding }
 import ./wording
 
-data Saved is Json { wedding: Wedding, is_sample: Bool = false }
+// `printed` is beside the wedding so that Undo, which can't unprint a card, leaves it alone.
+data Saved is Json { wedding: Wedding, printed: Printed = Printed {}, is_sample: Bool = false }
 
 const first_visit = Saved { wedding: sample(), is_sample: true }
 
@@ -21,6 +23,7 @@ pub live can_undo = @history.can_undo()
 pub live can_redo = @history.can_redo()
 pub live wedding = @slot.value.wedding
 pub live plan = @wedding.plan
+pub live printed = @slot.value.printed
 
 // Returns false if the change was refused. Then none of it is made, and the person is told why.
 pub fn change(make_change: pure fn(edit Wedding) fails Refusal) -> ignorable Bool {
@@ -50,4 +53,10 @@ pub fn step(direction: Direction) {
   }
 
   if has_moved { @slot.change(saved => saved.wedding = copy restored) }
+}
+
+pub fn record_printing(cards: List<Card>) { @slot.change(saved => saved.printed.add(cards)) }
+
+pub fn throw_away_outdated_cards() {
+  @slot.change(saved => saved.printed.throw_away_outdated(saved.wedding.plan))
 }

@@ -97,8 +97,15 @@ pub fn changed_cards(plan: Plan, printed: Printed) -> List<Card> {
 
 // The printed cards that should be thrown away.
 pub fn outdated_cards(plan: Plan, printed: Printed) -> List<Card> {
+  claim every card in printed.latest + printed.replaced {
+    cards(plan).has(card) or result.has(card)
+  }
+
+  // Nobody is told to throw away a card that's right.
+  claim every card in result { not cards(plan).has(card) }
+
   current = cards(plan)
-  printed.replaced + printed.latest.filter(card => not current.has(card))
+  (printed.latest + printed.replaced).filter(card => not current.has(card))
 }
 
 pub fn Printed.add(edit self, batch: [Card]) {

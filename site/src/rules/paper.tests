@@ -57,7 +57,7 @@ test "a guest who moves back needs a card again, if theirs was replaced meanwhil
     printed.add(changed_cards(wedding.plan, printed))
   }
 
-  expect words(outdated_cards(wedding.plan, printed)) == ["Ada at Oak", "Ada at Elm"]
+  expect words(outdated_cards(wedding.plan, printed)) == ["Ada at Elm"]
   printed.throw_away_outdated(wedding.plan)
   expect outdated_cards(wedding.plan, printed) == [] and changed_cards(wedding.plan, printed) == []
 }

@@ -1,0 +1,123 @@
+// The screen for choosing what to print, and for keeping track of the cards that have been printed.
+import icons { Icon }
+import ../rules/paper { Card }
+import ../rules/printout { Choice }
+import ../store
+import ./sheet { Sheet }
+
+var choice = Choice.seating_list
+
+// The cards that were last sent to the printer. A browser doesn't say whether they came out, so
+// they count as printed only when the person says so.
+var sent = List<Card>()
+
+live chosen = printout.of(store.wedding, store.printed, @choice)
+live changed = paper.changed_cards(store.plan, store.printed)
+live outdated = paper.outdated_cards(store.plan, store.printed)
+
+live is_blank = match @chosen {
+  :list(_, entries) => entries.is_empty()
+  :cards(cards) => cards.is_empty()
+}
+
+// The browser's own Print command prints the same sheet as the button does.
+task notice_printing {
+  loop {
+    await Window.wait_for(["beforeprint"])
+    note_sent()
+  }
+}
+
+fn note_sent() {
+  if @chosen is :cards(cards) { @sent = copy cards }
+}
+
+fn print() {
+  note_sent()
+  Window.print()
+}
+
+fn confirm_sent() {
+  store.record_printing(@sent)
+  @sent = []
+}
+
+// This is all that the print styles leave showing, whichever screen is open.
+pub view OnPaper() {
+  <div class="on-paper"><Sheet printout={@chosen}/></div>
+}
+
+pub view Printing() {
+  <main class="printing">
+    <div class="controls stack">
+      <h2>"Print"</h2>
+      <div class="choices" role="group" aria-label="What to print">
+        for option in Choice.all {
+          <button
+            class="plain choice"
+            aria-label={option.label}
+            aria-pressed={@choice == option}
+            on.click={@choice = option}
+          >
+            <b>{option.label}</b>
+            <small>{summary(option)}</small>
+          </button>
+        }
+      </div>
+      <button class="primary" disabled={@is_blank} on.click={print()}>
+        <Icon name={icons.printer}/>"Print this"
+      </button>
+      <Reminders/>
+      <p class="note"><Icon name={icons.lock}/>" Who is kept apart, and why, is never printed."</p>
+    </div>
+    <div class="preview">
+      if @is_blank { <p class="nothing">{why_blank()}</p> } else { <Sheet printout={@chosen}/> }
+    </div>
+  </main>
+}
+
+fn summary(option: Choice) -> Text {
+  match option {
+    :seating_list =>
+      "{paper.seating_list(store.plan).size.with_noun("guest", "guests")}, from A to Z"
+    :changed_cards => "{@changed.size.with_noun("card", "cards")} not yet printed"
+    :all_cards => "{store.plan.seats.size.with_noun("card", "cards")}, to cut and fold"
+  }
+}
+
+fn why_blank() -> Text {
+  if @choice == :seating_list { return "Nobody has said that they're coming yet." }
+  if store.plan.seats.is_empty() {
+    "Nobody has a chair yet."
+  } else {
+    "Every place card is up to date."
+  }
+}
+
+view Reminders() {
+  unseated = store.plan.unseated().size
+
+  if not @sent.is_empty() {
+    <div class="card stack" role="status">
+      <p>"Did the {@sent.size.with_noun("card", "cards")} come out properly?"</p>
+      <div class="row">
+        <button class="primary small" on.click={confirm_sent()}>"Yes, mark as printed"</button>
+        <button class="ghost small" on.click={@sent = []}>"No"</button>
+      </div>
+    </div>
+  }
+  if unseated > 0 {
+    <p class="alert warning">"{unseated.with_noun("guest is", "guests are")} still unseated."</p>
+  }
+  if not @outdated.is_empty() {
+    <div class="card stack">
+      <b>"Throw these old cards away"</b>
+      <ul class="outdated">
+        for i, card in @outdated key i { <li>"{card.name}, {card.table}"</li> }
+      </ul>
+      <button class="small" on.click={store.throw_away_outdated_cards()}>
+        "I've thrown them away"
+      </button>
+    </div>
+  }
+}

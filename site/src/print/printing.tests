@@ -1,0 +1,106 @@
+import test_tabs { BrowserTab, css, open_tab }
+import ../helpers { chair_of, open_with }
+import ../rules/sketch { sketch }
+import ../rules/wedding { Wedding }
+
+with test_tabs
+
+fn cards_shown(tab: BrowserTab) -> List<Text> { tab.texts(css(".front .guest")) }
+
+fn print_changed_cards(tab: BrowserTab) {
+  tab.click("Print")
+  tab.click("Changed place cards")
+  tab.click("Print this")
+}
+
+fn move(tab: BrowserTab, name: Str, to: Str) {
+  tab.click("Seating")
+  tab.click(chair_of(name))
+  tab.click("Move {name}")
+  tab.click(to)
+}
+
+test "the list is alphabetical, and has babies and the unseated" {
+  tab = open_with(sketch(["Cy Bo", "Ada"], unseated: "Di Ari~"))
+  tab.click("Print")
+  expect tab.texts(css(".entry"))
+    == ["Ada Elm", "Ari (on a lap) Elm", "Bo Oak", "Cy Oak", "Di unseated"]
+  expect tab.texts(css(".initial")) == ["A", "B", "C", "D"]
+  expect tab.texts(css(".choice small"))
+    == ["5 guests, from A to Z", "3 cards not yet printed", "3 cards, to cut and fold"]
+  expect tab.is_visible("1 guest is still unseated.")
+}
+
+test "only the cards that changed are printed again, and the old ones are listed" {
+  set_time_limit(120s)
+  tab = open_with(sketch(["Ada Bo Cy _", "_"]))
+  print_changed_cards(tab)
+  tab.click("No")
+  expect cards_shown(tab) == ["Ada", "Bo", "Cy"]
+  tab.click("Print this")
+  tab.click("Yes, mark as printed")
+  expect tab.is_visible("Every place card is up to date.") and tab.is_disabled("Print this")
+
+  tab.reload()
+  move(tab, "Ada", "Empty, Oak chair 4")
+  move(tab, "Bo", "Table Elm")
+  print_changed_cards(tab)
+  expect cards_shown(tab) == ["Bo"] and tab.has_text(css(".front .at"), "Elm")
+  tab.click("Yes, mark as printed")
+  expect tab.texts(css(".outdated li")) == ["Bo, Oak"]
+  tab.click("I've thrown them away")
+  expect not tab.is_visible(css(".outdated"))
+
+  // Undo takes back the move, but it can't unprint a card.
+  tab.click("Undo")
+  expect cards_shown(tab) == ["Bo"] and tab.texts(css(".outdated li")) == ["Bo, Elm"]
+  tab.click("All place cards")
+  expect cards_shown(tab) == ["Bo", "Cy", "Ada"]
+}
+
+test "a card that changes between printing and saying so is still to be printed" {
+  tab = open_with(sketch(["Ada Bo", "_"]))
+  print_changed_cards(tab)
+  move(tab, "Bo", "Table Elm")
+  tab.click("Print")
+  tab.click("Yes, mark as printed")
+  expect cards_shown(tab) == ["Bo"]
+}
+
+test "an empty wedding has nothing to print" {
+  tab = open_with(Wedding {})
+  tab.click("Print")
+  expect tab.is_visible("Nobody has said that they're coming yet.")
+    and tab.is_disabled("Print this")
+}
+
+// All the text that the browser would put on paper.
+fn on_paper(tab: BrowserTab) -> List<Text> {
+  tab.set_printing(true)
+  text = tab.texts(css("body"))
+  tab.set_printing(false)
+  text
+}
+
+test "the browser's own Print gives only the sheet, whatever is on the screen" {
+  set_time_limit(120s)
+  tab = open_tab("/")
+  expect tab.has_text(css("body"), "The summer house")
+  sheet = on_paper(tab)
+  expect sheet[0].starts_with("Nora & Theo") and sheet[0].ends_with("Weber, Jonas Rowan")
+  expect not sheet[0].contains("summer house") and not sheet[0].contains("adjoining")
+
+  tab.click(chair_of("Sven"))
+  expect on_paper(tab) == sheet
+  tab.click("Change details")
+  expect on_paper(tab) == sheet
+  tab.click("Cancel")
+  for screen in ["Guests", "Friends & feuds", "Print"] {
+    tab.click(screen)
+    expect on_paper(tab) == sheet
+  }
+
+  tab.click("All place cards")
+  expect on_paper(tab)[0].starts_with("Ingrid Lindqvist")
+  expect tab.is_visible("Did the 42 cards come out properly?")
+}

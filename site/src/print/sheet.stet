@@ -1,0 +1,49 @@
+// What goes on paper. It's drawn from a Printout alone, so don't import the store here.
+import ../rules/paper { Card, Entry }
+import ../rules/printout { Printout }
+
+pub view Sheet(printout: Printout) {
+  <div class="sheet">
+    match printout {
+      :list(couple, entries) => <SeatingList couple={couple} entries={entries}/>
+      :cards(cards) => <div class="cards">
+        for card in cards { <PlaceCard card={card}/> }
+      </div>
+    }
+  </div>
+}
+
+view SeatingList(couple: Text, entries: List<Entry>) {
+  <header>
+    if couple != "" { <p class="couple">{couple}</p> }
+    <p class="greeting">"Please find your table"</p>
+  </header>
+  <div class="letters">
+    for at, group in entries.chunks_by(entry => entry.initial()).map(it => it.list()) key at {
+      <div class="letter">
+        <p class="initial">{group[0].initial()}</p>
+        for entry in group {
+          <p class="entry">
+            <span>
+              {entry.name}
+              if entry.is_on_lap { <small>" (on a lap)"</small> }
+            </span>
+            <span class="leader"></span>
+            <i>{entry.table else "unseated"}</i>
+          </p>
+        }
+      </div>
+    }
+  </div>
+}
+
+// It's folded along the middle, so the name on the back is printed upside down.
+view PlaceCard(card: Card) {
+  <div class="place-card" class.long={card.name.char_count() > 22}>
+    <div class="back" aria-hidden="true"><p class="guest">{card.name}</p></div>
+    <div class="front">
+      <p class="guest">{card.name}</p>
+      <p class="at">{card.table}</p>
+    </div>
+  </div>
+}
