@@ -3,10 +3,16 @@ import icons { Icon }
 import widgets/tabs
 import ./navigation { Screen }
 import ./store
+import ./wedding_menu { SampleNotice, WeddingMenu }
 
 pub view Masthead() {
   <header class="masthead">
-    <h1><Icon name={icons.heart}/><span>{store.wedding.couple}</span></h1>
+    <h1>
+      <Icon name={icons.heart}/>
+      <span>
+        if store.wedding.couple == "" { "Our wedding" } else { {store.wedding.couple} }
+      </span>
+    </h1>
     <tabs.Tabs
       id="screens"
       class="screens"
@@ -36,6 +42,8 @@ pub view Masthead() {
       >
         <Icon name={icons.redo_2}/>
       </button>
+      <WeddingMenu/>
     </div>
   </header>
+  <SampleNotice/>
 }

@@ -24,6 +24,8 @@ pub live can_redo = @history.can_redo()
 pub live wedding = @slot.value.wedding
 pub live plan = @wedding.plan
 pub live printed = @slot.value.printed
+pub live is_sample = @slot.value.is_sample
+pub live is_unreadable = @slot.is_unreadable
 
 // Returns false if the change was refused. Then none of it is made, and the person is told why.
 pub fn change(make_change: pure fn(edit Wedding) fails Refusal) -> ignorable Bool {
@@ -59,4 +61,20 @@ pub fn record_printing(cards: List<Card>) { @slot.change(saved => saved.printed.
 
 pub fn throw_away_outdated_cards() {
   @slot.change(saved => saved.printed.throw_away_outdated(saved.wedding.plan))
+}
+
+pub fn backup() -> Text { json.encode(@slot.value) }
+
+// Returns false, and changes nothing, if the text isn't a backup.
+pub fn restore(text: Str) -> Bool {
+  saved = json.try_decode<Saved>(text) else return false
+  replace_all(saved)
+  true
+}
+
+pub fn start(wedding: Wedding) { replace_all(Saved { wedding }) }
+
+fn replace_all(saved: Saved) {
+  @slot.set(saved)
+  @history.clear()
 }

@@ -1,10 +1,11 @@
 // The room as a whole: how large it is, what's at a point of it, and where a new table can go.
 import ./parties
 import ./plan { Plan }
-import ./tables { Coordinate, Point, Seat, Table, TableId, chair_radius }
+import ./tables { ChairCount, Coordinate, Point, Seat, Table, TableId, chair_radius }
 
 const margin = 24
 const least_size = 640
+const aisle = 42
 const table_spacing = 250
 
 pub data Bounds { left: Int, top: Int, width: Int, height: Int }
@@ -67,6 +68,17 @@ pub fn placed_clear(plan: Plan, take table: Table) -> Table {
   }
 
   table
+}
+
+// Where to stand some equal round tables so that they fill a roughly square room, row by row.
+pub fn rows_of_tables(count: Int, chairs: ChairCount) -> List<(Coordinate, Coordinate)> {
+  pitch = 2 * Table { name: "Any", shape: :round, chairs, x: 0, y: 0 }.footprint().rounding + aisle
+  var columns = 1
+  while columns * columns < count { columns += 1 }
+  List.filled_by(
+    count,
+    at => ((at % columns - columns / 2) * pitch, (at / columns - columns / 2) * pitch),
+  )
 }
 
 // Each chair whose guest has a housemate on the next one.

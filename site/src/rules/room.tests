@@ -15,7 +15,7 @@ test "a point is on a chair, on a table or on the floor" {
   expect spot_at(wedding.plan, Point { x: 130.0, y: 10.0 }) is none
 }
 
-test "new tables never overlap" (shapes: [(tables.Shape, tables.ChairCount); 8]) {
+test "new tables never overlap" (shapes: [(tables.Shape, ChairCount); 8]) {
   var plan = Plan()
   for (shape, chairs) in shapes {
     table = placed_clear(plan, Table { name: "Oak", shape, chairs, x: 0, y: 0 })
@@ -27,4 +27,9 @@ test "new tables never overlap" (shapes: [(tables.Shape, tables.ChairCount); 8])
 test "housemates are linked only where they're next to each other" {
   wedding = sketch(["Ada Bo Bea _ _ Cy Di Cal Abe"])
   expect linked_chairs(wedding.plan, table_named(wedding, "Oak")) == [1, 8]
+}
+
+test "a new room's tables stand in rows, and the largest room fits" {
+  expect rows_of_tables(5, 8) == [(-250, -250), (0, -250), (250, -250), (-250, 0), (0, 0)]
+  expect rows_of_tables(100, tables.most_chairs).size == 100
 }

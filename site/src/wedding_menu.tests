@@ -1,0 +1,52 @@
+import test_tabs { BrowserTab, css, open_tab }
+import ./helpers { open_with, rows_shown }
+import ./rules/sketch { sketch }
+
+with test_tabs
+
+fn from_menu(tab: BrowserTab, item: Str) {
+  tab.click("More")
+  tab.click(item)
+}
+
+test "a new wedding replaces the sample, with the tables that were asked for" {
+  tab = open_tab("/")
+  tab.click("Start your own")
+  tab.type("Your names", "Sam & Alex")
+  tab.type("Round tables", "2")
+  tab.type("Chairs at each", "3")
+  tab.click("Start")
+  expect tab.texts(css(".stats dd")) == ["0", "0", "6", "0", "0"]
+  tab.reload()
+  expect tab.texts(css("h1")) == ["Sam & Alex"] and not tab.is_visible("Start your own")
+  expect rows_shown(tab) == ["_ _ _", "_ _ _"]
+
+  from_menu(tab, "Change your names")
+  tab.type("Your names", " ")
+  tab.press("enter")
+  expect tab.texts(css("h1")) == ["Our wedding"]
+}
+
+test "a backup brings everything back, and any other file changes nothing" {
+  tab = open_with(sketch(["Ada Abe _"]))
+  from_menu(tab, "Start a new wedding")
+  tab.click("Download a backup first")
+  tab.click("Start")
+  tab.click("Seating")
+  tab.add_file("backup.json", "application/json", tab.downloads()[0].body)
+  tab.add_file("other.json", "application/json", "\{}".bytes)
+
+  from_menu(tab, "Open a backup")
+  tab.drop_files(css(".drop-zone"), ["other.json"])
+  expect tab.is_visible("That file isn't a backup from this page. Nothing has changed.")
+  expect tab.count(css(".table")) == 6
+  tab.drop_files(css(".drop-zone"), ["backup.json"])
+  expect rows_shown(tab) == ["Ada Abe _"] and tab.is_disabled("Undo")
+}
+
+test "the page says so when what was saved can't be read" {
+  tab = open_tab("/")
+  tab.store(:unsent, "wedding", "not a wedding")
+  tab.reload()
+  expect tab.has_text(css(".sample"), "Your saved wedding couldn't be read")
+}
