@@ -1,5 +1,5 @@
 import test_tabs { css, open_tab }
-import ./helpers { open_with, rows_shown }
+import ./helpers { chair_of, large_wedding, open_with, rows_shown }
 import ./rules/sketch { sketch }
 
 with test_tabs
@@ -39,4 +39,18 @@ test "Undo doesn't erase what another tab has done" {
   tab.click("Table Oak")
   other.click("Seat all")
   expect rows_shown(tab) == ["Ada Bo"] and tab.is_disabled("Undo")
+}
+
+test "a wedding of 252 guests is seated, and copes with a late partner" {
+  set_time_limit(120s)
+  tab = open_with(large_wedding(126))
+  tab.click("Seat all")
+  expect tab.count(css(".sitter")) == 252
+  tab.click(chair_of("Cy Smith1,"))
+  tab.click("Add a partner")
+  tab.type("First name", "Sam")
+  tab.click("Save")
+  expect tab.count(css(".offer")) == 3
+  tab.click(css(".offer:first-of-type"))
+  expect tab.count(css(".sitter")) == 253
 }

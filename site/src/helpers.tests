@@ -1,6 +1,10 @@
 // What the page tests have in common.
 import json
 import test_tabs { BrowserTab, css, open_tab }
+import ./rules/plan { Plan }
+import ./rules/room
+import ./rules/tables { Table }
+import ./rules/typed_list
 import ./rules/wedding { Wedding }
 
 // Opens the page with this wedding already saved.
@@ -30,3 +34,28 @@ pub fn rows_shown(tab: BrowserTab) -> List<Text> {
 pub fn unseated_shown(tab: BrowserTab) -> List<Text> { tab.texts(css(".party .name")) }
 
 pub fn toasts_shown(tab: BrowserTab) -> Text { tab.texts(css(".toast")).join(" ") }
+
+// A wedding of couples, singles and families in twelve circles, with ten chairs at each table.
+// Every seven households make fourteen guests.
+pub fn large_wedding(households: Int) -> Wedding {
+  lines = List.filled_by(households, n => {
+    members = [
+      "Ann & Bo",
+      "Cy",
+      "Di & Ed",
+      "Flo",
+      "Gus & Hal",
+      "Ida & Jo",
+      "Kit & Lu, Mo (child), Ned (child)",
+    ]
+    "{members[n % 7].replace(" & ", " Smith{n} & ")}{if n % 7 is 1 | 3 { " Smith{n}" } else { "" }} #Circle {n % 12}"
+  })
+
+  var plan = Plan()
+  typed_list.add_households(edit plan, typed_list.read_households(lines.join("\n"), :attending))
+  for number, (x, y) in room.rows_of_tables(households / 5 + 1, 10) {
+    _ = plan.add_table(Table { name: "Table {number + 1}", shape: :round, chairs: 10, x, y })
+  }
+
+  Wedding { couple: "Sam & Alex", plan }
+}

@@ -8,6 +8,9 @@ import ./tables { ChairCount, Seat, Table, TableId }
 import ./wedding { Wedding }
 import ./welcome
 
+// There are many ways to make room at a full table, so only the likeliest such tables are tried.
+const most_crowded_moves = 8
+
 // Some guests of one household, and a table to bring them to.
 pub data Move { movers: List<GuestId>, table: TableId }
 
@@ -19,9 +22,20 @@ pub type Idea =
 
 pub fn for_concern(wedding: Wedding, concern: Concern) -> List<Idea> {
   if concern is :empty_chairs(table, _) { return for_empty_chairs(wedding, table) }
-  wanted_moves(wedding.plan, concern)
+  moves = wanted_moves(wedding.plan, concern)
     .filter(move => welcome.is_open_to(wedding.plan, move.movers, move.table))
-    .flat_map(move => ways_to_make(wedding, move))
+
+  crowded =
+    moves.filter(move => move.shortfall(wedding.plan) > 0).sorted_by(move => rank(wedding, move))
+  moves.filter(move => move.shortfall(wedding.plan) <= 0).map(move => Idea.move(move))
+    + crowded.first_items(most_crowded_moves).flat_map(move => ways_to_squeeze_in(wedding, move))
+}
+
+// A table where one of the movers already sits comes first, and then those that would suit them.
+fn rank(wedding: Wedding, move: Move) -> (Bool, Bool, Int) {
+  is_elsewhere = move.movers.all(id => wedding.plan.table_of(id) != move.table)
+  there = welcome.at(wedding, move.movers, move.table)
+  (is_elsewhere, there.has_feud, -there.friends)
 }
 
 // The plan that an idea would lead to.
@@ -45,6 +59,10 @@ pub fn Idea.outcome(self, take plan: Plan) -> Plan {
   }
 
   plan
+}
+
+fn Move.shortfall(self, plan: Plan) -> Int {
+  @movers.size - placing.room_for(plan, @movers, @table)
 }
 
 fn Move.make(self, edit plan: Plan) {
@@ -89,11 +107,9 @@ fn seat_latecomers(plan: Plan, party: [GuestId]) -> List<Move> {
   seated.values().flat_map(company => anywhere(plan, company + copy waiting))
 }
 
-fn ways_to_make(wedding: Wedding, move: Move) -> List<Idea> {
+fn ways_to_squeeze_in(wedding: Wedding, move: Move) -> List<Idea> {
   plan = wedding.plan
-  shortfall = move.movers.size - placing.room_for(plan, move.movers, move.table)
-  if shortfall <= 0 { return [:move(move)] }
-
+  shortfall = move.shortfall(plan)
   var ideas = List<Idea>()
   if shortfall == 1 { ideas.push(:add_chair(move)) }
   if plan.tables[move.table].shape == :top { return ideas }

@@ -41,7 +41,7 @@ pub fn open(concern: Concern) {
   Window.scroll_into_view("open-concern")
 }
 
-pub fn point_at(repair: Repair?) { @pointed_at = repair }
+pub fn point_at(take repair: Repair?) { @pointed_at = repair }
 
 pub fn accept(repair: Repair) {
   store.change(it => it.accept(repair))
