@@ -54,3 +54,12 @@ test "a wedding of 252 guests is seated, and copes with a late partner" {
   tab.click(css(".offer:first-of-type"))
   expect tab.count(css(".sitter")) == 253
 }
+
+test "a search leaves only the guests who match standing out" {
+  tab = open_tab("/")
+  tab.type("Find a guest or a circle", "ines")
+  expect tab.texts(css(".sitter:not(.faded) > text")) == ["Inês"]
+  tab.type("Find a guest or a circle", "choir")
+  expect tab.count(css(".sitter:not(.faded)")) == 6
+    and tab.texts(css(".party .name:not(.faded)")) == ["Iris"]
+}

@@ -10,8 +10,8 @@ import ./rules/tables { TableId }
 pub fn refusal(plan: Plan, refused: Refusal) -> Text {
   match refused {
     :gone => "The plan has changed, so that can't be done any more."
-    :needs_no_chair(id) => "{first_name(plan, id)} doesn't need a chair."
-    :pinned(id) => "{first_name(plan, id)} is pinned to that chair. Unpin them first."
+    :needs_no_chair(id) => "{short_name(plan, id)} doesn't need a chair."
+    :pinned(id) => "{short_name(plan, id)} is pinned to that chair. Unpin them first."
     :too_few_chairs(table, free, needed) => {
       name = table_name(plan, table)
       if free == 0 {
@@ -23,12 +23,15 @@ pub fn refusal(plan: Plan, refused: Refusal) -> Text {
   }
 }
 
-pub fn first_name(plan: Plan, id: GuestId) -> Text {
-  plan.guests.get(id)?.first_name else "Someone"
+// A guest's first name is enough, unless another guest has it too.
+pub fn short_name(plan: Plan, id: GuestId) -> Text {
+  guest = plan.guests.get(id) else return "Someone"
+  namesakes = plan.guests.count((_, other) => other.first_name == guest.first_name)
+  if namesakes > 1 { guest.full_name() } else { guest.first_name }
 }
 
-pub fn first_names(plan: Plan, ids: [GuestId]) -> Text {
-  in_words(ids.map(id => first_name(plan, id)))
+pub fn short_names(plan: Plan, ids: [GuestId]) -> Text {
+  in_words(ids.map(id => short_name(plan, id)))
 }
 
 pub fn capitalized(text: Str) -> Text {
@@ -42,7 +45,7 @@ pub fn headline(plan: Plan, concern: Concern) -> Text {
     :feud(one, other, :adjoining_tables) => "{pair(plan, one, other)} are at adjoining tables"
     :child_alone(id, table) =>
       "{full_name(plan, id)} has none of their adults at {table_name(plan, table)}"
-    :no_lap(id) => "Baby {first_name(plan, id)} has no lap to sit on"
+    :no_lap(id) => "Baby {short_name(plan, id)} has no lap to sit on"
     :lonely(id, table) => "{full_name(plan, id)} knows nobody at {table_name(plan, table)}"
     :split(household) => capitalized("{party_name(plan, household)} are at different tables")
     :scattered(household) => capitalized("{party_name(plan, household)} aren't side by side")
@@ -80,7 +83,7 @@ fn move_steps(repair: Repair) -> List<Text> {
   (before, after) = (repair.before, repair.after)
   movers = after.guests.keys().filter(id => after.table_of(id) != before.table_of(id))
   movers.group_by(id => (after.guests[id].household, before.table_of(id))).values().map(ids => {
-    names = first_names(after, ids)
+    names = short_names(after, ids)
     to = table_name(after, after.seats[ids[0]].table)
     match before.table_of(ids[0]) {
       some(from) => "Move {names} from {table_name(before, from)} to {to}"
@@ -96,7 +99,7 @@ fn shift_steps(repair: Repair) -> List<Text> {
   })
 
   shifters.group_by(id => after.seats[id].table).map((table, ids) => {
-    who = if ids.size > 3 { "{ids.size} guests" } else { first_names(after, ids) }
+    who = if ids.size > 3 { "{ids.size} guests" } else { short_names(after, ids) }
 
     "Shift {who} along at {table_name(after, table)}"
   })

@@ -91,11 +91,7 @@ fn anywhere(plan: Plan, movers: [GuestId]) -> List<Move> {
 }
 
 fn fetch_friend(plan: Plan, id: GuestId, table: TableId) -> List<Move> {
-  friends = plan.guests.keys().filter(other => {
-    other != id and plan.guests[other].needs_chair() and plan.guests[id].knows(plan.guests[other])
-  })
-
-  parties.by_household(plan, friends)
+  parties.by_household(plan, parties.acquaintances(plan, id))
     .map((_, ids) => Move { movers: parties.company(plan, ids[0]), table })
 }
 

@@ -18,6 +18,13 @@ pub fn company(plan: Plan, id: GuestId) -> List<GuestId> {
   party(plan, plan.guests[id].household).filter(other => plan.table_of(other) == plan.table_of(id))
 }
 
+// The others who need a chair, and whom a guest knows.
+pub fn acquaintances(plan: Plan, id: GuestId) -> List<GuestId> {
+  plan.guests.keys().filter(other => {
+    other != id and plan.guests[other].needs_chair() and plan.guests[id].knows(plan.guests[other])
+  })
+}
+
 pub fn by_household(plan: Plan, ids: [GuestId]) -> Map<HouseholdId, List<GuestId>> {
   ids.group_by(id => plan.guests[id].household)
 }

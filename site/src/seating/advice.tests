@@ -62,6 +62,7 @@ test "a double click accepts one repair, and not the next one too" {
 
 test "a concern can be waved away, and brought back" {
   tab = open_with(sketch(["Ada"]))
+  expect tab.has_text(css(".repairs"), "They don't share a circle with anyone who's coming.")
   tab.click("It's fine as it is")
   tab.reload()
   expect headlines(tab) == [] and tab.count(css(".mark")) == 0

@@ -8,7 +8,7 @@ text {
 .landing .halo, .chair:focus-visible .halo { stroke: var(--ring); }
 .landing .vacant { fill: var(--selected); stroke: none; }
 .sitter { cursor: grab; transition: opacity 0.15s; }
-.lifted { opacity: 0.35; }
+.faded { opacity: 0.25; }
 
 .vacant {
   fill: var(--floor);

@@ -4,6 +4,7 @@ import ../rules/parties
 import ../rules/tables { Seat, Table, chair_radius }
 import ../store
 import ./colors
+import ./finder
 import ./guest_menu
 import ./hand
 
@@ -54,7 +55,10 @@ view Sitter(id: GuestId) {
   guest = store.plan.guests.get(id) else return
   radius = if guest.age == :child { chair_radius - 5 } else { chair_radius }
 
-  <g class="sitter tone-{colors.hue_of(guest)}" class.lifted={hand.movers.has(id)}>
+  <g
+    class="sitter tone-{colors.hue_of(guest)}"
+    class.faded={hand.movers.has(id) or finder.is_passed_over(guest)}
+  >
     <circle r={radius}/>
     <text y="4.5" font-size={fitted(guest.first_name, 14, 2 * radius - 6)}>{guest.first_name}</text>
     if store.plan.pinned.has(id) {

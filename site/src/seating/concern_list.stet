@@ -1,6 +1,7 @@
 // The list of what's worth a look, with the repairs that are offered.
 import icons { Icon }
 import ../rules/concerns { Concern }
+import ../rules/parties
 import ../rules/suggestions { Suggestion }
 import ../store
 import ../wording
@@ -82,6 +83,10 @@ view Repairs(concern: Concern) {
       <p class="note">
         "No adult of the household is coming. Change the baby's reply, or their household."
       </p>
+    } else if concern is :lonely(id, _) and parties.acquaintances(store.plan, id).is_empty() {
+      <p class="note">
+        "They don't share a circle with anyone who's coming. Add one under Friends & feuds, or seat them by someone kind."
+      </p>
     } else if advice.offered.is_empty() {
       <p class="note">
         "No small repair was found. Unpinning someone, or adding chairs or a table, may open one up."
@@ -112,7 +117,7 @@ view Offer(suggestion: Suggestion) {
       }
       for ids in suggestions.among_strangers(repair) key ids {
         <small class="warning">
-          "But then: {wording.first_names(repair.after, ids)} know only each other."
+          "But then: {wording.short_names(repair.after, ids)} know only each other."
         </small>
       }
       for raised in suggestion.raises key raised {

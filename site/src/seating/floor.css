@@ -23,6 +23,7 @@
 
 .toolbar {
   display: flex;
+  flex-wrap: wrap;
   align-items: center;
   gap: 0.5rem;
   min-height: 3.25rem;
@@ -39,7 +40,14 @@
   color: var(--primary-foreground);
 }
 
-.end { margin-inline-start: auto; }
+.finder {
+  flex: 1 1 7rem;
+  width: 7rem;
+  max-width: 13rem;
+  min-height: 1.75rem;
+  margin-inline-start: auto;
+  padding-block: 0;
+}
 
 .bare {
   display: grid;

@@ -4,6 +4,7 @@ import extra/zoomable { Zoomable }
 import ../store
 import ./advice
 import ./colors { Legend }
+import ./finder { Finder }
 import ./furniture { Furniture }
 import ./hand
 import ./marks { Marks }
@@ -69,7 +70,8 @@ view Toolbar() {
           "One guest"
         </button>
       </div>
-      <button class="small end" on.click={table_form.add()}>
+      <Finder class="finder"/>
+      <button class="small" on.click={table_form.add()}>
         <Icon name={icons.plus}/>"Add a table"
       </button>
     }

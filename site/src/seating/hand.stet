@@ -99,7 +99,7 @@ pub fn put_down(spot: Spot) {
   if ids.is_empty() or not store.change(it => placing.drop(edit it.plan, ids, spot)) { return }
   let_go()
   for id in were_seated.filter(id => not store.plan.seats.has(id)) {
-    toasts.show("{wording.first_name(store.plan, id)} gave up that chair, and is now unseated.")
+    toasts.show("{wording.short_name(store.plan, id)} gave up that chair, and is now unseated.")
   }
 }
 

@@ -66,3 +66,4 @@ ul {
 }
 
 .name small { color: inherit; }
+.faded { opacity: 0.3; }

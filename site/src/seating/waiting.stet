@@ -8,6 +8,7 @@ import ../store
 import ../wording
 import ./advice
 import ./colors
+import ./finder
 import ./hand
 
 live unseated = store.plan.unseated()
@@ -60,7 +61,7 @@ view Party(ids: List<GuestId>) {
       for id in ids key Int(id) { <Name id={id}/> }
       for baby in parties.babies(store.plan) key Int(baby) {
         if parties.lap_of(store.plan, store.plan.guests[baby]) is some(adult) and ids.has(adult) {
-          <small>"{wording.first_name(store.plan, baby)}, on a lap"</small>
+          <small>"{wording.short_name(store.plan, baby)}, on a lap"</small>
         }
       }
     </div>
@@ -72,6 +73,7 @@ view Name(id: GuestId) {
 
   <button
     class="plain name tone-{colors.hue_of(guest)}"
+    class.faded={finder.is_passed_over(guest)}
     aria-label="Seat only {guest.full_name()}"
     on.pointerdown={hand.press([id], event)}
     on.click={choose_for([id])}

@@ -80,5 +80,5 @@ view FeudForm() {
 fn problem_with(ones: [GuestId], others: [GuestId]) -> Text? {
   if ones.is_empty() or others.is_empty() { return "Choose a guest for each side." }
   both = try ones.first_where(id => others.has(id))
-  "{wording.first_name(store.plan, both)} can't be on both sides."
+  "{wording.short_name(store.plan, both)} can't be on both sides."
 }
