@@ -63,3 +63,31 @@ test "a search leaves only the guests who match standing out" {
   expect tab.count(css(".sitter:not(.faded)")) == 6
     and tab.texts(css(".party .name:not(.faded)")) == ["Iris"]
 }
+
+test "every screen fits a phone" {
+  tab = open_tab("/")
+  tab.resize(360, 740)
+  for screen in ["Guests", "Friends & feuds", "Print", "Seating"] {
+    tab.click(screen)
+    expect not tab.overflows_horizontally(css("html, .screen"))
+  }
+
+  tab.tap("Seat Iris Novak")
+  tab.tap("Table Hazel")
+  expect tab.is_visible("Iris Novak, Hazel chair 7")
+}
+
+test "random use never panics, or loses a guest" {
+  set_time_limit(180s)
+  tab = open_tab("/")
+  for screen in ["Seating", "Guests", "Friends & feuds", "Print"] {
+    tab.reload()
+    tab.click(screen)
+    tab.run_random_steps(30)
+  }
+
+  tab.reload()
+  accounted_for = tab.count(css(".sitter")) + tab.count(css(".party .name"))
+  tab.click("Guests")
+  expect tab.texts(css(".stats dd"))[1] == "{accounted_for}"
+}

@@ -8,3 +8,8 @@
 .attending { background-color: var(--success-soft); }
 .awaited { background-color: var(--warning-soft); }
 .declined { background-color: var(--secondary); }
+
+@media (max-width: 860px) {
+  .stats { grid-template-columns: repeat(3, 1fr); gap: 0.75rem; }
+  .stats dt { font-size: 0.75rem; }
+}

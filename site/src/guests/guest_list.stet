@@ -97,7 +97,7 @@ view Totals() {
   figures = [
     ("Coming", coming.size),
     ("Need a chair", coming.count(guest => guest.needs_chair())),
-    ("Chairs in the room", store.plan.tables.values().sum(table => Int(table.chairs))),
+    ("Chairs laid", store.plan.tables.values().sum(table => Int(table.chairs))),
     ("No reply yet", everyone.count(guest => guest.reply == :awaited)),
     ("Can't come", everyone.count(guest => guest.reply == :declined)),
   ]

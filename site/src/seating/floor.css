@@ -1,4 +1,5 @@
 .floor {
+  container-type: inline-size;
   display: flex;
   flex-direction: column;
   height: 100%;
@@ -15,6 +16,7 @@
 .plan {
   width: 100%;
   height: 100%;
+  padding-bottom: 2rem; /* The zoom buttons go here. */
   overflow: visible;
   user-select: none;
 }
@@ -23,7 +25,6 @@
 
 .toolbar {
   display: flex;
-  flex-wrap: wrap;
   align-items: center;
   gap: 0.5rem;
   min-height: 3.25rem;
@@ -40,12 +41,13 @@
   color: var(--primary-foreground);
 }
 
+.segmented { margin-inline-end: auto; }
+
 .finder {
   flex: 1 1 7rem;
-  width: 7rem;
+  min-width: 0;
   max-width: 13rem;
   min-height: 1.75rem;
-  margin-inline-start: auto;
   padding-block: 0;
 }
 
@@ -60,3 +62,7 @@
 }
 
 .bare > * { margin: 0; }
+
+@container (max-width: 30rem) {
+  .finder { display: none; }
+}

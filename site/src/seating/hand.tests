@@ -115,3 +115,21 @@ test "a guest who is held in one tab and pinned in another is let go" {
   tab.click("Empty, Oak chair 2")
   expect rows_shown(tab) == ["Ada _"]
 }
+
+test "a drop lands on the chair under the pointer when the plan is zoomed in" {
+  tab = open_with(sketch(["_ _ _ _"], unseated: "Ada"))
+  tab.click("Zoom in")
+  test_tabs.wait(1s)
+  tab.drag("Seat Ada", "Empty, Oak chair 2")
+  expect rows_shown(tab) == ["_ Ada _ _"]
+}
+
+test "a drag that ends where it began isn't taken for a click" {
+  tab = open_with(sketch(["Ada _"]))
+  tab.point_at(css(".plan"), 0.0, -78.0)
+  tab.pointer_down()
+  tab.point_at(css(".plan"), 100.0, 0.0)
+  tab.point_at(css(".plan"), 0.0, -78.0)
+  tab.pointer_up()
+  expect not tab.is_visible("Unseat") and tab.is_disabled("Undo")
+}

@@ -16,6 +16,7 @@ text { text-anchor: middle; }
   stroke-linecap: round;
 }
 
-.arrival circle, marker path { fill: var(--primary); }
+.arrival circle { fill: var(--primary); stroke: var(--primary-text); stroke-width: 2; }
+marker path { fill: var(--primary-text); }
 .arrival text { fill: var(--primary-foreground); font-weight: 600; }
-.arrow { fill: none; stroke: var(--primary); stroke-width: 3; stroke-linecap: round; }
+.arrow { fill: none; stroke: var(--primary-text); stroke-width: 3; stroke-linecap: round; }
