@@ -25,6 +25,7 @@ pub live wedding = @slot.value.wedding
 pub live plan = @wedding.plan
 pub live printed = @slot.value.printed
 pub live is_sample = @slot.value.is_sample
+pub live is_untouched = @wedding == first_visit.wedding
 pub live is_unreadable = @slot.is_unreadable
 
 // Returns false if the change was refused. Then none of it is made, and the person is told why.
@@ -33,6 +34,9 @@ pub fn change(make_change: pure fn(edit Wedding) fails Refusal) -> ignorable Boo
     var draft = copy saved.wedding
     make_change(edit draft)
     concerns.forget_settled(edit draft)
+
+    // Some people will make the sample their own, instead of starting afresh.
+    if draft.couple != saved.wedding.couple { saved.is_sample = false }
     replace(edit saved.wedding, draft)
   }) catch refusal {
     toasts.show(wording.refusal(@plan, refusal))

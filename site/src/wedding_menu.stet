@@ -131,7 +131,7 @@ fn room_of(count: TableCount, chairs: ChairCount) -> Plan {
 }
 
 view ReplacementWarning() {
-  if store.is_sample { return }
+  if store.is_untouched { return }
 
   <div class="alert warning">
     <span>

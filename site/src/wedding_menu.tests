@@ -50,3 +50,18 @@ test "the page says so when what was saved can't be read" {
   tab.reload()
   expect tab.has_text(css(".sample"), "Your saved wedding couldn't be read")
 }
+
+test "work that was done on the sample isn't replaced without a warning" {
+  tab = open_tab("/")
+  tab.click("Start your own")
+  expect not tab.is_visible("Download a backup first")
+  tab.click("Cancel")
+  tab.click("Seat all")
+  tab.click("Start your own")
+  expect tab.is_visible("Download a backup first")
+  tab.click("Cancel")
+  from_menu(tab, "Change your names")
+  tab.type("Your names", "Sam & Alex")
+  tab.press("enter")
+  expect not tab.is_visible("Start your own")
+}
