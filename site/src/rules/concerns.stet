@@ -35,6 +35,9 @@ pub table weight(concern: Concern) -> Int {
 
 // The weightiest come first.
 pub fn find(wedding: Wedding) -> List<Concern> {
+  claim every concern in feuds(wedding) { result.has(concern) }
+  claim every concern in about_guests(wedding.plan) { result.has(concern) }
+
   var found = feuds(wedding) + about_guests(wedding.plan) + about_households(wedding.plan)
   found.append(babies_without_laps(wedding.plan) + empty_chairs(wedding))
   found.sorted_by(concern => -weight(concern))
@@ -42,6 +45,8 @@ pub fn find(wedding: Wedding) -> List<Concern> {
 
 // Those that the couple haven't said are fine.
 pub fn outstanding(wedding: Wedding) -> List<Concern> {
+  claim every concern in find(wedding) { result.has(concern) != wedding.dismissed.has(concern) }
+
   find(wedding).filter(concern => not wedding.dismissed.has(concern))
 }
 
@@ -76,6 +81,10 @@ fn flare_up(plan: Plan, feud: Feud) -> Concern? {
 }
 
 fn about_guests(plan: Plan) -> List<Concern> {
+  claim every id, _ in plan.seats {
+    if about_guest(plan, id) is some(concern) { result.has(concern) }
+  }
+
   plan.seats.keys().filter_map(id => about_guest(plan, id))
 }
 

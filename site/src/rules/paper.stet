@@ -30,6 +30,10 @@ fn attending(plan: Plan) -> List<GuestId> {
 }
 
 fn entry(plan: Plan, id: GuestId) -> Entry {
+  // Nobody who has a chair is sent to the wrong table.
+  claim if plan.seats.get(id) is some(seat) { result.table == some(plan.tables[seat.table].name) }
+  claim result.guest == id
+
   guest = plan.guests[id]
   Entry {
     guest: id,
@@ -69,6 +73,7 @@ fn letters_of(name: Str) -> Text {
 // A card for every chair that's taken, a table at a time and in the order of the chairs.
 pub fn cards(plan: Plan) -> List<Card> {
   claim is_permutation(result.map(card => card.guest), plan.seats.keys())
+  claim every card in result { card.table == plan.tables[plan.seats[card.guest].table].name }
 
   plan.seats.keys()
     .sorted_by(id => (Int(plan.seats[id].table), plan.seats[id].chair))

@@ -52,6 +52,9 @@ pub fn Wedding.remove_guest(edit self, id: GuestId) {
 
 // A repair that rearranges a table has dealt with the vacancies there.
 pub fn Wedding.accept(edit self, repair: Repair) {
+  claim if succeeds { old @plan == repair.before and @plan == repair.after }
+  claim if fails { identical(self, old self) }
+
   repair.apply(edit @plan)
   @vacancies.retain(vacancy => {
     table = vacancy.seat.table
