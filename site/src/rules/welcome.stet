@@ -48,7 +48,14 @@ pub fn best_table(wedding: Wedding, movers: [GuestId], choices: [TableId]) -> Ta
     .map(table => (table, at(wedding, movers, table)))
     .filter(((_, welcome)) => welcome.room >= movers.size and not welcome.has_feud)
 
-  (try suitable.min_by(((_, welcome)) => (-welcome.friends, -welcome.room))).0
+  // Someone who is in no circle has no friends to come, so they'd be left alone at an empty table.
+  is_loner = movers is [id] and wedding.plan.guests[id].circles.is_empty()
+  best = try suitable.min_by(((table, welcome)) => {
+    is_deserted = welcome.room == wedding.plan.tables[table].chairs
+    (-welcome.friends, is_loner and is_deserted, -welcome.room)
+  })
+
+  best.0
 }
 
 // Seats as many waiting parties as will fit without a feud, and moves nobody who has a chair.

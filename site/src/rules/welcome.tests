@@ -30,3 +30,8 @@ test "a top table is left for the couple to fill" {
   wedding.plan.change_table(oak, tables.Table { ..wedding.plan.tables[oak], shape: :top })
   expect after_seating_everyone(wedding) == ["Ada Abe _"]
 }
+
+test "a guest who knows nobody isn't given a table to themselves" {
+  expect after_seating_everyone(sketch(["Ada Abe _", "_ _ _"], unseated: "Bo"))
+    == ["Ada Abe Bo", "_ _ _"]
+}

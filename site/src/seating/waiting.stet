@@ -23,7 +23,9 @@ pub view Waiting() {
         </button>
       }
     </header>
-    if @unseated.is_empty() {
+    if store.plan.guests.is_empty() {
+      <p class="note">"Add people under Guests, and they'll wait here for a chair."</p>
+    } else if @unseated.is_empty() {
       <p class="note">"Everyone who is coming has a chair. Drag a guest here to unseat them."</p>
     } else {
       <p class="note">"Drag a household or one name to a table, or click it and then a chair."</p>
