@@ -6,7 +6,7 @@ import ./plan { Plan, Refusal, keeps_pins }
 pub type Repair { pub readonly before: Plan, pub readonly after: Plan }
   claim keeps_pins(@before, @after) and leaves_pinned_tables(@before, @after)
   claim keeps_everyone_seated(@before, @after)
-  claim splits_no_party(@before, @after)
+  claim splits_no_party(@before, @after) and strands_no_latecomer(@before, @after)
   claim @after.guests == @before.guests
 
 // Adding or removing a chair respaces a table, which would carry a pinned guest along with it.
@@ -20,21 +20,37 @@ spec fn keeps_everyone_seated(before: Plan, after: Plan) -> Bool {
   every id, _ in before.seats { after.seats.has(id) }
 }
 
+// Housemates who shared a table still do, and those who were waiting are seated together.
 spec fn splits_no_party(before: Plan, after: Plan) -> Bool {
   every id, _ in after.seats {
-    // Housemates who shared a table still do, and those who were waiting are seated together.
-    (every other, _ in before.guests {
-      not are_party(before, id, other)
+    every other, _ in before.guests {
+      not belong_together(before, id, other)
         or before.table_of(other) != before.table_of(id)
         or after.table_of(other) == after.table_of(id)
-    })
-      // A latecomer joins someone of their household, if any of it was already seated.
-      and (before.seats.has(id)
-        or (every other, _ in before.seats { not are_party(before, id, other) })
-        or (any other, _ in before.seats {
-          are_party(before, id, other) and after.table_of(other) == after.table_of(id)
-        }))
+    }
   }
+}
+
+// A latecomer joins someone of their household, if any of it was already seated.
+spec fn strands_no_latecomer(before: Plan, after: Plan) -> Bool {
+  every id, _ in after.seats {
+    before.seats.has(id)
+      or (every other, _ in before.seats { not belong_together(before, id, other) })
+      or (any other, _ in before.seats {
+        belong_together(before, id, other) and after.table_of(other) == after.table_of(id)
+      })
+  }
+}
+
+// This is kept apart from `are_party`, which the check uses, so that one slip can't change both.
+spec fn belong_together(plan: Plan, one: GuestId, other: GuestId) -> Bool {
+  plan.guests.get(one) is some(first)
+    and plan.guests.get(other) is some(second)
+    and first.household == second.household
+    and first.reply == :attending
+    and first.age != :baby
+    and second.reply == :attending
+    and second.age != :baby
 }
 
 // Whether two guests are of one household, and both need a chair.
@@ -53,7 +69,9 @@ pub fn Repair.of(take before: Plan, take after: Plan) -> Repair? {
       and leaves_pinned_tables(old before, old after)
       and keeps_everyone_seated(old before, old after)
       and splits_no_party(old before, old after)
+      and strands_no_latecomer(old before, old after)
       and (old after).guests == (old before).guests)
+  claim if result is some(repair) { repair.before == old before and repair.after == old after }
 
   is_gentle = before.pinned.all(id => stays_put(before, after, id))
     and before.seats.all((id, _) => after.seats.has(id))
