@@ -91,3 +91,9 @@ test "random use never panics, or loses a guest" {
   tab.click("Guests")
   expect tab.texts(css(".stats dd"))[1] == "{accounted_for}"
 }
+
+test "a guest wears the color that the legend gives their first circle" {
+  tab = open_with(sketch(["Ada21 Bo1 Cy"]))
+  expect tab.texts(css(".legend .tone-2")) == ["Circle 2"]
+  expect [2, 1, 0].map(tone => tab.texts(css(".sitter.tone-{tone}"))) == [["Ada"], ["Bo"], ["Cy"]]
+}

@@ -76,3 +76,12 @@ test "a form that's abandoned changes nothing, and starts afresh" {
 
   expect rows_shown(tab) == ["Ada Abe"] and tab.is_disabled("Undo")
 }
+
+test "a household cancels as one, baby and all" {
+  tab = open_with(sketch(["Ada Abe Bo Bea"], unseated: "Ari~"))
+  tab.click(chair_of("Abe"))
+  tab.click("None of the household can come")
+  expect tab.texts(css(".headline")) == ["Cancellations left 2 empty chairs at Oak"]
+  tab.click(css(".offer"))
+  expect rows_shown(tab) == ["Bo Bea"]
+}

@@ -72,11 +72,26 @@ test "a concern can be waved away, and brought back" {
 
 test "a waiting household can ask for a suggestion" {
   tab = open_with(sketch(["Bo2 Bea _ _", "Cy1 Cal _ _"], unseated: "Ada1 Abe"))
-  expect headlines(tab) == []
+  expect headlines(tab) == [] and tab.texts(css(".concerns .badge")) == ["0"]
+  expect tab.texts(css(".waiting .badge")) == ["2"]
   tab.click("Suggest a table for Ada & Abe")
   expect headlines(tab) == ["Ada & Abe need 2 chairs"]
   expect tab.texts(css(".step")) == ["Seat Ada and Abe at Elm.", "Seat Ada and Abe at Oak."]
   expect tab.texts(css(".offer:nth-of-type(2) small"))
     == ["But then: Ada and Abe know only each other."]
   expect tab.count(css(".offer small")) == 1
+}
+
+test "the marks are on the right chairs, and an arrow runs from the old chair to the new" {
+  tab = open_with(with_feud(sketch(["Ada!1 Bo1", "_", "_"]), "Ada", "Bo"))
+  for chair in ["Ada", "Bo"] {
+    box = tab.bounding_box(chair_of(chair))
+    expect tab.bounding_boxes(css(".mark .flag")).count(flag => flag.overlaps(box)) == 1
+  }
+
+  // Bo's chair is at (0, 78), and the one at Ash is at (520, -78).
+  tab.hover(css(".offer:first-of-type"))
+  path = (tab.attribute(css(".arrow"), "d") else "").replace("M", "").words().list()
+  expect (path[0].to_float() else 999.0).abs() < 30.0
+  expect ((path[4].to_float() else 999.0) - 520.0).abs() < 30.0
 }

@@ -133,3 +133,11 @@ test "a drag that ends where it began isn't taken for a click" {
   tab.pointer_up()
   expect not tab.is_visible("Unseat") and tab.is_disabled("Undo")
 }
+
+test "Shift drags one guest out of a household" {
+  tab = open_with(sketch(["Ada Abe", "_ _"]))
+  tab.key_down("shift")
+  tab.drag(chair_of("Abe"), "Table Elm")
+  tab.key_up("shift")
+  expect rows_shown(tab) == ["Ada _", "Abe _"]
+}
