@@ -28,3 +28,8 @@ test "each household is added apart from the others, with its circles and its re
 }
 
 test "any text can be read" (text: Text) { _ = read_households(text, :attending) }
+
+test "an age counts without a space before it" {
+  expect names_in("Ada Okafor, Cleo(child), Dot(Baby)")
+    == ["Ada/Okafor/adult Cleo/Okafor/child Dot/Okafor/baby"]
+}
