@@ -30,6 +30,15 @@ pub fn add_households(edit plan: Plan, households: [List<Guest>]) {
 }
 
 fn read_household(line: Str, reply: Reply) -> List<Guest> {
+  // A note or a count is never passed off as part of a name.
+  claim if succeeds {
+    every guest in result {
+      every char in guest.full_name().char_list() {
+        char is not '(' | ')' | '+' and not unicode.is_digit(char)
+      }
+    }
+  }
+
   (people, tags) = line.cut('#')
   in_circles =
     (tags else "").split('#').list().map(tag => unicode.trim(tag)).filter(tag => not tag.is_empty())

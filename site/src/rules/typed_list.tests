@@ -33,3 +33,77 @@ test "an age counts without a space before it" {
   expect names_in("Ada Okafor, Cleo(child), Dot(Baby)")
     == ["Ada/Okafor/adult Cleo/Okafor/child Dot/Okafor/baby"]
 }
+
+// The tests below draw a household, write it in one of the ways that people do, and read it back.
+
+table FirstName | text: Name {
+  ann           | "Ann"
+  andy          | "Andy"
+  ines          | "Inês"
+}
+
+table LastName | text: Str {
+  missing      | ""
+  lee          | "Lee"
+  guest        | "Guest"
+  van_der_berg | "van der Berg"
+}
+
+table Gap | text: Str {
+  nothing | ""
+  space   | " "
+  tab     | "\t"
+}
+
+table Separator | text: Str {
+  comma         | ", "
+  semicolon     | ";"
+  ampersand     | " & "
+  word          | " and "
+}
+
+data Invitee {
+  first: FirstName,
+  last: LastName,
+  age: Age,
+  gap: Gap,
+  is_shouted: Bool,
+  separator: Separator,
+}
+
+fn Invitee.typed(self) -> Text {
+  marker = if @age == :adult { "" } else { "{@gap.text}({@age.name})" }
+  "{@first.text} {@last.text}".trim() + (if @is_shouted { marker.upper_ascii() } else { marker })
+}
+
+fn line_for(invitees: [Invitee]) -> Text {
+  var line = ""
+  for at, invitee in invitees {
+    if at > 0 { line.add(invitee.separator.text) }
+    line.add(invitee.typed())
+  }
+
+  "{line} #Class of 2009 (Leeds)"
+}
+
+fn guests_meant(invitees: [Invitee]) -> List<Guest> {
+  var meant = List<Guest>()
+  for at, invitee in invitees {
+    nearest_first = invitees[at..].list() + invitees[..at].reversed()
+    family = nearest_first.first_where(it => it.last != :missing)?.last else LastName.missing
+    meant.push(Guest {
+      first_name: invitee.first.text,
+      last_name: family.text,
+      household: HouseholdId(0),
+      age: invitee.age,
+      reply: :awaited,
+      circles: ["Class of 2009 (Leeds)"],
+    })
+  }
+
+  meant
+}
+
+test "a household is read as it was meant, however it's written" (invitees: List<Invitee>) {
+  expect read_household(line_for(invitees), :awaited) == guests_meant(invitees)
+}
