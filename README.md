@@ -21,6 +21,13 @@ A first visit shows a sample wedding to play with. **Start your own** replaces i
 
 Undo takes back the last hundred changes, until the page is reloaded, another tab saves or another wedding is opened. The ⋮ menu downloads a backup, which does include the private notes.
 
+## Pasting a list
+
+Each line is a household. Commas, semicolons, `&` and a lowercase `and` go between names, and each `#` begins a circle, whose name may hold brackets and digits.
+
+- **Ages.** `(child)` and `(baby)` count in any capitals, with or without a space before them.
+- **Unreadable lines.** Nothing else is guessed at. A line is unreadable if a name would still hold a round bracket, a digit or a plus sign, or if an age has no name with it. The preview gives each such line's number and what to change. Nothing can be added until they're all mended or removed, and the text is kept. The form for one guest takes any name.
+
 ## The rules, and how they're checked
 
 **Every attending guest has exactly one chair or appears as unseated, and babies on laps take none.**

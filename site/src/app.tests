@@ -46,7 +46,7 @@ test "a wedding of 252 guests is seated, and copes with a late partner" {
   tab = open_with(large_wedding(126))
   tab.click("Seat all")
   expect tab.count(css(".sitter")) == 252
-  tab.click(chair_of("Cy Smith1,"))
+  tab.click(chair_of("Cy SmithB,"))
   tab.click("Add a partner")
   tab.type("First name", "Sam")
   tab.click("Save")

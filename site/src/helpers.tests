@@ -35,6 +35,11 @@ pub fn unseated_shown(tab: BrowserTab) -> List<Text> { tab.texts(css(".party .na
 
 pub fn toasts_shown(tab: BrowserTab) -> Text { tab.texts(css(".toast")).join(" ") }
 
+// A pasted name can't hold a digit, so 0 is "A", 1 is "B" and 12 is "BC".
+pub fn in_letters(number: Int) -> Text {
+  "{number}".bytes.map(digit => "{Char(digit - '0' + 'A')}").join("")
+}
+
 // A wedding of couples, singles and families in twelve circles, with ten chairs at each table.
 // Every seven households make fourteen guests.
 pub fn large_wedding(households: Int) -> Wedding {
@@ -48,11 +53,12 @@ pub fn large_wedding(households: Int) -> Wedding {
       "Ida & Jo",
       "Kit & Lu, Mo (child), Ned (child)",
     ]
-    "{members[n % 7].replace(" & ", " Smith{n} & ")}{if n % 7 is 1 | 3 { " Smith{n}" } else { "" }} #Circle {n % 12}"
+    family = " Smith{in_letters(n)}"
+    "{members[n % 7].replace(" & ", "{family} & ")}{if n % 7 is 1 | 3 { family } else { "" }} #Circle {n % 12}"
   })
 
   var plan = Plan()
-  typed_list.add_households(edit plan, typed_list.read_households(lines.join("\n"), :attending))
+  typed_list.add_households(edit plan, typed_list.read_lines(lines.join("\n"), :attending))
   for number, (x, y) in room.rows_of_tables(households / 5 + 1, 10) {
     _ = plan.add_table(Table { name: "Table {number + 1}", shape: :round, chairs: 10, x, y })
   }

@@ -12,3 +12,18 @@ ol {
   background: var(--floor);
   font-size: 0.875rem;
 }
+
+.unreadable {
+  max-height: 22dvh;
+  padding: 0.5rem 0.75rem;
+  overflow: auto;
+  border-inline-start: 3px solid var(--destructive);
+  border-radius: var(--radius);
+  background: var(--destructive-soft);
+  font-size: 0.875rem;
+  overflow-wrap: anywhere;
+}
+
+.unreadable p { margin: 0; font-weight: 600; }
+.unreadable ul { margin: 0; padding: 0; list-style: none; }
+.unreadable li { margin-top: 0.35rem; }

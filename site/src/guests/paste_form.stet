@@ -2,7 +2,7 @@
 import widgets/dialog
 import widgets/toasts
 import ../rules/guests { Guest, Reply }
-import ../rules/typed_list
+import ../rules/typed_list { Mistake }
 import ../store
 
 const example = "Ada & Ben Okafor, Cleo (child), Dot (baby) #Cousins\nSam Ortiz & Jo Baker #Work #Choir\nIris Novak #Choir"
@@ -13,13 +13,14 @@ var is_open = false
 var text = ""
 var reply = Reply.attending
 
-live households = typed_list.read_households(@text, @reply)
-live count = @households.sum(members => members.size)
+live lines = typed_list.read_lines(@text, @reply)
+live is_readable = not @lines.any(line => line.is_unreadable())
+live count = @lines.sum(line => line.members().size)
 
 pub fn open() { @is_open = true }
 
 fn add() {
-  (added, news) = (copy @households, "Added {@count.with_noun("guest", "guests")}.")
+  (added, news) = (copy @lines, "Added {@count.with_noun("guest", "guests")}.")
   if not store.change(it => typed_list.add_households(edit it.plan, added)) { return }
   toasts.show(news, kind: :success)
   (@is_open, @text) = (false, "")
@@ -27,6 +28,13 @@ fn add() {
 
 fn described(guest: Guest) -> Text {
   if guest.age == :adult { guest.full_name() } else { "{guest.full_name()} ({guest.age.name})" }
+}
+
+table advice(mistake: Mistake) -> Str {
+  :bracket   => "Change what's in brackets to (child) or (baby), or take it out."
+  :plus_sign => "Put & between names, and take out the plus sign."
+  :digit     => "Take the digits out of the name."
+  :lone_age  => "Put a name just before (child) or (baby)."
 }
 
 pub view PasteForm() {
@@ -42,18 +50,8 @@ pub view PasteForm() {
           "Put commas or & between names, (child) or (baby) after one, and # before a circle."
         </small>
       </label>
-      if @count > 0 {
-        <ol aria-label="Households to add">
-          for i, members in @households key i {
-            <li>
-              {members.map(described).join(", ")}
-              for at, circle in members[0].circles key at {
-                " " <span class="badge">{circle}</span>
-              }
-            </li>
-          }
-        </ol>
-      }
+      if not @is_readable { <UnreadableLines/> }
+      if @count > 0 { <Households/> }
       <label>
         "Their reply"
         <select value={edit @reply}>
@@ -62,10 +60,37 @@ pub view PasteForm() {
       </label>
       <footer>
         <button type="button" on.click={@is_open = false}>"Cancel"</button>
-        <button class="primary" disabled={@count == 0}>
+        <button class="primary" disabled={@count == 0 or not @is_readable}>
           "Add {@count.with_noun("guest", "guests")}"
         </button>
       </footer>
     </form>
   </dialog.Dialog>
+}
+
+// They're listed apart from the households, among which they could be scrolled out of sight.
+view UnreadableLines() {
+  <div class="unreadable">
+    <p role="status">"Mend or remove these lines, and then the list can be added."</p>
+    <ul aria-label="Unreadable lines">
+      for line in @lines {
+        :unreadable(mistake) = line.reading else continue
+        <li><b>"Line {line.number}: "</b> <q>{line.text}</q> " {advice(mistake)}"</li>
+      }
+    </ul>
+  </div>
+}
+
+view Households() {
+  <ol aria-label="Households to add">
+    for line in @lines {
+      :household(members) = line.reading else continue
+      <li value={line.number}>
+        {members.map(described).join(", ")}
+        for at, circle in members[0].circles key at {
+          " " <span class="badge">{circle}</span>
+        }
+      </li>
+    }
+  </ol>
 }

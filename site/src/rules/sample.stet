@@ -46,8 +46,8 @@ pub fn sample() -> Wedding {
 
 fn build() -> Wedding {
   var plan = Plan()
-  typed_list.add_households(edit plan, typed_list.read_households(coming, :attending))
-  typed_list.add_households(edit plan, typed_list.read_households(awaited, :awaited))
+  typed_list.add_households(edit plan, typed_list.read_lines(coming, :attending))
+  typed_list.add_households(edit plan, typed_list.read_lines(awaited, :awaited))
   lay(edit plan, "Top table", :top, 0, -210, "Ingrid Lars Nora Theo Funmi Dele")
   lay(edit plan, "Juniper", :round, -250, 0, "Astrid Erik Maja Ebba Sven Karin _ _")
   lay(edit plan, "Willow", :round, 0, 0, "Bisi Tayo Simi Kunle Yemi Rose Frank _")

@@ -11,15 +11,37 @@ const particles: List<Text> = [
   "al", "bin", "da", "de", "del", "della", "di", "du", "el", "la", "le", "van", "von",
 ]
 
+// Why a line can't be read without guessing.
+pub type Mistake = bracket | plus_sign | digit | lone_age
+
 // The guests all have the household 0, until they're added to a plan.
-pub fn read_households(text: Str, reply: Reply) -> List<List<Guest>> {
-  text.lines().map(line => read_household(line, reply)).filter(members => not members.is_empty())
+pub type Reading = household(List<Guest>) | unreadable(Mistake)
+
+pub data Line { key number: Int, text: Text, reading: Reading }
+
+// A line with nobody on it is left out, but still counts in the numbering.
+pub fn read_lines(text: Str, reply: Reply) -> List<Line> {
+  var lines = List<Line>()
+  for at, line in text.lines() {
+    reading = Reading.household(read_household(line, reply)) catch mistake { :unreadable(mistake) }
+    if reading != :household([]) { lines.push(Line { number: at + 1, text: line, reading }) }
+  }
+
+  lines
 }
 
-pub fn add_households(edit plan: Plan, households: [List<Guest>]) {
-  for members in households {
+pub fn Line.members(self) -> List<Guest> {
+  if @reading is :household(members) { members } else { [] }
+}
+
+pub fn Line.is_unreadable(self) -> Bool { @reading is :unreadable(_) }
+
+// Adds nobody while a line is unreadable.
+pub fn add_households(edit plan: Plan, lines: [Line]) {
+  if lines.any(line => line.is_unreadable()) { return }
+  for line in lines {
     household = plan.unused_household()
-    for guest in members {
+    for guest in line.members() {
       _ = plan.add_guest(Guest {
         ..guest,
         household,
@@ -55,12 +77,20 @@ fn read_household(line: Str, reply: Reply) -> List<Guest> {
     guest.reply = reply
   }
 
+  for guest in members { check_name(guest.full_name()) }
   members
+}
+
+fn check_name(name: Str) {
+  chars = name.char_list()
+  if chars.any(char => char is '(' | ')') { fail Mistake.bracket }
+  if chars.has('+') { fail Mistake.plus_sign }
+  if chars.any(unicode.is_digit) { fail Mistake.digit }
 }
 
 fn read_person(text: Str) -> Guest? {
   var age = Age.adult, words = List<Text>()
-  for word in unicode.trim(text).words() {
+  for word in unicode.trim(text).replace("(", " (").words() {
     match word.lower_ascii() {
       "(child)" => age = :child
       "(baby)" => age = :baby
@@ -68,6 +98,7 @@ fn read_person(text: Str) -> Guest? {
     }
   }
 
+  if words.is_empty() and age != :adult { fail Mistake.lone_age }
   if words.is_empty() { return none }
   particle = words[1..].find_where(word => particles.has(word.lower_ascii()))
   last_begins = max(1, if particle is some(at) { at + 1 } else { words.size - 1 })

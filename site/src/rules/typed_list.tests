@@ -1,6 +1,8 @@
 fn names_in(text: Str) -> List<Text> {
-  read_households(text, :attending).map(members => {
-    members.map(it => "{it.first_name}/{it.last_name}/{it.age.name}").join(" ")
+  read_lines(text, :attending).map(line => match line.reading {
+    :household(members) =>
+      members.map(it => "{it.first_name}/{it.last_name}/{it.age.name}").join(" ")
+    :unreadable(mistake) => "line {line.number}: {mistake.name}"
   })
 }
 
@@ -17,21 +19,35 @@ test "a row that's pasted from a spreadsheet is one guest" {
 
 test "each household is added apart from the others, with its circles and its reply" {
   var plan = Plan()
-  add_households(
-    edit plan,
-    read_households("Ada, Ben #Old choir # Work\nCy #old CHOIR #", :awaited),
-  )
+  add_households(edit plan, read_lines("Ada, Ben #Old choir # Work\nCy #old CHOIR #", :awaited))
   added = plan.guests.values()
   expect added.map(it => Int(it.household)) == [1, 1, 2]
   expect added.map(it => it.circles.join("+")) == ["Old choir+Work", "Old choir+Work", "Old choir"]
   expect added.all(it => it.reply == :awaited)
 }
 
-test "any text can be read" (text: Text) { _ = read_households(text, :attending) }
+test "any text can be read" (text: Text) { _ = read_lines(text, :attending) }
 
 test "an age counts without a space before it" {
   expect names_in("Ada Okafor, Cleo(child), Dot(Baby)")
     == ["Ada/Okafor/adult Cleo/Okafor/child Dot/Okafor/baby"]
+}
+
+test "anything else in brackets, a digit or a plus sign makes its line unreadable" {
+  expect names_in("Iris Novak\n\nAda & Ben Okafor, Eli (age 4)\nTom Hill +2\r\nFlat 4")
+    == ["Iris/Novak/adult", "line 3: bracket", "line 4: plus_sign", "line 5: digit"]
+  expect names_in("Cleo (child).\nCleo child)\nEli ٤")
+    == ["line 1: bracket", "line 2: bracket", "line 3: digit"]
+}
+
+test "a child with no name isn't quietly left out" {
+  expect names_in("Ada Okafor, (child)") == ["line 1: lone_age"]
+}
+
+test "one unreadable line keeps the whole list out" {
+  var plan = Plan()
+  add_households(edit plan, read_lines("Iris Novak\nEli (age 4)\nTom Hill", :attending))
+  expect plan.guests.is_empty()
 }
 
 // The tests below draw a household, write it in one of the ways that people do, and read it back.
