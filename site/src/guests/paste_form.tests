@@ -12,6 +12,33 @@ fn paste_into_new_wedding(text: Str) -> BrowserTab {
   tab
 }
 
+fn seat_all(tab: BrowserTab) {
+  tab.click("Seating")
+  tab.click("Add the first table")
+  tab.click(css("dialog .primary"))
+  tab.click("Seat all")
+}
+
+fn cards_shown(tab: BrowserTab) -> List<Text> {
+  tab.click("All place cards")
+  tab.texts(css(".front .guest")).sorted()
+}
+
+test "a plus-one gets a chair, a line in the list and a card" {
+  set_time_limit(120s)
+  tab = paste_into_new_wedding("Ann Lee +1 #Work")
+  tab.click("Add 2 guests")
+  expect tab.texts(css(".stats dd"))[..2] == ["2", "2"]
+  expect tab.texts(css("tbody tr:has(.link) > :nth-child(3)")) == ["Work", "Work"]
+  tab.click("Seating")
+  expect tab.count(css(".party")) == 1
+  seat_all(tab)
+  tab.click("Print")
+  expect tab.texts(css(".initial")) == ["L"]
+  expect tab.texts(css(".entry > :first-child")) == ["Lee, Ann", "Lee, Guest of Ann"]
+  expect cards_shown(tab) == ["Ann Lee", "Guest of Ann Lee"]
+}
+
 test "a child and a baby are counted as such" {
   tab = paste_into_new_wedding("Ada Okafor, Cleo(child), Dot(Baby)")
   tab.click("Add 3 guests")
@@ -35,8 +62,10 @@ test "nobody is added until every unreadable line is mended or removed" {
 
   tab.type(css("textarea"), typed.replace("(age 4)", "(child)"))
   expect tab.is_disabled(css("dialog .primary")) and tab.count(css(".unreadable li")) == 1
-  tab.type(css("textarea"), typed.replace("(age 4)", "(child)").replace(" +2", ""))
+  tab.type(css("textarea"), typed.replace("(age 4)", "(child)").replace("+2", "+1"))
   expect not tab.is_visible(css(".unreadable"))
-  tab.click("Add 5 guests")
-  expect tab.texts(css(".stats dd"))[0] == "5"
+  tab.click("Add 6 guests")
+  expect tab.texts(css(".stats dd"))[0] == "6"
+  tab.click("Seating")
+  expect tab.count(css(".party")) == 3
 }

@@ -50,6 +50,19 @@ test "one unreadable line keeps the whole list out" {
   expect plan.guests.is_empty()
 }
 
+test "a plus-one is an adult who is named for the person just before" {
+  for typed in ["Ann Lee +1", "Ann Lee+1", "Ann Lee AND GUEST", "Ann Lee plus one"] {
+    expect names_in("{typed} #Work") == ["Ann/Lee/adult Guest of Ann/Lee/adult"]
+  }
+
+  expect names_in("Gran + guest") == ["Gran//adult Guest of Gran//adult"]
+}
+
+test "Guest is still a good name" {
+  expect names_in("Christopher Guest & Jamie") == ["Christopher/Guest/adult Jamie/Guest/adult"]
+  expect names_in("Ann & Guest Smith") == ["Ann/Smith/adult Guest/Smith/adult"]
+}
+
 // The tests below draw a household, write it in one of the ways that people do, and read it back.
 
 table FirstName | text: Name {
