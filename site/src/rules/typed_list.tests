@@ -91,18 +91,32 @@ table Separator | text: Str {
   word          | " and "
 }
 
+table PlusOne     | text: Str {
+  figure          | " +1"
+  tight_figure    | "+1"
+  loose_figure    | " + 1"
+  after_comma     | ", +1"
+  plus_one        | " plus one"
+  sign_guest      | " + guest"
+  plus_guest      | " Plus Guest"
+  ampersand_guest | " & Guest"
+  and_guest       | " and guest"
+}
+
 data Invitee {
   first: FirstName,
   last: LastName,
   age: Age,
   gap: Gap,
+  plus_one: PlusOne?,
   is_shouted: Bool,
   separator: Separator,
 }
 
 fn Invitee.typed(self) -> Text {
   marker = if @age == :adult { "" } else { "{@gap.text}({@age.name})" }
-  "{@first.text} {@last.text}".trim() + (if @is_shouted { marker.upper_ascii() } else { marker })
+  extras = marker + (@plus_one?.text else "")
+  "{@first.text} {@last.text}".trim() + (if @is_shouted { extras.upper_ascii() } else { extras })
 }
 
 fn line_for(invitees: [Invitee]) -> Text {
@@ -120,14 +134,19 @@ fn guests_meant(invitees: [Invitee]) -> List<Guest> {
   for at, invitee in invitees {
     nearest_first = invitees[at..].list() + invitees[..at].reversed()
     family = nearest_first.first_where(it => it.last != :missing)?.last else LastName.missing
-    meant.push(Guest {
+    guest = Guest {
       first_name: invitee.first.text,
       last_name: family.text,
       household: HouseholdId(0),
       age: invitee.age,
       reply: :awaited,
       circles: ["Class of 2009 (Leeds)"],
-    })
+    }
+
+    meant.push(guest)
+    if invitee.plus_one is not none {
+      meant.push(Guest { ..guest, first_name: "Guest of {invitee.first.text}", age: :adult })
+    }
   }
 
   meant
