@@ -26,7 +26,8 @@ Undo takes back the last hundred changes, until the page is reloaded, another ta
 Each line is a household. Commas, semicolons, `&` and a lowercase `and` go between names, and each `#` begins a circle, whose name may hold brackets and digits.
 
 - **Ages.** `(child)` and `(baby)` count in any capitals, with or without a space before them.
-- **Unreadable lines.** Nothing else is guessed at. A line is unreadable if a name would still hold a round bracket, a digit or a plus sign, or if an age has no name with it. The preview gives each such line's number and what to change. Nothing can be added until they're all mended or removed, and the text is kept. The form for one guest takes any name.
+- **Plus-ones.** Each `+1`, `+ 1`, `plus one`, `+ guest`, `plus guest`, `& guest` or `and guest`, in any capitals, adds one adult, when it follows a name and no more of a name follows it. They're named for the last person named, so `Ann Lee +1` gives "Guest of Ann" Lee, with the line's circles and reply. They can be renamed like anyone else. Guest is still a good last name.
+- **Unreadable lines.** Nothing else is guessed at. A line is unreadable if a name would still hold a round bracket, a digit or a plus sign, if a plus-one has no name before it, or if an age has no name with it, as in `+1 (child)`. The preview gives each such line's number and what to change. Nothing can be added until they're all mended or removed, and the text is kept. The form for one guest takes any name.
 
 ## The rules, and how they're checked
 

@@ -5,7 +5,7 @@ import ../rules/guests { Guest, Reply }
 import ../rules/typed_list { Mistake }
 import ../store
 
-const example = "Ada & Ben Okafor, Cleo (child), Dot (baby) #Cousins\nSam Ortiz & Jo Baker #Work #Choir\nIris Novak #Choir"
+const example = "Ada & Ben Okafor, Cleo (child), Dot (baby) #Cousins\nSam Ortiz & Jo Baker #Work #Choir\nIris Novak +1 #Choir"
 
 var is_open = false
 
@@ -31,10 +31,12 @@ fn described(guest: Guest) -> Text {
 }
 
 table advice(mistake: Mistake) -> Str {
-  :bracket   => "Change what's in brackets to (child) or (baby), or take it out."
-  :plus_sign => "Put & between names, and take out the plus sign."
-  :digit     => "Take the digits out of the name."
-  :lone_age  => "Put a name just before (child) or (baby)."
+  :bracket            => "Change what's in brackets to (child) or (baby), or take it out."
+  :plus_sign          => "Write +1 for each guest with no name, and put & between names."
+  :digit              => "Take the digits out of the name, or write +1 for a plus-one."
+  :lone_age           => "Put a name just before (child) or (baby)."
+  :lone_plus_one      => "Put the plus-one after the name of whoever is bringing them."
+  :described_plus_one => "Give this guest a name, or take out what follows the plus-one."
 }
 
 pub view PasteForm() {
@@ -47,7 +49,7 @@ pub view PasteForm() {
         "One household on each line"
         <textarea autofocus placeholder={example} value={edit @text}></textarea>
         <small>
-          "Put commas or & between names, (child) or (baby) after one, and # before a circle."
+          "Put commas or & between names, (child), (baby) or +1 after one, and # before a circle."
         </small>
       </label>
       if not @is_readable { <UnreadableLines/> }

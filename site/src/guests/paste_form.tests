@@ -51,7 +51,7 @@ test "nobody is added until every unreadable line is mended or removed" {
   expect tab.is_disabled(css("dialog .primary"))
   expect tab.texts(css(".unreadable li")) == [
     "Line 3: Ada & Ben Okafor, Eli (age 4) Change what's in brackets to (child) or (baby), or take it out.",
-    "Line 4: Tom Hill +2 Put & between names, and take out the plus sign.",
+    "Line 4: Tom Hill +2 Write +1 for each guest with no name, and put & between names.",
   ]
 
   expect tab.texts(css("dialog ol li")) == ["Iris Novak"]

@@ -1,6 +1,7 @@
 // Reads a guest list that has been typed or pasted, with a household on each line:
 //
 //     Ada & Ben Okafor, Cleo (child), Dot (baby) #Choir #Neighbors
+//     Ann Lee +1
 import unicode
 import ./circles
 import ./guests { Age, Guest, HouseholdId, Name, Reply }
@@ -11,8 +12,13 @@ const particles: List<Text> = [
   "al", "bin", "da", "de", "del", "della", "di", "du", "el", "la", "le", "van", "von",
 ]
 
+const separators: List<Text> = [",", ";", "&", "and"]
+
+// Each is two words, since a sign is a word by itself, even in "Lee+1".
+const plus_ones: List<Text> = ["+ 1", "plus one", "+ guest", "plus guest", "& guest", "and guest"]
+
 // Why a line can't be read without guessing.
-pub type Mistake = bracket | plus_sign | digit | lone_age
+pub type Mistake = bracket | plus_sign | digit | lone_age | lone_plus_one | described_plus_one
 
 // The guests all have the household 0, until they're added to a plan.
 pub type Reading = household(List<Guest>) | unreadable(Mistake)
@@ -61,20 +67,30 @@ fn read_household(line: Str, reply: Reply) -> List<Guest> {
     }
   }
 
-  (people, tags) = line.cut('#')
+  (names, tags) = line.cut('#')
   in_circles =
     (tags else "").split('#').list().map(tag => unicode.trim(tag)).filter(tag => not tag.is_empty())
-  separated = people.replace("&", ",").replace(" and ", ",").replace(";", ",")
-  var members = separated.split(',').list().filter_map(person => read_person(person))
+  people = read_people(names)
 
   // In "Ada & Ben Okafor, Cleo", a missing last name is the next one given, or else the one before.
-  last_names = members.map(guest => copy guest.last_name)
-  for at, edit guest in members {
-    guest.last_name = last_names[at..].first_where(name => name != "")
-      else last_names.last_where(name => name != "")
-      else ""
-    guest.circles = in_circles.map(tag => Text(tag))
-    guest.reply = reply
+  last_names = people.map(person => copy person.last_name)
+  var members = List<Guest>()
+  for at, person in people {
+    guest = Guest {
+      first_name: person.first_name,
+      last_name: last_names[at..].first_where(name => name != "")
+        else last_names.last_where(name => name != "")
+        else "",
+      household: HouseholdId(0),
+      age: person.age,
+      reply,
+      circles: in_circles.map(tag => Text(tag)),
+    }
+
+    members.push(guest)
+    for _ in 0..person.plus_ones {
+      members.push(Guest { ..guest, first_name: "Guest of {person.first_name}", age: :adult })
+    }
   }
 
   for guest in members { check_name(guest.full_name()) }
@@ -88,24 +104,79 @@ fn check_name(name: Str) {
   if chars.any(unicode.is_digit) { fail Mistake.digit }
 }
 
-fn read_person(text: Str) -> Guest? {
-  var age = Age.adult, words = List<Text>()
-  for word in unicode.trim(text).replace("(", " (").words() {
-    match word.lower_ascii() {
-      "(child)" => age = :child
-      "(baby)" => age = :baby
-      else => words.push(word)
+// Someone who is named on a line, with only the last name that was typed for them.
+data Person { first_name: Name, last_name: Text, age: Age, plus_ones: Int = 0 }
+
+fn read_people(text: Str) -> List<Person> {
+  var people = List<Person>()
+  for part in parts_of(text) {
+    if part.is_plus_one {
+      if people.is_empty() { fail Mistake.lone_plus_one }
+      if not part.words.is_empty() { fail Mistake.described_plus_one }
+      people[people.size - 1].plus_ones += 1
+    } else if not part.words.is_empty() {
+      people.push(read_person(part.words))
     }
   }
 
-  if words.is_empty() and age != :adult { fail Mistake.lone_age }
-  if words.is_empty() { return none }
+  people
+}
+
+// The words that follow a separator or a plus-one, up to the next.
+data Part { is_plus_one: Bool = false, words: List<Text> = [] }
+
+fn parts_of(text: Str) -> List<Part> {
+  words = words_in(text)
+  var parts: List<Part> = [Part {}], at = 0
+  while at < words.size {
+    if begins_with_plus_one(words[at..]) and not begins_with_name(words[at + 2..]) {
+      parts.push(Part { is_plus_one: true })
+      at += 1
+    } else if separators.has(words[at]) {
+      parts.push(Part {})
+    } else {
+      parts[parts.size - 1].words.push(words[at])
+    }
+
+    at += 1
+  }
+
+  parts
+}
+
+fn words_in(text: Str) -> List<Text> {
+  var spaced = text.replace("(", " (")
+  for sign in [",", ";", "&", "+"] { spaced = spaced.replace(sign, " {sign} ") }
+  unicode.words(spaced).map(word => Text(word))
+}
+
+fn begins_with_plus_one(words: [Text]) -> Bool {
+  words.size >= 2 and plus_ones.has(words[..2].join(" ").lower_ascii())
+}
+
+fn begins_with_name(words: [Text]) -> Bool {
+  word = words.first() else return false
+  not separators.has(word) and age_marked_by(word) is none and not begins_with_plus_one(words)
+}
+
+fn age_marked_by(word: Str) -> Age? {
+  match word.lower_ascii() {
+    "(child)" => Age.child
+    "(baby)" => Age.baby
+    else => none
+  }
+}
+
+fn read_person(typed: [Text]) -> Person {
+  age = typed.filter_map(word => age_marked_by(word)).last() else Age.adult
+  words = typed.filter(word => age_marked_by(word) is none)
+  if words.is_empty() { fail Mistake.lone_age }
+
   particle = words[1..].find_where(word => particles.has(word.lower_ascii()))
   last_begins = max(1, if particle is some(at) { at + 1 } else { words.size - 1 })
-  Guest {
-    first_name: try Name.of(words[..last_begins].join(" ")),
+  Person {
+    first_name: Name.of(words[..last_begins].join(" ")) else panic("a word is never blank"),
     last_name: words[last_begins..].join(" "),
-    household: HouseholdId(0),
     age,
   }
 }

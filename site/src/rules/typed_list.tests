@@ -58,6 +58,18 @@ test "a plus-one is an adult who is named for the person just before" {
   expect names_in("Gran + guest") == ["Gran//adult Guest of Gran//adult"]
 }
 
+test "a plus-one needs a name before it, and nothing of its own after it" {
+  expect names_in("+1\nand guest #Work\nPlus One, Ann Lee")
+    == ["line 1: lone_plus_one", "line 2: lone_plus_one", "line 3: lone_plus_one"]
+  expect names_in("Ann Lee and guest (child)\nAnn Lee +1 Bo\nAnn Lee +12")
+    == ["line 1: described_plus_one", "line 2: plus_sign", "line 3: plus_sign"]
+}
+
+test "each plus-one counts, even after a no-break space" {
+  expect names_in("Ann Lee\u{a0}+1 +1")
+    == ["Ann/Lee/adult Guest of Ann/Lee/adult Guest of Ann/Lee/adult"]
+}
+
 test "Guest is still a good name" {
   expect names_in("Christopher Guest & Jamie") == ["Christopher/Guest/adult Jamie/Guest/adult"]
   expect names_in("Ann & Guest Smith") == ["Ann/Smith/adult Guest/Smith/adult"]
