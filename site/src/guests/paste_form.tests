@@ -39,6 +39,17 @@ test "a plus-one gets a chair, a line in the list and a card" {
   expect cards_shown(tab) == ["Ann Lee", "Guest of Ann Lee"]
 }
 
+test "a junior is listed with his family" {
+  set_time_limit(120s)
+  tab = paste_into_new_wedding("Robert Hale Jr. & Mary, Tim (child)")
+  tab.click("Add 3 guests")
+  seat_all(tab)
+  tab.click("Print")
+  expect tab.texts(css(".initial")) == ["H"]
+  expect tab.texts(css(".entry > :first-child")) == ["Hale, Mary", "Hale, Tim", "Hale Jr., Robert"]
+  expect cards_shown(tab) == ["Mary Hale", "Robert Hale Jr.", "Tim Hale"]
+}
+
 test "a child and a baby are counted as such" {
   tab = paste_into_new_wedding("Ada Okafor, Cleo(child), Dot(Baby)")
   tab.click("Add 3 guests")

@@ -75,6 +75,12 @@ test "Guest is still a good name" {
   expect names_in("Ann & Guest Smith") == ["Ann/Smith/adult Guest/Smith/adult"]
 }
 
+test "a suffix ends the last name that it follows, and isn't lent" {
+  expect names_in("Robert Hale Jr. & Mary, Tim (child)")
+    == ["Robert/Hale Jr./adult Mary/Hale/adult Tim/Hale/child"]
+  expect names_in("Robert Hale, Jr.") == ["Robert/Hale Jr./adult"]
+}
+
 // The tests below draw a household, write it in one of the ways that people do, and read it back.
 
 table FirstName | text: Name {
