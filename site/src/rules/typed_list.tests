@@ -96,6 +96,14 @@ table LastName | text: Str {
   van_der_berg | "van der Berg"
 }
 
+table Suffix | text: Str {
+  junior     | "Jr."
+  senior     | "SR"
+  second     | "II"
+  third      | "iii"
+  fourth     | "IV."
+}
+
 table Gap | text: Str {
   nothing | ""
   space   | " "
@@ -124,6 +132,8 @@ table PlusOne     | text: Str {
 data Invitee {
   first: FirstName,
   last: LastName,
+  suffix: Suffix?,
+  has_comma_before_suffix: Bool,
   age: Age,
   gap: Gap,
   plus_one: PlusOne?,
@@ -134,7 +144,11 @@ data Invitee {
 fn Invitee.typed(self) -> Text {
   marker = if @age == :adult { "" } else { "{@gap.text}({@age.name})" }
   extras = marker + (@plus_one?.text else "")
-  "{@first.text} {@last.text}".trim() + (if @is_shouted { extras.upper_ascii() } else { extras })
+  comma = if @has_comma_before_suffix { "," } else { "" }
+  suffix = @suffix.map(it => "{comma} {it.text}") else ""
+  "{@first.text} {@last.text}".trim()
+    + suffix
+    + (if @is_shouted { extras.upper_ascii() } else { extras })
 }
 
 fn line_for(invitees: [Invitee]) -> Text {
@@ -161,7 +175,15 @@ fn guests_meant(invitees: [Invitee]) -> List<Guest> {
       circles: ["Class of 2009 (Leeds)"],
     }
 
-    meant.push(guest)
+    meant.push(match invitee.suffix {
+      none => guest
+      some(suffix) if family == :missing => Guest {
+        ..guest,
+        first_name: "{guest.first_name} {suffix.text}",
+      }
+      some(suffix) => Guest { ..guest, last_name: "{family.text} {suffix.text}" }
+    })
+
     if invitee.plus_one is not none {
       meant.push(Guest { ..guest, first_name: "Guest of {invitee.first.text}", age: :adult })
     }
