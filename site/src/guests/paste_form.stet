@@ -35,6 +35,7 @@ table advice(mistake: Mistake) -> Str {
   :plus_sign          => "Write +1 for each guest with no name, and put & between names."
   :digit              => "Take the digits out of the name, or write +1 for a plus-one."
   :lone_age           => "Put a name just before (child) or (baby)."
+  :lone_suffix        => "Put Jr, Sr, II, III or IV after the name that it belongs to."
   :lone_plus_one      => "Put the plus-one after the name of whoever is bringing them."
   :described_plus_one => "Give this guest a name, or take out what follows the plus-one."
 }

@@ -12,13 +12,15 @@ const particles: List<Text> = [
   "al", "bin", "da", "de", "del", "della", "di", "du", "el", "la", "le", "van", "von",
 ]
 
+const suffixes: List<Text> = ["jr", "sr", "ii", "iii", "iv"]
+
 const separators: List<Text> = [",", ";", "&", "and"]
 
 // Each is two words, since a sign is a word by itself, even in "Lee+1".
 const plus_ones: List<Text> = ["+ 1", "plus one", "+ guest", "plus guest", "& guest", "and guest"]
 
 // Why a line can't be read without guessing.
-pub type Mistake = bracket | plus_sign | digit | lone_age | lone_plus_one | described_plus_one
+pub type Mistake = bracket | plus_sign | digit | lone_age | lone_suffix | lone_plus_one | described_plus_one
 
 // The guests all have the household 0, until they're added to a plan.
 pub type Reading = household(List<Guest>) | unreadable(Mistake)
@@ -87,7 +89,7 @@ fn read_household(line: Str, reply: Reply) -> List<Guest> {
       circles: in_circles.map(tag => Text(tag)),
     }
 
-    members.push(guest)
+    members.push(with_suffix(guest, person.suffix))
     for _ in 0..person.plus_ones {
       members.push(Guest { ..guest, first_name: "Guest of {person.first_name}", age: :adult })
     }
@@ -95,6 +97,13 @@ fn read_household(line: Str, reply: Reply) -> List<Guest> {
 
   for guest in members { check_name(guest.full_name()) }
   members
+}
+
+// With no last name to end, it ends the first, so that "Robert Jr." isn't listed under J.
+fn with_suffix(guest: Guest, suffix: Str) -> Guest {
+  if suffix == "" { return guest }
+  if guest.last_name == "" { return Guest { ..guest, first_name: "{guest.first_name} {suffix}" } }
+  Guest { ..guest, last_name: "{guest.last_name} {suffix}" }
 }
 
 fn check_name(name: Str) {
@@ -105,7 +114,7 @@ fn check_name(name: Str) {
 }
 
 // Someone who is named on a line, with only the last name that was typed for them.
-data Person { first_name: Name, last_name: Text, age: Age, plus_ones: Int = 0 }
+data Person { first_name: Name, last_name: Text, suffix: Text, age: Age, plus_ones: Int = 0 }
 
 fn read_people(text: Str) -> List<Person> {
   var people = List<Person>()
@@ -133,7 +142,7 @@ fn parts_of(text: Str) -> List<Part> {
       parts.push(Part { is_plus_one: true })
       at += 1
     } else if separators.has(words[at]) {
-      parts.push(Part {})
+      if not begins_with_comma_and_suffix(words[at..]) { parts.push(Part {}) }
     } else {
       parts[parts.size - 1].words.push(words[at])
     }
@@ -154,10 +163,18 @@ fn begins_with_plus_one(words: [Text]) -> Bool {
   words.size >= 2 and plus_ones.has(words[..2].join(" ").lower_ascii())
 }
 
+// The comma in "Robert Hale, Jr." doesn't begin another guest, but that in "Ann, Sr. Maria" does.
+fn begins_with_comma_and_suffix(words: [Text]) -> Bool {
+  words.size >= 2 and words[0] == "," and is_suffix(words[1]) and not begins_with_name(words[2..])
+}
+
 fn begins_with_name(words: [Text]) -> Bool {
   word = words.first() else return false
-  not separators.has(word) and age_marked_by(word) is none and not begins_with_plus_one(words)
+  if separators.has(word) or begins_with_plus_one(words) { return false }
+  age_marked_by(word) is none and not is_suffix(word)
 }
+
+fn is_suffix(word: Str) -> Bool { suffixes.has(word.trim_suffix(".").lower_ascii()) }
 
 fn age_marked_by(word: Str) -> Age? {
   match word.lower_ascii() {
@@ -169,14 +186,18 @@ fn age_marked_by(word: Str) -> Age? {
 
 fn read_person(typed: [Text]) -> Person {
   age = typed.filter_map(word => age_marked_by(word)).last() else Age.adult
-  words = typed.filter(word => age_marked_by(word) is none)
-  if words.is_empty() { fail Mistake.lone_age }
+  whole_name = typed.filter(word => age_marked_by(word) is none)
+  if whole_name.is_empty() { fail Mistake.lone_age }
+  if is_suffix(whole_name[0]) { fail Mistake.lone_suffix }
 
+  var words = copy whole_name
+  while is_suffix(words[words.size - 1]) { _ = words.pop() }
   particle = words[1..].find_where(word => particles.has(word.lower_ascii()))
   last_begins = max(1, if particle is some(at) { at + 1 } else { words.size - 1 })
   Person {
     first_name: Name.of(words[..last_begins].join(" ")) else panic("a word is never blank"),
     last_name: words[last_begins..].join(" "),
+    suffix: whole_name[words.size..].join(" "),
     age,
   }
 }

@@ -81,6 +81,18 @@ test "a suffix ends the last name that it follows, and isn't lent" {
   expect names_in("Robert Hale, Jr.") == ["Robert/Hale Jr./adult"]
 }
 
+test "a suffix is never a last name by itself" {
+  expect names_in("Robert Hale Sr. +1, Robert Jr. (child)\nAnn SR") == [
+    "Robert/Hale Sr./adult Guest of Robert/Hale/adult Robert/Hale Jr./child",
+    "Ann SR//adult",
+  ]
+}
+
+test "a suffix needs a name before it, and never joins two guests into one" {
+  expect names_in("Jr.\n, III\nRobert Hale & Jr.\nAnn Lee, Sr. Maria Lopez")
+    == ["line 1: lone_suffix", "line 2: lone_suffix", "line 3: lone_suffix", "line 4: lone_suffix"]
+}
+
 // The tests below draw a household, write it in one of the ways that people do, and read it back.
 
 table FirstName | text: Name {
