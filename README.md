@@ -28,6 +28,7 @@ Each line is a household. Commas, semicolons, `&` and a lowercase `and` go betwe
 - **Ages.** `(child)` and `(baby)` count in any capitals, with or without a space before them.
 - **Plus-ones.** Each `+1`, `+ 1`, `plus one`, `+ guest`, `plus guest`, `& guest` or `and guest`, in any capitals, adds one adult, when it follows a name and no more of a name follows it. They're named for the last person named, so `Ann Lee +1` gives "Guest of Ann" Lee, with the line's circles and reply. They can be renamed like anyone else. Guest is still a good last name.
 - **Suffixes.** Jr, Sr, II, III and IV at the end of a name, in any capitals, with or without a period, and with or without a comma before them, end that guest's last name as typed. They aren't lent to a housemate. If the guest has no last name, they end the first name.
+- **Last names.** Otherwise the last word is the last name, apart from particles such as "van", which begin one. So "Mary Anne" is listed under A, and titles such as "Mr" aren't understood. A guest with one name takes the next last name on the line, or else the one before. The preview underlines each last name, so that a wrong one can be caught.
 - **Unreadable lines.** Nothing else is guessed at. A line is unreadable if a name would still hold a round bracket, a digit or a plus sign, if a plus-one or a suffix has no name before it, or if an age has no name with it, as in `+1 (child)`. The preview gives each such line's number and what to change. Nothing can be added until they're all mended or removed, and the text is kept. The form for one guest takes any name.
 
 ## The rules, and how they're checked

@@ -1,6 +1,6 @@
 textarea {
   min-height: 7rem;
-  max-height: 30dvh;
+  max-height: 25dvh;
 }
 
 ol {
@@ -12,6 +12,9 @@ ol {
   background: var(--floor);
   font-size: 0.875rem;
 }
+
+.last-name { text-decoration: underline; text-underline-offset: 0.2em; }
+.note { margin: -0.5rem 0 0; }
 
 .unreadable {
   max-height: 22dvh;
@@ -27,3 +30,4 @@ ol {
 .unreadable p { margin: 0; font-weight: 600; }
 .unreadable ul { margin: 0; padding: 0; list-style: none; }
 .unreadable li { margin-top: 0.35rem; }
+.unreadable + ol { max-height: 10dvh; }

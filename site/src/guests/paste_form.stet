@@ -26,10 +26,6 @@ fn add() {
   (@is_open, @text) = (false, "")
 }
 
-fn described(guest: Guest) -> Text {
-  if guest.age == :adult { guest.full_name() } else { "{guest.full_name()} ({guest.age.name})" }
-}
-
 table advice(mistake: Mistake) -> Str {
   :bracket            => "Change what's in brackets to (child) or (baby), or take it out."
   :plus_sign          => "Write +1 for each guest with no name, and put & between names."
@@ -89,11 +85,25 @@ view Households() {
     for line in @lines {
       :household(members) = line.reading else continue
       <li value={line.number}>
-        {members.map(described).join(", ")}
+        for at, guest in members key at {
+          if at > 0 { ", " }
+          <Member guest={guest}/>
+        }
         for at, circle in members[0].circles key at {
           " " <span class="badge">{circle}</span>
         }
       </li>
     }
   </ol>
+  <p class="note">
+    "Check each " <b class="last-name">"last name"</b> ", since the seating list goes by it."
+  </p>
+}
+
+view Member(guest: Guest) {
+  {guest.first_name}
+  if guest.last_name != "" {
+    " " <b class="last-name" title="Last name">{guest.last_name}</b>
+  }
+  if guest.age != :adult { " ({guest.age.name})" }
 }

@@ -80,3 +80,22 @@ test "nobody is added until every unreadable line is mended or removed" {
   tab.click("Seating")
   expect tab.count(css(".party")) == 3
 }
+
+test "the preview shows which part of each name is the last name" {
+  tab = paste_into_new_wedding(
+    "Mary Anne\nGran +1\nRobert Hale, Jr. & Jo\nEva van der Berg #Class of 2009 (Leeds)"
+  )
+
+  expect tab.texts(css("dialog ol li")) == [
+    "Mary Anne",
+    "Gran, Guest of Gran",
+    "Robert Hale Jr., Jo Hale",
+    "Eva van der Berg Class of 2009 (Leeds)",
+  ]
+
+  expect tab.texts(css("dialog ol .last-name")) == ["Anne", "Hale Jr.", "Hale", "van der Berg"]
+  expect tab.texts(css("dialog ol .badge")) == ["Class of 2009 (Leeds)"]
+  tab.type(css("textarea"), "+1")
+  expect tab.texts(css(".unreadable li"))
+    == ["Line 1: +1 Put the plus-one after the name of whoever is bringing them."]
+}
