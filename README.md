@@ -46,6 +46,11 @@ Each line is a household. Commas, semicolons, `&` and a lowercase `and` go betwe
 - Proved: the value that the printed sheet is drawn from is the same whoever is feuding, and whatever the notes say.
 - Only tested, in Chromium: the sheet is all that's printed, even by the browser's own Print command, on any screen and with a dialog or a menu open.
 
+**Adding a pasted list adds exactly the guests that its preview showed, and nobody while a line is unreadable.**
+- Proved: once the lines have been read, adding them changes nothing if one is unreadable. Otherwise it adds just the guests on those lines, with their names, ages and replies, and leaves the other guests and every chair as they were.
+- Checked on every line, and proved to be: no name that's read holds a round bracket, a digit or a plus sign.
+- Only tested: reading the names, ages, plus-ones and suffixes, the households and circles that guests are put in, and that the preview draws the lines that are added.
+
 **The flags.**
 - Proved: unless it has been waved away, every feud at one table or at adjoining tables is found, and so is every adult who knows nobody at their table, and every child with no adult of their household there.
 - Only tested: measuring which tables adjoin, the other flags, and showing them all.

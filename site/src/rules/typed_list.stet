@@ -20,7 +20,14 @@ const separators: List<Text> = [",", ";", "&", "and"]
 const plus_ones: List<Text> = ["+ 1", "plus one", "+ guest", "plus guest", "& guest", "and guest"]
 
 // Why a line can't be read without guessing.
-pub type Mistake = bracket | plus_sign | digit | lone_age | lone_suffix | lone_plus_one | described_plus_one
+pub type Mistake =
+  | bracket
+  | plus_sign
+  | digit
+  | lone_age
+  | lone_suffix
+  | lone_plus_one
+  | described_plus_one
 
 // The guests all have the household 0, until they're added to a plan.
 pub type Reading = household(List<Guest>) | unreadable(Mistake)
@@ -44,12 +51,24 @@ pub fn Line.members(self) -> List<Guest> {
 
 pub fn Line.is_unreadable(self) -> Bool { @reading is :unreadable(_) }
 
-// Adds nobody while a line is unreadable.
 pub fn add_households(edit plan: Plan, lines: [Line]) {
+  spec is_refused = any line in lines { line.reading is :unreadable(_) }
+  claim if is_refused { identical(plan, old plan) }
+
+  // Otherwise exactly the guests on the lines are added, and those who were there stay as they are.
+  claim if not is_refused { roster(plan) == roster(old plan) + roster_of(lines) }
+  claim every id, guest in (old plan).guests { plan.guests.get(id) == guest }
+  claim identical(plan.seats, (old plan).seats)
+
   if lines.any(line => line.is_unreadable()) { return }
-  for line in lines {
-    household = plan.unused_household()
-    for guest in line.members() {
+  for done, line in lines {
+    invariant roster(plan) == roster(old plan) + roster_of(lines[..done])
+
+    spec before = roster(plan)
+    (household, members) = (plan.unused_household(), line.members())
+    for at, guest in members {
+      invariant roster(plan) == before + members[..at].map(particulars)
+
       _ = plan.add_guest(Guest {
         ..guest,
         household,
@@ -57,6 +76,22 @@ pub fn add_households(edit plan: Plan, lines: [Line]) {
       })
     }
   }
+}
+
+spec fn roster(plan: Plan) -> [Particulars] { plan.guests.values().map(particulars) }
+
+spec fn roster_of(lines: [Line]) -> [Particulars] {
+  lines.flat_map(line => match line.reading {
+    :household(members) => members.map(particulars)
+    :unreadable(_) => []
+  })
+}
+
+// It leaves out the household's id and the circles' spelling, which depend on the plan.
+type Particulars = (Text, Text, Age, Reply)
+
+spec fn particulars(guest: Guest) -> Particulars {
+  (guest.first_name, guest.last_name, guest.age, guest.reply)
 }
 
 fn read_household(line: Str, reply: Reply) -> List<Guest> {
@@ -102,7 +137,10 @@ fn read_household(line: Str, reply: Reply) -> List<Guest> {
 // With no last name to end, it ends the first, so that "Robert Jr." isn't listed under J.
 fn with_suffix(guest: Guest, suffix: Str) -> Guest {
   if suffix == "" { return guest }
-  if guest.last_name == "" { return Guest { ..guest, first_name: "{guest.first_name} {suffix}" } }
+  if guest.last_name == "" {
+    return Guest { ..guest, first_name: "{guest.first_name} {suffix}" }
+  }
+
   Guest { ..guest, last_name: "{guest.last_name} {suffix}" }
 }
 

@@ -82,10 +82,8 @@ test "a suffix ends the last name that it follows, and isn't lent" {
 }
 
 test "a suffix is never a last name by itself" {
-  expect names_in("Robert Hale Sr. +1, Robert Jr. (child)\nAnn SR") == [
-    "Robert/Hale Sr./adult Guest of Robert/Hale/adult Robert/Hale Jr./child",
-    "Ann SR//adult",
-  ]
+  expect names_in("Robert Hale Sr. +1, Robert Jr. (child)\nAnn SR")
+    == ["Robert/Hale Sr./adult Guest of Robert/Hale/adult Robert/Hale Jr./child", "Ann SR//adult"]
 }
 
 test "a suffix needs a name before it, and never joins two guests into one" {
