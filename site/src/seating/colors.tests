@@ -25,3 +25,17 @@ test "the ninth and tenth circles don't wear the colors of the first and second"
   tab = open_with_circles(10)
   expect tab.texts(css(".legend .tone-1, .legend .tone-2")) == ["Ada's", "Bo's"]
 }
+
+// test/circle_colors.py checks that these sixteen tones look different.
+test "each of sixteen circles has a tone to itself, wherever it's shown" {
+  tab = open_with_circles(16)
+  for at, name in names[..16] {
+    expect tab.texts(css(".legend .tone-{at + 1}")) == ["{name}'s"]
+    expect tab.texts(css(".sitter.tone-{at + 1}")) == [name]
+  }
+
+  tab.click("Friends & feuds")
+  for at, name in names[..16] {
+    expect tab.texts(css(".circle.tone-{at + 1} h3")) == ["{name}'s 1"]
+  }
+}
