@@ -4,6 +4,7 @@ A seating page that keeps couples together and feuds apart, notices guests who w
 
     stet run --watch    # serves it at http://127.0.0.1:8080, and needs Node 22.15 or later
     stet test           # runs the tests, some of them in Chromium
+    stet test --scripts # also measures the circles' colors, and needs Python 3
     stet prove          # proves the claims
     stet release        # writes the site to site/dist
 
@@ -64,6 +65,7 @@ Each line is a household. Commas, semicolons, `&` and a lowercase `and` go betwe
 - A party is a household. Two guests know each other if they share a household or a circle, so a couple isn't flagged as lonely, though a repair says if it would leave them among strangers.
 - A guest who hasn't replied has no chair. A baby is on the list, at their adult's table, but has no card.
 - Two tables adjoin if their chairs are within about a chair and a half of each other.
+- A guest wears the color of their first circle, and colors go to circles in alphabetical order. Up to sixteen each look different, in light and dark mode, which is tested by measuring them in Chromium. Beyond that they start over, so the seventeenth looks like the first.
 - A pin holds against drags too. It goes if its guest cancels, or its table is removed.
 - One guest who is dropped on a taken chair trades places. A party takes only empty chairs, and isn't seated unless it all fits, leaving aside any who are pinned.
 - Only the housemates of those at a top table are suggested for it.

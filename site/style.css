@@ -36,7 +36,23 @@
 .tone-5 { --hue: 250; }
 .tone-6 { --hue: 195; }
 .tone-7 { --hue: 100; }
-.tone-8 { --hue: 278; }
+
+/* Only seven pale hues can be told apart, so the rest are strong. */
+.tone-8, .tone-9, .tone-10, .tone-11, .tone-12, .tone-13, .tone-14, .tone-15, .tone-16 {
+  --tone-fill: light-dark(oklch(0.76 0.14 var(--hue)), oklch(0.5 0.14 var(--hue)));
+  --tone-edge: light-dark(oklch(0.56 0.14 var(--hue)), oklch(0.72 0.14 var(--hue)));
+  --tone-ink: light-dark(oklch(0.24 0.05 var(--hue)), oklch(0.98 0.01 var(--hue)));
+}
+
+.tone-8 { --hue: 268; }
+.tone-9 { --hue: 105; }
+.tone-10 { --hue: 22; }
+.tone-11 { --hue: 185; }
+.tone-12 { --hue: 345; }
+.tone-13 { --hue: 142; }
+.tone-14 { --hue: 62; }
+.tone-15 { --hue: 228; }
+.tone-16 { --hue: 305; }
 
 .app {
   display: flex;

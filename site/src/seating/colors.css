@@ -13,9 +13,10 @@
 li::before {
   content: "";
   display: inline-block;
-  width: 0.75em;
-  height: 0.75em;
+  width: 1em;
+  height: 1em;
   margin-inline-end: 0.4em;
+  vertical-align: -0.15em;
   border: 1.5px solid var(--tone-edge);
   border-radius: 50%;
   background: var(--tone-fill);

@@ -3,7 +3,7 @@ import ../rules/circles
 import ../rules/guests { Guest }
 import ../store
 
-const hue_count = 8
+const hue_count = 16
 
 pub live circle_names = circles.all(store.plan).map(circle => copy circle.name)
 

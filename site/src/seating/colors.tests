@@ -39,3 +39,7 @@ test "each of sixteen circles has a tone to itself, wherever it's shown" {
     expect tab.texts(css(".circle.tone-{at + 1} h3")) == ["{name}'s 1"]
   }
 }
+
+test "the colors start over with a seventeenth circle" {
+  expect open_with_circles(17).texts(css(".legend .tone-1")) == ["Ada's", "Quin's"]
+}

@@ -21,6 +21,7 @@
 
 h3 { margin: 0; font-size: 1.15rem; }
 h3 small { color: inherit; font-weight: 400; }
+.circle button { color: inherit; }
 
 .circle p {
   grid-column: 1 / -1;
