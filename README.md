@@ -30,7 +30,7 @@ Each line is a household. Commas, semicolons, `&` and a lowercase `and` go betwe
 - **Plus-ones.** Each `+1`, `+ 1`, `plus one`, `+ guest`, `plus guest`, `& guest` or `and guest`, in any capitals, adds one adult, when it follows a name and no more of a name follows it. They're named for the last person named, so `Ann Lee +1` gives "Guest of Ann" Lee, with the line's circles and reply. They can be renamed like anyone else. Guest is still a good last name.
 - **Suffixes.** Jr, Sr, II, III and IV at the end of a name, in any capitals, with or without a period, and with or without a comma before them, end that guest's last name as typed. They aren't lent to a housemate. If the guest has no last name, they end the first name.
 - **Last names.** Otherwise the last word is the last name, apart from particles such as "van", which begin one. So "Mary Anne" is listed under A, and titles such as "Mr" aren't understood. A guest with one name takes the next last name on the line, or else the one before. The preview underlines each last name, so that a wrong one can be caught.
-- **Unreadable lines.** Nothing else is guessed at. A line is unreadable if a name would still hold a round bracket, a digit or a plus sign, if a plus-one or a suffix has no name before it, or if an age has no name with it, as in `+1 (child)`. The preview gives each such line's number and what to change. Nothing can be added until they're all mended or removed, and the text is kept. The form for one guest takes any name.
+- **Unreadable lines.** Nothing else is guessed at. A line is unreadable if a name would still hold a round bracket, a digit or a plus sign, if a plus-one or a suffix has no name before it, or if an age has no name with it, as in `Ada, (child)` or `Ada +1 (child)`. The preview gives each such line's number and what to change. Nothing can be added until they're all mended or removed, and the text is kept. The form for one guest takes any name.
 
 ## The rules, and how they're checked
 
@@ -49,7 +49,7 @@ Each line is a household. Commas, semicolons, `&` and a lowercase `and` go betwe
 
 **Adding a pasted list adds exactly the guests that its preview showed, and nobody while a line is unreadable.**
 - Proved: once the lines have been read, adding them changes nothing if one is unreadable. Otherwise it adds just the guests on those lines, with their names, ages and replies, and leaves the other guests and every chair as they were.
-- Checked on every line, and proved to be: no name that's read holds a round bracket, a digit or a plus sign.
+- Each line is checked as it's read, and it's proved that the check lets through no name with a round bracket, a digit or a plus sign.
 - Only tested: reading the names, ages, plus-ones and suffixes, the households and circles that guests are put in, and that the preview draws the lines that are added.
 
 **The flags.**
