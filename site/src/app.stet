@@ -7,7 +7,8 @@ import ./guests/guest_form { GuestForm }
 import ./guests/guest_list { GuestList }
 import ./masthead { Masthead }
 import ./navigation
-import ./print/printing { OnPaper, Printing }
+import ./print/printing { Printing }
+import ./print/sheet { OnPaper }
 import ./seating/hand
 import ./seating/screen { Seating }
 import ./store { Direction }
@@ -42,6 +43,6 @@ view Page() {
       <toasts.ToastList/>
       <tooltips.Tooltips/>
     </div>
-    <OnPaper/>
+    <OnPaper printout={printing.chosen}/>
   </div>
 }

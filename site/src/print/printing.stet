@@ -11,11 +11,11 @@ var choice = Choice.seating_list
 // they count as printed only when the person says so.
 var sent = List<Card>()
 
-live chosen = printout.of(store.wedding, store.printed, @choice)
+pub live chosen = printout.of(store.wedding, store.printed, @choice)
 live changed = paper.changed_cards(store.plan, store.printed)
 live outdated = paper.outdated_cards(store.plan, store.printed)
 
-live is_blank = match @chosen {
+live is_blank = match @chosen.content {
   :list(_, entries) => entries.is_empty()
   :cards(cards) => cards.is_empty()
 }
@@ -29,7 +29,7 @@ task notice_printing {
 }
 
 fn note_sent() {
-  if @chosen is :cards(cards) { @sent = copy cards }
+  if @chosen.content is :cards(cards) { @sent = copy cards }
 }
 
 fn print() {
@@ -40,11 +40,6 @@ fn print() {
 fn confirm_sent() {
   store.record_printing(@sent)
   @sent = []
-}
-
-// This is all that the print styles leave showing, whichever screen is open.
-pub view OnPaper() {
-  <div class="on-paper"><Sheet printout={@chosen}/></div>
 }
 
 pub view Printing() {

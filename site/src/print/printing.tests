@@ -1,7 +1,7 @@
 import test_tabs { BrowserTab, css, open_tab }
 import ../helpers { chair_of, open_with }
-import ../rules/sketch { sketch }
-import ../rules/wedding { Wedding }
+import ../rules/sketch { id_of, sketch }
+import ../rules/wedding { Feud, Wedding }
 
 with test_tabs
 
@@ -103,4 +103,35 @@ test "the browser's own Print gives only the sheet, whatever is on the screen" {
   tab.click("All place cards")
   expect on_paper(tab)[0].starts_with("Ingrid Lindqvist")
   expect tab.is_visible("Did the 42 cards come out properly?")
+}
+
+// What each choice puts on paper, while the Seating screen shows the flags and their notes.
+fn every_printing(wedding: Wedding) -> List<List<Text>> {
+  tab = open_with(wedding)
+  printings = Choice.all.map(choice => {
+    tab.click("Print")
+    tab.click(choice.label)
+    tab.click("Seating")
+    on_paper(tab)
+  })
+
+  tab.close()
+  printings
+}
+
+test "the paper is the same with feuds as without, whichever sheet is chosen" {
+  set_time_limit(120s)
+  calm = sketch(["Ada1 Bo1", "Cy1 Di1"], unseated: "Eve")
+  var feuding = copy calm
+  for other in ["Bo", "Cy", "Eve"] {
+    feuding.keep_apart(Feud {
+      one: id_of(calm, "Ada"),
+      other: id_of(calm, other),
+      note: "The will",
+    })
+  }
+
+  printings = every_printing(calm)
+  expect printings.all(text => text[0].contains("Ada"))
+  expect every_printing(feuding) == printings
 }

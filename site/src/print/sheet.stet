@@ -1,10 +1,15 @@
-// What goes on paper. It's drawn from a Printout alone, so don't import the store here.
+// What goes on paper. It's drawn from a Printout alone, since package.stet lets it read no more.
 import ../rules/paper { Card, Entry }
 import ../rules/printout { Printout }
 
+// This is all that the print styles leave showing, whichever screen is open.
+pub view OnPaper(printout: Printout) {
+  <div class="on-paper"><Sheet printout={printout}/></div>
+}
+
 pub view Sheet(printout: Printout) {
   <div class="sheet">
-    match printout {
+    match printout.content {
       :list(couple, entries) => <SeatingList couple={couple} entries={entries}/>
       :cards(cards) => <div class="cards">
         for card in cards { <PlaceCard card={card}/> }

@@ -8,18 +8,24 @@ pub table Choice | label: Str {
   all_cards      | "All place cards"
 }
 
-pub type Printout = list(couple: Text, entries: List<Entry>) | cards(List<Card>)
+pub type Content = list(couple: Text, entries: List<Entry>) | cards(List<Card>)
+
+// Only `of` can make one, so no screen can hand the sheet words of its own.
+pub type Printout { pub readonly content: Content }
 
 pub fn of(wedding: Wedding, printed: Printed, choice: Choice) -> Printout {
-  match choice {
+  content: Content = match choice {
     :seating_list => :list(wedding.couple, paper.seating_list(wedding.plan))
     :changed_cards => :cards(paper.changed_cards(wedding.plan, printed))
     :all_cards => :cards(paper.cards(wedding.plan))
   }
+
+  Printout { content }
 }
 
 // A printout is the same whoever is feuding, and whatever the notes say, so it can't reveal them.
+// The claim names what may be printed, so that it also covers any field that a Wedding gains.
 pub proof fn feuds_leave_no_trace(wedding: Wedding, printed: Printed, choice: Choice) {
   claim of(wedding, printed, choice)
-    == of(Wedding { ..wedding, feuds: [], dismissed: [] }, printed, choice)
+    == of(Wedding { couple: wedding.couple, plan: wedding.plan }, printed, choice)
 }
