@@ -1,7 +1,7 @@
 // Chooses chairs at one table for several guests, so that households end up side by side.
 import ./guests { GuestId }
 import ./parties
-import ./plan { Plan, Refusal }
+import ./plan { Plan, Refusal, keeps_pins }
 import ./room { Spot }
 import ./tables { ChairCount, Seat, Table, TableId }
 
@@ -14,6 +14,8 @@ pub type Neighbors = stay | may_shift
 // has the chair. A party takes only empty chairs, and its first member gets the one that was
 // chosen.
 pub fn drop(edit plan: Plan, movers: [GuestId], spot: Spot) {
+  claim keeps_pins(old plan, plan)
+
   :chair(seat) = spot else return seat_together(edit plan, movers, spot.table_id())
   if movers is [only] { return plan.sit(only, seat) }
   occupant = plan.occupant(seat)
@@ -32,6 +34,8 @@ pub fn seat_together(
   start: Int? = none,
   neighbors: Neighbors = :stay,
 ) {
+  claim keeps_pins(old plan, plan)
+
   if not plan.tables.has(table) { fail Refusal.gone }
   free_movers = unpinned(plan, movers)
   free = room_for(plan, free_movers, table)
@@ -44,7 +48,24 @@ pub fn seat_together(
 
 // Sends guests back to wait for a chair, apart from any who are pinned.
 pub fn unseat_all(edit plan: Plan, movers: [GuestId]) {
-  for id in unpinned(plan, movers) { plan.unseat(id) }
+  claim keeps_pins(old plan, plan)
+  claim if fails { identical(plan, old plan) }
+  claim if succeeds {
+    every id in movers { plan.seats.has(id) == (old plan).pinned.has(id) }
+  }
+
+  claim every id: GuestId {
+    movers.has(id) or plan.seats.get(id) == (old plan).seats.get(id)
+  }
+
+  claim if (every id in movers { (old plan).is_free_to_move(id) }) { succeeds }
+
+  free_movers = unpinned(plan, movers)
+  for done, id in free_movers {
+    invariant every gone in free_movers[..done] { not plan.seats.has(gone) }
+
+    plan.unseat(id)
+  }
 }
 
 // It's refused if all of them are pinned, since then nothing would happen.
@@ -67,9 +88,14 @@ pub fn room_for(plan: Plan, movers: [GuestId], table: TableId) -> Int {
 
 // Changes a table. If it loses chairs, the empty ones go first, and its guests close up in order.
 pub fn change_table(edit plan: Plan, id: TableId, take table: Table) {
+  claim keeps_pins(old plan, plan)
+  claim if fails { identical(plan, old plan) }
+
   if not plan.tables.has(id) { fail Refusal.gone }
   var draft = copy plan
   for _ in table.chairs..plan.tables[id].chairs {
+    invariant keeps_pins(plan, draft)
+
     is_in_the_way = draft.seats.any((_, seat) => seat.table == id and seat.chair >= table.chairs)
     if is_in_the_way { close_last_gap(edit draft, id) }
   }
@@ -80,6 +106,8 @@ pub fn change_table(edit plan: Plan, id: TableId, take table: Table) {
 
 // Takes one empty chair away from a table.
 pub fn remove_chair(edit plan: Plan, seat: Seat) {
+  claim keeps_pins(old plan, plan)
+
   table = copy plan.tables[seat.table]
   chairs = ChairCount.of(table.chairs - 1) else fail Refusal.gone
   close_gap(edit plan, seat)
@@ -87,6 +115,8 @@ pub fn remove_chair(edit plan: Plan, seat: Seat) {
 }
 
 fn close_last_gap(edit plan: Plan, table: TableId) {
+  claim keeps_pins(old plan, plan)
+
   row = parties.row(plan, table)
   last_taken = row.find_last_where(chair => chair is not none) else return
   chair = row[..last_taken].find_last_where(occupant => occupant is none) else return

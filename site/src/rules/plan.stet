@@ -25,6 +25,11 @@ pub type Plan {
   claim every id in @pinned { @seats.has(id) }
   claim every id, _ in @guests { Int(id) < @next_id }
   claim every id, _ in @tables { Int(id) < @next_id }
+  // A pin holds against every change, even one that's added later. Each of the exceptions claims
+  // which pins it may take away.
+  claim every method except [set_pinned, change_guest, remove_guest, remove_table] {
+    keeps_pins(old self, self)
+  }
 
 pub Plan is Json
 
@@ -90,6 +95,9 @@ pub fn Plan.add_guest(edit self, take guest: Guest) -> GuestId {
 pub fn Plan.change_guest(edit self, id: GuestId, take guest: Guest) {
   claim every other: GuestId { other == id or @seats.get(other) == (old @seats).get(other) }
   claim if (old guest).needs_chair() { @seats.get(id) == (old @seats).get(id) }
+  claim every other in old @pinned {
+    @pinned.has(other) == (other != id or (old guest).needs_chair())
+  }
 
   if not @guests.has(id) { fail Refusal.gone }
   if not guest.needs_chair() {
@@ -102,6 +110,7 @@ pub fn Plan.change_guest(edit self, id: GuestId, take guest: Guest) {
 
 pub fn Plan.remove_guest(edit self, id: GuestId) {
   claim every other: GuestId { other == id or @seats.get(other) == (old @seats).get(other) }
+  claim every other in old @pinned { @pinned.has(other) == (other != id) }
 
   @pinned.swap_remove(id)
   @seats.swap_remove(id)
@@ -136,6 +145,7 @@ pub fn Plan.change_table(edit self, id: TableId, take table: Table) {
 // Everyone who sat there becomes unseated.
 pub fn Plan.remove_table(edit self, id: TableId) {
   claim every guest, seat in old @seats { seat.table == id or @seats.get(guest) == seat }
+  claim every guest in old @pinned { @pinned.has(guest) == ((old @seats)[guest].table != id) }
 
   @seats.retain((_, seat) => seat.table != id)
   @pinned.retain(guest => @seats.has(guest))
@@ -184,6 +194,9 @@ pub fn Plan.unseat(edit self, id: GuestId) {
 // Only a guest who has a chair can be pinned to it.
 pub fn Plan.set_pinned(edit self, id: GuestId, is_pinned: Bool) {
   claim @pinned.has(id) == (is_pinned and @seats.has(id)) and identical(@seats, old @seats)
+  claim every other: GuestId {
+    other == id or @pinned.has(other) == (old @pinned).has(other)
+  }
 
   if is_pinned and @seats.has(id) { @pinned.add(id) } else { @pinned.swap_remove(id) }
 }
