@@ -1,7 +1,7 @@
 // Questions about households, and about who is at which table.
 import ./guests { Guest, GuestId, HouseholdId }
 import ./plan { Plan }
-import ./tables { TableId }
+import ./tables { Seat, TableId }
 
 // Everyone in a household, whatever they've replied.
 pub fn members(plan: Plan, household: HouseholdId) -> List<GuestId> {
@@ -35,6 +35,13 @@ pub fn name(plan: Plan, ids: [GuestId]) -> Text {
 
 // Who is on each of a table's chairs, in order.
 pub fn row(plan: Plan, table: TableId) -> List<GuestId?> {
+  claim result.size == plan.tables[table].chairs
+  claim every chair, occupant in result {
+    if occupant is some(id) { plan.seats.get(id) == Seat { table, chair } }
+  }
+
+  claim every id, seat in plan.seats { seat.table != table or result[seat.chair] == id }
+
   var chairs = List<GuestId?>.filled(plan.tables[table].chairs, none)
   for id, seat in plan.seats {
     if seat.table == table { chairs[seat.chair] = id }

@@ -14,7 +14,27 @@ pub type Neighbors = stay | may_shift
 // has the chair. A party takes only empty chairs, and its first member gets the one that was
 // chosen.
 pub fn drop(edit plan: Plan, movers: [GuestId], spot: Spot) {
-  claim keeps_pins(old plan, plan)
+  spec table = spot.table_id()
+  claim keeps_pins(old plan, plan) and changes_only_seats(old plan, plan)
+  claim if fails { identical(plan, old plan) }
+
+  // A party is seated whole, unless it's put back on the chair that it was picked up from.
+  spec is_put_back =
+    spot is :chair(chosen) and movers.size > 1 and (old plan).seats.get(movers[0]) == chosen
+  claim if is_put_back { identical(plan, old plan) }
+  claim if succeeds and not is_put_back { are_at(plan, movers, table) }
+
+  // Only a lone guest who is dropped on a chair can cost anyone else theirs.
+  claim if spot is :chair(chosen) and movers.size == 1 {
+    fails or plan.seats.get(movers[0]) == chosen
+  } else {
+    leaves_others(old plan, plan, movers)
+  }
+
+  // A party that fits is never refused.
+  claim if movers.size > 1 and can_seat(old plan, movers, table) {
+    succeeds or (spot is :chair(chosen) and not (old plan).has_chair(chosen))
+  }
 
   :chair(seat) = spot else return seat_together(edit plan, movers, spot.table_id())
   if movers is [only] { return plan.sit(only, seat) }
@@ -34,16 +54,93 @@ pub fn seat_together(
   start: Int? = none,
   neighbors: Neighbors = :stay,
 ) {
-  claim keeps_pins(old plan, plan)
+  claim keeps_pins(old plan, plan) and changes_only_seats(old plan, plan)
+  claim if fails { identical(plan, old plan) } else { are_at(plan, movers, table) }
+  claim succeeds
+    == (can_seat(old plan, movers, table)
+      and (start is not some(chair) or 0 <= chair < (old plan).tables[table].chairs))
+
+  // Nobody else changes tables or loses their chair, and they shift along only if they may.
+  claim every id: GuestId {
+    movers.has(id) or plan.table_of(id) == (old plan).table_of(id)
+  }
+
+  claim if neighbors == :stay { leaves_others(old plan, plan, movers) }
 
   if not plan.tables.has(table) { fail Refusal.gone }
   free_movers = unpinned(plan, movers)
   free = room_for(plan, free_movers, table)
   if free < free_movers.size { fail Refusal.too_few_chairs(table, free, free_movers.size) }
 
-  for chair, occupant in best_row(plan, free_movers, table, start, neighbors) {
+  seat_row(edit plan, table, best_row(plan, free_movers, table, start, neighbors))
+}
+
+// Guests trade places along the way, but whoever is displaced has a later chair in the row.
+fn seat_row(edit plan: Plan, table: TableId, row: Row) {
+  proved require plan.tables.has(table) and row.size == plan.tables[table].chairs
+  proved require every id, seat in plan.seats { seat.table != table or row.has(id) }
+  proved require every id in plan.pinned { is_unmoved(row, plan, table, id) }
+  proved require every occupant in row {
+    if occupant is some(id) { plan.pinned.has(id) or plan.is_free_to_move(id) }
+  }
+
+  claim succeeds and changes_only_seats(old plan, plan)
+  claim every id: GuestId { not row.has(id) or plan.table_of(id) == table }
+  claim every id: GuestId {
+    not is_unmoved(row, old plan, table, id) or plan.seats.get(id) == (old plan).seats.get(id)
+  }
+
+  for chair, occupant in row {
+    invariant changes_only_seats(old plan, plan)
+    invariant every at in 0..chair {
+      if row[at] is some(id) { plan.table_of(id) == table and plan.seats[id].chair < chair }
+    }
+
+    invariant every id: GuestId {
+      not is_unmoved(row, old plan, table, id) or plan.seats.get(id) == (old plan).seats.get(id)
+    }
+
+    invariant every id, seat in plan.seats { seat.table != table or row.has(id) }
+
     if occupant is some(id) { plan.sit(id, Seat { table, chair }) }
   }
+}
+
+// The row gives a guest no chair but the one that they have.
+spec fn is_unmoved(row: Row, plan: Plan, table: TableId, id: GuestId) -> Bool {
+  every chair in 0..row.size {
+    row[chair] != id or plan.seats.get(id) == Seat { table, chair }
+  }
+}
+
+spec fn changes_only_seats(before: Plan, after: Plan) -> Bool {
+  identical(after.guests, before.guests)
+    and identical(after.tables, before.tables)
+    and identical(after.pinned, before.pinned)
+}
+
+// Each of the movers is at the table, or is pinned.
+spec fn are_at(plan: Plan, movers: [GuestId], table: TableId) -> Bool {
+  every id in movers { plan.pinned.has(id) or plan.table_of(id) == table }
+}
+
+spec fn leaves_others(before: Plan, after: Plan, movers: [GuestId]) -> Bool {
+  every id: GuestId {
+    movers.has(id) or after.seats.get(id) == before.seats.get(id)
+  }
+}
+
+// The movers all need a chair, they aren't all pinned, and the table can hold those who aren't.
+spec fn can_seat(plan: Plan, movers: [GuestId], table: TableId) -> Bool {
+  coming = movers.filter(id => not plan.pinned.has(id))
+  plan.tables.has(table)
+    and (every id in movers { plan.guests.get(id) is some(guest) and guest.needs_chair() })
+    and (movers.is_empty() or not coming.is_empty())
+    and others_at(plan, coming, table).size + coming.size <= plan.tables[table].chairs
+}
+
+spec fn others_at(plan: Plan, movers: [GuestId], table: TableId) -> [GuestId] {
+  plan.seats.keys().filter(id => plan.table_of(id) == table and not movers.has(id))
 }
 
 // Sends guests back to wait for a chair, apart from any who are pinned.
@@ -82,6 +179,8 @@ fn unpinned(plan: Plan, movers: [GuestId]) -> List<GuestId> {
 
 // How many of a table's chairs are empty, or would be if `movers` stood up.
 pub fn room_for(plan: Plan, movers: [GuestId], table: TableId) -> Int {
+  claim result == plan.tables[table].chairs - others_at(plan, movers, table).size
+
   plan.tables[table].chairs
     - plan.seats.count((id, seat) => seat.table == table and not movers.has(id))
 }
@@ -145,12 +244,31 @@ fn best_row(
   start: Int?,
   neighbors: Neighbors,
 ) -> Row {
+  proved require plan.tables.has(table) and every id in movers { not plan.pinned.has(id) }
+  proved require movers.size <= room_for(plan, movers, table)
+  claim succeeds == (start is not some(chair) or 0 <= chair < plan.tables[table].chairs)
+  claim if succeeds { is_fair(result, plan, movers, table, neighbors) }
+
   before = parties.row(plan, table)
   cleared = before.map(chair => if chair is some(id) and movers.has(id) { none } else { chair })
   is_fixed = cleared.map(chair => chair is some(id) and (neighbors == :stay or plan.pinned.has(id)))
+  proof has_empty_chairs(cleared, others_at(plan, movers, table))
   var options = List<Row>()
-  for step in [1, -1] {
+  for way, step in [1, -1] {
+    invariant options.is_empty()
+      == (way == 0 or (start is some(chair) and not 0 <= chair < before.size))
+    invariant every row in options { is_fair(row, plan, movers, table, neighbors) }
+
     for first in 0..before.size {
+      invariant options.is_empty()
+        == if start is some(chair) {
+          not 0 <= chair < if way == 0 { first } else { before.size }
+        } else {
+          way == 0 and first == 0
+        }
+
+      invariant every row in options { is_fair(row, plan, movers, table, neighbors) }
+
       if start is none or start == first {
         options.push(inserted(cleared, is_fixed, movers, first, step))
       }
@@ -161,12 +279,86 @@ fn best_row(
   options.swap_remove(best else fail Refusal.gone)
 }
 
+// The row has the movers and everyone who was at the table, and nobody else. Those who have to stay
+// are on their own chairs.
+spec fn is_fair(
+  row: Row,
+  plan: Plan,
+  movers: [GuestId],
+  table: TableId,
+  neighbors: Neighbors,
+) -> Bool {
+  row.size == plan.tables[table].chairs
+    and (every id: GuestId {
+      row.has(id) == (movers.has(id) or plan.table_of(id) == table)
+    })
+    and every chair, occupant in row {
+      if occupant is some(id) and is_staying(plan, movers, neighbors, id) {
+        plan.seats.get(id) == Seat { table, chair }
+      }
+    }
+}
+
+spec fn is_staying(plan: Plan, movers: [GuestId], neighbors: Neighbors, id: GuestId) -> Bool {
+  not movers.has(id) and (neighbors == :stay or plan.pinned.has(id))
+}
+
+// A row that has only these guests, once each, is otherwise empty.
+proof fn has_empty_chairs(row: Row, ids: [GuestId]) {
+  require every occupant in row {
+    if occupant is some(id) { ids.has(id) }
+  }
+
+  require every one in 0..row.size {
+    every other in 0..one { row[one] is none or row[one] != row[other] }
+  }
+
+  claim row.count(chair => chair is none) >= row.size - ids.size
+
+  taken = row.filter(chair => chair is not none)
+  prove taken.all_distinct(chair => chair else GuestId(0))
+  pigeonhole(taken, chair => chair else GuestId(0), ids)
+}
+
 // Each mover takes the next chair that isn't fixed. Whoever was there takes the one after, and so
 // on until an empty chair is reached. The caller has made sure that there are enough.
 fn inserted(take row: Row, is_fixed: [Bool], movers: [GuestId], first: Int, step: Int) -> Row {
+  proved require 0 <= first < row.size and is_fixed.size == row.size and step is 1 | -1
+  proved require every chair in 0..row.size { not is_fixed[chair] or row[chair] is not none }
+  proved require row.count(chair => chair is none) >= movers.size
+  claim result.size == (old row).size
+  claim every id: GuestId { result.has(id) == (movers.has(id) or (old row).has(id)) }
+  claim every chair in 0..result.size {
+    if is_fixed[chair] {
+      result[chair] == (old row)[chair]
+    } else if result[chair] is some(id) {
+      is_loose(old row, is_fixed, movers, id)
+    }
+  }
+
   var standing = Deque<GuestId>(), chair = first
   for id in movers { standing.push_back(id) }
-  for _ in 0..row.size {
+  for visited in 0..row.size {
+    invariant row.size == (old row).size and 0 <= chair < row.size
+    invariant visited == row.size or steps_to(chair, first, step, row.size) == visited
+    invariant every at in 0..row.size {
+      steps_to(at, first, step, row.size) >= visited or row[at] is not none
+    }
+
+    invariant row.count(it => it is none) >= standing.size
+    invariant every id: GuestId {
+      (row.has(id) or standing.items().has(id)) == (movers.has(id) or (old row).has(id))
+    }
+
+    invariant every id in standing.items() { is_loose(old row, is_fixed, movers, id) }
+    invariant every at in 0..row.size {
+      if is_fixed[at] {
+        row[at] == (old row)[at]
+      } else if row[at] is some(id) {
+        is_loose(old row, is_fixed, movers, id)
+      }
+    }
+
     if not is_fixed[chair] {
       next = standing.pop_front() else break
       if replace(edit row[chair], next) is some(displaced) { standing.push_back(displaced) }
@@ -176,6 +368,16 @@ fn inserted(take row: Row, is_fixed: [Bool], movers: [GuestId], first: Int, step
   }
 
   row
+}
+
+spec fn is_loose(row: Row, is_fixed: [Bool], movers: [GuestId], id: GuestId) -> Bool {
+  movers.has(id) or any chair in 0..row.size { row[chair] == id and is_fixed.get(chair) == false }
+}
+
+// How many steps round the table it is from `first` to `chair`.
+spec fn steps_to(chair: Int, first: Int, step: Int, chairs: Int) -> Int {
+  ahead = if step == 1 { chair - first } else { first - chair }
+  if ahead < 0 { ahead + chairs } else { ahead }
 }
 
 // How many households at the table wouldn't be side by side.

@@ -157,6 +157,8 @@ pub fn Plan.remove_table(edit self, id: TableId) {
 pub fn Plan.sit(edit self, id: GuestId, seat: Seat) {
   claim keeps_pins(old self, self)
   claim identical(@guests, old @guests) and identical(@tables, old @tables)
+  claim identical(@pinned, old @pinned)
+  claim every other, _ in @seats { other == id or (old @seats).has(other) }
   claim if fails { identical(self, old self) } else { @seats.get(id) == seat }
   claim every other, was in old @seats {
     other == id
@@ -166,6 +168,13 @@ pub fn Plan.sit(edit self, id: GuestId, seat: Seat) {
 
   // A guest who is free to move is never refused an empty chair.
   claim if (old self).is_free_to_move(id) and (old self).is_empty_chair(seat) { succeeds }
+
+  // Nor are they refused a taken one, unless it's pinned, and nobody is refused their own.
+  claim succeeds
+    == ((old @seats).get(id) == seat
+      or ((old self).is_free_to_move(id)
+        and (old self).has_chair(seat)
+        and every other in old @pinned { (old @seats).get(other) != seat }))
 
   if not @has_chair(seat) or not @guests.has(id) { fail Refusal.gone }
   if not @guests[id].needs_chair() { fail Refusal.needs_no_chair(id) }
