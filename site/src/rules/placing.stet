@@ -187,13 +187,17 @@ pub fn room_for(plan: Plan, movers: [GuestId], table: TableId) -> Int {
 
 // Changes a table. If it loses chairs, the empty ones go first, and its guests close up in order.
 pub fn change_table(edit plan: Plan, id: TableId, take table: Table) {
-  claim keeps_pins(old plan, plan)
-  claim if fails { identical(plan, old plan) }
+  claim keeps_pins(old plan, plan) and identical(plan.guests, (old plan).guests)
+  claim if fails { identical(plan, old plan) } else { plan.tables.get(id) == old table }
+
+  // Nobody is sent to another table, and only this one's guests can lose their chairs.
+  claim every guest, seat in plan.seats { (old plan).table_of(guest) == seat.table }
+  claim every guest, seat in (old plan).seats { seat.table == id or plan.seats.get(guest) == seat }
 
   if not plan.tables.has(id) { fail Refusal.gone }
   var draft = copy plan
   for _ in table.chairs..plan.tables[id].chairs {
-    invariant keeps_pins(plan, draft)
+    invariant closes_up(plan, draft, id)
 
     is_in_the_way = draft.seats.any((_, seat) => seat.table == id and seat.chair >= table.chairs)
     if is_in_the_way { close_last_gap(edit draft, id) }
@@ -214,7 +218,7 @@ pub fn remove_chair(edit plan: Plan, seat: Seat) {
 }
 
 fn close_last_gap(edit plan: Plan, table: TableId) {
-  claim keeps_pins(old plan, plan)
+  claim closes_up(old plan, plan, table)
 
   row = parties.row(plan, table)
   last_taken = row.find_last_where(chair => chair is not none) else return
@@ -224,8 +228,12 @@ fn close_last_gap(edit plan: Plan, table: TableId) {
 
 // Those who sit after the gap move up by one chair, stepping past any pinned guest.
 fn close_gap(edit plan: Plan, first_gap: Seat) {
+  claim closes_up(old plan, plan, first_gap.table)
+
   var gap = first_gap
   for chair, occupant in parties.row(plan, gap.table) {
+    invariant closes_up(old plan, plan, first_gap.table) and gap.table == first_gap.table
+
     if chair <= gap.chair { continue }
     if occupant is some(id) {
       if plan.pinned.has(id) { continue }
@@ -233,6 +241,14 @@ fn close_gap(edit plan: Plan, first_gap: Seat) {
     }
 
     gap.chair = chair
+  }
+}
+
+// At most, guests who aren't pinned have changed chairs at this one table.
+spec fn closes_up(before: Plan, after: Plan, table: TableId) -> Bool {
+  keeps_pins(before, after) and changes_only_seats(before, after) and every id: GuestId {
+    after.table_of(id) == before.table_of(id)
+      and (before.table_of(id) == table or after.seats.get(id) == before.seats.get(id))
   }
 }
 

@@ -79,3 +79,55 @@ test "one guest trades places with a chair's occupant, but a party displaces nob
 test "a party that's put back where it was stays as it was" {
   expect drop_on(sketch(["Amy Abe Ada _"]), "Abe Ada Amy", 1) == ["Amy Abe Ada _"]
 }
+
+table Sitter   | word: Str {
+  nobody       | "_"
+  guest        | "Bo"
+  pinned_guest | "Cy!"
+  mover        | "Ada"
+}
+
+// Every table of five that these sitters can make.
+fn every_row(sitters: [Sitter]) -> List<Text> {
+  var rows: List<Text> = [""]
+  for _ in 0..5 {
+    rows = rows.flat_map(row => sitters.map(sitter => "{row} {sitter.word}"))
+  }
+
+  rows
+}
+
+// This is the number that the table's form warns of.
+test "a smaller table unseats only as many as it has no chairs for" {
+  for row in every_row([:nobody, :guest, :pinned_guest]) {
+    wedding = sketch([row])
+    (before, oak) = (wedding.plan, table_named(wedding, "Oak"))
+    for chairs in 1..=5 {
+      var plan = copy before
+      smaller = Table { ..before.tables[oak], chairs }
+      if before.pinned.any(id => before.seats[id].chair >= chairs) {
+        expect change_table(edit plan, oak, smaller) fails Refusal.pinned(_)
+      } else {
+        change_table(edit plan, oak, smaller)
+        expect plan.seats.size == min(before.seats.size, chairs)
+      }
+    }
+  }
+}
+
+test "a party's first member gets the empty chair that was chosen, whoever else is there" {
+  for row in every_row([:nobody, :pinned_guest, :mover]) {
+    wedding = sketch([row, "Abe"], unseated: "Amy")
+    abe = id_of(wedding, "Abe")
+    party = [abe]
+      + parties.party(wedding.plan, wedding.plan.guests[abe].household).filter(id => id != abe)
+    words = row.words().list()
+    for chair, word in words {
+      if word != "_" or words.count(it => it == "_") < 2 { continue }
+      var plan = copy wedding.plan
+      chosen = Seat { table: table_named(wedding, "Oak"), chair }
+      drop(edit plan, party, :chair(chosen))
+      expect plan.seats[abe] == chosen
+    }
+  }
+}
