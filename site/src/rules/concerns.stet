@@ -33,10 +33,84 @@ pub table weight(concern: Concern) -> Int {
   :empty_chairs(_, count)        => count
 }
 
+// What each concern means. It's kept apart from the code that finds them, so that one slip can't
+// change both.
+spec fn is_real(wedding: Wedding, concern: Concern) -> Bool {
+  plan = wedding.plan
+  match concern {
+    :feud(one, other, near) => (any feud in wedding.feuds {
+      feud.one == one and feud.other == other
+    }) and sit_near(plan, one, other, near)
+    :child_alone(id, table) => is_child_alone(plan, id, table)
+    :no_lap(id) => has_no_lap(plan, id)
+    :lonely(id, table) => is_lonely(plan, id, table)
+    :split(household) => is_split(plan, household)
+    :waiting(household) => is_waiting(plan, household)
+    :scattered(_) | :empty_chairs(_, _) => false
+  }
+}
+
+// These two have no definition here, and are compared with a model in concerns.tests instead.
+spec fn is_only_tested(concern: Concern) -> Bool { concern is :scattered(_) | :empty_chairs(_, _) }
+
+spec fn sit_near(plan: Plan, one: GuestId, other: GuestId, near: Nearness) -> Bool {
+  plan.seats.get(one) is some(here) and plan.seats.get(other) is some(there) and match near {
+    :same_table => here.table == there.table
+    :adjoining_tables =>
+      here.table != there.table and plan.tables[here.table].adjoins(plan.tables[there.table])
+  }
+}
+
+spec fn is_child_alone(plan: Plan, id: GuestId, table: TableId) -> Bool {
+  plan.seats.get(id)?.table == table
+    and plan.guests[id].age == :child
+    and every other, seat in plan.seats {
+      seat.table != table
+        or plan.guests[other].age != :adult
+        or plan.guests[other].household != plan.guests[id].household
+    }
+}
+
+spec fn has_no_lap(plan: Plan, id: GuestId) -> Bool {
+  plan.guests.get(id) is some(baby)
+    and baby.age == :baby
+    and baby.reply == :attending
+    and every other, _ in plan.guests { not parties.can_hold(plan, other, baby) }
+}
+
+spec fn is_lonely(plan: Plan, id: GuestId, table: TableId) -> Bool {
+  plan.seats.get(id)?.table == table
+    and plan.guests[id].age == :adult
+    and every other, seat in plan.seats {
+      other == id or seat.table != table or not plan.guests[id].knows(plan.guests[other])
+    }
+}
+
+spec fn is_split(plan: Plan, household: HouseholdId) -> Bool {
+  any one, here in plan.seats {
+    any other, there in plan.seats {
+      plan.guests[one].household == household
+        and plan.guests[other].household == household
+        and here.table != there.table
+    }
+  }
+}
+
+spec fn is_waiting(plan: Plan, household: HouseholdId) -> Bool {
+  any id, guest in plan.guests {
+    guest.household == household
+      and guest.reply == :attending
+      and guest.age != :baby
+      and not plan.seats.has(id)
+  }
+}
+
 // The weightiest come first.
 pub fn find(wedding: Wedding) -> List<Concern> {
-  claim every concern in feuds(wedding) { result.has(concern) }
-  claim every concern in about_guests(wedding.plan) { result.has(concern) }
+  // Nothing goes unnoticed, and there are no false alarms.
+  claim every concern: Concern {
+    is_only_tested(concern) or result.has(concern) == is_real(wedding, concern)
+  }
 
   var found = feuds(wedding) + about_guests(wedding.plan) + about_households(wedding.plan)
   found.append(babies_without_laps(wedding.plan) + empty_chairs(wedding))
@@ -46,6 +120,10 @@ pub fn find(wedding: Wedding) -> List<Concern> {
 // Those that the couple haven't said are fine.
 pub fn outstanding(wedding: Wedding) -> List<Concern> {
   claim every concern in find(wedding) { result.has(concern) != wedding.dismissed.has(concern) }
+  claim every concern: Concern {
+    is_only_tested(concern)
+      or result.has(concern) == (is_real(wedding, concern) and not wedding.dismissed.has(concern))
+  }
 
   find(wedding).filter(concern => not wedding.dismissed.has(concern))
 }
@@ -60,16 +138,8 @@ pub fn nearness(plan: Plan, one: TableId, other: TableId) -> Nearness? {
 }
 
 fn feuds(wedding: Wedding) -> List<Concern> {
-  // No feud at one table, or at two that adjoin, goes unnoticed.
-  claim every feud in wedding.feuds {
-    if wedding.plan.table_of(feud.one) is some(here)
-        and wedding.plan.table_of(feud.other) is some(there) {
-      if here == there {
-        result.has(:feud(feud.one, feud.other, :same_table))
-      } else if wedding.plan.tables[here].adjoins(wedding.plan.tables[there]) {
-        result.has(:feud(feud.one, feud.other, :adjoining_tables))
-      }
-    }
+  claim every concern: Concern {
+    result.has(concern) == (concern is :feud(_, _, _) and is_real(wedding, concern))
   }
 
   wedding.feuds.filter_map(feud => flare_up(wedding.plan, feud))
@@ -81,8 +151,12 @@ fn flare_up(plan: Plan, feud: Feud) -> Concern? {
 }
 
 fn about_guests(plan: Plan) -> List<Concern> {
-  claim every id, _ in plan.seats {
-    if about_guest(plan, id) is some(concern) { result.has(concern) }
+  claim every concern: Concern {
+    result.has(concern) == match concern {
+      :child_alone(id, table) => is_child_alone(plan, id, table)
+      :lonely(id, table) => is_lonely(plan, id, table)
+      else => false
+    }
   }
 
   plan.seats.keys().filter_map(id => about_guest(plan, id))
@@ -92,23 +166,22 @@ fn about_guests(plan: Plan) -> List<Concern> {
 fn about_guest(plan: Plan, id: GuestId) -> Concern? {
   require plan.seats.has(id)
 
-  spec me = plan.guests[id]
   spec here = plan.seats[id].table
-  spec knows_nobody = every other, seat in plan.seats {
-    other == id or seat.table != here or not me.knows(plan.guests[other])
-  }
-
-  spec lacks_adult = every other, seat in plan.seats {
-    seat.table != here
-      or plan.guests[other].age != :adult
-      or plan.guests[other].household != me.household
-  }
-
-  claim (result == some(:lonely(id, here))) == (me.age == :adult and knows_nobody)
-  claim (result == some(:child_alone(id, here))) == (me.age == :child and lacks_adult)
+  claim (result == some(:lonely(id, here))) == is_lonely(plan, id, here)
+  claim (result == some(:child_alone(id, here))) == is_child_alone(plan, id, here)
+  claim result is none
+    or result == some(:lonely(id, here))
+    or result == some(:child_alone(id, here))
 
   (guest, table) = (plan.guests[id], plan.seats[id].table)
   for other, seat in plan.seats {
+    invariant every seen, place in plan.seats {
+      _rest.has(seen)
+        or place.table != table
+        or seen == id
+        or not is_company_for(guest, plan.guests[seen])
+    }
+
     if seat.table == table and other != id and is_company_for(guest, plan.guests[other]) {
       return none
     }
@@ -126,10 +199,36 @@ fn is_company_for(guest: Guest, other: Guest) -> Bool {
 }
 
 fn about_households(plan: Plan) -> List<Concern> {
+  claim every concern in result { concern is :waiting(_) | :split(_) | :scattered(_) }
+  claim every household: HouseholdId {
+    result.has(:waiting(household)) == is_waiting(plan, household)
+      and result.has(:split(household)) == is_split(plan, household)
+  }
+
   var found = List<Concern>()
   needing_chairs = plan.guests.keys().filter(id => plan.guests[id].needs_chair())
-  for household, ids in parties.by_household(plan, needing_chairs) {
+  households = parties.by_household(plan, needing_chairs)
+  for household, ids in households {
+    invariant every concern in found { concern is :waiting(_) | :split(_) | :scattered(_) }
+    invariant every it: HouseholdId {
+      found.has(:waiting(it)) == (not _rest.has(it) and is_waiting(plan, it))
+        and found.has(:split(it)) == (not _rest.has(it) and is_split(plan, it))
+    }
+
     seats = ids.filter_map(id => copy plan.seats.get(id))
+    prove every id: GuestId {
+      ids.has(id)
+        == (plan.guests.get(id) is some(guest)
+          and guest.needs_chair()
+          and guest.household == household)
+    }
+
+    prove (seats.size < ids.size) == is_waiting(plan, household)
+    prove every id, seat in plan.seats { plan.guests[id].household != household or seats.has(seat) }
+    prove every seat in seats {
+      any id in ids { plan.seats.get(id) == seat }
+    }
+
     if seats.size < ids.size { found.push(:waiting(household)) }
     first = seats.first() else continue
     table = plan.tables[first.table]
@@ -148,12 +247,18 @@ fn about_households(plan: Plan) -> List<Concern> {
 }
 
 fn babies_without_laps(plan: Plan) -> List<Concern> {
+  claim every concern: Concern {
+    result.has(concern) == (concern is :no_lap(id) and has_no_lap(plan, id))
+  }
+
   parties.babies(plan)
     .filter(baby => parties.lap_of(plan, plan.guests[baby]) is none)
     .map(baby => Concern.no_lap(baby))
 }
 
 fn empty_chairs(wedding: Wedding) -> List<Concern> {
+  claim every concern in result { concern is :empty_chairs(_, _) }
+
   wedding.open_vacancies()
     .group_by(vacancy => vacancy.seat.table)
     .map((table, vacancies) => Concern.empty_chairs(table, vacancies.size))
@@ -161,6 +266,14 @@ fn empty_chairs(wedding: Wedding) -> List<Concern> {
 
 // Forgets what has stopped being true, so that a concern which comes back is flagged afresh.
 pub fn forget_settled(edit wedding: Wedding) {
+  // It follows every change, so it mustn't be a way round the rules for one.
+  claim identical(wedding.plan, (old wedding).plan) and wedding.feuds == (old wedding).feuds
+  claim every concern: Concern {
+    is_only_tested(concern)
+      or wedding.dismissed.has(concern)
+        == ((old wedding).dismissed.has(concern) and is_real(wedding, concern))
+  }
+
   wedding.vacancies = wedding.open_vacancies()
   current = find(wedding)
   wedding.dismissed.retain(concern => current.has(concern))

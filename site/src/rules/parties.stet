@@ -10,6 +10,14 @@ pub fn members(plan: Plan, household: HouseholdId) -> List<GuestId> {
 
 // The members of a household who need a chair.
 pub fn party(plan: Plan, household: HouseholdId) -> List<GuestId> {
+  claim every id: GuestId {
+    result.has(id)
+      == (plan.guests.get(id) is some(guest)
+        and guest.household == household
+        and guest.reply == :attending
+        and guest.age != :baby)
+  }
+
   members(plan, household).filter(id => plan.guests[id].needs_chair())
 }
 
@@ -67,12 +75,36 @@ pub fn is_side_by_side(chairs: [Int], count: Int, is_circuit: Bool) -> Bool {
 // The adult who holds a baby. It's the one who was chosen, as long as they're coming, and otherwise
 // another from the household, preferably one who has a chair.
 pub fn lap_of(plan: Plan, baby: Guest) -> GuestId? {
+  claim match result {
+    some(adult) => holds(plan, adult, baby)
+    none => every id, _ in plan.guests { not can_hold(plan, id, baby) }
+  }
+
   adults = party(plan, baby.household).filter(id => plan.guests[id].age == :adult)
   if baby.lap is some(chosen) and adults.has(chosen) { return chosen }
   copy (adults.first_where(id => plan.seats.has(id)) else try adults.first())
 }
 
+pub spec fn can_hold(plan: Plan, id: GuestId, baby: Guest) -> Bool {
+  plan.guests.get(id) is some(guest)
+    and guest.household == baby.household
+    and guest.age == :adult
+    and guest.reply == :attending
+}
+
+// Whether a baby may be said to be on this adult's lap. With no choice made, several may qualify.
+pub spec fn holds(plan: Plan, adult: GuestId, baby: Guest) -> Bool {
+  if baby.lap is some(chosen) and can_hold(plan, chosen, baby) { return adult == chosen }
+  can_hold(plan, adult, baby)
+    and (plan.seats.has(adult) or every id, _ in plan.seats { not can_hold(plan, id, baby) })
+}
+
 pub fn babies(plan: Plan) -> List<GuestId> {
+  claim every id: GuestId {
+    result.has(id)
+      == (plan.guests.get(id) is some(guest) and guest.age == :baby and guest.reply == :attending)
+  }
+
   plan.guests.filter_map((id, guest) => {
     if guest.age == :baby and guest.reply == :attending { id } else { none }
   })
