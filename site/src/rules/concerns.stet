@@ -54,11 +54,12 @@ spec fn is_real(wedding: Wedding, concern: Concern) -> Bool {
 spec fn is_only_tested(concern: Concern) -> Bool { concern is :scattered(_) | :empty_chairs(_, _) }
 
 spec fn sit_near(plan: Plan, one: GuestId, other: GuestId, near: Nearness) -> Bool {
-  plan.seats.get(one) is some(here) and plan.seats.get(other) is some(there) and match near {
-    :same_table => here.table == there.table
-    :adjoining_tables =>
-      here.table != there.table and plan.tables[here.table].adjoins(plan.tables[there.table])
-  }
+  parties.whereabouts(plan, one) is some(here)
+    and parties.whereabouts(plan, other) is some(there)
+    and match near {
+      :same_table => here == there
+      :adjoining_tables => here != there and plan.tables[here].adjoins(plan.tables[there])
+    }
 }
 
 spec fn is_child_alone(plan: Plan, id: GuestId, table: TableId) -> Bool {
@@ -146,8 +147,9 @@ fn feuds(wedding: Wedding) -> List<Concern> {
 }
 
 fn flare_up(plan: Plan, feud: Feud) -> Concern? {
-  near = try nearness(plan, try plan.table_of(feud.one), try plan.table_of(feud.other))
-  :feud(feud.one, feud.other, near)
+  here = try parties.whereabouts(plan, feud.one)
+  there = try parties.whereabouts(plan, feud.other)
+  :feud(feud.one, feud.other, try nearness(plan, here, there))
 }
 
 fn about_guests(plan: Plan) -> List<Concern> {

@@ -30,6 +30,14 @@ test "a feud is flagged at one table and at adjoining tables, and not beyond" {
   expect find(with_feud(calm, "Ada", "Eve")) == []
 }
 
+test "a feud with a baby is flagged at the table where the baby is held" {
+  calm = sketch(["Ada1 Bo1", "Cy1 Di1", "Eve1 Flo1"], unseated: "Ari~")
+  (ari, bo, cy) = (id_of(calm, "Ari"), id_of(calm, "Bo"), id_of(calm, "Cy"))
+  expect find(with_feud(calm, "Ari", "Bo")) == [:feud(ari, bo, :same_table)]
+  expect find(with_feud(calm, "Cy", "Ari")) == [:feud(cy, ari, :adjoining_tables)]
+  expect find(with_feud(calm, "Ari", "Eve")) == []
+}
+
 test "a household may be scattered round a table, or still waiting" {
   expect find(sketch(["Ada Bo1 Abe Cy1"])) == [:scattered(household('A'))]
   expect find(sketch(["Ada Abe _"], unseated: "Amy")) == [:waiting(household('A'))]

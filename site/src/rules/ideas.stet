@@ -71,8 +71,9 @@ fn Move.make(self, edit plan: Plan) {
 
 fn wanted_moves(plan: Plan, concern: Concern) -> List<Move> {
   match concern {
-    :feud(one, other, _) =>
-      anywhere(plan, parties.company(plan, one)) + anywhere(plan, parties.company(plan, other))
+    :feud(one, other, _) => [one, other]
+      .filter_map(id => parties.sitter(plan, id))
+      .flat_map(id => anywhere(plan, parties.company(plan, id)))
     :lonely(id, table) => anywhere(plan, parties.company(plan, id)) + fetch_friend(plan, id, table)
     :child_alone(id, _) => anywhere(plan, parties.company(plan, id))
       + anywhere(plan, parties.party(plan, plan.guests[id].household))

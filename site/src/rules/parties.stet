@@ -110,9 +110,26 @@ pub fn babies(plan: Plan) -> List<GuestId> {
   })
 }
 
+// Whose chair a guest would be found on: their own, or that of the adult who holds them.
+pub fn sitter(plan: Plan, id: GuestId) -> GuestId? {
+  guest = try plan.guests.get(id)
+  if guest.age == :baby and guest.reply == :attending { lap_of(plan, guest) } else { id }
+}
+
 // The table where a guest will be found, on a chair or on a lap.
 pub fn whereabouts(plan: Plan, id: GuestId) -> TableId? {
-  guest = try plan.guests.get(id)
-  is_held = guest.age == :baby and guest.reply == :attending
-  plan.table_of(if is_held { try lap_of(plan, guest) } else { id })
+  claim is_found_at(plan, id, result)
+
+  plan.table_of(try sitter(plan, id))
+}
+
+// A table of none means that the guest has no chair, and isn't on the lap of anyone who has.
+pub spec fn is_found_at(plan: Plan, id: GuestId, table: TableId?) -> Bool {
+  if plan.guests.get(id) is some(baby) and baby.age == :baby and baby.reply == :attending {
+    (any adult, _ in plan.guests {
+      holds(plan, adult, baby) and plan.seats.get(adult)?.table == table
+    }) or (table is none and every adult, _ in plan.guests { not can_hold(plan, adult, baby) })
+  } else {
+    plan.seats.get(id)?.table == table
+  }
 }

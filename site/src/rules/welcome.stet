@@ -21,14 +21,19 @@ pub fn at(wedding: Wedding, movers: [GuestId], table: TableId) -> Welcome {
     room: placing.room_for(plan, movers, table),
     friends: others.count(other => movers.any(id => plan.guests[id].knows(plan.guests[other]))),
     has_feud: wedding.feuds.any(feud => {
-      (movers.has(feud.one) and is_near(plan, feud.other, table))
-        or (movers.has(feud.other) and is_near(plan, feud.one, table))
+      (goes_with(plan, feud.one, movers) and is_near(plan, feud.other, table))
+        or (goes_with(plan, feud.other, movers) and is_near(plan, feud.one, table))
     }),
   }
 }
 
+fn goes_with(plan: Plan, id: GuestId, movers: [GuestId]) -> Bool {
+  parties.sitter(plan, id) is some(sitter) and movers.has(sitter)
+}
+
 fn is_near(plan: Plan, id: GuestId, table: TableId) -> Bool {
-  plan.table_of(id) is some(theirs) and concerns.nearness(plan, theirs, table) is not none
+  parties.whereabouts(plan, id) is some(theirs)
+    and concerns.nearness(plan, theirs, table) is not none
 }
 
 // Who sits at a top table is the couple's choice, so only their housemates are suggested for it.

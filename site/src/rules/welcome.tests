@@ -24,6 +24,13 @@ test "a party is left waiting rather than be split, or put within earshot of a f
   expect seat_everyone(sketch(["Ada", "_"], unseated: "Abe")) is none
 }
 
+test "a baby's feud counts against a table, whichever side is seated first" {
+  baby_first = with_feud(sketch(["Ada _ _", "_", "_"], unseated: "Ari~ Bo"), "Ari", "Bo")
+  expect after_seating_everyone(baby_first) == ["Ada _ _", "_", "Bo"]
+  baby_last = with_feud(sketch(["Bo _ _", "_", "_"], unseated: "Ari~ Ada"), "Ari", "Bo")
+  expect after_seating_everyone(baby_last) == ["Bo _ _", "_", "Ada"]
+}
+
 test "a top table is left for the couple to fill" {
   var wedding = sketch(["Ada1 _ _"], unseated: "Abe Bo1")
   oak = table_named(wedding, "Oak")

@@ -53,6 +53,17 @@ test "a repair warns of what it would bring, and pinning a guest withdraws it" {
     and tab.has_text(css(".repairs"), "No small repair was found.")
 }
 
+test "a feud with a baby is marked, listed and repaired by moving the lap" {
+  tab = open_with(
+    with_feud(sketch(["Ada1 Bo!1 Bea", "_", "Cy1 Cal _"], unseated: "Ari~"), "Ari", "Bo")
+  )
+  expect headlines(tab) == ["Ari and Bo share a table"]
+  expect tab.count(css(".mark .flag")) == 2 and tab.count(css(".mark .feud")) == 1
+  expect tab.texts(css(".step")) == ["Move Ada from Oak to Ash."]
+  tab.click("Friends & feuds")
+  expect tab.texts(css(".feud .badge")) == ["Same table"]
+}
+
 test "a double click accepts one repair, and not the next one too" {
   tab = open_with(sketch(["Ada1 Bo2 Bea Cy3", "Di13 Dot _ _"]))
   tab.double_click(css(".offer:first-of-type"))

@@ -28,7 +28,7 @@ fn point_of(plan: Plan, id: GuestId) -> Point? {
 
 fn guests_in(concern: Concern) -> List<GuestId> {
   match concern {
-    :feud(one, other, _) => [one, other]
+    :feud(one, other, _) => [one, other].filter_map(id => parties.sitter(store.plan, id))
     :child_alone(id, _) | :lonely(id, _) => [id]
     :split(household) | :scattered(household) => parties.party(store.plan, household)
     :no_lap(_) | :waiting(_) | :empty_chairs(_, _) => []

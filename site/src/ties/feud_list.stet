@@ -2,6 +2,7 @@
 import icons { Icon }
 import ../rules/concerns
 import ../rules/guests { GuestId }
+import ../rules/parties
 import ../rules/wedding { Feud }
 import ../store
 import ../wording
@@ -30,8 +31,8 @@ view FeudRow(feud: Feud) {
       {names}
       if feud.note != "" { <small>{feud.note}</small> }
     </div>
-    if store.plan.table_of(feud.one) is some(here)
-        and store.plan.table_of(feud.other) is some(there) {
+    if parties.whereabouts(store.plan, feud.one) is some(here)
+        and parties.whereabouts(store.plan, feud.other) is some(there) {
       match concerns.nearness(store.plan, here, there) {
         some(:same_table) => <span class="badge danger">"Same table"</span>
         some(:adjoining_tables) => <span class="badge danger">"Adjoining"</span>
