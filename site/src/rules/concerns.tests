@@ -1,4 +1,4 @@
-import ./sketch { cancel, id_of, sketch, table_named, with_feud }
+import ./sketch { Drawn, cancel, id_of, sketch, table_named, with_feud }
 
 fn household(initial: u8) -> HouseholdId { HouseholdId(Int(initial)) }
 
@@ -62,4 +62,44 @@ test "a dismissed concern stays quiet until it has been settled and comes back" 
   forget_settled(edit wedding)
   wedding.plan.unseat(abe)
   expect outstanding(wedding).has(lonely)
+}
+
+// Whether some stretch of chairs has this household's guests on it, and nobody else or gap.
+fn sits_in_one_stretch(plan: Plan, household: HouseholdId, table: TableId) -> Bool {
+  marks = List.filled_by(plan.tables[table].chairs, chair => {
+    occupant = plan.occupant(tables.Seat { table, chair })
+    if occupant is some(id) and plan.guests[id].household == household { "x" } else { "." }
+  })
+
+  round = marks.join("").repeat(if plan.tables[table].shape == :top { 1 } else { 2 })
+  round.contains("x".repeat(marks.count(mark => mark == "x")))
+}
+
+test "a household is scattered just when it's at one table, but not in one stretch" (drawn: Drawn) {
+  wedding = drawn.wedding()
+  (plan, found) = (wedding.plan, find(wedding))
+  for number in 0..=3 {
+    at = plan.tables.keys().filter(table => {
+      plan.seats.any((id, seat) => seat.table == table and Int(plan.guests[id].household) == number)
+    })
+
+    expect found.has(:scattered(HouseholdId(number)))
+      == (at is [table] and not sits_in_one_stretch(plan, HouseholdId(number), table))
+  }
+}
+
+test "each table is flagged for the chairs that were given up there" (drawn: Drawn) {
+  (before, after) = (Drawn { ..drawn, canceled: [none; 3] }.wedding().plan, drawn.wedding())
+  expected = before.tables.keys().filter_map(table => {
+    lost = before.seats.count((id, seat) => seat.table == table and not after.plan.seats.has(id))
+    if lost > 0 { Concern.empty_chairs(table, lost) } else { none }
+  })
+
+  expect Set.of(find(after).filter(it => it is :empty_chairs(_, _))) == Set.of(expected)
+}
+
+// The page keys its list by them.
+test "no concern is listed twice" (drawn: Drawn) {
+  found = find(drawn.wedding())
+  expect Set.of(found).size == found.size
 }

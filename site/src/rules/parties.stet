@@ -73,16 +73,16 @@ pub fn is_side_by_side(chairs: [Int], count: Int, is_circuit: Bool) -> Bool {
 }
 
 // The adult who holds a baby. It's the one who was chosen, as long as they're coming, and otherwise
-// another from the household, preferably one who has a chair.
-pub fn lap_of(plan: Plan, baby: Guest) -> GuestId? {
+// another from the household, preferably one who has a chair, or is `arriving` at one.
+pub fn lap_of(plan: Plan, baby: Guest, arriving: [GuestId] = []) -> GuestId? {
   claim match result {
-    some(adult) => holds(plan, adult, baby)
+    some(adult) => not arriving.is_empty() or holds(plan, adult, baby)
     none => every id, _ in plan.guests { not can_hold(plan, id, baby) }
   }
 
   adults = party(plan, baby.household).filter(id => plan.guests[id].age == :adult)
   if baby.lap is some(chosen) and adults.has(chosen) { return chosen }
-  copy (adults.first_where(id => plan.seats.has(id)) else try adults.first())
+  copy (adults.first_where(id => plan.seats.has(id) or arriving.has(id)) else try adults.first())
 }
 
 pub spec fn can_hold(plan: Plan, id: GuestId, baby: Guest) -> Bool {
@@ -111,9 +111,9 @@ pub fn babies(plan: Plan) -> List<GuestId> {
 }
 
 // Whose chair a guest would be found on: their own, or that of the adult who holds them.
-pub fn sitter(plan: Plan, id: GuestId) -> GuestId? {
+pub fn sitter(plan: Plan, id: GuestId, arriving: [GuestId] = []) -> GuestId? {
   guest = try plan.guests.get(id)
-  if guest.age == :baby and guest.reply == :attending { lap_of(plan, guest) } else { id }
+  if guest.age == :baby and guest.reply == :attending { lap_of(plan, guest, arriving: arriving) } else { id }
 }
 
 // The table where a guest will be found, on a chair or on a lap.

@@ -2,7 +2,7 @@
 import ./guests { Age, Guest, GuestId, HouseholdId }
 import ./parties
 import ./plan { Plan }
-import ./tables { ChairCount, Coordinate, Seat, Table, TableId }
+import ./tables { ChairCount, Coordinate, Seat, Shape, Table, TableId }
 import ./wedding { Feud, Wedding }
 
 const table_names: List<Text> = ["Oak", "Elm", "Ash", "Yew", "Fir"]
@@ -71,4 +71,56 @@ pub fn with_feud(take wedding: Wedding, one: Str, other: Str) -> Wedding {
 pub fn cancel(edit wedding: Wedding, name: Str) {
   id = id_of(wedding, name)
   wedding.change_guest(id, Guest { ..wedding.plan.guests[id], reply: :declined })
+}
+
+// Few of everything, so that households, circles and feuds overlap.
+pub type Few = Int where 0 <= it <= 3
+pub type Twelfth = Int where 0 <= it <= 11
+
+pub data DrawnGuest { household: Few, circle: Few, age: Few, lap: Twelfth?, chair: Twelfth, is_pinned: Bool, }
+
+// A wedding for a test to generate, since a Plan can't be.
+pub data Drawn {
+  shapes: [Shape; 3],
+  guests: [DrawnGuest; 12],
+  feuds: [(Twelfth, Twelfth); 3],
+  canceled: [Twelfth?; 3],
+  awaited: Twelfth?,
+}
+
+// It has three tables of four or five. A guest whose chair is taken is left waiting.
+pub fn Drawn.wedding(self) -> Wedding {
+  var wedding = sketch(["_ _ _ _ _", "_ _ _ _", "_ _ _ _"])
+  tables = wedding.plan.tables.keys()
+  for at, table in tables {
+    wedding.plan.change_table(table, Table { ..wedding.plan.tables[table], shape: @shapes[at] })
+  }
+
+  ids = @guests.map(_ => wedding.plan.add_guest(guest_from("Z")))
+  for at, drawn in @guests {
+    wedding.change_guest(ids[at], Guest {
+      first_name: "{Char(u8('A' + drawn.household))}{at}",
+      household: HouseholdId(drawn.household),
+      age: [Age.adult, :adult, :child, :baby][drawn.age],
+      reply: if @awaited == at { :awaited } else { :attending },
+      circles: if drawn.circle == 0 { [] } else { ["Circle {drawn.circle}"] },
+      lap: drawn.lap.map(adult => ids[adult]),
+    })
+
+    seat = Seat { table: tables[drawn.chair % 3], chair: drawn.chair / 3 }
+    if wedding.plan.is_free_to_move(ids[at]) and wedding.plan.is_empty_chair(seat) {
+      wedding.plan.sit(ids[at], seat)
+      wedding.plan.set_pinned(ids[at], drawn.is_pinned and drawn.circle == 1)
+    }
+  }
+
+  for (one, other) in @feuds {
+    if one != other { wedding.keep_apart(Feud { one: ids[one], other: ids[other] }) }
+  }
+
+  for at in @canceled.filter_map(it => it) {
+    wedding.change_guest(ids[at], Guest { ..wedding.plan.guests[ids[at]], reply: :declined })
+  }
+
+  wedding
 }

@@ -1,5 +1,5 @@
 import ./wedding { Feud }
-import ./sketch { cancel, id_of, rows_of, sketch, with_feud }
+import ./sketch { Drawn, cancel, id_of, rows_of, sketch, with_feud }
 
 // What the tables would look like after each suggestion for the weightiest concern.
 fn outcomes(wedding: Wedding) -> List<Text> {
@@ -76,7 +76,16 @@ test "every suggestion keeps its promises" (
     wedding.change_guest(id, guests.Guest { ..wedding.plan.guests[id], reply: :declined })
   }
 
-  before = copy wedding.plan
+  expect_promises_kept(wedding)
+}
+
+test "so it does with babies, top tables and several cancellations" (drawn: Drawn) {
+  set_time_limit(120s)
+  expect_promises_kept(drawn.wedding())
+}
+
+fn expect_promises_kept(wedding: Wedding) {
+  (before, ids) = (wedding.plan, wedding.plan.guests.keys())
   for concern in concerns.outstanding(wedding) {
     for suggestion in for_concern(wedding, concern) {
       var repaired = copy wedding

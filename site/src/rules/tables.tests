@@ -36,3 +36,20 @@ test "a long table's chairs run along one side and back down the other" {
   points = List.filled_by(4, chair => table.chair_point(chair)).map(it => (it.x, it.y))
   expect points == [(71.0, -56.0), (129.0, -56.0), (129.0, 56.0), (71.0, 56.0)]
 }
+
+type Nearby = Int where -700 <= it <= 700
+
+test "two tables adjoin if any of their chairs are within earshot" (
+  shapes: (Shape, Shape),
+  chairs: (ChairCount, ChairCount),
+  x: Nearby,
+  y: Nearby,
+) {
+  (one, other) = (table_at(shapes.0, chairs.0, 0, 0), table_at(shapes.1, chairs.1, x, y))
+  for here in List.filled_by(one.chairs, chair => one.chair_point(chair)) {
+    for there in List.filled_by(other.chairs, chair => other.chair_point(chair)) {
+      // A chair is 52 across, so this is a gap of a chair and a half between the two.
+      if (here.x - there.x).hypot(here.y - there.y) <= 52.0 + 78.0 { expect one.adjoins(other) }
+    }
+  }
+}

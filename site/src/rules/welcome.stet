@@ -28,7 +28,7 @@ pub fn at(wedding: Wedding, movers: [GuestId], table: TableId) -> Welcome {
 }
 
 fn goes_with(plan: Plan, id: GuestId, movers: [GuestId]) -> Bool {
-  parties.sitter(plan, id) is some(sitter) and movers.has(sitter)
+  parties.sitter(plan, id, arriving: movers) is some(sitter) and movers.has(sitter)
 }
 
 fn is_near(plan: Plan, id: GuestId, table: TableId) -> Bool {

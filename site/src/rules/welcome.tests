@@ -1,4 +1,4 @@
-import ./sketch { id_of, rows_of, sketch, table_named, with_feud }
+import ./sketch { Drawn, id_of, rows_of, sketch, table_named, with_feud }
 
 fn after_seating_everyone(wedding: Wedding) -> List<Text> {
   rows_of((seat_everyone(wedding) else panic("nobody was seated")).after)
@@ -31,6 +31,13 @@ test "a baby's feud counts against a table, whichever side is seated first" {
   expect after_seating_everyone(baby_last) == ["Bo _ _", "_", "Ada"]
 }
 
+test "a latecomer who would take the baby isn't seated within earshot of the baby's feud" {
+  var wedding = with_feud(sketch(["Bo", "Ada Ali-", "Amy"], unseated: "Ari~"), "Ari", "Bo")
+  wedding.plan.unseat(id_of(wedding, "Ada"))
+  expect parties.whereabouts(wedding.plan, id_of(wedding, "Ari")) == table_named(wedding, "Ash")
+  expect seat_everyone(wedding) is none
+}
+
 test "a top table is left for the couple to fill" {
   var wedding = sketch(["Ada1 _ _"], unseated: "Abe Bo1")
   oak = table_named(wedding, "Oak")
@@ -41,4 +48,18 @@ test "a top table is left for the couple to fill" {
 test "a guest who knows nobody isn't given a table to themselves" {
   expect after_seating_everyone(sketch(["Ada Abe _", "_ _ _"], unseated: "Bo"))
     == ["Ada Abe Bo", "_ _ _"]
+}
+
+test "Seat all moves nobody who has a chair, and brings no feud together" (drawn: Drawn) {
+  before = drawn.wedding()
+  var after = copy before
+  after.accept(seat_everyone(before) else return)
+  expect before.plan.seats.all((id, seat) => after.plan.seats[id] == seat)
+
+  // A feud within one household can't be helped, since a party is never split.
+  for concern in concerns.find(after) {
+    :feud(one, other, _) = concern else continue
+    expect concerns.find(before).has(concern)
+      or before.plan.guests[one].household == before.plan.guests[other].household
+  }
 }
