@@ -15,12 +15,35 @@ pub data Card is Json { key guest: GuestId, name: Text, table: Text }
 
 // Everyone who is coming, by last name and then by first.
 pub fn seating_list(plan: Plan) -> List<Entry> {
-  claim is_permutation(result, attending(plan).map(id => entry(plan, id)))
+  claim is_permutation(
+    result.map(line => line.guest),
+    plan.guests.keys().filter(id => plan.guests[id].reply == :attending),
+  )
+  claim every line in result { is_true_line(plan, line) }
   claim every i in 1..result.size { result[i - 1].sort_key <= result[i].sort_key }
 
   var entries = attending(plan).map(id => entry(plan, id))
   entries.sort_by(it => it.sort_key[..])
   entries
+}
+
+// A line bears its guest's name, and the table where they have a chair or a lap, if there's one.
+spec fn is_true_line(plan: Plan, line: Entry) -> Bool {
+  guest = plan.guests.get(line.guest) else return false
+  table = parties.whereabouts(plan, line.guest)
+  parties.is_found_at(plan, line.guest, table)
+    and (match table {
+      some(id) => line.table == some(plan.tables[id].name)
+      none => line.table is none
+    })
+    and line.name
+      == (if guest.last_name == "" {
+        guest.first_name
+      } else {
+        guest.last_name + ", " + guest.first_name
+      })
+    and line.sort_key == sort_key(guest)
+    and line.is_on_lap == (guest.age == :baby)
 }
 
 fn attending(plan: Plan) -> List<GuestId> {
@@ -32,7 +55,10 @@ fn attending(plan: Plan) -> List<GuestId> {
 fn entry(plan: Plan, id: GuestId) -> Entry {
   // Nobody who has a chair is sent to the wrong table.
   claim if plan.seats.get(id) is some(seat) { result.table == some(plan.tables[seat.table].name) }
-  claim result.guest == id
+  claim result.guest == id and is_true_line(plan, result)
+
+  // Nor is anyone told that they have a place, if they have neither a chair nor a lap.
+  claim if not plan.seats.has(id) and plan.guests[id].age != :baby { result.table is none }
 
   guest = plan.guests[id]
   Entry {
@@ -74,10 +100,15 @@ fn letters_of(name: Str) -> Text {
 pub fn cards(plan: Plan) -> List<Card> {
   claim is_permutation(result.map(card => card.guest), plan.seats.keys())
   claim every card in result { card.table == plan.tables[plan.seats[card.guest].table].name }
+  claim every card in result { card.name == name_on_card(plan.guests[card.guest]) }
 
   plan.seats.keys()
     .sorted_by(id => (Int(plan.seats[id].table), plan.seats[id].chair))
     .map(id => card_for(plan, id))
+}
+
+spec fn name_on_card(guest: Guest) -> Str {
+  if guest.last_name == "" { guest.first_name } else { guest.first_name + " " + guest.last_name }
 }
 
 fn card_for(plan: Plan, id: GuestId) -> Card {
@@ -108,6 +139,7 @@ pub fn outdated_cards(plan: Plan, printed: Printed) -> List<Card> {
 
   // Nobody is told to throw away a card that's right.
   claim every card in result { not cards(plan).has(card) }
+  claim every card in result { printed.latest.has(card) or printed.replaced.has(card) }
 
   current = cards(plan)
   (printed.latest + printed.replaced).filter(card => not current.has(card))
@@ -117,6 +149,17 @@ pub fn Printed.add(edit self, batch: [Card]) {
   claim every card in batch { @latest.has(card) }
   claim every card in @latest { batch.has(card) or (old @latest).has(card) }
 
+  // Other guests' cards still count. One that's superseded doesn't, but is kept to be thrown away.
+  claim every card in old @latest {
+    if batch.has(card) or every printed in batch { printed.guest != card.guest } {
+      @latest.has(card)
+    } else {
+      not @latest.has(card) and @replaced.has(card)
+    }
+  }
+
+  claim every card in old @replaced { @replaced.has(card) }
+
   @replaced.append(@latest.filter(card => is_among(card.guest, batch) and not batch.has(card)))
   @latest.retain(card => not is_among(card.guest, batch))
   @latest.extend(batch)
@@ -125,7 +168,21 @@ pub fn Printed.add(edit self, batch: [Card]) {
 fn is_among(guest: GuestId, batch: [Card]) -> Bool { batch.any(card => card.guest == guest) }
 
 pub fn Printed.throw_away_outdated(edit self, plan: Plan) {
+  claim every card: Card {
+    @latest.has(card) == ((old @latest).has(card) and cards(plan).has(card))
+  }
+
+  claim @replaced.is_empty()
+
   current = cards(plan)
   @latest.retain(card => current.has(card))
   @replaced.clear()
+}
+
+// Once the changed cards have been printed and recorded, every seated guest's card is on paper.
+pub fn printing_the_changes_is_enough(plan: Plan, take printed: Printed) -> Bool {
+  claim result
+
+  printed.add(changed_cards(plan, printed))
+  changed_cards(plan, printed).is_empty()
 }

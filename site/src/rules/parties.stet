@@ -113,7 +113,11 @@ pub fn babies(plan: Plan) -> List<GuestId> {
 // Whose chair a guest would be found on: their own, or that of the adult who holds them.
 pub fn sitter(plan: Plan, id: GuestId, arriving: [GuestId] = []) -> GuestId? {
   guest = try plan.guests.get(id)
-  if guest.age == :baby and guest.reply == :attending { lap_of(plan, guest, arriving: arriving) } else { id }
+  if guest.age == :baby and guest.reply == :attending {
+    lap_of(plan, guest, arriving: arriving)
+  } else {
+    id
+  }
 }
 
 // The table where a guest will be found, on a chair or on a lap.

@@ -77,7 +77,14 @@ pub fn cancel(edit wedding: Wedding, name: Str) {
 pub type Few = Int where 0 <= it <= 3
 pub type Twelfth = Int where 0 <= it <= 11
 
-pub data DrawnGuest { household: Few, circle: Few, age: Few, lap: Twelfth?, chair: Twelfth, is_pinned: Bool, }
+pub data DrawnGuest {
+  household: Few,
+  circle: Few,
+  age: Few,
+  lap: Twelfth?,
+  chair: Twelfth,
+  is_pinned: Bool,
+}
 
 // A wedding for a test to generate, since a Plan can't be.
 pub data Drawn {
@@ -115,7 +122,9 @@ pub fn Drawn.wedding(self) -> Wedding {
   }
 
   for (one, other) in @feuds {
-    if one != other { wedding.keep_apart(Feud { one: ids[one], other: ids[other] }) }
+    if one != other {
+      wedding.keep_apart(Feud { one: ids[one], other: ids[other] })
+    }
   }
 
   for at in @canceled.filter_map(it => it) {
