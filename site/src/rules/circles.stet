@@ -19,12 +19,32 @@ pub fn all(plan: Plan) -> List<Circle> {
 
 // Typing "choir" joins the circle "Choir", and doesn't start another.
 pub fn spelled_as_before(plan: Plan, typed: [Text]) -> List<Text> {
+  claim are_as_typed(result, typed)
+
   spelled_like(all(plan).map(circle => copy circle.name), typed)
 }
 
+// No circle is lost or made up, though one may be spelled with other capitals or spaces round it.
+pub spec fn are_as_typed(names: [Text], typed: [Text]) -> Bool {
+  (every text in typed {
+    unicode.trim(text) == "" or any name in names { is_spelling(name, text) }
+  })
+    and every name in names {
+      any text in typed { is_spelling(name, text) }
+    }
+}
+
+spec fn is_spelling(name: Str, typed: Str) -> Bool {
+  unicode.name_key(name) == unicode.name_key(unicode.trim(typed))
+}
+
 fn spelled_like(take known: List<Text>, typed: [Text]) -> List<Text> {
+  claim are_as_typed(result, typed)
+
   var names = List<Text>()
-  for text in typed {
+  for done, text in typed {
+    invariant are_as_typed(names, typed[..done])
+
     name = unicode.trim(text)
     if name.is_empty() { continue }
     spelling = known.first_where(it => unicode.name_key(it) == unicode.name_key(name)) else name

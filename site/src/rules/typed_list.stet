@@ -60,21 +60,81 @@ pub fn add_households(edit plan: Plan, lines: [Line]) {
   claim every id, guest in (old plan).guests { plan.guests.get(id) == guest }
   claim identical(plan.seats, (old plan).seats)
 
+  // Each line is a household of its own, and each of its guests is in just the line's circles.
+  claim if not is_refused {
+    are_grouped_as_listed(plan.guests.values(), (old plan).guests.size, listed(lines))
+  }
+
   if lines.any(line => line.is_unreadable()) { return }
   for done, line in lines {
     invariant roster(plan) == roster(old plan) + roster_of(lines[..done])
+    invariant are_grouped_as_listed(
+      plan.guests.values(),
+      (old plan).guests.size,
+      listed(lines[..done]),
+    )
 
-    spec before = roster(plan)
-    (household, members) = (plan.unused_household(), line.members())
-    for at, guest in members {
-      invariant roster(plan) == before + members[..at].map(particulars)
+    add_household(edit plan, line.members())
+  }
+}
 
-      _ = plan.add_guest(Guest {
-        ..guest,
-        household,
-        circles: circles.spelled_as_before(plan, guest.circles),
-      })
+fn add_household(edit plan: Plan, members: [Guest]) {
+  spec before = (old plan).guests.values()
+  claim roster(plan) == roster(old plan) + members.map(particulars)
+  claim every id, guest in (old plan).guests { plan.guests.get(id) == guest }
+  claim identical(plan.seats, (old plan).seats)
+  claim gains_household(before, plan.guests.values(), members, (old plan).unused_household())
+
+  household = plan.unused_household()
+  for done, guest in members {
+    invariant roster(plan) == roster(old plan) + members[..done].map(particulars)
+    invariant gains_household(before, plan.guests.values(), members[..done], household)
+
+    _ = plan.add_guest(Guest {
+      ..guest,
+      household,
+      circles: circles.spelled_as_before(plan, guest.circles),
+    })
+  }
+}
+
+spec fn gains_household(
+  before: [Guest],
+  after: [Guest],
+  members: [Guest],
+  household: HouseholdId,
+) -> Bool {
+  after.size == before.size + members.size
+    and (every at in 0..before.size {
+      identical(after[at], before[at]) and before[at].household != household
+    })
+    and every at in before.size..after.size {
+      after[at].household == household
+        and circles.are_as_typed(after[at].circles, members[at - before.size].circles)
     }
+}
+
+// A guest as they were read, and the position of their line in the list.
+spec data Listed { line: Int, guest: Guest }
+
+spec fn listed(lines: [Line]) -> [Listed] {
+  claim every it in result { it.line < lines.size }
+
+  last = lines.last() else return []
+  earlier = listed(lines[..lines.size - 1])
+  :household(members) = last.reading else return earlier
+  earlier + members.map(guest => Listed { line: lines.size - 1, guest })
+}
+
+// The guests from `first` on are the listed ones. Each shares a household with those on their own
+// line, and with nobody else.
+spec fn are_grouped_as_listed(all: [Guest], first: Int, list: [Listed]) -> Bool {
+  first >= 0 and all.size == first + list.size and every at in first..all.size {
+    circles.are_as_typed(all[at].circles, list[at - first].guest.circles)
+      and every earlier in 0..at {
+        (all[earlier].household == all[at].household)
+          == (earlier >= first and list[earlier - first].line == list[at - first].line)
+      }
   }
 }
 

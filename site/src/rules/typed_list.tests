@@ -26,6 +26,14 @@ test "each household is added apart from the others, with its circles and its re
   expect added.all(it => it.reply == :awaited)
 }
 
+test "a pasted guest joins a circle that's there, in any capitals, but not a household" {
+  var plan = Plan()
+  add_households(edit plan, read_lines("Ada Lee #Choir\nBo Lee", :attending))
+  add_households(edit plan, read_lines("Cy Lee #CHOIR", :attending))
+  [ada, bo, cy] = plan.guests.values() else panic("three guests were added")
+  expect cy.knows(ada) and not cy.knows(bo) and cy.circles == ["Choir"]
+}
+
 test "any text can be read" (text: Text) { _ = read_lines(text, :attending) }
 
 test "an age counts without a space before it" {
