@@ -71,6 +71,9 @@ pub fn Plan.unseated(self) -> List<GuestId> {
     }
   }
 
+  // Nobody is listed twice, or after they've been removed.
+  claim result.all_distinct(id => id) and every id in result { @guests.has(id) }
+
   @guests.keys().filter(id => @guests[id].needs_chair() and not @seats.has(id))
 }
 

@@ -32,12 +32,23 @@ pub fn Wedding.are_feuding(self, first: GuestId, second: GuestId) -> Bool {
 
 // Entering the same two people again replaces their note.
 pub fn Wedding.keep_apart(edit self, take feud: Feud) {
+  claim succeeds == (@plan.guests.has((old feud).one) and @plan.guests.has((old feud).other))
+  claim if succeeds { @feuds.has(old feud) } else { identical(self, old self) }
+  claim every known in old @feuds {
+    @feuds.has(known)
+      or (known.one, known.other) == ((old feud).one, (old feud).other)
+      or (known.other, known.one) == ((old feud).one, (old feud).other)
+  }
+
   if not @plan.guests.has(feud.one) or not @plan.guests.has(feud.other) { fail Refusal.gone }
   @feuds.retain(known => not known.is_between(feud.one, feud.other))
   @feuds.push(feud)
 }
 
 pub fn Wedding.change_guest(edit self, id: GuestId, take guest: Guest) {
+  // A feud outlasts a cancellation, since the guest may come after all.
+  claim @feuds == old @feuds
+
   if guest.reply == :declined and @plan.seats.get(id) is some(seat) {
     @vacancies.push(Vacancy { guest: id, seat })
   }
@@ -46,6 +57,8 @@ pub fn Wedding.change_guest(edit self, id: GuestId, take guest: Guest) {
 }
 
 pub fn Wedding.remove_guest(edit self, id: GuestId) {
+  claim every feud in old @feuds { @feuds.has(feud) == (feud.one != id and feud.other != id) }
+
   @plan.remove_guest(id)
   @feuds.retain(feud => feud.one != id and feud.other != id)
 }
@@ -54,6 +67,7 @@ pub fn Wedding.remove_guest(edit self, id: GuestId) {
 pub fn Wedding.accept(edit self, repair: Repair) {
   claim if succeeds { old @plan == repair.before and @plan == repair.after }
   claim if fails { identical(self, old self) }
+  claim @feuds == old @feuds
 
   repair.apply(edit @plan)
   @vacancies.retain(vacancy => {
