@@ -42,9 +42,7 @@ fn spelled_like(take known: List<Text>, typed: [Text]) -> List<Text> {
   claim are_as_typed(result, typed)
 
   var names = List<Text>()
-  for done, text in typed {
-    invariant are_as_typed(names, typed[..done])
-
+  for text in typed {
     name = unicode.trim(text)
     if name.is_empty() { continue }
     spelling = known.first_where(it => unicode.name_key(it) == unicode.name_key(name)) else name

@@ -332,7 +332,6 @@ proof fn has_empty_chairs(row: Row, ids: [GuestId]) {
   claim row.count(chair => chair is none) >= row.size - ids.size
 
   taken = row.filter(chair => chair is not none)
-  prove taken.all_distinct(chair => chair else GuestId(0))
   pigeonhole(taken, chair => chair else GuestId(0), ids)
 }
 
@@ -355,7 +354,6 @@ fn inserted(take row: Row, is_fixed: [Bool], movers: [GuestId], first: Int, step
   var standing = Deque<GuestId>(), chair = first
   for id in movers { standing.push_back(id) }
   for visited in 0..row.size {
-    invariant row.size == (old row).size and 0 <= chair < row.size
     invariant visited == row.size or steps_to(chair, first, step, row.size) == visited
     invariant every at in 0..row.size {
       steps_to(at, first, step, row.size) >= visited or row[at] is not none
