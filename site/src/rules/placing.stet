@@ -26,15 +26,13 @@ pub fn drop(edit plan: Plan, movers: [GuestId], spot: Spot) {
 
   // Only a lone guest who is dropped on a chair can cost anyone else theirs.
   claim if spot is :chair(chosen) and movers.size == 1 {
-    fails or plan.seats.get(movers[0]) == chosen
+    fails or trades_places(old plan, plan, movers[0], chosen)
   } else {
     leaves_others(old plan, plan, movers)
   }
 
-  // A party that fits is never refused.
-  claim if movers.size > 1 and can_seat(old plan, movers, table) {
-    succeeds or (spot is :chair(chosen) and not (old plan).has_chair(chosen))
-  }
+  // A drop that keeps the rules is never refused.
+  claim if can_drop(old plan, movers, spot) { succeeds }
 
   :chair(seat) = spot else return seat_together(edit plan, movers, spot.table_id())
   if movers is [only] { return plan.sit(only, seat) }
@@ -127,6 +125,29 @@ spec fn are_at(plan: Plan, movers: [GuestId], table: TableId) -> Bool {
 spec fn leaves_others(before: Plan, after: Plan, movers: [GuestId]) -> Bool {
   every id: GuestId {
     movers.has(id) or after.seats.get(id) == before.seats.get(id)
+  }
+}
+
+spec fn trades_places(before: Plan, after: Plan, mover: GuestId, chosen: Seat) -> Bool {
+  every id: GuestId {
+    after.seats.get(id)
+      == if id == mover {
+        some(chosen)
+      } else if before.seats.get(id) == chosen {
+        before.seats.get(mover)
+      } else {
+        before.seats.get(id)
+      }
+  }
+}
+
+spec fn can_drop(plan: Plan, movers: [GuestId], spot: Spot) -> Bool {
+  match spot {
+    :table(table) => can_seat(plan, movers, table)
+    :chair(chosen) if movers.size == 1 => plan.has_chair(chosen)
+      and plan.is_free_to_move(movers[0])
+      and every id in plan.pinned { plan.seats.get(id) != chosen }
+    :chair(chosen) => plan.has_chair(chosen) and can_seat(plan, movers, chosen.table)
   }
 }
 
