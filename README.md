@@ -34,40 +34,61 @@ Each line is a household. Commas, semicolons, `&` and a lowercase `and` go betwe
 
 ## The rules, and how they're checked
 
+The proofs are about the functions in site/src/rules/, for calls that don't panic. None says what a screen draws, or that a screen passes those functions the right guests, so that's only tested throughout.
+
 **Every attending guest has exactly one chair or appears as unseated, and babies on laps take none.**
-- Proved: in every plan, nobody has two chairs, no chair has two guests, every chair that's taken exists, and only adults and children who are coming have one. Each of those either has a chair or is on the unseated list, and never both. A saved plan or a backup that breaks this isn't loaded.
-- Only tested: that the page draws that plan and that list, and whose lap a baby is on.
+- Proved: in every plan, nobody has two chairs, no chair has two guests, every chair that's taken exists, and only adults and children who are coming have one. Each of those either has a chair or is on the unseated list once, and never both.
+- Checked on loading: a saved plan or a backup that breaks this isn't loaded.
+- Proved: a baby is on the lap of an adult of their household who is coming, if there's one. It's the chosen adult, or failing that one who has a chair, if any has.
 
 **Suggested repairs never split a party or move a pinned guest.**
 - This is checked on every suggestion, and on Seat all. The search may propose anything, and what fails the check is dropped.
 - Proved: the check passes a change exactly when pinned guests keep their chairs at unaltered tables, the guest list is the same, nobody loses a chair, housemates who shared a table still do, a waiting party is seated whole, and a latecomer joins a housemate. A repair is refused if the plan has changed since it was worked out.
 - Only tested: that the search finds repairs, and that they settle the concern, move at most two households between tables, and are described truly. It tries the likeliest changes, so it can miss one.
+- Only tested: that Seat all moves nobody who has a chair, and brings no feud between two households within earshot.
+
+**A pin holds against drags, and a dropped party is seated whole or not at all.**
+- Proved: dropping guests, unseating them and changing a table leave every pinned guest pinned, on the same chair. A pin goes only when its guest is unpinned, is removed or no longer needs a chair, or when their table is removed. Undo and opening another wedding replace the whole plan, pins and all.
+- Proved: a drop either changes nothing, or brings all of the party who aren't pinned to that table. It takes nobody else's chair, unless one guest is dropped on a chair, and then just those two trade places. A drop is never refused if there's room and no pin is in the way. A party that's put back on its first member's chair stays as it was.
+- Proved: a table that shrinks sends nobody to another, and unseats nobody elsewhere.
+- Only tested: that it unseats no more than it must, which chairs a party gets, and working out who was picked up and where they were dropped.
 
 **Notes about who should be kept apart never appear in print.**
-- Proved: the value that the printed sheet is drawn from is the same whoever is feuding, and whatever the notes say.
-- Only tested, in Chromium: the sheet is all that's printed, even by the browser's own Print command, on any screen and with a dialog or a menu open.
+- Proved: a printout depends on nothing in the wedding but the couple's names and the plan, so it's the same whoever is feuding, and whatever the notes say.
+- Enforced by the compiler: only that proved function can make a printout, and by the `only` line in package.stet, neither the sheet nor the rules can read the store, another screen or the browser. So the sheet knows only what it's handed, which is one printout.
+- Only tested, in Chromium: that the function is given the saved wedding, and that the sheet is all that's printed, even by the browser's own Print command, on any screen and with a dialog or a menu open. Each of the three sheets is compared with feuds and without.
 
 **Adding a pasted list adds exactly the guests that its preview showed, and nobody while a line is unreadable.**
 - Proved: once the lines have been read, adding them changes nothing if one is unreadable. Otherwise it adds just the guests on those lines, with their names, ages and replies, and leaves the other guests and every chair as they were.
+- Proved: the guests on a line share a household with each other, and with nobody on another line or already there. Each is in just the circles that were read for them, give or take capitals, the spaces round a name and how an accent was typed.
 - Each line is checked as it's read, and it's proved that the check lets through no name with a round bracket, a digit or a plus sign.
-- Only tested: reading the names, ages, plus-ones and suffixes, the households and circles that guests are put in, and that the preview draws the lines that are added.
+- Only tested: reading the names, ages, plus-ones, suffixes and circles, that `#choir` joins a circle Choir that's already there, and that the preview draws the lines that are added.
 
 **The flags.**
-- Proved: unless it has been waved away, every feud at one table or at adjoining tables is found, and so is every adult who knows nobody at their table, and every child with no adult of their household there.
-- Only tested: measuring which tables adjoin, the other flags, and showing them all.
+- Proved: each of these is flagged exactly when it's true and hasn't been waved away:
+  - a feud that was entered, whose two guests are at one table or at adjoining tables, on chairs or on laps
+  - an adult who knows nobody who has a chair at their table
+  - a child with no adult of their household there
+  - a baby who is coming, when no adult of their household is
+  - a household that's at more than one table
+  - a household with someone still to be seated
+- Proved: no feud is lost by entering another, changing a guest, removing someone else or accepting a repair.
+- Only tested: measuring which tables adjoin, the flags for a household that isn't side by side and for chairs left by cancellations, and the order of the flags. A household that's all waiting is shown under Unseated, and not as a flag.
 
 **The paper.**
-- Proved: the list has a line for everyone who is coming, and there's one card for each seated guest. Both name the table where that guest has a chair. The changed cards are exactly those that differ from what's recorded as printed, and a card that's right is never listed to be thrown away.
-- Only tested: the names, their alphabetical order, and recording a printing from the page.
+- Proved: the list has one line for each guest who is coming, and no other. It bears their name, last name first, and the table where they have a chair. A baby's has the table of the adult who holds them. Anyone with no such table is given none.
+- Proved: there's one card for each seated guest, and no other, with their name and their table.
+- Proved: the changed cards are exactly those that differ from what's recorded as printed, and recording them leaves none to print. The cards to throw away are exactly the recorded ones that are no longer right.
+- Only tested: that the order is alphabetical, that each choice prints its own sheet, and recording a printing from the page.
 
 ## What the brief left open
 
 - A party is a household. Two guests know each other if they share a household or a circle, so a couple isn't flagged as lonely, though a repair says if it would leave them among strangers.
-- A guest who hasn't replied has no chair. A baby is on the list, at their adult's table, but has no card.
+- A guest who hasn't replied has no chair. A baby is on the list, at their adult's table, but has no card. A feud with a baby counts at that table too, and is repaired by moving the adult.
 - Two tables adjoin if their chairs are within about a chair and a half of each other.
 - A guest wears the color of their first circle, and colors go to circles in alphabetical order. Up to sixteen each look different, in light and dark mode, which is tested by measuring them in Chromium. Beyond that they start over, so the seventeenth looks like the first.
-- A pin holds against drags too. It goes if its guest cancels, or its table is removed.
-- One guest who is dropped on a taken chair trades places. A party takes only empty chairs, and isn't seated unless it all fits, leaving aside any who are pinned.
+- A pin holds against drags too. It goes if its guest cancels or otherwise needs no chair, or its table is removed.
+- One guest who is dropped on a taken chair trades places. A party takes only empty chairs, and isn't seated unless it all fits, leaving aside any who are pinned. If that leaves just one, they count as one guest.
 - Only the housemates of those at a top table are suggested for it.
 - A card names the table and not the chair, so shifting along needs no new card. Undo can't unprint one.
 
@@ -76,5 +97,6 @@ Each line is a household. Commas, semicolons, `&` and a lowercase `and` go betwe
 - site/src/rules/ has the rules, with no vars or views. Start with plan.stet and repair.stet.
 - site/src/store.stet saves the wedding, and every change goes through it.
 - site/src/seating/, guests/, ties/ and print/ are the four screens.
+- package.stet lists the modules that may use the store, the screens or the browser. Add a new screen to both halves of that line, but never print/sheet or rules/.
 
 It uses Stet's look, data_table, panes, zoomable, undo, uploads, icons, dialog, toasts, tabs, menus, tooltips, shortcuts and MultiSelect. From extra/sortable it uses only `dragging`, since that package's lists put rows in order, and here guests go to places on a drawing.
