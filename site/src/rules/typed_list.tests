@@ -78,6 +78,10 @@ test "each plus-one counts, even after a no-break space" {
     == ["Ann/Lee/adult Guest of Ann/Lee/adult Guest of Ann/Lee/adult"]
 }
 
+test "a zero-width space is neither a guest nor a last name" {
+  expect names_in("Ada Li \u{200b}\n\u{200b}\nBo Li") == ["Ada/Li/adult", "Bo/Li/adult"]
+}
+
 test "Guest is still a good name" {
   expect names_in("Christopher Guest & Jamie") == ["Christopher/Guest/adult Jamie/Guest/adult"]
   expect names_in("Ann & Guest Smith") == ["Ann/Smith/adult Guest/Smith/adult"]
