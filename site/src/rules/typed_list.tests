@@ -217,3 +217,17 @@ fn guests_meant(invitees: [Invitee]) -> List<Guest> {
 test "a household is read as it was meant, however it's written" (invitees: List<Invitee>) {
   expect read_household(line_for(invitees), :awaited) == guests_meant(invitees)
 }
+
+test "what can't be seen makes no difference, wherever it stands by itself" (
+  invitees: [Invitee; 2],
+) {
+  line = line_for(invitees)
+  for unseen in "\u{ad}\u{200b}\u{200c}\u{200d}\u{200e}\u{202c}\u{2060}\u{3164}\u{feff}".chars {
+    hidden = "{unseen} {line.replace(", ", " {unseen} , {unseen} ")} #{unseen}\n{unseen}{unseen}"
+    expect read_lines(hidden, :awaited).map(it => it.members()) == [guests_meant(invitees)]
+  }
+}
+
+test "a joiner that's part of a name is kept" {
+  expect names_in("Ali Hasan\u{200c}zadeh") == ["Ali/Hasan\u{200c}zadeh/adult"]
+}
