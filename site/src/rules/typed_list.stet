@@ -165,8 +165,7 @@ fn read_household(line: Str, reply: Reply) -> List<Guest> {
   }
 
   (names, tags) = line.cut('#')
-  in_circles =
-    (tags else "").split('#').list().map(tag => unicode.trim(tag)).filter(tag => not tag.is_empty())
+  in_circles = (tags else "").split('#').list().map(tag => unicode.trim(tag)).filter(can_be_seen)
   people = read_people(names)
 
   // In "Ada & Ben Okafor, Cleo", a missing last name is the next one given, or else the one before.
@@ -254,7 +253,12 @@ fn parts_of(text: Str) -> List<Part> {
 fn words_in(text: Str) -> List<Text> {
   var spaced = text.replace("(", " (")
   for sign in [",", ";", "&", "+"] { spaced = spaced.replace(sign, " {sign} ") }
-  unicode.words(spaced).map(word => Text(word))
+  unicode.words(spaced).filter(can_be_seen).map(word => Text(word))
+}
+
+// Text from a web page or a chat often has zero-width spaces and the like.
+fn can_be_seen(text: Str) -> Bool {
+  unicode.words(text).any(word => not word.char_list().all(unicode.is_default_ignorable))
 }
 
 fn begins_with_plus_one(words: [Text]) -> Bool {
