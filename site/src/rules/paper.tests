@@ -21,6 +21,26 @@ test "the list is in order of last name, whatever the accents, capitals and punc
   expect list.map(it => it.initial()).join("") == "DDEEGLLLOO"
 }
 
+// The lines of the list, for guests with these first and last names.
+fn list_of(names: [(Str, Str)]) -> List<Entry> {
+  var plan = Plan()
+  for (first, last) in names {
+    _ = plan.add_guest(Guest { first_name: "{first}", last_name: last, household: HouseholdId(1) })
+  }
+
+  seating_list(plan)
+}
+
+test "a Jr. is listed with their family, and any dash or apostrophe is passed over" {
+  list = list_of([
+    ("Al", "Halliday"), ("Zoe", "Hall"), ("Robert", "Hall Jr."), ("Mary", "Hall"),
+    ("Di", "Owen"), ("Sean", "O´Brien"),
+  ])
+
+  expect list.map(it => it.name).join("; ")
+    == "Hall, Mary; Hall Jr., Robert; Hall, Zoe; Halliday, Al; O´Brien, Sean; Owen, Di"
+}
+
 test "the list has babies and the unseated, but nobody who isn't coming" {
   var wedding = sketch(["Bo Cy", "Ada"], unseated: "Ari~ Di")
   cancel(edit wedding, "Cy")
