@@ -81,3 +81,28 @@ test "a guest who moves back needs a card again, if theirs was replaced meanwhil
   printed.throw_away_outdated(wedding.plan)
   expect outdated_cards(wedding.plan, printed) == [] and changed_cards(wedding.plan, printed) == []
 }
+
+type Stem = Int where 0 <= it <= 5
+type Mark = Int where 0 <= it <= 11
+
+// Each is in alphabetical order, and some begin others, so that what follows a name could matter.
+const last_names: List<Text> = ["Hall", "Halla", "Hallz", "Ii", "Li", "Lin"]
+const first_names: List<Text> = ["Al", "Ala", "Alz", "Bo", "Jo", "Zoe"]
+
+const marks: List<Text> = ["", "'", "’", "´", "\"", "-", "–", ".", "?", " ", "\u{a0}", "\u{200b}"]
+const endings: List<Text> = ["", " Jr.", ", Jr.", " SR", " iii", " IV"]
+
+data Spelling { last: Stem, first: Stem, before: Mark, within: Mark, ending: Stem }
+
+fn Spelling.last_name(self) -> Text {
+  name = last_names[@last]
+  "{marks[@before]}{name[..1]}{marks[@within]}{name[1..]}{endings[@ending]}"
+}
+
+test "only the letters of a name decide where it's listed" (spellings: [Spelling; 8]) {
+  written = spellings.map(it => (copy first_names[it.first], it.last_name()))
+  list = list_of(written.map(((first, last)) => (first[..], last[..])))
+  listed = list.map(line => spellings[Int(line.guest) - 1])
+  expect listed.map(it => (it.last, it.first)) == spellings.map(it => (it.last, it.first)).sorted()
+  expect list.map(it => it.initial()) == listed.map(it => Text(last_names[it.last][..1]))
+}
