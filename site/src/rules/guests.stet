@@ -42,6 +42,10 @@ pub fn Guest.full_name(self) -> Text {
   if @last_name.is_empty() { @first_name } else { "{@first_name} {@last_name}" }
 }
 
+const suffixes: List<Text> = ["jr", "sr", "ii", "iii", "iv"]
+
+pub fn is_suffix(word: Str) -> Bool { suffixes.has(word.trim_suffix(".").lower_ascii()) }
+
 // Joins words as a sentence would, as in "Ann, Bo and Cy".
 pub fn in_words(items: [Text]) -> Text {
   if items.size < 2 { return items.join("") }

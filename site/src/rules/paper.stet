@@ -3,7 +3,7 @@ import json { Json }
 import text_search
 import unicode
 import extra/text_order
-import ./guests { Guest, GuestId }
+import ./guests { Guest, GuestId, is_suffix }
 import ./parties
 import ./plan { Plan }
 
@@ -78,7 +78,20 @@ fn listed_name(guest: Guest) -> Text {
   }
 }
 
-pub fn sort_key(guest: Guest) -> Text { text_order.sort_key(letters_of(listed_name(guest))) }
+// The comma comes before any letter, so every Hall comes before Halliday.
+pub fn sort_key(guest: Guest) -> Text {
+  names = [
+    letters_of(without_suffix(guest.last_name)),
+    letters_of(without_suffix(guest.first_name)),
+  ]
+  text_order.sort_key(names.filter(letters => letters != "").join(","))
+}
+
+fn without_suffix(name: Str) -> Text {
+  var words = unicode.words(name)
+  while words.size > 1 and is_suffix(words[words.size - 1]) { _ = words.pop() }
+  words.join(" ")
+}
 
 // The letter that an entry is listed under.
 pub fn Entry.initial(self) -> Text {
@@ -89,8 +102,9 @@ pub fn Entry.initial(self) -> Text {
 // Accents, capitals, spaces and punctuation are passed over, so O'Neill comes after Okafor.
 fn letters_of(name: Str) -> Text {
   var letters = ""
-  for char in text_search.fold(name).chars {
-    if char is not ' ' | '\'' | '’' | '-' | '.' { letters.push_char(char) }
+  for char in unicode.words(text_search.fold(name)).join("").chars {
+    if unicode.is_punctuation_or_symbol(char) or unicode.is_default_ignorable(char) { continue }
+    letters.push_char(char)
   }
 
   letters

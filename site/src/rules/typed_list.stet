@@ -4,15 +4,13 @@
 //     Ann Lee +1
 import unicode
 import ./circles
-import ./guests { Age, Guest, HouseholdId, Name, Reply }
+import ./guests { Age, Guest, HouseholdId, Name, Reply, is_suffix }
 import ./plan { Plan }
 
 // A last name begins at the first of these words, as in "Eva van der Berg".
 const particles: List<Text> = [
   "al", "bin", "da", "de", "del", "della", "di", "du", "el", "la", "le", "van", "von",
 ]
-
-const suffixes: List<Text> = ["jr", "sr", "ii", "iii", "iv"]
 
 const separators: List<Text> = [",", ";", "&", "and"]
 
@@ -275,8 +273,6 @@ fn begins_with_name(words: [Text]) -> Bool {
   if separators.has(word) or begins_with_plus_one(words) { return false }
   age_marked_by(word) is none and not is_suffix(word)
 }
-
-fn is_suffix(word: Str) -> Bool { suffixes.has(word.trim_suffix(".").lower_ascii()) }
 
 fn age_marked_by(word: Str) -> Age? {
   match word.lower_ascii() {
