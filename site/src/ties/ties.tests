@@ -49,3 +49,16 @@ test "a feud needs two different sides, and then says how near they are" {
   tab.click("Stop keeping Ada and Cy apart")
   expect tab.texts(css(".feud > div")) == ["Ada and Bo The will", "Ada and Di The will"]
 }
+
+test "a feud keeps its note when it's entered again along with another" {
+  tab = open_with(sketch(["Ada Bo Cy"]))
+  tab.click("Friends & feuds")
+  pick(tab, "ones", "Ada")
+  pick(tab, "others", "Bo")
+  tab.type("A note to yourselves", "The will")
+  tab.click("Keep them apart")
+  pick(tab, "ones", "Ada")
+  for name in ["Bo", "Cy"] { pick(tab, "others", name) }
+  tab.click("Keep them apart")
+  expect tab.texts(css(".feud > div")) == ["Ada and Bo The will", "Ada and Cy"]
+}
