@@ -40,6 +40,11 @@ pub fn Wedding.keep_apart(edit self, take feud: Feud) {
       or (known.other, known.one) == ((old feud).one, (old feud).other)
   }
 
+  // Nothing that the couple have written is lost, unless they write something in its place.
+  claim if (old feud).note == "" {
+    every known in old @feuds { @feuds.has(known) }
+  }
+
   if not @plan.guests.has(feud.one) or not @plan.guests.has(feud.other) { fail Refusal.gone }
   @feuds.retain(known => not known.is_between(feud.one, feud.other))
   @feuds.push(feud)
