@@ -72,7 +72,7 @@ The proofs are about the functions in site/src/rules/, for calls that don't pani
   - a baby who is coming, when no adult of their household is
   - a household that's at more than one table
   - a household with someone still to be seated
-- Proved: no feud is lost by entering another, changing a guest, removing someone else or accepting a repair.
+- Proved: no feud is lost by entering another, changing a guest, removing someone else or accepting a repair. Entering one again with no note leaves its old note.
 - Only tested: measuring which tables adjoin, the flags for a household that isn't side by side and for chairs left by cancellations, and the order of the flags. A household that's all waiting is shown under Unseated, and not as a flag.
 
 **The paper.**

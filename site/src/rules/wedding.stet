@@ -30,10 +30,18 @@ pub fn Wedding.are_feuding(self, first: GuestId, second: GuestId) -> Bool {
   @feuds.any(feud => feud.is_between(first, second))
 }
 
-// Entering the same two people again replaces their note.
+// Entering the same two people again replaces their note, unless the new one is empty.
 pub fn Wedding.keep_apart(edit self, take feud: Feud) {
   claim succeeds == (@plan.guests.has((old feud).one) and @plan.guests.has((old feud).other))
-  claim if succeeds { @feuds.has(old feud) } else { identical(self, old self) }
+  claim if fails { identical(self, old self) }
+  claim if succeeds {
+    @feuds.has(old feud)
+      or ((old feud).note == "" and any known in @feuds {
+        (known.one, known.other) == ((old feud).one, (old feud).other)
+          or (known.other, known.one) == ((old feud).one, (old feud).other)
+      })
+  }
+
   claim every known in old @feuds {
     @feuds.has(known)
       or (known.one, known.other) == ((old feud).one, (old feud).other)
@@ -46,6 +54,7 @@ pub fn Wedding.keep_apart(edit self, take feud: Feud) {
   }
 
   if not @plan.guests.has(feud.one) or not @plan.guests.has(feud.other) { fail Refusal.gone }
+  if feud.note == "" and @are_feuding(feud.one, feud.other) { return }
   @feuds.retain(known => not known.is_between(feud.one, feud.other))
   @feuds.push(feud)
 }
