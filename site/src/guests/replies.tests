@@ -85,3 +85,16 @@ test "a household cancels as one, baby and all" {
   tab.click(css(".offer"))
   expect rows_shown(tab) == ["Bo Bea"]
 }
+
+test "correcting a name doesn't take back a cancellation from another tab" {
+  set_time_limit(120s)
+  tab = open_with(sketch(["Ada1 Bo1 Cy1"]))
+  other = open_tab("/")
+  tab.click(chair_of("Ada"))
+  tab.click("Change details")
+  other.click(chair_of("Ada"))
+  other.click("Can't come")
+  tab.type("Last name", "Li")
+  tab.click("Save")
+  expect rows_shown(tab) == ["_ Bo Cy"] and unseated_shown(tab) == []
+}
