@@ -1,0 +1,97 @@
+import test_tabs { BrowserTab, css }
+import ./helpers { chair_of, open_with }
+import ./rules/circles { Circle }
+import ./rules/guests { Guest, HouseholdId }
+import ./rules/sketch { id_of, sketch, table_named }
+import ./rules/tables { Table }
+
+with test_tabs
+
+fn saved_in(tab: BrowserTab) -> Saved {
+  json.try_decode<Saved>(tab.stored(:unsent, "wedding") else "") else panic("nothing is saved")
+}
+
+// Changes something in every field that a form shows.
+fn changed_elsewhere(take wedding: Wedding) -> Wedding {
+  (ada, bo, cy) = (id_of(wedding, "Ada"), id_of(wedding, "Bo"), id_of(wedding, "Cy"))
+  oak = table_named(wedding, "Oak")
+  wedding.couple = "Sam & Alex"
+  wedding.change_guest(ada, Guest {
+    first_name: "Adah",
+    last_name: "Ek",
+    household: wedding.plan.guests[bo].household,
+    age: :baby,
+    reply: :awaited,
+    circles: ["Choir"],
+    lap: bo,
+  })
+
+  circles.save(edit wedding.plan, Circle { name: "Circle 1", members: [cy] })
+  wedding.plan.change_table(oak, Table { name: "Larch", shape: :top, chairs: 6, x: 10, y: 0 })
+  _ = wedding.plan.add_guest(Guest {
+    first_name: "Eve",
+    household: wedding.plan.unused_household(),
+  })
+
+  wedding
+}
+
+type Form =
+  | first_name
+  | last_name
+  | new_guest
+  | table_name
+  | chairs
+  | circle_name
+  | members
+  | couple
+
+fn Form.fill_in(self, tab: BrowserTab) {
+  match self {
+    :first_name | :last_name => {
+      tab.click("Guests")
+      tab.click(css("tbody .link", showing: "Ada"))
+      tab.type(if self == :first_name { "First name" } else { "Last name" }, "Zed")
+    }
+    :new_guest => {
+      tab.click("Guests")
+      tab.click("Add a guest")
+      tab.type("First name", "Zed")
+    }
+    :table_name | :chairs => {
+      tab.press_in(css(".table"), "enter")
+      if self == :chairs { tab.type("Chairs", "7") } else { tab.type("Name", "Elm") }
+    }
+    :circle_name | :members => {
+      tab.click("Friends & feuds")
+      tab.click("Change Circle 1")
+      if self == :circle_name { return tab.type("Name", "Band") }
+      tab.type(css("#members"), "Di")
+      tab.press("enter")
+    }
+    :couple => {
+      tab.click("More")
+      tab.click("Change your names")
+    }
+  }
+}
+
+// A tab that's frozen in the background doesn't hear of another's changes.
+test "a form saves the same whether another tab's change came before it or while it was open" {
+  set_time_limit(120s)
+  (form, is_heard) = (each(Form.all), each(true, false))
+  before = sketch(["Ada1 Bo1 Cy Di"])
+  after = changed_elsewhere(before)
+
+  in_turn = open_with(after)
+  form.fill_in(in_turn)
+  in_turn.click("Save")
+  expected = saved_in(in_turn).wedding
+  in_turn.close()
+
+  tab = open_with(before)
+  form.fill_in(tab)
+  tab.store(:unsent, "wedding", json.encode(Saved { wedding: after }), is_heard: is_heard)
+  tab.click("Save")
+  expect saved_in(tab).wedding == expected
+}
