@@ -20,7 +20,7 @@ A first visit shows a sample wedding to play with. **Start your own** replaces i
 - **Worth a look** lists feuds, lonely guests, children without their adults and divided households, with up to three repairs for each. Point at a repair to see it on the plan, and click to accept it.
 - **Print** an alphabetical list, or only the place cards that changed. Say that the cards came out, and they count as printed.
 
-Undo takes back the last hundred changes, until the page is reloaded, another tab saves or another wedding is opened. The ⋮ menu downloads a backup, which does include the private notes.
+Undo takes back the last hundred changes, until the page is reloaded, another tab saves or another wedding is opened. If another tab changes a guest, a table or a circle while its form is open, saving changes only what was edited in the form. The ⋮ menu downloads a backup, which does include the private notes.
 
 ## Pasting a list
 

@@ -6,6 +6,7 @@ import uploads
 import widgets/dialog
 import widgets/menus { MenuItem }
 import ./navigation
+import ./rules/edits
 import ./rules/plan { Plan }
 import ./rules/room
 import ./rules/tables { ChairCount, Table }
@@ -64,11 +65,12 @@ fn download() {
 }
 
 view NamesForm() {
+  var as_opened = store.wedding.couple
   var couple = store.wedding.couple
 
   fn save() {
-    names = unicode.trim(@couple)
-    store.change(it => it.couple = names)
+    (opened, entered) = (copy @as_opened, unicode.trim(@couple))
+    store.change(it => it.couple = edits.field(opened, Text(entered), it.couple))
     close()
   }
 

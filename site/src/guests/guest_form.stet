@@ -5,15 +5,17 @@ import extra/text_order
 import widgets/combobox { MultiSelect, Option }
 import widgets/dialog
 import ../rules/circles
+import ../rules/edits
 import ../rules/guests { Age, Guest, GuestId, HouseholdId, Name, Reply }
 import ../rules/parties
+import ../rules/plan { Refusal }
 import ../store
 import ../wording
 import ./replies
 
 // The ids that a <select> chooses are plain numbers here. No household means a new one.
 data Draft {
-  id: GuestId? = none,
+  opened: (GuestId, Guest)? = none,
   title: Text = "Add a guest",
   first_name: Text = "",
   last_name: Text = "",
@@ -38,7 +40,7 @@ pub fn add_partner(id: GuestId) {
 pub fn open(id: GuestId) {
   guest = store.plan.guests.get(id) else return
   show(Draft {
-    id,
+    opened: (id, guest),
     title: "Change {guest.first_name}'s details",
     first_name: guest.first_name,
     last_name: guest.last_name,
@@ -52,39 +54,41 @@ pub fn open(id: GuestId) {
 
 fn show(opened: Draft) { (@draft, @lacks_name) = (opened, false) }
 
-// Returns the guest's household, or none if they weren't saved.
-fn save() -> HouseholdId? {
-  entered = copy (try @draft)
+// Returns false if the guest wasn't saved.
+fn save() -> Bool {
+  entered = copy (@draft else return false)
   first_name = Name.of(unicode.trim(entered.first_name)) else {
     @lacks_name = true
     Window.focus("first-name")
-    return none
+    return false
   }
 
-  guest = Guest {
-    first_name,
-    last_name: unicode.trim(entered.last_name),
-    household: entered.household.map(it => HouseholdId(it)) else store.plan.unused_household(),
-    age: entered.age,
-    reply: entered.reply,
-    circles: circles.spelled_as_before(store.plan, entered.circles),
-    lap: entered.lap.map(it => GuestId(it)),
-  }
+  replies.record(it => {
+    guest = Guest {
+      first_name,
+      last_name: unicode.trim(entered.last_name),
+      household: entered.household.map(id => HouseholdId(id)) else it.plan.unused_household(),
+      age: entered.age,
+      reply: entered.reply,
+      circles: circles.spelled_as_before(it.plan, entered.circles),
+      lap: entered.lap.map(id => GuestId(id)),
+    }
 
-  is_saved = replies.record(it => match entered.id {
-    some(id) => it.change_guest(id, guest)
-    none => _ = it.plan.add_guest(guest)
+    if entered.opened is some((id, opened)) {
+      it.change_guest(id, edits.guest(opened, guest, it.plan.guests.get(id) else fail Refusal.gone))
+    } else {
+      _ = it.plan.add_guest(guest)
+    }
   })
-
-  if is_saved { guest.household } else { none }
 }
 
 fn save_and_close() {
-  if save() is not none { @draft = none }
+  if save() { @draft = none }
 }
 
 fn save_and_go_on() {
-  household = save() else return
+  if not save() { return }
+  household = store.plan.guests.values().last()?.household else panic("a guest was just added")
   saved = copy (@draft else return)
   show(Draft {
     ..saved,
@@ -145,7 +149,7 @@ pub view GuestForm() {
         }
         <CirclesField chosen={edit draft.circles}/>
         <footer>
-          if draft.id is some(id) {
+          if draft.opened is some((id, _)) {
             <button type="button" class="ghost danger apart" on.click={remove(id)}>"Remove"</button>
           } else {
             <button type="button" class="ghost apart" on.click={save_and_go_on()}>

@@ -1,6 +1,7 @@
 // The dialog that adds a table, or changes one.
 import unicode
 import widgets/dialog
+import ../rules/edits
 import ../rules/guests { Name }
 import ../rules/parties
 import ../rules/placing
@@ -9,8 +10,10 @@ import ../rules/room
 import ../rules/tables { ChairCount, Shape, Table, TableId }
 import ../store
 
-// `id` is none for a new table.
-data Draft { id: TableId?, name: Text, shape: Shape, chairs: ChairCount? }
+// `opened` is none for a new table.
+data Draft { opened: (TableId, Table)?, name: Text, shape: Shape, chairs: ChairCount? }
+
+fn Draft.id(self) -> TableId? { (try @opened).0 }
 
 var draft: Draft? = none
 var problem: Text? = none
@@ -21,7 +24,7 @@ pub fn add() {
   var number = store.plan.tables.size + 1
   while is_taken("Table {number}", none) { number += 1 }
   show(Draft {
-    id: none,
+    opened: none,
     name: "Table {number}",
     shape: last?.shape else :round,
     chairs: last?.chairs else 8,
@@ -30,7 +33,7 @@ pub fn add() {
 
 pub fn open(id: TableId) {
   table = store.plan.tables.get(id) else return
-  show(Draft { id, name: table.name, shape: table.shape, chairs: table.chairs })
+  show(Draft { opened: (id, table), name: table.name, shape: table.shape, chairs: table.chairs })
 }
 
 fn show(opened: Draft) { (@draft, @problem) = (opened, none) }
@@ -45,13 +48,13 @@ fn is_taken(name: Str, own_id: TableId?) -> Bool {
 fn save(entered: Draft) {
   name = Name.of(unicode.trim(entered.name)) else return complain("Give the table a name.")
   chairs = entered.chairs else return complain("Say how many chairs it has.")
-  if is_taken(name, entered.id) { return complain("Another table is called {name}.") }
+  if is_taken(name, entered.id()) { return complain("Another table is called {name}.") }
 
   is_saved = store.change(it => {
     table = Table { name, shape: entered.shape, chairs, x: 0, y: 0 }
-    if entered.id is some(id) {
-      before = copy it.plan.tables.get(id) else fail Refusal.gone
-      placing.change_table(edit it.plan, id, Table { ..table, x: before.x, y: before.y })
+    if entered.opened is some((id, opened)) {
+      edited = edits.table(opened, table, it.plan.tables.get(id) else fail Refusal.gone)
+      placing.change_table(edit it.plan, id, edited)
     } else {
       _ = it.plan.add_table(room.placed_clear(it.plan, table))
     }
@@ -69,8 +72,8 @@ fn remove(id: TableId) {
 
 pub view TableForm() {
   if @draft is some(draft) {
-    title = if draft.id is none { "Add a table" } else { "Change this table" }
-    seated = if draft.id is some(id) and store.plan.tables.has(id) {
+    title = if draft.id() is none { "Add a table" } else { "Change this table" }
+    seated = if draft.id() is some(id) and store.plan.tables.has(id) {
       parties.seated_at(store.plan, id).size
     } else {
       0
@@ -96,7 +99,7 @@ pub view TableForm() {
         }
         if @problem is some(message) { <p class="alert danger" role="alert">{message}</p> }
         <footer>
-          if draft.id is some(id) {
+          if draft.id() is some(id) {
             <button type="button" class="ghost danger apart" on.click={remove(id)}>
               if seated == 0 { "Remove" } else { "Remove, and unseat {seated}" }
             </button>

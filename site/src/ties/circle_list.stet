@@ -2,14 +2,16 @@
 import icons { Icon }
 import widgets/dialog
 import ../rules/circles { Circle }
+import ../rules/edits
 import ../rules/guests { GuestId }
+import ../rules/plan { Refusal }
 import ../seating/colors
 import ../store
 import ../wording
 import ./guest_picker { GuestPicker }
 
-// `was` is the name that the circle had, or none for a new one.
-data Draft { was: Text? = none, name: Text = "", members: List<GuestId> = [] }
+// `opened` is none for a new circle.
+data Draft { opened: Circle? = none, name: Text = "", members: List<GuestId> = [] }
 
 var draft: Draft? = none
 
@@ -47,7 +49,7 @@ view CircleCard(circle: Circle) {
     <button
       class="ghost icon small"
       aria-label="Change {circle.name}"
-      on.click={@draft = Draft { was: circle.name, name: circle.name, members: circle.members }}
+      on.click={@draft = Draft { opened: circle, name: circle.name, members: circle.members }}
     >
       <Icon name={icons.pencil}/>
     </button>
@@ -56,14 +58,28 @@ view CircleCard(circle: Circle) {
 }
 
 fn save(entered: Draft) {
-  circle = Circle { name: entered.name, members: entered.members }
-  store.change(it => circles.save(edit it.plan, circle, replaces: entered.was))
+  is_saved = store.change(it => {
+    var circle = Circle { name: entered.name, members: entered.members }
+    if entered.opened is some(opened) {
+      all = circles.all(it.plan)
+      current = all.first_where(other => other.name == opened.name) else fail Refusal.gone
+      circle.members = edits.members(opened.members, entered.members, current.members)
+    }
+
+    circles.save(edit it.plan, circle, replaces: entered.opened?.name)
+  })
+
+  if is_saved { @draft = none }
+}
+
+fn remove(name: Text) {
+  store.change(it => circles.save(edit it.plan, Circle { name, members: [] }, replaces: name))
   @draft = none
 }
 
 view CircleForm() {
   if @draft is some(draft) {
-    title = if draft.was is none { "Add a circle" } else { "Change this circle" }
+    title = if draft.opened is none { "Add a circle" } else { "Change this circle" }
 
     <dialog.Dialog aria-label={title} on.close={@draft = none}>
       <form on.submit={save(draft)}>
@@ -73,12 +89,8 @@ view CircleForm() {
         </label>
         <GuestPicker id="members" label="Who is in it" chosen={edit draft.members}/>
         <footer>
-          if draft.was is not none {
-            <button
-              type="button"
-              class="ghost danger apart"
-              on.click={save(Draft { was: draft.was })}
-            >
+          if draft.opened is some(opened) {
+            <button type="button" class="ghost danger apart" on.click={remove(opened.name)}>
               "Remove"
             </button>
           }

@@ -62,3 +62,27 @@ test "a feud keeps its note when it's entered again along with another" {
   tab.click("Keep them apart")
   expect tab.texts(css(".feud > div")) == ["Ada and Bo The will", "Ada and Cy"]
 }
+
+test "a circle that another tab has renamed isn't brought back by an open form" {
+  tab = open_with(sketch(["Ada1 Bo1"]))
+  other = test_tabs.open_tab("/")
+  for it in [tab, other] {
+    it.click("Friends & feuds")
+    it.click("Change Circle 1")
+  }
+
+  other.type("Name", "Band")
+  other.click("Save")
+  tab.click("Save")
+  expect tab.texts(css(".circle")) == ["Band 2 Ada, Bo"]
+  expect helpers.toasts_shown(tab).contains("The plan has changed")
+}
+
+test "a guest can be taken out of a circle" {
+  tab = open_with(sketch(["Ada1 Bo1"]))
+  tab.click("Friends & feuds")
+  tab.click("Change Circle 1")
+  tab.press_in(css("#members"), "backspace")
+  tab.click("Save")
+  expect tab.texts(css(".circle")) == ["Circle 1 1 Ada"]
+}
