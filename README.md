@@ -90,7 +90,7 @@ The proofs are about the functions in site/src/rules/, for calls that don't pani
 - A pin holds against drags too. It goes if its guest cancels or otherwise needs no chair, or its table is removed.
 - One guest who is dropped on a taken chair trades places. A party takes only empty chairs, and isn't seated unless it all fits, leaving aside any who are pinned. If that leaves just one, they count as one guest.
 - Only the housemates of those at a top table are suggested for it.
-- The list goes by the letters of the last name and then the first, leaving aside accents, spaces, punctuation and suffixes. So Robert Hall Jr. is among the Halls.
+- The list goes by the letters of the last name and then the first, leaving aside accents, spaces and punctuation. Robert Hall Jr. comes after the other Halls, and before Halliday.
 - A card names the table and not the chair, so shifting along needs no new card. Undo can't unprint one.
 
 ## The code

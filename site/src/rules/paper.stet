@@ -78,19 +78,16 @@ fn listed_name(guest: Guest) -> Text {
   }
 }
 
-// The comma comes before any letter, so every Hall comes before Halliday.
+// A comma comes before any letter, so Hall Jr. is after the other Halls, and before Halliday.
 pub fn sort_key(guest: Guest) -> Text {
-  names = [
-    letters_of(without_suffix(guest.last_name)),
-    letters_of(without_suffix(guest.first_name)),
-  ]
-  text_order.sort_key(names.filter(letters => letters != "").join(","))
+  names = [copy guest.last_name, copy guest.first_name].filter(name => letters_of(name) != "")
+  text_order.sort_key(names.map(name => letters_and_suffix(name)).join(","))
 }
 
-fn without_suffix(name: Str) -> Text {
-  var words = unicode.words(name)
-  while words.size > 1 and is_suffix(words[words.size - 1]) { _ = words.pop() }
-  words.join(" ")
+fn letters_and_suffix(name: Str) -> Text {
+  words = unicode.words(name)
+  suffix_begins = (words.find_last_where(word => not is_suffix(word)) else 0) + 1
+  "{letters_of(words[..suffix_begins].join(""))},{letters_of(words[suffix_begins..].join(""))}"
 }
 
 // The letter that an entry is listed under.

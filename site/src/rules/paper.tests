@@ -38,7 +38,7 @@ test "a Jr. is listed with their family, and any dash or apostrophe is passed ov
   ])
 
   expect list.map(it => it.name).join("; ")
-    == "Hall, Mary; Hall Jr., Robert; Hall, Zoe; Halliday, Al; O´Brien, Sean; Owen, Di"
+    == "Hall, Mary; Hall, Zoe; Hall Jr., Robert; Halliday, Al; O´Brien, Sean; Owen, Di"
 }
 
 test "the list has babies and the unseated, but nobody who isn't coming" {
@@ -88,11 +88,13 @@ type Mark = Int where 0 <= it <= 11
 // Each is in alphabetical order, and some begin others, so that what follows a name could matter.
 const last_names: List<Text> = ["Hall", "Halla", "Hallz", "Ii", "Li", "Lin"]
 const first_names: List<Text> = ["Al", "Ala", "Alz", "Bo", "Jo", "Zoe"]
+const endings: List<Text> = ["", " II", " iii", ", IV", " Jr.", " SR"]
 
 const marks: List<Text> = ["", "'", "’", "´", "\"", "-", "–", ".", "?", " ", "\u{a0}", "\u{200b}"]
-const endings: List<Text> = ["", " Jr.", ", Jr.", " SR", " iii", " IV"]
 
 data Spelling { last: Stem, first: Stem, before: Mark, within: Mark, ending: Stem }
+
+fn Spelling.rank(self) -> (Stem, Stem, Stem) { (@last, @ending, @first) }
 
 fn Spelling.last_name(self) -> Text {
   name = last_names[@last]
@@ -103,6 +105,6 @@ test "only the letters of a name decide where it's listed" (spellings: [Spelling
   written = spellings.map(it => (copy first_names[it.first], it.last_name()))
   list = list_of(written.map(((first, last)) => (first[..], last[..])))
   listed = list.map(line => spellings[Int(line.guest) - 1])
-  expect listed.map(it => (it.last, it.first)) == spellings.map(it => (it.last, it.first)).sorted()
+  expect listed.map(it => it.rank()) == spellings.map(it => it.rank()).sorted()
   expect list.map(it => it.initial()) == listed.map(it => Text(last_names[it.last][..1]))
 }
