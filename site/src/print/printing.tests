@@ -67,6 +67,25 @@ test "a card that changes between printing and saying so is still to be printed"
   expect cards_shown(tab) == ["Bo"]
 }
 
+test "a new wedding isn't asked about the sample's cards" {
+  tab = open_tab("/")
+  print_changed_cards(tab)
+  expect tab.is_visible("Did the 42 cards come out properly?")
+  tab.click("Start your own")
+  tab.click("Start")
+  tab.click("Print")
+  expect not tab.is_visible("Yes, mark as printed")
+}
+
+test "cards can still be marked as printed after a reload" {
+  tab = open_with(sketch(["Ada Bo"]))
+  print_changed_cards(tab)
+  tab.reload()
+  tab.click("Print")
+  tab.click("Yes, mark as printed")
+  expect tab.is_visible("0 cards not yet printed")
+}
+
 test "an empty wedding has nothing to print" {
   tab = open_with(Wedding {})
   tab.click("Print")
