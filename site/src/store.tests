@@ -1,5 +1,5 @@
-import test_tabs { BrowserTab, css }
-import ./helpers { chair_of, open_with }
+import test_tabs { BrowserTab, css, open_tab }
+import ./helpers { large_wedding, open_with }
 import ./rules/circles { Circle }
 import ./rules/guests { Guest, HouseholdId }
 import ./rules/sketch { id_of, sketch, table_named }
@@ -94,4 +94,49 @@ test "a form saves the same whether another tab's change came before it or while
   tab.store(:unsent, "wedding", json.encode(Saved { wedding: after }), is_heard: is_heard)
   tab.click("Save")
   expect saved_in(tab).wedding == expected
+}
+
+// Something that has been begun on the sample, and that holds some of its guests.
+type Unfinished = printing | move | feud
+
+fn Unfinished.begin(self, tab: BrowserTab) {
+  match self {
+    :printing => for label in ["Print", "All place cards", "Print this", "Seating list"] {
+      tab.click(label)
+    }
+    :move => tab.click("Seat Iris Novak")
+    :feud => {
+      tab.click("Friends & feuds")
+      tab.type(css("#ones"), "Iris")
+      tab.press("enter")
+    }
+  }
+}
+
+// The screen that's open comes first, since leaving it would clear it.
+fn every_screen(tab: BrowserTab, first: Str) -> List<List<Text>> {
+  [first, "Seating", "Friends & feuds", "Print"].map(screen => {
+    if tab.texts(css("[role=tab][aria-selected=true]")) != [Text(screen)] { tab.click(screen) }
+    tab.texts(css(".screen"))
+  })
+}
+
+test "a backup that's opened looks as it would on a fresh page, whatever had been begun" {
+  set_time_limit(120s)
+  tab = open_tab("/")
+  each(Unfinished.all).begin(tab)
+
+  // It's as large as the sample, so that the sample's ids mean other people here.
+  tab.add_file(
+    "it.json",
+    "application/json",
+    json.encode(Saved { wedding: large_wedding(28) }).bytes,
+  )
+  tab.click("More")
+  tab.click("Open a backup")
+  tab.drop_files(css(".drop-zone"), ["it.json"])
+  first = copy tab.texts(css("[role=tab][aria-selected=true]"))[0]
+  shown = every_screen(tab, first)
+  tab.reload()
+  expect shown == every_screen(tab, first)
 }
