@@ -18,7 +18,7 @@ A first visit shows a sample wedding to play with. **Start your own** replaces i
 - **Friends & feuds.** Gather guests into circles, and note who is best kept apart.
 - **Seating.** Drag a household or one guest to a table or a chair, or click them and then the place. Shift switches between the two kinds of drag. Click a seated guest to pin them, cancel them or add a partner. Drag a table, or use the arrow keys, to move it, and click it to change it. **Seat all** places whoever is waiting.
 - **Worth a look** lists feuds, lonely guests, children without their adults and divided households, with up to three repairs for each. Point at a repair to see it on the plan, and click to accept it.
-- **Print** an alphabetical list, or only the place cards that changed. Say that the cards came out, and they count as printed.
+- **Print** an alphabetical list, or only the place cards that changed. Say that the cards came out, and they count as printed. The question is saved with the wedding until it's answered.
 
 Undo takes back the last hundred changes, until the page is reloaded, another tab saves or another wedding is opened. If another tab changes a guest, a table or a circle while its form is open, saving changes only what was edited in the form. The ⋮ menu downloads a backup, which does include the private notes.
 

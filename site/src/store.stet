@@ -11,7 +11,14 @@ import ./rules/wedding { Wedding }
 import ./wording
 
 // `printed` is beside the wedding so that Undo, which can't unprint a card, leaves it alone.
-data Saved is Json { wedding: Wedding, printed: Printed = Printed {}, is_sample: Bool = false }
+data Saved is Json {
+  wedding: Wedding,
+  printed: Printed = Printed {},
+  // The cards that were last sent to the printer. A browser doesn't say whether they came out, so
+  // they count as printed only when the person says so.
+  sent: List<Card> = [],
+  is_sample: Bool = false,
+}
 
 const first_visit = Saved { wedding: sample(), is_sample: true }
 
@@ -24,6 +31,7 @@ pub live can_redo = @history.can_redo()
 pub live wedding = @slot.value.wedding
 pub live plan = @wedding.plan
 pub live printed = @slot.value.printed
+pub live sent = @slot.value.sent
 pub live is_sample = @slot.value.is_sample
 pub live is_untouched = @wedding == first_visit.wedding
 pub live is_unreadable = @slot.is_unreadable
@@ -61,7 +69,11 @@ pub fn step(direction: Direction) {
   if has_moved { @slot.change(saved => saved.wedding = copy restored) }
 }
 
-pub fn record_printing(cards: List<Card>) { @slot.change(saved => saved.printed.add(cards)) }
+pub fn set_sent(cards: List<Card>) { @slot.change(saved => saved.sent = copy cards) }
+
+pub fn mark_sent_as_printed() {
+  @slot.change(saved => saved.printed.add(replace(edit saved.sent, [])))
+}
 
 pub fn throw_away_outdated_cards() {
   @slot.change(saved => saved.printed.throw_away_outdated(saved.wedding.plan))

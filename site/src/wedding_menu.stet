@@ -150,7 +150,11 @@ view RestoreForm() {
     skip if running
 
     @has_failed = not store.restore((await Files.read_text(file)) else "")
-    if not @has_failed { close() }
+    if @has_failed { return }
+
+    // This lets go of any guests who were chosen, since their ids now mean other people.
+    navigation.go_to(:seating)
+    close()
   }
 
   <dialog.Dialog aria-label="Open a backup" on.close={close()}>

@@ -1,15 +1,11 @@
 // The screen for choosing what to print, and for keeping track of the cards that have been printed.
 import icons { Icon }
-import ../rules/paper { Card }
+import ../rules/paper
 import ../rules/printout { Choice }
 import ../store
 import ./sheet { Sheet }
 
 var choice = Choice.seating_list
-
-// The cards that were last sent to the printer. A browser doesn't say whether they came out, so
-// they count as printed only when the person says so.
-var sent = List<Card>()
 
 pub live chosen = printout.of(store.wedding, store.printed, @choice)
 live changed = paper.changed_cards(store.plan, store.printed)
@@ -29,17 +25,12 @@ task notice_printing {
 }
 
 fn note_sent() {
-  if @chosen.content is :cards(cards) { @sent = copy cards }
+  if @chosen.content is :cards(cards) { store.set_sent(cards) }
 }
 
 fn print() {
   note_sent()
   Window.print()
-}
-
-fn confirm_sent() {
-  store.record_printing(@sent)
-  @sent = []
 }
 
 pub view Printing() {
@@ -92,12 +83,14 @@ fn why_blank() -> Text {
 view Reminders() {
   unseated = store.plan.unseated().size
 
-  if not @sent.is_empty() {
+  if not store.sent.is_empty() {
     <div class="card stack" role="status">
-      <p>"Did the {@sent.size.with_noun("card", "cards")} come out properly?"</p>
+      <p>"Did the {store.sent.size.with_noun("card", "cards")} come out properly?"</p>
       <div class="row">
-        <button class="primary small" on.click={confirm_sent()}>"Yes, mark as printed"</button>
-        <button class="ghost small" on.click={@sent = []}>"No"</button>
+        <button class="primary small" on.click={store.mark_sent_as_printed()}>
+          "Yes, mark as printed"
+        </button>
+        <button class="ghost small" on.click={store.set_sent([])}>"No"</button>
       </div>
     </div>
   }
