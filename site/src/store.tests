@@ -79,7 +79,7 @@ fn Form.fill_in(self, tab: BrowserTab) {
 // A tab that's frozen in the background doesn't hear of another's changes.
 test "a form saves the same whether another tab's change came before it or while it was open" {
   set_time_limit(120s)
-  (form, is_heard) = (each(Form.all), each(true, false))
+  form = each(Form.all)
   before = sketch(["Ada1 Bo1 Cy Di"])
   after = changed_elsewhere(before)
 
@@ -89,11 +89,14 @@ test "a form saves the same whether another tab's change came before it or while
   expected = saved_in(in_turn).wedding
   in_turn.close()
 
-  tab = open_with(before)
-  form.fill_in(tab)
-  tab.store(:unsent, "wedding", json.encode(Saved { wedding: after }), is_heard: is_heard)
-  tab.click("Save")
-  expect saved_in(tab).wedding == expected
+  for is_heard in [true, false] {
+    tab = open_with(before)
+    form.fill_in(tab)
+    tab.store(:unsent, "wedding", json.encode(Saved { wedding: after }), is_heard: is_heard)
+    tab.click("Save")
+    expect saved_in(tab).wedding == expected
+    tab.close()
+  }
 }
 
 // Something that has been begun on the sample, and that holds some of its guests.
