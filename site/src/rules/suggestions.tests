@@ -38,6 +38,11 @@ test "a child is brought back to their adults" {
   expect outcomes(sketch(["Ada! Abe _", "Ali- Bo Bea"])) == ["Ada Abe Ali | _ Bo Bea"]
 }
 
+test "a child is brought back even if there's no chair just beside their adult" {
+  wedding = sketch(["Ada!1 Bo!1 _ Cy!1", "Ali- Di Dot"])
+  expect outcomes(wedding) == ["Ada Bo Ali Cy | _ Di Dot"]
+}
+
 test "a canceled guest's chair can be given away or taken away" {
   var wedding = sketch(["Ada1 Bo1 Cy1 Di1"], unseated: "Eve1")
   cancel(edit wedding, "Bo")
