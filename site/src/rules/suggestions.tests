@@ -1,5 +1,5 @@
 import ./wedding { Feud }
-import ./sketch { Drawn, cancel, id_of, rows_of, sketch, with_feud }
+import ./sketch { Drawn, cancel, id_of, rows_of, sketch, table_named, with_feud }
 
 // What the tables would look like after each suggestion for the weightiest concern.
 fn outcomes(wedding: Wedding) -> List<Text> {
@@ -41,6 +41,21 @@ test "a child is brought back to their adults" {
 test "a child is brought back even if there's no chair just beside their adult" {
   wedding = sketch(["Ada!1 Bo!1 _ Cy!1", "Ali- Di Dot"])
   expect outcomes(wedding) == ["Ada Bo Ali Cy | _ Di Dot"]
+}
+
+test "a stray whose household has a free chair is offered it under every flag, whoever is there" {
+  neighbors = ["_", "Bo1", "Cy!1", "Eve!1"]
+  row = "Ada!1 {List.filled_by(4, _ => neighbors[each(0..4)]).join(" ")}"
+  wedding = sketch([row, "{each("Ali-", "Abe")} Di Dot"])
+  if not row.contains("_") { return }
+
+  elm = table_named(wedding, "Elm")
+  flags = concerns.outstanding(wedding).filter(concern => match concern {
+    :child_alone(_, table) | :lonely(_, table) => table == elm
+    else => concern is :split(_)
+  })
+
+  expect flags.size == 2 and flags.all(concern => not for_concern(wedding, concern).is_empty())
 }
 
 test "a canceled guest's chair can be given away or taken away" {
