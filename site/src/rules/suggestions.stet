@@ -53,7 +53,8 @@ fn judge(wedding: Wedding, current: [Concern], concern: Concern, idea: Idea) -> 
 
   left = concerns.outstanding(repaired)
   raises = left.filter(it => not current.has(it))
-  if left.has(concern) or raises.any(it => not is_tolerable(it, concern)) { return none }
+  known = current + wedding.dismissed
+  if left.has(concern) or raises.any(it => not is_tolerable(it, concern, known)) { return none }
   if left.sum(concerns.weight) >= current.sum(concerns.weight) { return none }
 
   Suggestion {
@@ -66,10 +67,10 @@ fn judge(wedding: Wedding, current: [Concern], concern: Concern, idea: Idea) -> 
 
 // A repair may leave someone among strangers, and says so. It may seat a household on chairs that
 // aren't side by side, but only if that's the household which it's bringing to one table.
-fn is_tolerable(raised: Concern, settled: Concern) -> Bool {
+fn is_tolerable(raised: Concern, settled: Concern, known: [Concern]) -> Bool {
   match raised {
     :lonely(_, _) => settled is not :lonely(_, _)
-    :scattered(household) => settled == :waiting(household) or settled == :split(household)
+    :scattered(household) => settled == :waiting(household) or known.has(:split(household))
     else => false
   }
 }
