@@ -66,6 +66,16 @@ test "a canceled guest's chair can be given away or taken away" {
   expect offered == ["Ada Eve Cy Di", "Ada Cy Di"]
 }
 
+test "moving a guest away from a canceled chair doesn't settle it" {
+  var wedding = sketch(["Ada1 Bo1 Cy Cal", "Di1 Dot _"])
+  cancel(edit wedding, "Bo")
+  [lonely, empty_chair] = copy concerns.outstanding(wedding) else panic("there are two flags")
+  suggestion = copy for_concern(wedding, lonely)[0]
+  wedding.accept(suggestion.repair)
+  expect rows_of(wedding.plan) == ["_ _ Cy Cal", "Di Dot Ada"]
+  expect suggestion.settles == [] and concerns.outstanding(wedding) == [empty_chair]
+}
+
 // Few households and circles, so that they overlap. A guest with no household is an empty chair.
 type Few = Int where 0 <= it <= 7
 data Sitter { household: Few, circle: Few, is_child: Bool, is_pinned: Bool }
