@@ -127,6 +127,19 @@ fn expect_promises_kept(wedding: Wedding) {
         expect parties.company(before, id).all(other => after.table_of(other) == after.table_of(id))
       }
 
+      // Whatever new trouble it brings is owned up to, and is never of the gravest kinds.
+      expect suggestion.raises
+        == concerns.find(repaired).filter(it => not concerns.find(wedding).has(it))
+      expect suggestion.raises.all(it => it is :lonely(_, _) | :scattered(_))
+
+      // Empty chairs are settled by being sat on, or by there being fewer.
+      for settled in suggestion.settles + [concern] {
+        :empty_chairs(table, _) = settled else continue
+        (was, now) = (parties.row(before, table), parties.row(after, table))
+        expect now.count(chair => chair is none) < was.count(chair => chair is none)
+          or wedding.vacancies.any(it => it.seat.table == table and now[it.seat.chair] is not none)
+      }
+
       // It's small, since no more than two households change tables.
       movers = ids.filter(id => after.table_of(id) != before.table_of(id))
       expect parties.by_household(after, movers).size <= 2
