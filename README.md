@@ -44,7 +44,7 @@ The proofs are about the functions in site/src/rules/, for calls that don't pani
 **Suggested repairs never split a party or move a pinned guest.**
 - This is checked on every suggestion, and on Seat all. The search may propose anything, and what fails the check is dropped.
 - Proved: the check passes a change exactly when pinned guests keep their chairs at unaltered tables, the guest list is the same, nobody loses a chair, housemates who shared a table still do, a waiting party is seated whole, and a latecomer joins a housemate. A repair is refused if the plan has changed since it was worked out.
-- Only tested: that the search finds repairs, and that they settle the concern, move at most two households between tables, and are described truly. It tries the likeliest changes, so it can miss one.
+- Only tested: that the search finds repairs, and that they settle the concern, bring no feud and leave no child alone, move at most two households between tables, and are described truly. It tries the likeliest changes, so it can miss one.
 - Only tested: that Seat all moves nobody who has a chair, and brings no feud between two households within earshot.
 
 **A pin holds against drags, and a dropped party is seated whole or not at all.**
@@ -91,6 +91,7 @@ The proofs are about the functions in site/src/rules/, for calls that don't pani
 - One guest who is dropped on a taken chair trades places. A party takes only empty chairs, and isn't seated unless it all fits, leaving aside any who are pinned. If that leaves just one, they count as one guest.
 - Only the housemates of those at a top table are suggested for it.
 - The list goes by the letters of the last name and then the first, leaving aside accents, spaces and punctuation. Robert Hall Jr. comes after the other Halls, and before Halliday.
+- The flag for a table's canceled chairs goes when a repair fills one of them, or leaves fewer chairs empty there.
 - A card names the table and not the chair, so shifting along needs no new card. Undo can't unprint one.
 
 ## The code

@@ -3,10 +3,10 @@
 import json { Json }
 import ./concerns { Concern }
 import ./guests { Guest, GuestId }
-import ./parties
+import ./placing
 import ./plan { Plan, Refusal }
 import ./repair { Repair }
-import ./tables { Seat }
+import ./tables { Seat, TableId }
 
 // Two people who are best kept apart.
 pub data Feud is Json { one: GuestId, other: GuestId, note: Text = "" }
@@ -77,17 +77,23 @@ pub fn Wedding.remove_guest(edit self, id: GuestId) {
   @feuds.retain(feud => feud.one != id and feud.other != id)
 }
 
-// A repair that rearranges a table has dealt with the vacancies there.
+// A repair has dealt with a table's vacancies if it fills one, or leaves fewer chairs empty there.
 pub fn Wedding.accept(edit self, repair: Repair) {
   claim if succeeds { old @plan == repair.before and @plan == repair.after }
   claim if fails { identical(self, old self) }
   claim @feuds == old @feuds
 
+  open = @open_vacancies()
   repair.apply(edit @plan)
-  @vacancies.retain(vacancy => {
-    table = vacancy.seat.table
-    vacancy.is_open(@plan) and parties.row(repair.before, table) == parties.row(@plan, table)
-  })
+  dealt_with = open
+    .filter(it => not it.is_open(@plan) or has_fewer_empty_chairs(repair, it.seat.table))
+    .map(it => it.seat.table)
+
+  @vacancies = open.filter(it => not dealt_with.has(it.seat.table))
+}
+
+fn has_fewer_empty_chairs(repair: Repair, table: TableId) -> Bool {
+  placing.room_for(repair.after, [], table) < placing.room_for(repair.before, [], table)
 }
 
 // Whether the guest still can't come, and their chair is still there and empty.
