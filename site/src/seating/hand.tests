@@ -141,3 +141,10 @@ test "Shift drags one guest out of a household" {
   tab.key_up("shift")
   expect rows_shown(tab) == ["Ada _", "Abe _"]
 }
+
+test "the keyboard shows where a party would land" {
+  tab = open_with(sketch(["Bo _ _ _"], unseated: "Ada Abe"))
+  tab.press_in("Seat Ada & Abe", "enter")
+  tab.focus("Table Oak")
+  expect tab.count(css(".landing")) == 2
+}

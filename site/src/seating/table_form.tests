@@ -49,3 +49,11 @@ test "a table is moved by a drag or by the arrow keys, and shows which it would 
   tab.press_in("Table Oak", "left")
   expect tab.attribute(oak, "transform") == "translate(510 250)"
 }
+
+test "a table that's moved by the keys shows which it adjoins, until the focus leaves" {
+  tab = open_with(sketch(["_", "_", "_"]))
+  tab.press_in("Table Oak", "right")
+  expect tab.texts(css(".adjoining .name")) == ["Elm"]
+  tab.focus("Table Ash")
+  expect tab.count(css(".adjoining")) == 0
+}
