@@ -148,3 +148,31 @@ test "the keyboard shows where a party would land" {
   tab.focus("Table Oak")
   expect tab.count(css(".landing")) == 2
 }
+
+test "every table and chair shows the same to the focus as to the pointer" {
+  set_time_limit(120s)
+  tab = open_with(sketch(["Bo _ _ Cy!", "_ Di"], unseated: "Ada Abe"))
+  tab.press_in(each("Seat Ada & Abe", "Seat only Ada"), "enter")
+  places = [
+    "Table Oak", "Bo, Oak chair 1", "Empty, Oak chair 2", "Empty, Oak chair 3", "Cy, Oak chair 4",
+    "Table Elm", "Empty, Elm chair 1", "Di, Elm chair 2",
+  ]
+
+  focused = places.map(place => {
+    tab.focus(place)
+    highlighted(tab, places)
+  })
+
+  tab.focus("Cancel")
+  expect highlighted(tab, places) == []
+  expect focused == places.map(place => {
+    tab.hover(place)
+    highlighted(tab, places)
+  })
+}
+
+fn highlighted(tab: test_tabs.BrowserTab, places: [Str]) -> List<Text> {
+  places
+    .filter(place => tab.count(css(":is(.landing, .aimed)[aria-label='{place}']")) > 0)
+    .map(place => Text(place))
+}
