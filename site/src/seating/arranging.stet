@@ -17,6 +17,9 @@ var grip: Grip? = none
 // How far the table has been dragged. It's saved only when it's dropped.
 var shift = (0, 0)
 
+// The table that the arrow keys have moved, for as long as it keeps the focus.
+var nudged: TableId? = none
+
 live drag = dragging.drag<Grip>(
   on.lift: lift(value),
   on.follow: follow(),
@@ -32,11 +35,13 @@ pub fn shown(id: TableId) -> Table? {
   if @grip?.table == id { shifted(table, @shift.0, @shift.1) } else { table }
 }
 
-// Whether a table would adjoin the one that's being dragged.
-pub fn adjoins_dragged(id: TableId) -> Bool {
-  dragged = @grip?.table else return false
-  dragged != id
-    and shown(dragged) is some(table)
+// Whether a table would adjoin the one that's being moved, by a drag or by the keys.
+pub fn adjoins_moving(id: TableId) -> Bool {
+  // While guests are held, each table says how it would suit them instead.
+  if not hand.movers.is_empty() { return false }
+  moving = @grip?.table else @nudged else return false
+  moving != id
+    and shown(moving) is some(table)
     and shown(id) is some(other)
     and table.adjoins(other)
 }
@@ -59,8 +64,11 @@ pub fn press_key(id: TableId, event: KeyEvent) {
 
   event.prevent_default()
   event.stop_propagation()
+  @nudged = id
   move(id, across, down)
 }
+
+pub fn stop_nudging() { @nudged = none }
 
 fn lift(taken: Grip) {
   @drag.capture_in(hand.floor_element())

@@ -38,6 +38,8 @@ pub view Chair(table: Table, seat: Seat, occupant: GuestId?) {
     }
     on.pointerenter={hand.hover(:chair(seat))}
     on.pointerleave={hand.hover(none)}
+    on.focus={hand.hover(:chair(seat))}
+    on.blur={hand.hover(none)}
     on.click={choose()}
     on.keydown.enter.prevent={choose()}
     on.keydown.space.prevent={choose()}

@@ -13,6 +13,11 @@ pub view Furniture(id: TableId) {
     if hand.is_choosing { hand.put_down(:table(id)) } else { table_form.open(id) }
   }
 
+  fn leave() {
+    hand.hover(none)
+    arranging.stop_nudging()
+  }
+
   table = arranging.shown(id) else return
   row = parties.row(advice.shown_plan, id)
 
@@ -20,7 +25,7 @@ pub view Furniture(id: TableId) {
     <g
       class="table {outlook(id)?.name else "idle"}"
       class.aimed={hand.aimed_table == id}
-      class.adjoining={arranging.adjoins_dragged(id)}
+      class.adjoining={arranging.adjoins_moving(id)}
       role="button"
       tabindex="0"
       aria-label="Table {table.name}"
@@ -28,6 +33,8 @@ pub view Furniture(id: TableId) {
       on.keydown={arranging.press_key(id, event)}
       on.pointerenter={hand.hover(:table(id))}
       on.pointerleave={hand.hover(none)}
+      on.focus={hand.hover(:table(id))}
+      on.blur={leave()}
       on.click={choose()}
       on.keydown.enter.prevent={choose()}
       on.keydown.space.prevent={choose()}
@@ -61,7 +68,7 @@ fn outlook(id: TableId) -> Outlook? {
 }
 
 fn caption(id: TableId, free: Int) -> Text {
-  if arranging.adjoins_dragged(id) { return "adjoining" }
+  if arranging.adjoins_moving(id) { return "adjoining" }
   match outlook(id) {
     some(:cramped) => "no room"
     some(:tense) => "feud nearby"
