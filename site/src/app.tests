@@ -64,6 +64,14 @@ test "a search leaves only the guests who match standing out" {
     and tab.texts(css(".party .name:not(.faded)")) == ["Iris"]
 }
 
+test "a search can still be cleared when the room gets too narrow for its box" {
+  tab = open_tab("/")
+  tab.type("Find a guest or a circle", "ines")
+  tab.resize(1024, 768)
+  tab.type("Find a guest or a circle", "")
+  expect tab.count(css(".faded")) == 0
+}
+
 test "every screen fits a phone" {
   tab = open_tab("/")
   tab.resize(360, 740)
