@@ -72,6 +72,19 @@ test "a search can still be cleared when the room gets too narrow for its box" {
   expect tab.count(css(".faded")) == 0
 }
 
+test "at any width, the search that fades guests can be read" {
+  set_time_limit(120s)
+  tab = open_tab("/")
+  tab.type("Find a guest or a circle", "ines")
+  tab.focus("Add a table")
+  for width in [320, 360, 480, 860, 861, 900, 1024, 1100] {
+    tab.resize(width, 768)
+    expect tab.count(css(".faded")) > 0 and tab.is_visible("Find a guest or a circle")
+    expect tab.bounding_box("Find a guest or a circle").width >= 90.0
+    expect not tab.overflows_horizontally(css("html, .toolbar"))
+  }
+}
+
 test "every screen fits a phone" {
   tab = open_tab("/")
   tab.resize(360, 740)
