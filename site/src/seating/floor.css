@@ -64,5 +64,7 @@
 .bare > * { margin: 0; }
 
 @container (max-width: 30rem) {
-  .finder { display: none; }
+  /* A search that's under way stays in sight, since it fades the other guests. */
+  .finder:placeholder-shown:not(:focus) { display: none; }
+  .toolbar:has(.finder:not(:placeholder-shown)) { flex-wrap: wrap; }
 }
