@@ -10,6 +10,16 @@ A seating page that keeps couples together and feuds apart, notices guests who w
 
 It's written in Stet, whose pages are experimental. It has only been tried in Chromium.
 
+## Open questions for the owner
+
+The spec doesn't settle these. Each can harm a couple as it stands, so they should be answered before a release.
+
+1. **Should "It's fine as it is" lapse when the table's company changes?** Today it lasts as long as the flag is true. If a child sits with their grandparents and that's waved away, a repair or a drag can move the grandparents, and nothing flags the child again. A divided household that's waved away can also be divided further.
+2. **Should a pin keep the whole household at its table?** Today a drag of the household moves just those who aren't pinned, and the division is flagged afterward. If that's one guest, they trade places, which can divide a second household. The drag could be refused instead.
+3. **Should a repair ever take guests from a top table?** Today it may unless they're pinned, so the couple can be offered as company for a lonely guest.
+4. **Should opening a backup of the same wedding keep the record of printed cards?** Today it brings back the backup's record, so a card that has since been replaced and thrown away counts as up to date.
+5. **Should a pasted line be unreadable if a plus-one, an age or a name follows a `#`?** Today `Iris Novak #Choir +1` is one guest, in a circle called "Choir +1", as the preview shows.
+
 ## Using it
 
 A first visit shows a sample wedding to play with. **Start your own** replaces it.
@@ -44,7 +54,7 @@ The proofs are about the functions in site/src/rules/, for calls that don't pani
 **Suggested repairs never split a party or move a pinned guest.**
 - This is checked on every suggestion, and on Seat all. The search may propose anything, and what fails the check is dropped.
 - Proved: the check passes a change exactly when pinned guests keep their chairs at unaltered tables, the guest list is the same, nobody loses a chair, housemates who shared a table still do, a waiting party is seated whole, and a latecomer joins a housemate. A repair is refused if the plan has changed since it was worked out.
-- Only tested: that the search finds repairs, and that they settle the concern, bring no feud and leave no child alone, move at most two households between tables, and are described truly. It tries the likeliest changes, so it can miss one.
+- Only tested: that the search finds repairs, and that they settle the concern, raise no flag for a feud or a child alone, move at most two households between tables, and are described truly. It tries the likeliest changes, so it can miss one. The check doesn't stop a repair from adding a pin, or from moving or renaming a table that has none, though the search proposes neither.
 - Only tested: that Seat all moves nobody who has a chair, and brings no feud between two households within earshot.
 
 **A pin holds against drags, and a dropped party is seated whole or not at all.**
@@ -80,6 +90,9 @@ The proofs are about the functions in site/src/rules/, for calls that don't pani
 - Proved: there's one card for each seated guest, and no other, with their name and their table.
 - Proved: the changed cards are exactly those that differ from what's recorded as printed, and recording them leaves none to print. The cards to throw away are exactly the recorded ones that are no longer right.
 - Only tested: that the order is alphabetical, that each choice prints its own sheet, and recording a printing from the page.
+
+**Several tabs, and changing weddings.**
+- Only tested: that a form saves just what was edited in it, and that nothing begun in one wedding shows in the next. If two tabs edit the same field, the later save wins.
 
 ## What the brief left open
 
