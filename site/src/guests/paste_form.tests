@@ -99,3 +99,11 @@ test "the preview shows which part of each name is the last name" {
   expect tab.texts(css(".unreadable li"))
     == ["Line 1: +1 Put the plus-one after the name of whoever is bringing them."]
 }
+
+test "a couple who are typed in capitals get two chairs" {
+  tab = paste_into_new_wedding("ANN AND BOB LEE\nCy And Di Fox\nSandy Anderson")
+  expect tab.texts(css("dialog ol li")) == ["ANN LEE, BOB LEE", "Cy Fox, Di Fox", "Sandy Anderson"]
+  tab.click("Add 5 guests")
+  tab.click("Seating")
+  expect tab.texts(css(".party .grip")) == ["ANN & BOB LEE", "Cy & Di Fox", "Sandy Anderson"]
+}
