@@ -218,6 +218,20 @@ test "a household is read as it was meant, however it's written" (invitees: List
   expect read_household(line_for(invitees), :awaited) == guests_meant(invitees)
 }
 
+test "capitals never change who is read from a line" (invitees: List<Invitee>, raises: [Bool; 7]) {
+  var line = ""
+  for at, char in line_for(invitees).char_list() {
+    line.add(if raises[at % 7] { "{char}".upper_ascii() } else { "{char}".lower_ascii() })
+  }
+
+  expect read_household(line, :awaited).map(in_lowercase)
+    == guests_meant(invitees).map(in_lowercase)
+}
+
+fn in_lowercase(guest: Guest) -> (Text, Text, Age) {
+  (guest.first_name.lower_ascii(), guest.last_name.lower_ascii(), guest.age)
+}
+
 test "what can't be seen makes no difference, wherever it stands by itself" (
   invitees: [Invitee; 2],
 ) {
