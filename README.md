@@ -34,7 +34,7 @@ Undo takes back the last hundred changes, until the page is reloaded, another ta
 
 ## Pasting a list
 
-Each line is a household. Commas, semicolons, `&` and a lowercase `and` go between names, and each `#` begins a circle, whose name may hold brackets and digits. A word or a circle that can't be seen, such as a zero-width space, is passed over.
+Each line is a household. Commas, semicolons, `&` and the word `and`, in any capitals, go between names, and each `#` begins a circle, whose name may hold brackets and digits. A word or a circle that can't be seen, such as a zero-width space, is passed over.
 
 - **Ages.** `(child)` and `(baby)` count in any capitals, with or without a space before them.
 - **Plus-ones.** Each `+1`, `+ 1`, `plus one`, `+ guest`, `plus guest`, `& guest` or `and guest`, in any capitals, adds one adult, when it follows a name and no more of a name follows it. They're named for the last person named, so `Ann Lee +1` gives "Guest of Ann" Lee, with the line's circles and reply. They can be renamed like anyone else. Guest is still a good last name.

@@ -236,7 +236,7 @@ fn parts_of(text: Str) -> List<Part> {
     if begins_with_plus_one(words[at..]) and not begins_with_name(words[at + 2..]) {
       parts.push(Part { is_plus_one: true })
       at += 1
-    } else if separators.has(words[at]) {
+    } else if is_separator(words[at]) {
       if not begins_with_comma_and_suffix(words[at..]) { parts.push(Part {}) }
     } else {
       parts[parts.size - 1].words.push(words[at])
@@ -259,6 +259,8 @@ fn can_be_seen(text: Str) -> Bool {
   unicode.words(text).any(word => not word.char_list().all(unicode.is_default_ignorable))
 }
 
+fn is_separator(word: Str) -> Bool { separators.has(word.lower_ascii()) }
+
 fn begins_with_plus_one(words: [Text]) -> Bool {
   words.size >= 2 and plus_ones.has(words[..2].join(" ").lower_ascii())
 }
@@ -270,7 +272,7 @@ fn begins_with_comma_and_suffix(words: [Text]) -> Bool {
 
 fn begins_with_name(words: [Text]) -> Bool {
   word = words.first() else return false
-  if separators.has(word) or begins_with_plus_one(words) { return false }
+  if is_separator(word) or begins_with_plus_one(words) { return false }
   age_marked_by(word) is none and not is_suffix(word)
 }
 
