@@ -68,6 +68,12 @@ pub fn with_feud(take wedding: Wedding, one: Str, other: Str) -> Wedding {
   wedding
 }
 
+pub fn with_top_table(take wedding: Wedding, name: Str) -> Wedding {
+  id = table_named(wedding, name)
+  wedding.plan.change_table(id, Table { ..wedding.plan.tables[id], shape: :top })
+  wedding
+}
+
 pub fn cancel(edit wedding: Wedding, name: Str) {
   id = id_of(wedding, name)
   wedding.change_guest(id, Guest { ..wedding.plan.guests[id], reply: :declined })

@@ -1,6 +1,6 @@
 import test_tabs { BrowserTab, css, open_tab }
 import ../helpers { chair_of, open_with, rows_shown }
-import ../rules/sketch { sketch, with_feud }
+import ../rules/sketch { sketch, with_feud, with_top_table }
 
 with test_tabs
 
@@ -105,4 +105,13 @@ test "the marks are on the right chairs, and an arrow runs from the old chair to
   path = (tab.attribute(css(".arrow"), "d") else "").replace("M", "").words().list()
   expect (path[0].to_float() else 999.0).abs() < 30.0
   expect ((path[4].to_float() else 999.0) - 520.0).abs() < 30.0
+}
+
+test "the couple aren't taken from the top table to keep a lonely guest company" {
+  tab = open_with(with_top_table(sketch(["Iris1 Di Dot _ _", "Nora1 Ned"]), "Elm"))
+  expect headlines(tab) == ["Iris knows nobody at Oak"] and tab.count(css(".offer")) == 0
+  tab.press_in("Table Elm", "enter")
+  tab.type("Shape", "Round")
+  tab.click("Save")
+  expect tab.texts(css(".step")).has("Move Nora and Ned from Elm to Oak.")
 }
