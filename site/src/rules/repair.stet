@@ -1,11 +1,12 @@
 // What a suggestion may and may not do. The search in suggestions.stet can propose anything, but
 // only this file can make a Repair, and only a Repair can be offered or accepted.
 import ./guests { GuestId }
+import ./parties
 import ./plan { Plan, Refusal, keeps_pins }
 
 pub type Repair { pub readonly before: Plan, pub readonly after: Plan }
   claim keeps_pins(@before, @after) and leaves_pinned_tables(@before, @after)
-  claim keeps_everyone_seated(@before, @after)
+  claim keeps_everyone_seated(@before, @after) and keeps_top_tables_guests(@before, @after)
   claim splits_no_party(@before, @after) and strands_no_latecomer(@before, @after)
   claim @after.guests == @before.guests
 
@@ -18,6 +19,15 @@ spec fn leaves_pinned_tables(before: Plan, after: Plan) -> Bool {
 
 spec fn keeps_everyone_seated(before: Plan, after: Plan) -> Bool {
   every id, _ in before.seats { after.seats.has(id) }
+}
+
+// Whoever is at a top table, on a chair or on a lap, is still at that table.
+spec fn keeps_top_tables_guests(before: Plan, after: Plan) -> Bool {
+  every id, _ in before.guests {
+    if parties.whereabouts(before, id) is some(table) and before.tables[table].shape == :top {
+      parties.whereabouts(after, id) == table
+    }
+  }
 }
 
 // Housemates who shared a table still do, and those who were waiting are seated together.
@@ -68,6 +78,7 @@ pub fn Repair.of(take before: Plan, take after: Plan) -> Repair? {
     == (keeps_pins(old before, old after)
       and leaves_pinned_tables(old before, old after)
       and keeps_everyone_seated(old before, old after)
+      and keeps_top_tables_guests(old before, old after)
       and splits_no_party(old before, old after)
       and strands_no_latecomer(old before, old after)
       and (old after).guests == (old before).guests)
@@ -117,6 +128,10 @@ pub fn Repair.apply(self, edit plan: Plan) {
   // These are the harms that accepting must never do, to the plan as it stands at that moment.
   claim every id in (old plan).pinned { plan.seats.get(id) == (old plan).seats.get(id) }
   claim every id, _ in (old plan).seats { plan.seats.has(id) }
+  claim every id, seat in (old plan).seats {
+    (old plan).tables[seat.table].shape != :top or plan.seats[id].table == seat.table
+  }
+
   claim every one, seat in (old plan).seats {
     every other, other_seat in (old plan).seats {
       seat.table != other_seat.table

@@ -127,6 +127,10 @@ fn expect_promises_kept(wedding: Wedding) {
         expect parties.company(before, id).all(other => after.table_of(other) == after.table_of(id))
       }
 
+      for id, seat in before.seats {
+        expect before.tables[seat.table].shape != :top or after.table_of(id) == seat.table
+      }
+
       // Whatever new trouble it brings is owned up to, and is never of the gravest kinds.
       expect suggestion.raises
         == concerns.find(repaired).filter(it => not concerns.find(wedding).has(it))
