@@ -16,9 +16,8 @@ The spec doesn't settle these. Each can harm a couple as it stands, so they shou
 
 1. **Should "It's fine as it is" lapse when the table's company changes?** Today it lasts as long as the flag is true. If a child sits with their grandparents and that's waved away, a repair or a drag can move the grandparents, and nothing flags the child again. A divided household that's waved away can also be divided further.
 2. **Should a pin keep the whole household at its table?** Today a drag of the household moves just those who aren't pinned, and the division is flagged afterward. If that's one guest, they trade places, which can divide a second household. The drag could be refused instead.
-3. **Should a repair ever take guests from a top table?** Today it may unless they're pinned, so the couple can be offered as company for a lonely guest.
-4. **Should opening a backup of the same wedding keep the record of printed cards?** Today it brings back the backup's record, so a card that has since been replaced and thrown away counts as up to date.
-5. **Should a pasted line be unreadable if a plus-one, an age or a name follows a `#`?** Today `Iris Novak #Choir +1` is one guest, in a circle called "Choir +1", as the preview shows.
+3. **Should opening a backup of the same wedding keep the record of printed cards?** Today it brings back the backup's record, so a card that has since been replaced and thrown away counts as up to date.
+4. **Should a pasted line be unreadable if a plus-one, an age or a name follows a `#`?** Today `Iris Novak #Choir +1` is one guest, in a circle called "Choir +1", as the preview shows.
 
 ## Using it
 
@@ -51,9 +50,9 @@ The proofs are about the functions in site/src/rules/, for calls that don't pani
 - Checked on loading: a saved plan or a backup that breaks this isn't loaded.
 - Proved: a baby is on the lap of an adult of their household who is coming, if there's one. It's the chosen adult, or failing that one who has a chair, if any has.
 
-**Suggested repairs never split a party or move a pinned guest.**
+**Suggested repairs never split a party, move a pinned guest or take anyone from a top table.**
 - This is checked on every suggestion, and on Seat all. The search may propose anything, and what fails the check is dropped.
-- Proved: the check passes a change exactly when pinned guests keep their chairs at unaltered tables, the guest list is the same, nobody loses a chair, housemates who shared a table still do, a waiting party is seated whole, and a latecomer joins a housemate. A repair is refused if the plan has changed since it was worked out.
+- Proved: the check passes a change exactly when pinned guests keep their chairs at unaltered tables, the guest list is the same, nobody loses a chair, everyone at a top table stays at it, on a chair or on a lap, housemates who shared a table still do, a waiting party is seated whole, and a latecomer joins a housemate. A repair is refused if the plan has changed since it was worked out.
 - Only tested: that the search finds repairs, and that they settle the concern, raise no flag for a feud or a child alone, move at most two households between tables, and are described truly. It tries the likeliest changes, so it can miss one. The check doesn't stop a repair from adding a pin, or from moving or renaming a table that has none, though the search proposes neither.
 - Only tested: that Seat all moves nobody who has a chair, and brings no feud between two households within earshot.
 
@@ -102,7 +101,7 @@ The proofs are about the functions in site/src/rules/, for calls that don't pani
 - A guest wears the color of their first circle, and colors go to circles in alphabetical order. Up to sixteen each look different, in light and dark mode, which is tested by measuring them in Chromium. Beyond that they start over, so the seventeenth looks like the first.
 - A pin holds against drags too. It goes if its guest cancels or otherwise needs no chair, or its table is removed.
 - One guest who is dropped on a taken chair trades places. A party takes only empty chairs, and isn't seated unless it all fits, leaving aside any who are pinned. If that leaves just one, they count as one guest.
-- Only the housemates of those at a top table are suggested for it.
+- Only the housemates of those at a top table are suggested for it. A repair may shift guests along there, or add or remove chairs, as at any table.
 - The list goes by the letters of the last name and then the first, leaving aside accents, spaces and punctuation. Robert Hall Jr. comes after the other Halls, and before Halliday.
 - The flag for a table's canceled chairs goes when a repair fills one of them, or leaves fewer chairs empty there.
 - A card names the table and not the chair, so shifting along needs no new card. Undo can't unprint one.

@@ -24,6 +24,7 @@ pub fn for_concern(wedding: Wedding, concern: Concern) -> List<Idea> {
   if concern is :empty_chairs(table, _) { return for_empty_chairs(wedding, table) }
   moves = wanted_moves(wedding.plan, concern)
     .filter(move => welcome.is_open_to(wedding.plan, move.movers, move.table))
+    .filter(move => not move.leaves_top_table(wedding.plan))
 
   crowded =
     moves.filter(move => move.shortfall(wedding.plan) > 0).sorted_by(move => rank(wedding, move))
@@ -59,6 +60,13 @@ pub fn Idea.outcome(self, take plan: Plan) -> Plan {
   }
 
   plan
+}
+
+// Such a move would be refused, so it mustn't use up one of the few tries at a full table.
+fn Move.leaves_top_table(self, plan: Plan) -> Bool {
+  @movers.any(
+    id => plan.table_of(id) is some(from) and from != @table and plan.tables[from].shape == :top
+  )
 }
 
 fn Move.shortfall(self, plan: Plan) -> Int {

@@ -23,11 +23,14 @@ spec fn keeps_everyone_seated(before: Plan, after: Plan) -> Bool {
 
 // Whoever is at a top table, on a chair or on a lap, is still at that table.
 spec fn keeps_top_tables_guests(before: Plan, after: Plan) -> Bool {
-  every id, _ in before.guests {
-    if parties.whereabouts(before, id) is some(table) and before.tables[table].shape == :top {
-      parties.whereabouts(after, id) == table
+  (every id, seat in before.seats {
+    before.tables[seat.table].shape != :top or after.table_of(id) == seat.table
+  })
+    and every id, guest in before.guests {
+      if guest.age == :baby and parties.whereabouts(before, id) is some(table) {
+        before.tables[table].shape != :top or parties.whereabouts(after, id) == table
+      }
     }
-  }
 }
 
 // Housemates who shared a table still do, and those who were waiting are seated together.
@@ -88,6 +91,7 @@ pub fn Repair.of(take before: Plan, take after: Plan) -> Repair? {
     and before.seats.all((id, _) => after.seats.has(id))
     and after.guests == before.guests
     and after.seats.all((id, _) => stays_with_party(before, after, id))
+    and before.guests.all((id, _) => not leaves_top_table(before, after, id))
 
   if is_gentle { Repair { before, after } } else { none }
 }
@@ -97,6 +101,11 @@ fn stays_put(before: Plan, after: Plan, id: GuestId) -> Bool {
   after.pinned.has(id)
     and after.seats.get(id) == seat
     and after.tables.get(seat.table) == before.tables.get(seat.table)
+}
+
+fn leaves_top_table(before: Plan, after: Plan, id: GuestId) -> Bool {
+  table = parties.whereabouts(before, id) else return false
+  before.tables[table].shape == :top and parties.whereabouts(after, id) != table
 }
 
 fn stays_with_party(before: Plan, after: Plan, id: GuestId) -> Bool {

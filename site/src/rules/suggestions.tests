@@ -1,5 +1,5 @@
 import ./wedding { Feud }
-import ./sketch { Drawn, cancel, id_of, rows_of, sketch, table_named, with_feud }
+import ./sketch { Drawn, cancel, id_of, rows_of, sketch, table_named, with_feud, with_top_table }
 
 // What the tables would look like after each suggestion for the weightiest concern.
 fn outcomes(wedding: Wedding) -> List<Text> {
@@ -32,6 +32,23 @@ test "two lonely guests trade places when the room is full" {
   expect outcomes(wedding) == ["Cy Bo Bea | Ada Di Dot"]
   suggestion = copy for_concern(wedding, concerns.outstanding(wedding)[0])[0]
   expect suggestion.settles == [concerns.outstanding(wedding)[1]] and suggestion.raises == []
+}
+
+test "a top table can still be shifted along, be given a housemate, and gain or lose a chair" {
+  expect outcomes(with_top_table(sketch(["Ada Bo1 Abe Cy1"]), "Oak")) == ["Ada Abe Bo Cy"]
+  expect outcomes(with_top_table(sketch(["Ada _", "Ali- _"]), "Oak")) == ["Ada Ali | _ _"]
+  expect outcomes(with_top_table(sketch(["Ada", "_ _"], unseated: "Abe"), "Oak"))
+    == ["Ada Abe | _ _"]
+
+  var wedding = with_top_table(sketch(["Ada Abe Bo"]), "Oak")
+  cancel(edit wedding, "Bo")
+  expect outcomes(wedding) == ["Ada Abe"]
+}
+
+test "a feud with someone at a top table is settled by moving the other" {
+  wedding = with_feud(sketch(["Ada Abe _ _", "Bo Bea", "_ _", "_ _"]), "Ada", "Bo")
+  expect outcomes(with_top_table(wedding, "Oak"))
+    == ["Ada Abe _ _ | _ _ | Bo Bea | _ _", "Ada Abe _ _ | _ _ | _ _ | Bo Bea"]
 }
 
 test "a child is brought back to their adults" {

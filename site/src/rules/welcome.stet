@@ -71,7 +71,12 @@ pub fn seat_everyone(wedding: Wedding) -> Repair? {
   for movers in waiting.sorted_by(ids => (-ids.size, wedding.plan.guests[ids[0]].circles)) {
     all_tables = draft.plan.tables.keys()
     with_family = all_tables.filter(table => has_housemate(draft.plan, movers, table))
-    choices = if with_family.is_empty() { all_tables } else { with_family }
+    choices = if with_family.is_empty() {
+      all_tables
+    } else {
+      with_family.filter(table => may_join(draft, movers, table))
+    }
+
     table = best_table(draft, movers, choices) else continue
     placing.seat_together(edit draft.plan, movers, table) catch _ {
       panic("a table with room refused a waiting party")
@@ -79,4 +84,12 @@ pub fn seat_everyone(wedding: Wedding) -> Repair? {
   }
 
   if draft.plan == wedding.plan { none } else { Repair.of(wedding.plan, draft.plan) }
+}
+
+// Latecomers to a divided household can do harm at one of its tables and not at another, as by
+// taking its baby from a top table.
+fn may_join(wedding: Wedding, movers: [GuestId], table: TableId) -> Bool {
+  var after = copy wedding.plan
+  placing.seat_together(edit after, movers, table) catch _ { return false }
+  Repair.of(wedding.plan, after) is not none
 }

@@ -1,4 +1,4 @@
-import ./sketch { Drawn, id_of, rows_of, sketch, table_named, with_feud }
+import ./sketch { Drawn, id_of, rows_of, sketch, table_named, with_feud, with_top_table }
 
 fn after_seating_everyone(wedding: Wedding) -> List<Text> {
   rows_of((seat_everyone(wedding) else panic("nobody was seated")).after)
@@ -43,6 +43,12 @@ test "a top table is left for the couple to fill" {
   oak = table_named(wedding, "Oak")
   wedding.plan.change_table(oak, tables.Table { ..wedding.plan.tables[oak], shape: :top })
   expect after_seating_everyone(wedding) == ["Ada Abe _"]
+}
+
+test "a latecomer who would take the baby from a top table waits, and others are still seated" {
+  var wedding = with_top_table(sketch(["Ada Ali- _", "Amy"], unseated: "Ari~ Bo"), "Elm")
+  wedding.plan.unseat(id_of(wedding, "Ada"))
+  expect after_seating_everyone(wedding) == ["Bo Ali _", "Amy"]
 }
 
 test "a guest who knows nobody isn't given a table to themselves" {
