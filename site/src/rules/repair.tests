@@ -1,5 +1,5 @@
 import ./sketch { id_of, sketch, table_named }
-import ./tables { Seat }
+import ./tables { Seat, Table }
 import ./wedding { Wedding }
 
 // Each move is a guest, a table and a chair.
@@ -35,6 +35,16 @@ test "a latecomer can't be seated away from their partner, or in someone else's 
 
 test "a pinned guest can't be moved by even one chair" {
   expect repair_by(sketch(["Ada! _"]), [("Ada", "Oak", 1)]) is none
+}
+
+test "a repair can't add a pin or move a table" {
+  wedding = sketch(["Ada _"])
+  oak = table_named(wedding, "Oak")
+  var pinned = copy wedding.plan, moved = copy wedding.plan
+  pinned.set_pinned(id_of(wedding, "Ada"), true)
+  moved.change_table(oak, Table { ..moved.tables[oak], y: 100 })
+  expect Repair.of(wedding.plan, pinned) is none
+  expect Repair.of(wedding.plan, moved) is none
 }
 
 test "a repair is refused once the plan has changed" {

@@ -1,3 +1,4 @@
+import ./tables { Table }
 import ./wedding { Feud }
 import ./sketch { Drawn, cancel, id_of, rows_of, sketch, table_named, with_feud, with_top_table }
 
@@ -16,6 +17,22 @@ test "at a full table, a new partner gets an extra chair, or someone moves" {
   wedding = sketch(["Bo1 Cy12 Ada1", "Di2 Dot _ _"], unseated: "Abe")
   expect outcomes(wedding)
     == ["Bo Abe Ada | Di Dot Cy _", "Bo Cy Ada Abe | Di Dot _ _", "Bo Cy _ | Di Dot Ada Abe"]
+}
+
+test "neither an extra chair nor making room pins anyone, or alters a table otherwise" {
+  var wedding = sketch(["Bo1 Cy12 Ada1", "Di2 Dot _ _"], unseated: "Abe")
+  for id in wedding.plan.tables.keys() {
+    wedding.plan.change_table(id, Table { ..wedding.plan.tables[id], y: 120 })
+  }
+
+  expect outcomes(wedding)[..2] == ["Bo Abe Ada | Di Dot Cy _", "Bo Cy Ada Abe | Di Dot _ _"]
+  for suggestion in for_concern(wedding, concerns.outstanding(wedding)[0]) {
+    var repaired = copy wedding
+    repaired.accept(suggestion.repair)
+    expect repaired.plan.pinned.is_empty()
+    expect repaired.plan.tables.values().map(it => "{it.name} {it.shape.name} {it.x} {it.y}")
+      == ["Oak round 0 120", "Elm round 260 120"]
+  }
 }
 
 test "nothing is suggested when pins leave no way" {
