@@ -4,6 +4,7 @@ import ./guests { GuestId }
 import ./parties
 import ./placing
 import ./plan { Plan, Refusal }
+import ./repair
 import ./tables { ChairCount, Seat, Table, TableId }
 import ./wedding { Wedding }
 import ./welcome
@@ -41,6 +42,9 @@ fn rank(wedding: Wedding, move: Move) -> (Bool, Bool, Int) {
 
 // The plan that an idea would lead to.
 pub fn Idea.outcome(self, take plan: Plan) -> Plan {
+  // The check would drop an idea that did more, and a good repair would then go missing unnoticed.
+  claim if succeeds { repair.changes_only_seats_and_chairs(old plan, result) }
+
   match self {
     :move(move) => move.make(edit plan)
     :add_chair(move) => {
@@ -55,6 +59,8 @@ pub fn Idea.outcome(self, take plan: Plan) -> Plan {
       leavers.make(edit plan)
     }
     :remove_chairs(seats) => for seat in seats.sorted_by(it => -it.chair) {
+      invariant repair.changes_only_seats_and_chairs(old plan, plan)
+
       placing.remove_chair(edit plan, seat)
     }
   }

@@ -2,6 +2,7 @@
 import ./guests { GuestId }
 import ./parties
 import ./plan { Plan, Refusal, keeps_pins }
+import ./repair
 import ./room { Spot }
 import ./tables { ChairCount, Seat, Table, TableId }
 
@@ -168,7 +169,7 @@ spec fn others_at(plan: Plan, movers: [GuestId], table: TableId) -> [GuestId] {
 
 // Sends guests back to wait for a chair, apart from any who are pinned.
 pub fn unseat_all(edit plan: Plan, movers: [GuestId]) {
-  claim keeps_pins(old plan, plan)
+  claim keeps_pins(old plan, plan) and changes_only_seats(old plan, plan)
   claim if fails { identical(plan, old plan) }
   claim if succeeds {
     every id in movers { plan.seats.has(id) == (old plan).pinned.has(id) }
@@ -233,6 +234,7 @@ pub fn change_table(edit plan: Plan, id: TableId, take table: Table) {
 // Takes one empty chair away from a table.
 pub fn remove_chair(edit plan: Plan, seat: Seat) {
   claim keeps_pins(old plan, plan)
+  claim repair.changes_only_seats_and_chairs(old plan, plan)
 
   table = copy plan.tables[seat.table]
   chairs = ChairCount.of(table.chairs - 1) else fail Refusal.gone

@@ -132,6 +132,12 @@ pub fn Plan.add_table(edit self, take table: Table) -> TableId {
 // Whoever sat on a chair that's taken away becomes unseated. It's refused if they're pinned.
 pub fn Plan.change_table(edit self, id: TableId, take table: Table) {
   claim keeps_pins(old self, self) and identical(@guests, old @guests)
+  claim identical(@pinned, old @pinned)
+  claim every other: TableId {
+    other == id or @tables.get(other) == (old @tables).get(other)
+  }
+
+  claim if succeeds { (old @tables).has(id) and @tables.get(id) == old table }
   claim every guest, seat in old @seats { not @has_chair(seat) or @seats.get(guest) == seat }
   claim if fails { identical(self, old self) }
 

@@ -3,12 +3,23 @@
 import ./guests { GuestId }
 import ./parties
 import ./plan { Plan, Refusal, keeps_pins }
+import ./tables { Table }
 
 pub type Repair { pub readonly before: Plan, pub readonly after: Plan }
   claim keeps_pins(@before, @after) and leaves_pinned_tables(@before, @after)
   claim keeps_everyone_seated(@before, @after) and keeps_top_tables_guests(@before, @after)
   claim splits_no_party(@before, @after) and strands_no_latecomer(@before, @after)
-  claim @after.guests == @before.guests
+  claim changes_only_seats_and_chairs(@before, @after)
+
+// The guests, the pins and the tables are the same, apart from how many chairs each table has.
+pub spec fn changes_only_seats_and_chairs(before: Plan, after: Plan) -> Bool {
+  after.guests == before.guests
+    and after.pinned == before.pinned
+    and (every id, _ in after.tables { before.tables.has(id) })
+    and every id, was in before.tables {
+      after.tables.get(id) is some(now) and now == Table { ..was, chairs: now.chairs }
+    }
+}
 
 // Adding or removing a chair respaces a table, which would carry a pinned guest along with it.
 spec fn leaves_pinned_tables(before: Plan, after: Plan) -> Bool {
@@ -84,7 +95,7 @@ pub fn Repair.of(take before: Plan, take after: Plan) -> Repair? {
       and keeps_top_tables_guests(old before, old after)
       and splits_no_party(old before, old after)
       and strands_no_latecomer(old before, old after)
-      and (old after).guests == (old before).guests)
+      and changes_only_seats_and_chairs(old before, old after))
   claim if result is some(repair) { repair.before == old before and repair.after == old after }
 
   is_gentle = before.pinned.all(id => stays_put(before, after, id))

@@ -81,7 +81,7 @@ pub fn Wedding.remove_guest(edit self, id: GuestId) {
 pub fn Wedding.accept(edit self, repair: Repair) {
   claim if succeeds { old @plan == repair.before and @plan == repair.after }
   claim if fails { identical(self, old self) }
-  claim @feuds == old @feuds
+  claim identical(self, Wedding { ..old self, plan: @plan, vacancies: @vacancies })
 
   open = @open_vacancies()
   repair.apply(edit @plan)
