@@ -52,8 +52,9 @@ The proofs are about the functions in site/src/rules/, for calls that don't pani
 
 **Suggested repairs never split a party, move a pinned guest or take anyone from a top table.**
 - This is checked on every suggestion, and on Seat all. The search may propose anything, and what fails the check is dropped.
-- Proved: the check passes a change exactly when pinned guests keep their chairs at unaltered tables, the guest list is the same, nobody loses a chair, everyone at a top table stays at it, on a chair or on a lap, housemates who shared a table still do, a waiting party is seated whole, and a latecomer joins a housemate. A repair is refused if the plan has changed since it was worked out.
-- Only tested: that the search finds repairs, and that they settle the concern, raise no flag for a feud or a child alone, move at most two households between tables, and are described truly. It tries the likeliest changes, so it can miss one. The check doesn't stop a repair from adding a pin, or from moving or renaming a table that has none, though the search proposes neither.
+- Proved: the check passes a change exactly when the guests, the pins and the tables are the same apart from numbers of chairs, pinned guests keep their chairs at unaltered tables, nobody loses a chair, everyone at a top table stays at it, on a chair or on a lap, housemates who shared a table still do, a waiting party is seated whole, and a latecomer joins a housemate. A repair is refused if the plan has changed since it was worked out.
+- Proved: accepting a repair leaves the couple's names and the feuds alone, and the search for one never so much as proposes a change to a guest, a pin, or a table's name, shape or place.
+- Only tested: that the search finds repairs, and that they settle the concern, raise no flag for a feud or a child alone, move at most two households between tables, and are described truly. It tries the likeliest changes, so it can miss one.
 - Only tested: that Seat all moves nobody who has a chair, and brings no feud between two households within earshot.
 
 **A pin holds against drags, and a dropped party is seated whole or not at all.**

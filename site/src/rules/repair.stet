@@ -101,6 +101,8 @@ pub fn Repair.of(take before: Plan, take after: Plan) -> Repair? {
   is_gentle = before.pinned.all(id => stays_put(before, after, id))
     and before.seats.all((id, _) => after.seats.has(id))
     and after.guests == before.guests
+    and after.pinned == before.pinned
+    and has_same_tables(before, after)
     and after.seats.all((id, _) => stays_with_party(before, after, id))
     and before.guests.all((id, _) => not leaves_top_table(before, after, id))
 
@@ -112,6 +114,12 @@ fn stays_put(before: Plan, after: Plan, id: GuestId) -> Bool {
   after.pinned.has(id)
     and after.seats.get(id) == seat
     and after.tables.get(seat.table) == before.tables.get(seat.table)
+}
+
+fn has_same_tables(before: Plan, after: Plan) -> Bool {
+  before.tables.all((id, _) => after.tables.has(id)) and after.tables.all((id, now) => {
+    before.tables.get(id) is some(was) and Table { ..now, chairs: was.chairs } == was
+  })
 }
 
 fn leaves_top_table(before: Plan, after: Plan, id: GuestId) -> Bool {
