@@ -34,6 +34,58 @@ test "a party that doesn't fit, and a pinned guest, stay where they were" {
   expect rows_shown(tab) == ["Ada Abe", "Bo _"] and not tab.is_visible(css(".prompt"))
 }
 
+test "a household can't be dragged away from its pinned member" {
+  set_time_limit(120s)
+  tab = open_with(sketch(["Ada! Abe _", "Bo Bea _"]))
+  tab.drag(chair_of("Abe"), each(chair_of("Bo"), "Table Elm", css("#waiting")))
+  expect rows_shown(tab) == ["Ada Abe _", "Bo Bea _"] and tab.is_disabled("Undo")
+  expect toasts_shown(tab).contains("Ada is pinned at Oak")
+}
+
+test "nor can it be moved away by clicks, and it's still held for another choice" {
+  tab = open_with(sketch(["Ada! Abe _", "Bo Bea _"]))
+  tab.click(chair_of("Abe"))
+  tab.click("Move the household")
+  tab.focus("Table Elm")
+  expect tab.count(css(".landing")) == 0
+  tab.click("Table Elm")
+  expect rows_shown(tab) == ["Ada Abe _", "Bo Bea _"]
+  expect toasts_shown(tab).contains("Ada is pinned at Oak")
+  tab.click("Empty, Oak chair 3")
+  expect rows_shown(tab) == ["Ada _ Abe", "Bo Bea _"]
+}
+
+test "at its pinned member's table, the rest of a household take only empty chairs" {
+  tab = open_with(sketch(["Ada! Bo _ Bea", "Abe _"]))
+  tab.drag(chair_of("Abe"), chair_of("Bo"))
+  expect rows_shown(tab) == ["Ada Bo Abe Bea", "_ _"]
+}
+
+test "a pinned guest's housemate can still change chairs, or be moved or seated alone" {
+  set_time_limit(120s)
+  tab = open_with(sketch(["Ada! Abe _", "Bo Bea _"]))
+  tab.drag(chair_of("Abe"), "Empty, Oak chair 3")
+  expect rows_shown(tab) == ["Ada _ Abe", "Bo Bea _"]
+  tab.click("One guest")
+  tab.drag(chair_of("Abe"), chair_of("Bo"))
+  expect rows_shown(tab) == ["Ada _ Bo", "Abe Bea _"]
+  tab.drag(chair_of("Abe"), css("#waiting"))
+  tab.click("Households")
+  tab.drag("Seat Abe", chair_of("Bea"))
+  expect rows_shown(tab) == ["Ada _ Bo", "_ Abe _"] and unseated_shown(tab) == ["Bea"]
+}
+
+test "a pin from another tab holds a household that has been picked up" {
+  tab = open_with(sketch(["Ada Abe", "_ _"]))
+  other = test_tabs.open_tab("/")
+  tab.click(chair_of("Abe"))
+  tab.click("Move the household")
+  other.click(chair_of("Ada"))
+  other.click("Pin to this chair")
+  tab.click("Table Elm")
+  expect rows_shown(tab) == ["Ada Abe", "_ _"]
+}
+
 test "a drag that's dropped on the floor, or stopped by Escape, changes nothing" {
   tab = open_with(sketch(["Ada _", "_ _"]))
   tab.drag(chair_of("Ada"), css(".toolbar .muted"))
