@@ -7,6 +7,7 @@ import ./room { Spot }
 import ./tables { ChairCount, Seat, Table, TableId }
 
 part best_row
+part household_moves
 
 type Row = List<GuestId?>
 

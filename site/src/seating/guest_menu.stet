@@ -6,7 +6,7 @@ import ../guests/replies
 import ../rules/guests { GuestId }
 import ../rules/parties
 import ../store
-import ./hand
+import ./hand { Handful }
 
 // The guest, and a selector for their chair.
 var opened: (GuestId, Text)? = none
@@ -45,7 +45,7 @@ pub view GuestMenu() {
     <MenuItem on.click={replies.set([id], :declined)}>
       <Icon name={icons.user_round_x}/>"Can't come"
     </MenuItem>
-    if party.size > 1 {
+    if party.ids.size > 1 {
       <MenuItem on.click={replies.set(parties.members(store.plan, guest.household), :declined)}>
         <Icon name={icons.house}/>"None of the household can come"
       </MenuItem>
@@ -54,15 +54,15 @@ pub view GuestMenu() {
   </menus.ContextMenu>
 }
 
-view Moves(id: GuestId, party: List<GuestId>, name: Text) {
-  if party.size > 1 {
+view Moves(id: GuestId, party: Handful, name: Text) {
+  if party.ids.size > 1 {
     <MenuItem on.click={hand.pick_up(party)}>
       <Icon name={icons.users}/>"Move the household"
     </MenuItem>
   }
-  <MenuItem on.click={hand.pick_up([id])}>
+  <MenuItem on.click={hand.pick_up(Handful { ids: [id] })}>
     <Icon name={icons.move}/>
-    if party.size > 1 { "Move only {name}" } else { "Move {name}" }
+    if party.ids.size > 1 { "Move only {name}" } else { "Move {name}" }
   </MenuItem>
 }
 

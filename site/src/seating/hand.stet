@@ -6,18 +6,22 @@ import widgets/toasts
 import ../rules/guests { GuestId }
 import ../rules/parties
 import ../rules/placing
+import ../rules/plan { Plan }
 import ../rules/room { Spot }
 import ../rules/tables { Seat }
 import ../rules/welcome
 import ../store
 import ../wording
 
+// It's a household only if it was picked up as one from a chair, and not from Unseated.
+pub data Handful { ids: List<GuestId> = [], is_household: Bool = false }
+
 pub var drags_households = true
 
-var held = List<GuestId>()
+var held = Handful {}
 var aim: Spot? = none
 
-live drag = dragging.drag<List<GuestId>>(
+live drag = dragging.drag<Handful>(
   on.lift: lift(value),
   on.follow: @aim = spot_under(@drag.pointer),
   on.drop: drop(),
@@ -27,7 +31,8 @@ live drag = dragging.drag<List<GuestId>>(
 pub live bounds = room.bounds(store.plan)
 
 // The plan can change while they're held, by Undo or from another tab.
-pub live movers = @held.filter(id => store.plan.is_free_to_move(id))
+pub live movers = @held.ids.filter(id => store.plan.is_free_to_move(id))
+live moving = Handful { ..@held, ids: @movers }
 pub live held_name = parties.name(store.plan, @movers)
 pub live is_dragging = @drag.is_lifted and not @movers.is_empty()
 pub live is_choosing = not @drag.is_lifted and not @movers.is_empty()
@@ -39,35 +44,52 @@ pub live welcomes = Map.of(
   table => (table, welcome.at(store.wedding, @movers, table)),
 )
 
+fn Handful.drop(self, edit plan: Plan, spot: Spot) {
+  if @is_household {
+    placing.drop_household(edit plan, @ids, spot)
+  } else {
+    placing.drop(edit plan, @ids, spot)
+  }
+}
+
+fn Handful.unseat(self, edit plan: Plan) {
+  if @is_household {
+    placing.unseat_household(edit plan, @ids)
+  } else {
+    placing.unseat_all(edit plan, @ids)
+  }
+}
+
 fn landing_at(spot: Spot) -> List<Seat> {
   if @movers.is_empty() { return [] }
   var plan = copy store.plan
-  placing.drop(edit plan, @movers, spot) catch _ { return [] }
+  @moving.drop(edit plan, spot) catch _ { return [] }
   @movers.filter_map(id => copy plan.seats.get(id))
 }
 
 pub fn set_drags_households(is_on: Bool) { @drags_households = is_on }
 
 // A guest's party, with that guest first so that it's they who land on the chosen chair.
-pub fn party_led_by(id: GuestId) -> List<GuestId> {
-  household = store.plan.guests.get(id)?.household else return []
-  [id] + parties.party(store.plan, household).filter(other => other != id)
+pub fn party_led_by(id: GuestId) -> Handful {
+  household = store.plan.guests.get(id)?.household else return Handful {}
+  others = parties.party(store.plan, household).filter(other => other != id)
+  Handful { ids: [id] + others, is_household: true }
 }
 
 pub fn press_guest(id: GuestId, event: PointerEvent) {
   takes_party = @drags_households != event.shift and not store.plan.pinned.has(id)
-  press(if takes_party { party_led_by(id) } else { [id] }, event)
+  press(if takes_party { party_led_by(id) } else { Handful { ids: [id] } }, event)
 }
 
-pub fn press(ids: List<GuestId>, event: PointerEvent) {
+pub fn press(handful: Handful, event: PointerEvent) {
   // Otherwise the floor plan would pan too.
   event.stop_propagation()
-  @drag.begin(ids, event.handle)
+  @drag.begin(handful, event.handle)
 }
 
-fn lift(ids: List<GuestId>) {
+fn lift(handful: Handful) {
   @drag.capture_in(floor_element())
-  pick_up(ids)
+  pick_up(handful)
   @aim = spot_under(@drag.pointer)
 }
 
@@ -77,9 +99,9 @@ pub fn floor_element() -> HTMLElement {
     else panic("a drag begins beside the floor")
 }
 
-pub fn pick_up(ids: List<GuestId>) {
-  (@held, @aim) = (ids, none)
-  if @movers.is_empty() and ids.first() is some(id) {
+pub fn pick_up(handful: Handful) {
+  (@held, @aim) = (handful, none)
+  if @movers.is_empty() and handful.ids.first() is some(id) {
     toasts.show(wording.refusal(store.plan, :pinned(id)))
   }
 }
@@ -90,13 +112,13 @@ pub fn hover(spot: Spot?) {
 
 pub fn let_go() {
   @drag.stop()
-  (@held, @aim) = ([], none)
+  (@held, @aim) = (Handful {}, none)
 }
 
 // If they don't fit, they're still held, so that another place can be chosen.
 pub fn put_down(spot: Spot) {
-  (ids, were_seated) = (copy @movers, store.plan.seats.keys())
-  if ids.is_empty() or not store.change(it => placing.drop(edit it.plan, ids, spot)) { return }
+  (handful, were_seated) = (copy @moving, store.plan.seats.keys())
+  if handful.ids.is_empty() or not store.change(it => handful.drop(edit it.plan, spot)) { return }
   let_go()
   for id in were_seated.filter(id => not store.plan.seats.has(id)) {
     toasts.show("{wording.short_name(store.plan, id)} gave up that chair, and is now unseated.")
@@ -104,11 +126,11 @@ pub fn put_down(spot: Spot) {
 }
 
 fn drop() {
-  ids = copy @movers
+  handful = copy @moving
   if spot_under(@drag.pointer) is some(spot) {
     put_down(spot)
   } else if is_over("#waiting", @drag.pointer) {
-    store.change(it => placing.unseat_all(edit it.plan, ids))
+    store.change(it => handful.unseat(edit it.plan))
   }
 
   let_go()

@@ -9,7 +9,7 @@ import ../wording
 import ./advice
 import ./colors
 import ./finder
-import ./hand
+import ./hand { Handful }
 
 live unseated = store.plan.unseated()
 
@@ -45,7 +45,7 @@ view Party(ids: List<GuestId>) {
     <button
       class="plain grip"
       aria-label="Seat {name}"
-      on.pointerdown={hand.press(ids, event)}
+      on.pointerdown={hand.press(Handful { ids }, event)}
       on.click={choose_for(ids)}
     >
       <Icon name={icons.grip_vertical}/>
@@ -77,7 +77,7 @@ view Name(id: GuestId) {
     class="plain name tone-{colors.hue_of(guest)}"
     class.faded={finder.is_passed_over(guest)}
     aria-label="Seat only {guest.full_name()}"
-    on.pointerdown={hand.press([id], event)}
+    on.pointerdown={hand.press(Handful { ids: [id] }, event)}
     on.click={choose_for([id])}
   >
     {guest.first_name}
@@ -87,7 +87,7 @@ view Name(id: GuestId) {
 
 // On a phone, the room may be off the screen.
 fn choose_for(ids: List<GuestId>) {
-  hand.pick_up(ids)
+  hand.pick_up(Handful { ids })
   Window.scroll_into_view("floor")
 }
 
