@@ -15,9 +15,8 @@ It's written in Stet, whose pages are experimental. It has only been tried in Ch
 The spec doesn't settle these. Each can harm a couple as it stands, so they should be answered before a release.
 
 1. **Should "It's fine as it is" lapse when the table's company changes?** Today it lasts as long as the flag is true. If a child sits with their grandparents and that's waved away, a repair or a drag can move the grandparents, and nothing flags the child again. A divided household that's waved away can also be divided further.
-2. **Should a pin keep the whole household at its table?** Today a drag of the household moves just those who aren't pinned, and the division is flagged afterward. If that's one guest, they trade places, which can divide a second household. The drag could be refused instead.
-3. **Should opening a backup of the same wedding keep the record of printed cards?** Today it brings back the backup's record, so a card that has since been replaced and thrown away counts as up to date.
-4. **Should a pasted line be unreadable if a plus-one, an age or a name follows a `#`?** Today `Iris Novak #Choir +1` is one guest, in a circle called "Choir +1", as the preview shows.
+2. **Should opening a backup of the same wedding keep the record of printed cards?** Today it brings back the backup's record, so a card that has since been replaced and thrown away counts as up to date.
+3. **Should a pasted line be unreadable if a plus-one, an age or a name follows a `#`?** Today `Iris Novak #Choir +1` is one guest, in a circle called "Choir +1", as the preview shows.
 
 ## Using it
 
@@ -59,9 +58,10 @@ The proofs are about the functions in site/src/rules/, for calls that don't pani
 
 **A pin holds against drags, and a dropped party is seated whole or not at all.**
 - Proved: dropping guests, unseating them and changing a table leave every pinned guest pinned, on the same chair. A pin goes only when its guest is unpinned, is removed or no longer needs a chair, or when their table is removed. Undo and opening another wedding replace the whole plan, pins and all.
-- Proved: a drop either changes nothing, or brings all of the party who aren't pinned to that table. It takes nobody else's chair, unless one guest is dropped on a chair, and then just those two trade places. A drop is never refused if there's room and no pin is in the way. A party that's put back on its first member's chair stays as it was.
+- Proved: a drop either changes nothing, or brings all of the party who aren't pinned to that table. It takes nobody else's chair, unless one guest is dropped on a chair by themselves, and then just those two trade places. A drop is never refused if there's room and no pin is in the way. A party that's put back on its first member's chair stays as it was.
+- Proved: moving a seated guest's household never parts it from a pinned member. It's refused unless every pinned member is at that table, and on Unseated if any is pinned. At the pinned members' table, the rest take nobody else's chair, even if they're just one guest.
 - Proved: a table that shrinks sends nobody to another, and unseats nobody elsewhere.
-- Only tested: that it unseats no more than it must, which chairs a party gets, and working out who was picked up and where they were dropped.
+- Only tested: that it unseats no more than it must, which chairs a party gets, that a refusal names a pinned member who's in the way, and working out who was picked up, whether as a household, and where they were dropped.
 
 **Notes about who should be kept apart never appear in print.**
 - Proved: a printout depends on nothing in the wedding but the couple's names and the plan, so it's the same whoever is feuding, and whatever the notes say.
@@ -101,7 +101,7 @@ The proofs are about the functions in site/src/rules/, for calls that don't pani
 - Two tables adjoin if their chairs are within about a chair and a half of each other.
 - A guest wears the color of their first circle, and colors go to circles in alphabetical order. Up to sixteen each look different, in light and dark mode, which is tested by measuring them in Chromium. Beyond that they start over, so the seventeenth looks like the first.
 - A pin holds against drags too. It goes if its guest cancels or otherwise needs no chair, or its table is removed.
-- One guest who is dropped on a taken chair trades places. A party takes only empty chairs, and isn't seated unless it all fits, leaving aside any who are pinned. If that leaves just one, they count as one guest.
+- One guest who is dropped on a taken chair trades places. A party takes only empty chairs, and isn't seated unless it all fits. A pin doesn't hold its guest's housemates when they're moved one at a time, or seated from Unseated.
 - Only the housemates of those at a top table are suggested for it. A repair may shift guests along there, or add or remove chairs, as at any table.
 - The list goes by the letters of the last name and then the first, leaving aside accents, spaces and punctuation. Robert Hall Jr. comes after the other Halls, and before Halliday.
 - The flag for a table's canceled chairs goes when a repair fills one of them, or leaves fewer chairs empty there.

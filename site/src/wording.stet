@@ -12,6 +12,10 @@ pub fn refusal(plan: Plan, refused: Refusal) -> Text {
     :gone => "The plan has changed, so that can't be done any more."
     :needs_no_chair(id) => "{short_name(plan, id)} doesn't need a chair."
     :pinned(id) => "{short_name(plan, id)} is pinned to that chair. Unpin them first."
+    :pinned_housemate(id) => {
+      (name, table) = (short_name(plan, id), plan.table_of(id).map(it => table_name(plan, it)))
+      "{name} is pinned at {table else "their table"}, so the household can't go anywhere else. Unpin {name}, or move just one guest."
+    }
     :too_few_chairs(table, free, needed) => {
       name = table_name(plan, table)
       if free == 0 {

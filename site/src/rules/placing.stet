@@ -1,5 +1,5 @@
 // Chooses chairs at one table for several guests, so that households end up side by side.
-import ./guests { GuestId }
+import ./guests { GuestId, HouseholdId }
 import ./parties
 import ./plan { Plan, Refusal, keeps_pins }
 import ./repair
@@ -38,8 +38,24 @@ pub fn drop(edit plan: Plan, movers: [GuestId], spot: Spot) {
   // A drop that keeps the rules is never refused.
   claim if can_drop(old plan, movers, spot) { succeeds }
 
+  if spot is :chair(seat) and movers is [only] { return plan.sit(only, seat) }
+  drop_party(edit plan, movers, spot)
+}
+
+fn drop_party(edit plan: Plan, movers: [GuestId], spot: Spot) {
+  spec table = spot.table_id()
+  spec is_put_back =
+    spot is :chair(chosen) and movers.size > 0 and (old plan).seats.get(movers[0]) == chosen
+  claim keeps_pins(old plan, plan) and changes_only_seats(old plan, plan)
+  claim leaves_others(old plan, plan, movers)
+  claim every id, seat in (old plan).seats { seat.table != table or plan.table_of(id) == table }
+  claim if fails or is_put_back { identical(plan, old plan) } else { are_at(plan, movers, table) }
+  claim if can_seat(old plan, movers, table)
+      and (spot is not :chair(chosen) or (old plan).has_chair(chosen)) {
+    succeeds
+  }
+
   :chair(seat) = spot else return seat_together(edit plan, movers, spot.table_id())
-  if movers is [only] { return plan.sit(only, seat) }
   occupant = plan.occupant(seat)
   if occupant is some(id) and movers.first() == id { return }
   is_free = occupant is none or movers.any(id => occupant == id and not plan.pinned.has(id))

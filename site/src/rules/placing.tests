@@ -80,6 +80,18 @@ test "a party that's put back where it was stays as it was" {
   expect drop_on(sketch(["Amy Abe Ada _"]), "Abe Ada Amy", 1) == ["Amy Abe Ada _"]
 }
 
+test "a household that's pinned at two tables goes to neither, and the one in the way is named" {
+  var wedding = sketch(["Ada! Abe _", "Amy! _"])
+  (ada, amy, abe) = (id_of(wedding, "Ada"), id_of(wedding, "Amy"), id_of(wedding, "Abe"))
+  household = wedding.plan.guests[abe].household
+  for (table, in_the_way) in [("Oak", amy), ("Elm", ada)] {
+    spot = Spot.table(table_named(wedding, table))
+    expect drop_household(edit wedding.plan, household, [abe], spot) fails Refusal.pinned_housemate(
+      in_the_way
+    )
+  }
+}
+
 table Sitter   | word: Str {
   nobody       | "_"
   guest        | "Bo"

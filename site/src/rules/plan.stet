@@ -37,6 +37,7 @@ pub type Refusal =
   | gone  // The guest, the table or the chair has been removed, perhaps in another tab.
   | needs_no_chair(GuestId)
   | pinned(GuestId)
+  | pinned_housemate(GuestId)  // The rest of their household would be leaving them.
   | too_few_chairs(table: TableId, free: Int, needed: Int)
 
 pub fn Plan.new() -> Plan { Plan {} }

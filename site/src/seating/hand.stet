@@ -3,7 +3,7 @@ import browser
 import page
 import extra/sortable/dragging { Point }
 import widgets/toasts
-import ../rules/guests { GuestId }
+import ../rules/guests { GuestId, HouseholdId }
 import ../rules/parties
 import ../rules/placing
 import ../rules/plan { Plan }
@@ -13,8 +13,8 @@ import ../rules/welcome
 import ../store
 import ../wording
 
-// It's a household only if it was picked up as one from a chair, and not from Unseated.
-pub data Handful { ids: List<GuestId> = [], is_household: Bool = false }
+// `household` is given if they were picked up as one from a chair, and not from Unseated.
+pub data Handful { ids: List<GuestId> = [], household: HouseholdId? = none }
 
 pub var drags_households = true
 
@@ -45,16 +45,16 @@ pub live welcomes = Map.of(
 )
 
 fn Handful.drop(self, edit plan: Plan, spot: Spot) {
-  if @is_household {
-    placing.drop_household(edit plan, @ids, spot)
+  if @household is some(household) {
+    placing.drop_household(edit plan, household, @ids, spot)
   } else {
     placing.drop(edit plan, @ids, spot)
   }
 }
 
 fn Handful.unseat(self, edit plan: Plan) {
-  if @is_household {
-    placing.unseat_household(edit plan, @ids)
+  if @household is some(household) {
+    placing.unseat_household(edit plan, household, @ids)
   } else {
     placing.unseat_all(edit plan, @ids)
   }
@@ -73,7 +73,7 @@ pub fn set_drags_households(is_on: Bool) { @drags_households = is_on }
 pub fn party_led_by(id: GuestId) -> Handful {
   household = store.plan.guests.get(id)?.household else return Handful {}
   others = parties.party(store.plan, household).filter(other => other != id)
-  Handful { ids: [id] + others, is_household: true }
+  Handful { ids: [id] + others, household }
 }
 
 pub fn press_guest(id: GuestId, event: PointerEvent) {
