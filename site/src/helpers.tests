@@ -15,6 +15,20 @@ pub fn open_with(wedding: Wedding) -> BrowserTab {
   tab
 }
 
+// Downloads a backup, and returns what's in the file.
+pub fn back_up(tab: BrowserTab) -> Text {
+  tab.click("More")
+  tab.click("Download a backup")
+  tab.downloads().last()?.text() else panic("nothing was downloaded")
+}
+
+pub fn open_backup(tab: BrowserTab, backup: Str) {
+  tab.add_file("backup.json", "application/json", backup.bytes)
+  tab.click("More")
+  tab.click("Open a backup")
+  tab.drop_files(css(".drop-zone"), ["backup.json"])
+}
+
 // The chair that a guest is on.
 pub fn chair_of(name: Str) -> Text { css(".chair[aria-label^='{name}']") }
 
