@@ -129,6 +129,37 @@ pub fn outstanding(wedding: Wedding) -> List<Concern> {
   find(wedding).filter(concern => not wedding.dismissed.has(concern))
 }
 
+pub fn wave_away(edit wedding: Wedding, concern: Concern) { wedding.dismissed.push_unique(concern) }
+
+// A child whose flag was waved away is flagged again just when an adult they were left with has
+// gone, whatever else has become of the plan.
+pub proof fn child_is_flagged_again(then: Wedding, now: Plan, child: GuestId, table: TableId) {
+  spec flag = Concern.child_alone(child, table)
+  claim is_flagged_later(then, flag, now)
+    == (is_child_alone(now, child, table) and any adult, seat in then.plan.seats {
+      seat.table == table and then.plan.guests[adult].age == :adult and now.table_of(adult) != table
+    })
+}
+
+// So is a divided household, once two of it who shared a table are at different tables.
+pub proof fn household_is_flagged_again(then: Wedding, now: Plan, one: GuestId, other: GuestId) {
+  require then.plan.seats.has(one) and then.plan.table_of(one) == then.plan.table_of(other)
+  require now.seats.has(one) and now.seats.has(other) and now.table_of(one) != now.table_of(other)
+
+  spec household = then.plan.guests[one].household
+
+  require then.plan.guests[other].household == household
+  require now.guests[one].household == household and now.guests[other].household == household
+
+  claim is_flagged_later(then, :split(household), now)
+}
+
+spec fn is_flagged_later(then: Wedding, concern: Concern, now: Plan) -> Bool {
+  var wedding = then
+  wave_away(edit wedding, concern)
+  outstanding(Wedding { ..wedding, plan: now }).has(concern)
+}
+
 pub fn nearness(plan: Plan, one: TableId, other: TableId) -> Nearness? {
   if one == other { return :same_table }
   if (try plan.tables.get(one)).adjoins(try plan.tables.get(other)) {

@@ -1,4 +1,6 @@
-import ./sketch { Drawn, cancel, id_of, sketch, table_named, with_feud }
+import ./suggestions
+import ./welcome
+import ./sketch { Drawn, Few, Twelfth, cancel, id_of, sketch, table_named, with_feud }
 
 fn household(initial: u8) -> HouseholdId { HouseholdId(Int(initial)) }
 
@@ -53,7 +55,7 @@ test "a cancellation can leave a baby without a lap, as well as an empty chair" 
 test "a dismissed concern stays quiet until it has been settled and comes back" {
   var wedding = sketch(["Ada Bo1 Cy1 _"], unseated: "Abe")
   lonely = Concern.lonely(id_of(wedding, "Ada"), table_named(wedding, "Oak"))
-  wedding.dismissed.push(lonely)
+  wave_away(edit wedding, lonely)
   forget_settled(edit wedding)
   expect not outstanding(wedding).has(lonely)
 
@@ -102,4 +104,102 @@ test "each table is flagged for the chairs that were given up there" (drawn: Dra
 test "no concern is listed twice" (drawn: Drawn) {
   found = find(drawn.wedding())
   expect Set.of(found).size == found.size
+}
+
+// The rest of this file compares what's waved away with a model, which keeps the whole plan as it
+// was at the time.
+type Waved = Map<Concern, Plan>
+
+fn comes_back(concern: Concern, then: Plan, now: Plan) -> Bool {
+  match concern {
+    :child_alone(_, table) => parties.seated_at(then, table)
+      .any(id => then.guests[id].age == :adult and not parties.seated_at(now, table).has(id))
+    :split(household) => {
+      (were, are) = (seated_members(then, household), seated_members(now, household))
+      still = were.filter(id => are.has(id))
+      Set.of(are.map(id => now.seats[id].table)).size
+          > Set.of(were.map(id => then.seats[id].table)).size
+        or still.any(
+          one => still.any(
+            other => then.table_of(one) == then.table_of(other)
+              and now.table_of(one) != now.table_of(other)
+          )
+        )
+    }
+    else => false
+  }
+}
+
+fn seated_members(plan: Plan, household: HouseholdId) -> List<GuestId> {
+  plan.seats.keys().filter(id => plan.guests[id].household == household)
+}
+
+fn wave_all_away(edit wedding: Wedding, edit waved: Waved) {
+  for concern in outstanding(wedding)
+      .filter(it => it is :child_alone(_, _) | :split(_) | :lonely(_, _)) {
+    wave_away(edit wedding, concern)
+    waved[concern] = copy wedding.plan
+  }
+}
+
+type Step =
+  | sit(chair: Twelfth)
+  | unseat
+  | cancel
+  | remove
+  | join(household: Few)
+  | become(guests.Age)
+  | wave_all_away
+
+fn Step.take(self, edit wedding: Wedding, edit waved: Waved, id: GuestId) {
+  guest = copy wedding.plan.guests[id]
+  match self {
+    :sit(chair) => wedding.plan.sit(id, tables.Seat {
+      table: wedding.plan.tables.keys()[chair % 3],
+      chair: chair / 3,
+    })
+    :unseat => wedding.plan.unseat(id)
+    :cancel => wedding.change_guest(id, Guest { ..guest, reply: :declined })
+    :remove => wedding.remove_guest(id)
+    :join(household) =>
+      wedding.change_guest(id, Guest { ..guest, household: HouseholdId(household) })
+    :become(age) => wedding.change_guest(id, Guest { ..guest, age })
+    :wave_all_away => wave_all_away(edit wedding, edit waved)
+  }
+}
+
+test "a flag that's waved away comes back just when the model says" (
+  drawn: Drawn,
+  steps: [(Step, Twelfth); 10],
+) {
+  var wedding = drawn.wedding(), waved = Waved()
+  ids = wedding.plan.guests.keys()
+  wave_all_away(edit wedding, edit waved)
+  for (step, who) in steps {
+    if not wedding.plan.guests.has(ids[who]) { continue }
+    step.take(edit wedding, edit waved, ids[who]) catch _ { continue }
+    forget_settled(edit wedding)
+    found = find(wedding)
+    waved.retain(
+      (concern, then) => found.has(concern) and not comes_back(concern, then, wedding.plan)
+    )
+    expect outstanding(wedding) == found.filter(concern => not waved.has(concern))
+    expect wedding.dismissed.size == waved.size
+  }
+}
+
+test "neither a repair nor Seat all would bring such a flag back" (drawn: Drawn, leaver: Twelfth) {
+  set_time_limit(120s)
+  var wedding = drawn.wedding(), waved = Waved()
+  wave_all_away(edit wedding, edit waved)
+  wedding.plan.unseat(wedding.plan.guests.keys()[leaver]) catch _ { return }
+  forget_settled(edit wedding)
+  repairs = outstanding(wedding)
+      .flat_map(it => suggestions.for_concern(wedding, it))
+      .map(it => copy it.repair)
+    + [welcome.seat_everyone(wedding)].filter_map(it => copy it)
+  for repair in repairs {
+    left = find(Wedding { ..wedding, plan: repair.after })
+    expect not wedding.dismissed.any(it => left.has(it) and comes_back(it, waved[it], repair.after))
+  }
 }

@@ -48,6 +48,6 @@ pub fn accept(repair: Repair) {
   (@chosen, @pointed_at) = (none, none)
 }
 
-pub fn dismiss(concern: Concern) { store.change(it => it.dismissed.push_unique(concern)) }
+pub fn dismiss(concern: Concern) { store.change(it => concerns.wave_away(edit it, concern)) }
 
 pub fn restore_dismissed() { store.change(it => it.dismissed.clear()) }
