@@ -14,9 +14,8 @@ It's written in Stet, whose pages are experimental. It has only been tried in Ch
 
 The spec doesn't settle these. Each can harm a couple as it stands, so they should be answered before a release.
 
-1. **Should "It's fine as it is" lapse when the table's company changes?** Today it lasts as long as the flag is true. If a child sits with their grandparents and that's waved away, a repair or a drag can move the grandparents, and nothing flags the child again. A divided household that's waved away can also be divided further.
-2. **Should opening a backup of the same wedding keep the record of printed cards?** Today it brings back the backup's record, so a card that has since been replaced and thrown away counts as up to date.
-3. **Should a pasted line be unreadable if a plus-one, an age or a name follows a `#`?** Today `Iris Novak #Choir +1` is one guest, in a circle called "Choir +1", as the preview shows.
+1. **Should opening a backup of the same wedding keep the record of printed cards?** Today it brings back the backup's record, so a card that has since been replaced and thrown away counts as up to date.
+2. **Should a pasted line be unreadable if a plus-one, an age or a name follows a `#`?** Today `Iris Novak #Choir +1` is one guest, in a circle called "Choir +1", as the preview shows.
 
 ## Using it
 
@@ -29,6 +28,15 @@ A first visit shows a sample wedding to play with. **Start your own** replaces i
 - **Print** an alphabetical list, or only the place cards that changed. Say that the cards came out, and they count as printed. The question is saved with the wedding until it's answered.
 
 Undo takes back the last hundred changes, until the page is reloaded, another tab saves or another wedding is opened. If another tab changes a guest, a table or a circle while its form is open, saving changes only what was edited in the form. The ⋮ menu downloads a backup, which does include the private notes.
+
+## Waving a flag away
+
+**It's fine as it is** hides a flag for as long as it stays true. Two kinds can come back sooner:
+
+- **A child's** comes back once any adult who had a chair at that table when it was waved away no longer has one there, whatever the reason. Arrivals, and shifting along, don't bring it back.
+- **A divided household's** comes back once two of it who then shared a table are at different tables, or it's at more tables than it was then. This goes by chairs, and the two have to be of the household both then and now.
+
+A flag that has come back stays until it's settled, it's waved away again or the change is undone. No repair is offered that would bring one back, and Seat all doesn't either. All this lasts through reloads and backups. In an older save, what's waved away counts from the plan as it's loaded.
 
 ## Pasting a list
 
@@ -75,13 +83,15 @@ The proofs are about the functions in site/src/rules/, for calls that don't pani
 - Only tested: reading the names, ages, plus-ones, suffixes and circles, that `#choir` joins a circle Choir that's already there, and that the preview draws the lines that are added.
 
 **The flags.**
-- Proved: each of these is flagged exactly when it's true and hasn't been waved away:
+- Proved: each of these is flagged exactly when it's true, unless it has been waved away and hasn't come back:
   - a feud that was entered, whose two guests are at one table or at adjoining tables, on chairs or on laps
   - an adult who knows nobody who has a chair at their table
   - a child with no adult of their household there
   - a baby who is coming, when no adult of their household is
   - a household that's at more than one table
   - a household with someone still to be seated
+- Proved: a child who is still without their own adults is flagged again exactly when an adult who had a chair at their table, when that was waved away, no longer has. A divided household is flagged again once two of it who then shared a table are at different ones. No other kind of flag comes back while it's true.
+- Only tested, against a model: that a household's flag also comes back at more tables, and for no other reason, that a flag which has come back stays, and that no repair brings one back. Undo, reloads, backups and older saves are tested on the page.
 - Proved: no feud is lost by entering another, changing a guest, removing someone else or accepting a repair. Entering one again with no note leaves its old note.
 - Only tested: measuring which tables adjoin, the flags for a household that isn't side by side and for chairs left by cancellations, and the order of the flags. A household that's all waiting is shown under Unseated, and not as a flag.
 

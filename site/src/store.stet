@@ -7,6 +7,7 @@ import ./rules/concerns
 import ./rules/paper { Card, Printed }
 import ./rules/plan { Refusal }
 import ./rules/sample { sample }
+import ./rules/waivers
 import ./rules/wedding { Wedding }
 import ./wording
 
@@ -22,7 +23,19 @@ data Saved is Json {
 
 const first_visit = Saved { wedding: sample(), is_sample: true }
 
-live slot = storage.slot("wedding", first_visit, area: :unsent, on.outside_change: @history.clear())
+fn read_saved(text: Str) -> Saved? {
+  var saved = try json.try_decode<Saved>(text)
+  waivers.complete_older(edit saved.wedding)
+  saved
+}
+
+live slot = storage.slot(
+  "wedding",
+  first_visit,
+  from_text: read_saved,
+  area: :unsent,
+  on.outside_change: @history.clear(),
+)
 
 var history = undo.History<Wedding>.new(max_steps: 100)
 
@@ -83,7 +96,7 @@ pub fn backup() -> Text { json.encode(@slot.value) }
 
 // Returns false, and changes nothing, if the text isn't a backup.
 pub fn restore(text: Str) -> Bool {
-  saved = json.try_decode<Saved>(text) else return false
+  saved = read_saved(text) else return false
   replace_all(saved)
   true
 }

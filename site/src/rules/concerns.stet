@@ -4,6 +4,7 @@ import ./guests { Guest, GuestId, HouseholdId }
 import ./parties
 import ./plan { Plan }
 import ./tables { TableId }
+import ./waivers { is_waved_away, wave_away }
 import ./wedding { Feud, Wedding }
 
 pub type Nearness = same_table | adjoining_tables
@@ -120,44 +121,65 @@ pub fn find(wedding: Wedding) -> List<Concern> {
 
 // Those that the couple haven't said are fine.
 pub fn outstanding(wedding: Wedding) -> List<Concern> {
-  claim every concern in find(wedding) { result.has(concern) != wedding.dismissed.has(concern) }
+  claim every concern in find(wedding) { result.has(concern) != is_waved_away(wedding, concern) }
   claim every concern: Concern {
     is_only_tested(concern)
-      or result.has(concern) == (is_real(wedding, concern) and not wedding.dismissed.has(concern))
+      or result.has(concern) == (is_real(wedding, concern) and not is_waved_away(wedding, concern))
   }
 
-  find(wedding).filter(concern => not wedding.dismissed.has(concern))
+  // No other kind of flag comes back while it's true.
+  claim every concern in find(wedding) {
+    concern is :child_alone(_, _) | :split(_)
+      or result.has(concern) != wedding.dismissed.has(concern)
+  }
+
+  find(wedding).filter(concern => not is_waved_away(wedding, concern))
 }
 
-pub fn wave_away(edit wedding: Wedding, concern: Concern) { wedding.dismissed.push_unique(concern) }
+// Whether a concern that's waved away would be flagged in a later plan, however that came about.
+// It's here for its claims.
+pub fn is_flagged_later(take wedding: Wedding, concern: Concern, now: Plan) -> Bool {
+  spec then = (old wedding).plan
 
-// A child whose flag was waved away is flagged again just when an adult they were left with has
-// gone, whatever else has become of the plan.
-pub proof fn child_is_flagged_again(then: Wedding, now: Plan, child: GuestId, table: TableId) {
-  spec flag = Concern.child_alone(child, table)
-  claim is_flagged_later(then, flag, now)
-    == (is_child_alone(now, child, table) and any adult, seat in then.plan.seats {
-      seat.table == table and then.plan.guests[adult].age == :adult and now.table_of(adult) != table
-    })
-}
+  // A child is flagged again just when an adult they were left with has gone.
+  claim if concern is :child_alone(child, table) {
+    result == (is_child_alone(now, child, table) and has_lost_adult(then, now, table))
+  }
 
-// So is a divided household, once two of it who shared a table are at different tables.
-pub proof fn household_is_flagged_again(then: Wedding, now: Plan, one: GuestId, other: GuestId) {
-  require then.plan.seats.has(one) and then.plan.table_of(one) == then.plan.table_of(other)
-  require now.seats.has(one) and now.seats.has(other) and now.table_of(one) != now.table_of(other)
+  // A divided household is, once two of it who shared a table are at different tables.
+  claim if concern is :split(household) and has_parted_two(then, now, household) { result }
 
-  spec household = then.plan.guests[one].household
-
-  require then.plan.guests[other].household == household
-  require now.guests[one].household == household and now.guests[other].household == household
-
-  claim is_flagged_later(then, :split(household), now)
-}
-
-spec fn is_flagged_later(then: Wedding, concern: Concern, now: Plan) -> Bool {
-  var wedding = then
   wave_away(edit wedding, concern)
-  outstanding(Wedding { ..wedding, plan: now }).has(concern)
+  wedding.plan = copy now
+  prove if concern is :child_alone(_, table) {
+    is_waved_away(wedding, concern) != has_lost_adult(then, now, table)
+  }
+
+  prove if concern is :split(household) and has_parted_two(then, now, household) {
+    is_split(now, household) and not is_waved_away(wedding, concern)
+  }
+
+  outstanding(wedding).has(concern)
+}
+
+spec fn has_lost_adult(then: Plan, now: Plan, table: TableId) -> Bool {
+  any id, seat in then.seats {
+    seat.table == table and then.guests[id].age == :adult and now.table_of(id) != table
+  }
+}
+
+spec fn has_parted_two(then: Plan, now: Plan, household: HouseholdId) -> Bool {
+  any one, here in now.seats {
+    any other, there in now.seats {
+      here.table != there.table
+        and then.seats.has(one)
+        and then.table_of(one) == then.table_of(other)
+        and then.guests[one].household == household
+        and then.guests[other].household == household
+        and now.guests[one].household == household
+        and now.guests[other].household == household
+    }
+  }
 }
 
 pub fn nearness(plan: Plan, one: TableId, other: TableId) -> Nearness? {
@@ -297,17 +319,26 @@ fn empty_chairs(wedding: Wedding) -> List<Concern> {
     .map((table, vacancies) => Concern.empty_chairs(table, vacancies.size))
 }
 
-// Forgets what has stopped being true, so that a concern which comes back is flagged afresh.
+// Forgets what has stopped being true, so that a concern which comes back is flagged afresh. It
+// forgets a waiver that has lapsed too, so that putting the guests back doesn't hide the flag
+// again.
 pub fn forget_settled(edit wedding: Wedding) {
   // It follows every change, so it mustn't be a way round the rules for one.
   claim identical(wedding.plan, (old wedding).plan) and wedding.feuds == (old wedding).feuds
   claim every concern: Concern {
     is_only_tested(concern)
       or wedding.dismissed.has(concern)
-        == ((old wedding).dismissed.has(concern) and is_real(wedding, concern))
+        == (is_waved_away(old wedding, concern) and is_real(wedding, concern))
+  }
+
+  claim every concern in wedding.dismissed {
+    wedding.agreed.get(concern) == (old wedding).agreed.get(concern)
   }
 
   wedding.vacancies = wedding.open_vacancies()
   current = find(wedding)
-  wedding.dismissed.retain(concern => current.has(concern))
+  kept =
+    wedding.dismissed.filter(concern => current.has(concern) and is_waved_away(wedding, concern))
+  wedding.agreed.retain((concern, _) => kept.has(concern))
+  wedding.dismissed = kept
 }

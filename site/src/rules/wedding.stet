@@ -7,6 +7,7 @@ import ./placing
 import ./plan { Plan, Refusal }
 import ./repair { Repair }
 import ./tables { Seat, TableId }
+import ./waivers { Places }
 
 // Two people who are best kept apart.
 pub data Feud is Json { one: GuestId, other: GuestId, note: Text = "" }
@@ -20,6 +21,8 @@ pub data Wedding is Json {
   feuds: List<Feud> = [],
   vacancies: List<Vacancy> = [],
   dismissed: List<Concern> = [],
+  // For each of those, where the guests who matter to it sat when it was waved away.
+  agreed: Map<Concern, Places> = Map(),
 }
 
 pub fn Feud.is_between(self, first: GuestId, second: GuestId) -> Bool {

@@ -6,6 +6,7 @@ import ./placing
 import ./plan { Plan }
 import ./repair { Repair }
 import ./tables { TableId }
+import ./waivers
 import ./wedding { Wedding }
 
 pub data Welcome {
@@ -87,9 +88,10 @@ pub fn seat_everyone(wedding: Wedding) -> Repair? {
 }
 
 // Latecomers to a divided household can do harm at one of its tables and not at another, as by
-// taking its baby from a top table.
+// taking its baby from a top table, or bringing back a flag that was waved away.
 fn may_join(wedding: Wedding, movers: [GuestId], table: TableId) -> Bool {
   var after = copy wedding.plan
   placing.seat_together(edit after, movers, table) catch _ { return false }
   Repair.of(wedding.plan, after) is not none
+    and not wedding.dismissed.any(concern => waivers.lapses(wedding, concern, after))
 }

@@ -51,6 +51,13 @@ test "a latecomer who would take the baby from a top table waits, and others are
   expect after_seating_everyone(wedding) == ["Bo Ali _", "Amy"]
 }
 
+test "Seat all doesn't divide a household further than was agreed to" {
+  var wedding = sketch(["Ada Abe _ _", "Al Amy"])
+  waivers.wave_away(edit wedding, concerns.outstanding(wedding)[0])
+  wedding.plan.unseat(id_of(wedding, "Al"))
+  expect after_seating_everyone(wedding) == ["Ada Abe _ _", "Al Amy"]
+}
+
 test "a guest who knows nobody isn't given a table to themselves" {
   expect after_seating_everyone(sketch(["Ada Abe _", "_ _ _"], unseated: "Bo"))
     == ["Ada Abe Bo", "_ _ _"]

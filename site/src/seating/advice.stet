@@ -3,6 +3,7 @@ import ../rules/concerns { Concern }
 import ../rules/parties
 import ../rules/repair { Repair }
 import ../rules/suggestions
+import ../rules/waivers
 import ../store
 
 var chosen: Concern? = none
@@ -48,6 +49,6 @@ pub fn accept(repair: Repair) {
   (@chosen, @pointed_at) = (none, none)
 }
 
-pub fn dismiss(concern: Concern) { store.change(it => concerns.wave_away(edit it, concern)) }
+pub fn dismiss(concern: Concern) { store.change(it => waivers.wave_away(edit it, concern)) }
 
 pub fn restore_dismissed() { store.change(it => it.dismissed.clear()) }

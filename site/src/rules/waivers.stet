@@ -1,0 +1,85 @@
+// Waving a flag away agrees to the seating as it stands. For a child or a divided household, that
+// lapses once the seating has got worse.
+import ./concerns { Concern }
+import ./guests { GuestId }
+import ./plan { Plan }
+import ./tables { TableId }
+import ./wedding { Wedding }
+
+// The table at which each of some guests has a chair.
+pub type Places = Map<GuestId, TableId>
+
+pub fn wave_away(edit wedding: Wedding, concern: Concern) {
+  claim identical(wedding.plan, (old wedding).plan) and wedding.feuds == (old wedding).feuds
+  claim wedding.dismissed.has(concern) and wedding.agreed.has(concern)
+  claim every id: GuestId {
+    wedding.agreed[concern].get(id) == place_for(wedding.plan, concern, id)
+  }
+
+  claim every other: Concern {
+    other == concern
+      or (wedding.dismissed.has(other) == (old wedding).dismissed.has(other)
+        and wedding.agreed.get(other) == (old wedding).agreed.get(other))
+  }
+
+  wedding.dismissed.push_unique(concern)
+  wedding.agreed[concern] = places_for(wedding.plan, concern)
+}
+
+// An older save doesn't say what was agreed to, so that's taken to be the plan as it's loaded.
+pub fn complete_older(edit wedding: Wedding) {
+  for concern in wedding.dismissed.filter(it => not wedding.agreed.has(it)) {
+    wave_away(edit wedding, concern)
+  }
+}
+
+pub fn is_waved_away(wedding: Wedding, concern: Concern) -> Bool {
+  wedding.dismissed.has(concern) and not lapses(wedding, concern, wedding.plan)
+}
+
+// Whether what was agreed to for a concern no longer holds in this plan.
+pub fn lapses(wedding: Wedding, concern: Concern, plan: Plan) -> Bool {
+  then = wedding.agreed.get(concern) else return false
+  match concern {
+    :child_alone(_, _) => then.any((adult, table) => plan.table_of(adult) != table)
+    :split(_) => is_divided_further(then, places_for(plan, concern))
+    else => false
+  }
+}
+
+fn is_divided_further(then: Places, now: Places) -> Bool {
+  claim result or every one, table in then {
+    every other, other_table in then {
+      table != other_table or not now.has(one) or not now.has(other) or now[one] == now[other]
+    }
+  }
+
+  still_seated = then.keys().filter(id => now.has(id))
+  Set.of(now.values()).size > Set.of(then.values()).size
+    or still_seated.any(
+      one => still_seated.any(other => then[one] == then[other] and now[one] != now[other])
+    )
+}
+
+fn places_for(plan: Plan, concern: Concern) -> Places {
+  claim every id: GuestId { result.get(id) == place_for(plan, concern, id) }
+
+  var places = Places()
+  for id, _ in plan.seats {
+    if place_for(plan, concern, id) is some(table) { places[id] = table }
+  }
+
+  places
+}
+
+// A guest's table, if it matters to the concern.
+fn place_for(plan: Plan, concern: Concern, id: GuestId) -> TableId? {
+  table = try plan.table_of(id)
+  matters = match concern {
+    :child_alone(_, childs_table) => table == childs_table and plan.guests[id].age == :adult
+    :split(household) => plan.guests[id].household == household
+    else => false
+  }
+
+  if matters { table } else { none }
+}
