@@ -1,5 +1,5 @@
 import test_tabs { BrowserTab, css, open_tab }
-import ../helpers { chair_of, open_with }
+import ../helpers { back_up, chair_of, open_backup, open_with }
 import ../rules/sketch { id_of, sketch }
 import ../rules/wedding { Feud, Wedding }
 
@@ -84,6 +84,36 @@ test "cards can still be marked as printed after a reload" {
   tab.click("Print")
   tab.click("Yes, mark as printed")
   expect tab.is_visible("0 cards not yet printed")
+}
+
+// Whether Bo is at Oak, the changed cards, and those to throw away.
+fn state_of_cards(tab: BrowserTab) -> (Bool, List<Text>, List<Text>) {
+  is_at_oak = tab.is_visible("Bo, Oak chair 2")
+  tab.click("Print")
+  tab.click("Changed place cards")
+  (is_at_oak, cards_shown(tab), tab.texts(css(".outdated li")))
+}
+
+test "opening a backup doesn't bring back a card that was thrown away" {
+  set_time_limit(120s)
+  tab = open_with(Wedding { ..sketch(["Ada Bo", "_"]), couple: "Sam & Alex" })
+  print_changed_cards(tab)
+  tab.click("Yes, mark as printed")
+  first = back_up(tab)
+  move(tab, "Bo", "Table Elm")
+  print_changed_cards(tab)
+  tab.click("Yes, mark as printed")
+  tab.click("I've thrown them away")
+  second = back_up(tab)
+
+  open_backup(tab, first)
+  expect state_of_cards(tab) == (true, ["Bo"], ["Bo, Elm"])
+
+  other = open_tab("/", browser: "phone")
+  open_backup(other, first)
+  expect state_of_cards(other) == (true, [], [])
+  open_backup(other, second)
+  expect other.is_visible("Bo, Elm chair 1") and state_of_cards(other) == (false, [], [])
 }
 
 test "an empty wedding has nothing to print" {
