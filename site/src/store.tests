@@ -1,7 +1,8 @@
-import test_tabs { BrowserTab, css, open_tab }
+import test_tabs { BrowserTab, css, open_tab, wait }
 import ./helpers { large_wedding, open_with }
 import ./rules/circles { Circle }
 import ./rules/guests { Guest, HouseholdId }
+import ./rules/paper
 import ./rules/sketch { id_of, sketch, table_named }
 import ./rules/tables { Table }
 
@@ -142,4 +143,56 @@ test "a backup that's opened looks as it would on a fresh page, whatever had bee
   shown = every_screen(tab, first)
   tab.reload()
   expect shown == every_screen(tab, first)
+}
+
+// Presses a button of the Print screen a minute later, and returns what's then saved.
+fn after_pressing(tab: BrowserTab, saved: Saved, button: Str) -> Saved {
+  tab.store(:unsent, "wedding", json.encode(saved))
+  wait(1m)
+  tab.click("Print")
+  tab.click(button)
+  saved_in(tab)
+}
+
+// Every kind of record of printed cards, each with its rank by age, where 0 is the oldest.
+fn records(tab: BrowserTab) -> List<(Int, Saved)> {
+  blank = Saved { wedding: sketch(["Ada Bo"]) }
+  [ada, bo] = paper.cards(blank.wedding.plan) else panic("there are two cards")
+  mark = "Yes, mark as printed"
+  marked = after_pressing(tab, Saved { ..blank, sent: [ada, bo] }, mark)
+  marked_elsewhere = after_pressing(tab, Saved { ..blank, sent: [bo] }, mark)
+  emptied = after_pressing(tab, Saved { ..marked, wedding: Wedding {} }, "I've thrown them away")
+  not_marked = after_pressing(tab, Saved { ..marked, sent: [ada] }, "No")
+  [
+    (0, blank),
+    (0, Saved { ..blank, sent: [ada] }),
+    (1, Saved { ..blank, printed: Printed { latest: [ada] } }),
+    (1, Saved { ..blank, printed: Printed { latest: [bo] }, sent: [ada] }),
+    (2, Saved { ..marked, sent: [bo] }),
+    (2, not_marked),
+    (3, marked_elsewhere),
+    (4, emptied),
+  ]
+}
+
+test "a backup replaces everything but a record of the same couple's cards that's no older" {
+  set_time_limit(120s)
+  tab = open_tab("/")
+  all = records(tab)
+  couple = each("Sam & Alex", "Nora & Theo")
+  for (open_rank, open_record) in all {
+    for (backup_rank, backup_record) in all {
+      open = Saved { ..open_record, wedding: Wedding { couple: "Sam & Alex" }, is_sample: true }
+      backup = Saved { ..backup_record, wedding: Wedding { ..sketch(["Cy"]), couple } }
+
+      // Another tab saved it, and this one hasn't heard.
+      tab.store(:unsent, "wedding", json.encode(open), is_heard: false)
+      tab.add_file("it.json", "application/json", json.encode(backup).bytes)
+      tab.click("More")
+      tab.click("Open a backup")
+      tab.type(css("input[type=file]"), "it.json")
+      kept = if couple == "Sam & Alex" and open_rank >= backup_rank { open } else { backup }
+      expect saved_in(tab) == Saved { ..backup, printed: kept.printed, sent: kept.sent }
+    }
+  }
 }
