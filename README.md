@@ -14,8 +14,7 @@ It's written in Stet, whose pages are experimental. It has only been tried in Ch
 
 The spec doesn't settle these. Each can harm a couple as it stands, so they should be answered before a release.
 
-1. **Should opening a backup of the same wedding keep the record of printed cards?** Today it brings back the backup's record, so a card that has since been replaced and thrown away counts as up to date.
-2. **Should a pasted line be unreadable if a plus-one, an age or a name follows a `#`?** Today `Iris Novak #Choir +1` is one guest, in a circle called "Choir +1", as the preview shows.
+1. **Should a pasted line be unreadable if a plus-one, an age or a name follows a `#`?** Today `Iris Novak #Choir +1` is one guest, in a circle called "Choir +1", as the preview shows.
 
 ## Using it
 
@@ -28,6 +27,14 @@ A first visit shows a sample wedding to play with. **Start your own** replaces i
 - **Print** an alphabetical list, or only the place cards that changed. Say that the cards came out, and they count as printed. The question is saved with the wedding until it's answered.
 
 Undo takes back the last hundred changes, until the page is reloaded, another tab saves or another wedding is opened. If another tab changes a guest, a table or a circle while its form is open, saving changes only what was edited in the form. The ⋮ menu downloads a backup, which does include the private notes.
+
+## Opening a backup
+
+If the backup has the same couple's names as the open wedding, give or take capitals, whichever record of printed cards was changed last is kept, with its unanswered question. Everything else comes from the backup. Two weddings with no names count as the same.
+
+- A record changes when cards are marked as printed or thrown away, and not when they're only sent to the printer. It goes by the clock of the device that made the change.
+- A record with nothing ever marked as printed is oldest, and one from an older save is next. In a tie, the page's stays. An older save with no cards on record counts as never marked.
+- **With other names, the backup's record is used.** So if you've changed your names since the backup, a card that you've thrown away can count as up to date. Change them back before you open it, or print all the cards again.
 
 ## Waving a flag away
 
@@ -99,6 +106,8 @@ The proofs are about the functions in site/src/rules/, for calls that don't pani
 - Proved: the list has one line for each guest who is coming, and no other. It bears their name, last name first, and the table where they have a chair. A baby's has the table of the adult who holds them. Anyone with no such table is given none.
 - Proved: there's one card for each seated guest, and no other, with their name and their table.
 - Proved: the changed cards are exactly those that differ from what's recorded as printed, and recording them leaves none to print. The cards to throw away are exactly the recorded ones that are no longer right.
+- Proved: any change to the record makes it newer than it was, whatever the clock says. Opening a backup with exactly the same names keeps one of the two records, with its own question, and never the older. All else comes from the backup.
+- Only tested: how records are ranked by age, ties, and backups with other names.
 - Only tested: that the order is alphabetical, that each choice prints its own sheet, and recording a printing from the page.
 
 **Several tabs, and changing weddings.**

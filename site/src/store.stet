@@ -1,6 +1,7 @@
 // The wedding, as it's saved in the browser. Every change to it goes through this file.
 import json { Json }
 import storage
+import unicode
 import extra/undo
 import widgets/toasts
 import ./rules/concerns
@@ -85,25 +86,41 @@ pub fn step(direction: Direction) {
 pub fn set_sent(cards: List<Card>) { @slot.change(saved => saved.sent = copy cards) }
 
 pub fn mark_sent_as_printed() {
-  @slot.change(saved => saved.printed.add(replace(edit saved.sent, [])))
+  now = Clock.now()
+  @slot.change(saved => saved.printed.add(replace(edit saved.sent, []), now))
 }
 
 pub fn throw_away_outdated_cards() {
-  @slot.change(saved => saved.printed.throw_away_outdated(saved.wedding.plan))
+  now = Clock.now()
+  @slot.change(saved => saved.printed.throw_away_outdated(saved.wedding.plan, now))
 }
 
 pub fn backup() -> Text { json.encode(@slot.value) }
 
 // Returns false, and changes nothing, if the text isn't a backup.
 pub fn restore(text: Str) -> Bool {
-  saved = read_saved(text) else return false
-  replace_all(saved)
+  opened = read_saved(text) else return false
+  @slot.change(saved => saved.replace_with(opened))
+  @history.clear()
   true
 }
 
-pub fn start(wedding: Wedding) { replace_all(Saved { wedding }) }
+// A backup can't unprint a card any more than Undo can, or take one back out of the bin.
+fn Saved.replace_with(edit self, backup: Saved) {
+  claim self == backup or self == Saved { ..backup, printed: old @printed, sent: old @sent }
+  claim if (old @wedding).couple == backup.wedding.couple {
+    not (old @printed).is_newer_than(@printed) and not backup.printed.is_newer_than(@printed)
+  }
 
-fn replace_all(saved: Saved) {
-  @slot.set(saved)
+  is_same_couple = unicode.name_key(@wedding.couple) == unicode.name_key(backup.wedding.couple)
+  self = if is_same_couple and not backup.printed.is_newer_than(@printed) {
+    Saved { ..backup, printed: copy @printed, sent: copy @sent }
+  } else {
+    backup
+  }
+}
+
+pub fn start(wedding: Wedding) {
+  @slot.set(Saved { wedding })
   @history.clear()
 }

@@ -179,7 +179,7 @@ test "a backup replaces everything but a record of the same couple's cards that'
   set_time_limit(120s)
   tab = open_tab("/")
   all = records(tab)
-  couple = each("Sam & Alex", "Nora & Theo")
+  couple = each("Sam & Alex", "SAM & ALEX", "Nora & Theo")
   for (open_rank, open_record) in all {
     for (backup_rank, backup_record) in all {
       open = Saved { ..open_record, wedding: Wedding { couple: "Sam & Alex" }, is_sample: true }
@@ -191,7 +191,7 @@ test "a backup replaces everything but a record of the same couple's cards that'
       tab.click("More")
       tab.click("Open a backup")
       tab.type(css("input[type=file]"), "it.json")
-      kept = if couple == "Sam & Alex" and open_rank >= backup_rank { open } else { backup }
+      kept = if couple != "Nora & Theo" and open_rank >= backup_rank { open } else { backup }
       expect saved_in(tab) == Saved { ..backup, printed: kept.printed, sent: kept.sent }
     }
   }

@@ -132,7 +132,31 @@ fn card_for(plan: Plan, id: GuestId) -> Card {
 
 // The cards that exist on paper. Once a card has been replaced it never counts again, even if its
 // guest moves back, since it may be in the bin by then.
-pub data Printed is Json { latest: List<Card> = [], replaced: List<Card> = [] }
+pub data Printed is Json {
+  latest: List<Card> = [],
+  replaced: List<Card> = [],
+  changed_at: Moment? = none,  // It's none in an older save, and until a card is marked as printed.
+}
+
+// A record with nothing ever marked as printed is oldest, and one from an older save is next.
+pub fn Printed.is_newer_than(self, other: Printed) -> Bool {
+  match (@changed_at, other.changed_at) {
+    (some(mine), some(theirs)) => mine > theirs
+    (none, none) => @has_cards() and not other.has_cards()
+    (mine, _) => mine is not none
+  }
+}
+
+fn Printed.has_cards(self) -> Bool { not @latest.is_empty() or not @replaced.is_empty() }
+
+// A change is later than the one before it, even if that was made by a clock that runs fast.
+fn Printed.note_change(edit self, now: Moment) {
+  @changed_at = if @changed_at is some(last) and last >= now {
+    Moment.from_ms(last.ms() + 1)
+  } else {
+    now
+  }
+}
 
 // The cards that are new, or that would now say something else.
 pub fn changed_cards(plan: Plan, printed: Printed) -> List<Card> {
@@ -156,7 +180,8 @@ pub fn outdated_cards(plan: Plan, printed: Printed) -> List<Card> {
   (printed.latest + printed.replaced).filter(card => not current.has(card))
 }
 
-pub fn Printed.add(edit self, batch: [Card]) {
+pub fn Printed.add(edit self, batch: [Card], now: Moment) {
+  claim if batch.is_empty() { self == old self } else { @is_newer_than(old self) }
   claim every card in batch { @latest.has(card) }
   claim every card in @latest { batch.has(card) or (old @latest).has(card) }
 
@@ -171,6 +196,8 @@ pub fn Printed.add(edit self, batch: [Card]) {
 
   claim every card in old @replaced { @replaced.has(card) }
 
+  if batch.is_empty() { return }
+  @note_change(now)
   @replaced.append(@latest.filter(card => is_among(card.guest, batch) and not batch.has(card)))
   @latest.retain(card => not is_among(card.guest, batch))
   @latest.extend(batch)
@@ -178,22 +205,27 @@ pub fn Printed.add(edit self, batch: [Card]) {
 
 fn is_among(guest: GuestId, batch: [Card]) -> Bool { batch.any(card => card.guest == guest) }
 
-pub fn Printed.throw_away_outdated(edit self, plan: Plan) {
+pub fn Printed.throw_away_outdated(edit self, plan: Plan, now: Moment) {
   claim every card: Card {
     @latest.has(card) == ((old @latest).has(card) and cards(plan).has(card))
   }
 
   claim @replaced.is_empty()
 
+  // So an earlier backup can't bring back a card that has gone.
+  claim @is_newer_than(old self) or self == old self
+
   current = cards(plan)
+  if @replaced.is_empty() and @latest.all(card => current.has(card)) { return }
+  @note_change(now)
   @latest.retain(card => current.has(card))
   @replaced.clear()
 }
 
 // Once the changed cards have been printed and recorded, every seated guest's card is on paper.
-pub fn printing_the_changes_is_enough(plan: Plan, take printed: Printed) -> Bool {
+pub fn printing_the_changes_is_enough(plan: Plan, take printed: Printed, now: Moment) -> Bool {
   claim result
 
-  printed.add(changed_cards(plan, printed))
+  printed.add(changed_cards(plan, printed), now)
   changed_cards(plan, printed).is_empty()
 }

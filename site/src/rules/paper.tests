@@ -2,6 +2,8 @@ import ./guests { HouseholdId }
 import ./sketch { cancel, id_of, sketch, table_named }
 import ./tables { Seat, Table }
 
+const noon = Moment.from_seconds(43_200)
+
 fn words(batch: [Card]) -> List<Text> { batch.map(card => "{card.name} at {card.table}") }
 
 test "the list is in order of last name, whatever the accents, capitals and punctuation" {
@@ -52,7 +54,7 @@ test "the list has babies and the unseated, but nobody who isn't coming" {
 test "only a new name or a new table means a new card" {
   var wedding = sketch(["Ada Bo Cy Di _", "Eve _"]), printed = Printed {}
   (oak, elm) = (table_named(wedding, "Oak"), table_named(wedding, "Elm"))
-  printed.add(cards(wedding.plan))
+  printed.add(cards(wedding.plan), noon)
   wedding.plan.sit(id_of(wedding, "Ada"), Seat { table: oak, chair: 4 })
   expect changed_cards(wedding.plan, printed) == []
 
@@ -63,7 +65,7 @@ test "only a new name or a new table means a new card" {
   expect words(changed_cards(wedding.plan, printed)) == ["Diana at Oak", "Bo at Elm"]
   expect words(outdated_cards(wedding.plan, printed)) == ["Bo at Oak", "Cy at Oak", "Di at Oak"]
 
-  printed.add(changed_cards(wedding.plan, printed))
+  printed.add(changed_cards(wedding.plan, printed), noon)
   wedding.plan.change_table(elm, Table { ..wedding.plan.tables[elm], name: "Larch" })
   expect words(changed_cards(wedding.plan, printed)) == ["Eve at Larch", "Bo at Larch"]
 }
@@ -74,12 +76,21 @@ test "a guest who moves back needs a card again, if theirs was replaced meanwhil
   for table in ["Oak", "Elm", "Oak"] {
     wedding.plan.sit(ada, Seat { table: table_named(wedding, table), chair: 0 })
     expect words(changed_cards(wedding.plan, printed)) == ["Ada at {table}"]
-    printed.add(changed_cards(wedding.plan, printed))
+    printed.add(changed_cards(wedding.plan, printed), noon)
   }
 
   expect words(outdated_cards(wedding.plan, printed)) == ["Ada at Elm"]
-  printed.throw_away_outdated(wedding.plan)
+  printed.throw_away_outdated(wedding.plan, noon)
   expect outdated_cards(wedding.plan, printed) == [] and changed_cards(wedding.plan, printed) == []
+}
+
+test "a record that's changed is newer than it was, even by a clock that's behind" {
+  plan = sketch(["Ada"]).plan
+  var printed = Printed {}
+  printed.add(cards(plan), noon)
+  earlier = copy printed
+  printed.throw_away_outdated(Plan(), noon - 1h)
+  expect printed.is_newer_than(earlier) and not earlier.is_newer_than(printed)
 }
 
 type Stem = Int where 0 <= it <= 5
