@@ -22,7 +22,7 @@ A first visit shows a sample wedding to play with. **Start your own** replaces i
 
 - **Guests.** Add them one at a time, or paste a household on each line, as in `Ada & Ben Okafor, Cleo (child), Dot (baby) #Cousins`.
 - **Friends & feuds.** Gather guests into circles, and note who is best kept apart.
-- **Seating.** Drag a household or one guest to a table or a chair, or click them and then the place. Shift switches between the two kinds of drag. Click a seated guest to pin them, cancel them or add a partner. Drag a table, or use the arrow keys, to move it, and click it to change it. **Seat all** places whoever is waiting.
+- **Seating.** Drag a household or one guest to a table or a chair, or click them and then the place. Shift switches between the two kinds of drag. Click a seated guest to pin them, cancel them or add a partner. Drag a table, or use the arrow keys, to move it, and click it to change it. **Seat all** places whoever is waiting. When the plan is zoomed in, it pans to show the chair or table that has the keyboard's focus.
 - **Worth a look** lists feuds, lonely guests, children without their adults and divided households, with up to three repairs for each. Point at a repair to see it on the plan, and click to accept it.
 - **Print** an alphabetical list, or only the place cards that changed. Say that the cards came out, and they count as printed. The question is saved with the wedding until it's answered.
 

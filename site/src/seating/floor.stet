@@ -1,6 +1,6 @@
 // The room, seen from above.
 import icons { Icon }
-import extra/zoomable { Zoomable }
+import extra/zoomable { Zoom, Zoomable }
 import ../store
 import ./advice
 import ./colors { Legend }
@@ -8,6 +8,7 @@ import ./finder { Finder }
 import ./furniture { Furniture }
 import ./hand
 import ./marks { Marks }
+import ./panning
 import ./table_form
 
 pub view Floor() {
@@ -29,7 +30,19 @@ pub view Floor() {
 }
 
 view Drawing() {
-  <Zoomable label="Floor plan" fills={true} most={5.0}>
+  var zoom = Zoom()
+
+  action show_focus() {
+    restart if running
+
+    @zoom = panning.to_focus(@zoom) else return
+
+    // On a phone, the browser scrolls the page toward where the focus was before the pan.
+    _ = await Window.next_frame()
+    Window.scroll_into_view("drawing")
+  }
+
+  <Zoomable label="Floor plan" zoom={edit @zoom} fills={true} most={5.0} on.focusin={show_focus()}>
     <svg
       class="plan"
       viewBox="{hand.bounds.left} {hand.bounds.top} {hand.bounds.width} {hand.bounds.height}"

@@ -1,5 +1,5 @@
 import test_tabs { BoundingBox, BrowserTab, css, open_tab, wait }
-import ../helpers { chair_of }
+import ../helpers { chair_of, large_wedding, open_with }
 
 with test_tabs
 
@@ -39,8 +39,8 @@ test "wherever the keys take the focus, it can be seen at the same zoom" {
   tab.set_frame_rate(10)
   window = BoundingBox { x: 0.0, y: 0.0, width: F64(width), height: F64(height) }
   (focused, zoomed_width) = (css(".plan :focus"), plan_width(tab))
-  tab.focus(if key == "tab" { css(".zoomable-frame") } else { "Zoom out" })
-  while tab.count(focused) == 0 { tab.press(key) }
+  tab.focus(if key == "tab" { css(".zoomable-frame") } else { "Zoom in" })
+  tab.press(key)
 
   var stops = 0
   while tab.count(focused) == 1 {
@@ -57,6 +57,18 @@ test "wherever the keys take the focus, it can be seen at the same zoom" {
   }
 
   expect stops == 42 + 7
+}
+
+test "a plan that isn't zoomed in never pans, even for a chair by the zoom buttons" {
+  set_time_limit(120s)
+  tab = open_with(large_wedding(122))
+  tab.resize(900, 500)
+  tab.click("Seat all")
+  before = tab.bounding_box(css(".plan"))
+  tab.focus("Zoom in")
+  for _ in 0..12 { tab.press("shift+tab") }
+  wait(1s)
+  expect tab.count(css(".plan :focus")) == 1 and tab.bounding_box(css(".plan")) == before
 }
 
 test "the plan stays still for a focus that's in view, and for the pointer" {
