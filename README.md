@@ -10,12 +10,6 @@ A seating page that keeps couples together and feuds apart, notices guests who w
 
 It's written in Stet, whose pages are experimental. It has only been tried in Chromium.
 
-## Open questions for the owner
-
-The spec doesn't settle these. Each can harm a couple as it stands, so they should be answered before a release.
-
-1. **Should a pasted line be unreadable if a plus-one, an age or a name follows a `#`?** Today `Iris Novak #Choir +1` is one guest, in a circle called "Choir +1", as the preview shows.
-
 ## Using it
 
 A first visit shows a sample wedding to play with. **Start your own** replaces it.
@@ -47,7 +41,7 @@ A flag that has come back stays until it's settled, it's waved away again or the
 
 ## Pasting a list
 
-Each line is a household. Commas, semicolons, `&` and the word `and`, in any capitals, go between names, and each `#` begins a circle, whose name may hold brackets and digits. A word or a circle that can't be seen, such as a zero-width space, is passed over.
+Each line is a household. Commas, semicolons, `&` and the word `and`, in any capitals, go between names, and each `#` begins a circle, whose name runs to the next `#` or the end of the line, and may hold brackets, digits and signs. So `Iris Novak #Choir +1` is one guest, in the circle "Choir +1". A word or a circle that can't be seen, such as a zero-width space, is passed over.
 
 - **Ages.** `(child)` and `(baby)` count in any capitals, with or without a space before them.
 - **Plus-ones.** Each `+1`, `+ 1`, `plus one`, `+ guest`, `plus guest`, `& guest` or `and guest`, in any capitals, adds one adult, when it follows a name and no more of a name follows it. They're named for the last person named, so `Ann Lee +1` gives "Guest of Ann" Lee, with the line's circles and reply. They can be renamed like anyone else. Guest is still a good last name.
@@ -110,7 +104,8 @@ The proofs are about the functions in site/src/rules/, for calls that don't pani
 - Only tested: how records are ranked by age, ties, and backups with other names.
 - Only tested: that the order is alphabetical, that each choice prints its own sheet, and recording a printing from the page.
 
-**Several tabs, and changing weddings.**
+**Several tabs, changing weddings and the keyboard.**
+- Only tested, in Chromium: that the plan pans to show the focus.
 - Only tested: that a form saves just what was edited in it, and that nothing begun in one wedding shows in the next. If two tabs edit the same field, the later save wins.
 
 ## What the brief left open
@@ -123,7 +118,7 @@ The proofs are about the functions in site/src/rules/, for calls that don't pani
 - One guest who is dropped on a taken chair trades places. A party takes only empty chairs, and isn't seated unless it all fits. A pin doesn't hold its guest's housemates when they're moved one at a time, or seated from Unseated.
 - Only the housemates of those at a top table are suggested for it. A repair may shift guests along there, or add or remove chairs, as at any table.
 - The list goes by the letters of the last name and then the first, leaving aside accents, spaces and punctuation. Robert Hall Jr. comes after the other Halls, and before Halliday.
-- The flag for a table's canceled chairs goes when a repair fills one of them, or leaves fewer chairs empty there.
+- The flag for a table's canceled chairs goes when a repair fills one of them, or leaves fewer chairs empty there. A guest who goes to No reply yet before canceling leaves no such flag, since they gave up their chair at the first step.
 - A card names the table and not the chair, so shifting along needs no new card. Undo can't unprint one.
 
 ## The code

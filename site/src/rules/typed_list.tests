@@ -73,6 +73,11 @@ test "a plus-one needs a name before it, and nothing of its own after it" {
     == ["line 1: described_plus_one", "line 2: plus_sign", "line 3: plus_sign"]
 }
 
+test "a plus-one after a circle is part of the circle's name" {
+  expect read_household("Iris Novak #Choir +1", :attending).map(it => it.circles.join(", "))
+    == ["Choir +1"]
+}
+
 test "each plus-one counts, even after a no-break space" {
   expect names_in("Ann Lee\u{a0}+1 +1")
     == ["Ann/Lee/adult Guest of Ann/Lee/adult Guest of Ann/Lee/adult"]

@@ -18,3 +18,11 @@ test "a cancellation leaves a vacancy, which is open until someone takes the cha
   wedding.plan.sit(id_of(wedding, "Di"), vacancy.seat)
   expect not vacancy.is_open(wedding.plan)
 }
+
+test "a guest who goes to No reply yet before canceling leaves no vacancy" {
+  var wedding = sketch(["Ada Bo"])
+  bo = id_of(wedding, "Bo")
+  wedding.change_guest(bo, Guest { ..wedding.plan.guests[bo], reply: :awaited })
+  cancel(edit wedding, "Bo")
+  expect wedding.vacancies.is_empty()
+}
