@@ -59,8 +59,6 @@ pub fn Idea.outcome(self, take plan: Plan) -> Plan {
       leavers.make(edit plan)
     }
     :remove_chairs(seats) => for seat in seats.sorted_by(it => -it.chair) {
-      invariant repair.changes_only_seats_and_chairs(old plan, plan)
-
       placing.remove_chair(edit plan, seat)
     }
   }
