@@ -51,7 +51,7 @@ Each line is a household. Commas, semicolons, `&` and the word `and`, in any cap
 
 ## The rules, and how they're checked
 
-The proofs are about the functions in site/src/rules/, for calls that don't panic. None says what a screen draws, or that a screen passes those functions the right guests, so that's only tested throughout.
+The proofs are about the functions in site/src/rules/, and the one in store.stet that takes in a backup, for calls that don't panic. None says what a screen draws, or that a screen passes those functions the right guests, so that's only tested throughout.
 
 **Every attending guest has exactly one chair or appears as unseated, and babies on laps take none.**
 - Proved: in every plan, nobody has two chairs, no chair has two guests, every chair that's taken exists, and only adults and children who are coming have one. Each of those either has a chair or is on the unseated list once, and never both.

@@ -1,7 +1,7 @@
 // Waving a flag away agrees to the seating as it stands. For a child or a divided household, that
 // lapses once the seating has got worse.
 import ./concerns { Concern }
-import ./guests { GuestId }
+import ./guests { Guest, GuestId }
 import ./plan { Plan }
 import ./tables { TableId }
 import ./wedding { Wedding }
@@ -12,10 +12,7 @@ pub type Places = Map<GuestId, TableId>
 pub fn wave_away(edit wedding: Wedding, concern: Concern) {
   claim identical(wedding.plan, (old wedding).plan) and wedding.feuds == (old wedding).feuds
   claim wedding.dismissed.has(concern) and wedding.agreed.has(concern)
-  claim every id: GuestId {
-    wedding.agreed[concern].get(id) == place_for(wedding.plan, concern, id)
-  }
-
+  claim are_places_for(wedding.agreed[concern], wedding.plan, concern)
   claim every other: Concern {
     other == concern
       or (wedding.dismissed.has(other) == (old wedding).dismissed.has(other)
@@ -62,24 +59,28 @@ fn is_divided_further(then: Places, now: Places) -> Bool {
 }
 
 fn places_for(plan: Plan, concern: Concern) -> Places {
-  claim every id: GuestId { result.get(id) == place_for(plan, concern, id) }
+  claim are_places_for(result, plan, concern)
 
   var places = Places()
-  for id, _ in plan.seats {
-    if place_for(plan, concern, id) is some(table) { places[id] = table }
+  for id, guest in plan.guests {
+    if place_for(plan, concern, id, guest) is some(table) { places[id] = table }
   }
 
   places
 }
 
-// A guest's table, if it matters to the concern.
-fn place_for(plan: Plan, concern: Concern, id: GuestId) -> TableId? {
-  table = try plan.table_of(id)
-  matters = match concern {
-    :child_alone(_, childs_table) => table == childs_table and plan.guests[id].age == :adult
-    :split(household) => plan.guests[id].household == household
-    else => false
+spec fn are_places_for(places: Places, plan: Plan, concern: Concern) -> Bool {
+  every id: GuestId {
+    places.get(id)
+      == if plan.guests.get(id) is some(guest) { place_for(plan, concern, id, guest) } else { none }
   }
+}
 
-  if matters { table } else { none }
+// A guest's table, if it matters to the concern.
+fn place_for(plan: Plan, concern: Concern, id: GuestId, guest: Guest) -> TableId? {
+  match concern {
+    :child_alone(_, table) if guest.age == :adult and plan.table_of(id) == table => table
+    :split(household) if guest.household == household => plan.table_of(id)
+    else => none
+  }
 }
