@@ -14,21 +14,34 @@ It's written in Stet, whose pages are experimental. It has only been tried in Ch
 
 A first visit shows a sample wedding to play with. **Start your own** replaces it.
 
-- **Guests.** Add them one at a time, or paste a household on each line, as in `Ada & Ben Okafor, Cleo (child), Dot (baby) #Cousins`.
+- **Guests.** Add them one at a time, or paste a household on each line, as in `Ada & Ben Okafor, Cleo (child), Dot (baby) #Cousins`. The menu is here too, with each guest's dish and dietary note.
 - **Friends & feuds.** Gather guests into circles, and note who is best kept apart.
 - **Seating.** Drag a household or one guest to a table or a chair, or click them and then the place. Shift switches between the two kinds of drag. Click a seated guest to pin them, cancel them or add a partner. Drag a table, or use the arrow keys, to move it, and click it to change it. **Seat all** places whoever is waiting. When the plan is zoomed in, it pans to show the chair or table that has the keyboard's focus.
 - **Worth a look** lists feuds, lonely guests, children without their adults and divided households, with up to three repairs for each. Point at a repair to see it on the plan, and click to accept it.
-- **Print** an alphabetical list, or only the place cards that changed. Say that the cards came out, and they count as printed. The question is saved with the wedding until it's answered.
+- **Print** an alphabetical list, or only the place cards that changed. Say that the cards came out, and they count as printed. The question is saved with the wedding until it's answered. The caterer gets a sheet of their own, and later just the changes.
 
-Undo takes back the last hundred changes, until the page is reloaded, another tab saves or another wedding is opened. If another tab changes a guest, a table or a circle while its form is open, saving changes only what was edited in the form. The ⋮ menu downloads a backup, which does include the private notes.
+Undo takes back the last hundred changes, until the page is reloaded, another tab saves or another wedding is opened. If another tab changes a guest, a dish, a table or a circle while its form is open, saving changes only what was edited in the form. The ⋮ menu downloads a backup, which does include the private notes.
+
+## Meals
+
+- **The menu** stays in the order that its dishes were added. A name is refused if it's blank or another dish's, give or take capitals, the spaces round it and how an accent was typed. Whether a dish is for children only is settled when it's added. Renaming one keeps everyone's choice. Removing one leaves its guests with no dish, and says how many, whatever they've replied.
+- **A guest** has one dish or none, and a dietary note of any length. Both outlast canceling, and neither affects seating, flags, repairs or pasting. A baby has no dish, and only a child may have a children's dish. Saving an age that rules out a dish clears it, and says so. So does saving a dish that another tab has just removed.
+- **A place card** shows the dish, and has changed if that would read differently, even in its capitals. Dietary notes are never on a card or on the seating list.
+
+## The caterer's printouts
+
+- **Caterer's sheet** opens with the totals for those who are coming: each dish, even at zero, Not chosen, adults, children and babies. Babies aren't Not chosen. Every table follows, even an empty one, with the dishes that it needs, a drawing, and a line for each chair that's taken. A baby's line follows their adult's. Everyone else who is coming is under Not yet seated. A table stays on one page if it fits.
+- **Changes for the caterer** gives the old and the new line of each guest who is new, is gone or reads differently, and then each opening total that differs. The number who haven't replied isn't a total, and nor are a table's counts.
+- **Totals go by a dish's name,** since that's all the caterer knows. So a renamed dish is one that has left the menu and one that has joined it, and a dish that joins or leaves is a change even at zero.
+- **After either is printed,** the page asks whether it was handed over. Yes records every line and total as it stood at printing. That record and its question are separate from the cards'. They last through Undo and reloads, and go when a new wedding is started.
 
 ## Opening a backup
 
-If the backup has the same couple's names as the open wedding, give or take capitals, whichever record of printed cards was changed last is kept, with its unanswered question. Everything else comes from the backup. Two weddings with no names count as the same.
+If the backup has the same couple's names as the open wedding, give or take capitals, whichever record of printed cards was changed last is kept, with its unanswered question. So is whichever record of what the caterer has was changed last, and the two are judged separately. Everything else comes from the backup. Two weddings with no names count as the same.
 
-- A record changes when cards are marked as printed or thrown away, and not when they're only sent to the printer. It goes by the clock of the device that made the change.
-- A record with nothing ever marked as printed is oldest, and one from an older save is next. In a tie, the page's stays. An older save with no cards on record counts as never marked.
-- **With other names, the backup's record is used.** So if you've changed your names since the backup, a card that you've thrown away can count as up to date. Change them back before you open it, or print all the cards again.
+- A record changes when cards are marked as printed or thrown away, or the caterer's is marked as handed over, and not when something is only sent to the printer. It goes by the clock of the device that made the change.
+- A record with nothing ever marked is oldest, and one from an older save is next. In a tie, the page's stays. An older save with no cards on record counts as never marked.
+- **With other names, the backup's records are used.** So if you've changed your names since the backup, a card that you've thrown away can count as up to date, and the caterer's changes can start from an earlier sheet. Change them back before you open it, or print all the cards and the caterer's sheet again.
 
 ## Waving a flag away
 
