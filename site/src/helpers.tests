@@ -79,3 +79,6 @@ pub fn large_wedding(households: Int) -> Wedding {
 
   Wedding { couple: "Sam & Alex", plan }
 }
+
+// What the page saved before it had meals, once Ada's and Bo's cards had been printed.
+pub const save_before_meals = `{"wedding":{"couple":"","plan":{"guests":[[2,{"first_name":"Ada","last_name":"","household":65,"age":"adult","reply":"attending","circles":[]}],[3,{"first_name":"Bo","last_name":"","household":66,"age":"adult","reply":"attending","circles":[]}]],"tables":[[1,{"name":"Oak","shape":"round","chairs":2,"x":0,"y":0}]],"seats":[[2,{"table":1,"chair":0}],[3,{"table":1,"chair":1}]],"pinned":[],"next_id":4},"feuds":[],"vacancies":[],"dismissed":[],"agreed":[]},"printed":{"latest":[{"guest":2,"name":"Ada","table":"Oak"},{"guest":3,"name":"Bo","table":"Oak"}],"replaced":[],"changed_at":"2027-01-01T09:00:00Z"},"sent":[],"is_sample":false}`

@@ -1,5 +1,5 @@
 import test_tabs { BrowserTab, css, open_tab, wait }
-import ./helpers { large_wedding, open_with }
+import ./helpers { large_wedding, open_with, save_before_meals }
 import ./rules/circles { Circle }
 import ./rules/guests { Guest, HouseholdId }
 import ./rules/paper
@@ -10,6 +10,11 @@ with test_tabs
 
 fn saved_in(tab: BrowserTab) -> Saved {
   json.try_decode<Saved>(tab.stored(:unsent, "wedding") else "") else panic("nothing is saved")
+}
+
+test "a save from before there were meals opens with an empty menu" {
+  saved = read_saved(save_before_meals) else panic("it can't be read")
+  expect saved.wedding == sketch(["Ada Bo"]) and saved.wedding.plan.menu.is_empty()
 }
 
 // Changes something in every field that a form shows.

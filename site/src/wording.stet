@@ -24,6 +24,7 @@ pub fn refusal(plan: Plan, refused: Refusal) -> Text {
         "{name} has room for {free}, and they need {needed}."
       }
     }
+    :dish_name_taken(name) => "Another dish is called {name}."
   }
 }
 

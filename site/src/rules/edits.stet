@@ -16,6 +16,8 @@ pub fn guest(opened: Guest, entered: Guest, current: Guest) -> Guest {
     reply: field(opened.reply, entered.reply, current.reply),
     circles: field(opened.circles, entered.circles, current.circles),
     lap: field(opened.lap, entered.lap, current.lap),
+    dish: field(opened.dish, entered.dish, current.dish),
+    dietary_note: field(opened.dietary_note, entered.dietary_note, current.dietary_note),
   }
 }
 

@@ -1,5 +1,6 @@
 // Who is invited, and what to call them.
 import json { Json }
+import ./dishes { DishId }
 
 pub type GuestId = distinct Int
 
@@ -28,6 +29,8 @@ pub data Guest is Json {
   reply: Reply = :attending,
   circles: List<Text> = [],  // Everyone in a circle, such as "Choir", knows everyone else in it.
   lap: GuestId? = none,      // The adult who would rather hold this baby.
+  dish: DishId? = none,
+  dietary_note: Text = "",
 }
 
 pub fn Guest.needs_chair(self) -> Bool { @reply == :attending and @age != :baby }

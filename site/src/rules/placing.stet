@@ -133,6 +133,7 @@ spec fn is_unmoved(row: Row, plan: Plan, table: TableId, id: GuestId) -> Bool {
 
 spec fn changes_only_seats(before: Plan, after: Plan) -> Bool {
   identical(after.guests, before.guests)
+    and identical(after.menu, before.menu)
     and identical(after.tables, before.tables)
     and identical(after.pinned, before.pinned)
 }

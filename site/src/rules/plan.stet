@@ -1,6 +1,9 @@
-// Who sits where. Only this file can change a Plan, so nothing elsewhere can break its claims.
+// Who sits where, and what they eat. Only this file can change a Plan, so nothing elsewhere can
+// break its claims.
 import json { Json }
-import ./guests { Guest, GuestId, HouseholdId }
+import unicode
+import ./dishes { Dish, DishId }
+import ./guests { Age, Guest, GuestId, HouseholdId, Name }
 import ./tables { Seat, Table, TableId }
 
 pub type Plan {
@@ -9,6 +12,7 @@ pub type Plan {
   // A guest is a key here at most once, so nobody has two chairs.
   pub readonly seats: Map<GuestId, Seat> = Map(),
   pub readonly pinned: Set<GuestId> = Set(),
+  pub readonly menu: Map<DishId, Dish> = Map(),
   next_id: Int = 1,
 }
   // Babies, and guests who haven't said that they're coming, take no chair.
@@ -25,6 +29,22 @@ pub type Plan {
   claim every id in @pinned { @seats.has(id) }
   claim every id, _ in @guests { Int(id) < @next_id }
   claim every id, _ in @tables { Int(id) < @next_id }
+  claim every id, _ in @menu { Int(id) < @next_id }
+  // A guest's dish is on the menu. No baby has one, and only a child has a children's dish.
+  claim every _, guest in @guests {
+    if guest.dish is some(id) {
+      @menu.get(id) is some(dish)
+        and guest.age != :baby
+        and (guest.age == :child or not dish.is_for_children)
+    }
+  }
+  // The cards and the caterer know a dish only by its name, so no two share one.
+  // allow(slow-guard): It's only tested when a plan is loaded, and a menu has a handful of dishes.
+  claim every one, dish in @menu {
+    every other, other_dish in @menu {
+      one == other or unicode.name_key(dish.name) != unicode.name_key(other_dish.name)
+    }
+  }
   // A pin holds against every change, even one that's added later. Each of the exceptions claims
   // which pins it may take away.
   claim every method except [set_pinned, change_guest, remove_guest, remove_table] {
@@ -34,11 +54,12 @@ pub type Plan {
 pub Plan is Json
 
 pub type Refusal =
-  | gone  // The guest, the table or the chair has been removed, perhaps in another tab.
+  | gone  // The guest, the table, the chair or the dish has been removed, perhaps in another tab.
   | needs_no_chair(GuestId)
   | pinned(GuestId)
   | pinned_housemate(GuestId)  // The rest of their household would be leaving them.
   | too_few_chairs(table: TableId, free: Int, needed: Int)
+  | dish_name_taken(Name)
 
 pub fn Plan.new() -> Plan { Plan {} }
 
@@ -85,18 +106,45 @@ pub fn Plan.unused_household(self) -> HouseholdId {
   HouseholdId(highest + 1)
 }
 
+// Whether a dish is on the menu for a guest of this age.
+pub fn Plan.offers(self, id: DishId, age: Age) -> Bool {
+  @menu.get(id) is some(dish) and dish.suits(age)
+}
+
+// A dish that has left the menu, or that the guest's age rules out, is cleared.
+pub fn Plan.dish_allowed(self, dish: DishId?, age: Age) -> DishId? {
+  claim result is none or result == dish
+  claim if dish is some(id) and @menu.get(id) is some(chosen) {
+    (result is none) == (age == :baby or (age == :adult and chosen.is_for_children))
+  }
+
+  if dish is some(id) and @offers(id, age) { id } else { none }
+}
+
+pub fn Plan.dish_name(self, guest: Guest) -> Text? { guest.dish.map(id => Text(@menu[id].name)) }
+
 pub fn Plan.add_guest(edit self, take guest: Guest) -> GuestId {
-  claim not (old @guests).has(result) and @guests.get(result) == old guest
+  claim not (old @guests).has(result) and @guests.get(result) == as_saved(old self, old guest)
   claim identical(@seats, old @seats)
 
   id = GuestId(@next_id)
+  guest.dish = @dish_allowed(guest.dish, guest.age)
   @guests[id] = guest
   @next_id += 1
   id
 }
 
+spec fn as_saved(plan: Plan, guest: Guest) -> Guest {
+  Guest { ..guest, dish: plan.dish_allowed(guest.dish, guest.age) }
+}
+
 // A guest who no longer needs a chair gives it up, even if they were pinned to it.
 pub fn Plan.change_guest(edit self, id: GuestId, take guest: Guest) {
+  claim if succeeds { @guests.get(id) == as_saved(old self, old guest) }
+  claim every other: GuestId {
+    other == id or @guests.get(other) == (old @guests).get(other)
+  }
+
   claim every other: GuestId { other == id or @seats.get(other) == (old @seats).get(other) }
   claim if (old guest).needs_chair() { @seats.get(id) == (old @seats).get(id) }
   claim every other in old @pinned {
@@ -104,6 +152,7 @@ pub fn Plan.change_guest(edit self, id: GuestId, take guest: Guest) {
   }
 
   if not @guests.has(id) { fail Refusal.gone }
+  guest.dish = @dish_allowed(guest.dish, guest.age)
   if not guest.needs_chair() {
     @pinned.swap_remove(id)
     @seats.swap_remove(id)
@@ -119,6 +168,71 @@ pub fn Plan.remove_guest(edit self, id: GuestId) {
   @pinned.swap_remove(id)
   @seats.swap_remove(id)
   @guests.retain((other, _) => other != id)
+}
+
+// The dish that has this name, give or take capitals and the spaces round it.
+pub fn Plan.dish_named(self, name: Str) -> DishId? {
+  claim match result {
+    some(id) => is_called(self, id, name)
+    none => every id, _ in @menu { not is_called(self, id, name) }
+  }
+
+  for id, dish in @menu {
+    if unicode.name_key(dish.name) == unicode.name_key(name) { return id }
+  }
+
+  none
+}
+
+spec fn is_called(plan: Plan, id: DishId, name: Str) -> Bool {
+  plan.menu.get(id) is some(dish) and unicode.name_key(dish.name) == unicode.name_key(name)
+}
+
+pub fn Plan.add_dish(edit self, dish: Dish) -> DishId {
+  claim fails == any id, _ in old @menu { is_called(old self, id, dish.name) }
+  claim if succeeds { @menu.values() == (old @menu).values() + [dish] }
+  claim identical(self, Plan { ..old self, menu: @menu, next_id: @next_id })
+
+  if @dish_named(dish.name) is some(other) { fail Refusal.dish_name_taken(@menu[other].name) }
+  id = DishId(@next_id)
+  @menu[id] = dish
+  @next_id += 1
+  id
+}
+
+pub fn Plan.rename_dish(edit self, id: DishId, name: Name) {
+  claim succeeds
+    == ((old @menu).has(id)
+      and every other, _ in old @menu { other == id or not is_called(old self, other, name) })
+  claim if succeeds { @menu.get(id) == Dish { ..(old @menu)[id], name } }
+  claim every other: DishId { other == id or @menu.get(other) == (old @menu).get(other) }
+
+  // It keeps its place on the menu, and everyone keeps their choice.
+  claim @menu.keys() == (old @menu).keys() and identical(self, Plan { ..old self, menu: @menu })
+
+  if not @menu.has(id) { fail Refusal.gone }
+  if @dish_named(name) is some(other) and other != id {
+    fail Refusal.dish_name_taken(@menu[other].name)
+  }
+
+  @menu[id].name = name
+}
+
+// Whoever chose it is left with no dish.
+pub fn Plan.remove_dish(edit self, id: DishId) {
+  claim @menu.keys() == (old @menu).keys().filter(other => other != id)
+  claim every other, dish in @menu { (old @menu).get(other) == dish }
+  claim @guests.keys() == (old @guests).keys() and every guest, was in old @guests {
+    @guests.get(guest) == if was.dish == id { Guest { ..was, dish: none } } else { was }
+  }
+
+  claim identical(self, Plan { ..old self, menu: @menu, guests: @guests })
+
+  for _, edit guest in @guests {
+    if guest.dish == id { guest.dish = none }
+  }
+
+  @menu.retain((other, _) => other != id)
 }
 
 pub fn Plan.add_table(edit self, take table: Table) -> TableId {

@@ -11,9 +11,10 @@ pub type Repair { pub readonly before: Plan, pub readonly after: Plan }
   claim splits_no_party(@before, @after) and strands_no_latecomer(@before, @after)
   claim changes_only_seats_and_chairs(@before, @after)
 
-// The guests, the pins and the tables are the same, apart from how many chairs each table has.
+// The guests, the menu, the pins and the tables are the same, apart from each table's chairs.
 pub spec fn changes_only_seats_and_chairs(before: Plan, after: Plan) -> Bool {
   after.guests == before.guests
+    and after.menu == before.menu
     and after.pinned == before.pinned
     and (every id, _ in after.tables { before.tables.has(id) })
     and every id, was in before.tables {
@@ -101,6 +102,7 @@ pub fn Repair.of(take before: Plan, take after: Plan) -> Repair? {
   is_gentle = before.pinned.all(id => stays_put(before, after, id))
     and before.seats.all((id, _) => after.seats.has(id))
     and after.guests == before.guests
+    and after.menu == before.menu
     and after.pinned == before.pinned
     and has_same_tables(before, after)
     and after.seats.all((id, _) => stays_with_party(before, after, id))

@@ -1,3 +1,4 @@
+import ./dishes
 import ./sketch { id_of, sketch, table_named }
 import ./tables { Seat, Table }
 import ./wedding { Wedding }
@@ -45,6 +46,13 @@ test "a repair can't add a pin or move a table" {
   moved.change_table(oak, Table { ..moved.tables[oak], y: 100 })
   expect Repair.of(wedding.plan, pinned) is none
   expect Repair.of(wedding.plan, moved) is none
+}
+
+test "a repair can't change the menu" {
+  plan = sketch(["Ada _"]).plan
+  var after = copy plan
+  _ = after.add_dish(dishes.Dish { name: "Beef" })
+  expect Repair.of(plan, after) is none
 }
 
 test "a repair is refused once the plan has changed" {

@@ -1,4 +1,5 @@
 // Lets a test draw a wedding in a line or two.
+import ./dishes { Dish, DishId }
 import ./guests { Age, Guest, GuestId, HouseholdId }
 import ./parties
 import ./plan { Plan }
@@ -77,6 +78,41 @@ pub fn with_top_table(take wedding: Wedding, name: Str) -> Wedding {
 pub fn cancel(edit wedding: Wedding, name: Str) {
   id = id_of(wedding, name)
   wedding.change_guest(id, Guest { ..wedding.plan.guests[id], reply: :declined })
+}
+
+pub fn change(edit wedding: Wedding, name: Str, make_change: fn(edit Guest)) {
+  id = id_of(wedding, name)
+  var guest = copy wedding.plan.guests[id]
+  make_change(edit guest)
+  wedding.change_guest(id, guest)
+}
+
+pub fn dish_named(wedding: Wedding, name: Str) -> DishId {
+  wedding.plan.dish_named(name) else panic("no {name}")
+}
+
+// The wedding that the tests of meals start from. Amy is a baby, on Abe's lap.
+pub fn dinner() -> Wedding {
+  var wedding = sketch(["Ada Abe Ali- _", "Bo _ Bea _"], unseated: "Amy~ Cy Di Ed")
+  wedding.couple = "Sam & Alex"
+  beef = wedding.plan.add_dish(Dish { name: "Beef" })
+  risotto = wedding.plan.add_dish(Dish { name: "Risotto" })
+  pasta = wedding.plan.add_dish(Dish { name: "Pasta", is_for_children: true })
+  details: List<(Str, Str, DishId?, Str)> = [
+    ("Ada", "Lee", beef, "No nuts"), ("Abe", "Lee", risotto, ""), ("Ali", "Lee", pasta, ""),
+    ("Amy", "Lee", none, "No egg"), ("Bo", "Ray", beef, ""), ("Bea", "Ray", none, ""),
+    ("Cy", "Fox", risotto, "Vegan"), ("Di", "Orr", beef, ""), ("Ed", "Hale", beef, ""),
+  ]
+
+  for (name, last_name, dish, dietary_note) in details {
+    change(edit wedding, name, it => it = Guest { ..it, last_name, dish, dietary_note })
+  }
+
+  abe = id_of(wedding, "Abe")
+  change(edit wedding, "Amy", it => it.lap = abe)
+  change(edit wedding, "Di", it => it.reply = :awaited)
+  cancel(edit wedding, "Ed")
+  wedding
 }
 
 // Few of everything, so that households, circles and feuds overlap.
