@@ -15,6 +15,25 @@ pub fn open_with(wedding: Wedding) -> BrowserTab {
   tab
 }
 
+// Saves a wedding as another tab would, while this one is frozen and doesn't hear of it.
+pub fn save_unheard(tab: BrowserTab, wedding: Wedding) {
+  tab.store(:unsent, "wedding", "\{\"wedding\": {json.encode(wedding)}}", is_heard: false)
+}
+
+pub fn add_dish(tab: BrowserTab, name: Str) {
+  tab.click("Guests")
+  tab.click("Add a dish")
+  tab.type("Name of the dish", name)
+  tab.click("Save")
+}
+
+pub fn rename_dish(tab: BrowserTab, name: Str, to: Str) {
+  tab.click("Guests")
+  tab.click("Change {name}")
+  tab.type("Name of the dish", to)
+  tab.click("Save")
+}
+
 // Downloads a backup, and returns what's in the file.
 pub fn back_up(tab: BrowserTab) -> Text {
   tab.click("More")

@@ -6,7 +6,7 @@ import extra/undo
 import widgets/toasts
 import ./rules/concerns
 import ./rules/paper { Card, Printed }
-import ./rules/plan { Refusal }
+import ./rules/plan { Plan, Refusal }
 import ./rules/sample { sample }
 import ./rules/waivers
 import ./rules/wedding { Wedding }
@@ -49,6 +49,12 @@ pub live sent = @slot.value.sent
 pub live is_sample = @slot.value.is_sample
 pub live is_untouched = @wedding == first_visit.wedding
 pub live is_unreadable = @slot.is_unreadable
+
+// The plan, with any change from another tab that this one hasn't yet heard of.
+pub fn latest_plan() -> Plan {
+  @slot.read_again()
+  @plan
+}
 
 // Returns false if the change was refused. Then none of it is made, and the person is told why.
 pub fn change(make_change: pure fn(edit Wedding) fails Refusal) -> ignorable Bool {

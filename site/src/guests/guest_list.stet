@@ -7,6 +7,7 @@ import ../rules/parties
 import ../store
 import ../wording
 import ./guest_form
+import ./menu { Menu }
 import ./paste_form { PasteForm }
 import ./replies
 
@@ -71,11 +72,12 @@ pub view GuestList() {
       </button>
     </header>
     <Totals/>
+    <Menu/>
     <DataTable
       table={@table}
       label="Guests"
       empty="Nobody is invited yet. Pasting a list is the quickest way to begin."
-      style.max-height="max(20rem, 100dvh - 26rem)"
+      style.max-height="max(20rem, 100dvh - 29rem)"
     >
       view cell(row, field) {
         match field {

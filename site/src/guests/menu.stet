@@ -1,0 +1,99 @@
+// The menu, and the dialog that adds a dish, or changes one.
+import icons { Icon }
+import unicode
+import widgets/dialog
+import widgets/toasts
+import ../rules/dishes { Dish, DishId }
+import ../rules/guests { Name }
+import ../store
+import ../wording
+
+// `opened` is none for a new dish.
+data Draft { opened: (DishId, Dish)? = none, name: Text = "", is_for_children: Bool = false }
+
+var draft: Draft? = none
+var problem: Text? = none
+
+fn show(opened: Draft) { (@draft, @problem) = (opened, none) }
+
+fn save(entered: Draft) {
+  name = Name.of(unicode.trim(entered.name)) else return complain("Give the dish a name.")
+
+  // A name that wasn't edited isn't saved, since another tab may have changed it.
+  if entered.opened is some((_, opened)) and opened.name == name { return close() }
+  if store.plan.dish_named(name) is some(other) and entered.opened?.0 != other {
+    return complain(wording.refusal(store.plan, :dish_name_taken(store.plan.menu[other].name)))
+  }
+
+  is_saved = store.change(it => {
+    if entered.opened is some((id, _)) {
+      it.plan.rename_dish(id, name)
+    } else {
+      _ = it.plan.add_dish(Dish { name, is_for_children: entered.is_for_children })
+    }
+  })
+
+  if is_saved { close() }
+}
+
+fn complain(message: Text) { @problem = message }
+
+fn close() { @draft = none }
+
+fn remove(id: DishId) {
+  losers = store.latest_plan().guests.count((_, guest) => guest.dish == id)
+  store.change(it => it.plan.remove_dish(id))
+  toasts.show("{losers.with_noun("guest", "guests")} lost their dish.")
+  close()
+}
+
+pub view Menu() {
+  <div class="menu row" role="group" aria-label="Menu">
+    <h3>"Menu"</h3>
+    for id, dish in store.plan.menu key id {
+      <button
+        class="small dish"
+        aria-label="Change {dish.name}"
+        on.click={show(Draft { opened: (id, dish), name: dish.name })}
+      >
+        <span>
+          {dish.name}
+          if dish.is_for_children { <small>" (children only)"</small> }
+        </span>
+        <Icon name={icons.pencil}/>
+      </button>
+    }
+    <button class="ghost small" on.click={show(Draft {})}>
+      <Icon name={icons.plus}/>"Add a dish"
+    </button>
+  </div>
+  <DishForm/>
+}
+
+view DishForm() {
+  if @draft is some(draft) {
+    title = if draft.opened is none { "Add a dish" } else { "Change this dish" }
+
+    <dialog.Dialog aria-label={title} on.close={close()}>
+      <form on.submit={save(draft)}>
+        <h2>{title}</h2>
+        <label>
+          "Name of the dish" <input autofocus autocomplete="off" value={edit draft.name}/>
+        </label>
+        if draft.opened is none {
+          <label>
+            <input type="checkbox" checked={edit draft.is_for_children}/>"For children only"
+          </label>
+        }
+        if @problem is some(message) { <p class="alert danger" role="alert">{message}</p> }
+        <footer>
+          if draft.opened is some((id, _)) {
+            <button type="button" class="ghost danger apart" on.click={remove(id)}>"Remove"</button>
+          }
+          <button type="button" on.click={close()}>"Cancel"</button>
+          <button class="primary">"Save"</button>
+        </footer>
+      </form>
+    </dialog.Dialog>
+  }
+}
