@@ -1,6 +1,6 @@
 // What the page tests have in common.
 import json
-import test_tabs { BrowserTab, css, open_tab }
+import test_tabs { BrowserTab, css, open_tab, role }
 import ./rules/plan { Plan }
 import ./rules/room
 import ./rules/tables { Table }
@@ -31,6 +31,14 @@ pub fn rename_dish(tab: BrowserTab, name: Str, to: Str) {
   tab.click("Guests")
   tab.click("Change {name}")
   tab.type("Name of the dish", to)
+  tab.click("Save")
+}
+
+// Sets one field of a guest's form, and saves it.
+pub fn change_detail(tab: BrowserTab, guest: Str, field: Str, to: Str) {
+  tab.click("Guests")
+  tab.click(guest)
+  tab.type(role(:field, field), to)
   tab.click("Save")
 }
 

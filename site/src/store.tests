@@ -30,6 +30,7 @@ fn changed_elsewhere(take wedding: Wedding) -> Wedding {
     reply: :awaited,
     circles: ["Choir"],
     lap: bo,
+    dietary_note: "No egg",
   })
 
   circles.save(edit wedding.plan, Circle { name: "Circle 1", members: [cy] })

@@ -1,7 +1,8 @@
 // Puts what the rules have found into sentences.
 import unicode
 import ./rules/concerns { Concern }
-import ./rules/guests { GuestId, HouseholdId, in_words }
+import ./rules/dishes { DishId }
+import ./rules/guests { Age, GuestId, HouseholdId, in_words }
 import ./rules/parties
 import ./rules/plan { Plan, Refusal }
 import ./rules/repair { Repair }
@@ -26,6 +27,13 @@ pub fn refusal(plan: Plan, refused: Refusal) -> Text {
     }
     :dish_name_taken(name) => "Another dish is called {name}."
   }
+}
+
+// Why a guest of this age can't keep their dish. It's none if they can, or if they have none.
+pub fn why_ruled_out(plan: Plan, chosen: DishId?, age: Age) -> Text? {
+  dish = plan.menu.get(try chosen) else return "it's no longer on the menu"
+  if dish.suits(age) { return none }
+  if age == :baby { "babies don't have one" } else { "{dish.name} is for children only" }
 }
 
 // A guest's first name is enough, unless another guest has it too.

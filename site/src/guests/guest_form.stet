@@ -4,13 +4,16 @@ import unicode
 import extra/text_order
 import widgets/combobox { MultiSelect, Option }
 import widgets/dialog
+import widgets/toasts
 import ../rules/circles
+import ../rules/dishes { DishId }
 import ../rules/edits
 import ../rules/guests { Age, Guest, GuestId, HouseholdId, Name, Reply }
 import ../rules/parties
-import ../rules/plan { Refusal }
+import ../rules/plan { Plan, Refusal }
 import ../store
 import ../wording
+import ./dish_select { DishSelect }
 import ./replies
 
 // The ids that a <select> chooses are plain numbers here. No household means a new one.
@@ -24,6 +27,8 @@ data Draft {
   reply: Reply = :attending,
   circles: List<Text> = [],
   lap: Int? = none,
+  dish: DishId? = none,
+  dietary_note: Text = "",
 }
 
 var draft: Draft? = none
@@ -49,6 +54,8 @@ pub fn open(id: GuestId) {
     reply: guest.reply,
     circles: guest.circles,
     lap: guest.lap.map(adult => Int(adult)),
+    dish: guest.dish,
+    dietary_note: guest.dietary_note,
   })
 }
 
@@ -63,23 +70,41 @@ fn save() -> Bool {
     return false
   }
 
-  replies.record(it => {
-    guest = Guest {
-      first_name,
-      last_name: unicode.trim(entered.last_name),
-      household: entered.household.map(id => HouseholdId(id)) else it.plan.unused_household(),
-      age: entered.age,
-      reply: entered.reply,
-      circles: circles.spelled_as_before(it.plan, entered.circles),
-      lap: entered.lap.map(id => GuestId(id)),
-    }
-
-    if entered.opened is some((id, opened)) {
-      it.change_guest(id, edits.guest(opened, guest, it.plan.guests.get(id) else fail Refusal.gone))
+  before = store.latest_plan()
+  is_saved = replies.record(it => {
+    guest = entered.guest_in(it.plan, first_name) else fail Refusal.gone
+    if entered.opened is some((id, _)) {
+      it.change_guest(id, guest)
     } else {
       _ = it.plan.add_guest(guest)
     }
   })
+
+  if is_saved
+      and entered.guest_in(before, first_name) is some(guest)
+      and wording.why_ruled_out(before, guest.dish, guest.age) is some(why) {
+    toasts.show("{guest.first_name}'s dish was cleared, since {why}.")
+  }
+
+  is_saved
+}
+
+// The guest that saving would put in this plan. It's none if they've been removed from it.
+fn Draft.guest_in(self, plan: Plan, first_name: Name) -> Guest? {
+  guest = Guest {
+    first_name,
+    last_name: unicode.trim(@last_name),
+    household: @household.map(id => HouseholdId(id)) else plan.unused_household(),
+    age: @age,
+    reply: @reply,
+    circles: circles.spelled_as_before(plan, @circles),
+    lap: @lap.map(id => GuestId(id)),
+    dish: @dish,
+    dietary_note: unicode.trim(@dietary_note),
+  }
+
+  (id, opened) = @opened else return guest
+  edits.guest(opened, guest, try plan.guests.get(id))
 }
 
 fn save_and_close() {
@@ -96,6 +121,8 @@ fn save_and_go_on() {
     first_name: "",
     household: Int(household),
     age: :adult,
+    dish: none,
+    dietary_note: "",
   })
 
   Window.focus("first-name")
@@ -148,6 +175,7 @@ pub view GuestForm() {
           <LapField household={HouseholdId(household)} lap={edit draft.lap}/>
         }
         <CirclesField chosen={edit draft.circles}/>
+        <MealFields age={draft.age} dish={edit draft.dish} note={edit draft.dietary_note}/>
         <footer>
           if draft.opened is some((id, _)) {
             <button type="button" class="ghost danger apart" on.click={remove(id)}>"Remove"</button>
@@ -195,6 +223,19 @@ view LapField(household: HouseholdId, edit lap: Int?) {
       }
     </select>
   </label>
+}
+
+// A dish that's ruled out stays in the draft until it's saved, in case the age is changed back.
+view MealFields(age: Age, edit dish: DishId?, edit note: Text) {
+  if age != :baby {
+    <label>
+      "Dish" <DishSelect id="guest-dish" dish={@dish} age={age} on.choose={@dish = value}/>
+    </label>
+  }
+  if wording.why_ruled_out(store.plan, @dish, age) is some(why) {
+    <p class="alert warning" role="status">"Saving will clear their dish, since {why}."</p>
+  }
+  <label>"Dietary note" <textarea rows="1" value={edit @note}></textarea></label>
 }
 
 view CirclesField(edit chosen: List<Text>) {

@@ -1,11 +1,14 @@
 // The guest list.
 import fields
 import icons { Icon }
-import extra/data_table { DataTable }
+import extra/data_table { DataTable, FilterOption }
+import ../rules/dishes { DishId, not_chosen }
 import ../rules/guests { Guest, GuestId, Reply }
 import ../rules/parties
+import ../rules/plan { Refusal }
 import ../store
 import ../wording
+import ./dish_select { DishSelect }
 import ./guest_form
 import ./menu { Menu }
 import ./paste_form { PasteForm }
@@ -20,17 +23,27 @@ data Row {
   reply: Text,
   circles: Text,
   table: Text,
+  dish: Text,
+  dietary_note: Text,
 }
 
 pub Row is fields.Fields
 
-const columns = [
+fn dish_options() -> List<FilterOption> {
+  var names = store.plan.menu.map((_, dish) => Text(dish.name))
+  names.push_unique(not_chosen)
+  names.map(name => FilterOption { value: name, label: name })
+}
+
+live columns = [
   data_table.column("name", "Name"),
-  data_table.column("household", "Household", width: 250, cell_class: "wide-only"),
-  data_table.column("circles", "Circles", width: 220),
-  data_table.column("age", "Age", filter: true, width: 130),
+  data_table.column("household", "Household", width: 170, cell_class: "wide-only"),
+  data_table.column("circles", "Circles", width: 140),
+  data_table.column("age", "Age", filter: true, width: 120),
   data_table.column("table", "Table", filter: true),
   data_table.column("reply", "Reply", filter: true, width: 150),
+  data_table.column("dish", "Dish", options: dish_options(), width: 160),
+  data_table.column("dietary_note", "Dietary note", width: 160),
 ]
 
 live household_names = Map.of_pairs(
@@ -52,11 +65,13 @@ fn row_for(id: GuestId, guest: Guest) -> Row {
       some(table) => store.plan.tables[table].name
       none => if guest.reply == :attending { "Unseated" } else { "" }
     },
+    dish: if guest.age == :baby { "" } else { store.plan.dish_name(guest) else not_chosen },
+    dietary_note: guest.dietary_note,
   }
 }
 
 pub view GuestList() {
-  live table = data_table.table(@rows, row => "{row.id}", columns, is_paged: false)
+  live table = data_table.table(@rows, row => "{row.id}", @columns, is_paged: false)
 
   <main class="flow">
     <header>
@@ -85,6 +100,8 @@ pub view GuestList() {
             {row.name}
           </button>
           "reply" => <ReplyField id={GuestId(row.id)}/>
+          "dish" => <DishField id={GuestId(row.id)}/>
+          "dietary_note" => <span data-tip={row.dietary_note}>{row.dietary_note}</span>
           else => "{@table.cell_text(row, field)}"
         }
       }
@@ -120,4 +137,29 @@ view ReplyField(id: GuestId) {
   >
     for reply in Reply.all { <option value={reply.name}>{reply.label}</option> }
   </select>
+}
+
+view DishField(id: GuestId) {
+  guest = store.plan.guests.get(id) else return
+
+  if guest.age == :baby { return }
+
+  <DishSelect
+    class="dish"
+    class.unchosen={guest.dish is none}
+    aria-label="Dish for {guest.full_name()}"
+    dish={guest.dish}
+    age={guest.age}
+    on.choose={set_dish(id, value)}
+  />
+}
+
+fn set_dish(id: GuestId, dish: DishId?) {
+  store.change(it => {
+    guest = copy it.plan.guests.get(id) else fail Refusal.gone
+
+    // Another tab has removed the dish, or changed the guest's age.
+    if it.plan.dish_allowed(dish, guest.age) != dish { fail Refusal.gone }
+    it.change_guest(id, Guest { ..guest, dish })
+  })
 }

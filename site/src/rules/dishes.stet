@@ -2,6 +2,8 @@
 import json { Json }
 import ./guests { Age, Name }
 
+pub const not_chosen = "Not chosen"
+
 pub type DishId = distinct Int
 
 pub data Dish is Json { name: Name, is_for_children: Bool = false }
