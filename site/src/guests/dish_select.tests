@@ -143,3 +143,11 @@ test "a dish that another tab has just ruled out isn't saved, and the page says 
   tab.click("Save")
   expect toasts_shown(tab).contains("Bea's dish was cleared, since babies don't have one.")
 }
+
+test "the sample has dishes and notes" {
+  tab = open_tab("/")
+  tab.click("Guests")
+  expect tab.texts(css(".menu .dish"))
+    == ["Roast beef", "Salmon", "Risotto", "Meatballs (children only)"]
+  expect meal_of(tab, "Astrid Lindqvist") == "Salmon; Soft food, please"
+}

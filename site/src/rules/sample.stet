@@ -1,5 +1,6 @@
 // The wedding that a first visit shows. It's nearly done, and has a few things left to put right.
-import ./guests { GuestId, Name }
+import ./dishes { Dish }
+import ./guests { Guest, GuestId, Name }
 import ./plan { Plan }
 import ./tables { Coordinate, Shape, Table }
 import ./typed_list
@@ -40,6 +41,22 @@ const awaited = """
   Noor Aziz #University
   """
 
+const beef_eaters = """
+  Lars Theo Dele Erik Sven Gunnar Kunle Yemi Frank Tom Jonas Cal Will Luis Felix Piet Sam Ade
+  """
+
+const salmon_eaters = "Ingrid Nora Funmi Astrid Maja Karin Bisi Rose Mei Elif Omar Marta Hana Anna"
+
+const dietary_notes: List<(Text, Text)> = [
+  ("Astrid", "Soft food, please"),
+  ("Nils", "Brings his own food, to be warmed"),
+  ("Tayo", "Severe nut allergy"),
+  ("Priya", "Vegetarian, no egg"),
+  ("Omar", "Halal, no alcohol in sauces"),
+  ("Lucy", "No gluten"),
+  ("Iris", "Vegan"),
+]
+
 pub fn sample() -> Wedding {
   build() catch _ { panic("the sample wedding breaks a rule") }
 }
@@ -57,6 +74,15 @@ fn build() -> Wedding {
   lay(edit plan, "Linden", :round, 250, 250, "Anna Piet Ravi Felix _ _ _ _")
   for name in "Ingrid Lars Nora Theo Funmi Dele Astrid".words() {
     plan.set_pinned(named(plan, name), true)
+  }
+
+  serve(edit plan, Dish { name: "Roast beef" }, beef_eaters)
+  serve(edit plan, Dish { name: "Salmon" }, salmon_eaters)
+  serve(edit plan, Dish { name: "Risotto" }, "Priya Dev Zoe Hattie Lucy Bea Ravi Iris")
+  serve(edit plan, Dish { name: "Meatballs", is_for_children: true }, "Ebba Tayo Simi")
+  for (name, dietary_note) in dietary_notes {
+    id = named(plan, name)
+    plan.change_guest(id, Guest { ..plan.guests[id], dietary_note })
   }
 
   feuds = [
@@ -77,6 +103,15 @@ fn lay(edit plan: Plan, name: Name, shape: Shape, x: Coordinate, y: Coordinate, 
   table = plan.add_table(Table { name, shape, chairs: sitters.size, x, y })
   for chair, sitter in sitters {
     if sitter != "_" { plan.sit(named(plan, sitter), tables.Seat { table, chair }) }
+  }
+}
+
+// Adds a dish to the menu, as the choice of each of `names`.
+fn serve(edit plan: Plan, dish: Dish, names: Str) {
+  chosen = plan.add_dish(dish)
+  for name in names.words() {
+    id = named(plan, name)
+    plan.change_guest(id, Guest { ..plan.guests[id], dish: chosen })
   }
 }
 
