@@ -235,7 +235,9 @@ view MealFields(age: Age, edit dish: DishId?, edit note: Text) {
   if wording.why_ruled_out(store.plan, @dish, age) is some(why) {
     <p class="alert warning" role="status">"Saving will clear their dish, since {why}."</p>
   }
-  <label>"Dietary note" <textarea rows="1" value={edit @note}></textarea></label>
+  <label>
+    "Dietary note" <textarea rows="1" style.min-height="0" value={edit @note}></textarea>
+  </label>
 }
 
 view CirclesField(edit chosen: List<Text>) {

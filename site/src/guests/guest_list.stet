@@ -101,7 +101,9 @@ pub view GuestList() {
           </button>
           "reply" => <ReplyField id={GuestId(row.id)}/>
           "dish" => <DishField id={GuestId(row.id)}/>
-          "dietary_note" => <span data-tip={row.dietary_note}>{row.dietary_note}</span>
+          "dietary_note" if row.dietary_note != "" => <span data-tip={row.dietary_note}>
+            {row.dietary_note}
+          </span>
           else => "{@table.cell_text(row, field)}"
         }
       }
