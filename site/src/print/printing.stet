@@ -101,7 +101,12 @@ view Reminders() {
     <div class="card stack">
       <b>"Throw these old cards away"</b>
       <ul class="outdated">
-        for i, card in @outdated key i { <li>"{card.name}, {card.table}"</li> }
+        for i, card in @outdated key i {
+          <li>
+            "{card.name}, {card.table}"
+            if card.dish is some(dish) { ", {dish}" }
+          </li>
+        }
       </ul>
       <button class="small" on.click={store.throw_away_outdated_cards()}>
         "I've thrown them away"

@@ -1,6 +1,9 @@
 import test_tabs { BrowserTab, css, open_tab }
-import ../helpers { back_up, chair_of, open_backup, open_with }
-import ../rules/sketch { id_of, sketch }
+import ../helpers {
+  add_dish, back_up, chair_of, change_detail, open_backup, open_with, rename_dish,
+  save_before_meals,
+}
+import ../rules/sketch { dinner, id_of, sketch }
 import ../rules/wedding { Feud, Wedding }
 
 with test_tabs
@@ -84,6 +87,44 @@ test "cards can still be marked as printed after a reload" {
   tab.click("Print")
   tab.click("Yes, mark as printed")
   expect tab.is_visible("0 cards not yet printed")
+}
+
+// The changed cards, and those to throw away.
+fn cards_to_replace(tab: BrowserTab) -> (List<Text>, List<Text>) {
+  tab.click("Print")
+  (tab.texts(css(".front")), tab.texts(css(".outdated li")))
+}
+
+test "a card shows its dish, and has changed only if that would read differently" {
+  set_time_limit(120s)
+  tab = open_with(dinner())
+  print_changed_cards(tab)
+  expect tab.texts(css(".front")) == [
+    "Ada Lee Oak Beef",
+    "Abe Lee Oak Risotto",
+    "Ali Lee Oak Pasta",
+    "Bo Ray Elm Beef",
+    "Bea Ray Elm",
+  ]
+
+  tab.click("Yes, mark as printed")
+  change_detail(tab, "Ada Lee", "Dietary note", "No sesame")
+  expect cards_to_replace(tab) == ([], [])
+  change_detail(tab, "Bo Ray", "Dish", "Risotto")
+  expect cards_to_replace(tab) == (["Bo Ray Elm Risotto"], ["Bo Ray, Elm, Beef"])
+  tab.click("Undo")
+  rename_dish(tab, "Risotto", "Barley")
+  expect cards_to_replace(tab) == (["Abe Lee Oak Barley"], ["Abe Lee, Oak, Risotto"])
+}
+
+test "an older save's cards are still up to date once it has a menu" {
+  tab = open_tab("/")
+  tab.store(:unsent, "wedding", save_before_meals)
+  tab.reload()
+  add_dish(tab, "Beef")
+  tab.click("Print")
+  tab.click("Changed place cards")
+  expect tab.is_visible("Every place card is up to date.") and cards_to_replace(tab) == ([], [])
 }
 
 // Whether Bo is at Oak, the changed cards, and those to throw away.

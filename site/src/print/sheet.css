@@ -70,3 +70,7 @@ header {
 .back { rotate: 180deg; border-top: 1px solid #eee; }
 .guest { font-size: 21pt; font-style: italic; line-height: 1.15; }
 .long .guest { font-size: 15pt; }
+
+/* A long dish makes both halves taller, so the card still folds along its middle. */
+.place-card:has(.dish) { grid-template-rows: 1fr 1fr; min-height: calc(80mm + 2px); }
+.dish { font-size: 11pt; line-height: 1.2; }

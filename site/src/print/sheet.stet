@@ -49,6 +49,7 @@ view PlaceCard(card: Card) {
     <div class="front">
       <p class="guest">{card.name}</p>
       <p class="at">{card.table}</p>
+      if card.dish is some(dish) { <p class="dish">{dish}</p> }
     </div>
   </div>
 }

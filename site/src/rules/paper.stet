@@ -1,4 +1,4 @@
-// What gets printed. It's all worked out from a Plan, which holds no feuds and no notes.
+// What gets printed for the guests. It's all worked out from a Plan, which holds no feuds.
 import json { Json }
 import text_search
 import unicode
@@ -11,7 +11,7 @@ import ./plan { Plan }
 pub data Entry { key guest: GuestId, name: Text, sort_key: Text, table: Text?, is_on_lap: Bool }
 
 // A place card names only the table, so shifting along by a chair doesn't spoil it.
-pub data Card is Json { key guest: GuestId, name: Text, table: Text }
+pub data Card is Json { key guest: GuestId, name: Text, table: Text, dish: Text? = none }
 
 // Everyone who is coming, by last name and then by first.
 pub fn seating_list(plan: Plan) -> List<Entry> {
@@ -112,6 +112,12 @@ pub fn cards(plan: Plan) -> List<Card> {
   claim is_permutation(result.map(card => card.guest), plan.seats.keys())
   claim every card in result { card.table == plan.tables[plan.seats[card.guest].table].name }
   claim every card in result { card.name == name_on_card(plan.guests[card.guest]) }
+  claim every card in result {
+    match plan.guests[card.guest].dish {
+      some(id) => card.dish == some(plan.menu[id].name)
+      none => card.dish is none
+    }
+  }
 
   plan.seats.keys()
     .sorted_by(id => (Int(plan.seats[id].table), plan.seats[id].chair))
@@ -127,6 +133,7 @@ fn card_for(plan: Plan, id: GuestId) -> Card {
     guest: id,
     name: plan.guests[id].full_name(),
     table: plan.tables[plan.seats[id].table].name,
+    dish: plan.dish_name(plan.guests[id]),
   }
 }
 
