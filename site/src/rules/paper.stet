@@ -124,7 +124,7 @@ pub fn cards(plan: Plan) -> List<Card> {
     .map(id => card_for(plan, id))
 }
 
-spec fn name_on_card(guest: Guest) -> Str {
+pub spec fn name_on_card(guest: Guest) -> Str {
   if guest.last_name == "" { guest.first_name } else { guest.first_name + " " + guest.last_name }
 }
 

@@ -175,3 +175,23 @@ pub fn Drawn.wedding(self) -> Wedding {
 
   wedding
 }
+
+// A drawn wedding with three dishes, the last of which is for children. Any guest may ask for any.
+pub data DrawnDinner { seating: Drawn, dishes: [Few; 12], notes: [Few; 12] }
+
+pub fn DrawnDinner.wedding(self) -> Wedding {
+  var wedding = @seating.wedding()
+  menu = ["Beef", "Risotto", "Pasta"].map(name => {
+    wedding.plan.add_dish(Dish { name: "{name}", is_for_children: name == "Pasta" })
+  })
+
+  for at, id in wedding.plan.guests.keys() {
+    wedding.plan.change_guest(id, Guest {
+      ..wedding.plan.guests[id],
+      dish: menu.get(@dishes[at]),
+      dietary_note: ["", "", "No nuts", "Vegan"][@notes[at]],
+    })
+  }
+
+  wedding
+}
