@@ -14,6 +14,7 @@ live outdated = paper.outdated_cards(store.plan, store.printed)
 live is_blank = match @chosen.content {
   :list(_, entries) => entries.is_empty()
   :cards(cards) => cards.is_empty()
+  :overview(_, _) => false
 }
 
 // The browser's own Print command prints the same sheet as the button does.
@@ -68,6 +69,7 @@ fn summary(option: Choice) -> Text {
       "{paper.seating_list(store.plan).size.with_noun("guest", "guests")}, from A to Z"
     :changed_cards => "{@changed.size.with_noun("card", "cards")} not yet printed"
     :all_cards => "{store.plan.seats.size.with_noun("card", "cards")}, to cut and fold"
+    :caterers_sheet => "Dishes and dietary notes, table by table"
   }
 }
 

@@ -29,8 +29,12 @@ test "the list is alphabetical, and has babies and the unseated" {
   expect tab.texts(css(".entry"))
     == ["Ada Elm", "Ari (on a lap) Elm", "Bo Oak", "Cy Oak", "Di unseated"]
   expect tab.texts(css(".initial")) == ["A", "B", "C", "D"]
-  expect tab.texts(css(".choice small"))
-    == ["5 guests, from A to Z", "3 cards not yet printed", "3 cards, to cut and fold"]
+  expect tab.texts(css(".choice small")) == [
+    "5 guests, from A to Z",
+    "3 cards not yet printed",
+    "3 cards, to cut and fold",
+    "Dishes and dietary notes, table by table",
+  ]
   expect tab.is_visible("1 guest is still unseated.")
 }
 

@@ -1,6 +1,7 @@
 // What goes on paper. It's drawn from a Printout alone, since package.stet lets it read no more.
 import ../rules/paper { Card, Entry }
 import ../rules/printout { Printout }
+import ./caterer { CaterersSheet }
 
 // This is all that the print styles leave showing, whichever screen is open.
 pub view OnPaper(printout: Printout) {
@@ -14,15 +15,23 @@ pub view Sheet(printout: Printout) {
       :cards(cards) => <div class="cards">
         for card in cards { <PlaceCard card={card}/> }
       </div>
+      :overview(couple, overview) => {
+        <Header couple={couple} greeting="Caterer's sheet"/>
+        <CaterersSheet overview={overview}/>
+      }
     }
   </div>
 }
 
-view SeatingList(couple: Text, entries: List<Entry>) {
+view Header(couple: Text, greeting: Str) {
   <header>
     if couple != "" { <p class="couple">{couple}</p> }
-    <p class="greeting">"Please find your table"</p>
+    <p class="greeting">{greeting}</p>
   </header>
+}
+
+view SeatingList(couple: Text, entries: List<Entry>) {
+  <Header couple={couple} greeting="Please find your table"/>
   <div class="letters">
     for at, group in entries.chunks_by(entry => entry.initial()).map(it => it.list()) key at {
       <div class="letter">

@@ -2,6 +2,7 @@
 import ../rules/parties
 import ../rules/room
 import ../rules/tables { Seat, Table, TableId, chair_radius }
+import ../table_top { TableTop }
 import ./advice
 import ./arranging
 import ./chair { Chair, fitted }
@@ -39,7 +40,7 @@ pub view Furniture(id: TableId) {
       on.keydown.enter.prevent={choose()}
       on.keydown.space.prevent={choose()}
     >
-      <Top table={table}/>
+      <TableTop class="top" table={table}/>
       <g transform={label_transform(table)}>
         <text class="name" y="-1" font-size={fitted(table.name, 17, name_room(table))}>
           {table.name}
@@ -75,17 +76,6 @@ fn caption(id: TableId, free: Int) -> Text {
     some(:friendly) => "knows {hand.welcomes[id].friends}"
     some(:strangers) => "knows nobody"
     none => if free == 0 { "full" } else { "{free} free" }
-  }
-}
-
-view Top(table: Table) {
-  half = table.half_length()
-
-  match table.shape {
-    :round => <circle class="top" r={table.ring() - chair_radius - 4}/>
-    :across => <rect class="top" x={-half} y="-26" width={2 * half} height="52" rx="8"/>
-    :down => <rect class="top" x="-26" y={-half} width="52" height={2 * half} rx="8"/>
-    :top => <rect class="top" x={-half} y="2" width={2 * half} height="52" rx="8"/>
   }
 }
 
