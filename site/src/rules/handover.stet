@@ -1,0 +1,87 @@
+// What the caterer was last given, and what has changed since.
+import ./catering { Heading, Line, Order, Place }
+import ./guests { Age, GuestId }
+
+// `was` is none for a guest who is new, and `now` for one who is gone.
+pub data LineChange { key guest: GuestId, was: Line?, now: Line? }
+
+// A dish has no total while it's off the menu.
+pub data TotalChange { key heading: Heading, was: Int?, now: Int? }
+
+pub data Changes { lines: List<LineChange>, totals: List<TotalChange> }
+
+pub fn Changes.is_empty(self) -> Bool { @lines.is_empty() and @totals.is_empty() }
+
+pub fn changes(handed: Order, today: Order) -> Changes {
+  claim leads_to(handed, result, today)
+
+  Changes { lines: changed_lines(handed, today), totals: changed_totals(handed, today) }
+}
+
+// The lines and totals that were handed over, with these changes made, are today's.
+pub spec fn leads_to(handed: Order, listed: Changes, today: Order) -> Bool {
+  (every id: GuestId {
+    made = listed.lines.first_where(change => change.guest == id)
+    reading(if made is some(change) { change.now } else { handed.lines.get(id) })
+      == reading(today.lines.get(id))
+  })
+    and every heading: Heading {
+      made = listed.totals.first_where(change => change.heading == heading)
+      (if made is some(change) { change.now } else { handed.totals.get(heading) })
+        == today.totals.get(heading)
+    }
+}
+
+// All that can be read on a line.
+spec fn reading(line: Line?) -> (Text, Age, Place?, Text?, Text)? {
+  it = try line
+  (it.name, it.age, it.place, it.dish, it.note)
+}
+
+fn changed_lines(handed: Order, today: Order) -> List<LineChange> {
+  // Each guest who reads differently is there once, with their whole old line and their new one.
+  claim result.all_distinct(change => change.guest) and every id: GuestId {
+    (any change in result { change.guest == id })
+      == (reading(handed.lines.get(id)) != reading(today.lines.get(id)))
+  }
+
+  claim every change in result {
+    change.was == handed.lines.get(change.guest) and change.now == today.lines.get(change.guest)
+  }
+
+  (today.lines.keys() + handed.lines.keys().filter(id => not today.lines.has(id)))
+    .filter(id => not read_alike(handed.lines.get(id), today.lines.get(id)))
+    .map(id => LineChange { guest: id, was: handed.lines.get(id), now: today.lines.get(id) })
+    .sorted_by(change => (change.sort_key(), Int(change.guest)))
+}
+
+// Parting "Mary Anne Lee" at another space moves her in the list, but her line reads the same.
+fn read_alike(was: Line?, now: Line?) -> Bool {
+  was.map(it => Line { ..it, sort_key: "" }) == now.map(it => Line { ..it, sort_key: "" })
+}
+
+fn LineChange.sort_key(self) -> Text {
+  @now?.sort_key else @was?.sort_key else panic("a change has an old line or a new one")
+}
+
+// They're in the sheet's order, with any dish that has left the menu after those that are on it.
+fn changed_totals(handed: Order, today: Order) -> List<TotalChange> {
+  claim result.all_distinct(change => change.heading) and every heading: Heading {
+    (any change in result { change.heading == heading })
+      == (handed.totals.get(heading) != today.totals.get(heading))
+  }
+
+  claim every change in result {
+    change.was == handed.totals.get(change.heading)
+      and change.now == today.totals.get(change.heading)
+  }
+
+  (today.totals.keys() + handed.totals.keys().filter(heading => not today.totals.has(heading)))
+    .filter(heading => handed.totals.get(heading) != today.totals.get(heading))
+    .map(heading => TotalChange {
+      heading,
+      was: handed.totals.get(heading),
+      now: today.totals.get(heading),
+    })
+    .sorted_by(change => change.heading is not :dish(_))
+}
