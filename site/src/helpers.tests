@@ -42,6 +42,10 @@ pub fn change_detail(tab: BrowserTab, guest: Str, field: Str, to: Str) {
   tab.click("Save")
 }
 
+pub fn hand_over(tab: BrowserTab, choice: Str) {
+  for label in ["Print", choice, "Print this", "Yes, handed over"] { tab.click(label) }
+}
+
 // Downloads a backup, and returns what's in the file.
 pub fn back_up(tab: BrowserTab) -> Text {
   tab.click("More")

@@ -4,7 +4,9 @@ import storage
 import unicode
 import extra/undo
 import widgets/toasts
+import ./rules/catering { Order }
 import ./rules/concerns
+import ./rules/handover { Handover }
 import ./rules/paper { Card, Printed }
 import ./rules/plan { Plan, Refusal }
 import ./rules/sample { sample }
@@ -12,13 +14,15 @@ import ./rules/waivers
 import ./rules/wedding { Wedding }
 import ./wording
 
-// `printed` is beside the wedding so that Undo, which can't unprint a card, leaves it alone.
+// `printed` and `caterer` are beside the wedding so that Undo, which can't take back what's on
+// paper, leaves them alone.
 data Saved is Json {
   wedding: Wedding,
   printed: Printed = Printed {},
   // The cards that were last sent to the printer. A browser doesn't say whether they came out, so
   // they count as printed only when the person says so.
   sent: List<Card> = [],
+  caterer: Handover = Handover {},
   is_sample: Bool = false,
 }
 
@@ -46,6 +50,7 @@ pub live wedding = @slot.value.wedding
 pub live plan = @wedding.plan
 pub live printed = @slot.value.printed
 pub live sent = @slot.value.sent
+pub live caterer = @slot.value.caterer
 pub live is_sample = @slot.value.is_sample
 pub live is_untouched = @wedding == first_visit.wedding
 pub live is_unreadable = @slot.is_unreadable
@@ -99,6 +104,13 @@ pub fn mark_sent_as_printed() {
 pub fn throw_away_outdated_cards() {
   now = Clock.now()
   @slot.change(saved => saved.printed.throw_away_outdated(saved.wedding.plan, now))
+}
+
+pub fn set_sent_to_caterer(order: Order?) { @slot.change(saved => saved.caterer.sent = copy order) }
+
+pub fn mark_as_handed_over() {
+  now = Clock.now()
+  @slot.change(saved => saved.caterer.confirm(now))
 }
 
 pub fn backup() -> Text { json.encode(@slot.value) }

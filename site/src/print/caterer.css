@@ -26,6 +26,10 @@ text { fill: #000; font: 700 28px var(--font-sans); text-anchor: middle; }
   break-inside: avoid;
 }
 
+.change { padding: 1mm 0; border-bottom: 1px dotted #999; break-inside: avoid; }
+.change .line { border-bottom: none; }
+.state { flex: 0 0 11mm; }
+.place { flex: 0 0 min(36mm, 25%); }
 .number { flex: 0 0 6mm; }
 .details { display: flex; flex: 1; flex-wrap: wrap; align-items: baseline; gap: 0 3mm; min-width: 0; }
 .who { flex: 0 1 46mm; }

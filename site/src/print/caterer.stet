@@ -1,6 +1,7 @@
 // The caterer's printouts. Like the rest of the sheet, they can read only what they're handed.
 import ../rules/catering { Heading, Line, Order, Overview, Section }
 import ../rules/dishes { not_chosen }
+import ../rules/handover { Changes }
 import ../rules/tables { Table, chair_radius }
 import ../table_top { TableTop }
 
@@ -74,6 +75,44 @@ view Drawing(table: Table) {
       </g>
     }
   </svg>
+}
+
+pub view CaterersChanges(changes: Changes) {
+  <div class="caterer">
+    if not changes.lines.is_empty() { <p class="title">"Guests"</p> }
+    for change in changes.lines {
+      <div class="change">
+        if change.was is some(line) {
+          <ChangedLine line={line} state={if change.now is none { "Gone" } else { "Was" }}/>
+        }
+        if change.now is some(line) {
+          <ChangedLine line={line} state={if change.was is none { "New" } else { "Now" }}/>
+        }
+      </div>
+    }
+    <div class="part">
+      <p class="title">"Totals"</p>
+      if changes.totals.is_empty() { <p class="line">"No total has changed."</p> }
+      for change in changes.totals {
+        <p class="line">
+          <span>
+            "{change.heading.label()}: was {figure(change.was)}, now " <b>{figure(change.now)}</b>
+          </span>
+        </p>
+      }
+    </div>
+  </div>
+}
+
+fn figure(total: Int?) -> Text { total.map(it => "{it}") else "not on the menu" }
+
+view ChangedLine(line: Line, state: Str) {
+  <GuestLine line={line}>
+    <b class="state">{state}</b>
+    <span class="place">
+      {line.place.map(it => "{it.table}, chair {it.chair}") else "Not yet seated"}
+    </span>
+  </GuestLine>
 }
 
 // `children` go before the name, to say where the guest is.

@@ -1,5 +1,5 @@
-import test_tabs { BrowserTab, css }
-import ../helpers { open_with }
+import test_tabs { BrowserTab, css, open_tab }
+import ../helpers { chair_of, change_detail, hand_over, open_with }
 import ../rules/sketch { dinner, sketch, table_named }
 import ../rules/tables { Shape }
 import ../rules/wedding { Wedding }
@@ -73,4 +73,102 @@ test "a table's drawing faces as on the plan, with its chairs numbered clockwise
   for at in 1..5 {
     expect chairs[at - 1].0 * chairs[at].1 > chairs[at - 1].1 * chairs[at].0
   }
+}
+
+fn changes_shown(tab: BrowserTab) -> List<Text> {
+  choose(tab, "Changes for the caterer")
+  tab.texts(css(".line"))
+}
+
+fn has_nothing_to_print(tab: BrowserTab, why: Str) -> Bool {
+  changes_shown(tab) == [] and tab.has_text(css(".nothing"), why) and tab.is_disabled("Print this")
+}
+
+test "the caterer is told who is new, who has changed and who is gone, and Undo can't take it back" {
+  set_time_limit(120s)
+  tab = open_with(dinner())
+  expect has_nothing_to_print(tab, "Nothing has been handed to the caterer yet.")
+  hand_over(tab, "Caterer's sheet")
+  change_detail(tab, "Bo Ray", "Reply", "Can't come")
+  change_detail(tab, "Di Orr", "Reply", "Coming")
+  for label in ["Seating", "Seat Di Orr", "Empty, Elm chair 1"] { tab.click(label) }
+  change_detail(tab, "Bea Ray", "Dish", "Risotto")
+  expect changes_shown(tab) == [
+    "New Elm, chair 1 Di Orr Beef",
+    "Was Elm, chair 3 Bea Ray Not chosen",
+    "Now Elm, chair 3 Bea Ray Risotto",
+    "Gone Elm, chair 1 Bo Ray Beef",
+    "Risotto: was 2, now 3",
+    "Not chosen: was 1, now 0",
+  ]
+
+  expect tab.is_visible("3 guests and 2 totals changed")
+  hand_over(tab, "Changes for the caterer")
+  expect has_nothing_to_print(tab, "Nothing has changed")
+  tab.click("Undo")
+  expect changes_shown(tab) == [
+    "Was Elm, chair 3 Bea Ray Risotto",
+    "Now Elm, chair 3 Bea Ray Not chosen",
+    "Risotto: was 3, now 2",
+    "Not chosen: was 0, now 1",
+  ]
+}
+
+fn trade_chairs(tab: BrowserTab) {
+  for target in ["Seating", chair_of("Ada"), "Move only Ada", chair_of("Abe")] { tab.click(target) }
+}
+
+test "trading chairs changes whole lines, notes and all, until they're traded back" {
+  set_time_limit(120s)
+  tab = open_with(dinner())
+  hand_over(tab, "Caterer's sheet")
+  trade_chairs(tab)
+  expect changes_shown(tab) == [
+    "Was Oak, chair 2 Abe Lee Risotto",
+    "Now Oak, chair 1 Abe Lee Risotto",
+    "Was Oak, chair 1 Ada Lee Beef No nuts",
+    "Now Oak, chair 2 Ada Lee Beef No nuts",
+    "Was Oak, chair 2 Amy Lee (baby) No egg",
+    "Now Oak, chair 1 Amy Lee (baby) No egg",
+    "No total has changed.",
+  ]
+
+  trade_chairs(tab)
+  expect has_nothing_to_print(tab, "Nothing has changed")
+}
+
+test "the caterer's question and the cards' are answered separately, in any tab" {
+  set_time_limit(120s)
+  tab = open_with(dinner())
+  for label in ["Print", "All place cards", "Print this", "Caterer's sheet", "Print this"] {
+    tab.click(label)
+  }
+
+  other = open_tab("/")
+  other.click("Print")
+  other.click("No, it wasn't")
+  expect not tab.is_visible("Yes, handed over")
+  tab.click("Print this")
+  other.click("Yes, mark as printed")
+  expect has_nothing_to_print(tab, "Nothing has been handed") and tab.is_visible("Yes, handed over")
+}
+
+test "the browser's own Print asks too, unless there was nothing to print" {
+  set_time_limit(120s)
+  tab = open_with(dinner())
+  for (choice, is_asked) in [("Changes for the caterer", false), ("Caterer's sheet", true)] {
+    choose(tab, choice)
+    tab.set_printing(true)
+    tab.set_printing(false)
+    expect tab.is_visible("Yes, handed over") == is_asked
+  }
+}
+
+test "a new wedding has no record and no question" {
+  set_time_limit(120s)
+  tab = open_tab("/")
+  hand_over(tab, "Caterer's sheet")
+  for label in ["Print this", "Start your own", "Start"] { tab.click(label) }
+  expect has_nothing_to_print(tab, "Nothing has been handed")
+    and not tab.is_visible("Yes, handed over")
 }

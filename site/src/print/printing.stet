@@ -1,5 +1,7 @@
-// The screen for choosing what to print, and for keeping track of the cards that have been printed.
+// The screen for choosing what to print, and for keeping track of what has been printed.
 import icons { Icon }
+import ../rules/catering
+import ../rules/handover
 import ../rules/paper
 import ../rules/printout { Choice }
 import ../store
@@ -7,14 +9,15 @@ import ./sheet { Sheet }
 
 var choice = Choice.seating_list
 
-pub live chosen = printout.of(store.wedding, store.printed, @choice)
+pub live chosen = printout.of(store.wedding, store.printed, store.caterer.handed, @choice)
 live changed = paper.changed_cards(store.plan, store.printed)
 live outdated = paper.outdated_cards(store.plan, store.printed)
 
 live is_blank = match @chosen.content {
   :list(_, entries) => entries.is_empty()
   :cards(cards) => cards.is_empty()
-  :overview(_, _) => false
+  :overview(_, _) | :changes(_, _, _) => false
+  :no_changes => true
 }
 
 // The browser's own Print command prints the same sheet as the button does.
@@ -27,6 +30,7 @@ task notice_printing {
 
 fn note_sent() {
   if @chosen.content is :cards(cards) { store.set_sent(cards) }
+  if @chosen.order() is some(order) { store.set_sent_to_caterer(order) }
 }
 
 fn print() {
@@ -70,10 +74,25 @@ fn summary(option: Choice) -> Text {
     :changed_cards => "{@changed.size.with_noun("card", "cards")} not yet printed"
     :all_cards => "{store.plan.seats.size.with_noun("card", "cards")}, to cut and fold"
     :caterers_sheet => "Dishes and dietary notes, table by table"
+    :caterers_changes => changes_summary()
   }
 }
 
+fn changes_summary() -> Text {
+  handed = store.caterer.handed else return "Nothing handed over yet"
+  changes = handover.changes(handed, catering.order(store.plan))
+  "{changes.lines.size.with_noun("guest", "guests")} and {changes.totals.size.with_noun("total", "totals")} changed"
+}
+
 fn why_blank() -> Text {
+  if @choice == :caterers_changes {
+    return if store.caterer.handed is none {
+      "Nothing has been handed to the caterer yet. Print the caterer's sheet first."
+    } else {
+      "Nothing has changed since the caterer's last printout was handed over."
+    }
+  }
+
   if @choice == :seating_list { return "Nobody has said that they're coming yet." }
   if store.plan.seats.is_empty() {
     "Nobody has a chair yet."
@@ -93,6 +112,19 @@ view Reminders() {
           "Yes, mark as printed"
         </button>
         <button class="ghost small" on.click={store.set_sent([])}>"No"</button>
+      </div>
+    </div>
+  }
+  if store.caterer.sent is not none {
+    <div class="card stack" role="status">
+      <p>"Was the caterer's printout handed over?"</p>
+      <div class="row">
+        <button class="primary small" on.click={store.mark_as_handed_over()}>
+          "Yes, handed over"
+        </button>
+        <button class="ghost small" on.click={store.set_sent_to_caterer(none)}>
+          "No, it wasn't"
+        </button>
       </div>
     </div>
   }

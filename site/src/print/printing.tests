@@ -1,6 +1,6 @@
 import test_tabs { BrowserTab, css, open_tab }
 import ../helpers {
-  add_dish, back_up, chair_of, change_detail, open_backup, open_with, rename_dish,
+  add_dish, back_up, chair_of, change_detail, hand_over, open_backup, open_with, rename_dish,
   save_before_meals,
 }
 import ../rules/sketch { dinner, id_of, sketch }
@@ -34,6 +34,7 @@ test "the list is alphabetical, and has babies and the unseated" {
     "3 cards not yet printed",
     "3 cards, to cut and fold",
     "Dishes and dietary notes, table by table",
+    "Nothing handed over yet",
   ]
   expect tab.is_visible("1 guest is still unseated.")
 }
@@ -202,6 +203,10 @@ test "the browser's own Print gives only the sheet, whatever is on the screen" {
 // What each choice puts on paper, while the Seating screen shows the flags and their notes.
 fn every_printing(wedding: Wedding) -> List<List<Text>> {
   tab = open_with(wedding)
+
+  // This gives the caterer a change.
+  hand_over(tab, "Caterer's sheet")
+  change_detail(tab, "Ada", "Last name", "Lee")
   printings = Choice.all.map(choice => {
     tab.click("Print")
     tab.click(choice.label)

@@ -1,7 +1,7 @@
 // What goes on paper. It's drawn from a Printout alone, since package.stet lets it read no more.
 import ../rules/paper { Card, Entry }
 import ../rules/printout { Printout }
-import ./caterer { CaterersSheet }
+import ./caterer { CaterersChanges, CaterersSheet }
 
 // This is all that the print styles leave showing, whichever screen is open.
 pub view OnPaper(printout: Printout) {
@@ -19,6 +19,11 @@ pub view Sheet(printout: Printout) {
         <Header couple={couple} greeting="Caterer's sheet"/>
         <CaterersSheet overview={overview}/>
       }
+      :changes(couple, changes, _) => {
+        <Header couple={couple} greeting="Changes for the caterer"/>
+        <CaterersChanges changes={changes}/>
+      }
+      :no_changes => {}
     }
   </div>
 }

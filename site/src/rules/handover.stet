@@ -1,6 +1,30 @@
 // What the caterer was last given, and what has changed since.
+import json { Json }
 import ./catering { Heading, Line, Order, Place }
 import ./guests { Age, GuestId }
+import ./paper
+
+pub data Handover is Json {
+  handed: Order? = none,
+  changed_at: Moment? = none,
+  // What was last sent to the printer. The caterer has it only when the person says so.
+  sent: Order? = none,
+}
+
+// A record with nothing ever handed over is oldest.
+pub fn Handover.is_newer_than(self, other: Handover) -> Bool {
+  mine = @changed_at else return false
+  other.changed_at is not some(theirs) or mine > theirs
+}
+
+pub fn Handover.confirm(edit self, now: Moment) {
+  claim if (old @sent) is none { self == old self } else { @handed == old @sent and @is_newer_than(old self) }
+  claim @sent is none
+
+  if @sent is none { return }
+  @handed = @sent.take()
+  @changed_at = paper.time_of_change(@changed_at, now)
+}
 
 // `was` is none for a guest who is new, and `now` for one who is gone.
 pub data LineChange { key guest: GuestId, was: Line?, now: Line? }

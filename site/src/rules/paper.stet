@@ -157,13 +157,11 @@ pub fn Printed.is_newer_than(self, other: Printed) -> Bool {
 fn Printed.has_cards(self) -> Bool { not @latest.is_empty() or not @replaced.is_empty() }
 
 // A change is later than the one before it, even if that was made by a clock that runs fast.
-fn Printed.note_change(edit self, now: Moment) {
-  @changed_at = if @changed_at is some(last) and last >= now {
-    Moment.from_ms(last.ms() + 1)
-  } else {
-    now
-  }
+pub fn time_of_change(last_change: Moment?, now: Moment) -> Moment {
+  if last_change is some(last) and last >= now { Moment.from_ms(last.ms() + 1) } else { now }
 }
+
+fn Printed.note_change(edit self, now: Moment) { @changed_at = time_of_change(@changed_at, now) }
 
 // The cards that are new, or that would now say something else.
 pub fn changed_cards(plan: Plan, printed: Printed) -> List<Card> {

@@ -1,5 +1,6 @@
 // The one value that the printed page is drawn from.
-import ./catering { Overview }
+import ./catering { Order, Overview }
+import ./handover { Changes }
 import ./paper { Card, Entry, Printed }
 import ./wedding { Wedding }
 
@@ -8,30 +9,48 @@ pub table Choice | label: Str {
   changed_cards  | "Changed place cards"
   all_cards      | "All place cards"
   caterers_sheet | "Caterer's sheet"
+  caterers_changes | "Changes for the caterer"
 }
 
 pub type Content =
   | list(couple: Text, entries: List<Entry>)
   | cards(List<Card>)
   | overview(couple: Text, overview: Overview)
+  | changes(couple: Text, changes: Changes, today: Order)
+  | no_changes
 
 // Only `of` can make one, so no screen can hand the sheet words of its own.
 pub type Printout { pub readonly content: Content }
 
-pub fn of(wedding: Wedding, printed: Printed, choice: Choice) -> Printout {
+pub fn of(wedding: Wedding, printed: Printed, handed: Order?, choice: Choice) -> Printout {
   content: Content = match choice {
     :seating_list => :list(wedding.couple, paper.seating_list(wedding.plan))
     :changed_cards => :cards(paper.changed_cards(wedding.plan, printed))
     :all_cards => :cards(paper.cards(wedding.plan))
     :caterers_sheet => :overview(wedding.couple, catering.overview(wedding.plan))
+    :caterers_changes => changes_since(handed, wedding.couple, catering.order(wedding.plan))
   }
 
   Printout { content }
 }
 
+fn changes_since(handed: Order?, couple: Text, today: Order) -> Content {
+  changes = handover.changes(handed else return :no_changes, today)
+  if changes.is_empty() { :no_changes } else { :changes(couple, changes, today) }
+}
+
+// The lines and totals that the caterer would have, once they were handed this.
+pub fn Printout.order(self) -> Order? {
+  match @content {
+    :overview(_, overview) => overview.order
+    :changes(_, _, today) => today
+    :list(_, _) | :cards(_) | :no_changes => none
+  }
+}
+
 // A printout is the same whoever is feuding, and whatever their notes say, so it can't reveal them.
 // The claim names what may be printed, so that it also covers any field that a Wedding gains.
-pub proof fn feuds_leave_no_trace(wedding: Wedding, printed: Printed, choice: Choice) {
-  claim of(wedding, printed, choice)
-    == of(Wedding { couple: wedding.couple, plan: wedding.plan }, printed, choice)
+pub proof fn feuds_leave_no_trace(wedding: Wedding, printed: Printed, handed: Order?, choice: Choice) {
+  claim of(wedding, printed, handed, choice)
+    == of(Wedding { couple: wedding.couple, plan: wedding.plan }, printed, handed, choice)
 }
