@@ -123,19 +123,28 @@ pub fn restore(text: Str) -> Bool {
   true
 }
 
-// A backup can't unprint a card any more than Undo can, or take one back out of the bin.
+// A backup can't unprint a card any more than Undo can, take one back out of the bin, or make the
+// caterer forget what they were told.
 fn Saved.replace_with(edit self, backup: Saved) {
-  claim self == backup or self == Saved { ..backup, printed: old @printed, sent: old @sent }
+  claim self == Saved { ..backup, printed: @printed, sent: @sent, caterer: @caterer }
+
+  // Each record is one of the two, with its own question.
+  claim (@printed == backup.printed and @sent == backup.sent)
+    or (@printed == old @printed and @sent == old @sent)
+  claim @caterer == backup.caterer or @caterer == old @caterer
   claim if (old @wedding).couple == backup.wedding.couple {
     not (old @printed).is_newer_than(@printed) and not backup.printed.is_newer_than(@printed)
   }
 
-  is_same_couple = unicode.name_key(@wedding.couple) == unicode.name_key(backup.wedding.couple)
-  self = if is_same_couple and not backup.printed.is_newer_than(@printed) {
-    Saved { ..backup, printed: copy @printed, sent: copy @sent }
-  } else {
-    backup
+  claim if (old @wedding).couple == backup.wedding.couple {
+    not (old @caterer).is_newer_than(@caterer) and not backup.caterer.is_newer_than(@caterer)
   }
+
+  is_same_couple = unicode.name_key(@wedding.couple) == unicode.name_key(backup.wedding.couple)
+  was = replace(edit self, backup)
+  if not is_same_couple { return }
+  if not backup.printed.is_newer_than(was.printed) { (@printed, @sent) = (was.printed, was.sent) }
+  if not backup.caterer.is_newer_than(was.caterer) { @caterer = was.caterer }
 }
 
 pub fn start(wedding: Wedding) {

@@ -1,5 +1,6 @@
 import test_tabs { BrowserTab, css, open_tab, wait }
 import ./helpers { large_wedding, open_with, save_before_meals }
+import ./rules/catering
 import ./rules/circles { Circle }
 import ./rules/guests { Guest, HouseholdId }
 import ./rules/paper
@@ -199,6 +200,45 @@ test "a backup replaces everything but a record of the same couple's cards that'
       tab.type(css("input[type=file]"), "it.json")
       kept = if couple != "Nora & Theo" and open_rank >= backup_rank { open } else { backup }
       expect saved_in(tab) == Saved { ..backup, printed: kept.printed, sent: kept.sent }
+    }
+  }
+}
+
+// Every kind of record of what the caterer has, each with its rank by age.
+fn handovers() -> List<(Int, Handover)> {
+  (first, second) = (catering.order(sketch(["Ada"]).plan), catering.order(sketch(["Bo"]).plan))
+  var once = Handover { sent: first }
+  once.confirm(Moment.from_seconds(60))
+
+  // This one's clock is behind.
+  var twice = Handover { ..once, sent: second }
+  twice.confirm(Moment.from_seconds(0))
+  [
+    (0, Handover {}),
+    (0, Handover { sent: first }),
+    (1, once),
+    (1, Handover { ..once, sent: second }),
+    (2, twice),
+  ]
+}
+
+test "the caterer's record is kept by the same rule, whichever record of cards is newer" {
+  couple = each("Sam & Alex", "SAM & ALEX", "Nora & Theo")
+  marked = Printed { changed_at: Moment.from_seconds(30) }
+  (open_cards, backup_cards) = each((marked, Printed {}), (Printed {}, marked))
+  for (open_rank, open) in handovers() {
+    for (backup_rank, caterer) in handovers() {
+      var saved = Saved {
+        wedding: Wedding { couple: "Sam & Alex" },
+        printed: open_cards,
+        caterer: open,
+      }
+
+      backup = Saved { wedding: Wedding { couple }, printed: backup_cards, caterer }
+      saved.replace_with(read_saved(json.encode(backup)) else panic("it can't be read"))
+      is_same = couple != "Nora & Theo"
+      expect saved.caterer == if is_same and open_rank >= backup_rank { open } else { caterer }
+      expect saved.printed == if is_same { marked } else { backup_cards }
     }
   }
 }

@@ -1,5 +1,5 @@
 import test_tabs { BrowserTab, css, open_tab }
-import ../helpers { chair_of, change_detail, hand_over, open_with }
+import ../helpers { back_up, chair_of, change_detail, hand_over, open_backup, open_with }
 import ../rules/sketch { dinner, sketch, table_named }
 import ../rules/tables { Shape }
 import ../rules/wedding { Wedding }
@@ -135,6 +135,31 @@ test "trading chairs changes whole lines, notes and all, until they're traded ba
 
   trade_chairs(tab)
   expect has_nothing_to_print(tab, "Nothing has changed")
+}
+
+test "yes records the sheet as it was printed, after a reload, and an older backup doesn't undo it" {
+  set_time_limit(120s)
+  tab = open_with(dinner())
+  backup = back_up(tab)
+  choose(tab, "Caterer's sheet")
+  tab.click("Print this")
+  change_detail(tab, "Ada Lee", "Dietary note", "No nuts or sesame")
+  tab.reload()
+  choose(tab, "Yes, handed over")
+  expect changes_shown(tab) == [
+    "Was Oak, chair 1 Ada Lee Beef No nuts",
+    "Now Oak, chair 1 Ada Lee Beef No nuts or sesame",
+    "No total has changed.",
+  ]
+
+  expect tab.is_visible("5 cards not yet printed")
+  hand_over(tab, "Changes for the caterer")
+  open_backup(tab, backup)
+  expect changes_shown(tab) == [
+    "Was Oak, chair 1 Ada Lee Beef No nuts or sesame",
+    "Now Oak, chair 1 Ada Lee Beef No nuts",
+    "No total has changed.",
+  ]
 }
 
 test "the caterer's question and the cards' are answered separately, in any tab" {
