@@ -197,3 +197,23 @@ test "a new wedding has no record and no question" {
   expect has_nothing_to_print(tab, "Nothing has been handed")
     and not tab.is_visible("Yes, handed over")
 }
+
+test "a note of 300 characters stays within the page and its frame, on paper and on a phone" {
+  set_time_limit(120s)
+  tab = open_with(dinner())
+  hand_over(tab, "Caterer's sheet")
+  change_detail(tab, "Bea Ray", "Dietary note", each("No nut oil. ".repeat(25), "W".repeat(300)))
+  for choice in ["Caterer's sheet", "Changes for the caterer"] {
+    choose(tab, choice)
+
+    // The first is the width of A4, less its margins.
+    for (width, is_on_paper) in [(688, true), (360, false)] {
+      tab.resize(width, 740)
+      tab.set_printing(is_on_paper)
+      expect not tab.overflows_horizontally(css("html, .caterer, .line, .diet"))
+      frames = tab.bounding_boxes(css(".diet"))
+      expect frames.all(it => it.x >= 0.0 and it.x + it.width <= F64(width))
+      expect frames.any(it => it.height > 50.0)
+    }
+  }
+}

@@ -201,19 +201,22 @@ test "the browser's own Print gives only the sheet, whatever is on the screen" {
 }
 
 // What each choice puts on paper, while the Seating screen shows the flags and their notes.
+fn printings_in(tab: BrowserTab) -> List<List<Text>> {
+  Choice.all.map(choice => {
+    tab.click("Print")
+    tab.click(choice.label)
+    tab.click("Seating")
+    on_paper(tab)
+  })
+}
+
 fn every_printing(wedding: Wedding) -> List<List<Text>> {
   tab = open_with(wedding)
 
   // This gives the caterer a change.
   hand_over(tab, "Caterer's sheet")
   change_detail(tab, "Ada", "Last name", "Lee")
-  printings = Choice.all.map(choice => {
-    tab.click("Print")
-    tab.click(choice.label)
-    tab.click("Seating")
-    on_paper(tab)
-  })
-
+  printings = printings_in(tab)
   tab.close()
   printings
 }
@@ -233,4 +236,29 @@ test "the paper is the same with feuds as without, whichever sheet is chosen" {
   printings = every_printing(calm)
   expect printings.all(text => text[0].contains("Ada"))
   expect every_printing(feuding) == printings
+}
+
+test "a long dietary note is whole on the caterer's printouts alone, and a feud changes none" {
+  set_time_limit(120s)
+  note = each("No nut oil. ".repeat(24) + "Ask Bea too.", "x".repeat(300))
+  tab = open_with(dinner())
+  hand_over(tab, "Caterer's sheet")
+  change_detail(tab, "Bea Ray", "Dietary note", note)
+  printings = printings_in(tab)
+  expect note.size == 300
+  for secret in [note, "No nuts"] {
+    expect printings[..3].all(text => text[0].contains("Bea") and not text[0].contains(secret))
+  }
+
+  expect printings[3..].all(text => text[0].contains(note))
+
+  tab.click("Friends & feuds")
+  for (field, name) in [("#ones", "Ada"), ("#others", "Bo")] {
+    tab.type(css(field), name)
+    tab.press("enter")
+  }
+
+  tab.type("A note to yourselves", "The will")
+  tab.click("Keep them apart")
+  expect tab.has_text(css(".screen"), "The will") and printings_in(tab) == printings
 }

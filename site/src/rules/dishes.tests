@@ -1,7 +1,10 @@
 import json
+import ./concerns
 import ./plan { Plan, Refusal }
-import ./sketch { cancel, change, dinner, dish_named, id_of, rows_of }
+import ./sketch { DrawnDinner, cancel, change, dinner, dish_named, id_of, rows_of }
+import ./suggestions
 import ./wedding { Wedding }
+import ./welcome
 
 fn names(plan: Plan) -> List<Text> { plan.menu.values().map(dish => Text(dish.name)) }
 
@@ -48,4 +51,18 @@ test "a saved plan isn't loaded if a dish breaks a rule" {
   expect json.try_decode<Plan>(saved) == dinner().plan
   expect json.try_decode<Plan>(saved.replace(`"child"`, `"adult"`)) is none
   expect json.try_decode<Plan>(saved.replace("Risotto", "beef")) is none
+}
+
+// The flags, and the seats after each repair of the first, and after Seat all.
+fn advice_for(wedding: Wedding) -> (List<concerns.Concern>, List<List<Text>>) {
+  flags = concerns.outstanding(wedding)
+  offers = flags.first_items(1).flat_map(flag => suggestions.for_concern(wedding, flag))
+  repairs = offers.map(it => copy it.repair) + [welcome.seat_everyone(wedding)].filter_map(it => it)
+  (flags, repairs.map(repair => rows_of(repair.after)))
+}
+
+test "dishes and notes change no seat, flag or repair" (drawn: DrawnDinner) {
+  (with_meals, without) = (drawn.wedding(), drawn.seating.wedding())
+  expect with_meals.plan.seats == without.plan.seats
+    and advice_for(with_meals) == advice_for(without)
 }

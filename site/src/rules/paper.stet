@@ -234,3 +234,21 @@ pub fn printing_the_changes_is_enough(plan: Plan, take printed: Printed, now: Mo
   printed.add(changed_cards(plan, printed), now)
   changed_cards(plan, printed).is_empty()
 }
+
+// The list and the cards are the same whatever the dietary notes say, so they can't reveal one.
+pub proof fn dietary_notes_leave_no_trace(one: Plan, other: Plan, printed: Printed) {
+  require differ_only_in_notes(one, other)
+  claim seating_list(one) == seating_list(other)
+  claim cards(one) == cards(other) and changed_cards(one, printed) == changed_cards(other, printed)
+}
+
+spec fn differ_only_in_notes(one: Plan, other: Plan) -> Bool {
+  identical(one.tables, other.tables)
+    and identical(one.seats, other.seats)
+    and identical(one.menu, other.menu)
+    and one.guests.keys() == other.guests.keys()
+    and every id, guest in one.guests {
+      other.guests.get(id) is some(twin)
+        and twin == Guest { ..guest, dietary_note: twin.dietary_note }
+    }
+}
