@@ -33,7 +33,7 @@ text { fill: #000; font: 700 28px var(--font-sans); text-anchor: middle; }
 .number { flex: 0 0 6mm; }
 .details { display: flex; flex: 1; flex-wrap: wrap; align-items: baseline; gap: 0 3mm; min-width: 0; }
 .who { flex: 0 1 46mm; }
-.meal { flex: 0 1 28mm; }
+.meal { min-width: min(28mm, 100%); }
 
 /* Printers leave out backgrounds, so a note stands out by its frame and its weight. */
 .diet { padding: 0 1.5mm; border: 1.5pt solid #000; white-space: pre-wrap; }
