@@ -44,7 +44,7 @@ pub data Overview { order: Order, awaited: Int, sections: List<Section>, unseate
 pub fn order(plan: Plan) -> Order {
   claim is_true_order(plan, result)
 
-  lines = Map.of(paper.seating_list(plan), entry => (entry.guest, line_for(plan, entry.guest)))
+  lines = lines_of(plan)
   headings = dish_headings(plan) + Age.all.map(age => Heading.age(age))
   Order { lines, totals: add_up(headings, lines.values()) }
 }
@@ -99,6 +99,13 @@ spec fn is_chair_of(plan: Plan, id: GuestId, place: Place?) -> Bool {
   place is some(it) and it.table == plan.tables[seat.table].name and it.chair == seat.chair + 1
 }
 
+fn lines_of(plan: Plan) -> Map<GuestId, Line> {
+  claim every id: GuestId { result.has(id) == is_coming(plan, id) }
+  claim every id, line in result { is_true_line(plan, id, line) }
+
+  Map.of(paper.seating_list(plan), entry => (entry.guest, line_for(plan, entry.guest)))
+}
+
 fn line_for(plan: Plan, id: GuestId) -> Line {
   claim if is_coming(plan, id) { is_true_line(plan, id, result) }
 
@@ -117,10 +124,17 @@ fn line_for(plan: Plan, id: GuestId) -> Line {
 fn seat_of(plan: Plan, id: GuestId) -> Seat? { plan.seats.get(try parties.sitter(plan, id)) }
 
 fn dish_headings(plan: Plan) -> List<Heading> {
+  claim every heading: Heading {
+    result.has(heading) == (heading is not :age(_) and is_listed(plan, heading))
+  }
+
   plan.menu.values().map(dish => Heading.dish(dish.name)) + [Heading.not_chosen]
 }
 
 fn add_up(headings: [Heading], lines: [Line]) -> Map<Heading, Int> {
+  claim every heading: Heading { result.has(heading) == headings.has(heading) }
+  claim every heading, total in result { total == sum_of(heading, lines) }
+
   Map.of(headings, heading => (heading, lines.count(line => line.comes_under(heading))))
 }
 
@@ -142,10 +156,25 @@ pub fn overview(plan: Plan) -> Overview {
   claim every section in result.sections { is_true_section(plan, result.order, section) }
   claim are_those_at(plan, none, result.unseated)
 
+  // So nobody who is coming goes without a plate, and nobody else is cooked for.
+  claim every id: GuestId {
+    is_coming(plan, id)
+      == (result.unseated.has(id) or any section in result.sections { section.guests.has(id) })
+  }
+
   whole = order(plan)
   found = Map.of(whole.lines.keys(), id => (id, parties.whereabouts(plan, id)))
+  prove every id: GuestId { found.has(id) == is_coming(plan, id) }
+  prove every id, table in found { table == parties.whereabouts(plan, id) }
+  sections = plan.tables.keys().map(id => section_for(plan, whole, id, found_at(found, id)))
+  prove every _, table in found { table is not some(it) or plan.tables.has(it) }
+  prove every table, _ in plan.tables {
+    any section in sections { section.id == table }
+  }
+
+  prove every section in sections { are_those_at(plan, section.id, section.guests) }
   Overview {
-    sections: plan.tables.keys().map(id => section_for(plan, whole, id, found_at(found, id))),
+    sections,
     unseated: found_at(found, none),
     awaited: plan.guests.values().count(guest => guest.reply == :awaited),
     order: whole,
@@ -172,11 +201,21 @@ spec fn are_those_at(plan: Plan, table: TableId?, ids: [GuestId]) -> Bool {
 }
 
 fn found_at(found: Map<GuestId, TableId?>, table: TableId?) -> List<GuestId> {
+  claim result.all_distinct(id => id)
+    and every id: GuestId { result.has(id) == (found.has(id) and found[id] == table) }
+
   found.keys().filter(id => found[id] == table)
 }
 
 fn section_for(plan: Plan, whole: Order, id: TableId, ids: [GuestId]) -> Section {
+  proved require are_those_at(plan, id, ids)
+  claim result.id == id and is_true_section(plan, whole, result)
+
   guests = ids.sorted_by(guest => (whole.lines[guest].chair(), whole.lines[guest].age == :baby))
+  prove is_permutation(guests, ids)
+  proof permutation_distinct(guests, ids, guest => guest)
+  prove guests.all_distinct(guest => guest)
+  prove every guest: GuestId { guests.has(guest) == ids.has(guest) }
   counts = add_up(dish_headings(plan), guests.map(guest => whole.lines[guest]))
   Section { id, table: plan.tables[id], guests, counts: counts.filter((_, count) => count > 0) }
 }

@@ -18,7 +18,12 @@ pub fn Handover.is_newer_than(self, other: Handover) -> Bool {
 }
 
 pub fn Handover.confirm(edit self, now: Moment) {
-  claim if (old @sent) is none { self == old self } else { @handed == old @sent and @is_newer_than(old self) }
+  claim if (old @sent) is none {
+    self == old self
+  } else {
+    @handed == old @sent and @is_newer_than(old self)
+  }
+
   claim @sent is none
 
   if @sent is none { return }
@@ -73,14 +78,31 @@ fn changed_lines(handed: Order, today: Order) -> List<LineChange> {
     change.was == handed.lines.get(change.guest) and change.now == today.lines.get(change.guest)
   }
 
-  (today.lines.keys() + handed.lines.keys().filter(id => not today.lines.has(id)))
+  ids = keys_of_either(today.lines, handed.lines)
     .filter(id => not read_alike(handed.lines.get(id), today.lines.get(id)))
-    .map(id => LineChange { guest: id, was: handed.lines.get(id), now: today.lines.get(id) })
-    .sorted_by(change => (change.sort_key(), Int(change.guest)))
+  listed =
+    ids.map(id => LineChange { guest: id, was: handed.lines.get(id), now: today.lines.get(id) })
+  prove ids.all_distinct(id => id)
+  prove listed.all_distinct(change => change.guest)
+  prove every id in ids {
+    any change in listed { change.guest == id }
+  }
+
+  listed.sorted_by(change => (change.sort_key(), Int(change.guest)))
+}
+
+fn keys_of_either<K: Key + Copy, V>(first: Map<K, V>, second: Map<K, V>) -> List<K> {
+  claim result.all_distinct(key => key)
+  claim every key in result { first.has(key) or second.has(key) }
+  claim (every key, _ in first { result.has(key) }) and every key, _ in second { result.has(key) }
+
+  first.keys() + second.keys().filter(key => not first.has(key))
 }
 
 // Parting "Mary Anne Lee" at another space moves her in the list, but her line reads the same.
 fn read_alike(was: Line?, now: Line?) -> Bool {
+  claim result == (reading(was) == reading(now))
+
   was.map(it => Line { ..it, sort_key: "" }) == now.map(it => Line { ..it, sort_key: "" })
 }
 
@@ -100,12 +122,15 @@ fn changed_totals(handed: Order, today: Order) -> List<TotalChange> {
       and change.now == today.totals.get(change.heading)
   }
 
-  (today.totals.keys() + handed.totals.keys().filter(heading => not today.totals.has(heading)))
+  headings = keys_of_either(today.totals, handed.totals)
     .filter(heading => handed.totals.get(heading) != today.totals.get(heading))
-    .map(heading => TotalChange {
-      heading,
-      was: handed.totals.get(heading),
-      now: today.totals.get(heading),
-    })
-    .sorted_by(change => change.heading is not :dish(_))
+  listed = headings.map(heading => TotalChange {
+    heading,
+    was: handed.totals.get(heading),
+    now: today.totals.get(heading),
+  })
+
+  prove headings.all_distinct(heading => heading)
+  prove listed.all_distinct(change => change.heading)
+  listed.sorted_by(change => change.heading is not :dish(_))
 }

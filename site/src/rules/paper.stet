@@ -21,8 +21,12 @@ pub fn seating_list(plan: Plan) -> List<Entry> {
   )
   claim every line in result { is_true_line(plan, line) }
   claim every i in 1..result.size { result[i - 1].sort_key <= result[i].sort_key }
+  claim every id in attending(plan) { entry(plan, id) returns _ }
 
-  var entries = attending(plan).map(id => entry(plan, id))
+  in_order(attending(plan).map(id => entry(plan, id)))
+}
+
+fn in_order(take entries: List<Entry>) -> List<Entry> {
   entries.sort_by(it => it.sort_key[..])
   entries
 }
@@ -238,8 +242,57 @@ pub fn printing_the_changes_is_enough(plan: Plan, take printed: Printed, now: Mo
 // The list and the cards are the same whatever the dietary notes say, so they can't reveal one.
 pub proof fn dietary_notes_leave_no_trace(one: Plan, other: Plan, printed: Printed) {
   require differ_only_in_notes(one, other)
-  claim seating_list(one) == seating_list(other)
+  claim if seating_list(one) returns first and seating_list(other) returns second {
+    first == second
+  }
+
   claim cards(one) == cards(other) and changed_cards(one, printed) == changed_cards(other, printed)
+
+  filter_same(
+    one.guests.keys(),
+    id => one.guests[id].reply == :attending,
+    id => other.guests[id].reply == :attending,
+  )
+  if seating_list(one) returns first and seating_list(other) returns second {
+    prove attending(one) == attending(other)
+    prove first.size == attending(one).size and second.size == attending(other).size
+    prove every id in attending(one) { entry(one, id) returns _ }
+    prove every id in attending(other) { entry(other, id) returns _ }
+    prove every id in attending(one) { identical(entry(one, id), entry(other, id)) } by {
+      has_same_entry(one, other, id)
+    }
+
+    map_same(attending(one), id => entry(one, id), id => entry(other, id))
+  }
+}
+
+proof fn has_same_entry(one: Plan, other: Plan, id: GuestId) {
+  require differ_only_in_notes(one, other) and one.guests.has(id)
+  claim if entry(one, id) returns first and entry(other, id) returns second {
+    identical(first, second)
+  }
+
+  household = one.guests[id].household
+  filter_same(
+    one.guests.keys(),
+    it => one.guests[it].household == household,
+    it => other.guests[it].household == household,
+  )
+  prove parties.members(one, household) == parties.members(other, household)
+  filter_same(
+    parties.members(one, household),
+    it => one.guests[it].needs_chair(),
+    it => other.guests[it].needs_chair(),
+  )
+  prove parties.party(one, household) == parties.party(other, household)
+  filter_same(
+    parties.party(one, household),
+    it => one.guests[it].age == :adult,
+    it => other.guests[it].age == :adult,
+  )
+  prove parties.lap_of(one, one.guests[id]) == parties.lap_of(other, other.guests[id])
+  prove parties.whereabouts(one, id) == parties.whereabouts(other, id)
+  prove sort_key(one.guests[id]) == sort_key(other.guests[id])
 }
 
 spec fn differ_only_in_notes(one: Plan, other: Plan) -> Bool {

@@ -5,6 +5,8 @@ import ./tables { Seat, TableId }
 
 // Everyone in a household, whatever they've replied.
 pub fn members(plan: Plan, household: HouseholdId) -> List<GuestId> {
+  claim result == plan.guests.keys().filter(id => plan.guests[id].household == household)
+
   plan.guests.filter_map((id, guest) => if guest.household == household { id } else { none })
 }
 

@@ -4,11 +4,11 @@ import ./handover { Changes }
 import ./paper { Card, Entry, Printed }
 import ./wedding { Wedding }
 
-pub table Choice | label: Str {
-  seating_list   | "Seating list"
-  changed_cards  | "Changed place cards"
-  all_cards      | "All place cards"
-  caterers_sheet | "Caterer's sheet"
+pub table Choice   | label: Str {
+  seating_list     | "Seating list"
+  changed_cards    | "Changed place cards"
+  all_cards        | "All place cards"
+  caterers_sheet   | "Caterer's sheet"
   caterers_changes | "Changes for the caterer"
 }
 
@@ -23,6 +23,21 @@ pub type Content =
 pub type Printout { pub readonly content: Content }
 
 pub fn of(wedding: Wedding, printed: Printed, handed: Order?, choice: Choice) -> Printout {
+  // Whichever of the caterer's is printed, it's today's lines and totals that would be recorded.
+  claim if result.order() is some(today) { today == catering.order(wedding.plan) }
+  claim if choice == :caterers_sheet { result.order() is not none }
+
+  // The caterer can get from what they have to today's, and is never left without a change.
+  claim if choice == :caterers_changes and handed is some(record) {
+    listed = if result.content is :changes(_, changes, _) {
+      changes
+    } else {
+      Changes { lines: [], totals: [] }
+    }
+
+    handover.leads_to(record, listed, catering.order(wedding.plan))
+  }
+
   content: Content = match choice {
     :seating_list => :list(wedding.couple, paper.seating_list(wedding.plan))
     :changed_cards => :cards(paper.changed_cards(wedding.plan, printed))
@@ -50,7 +65,12 @@ pub fn Printout.order(self) -> Order? {
 
 // A printout is the same whoever is feuding, and whatever their notes say, so it can't reveal them.
 // The claim names what may be printed, so that it also covers any field that a Wedding gains.
-pub proof fn feuds_leave_no_trace(wedding: Wedding, printed: Printed, handed: Order?, choice: Choice) {
+pub proof fn feuds_leave_no_trace(
+  wedding: Wedding,
+  printed: Printed,
+  handed: Order?,
+  choice: Choice,
+) {
   claim of(wedding, printed, handed, choice)
     == of(Wedding { couple: wedding.couple, plan: wedding.plan }, printed, handed, choice)
 }

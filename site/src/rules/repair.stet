@@ -171,5 +171,12 @@ pub fn Repair.apply(self, edit plan: Plan) {
   }
 
   if plan != @before { fail Refusal.gone }
+  prove every one, _ in plan.seats {
+    every other, _ in plan.seats {
+      plan.guests[one].household != plan.guests[other].household
+        or belong_together(@before, one, other)
+    }
+  }
+
   plan = copy @after
 }
