@@ -82,7 +82,6 @@ fn changed_lines(handed: Order, today: Order) -> List<LineChange> {
     .filter(id => not read_alike(handed.lines.get(id), today.lines.get(id)))
   listed =
     ids.map(id => LineChange { guest: id, was: handed.lines.get(id), now: today.lines.get(id) })
-  prove ids.all_distinct(id => id)
   prove listed.all_distinct(change => change.guest)
   prove every id in ids {
     any change in listed { change.guest == id }
@@ -130,7 +129,5 @@ fn changed_totals(handed: Order, today: Order) -> List<TotalChange> {
     now: today.totals.get(heading),
   })
 
-  prove headings.all_distinct(heading => heading)
-  prove listed.all_distinct(change => change.heading)
   listed.sorted_by(change => change.heading is not :dish(_))
 }

@@ -23,10 +23,16 @@ pub fn seating_list(plan: Plan) -> List<Entry> {
   claim every i in 1..result.size { result[i - 1].sort_key <= result[i].sort_key }
   claim every id in attending(plan) { entry(plan, id) returns _ }
 
-  in_order(attending(plan).map(id => entry(plan, id)))
+  entries = attending(plan).map(id => entry(plan, id))
+
+  // Without this step, the first claim takes a long search.
+  prove entries.map(line => line.guest) == attending(plan)
+  in_order(entries)
 }
 
 fn in_order(take entries: List<Entry>) -> List<Entry> {
+  claim is_permutation(result.map(line => line.guest), (old entries).map(line => line.guest))
+
   entries.sort_by(it => it.sort_key[..])
   entries
 }
