@@ -91,8 +91,16 @@ pub fn step(direction: Direction) {
     :forward => @history.redo(edit restored)
   }
 
-  if has_moved { @slot.change(saved => saved.wedding = copy restored) }
+  if not has_moved { return }
+  @slot.change(saved => {
+    saved.wedding = copy restored
+    saved.retire_caterers_ids()
+  })
 }
+
+// Going back to an earlier plan frees the ids of the guests who were added since. If someone new
+// got one, the caterer would be told of a change of name, and not that one is gone and one is new.
+fn Saved.retire_caterers_ids(edit self) { @wedding.plan.retire(@caterer.guests()) }
 
 pub fn set_sent(cards: List<Card>) { @slot.change(saved => saved.sent = copy cards) }
 
@@ -118,7 +126,11 @@ pub fn backup() -> Text { json.encode(@slot.value) }
 // Returns false, and changes nothing, if the text isn't a backup.
 pub fn restore(text: Str) -> Bool {
   opened = read_saved(text) else return false
-  @slot.change(saved => saved.replace_with(opened))
+  @slot.change(saved => {
+    saved.replace_with(opened)
+    saved.retire_caterers_ids()
+  })
+
   @history.clear()
   true
 }

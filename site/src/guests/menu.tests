@@ -47,8 +47,10 @@ test "removing a dish says how many lost it, and one Undo puts it back first" {
   tab.click("Remove")
   expect toasts_shown(tab).starts_with("4 guests lost their dish.")
   expect menu_shown(tab) == ["Risotto", "Pasta (children only)"]
+  expect tab.count(css("option:checked", text: "Beef")) == 0
   tab.click("Undo")
   expect menu_shown(tab) == ["Beef", "Risotto", "Pasta (children only)"]
+  expect tab.count(css("option:checked", text: "Beef")) == 4
 }
 
 test "a dish's form doesn't take back another tab's rename, or bring back what it removed" {

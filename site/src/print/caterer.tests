@@ -162,6 +162,32 @@ test "yes records the sheet as it was printed, after a reload, and an older back
   ]
 }
 
+fn add_guest(tab: BrowserTab, name: Str) {
+  tab.click("Guests")
+  tab.click("Add a guest")
+  tab.type("First name", name)
+  tab.click("Save")
+}
+
+test "a guest who is added after Undo or a backup isn't taken for the one that it took away" {
+  set_time_limit(120s)
+  (is_undone, is_answered_first) = each((true, true), (true, false), (false, true))
+  tab = open_with(dinner())
+  backup = back_up(tab)
+  add_guest(tab, "Flo")
+  choose(tab, "Caterer's sheet")
+  tab.click("Print this")
+  if is_answered_first { tab.click("Yes, handed over") }
+  if is_undone { tab.click("Undo") } else { open_backup(tab, backup) }
+  add_guest(tab, "Zed")
+  if not is_answered_first { choose(tab, "Yes, handed over") }
+  expect changes_shown(tab) == [
+    "Gone Not yet seated Flo Not chosen",
+    "New Not yet seated Zed Not chosen",
+    "No total has changed.",
+  ]
+}
+
 test "the caterer's question and the cards' are answered separately, in any tab" {
   set_time_limit(120s)
   tab = open_with(dinner())

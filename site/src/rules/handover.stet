@@ -17,6 +17,11 @@ pub fn Handover.is_newer_than(self, other: Handover) -> Bool {
   other.changed_at is not some(theirs) or mine > theirs
 }
 
+// Everyone whom the caterer has, or may have, a line for.
+pub fn Handover.guests(self) -> List<GuestId> {
+  (@handed?.lines.keys() else []) + (@sent?.lines.keys() else [])
+}
+
 pub fn Handover.confirm(edit self, now: Moment) {
   claim if (old @sent) is none {
     self == old self

@@ -106,6 +106,14 @@ pub fn Plan.unused_household(self) -> HouseholdId {
   HouseholdId(highest + 1)
 }
 
+// No guest who is added from now on gets any of these ids.
+pub fn Plan.retire(edit self, ids: [GuestId]) {
+  claim identical(self, Plan { ..old self, next_id: @next_id })
+  claim every id in ids { Int(id) < @next_id }
+
+  if ids.map(id => Int(id)).max() is some(highest) { @next_id = max(@next_id, highest + 1) }
+}
+
 // Whether a dish is on the menu for a guest of this age.
 pub fn Plan.offers(self, id: DishId, age: Age) -> Bool {
   @menu.get(id) is some(dish) and dish.suits(age)
