@@ -4,7 +4,7 @@ A seating page that keeps couples together and feuds apart, notices guests who w
 
     stet run --watch    # serves it at http://127.0.0.1:8080, and needs Node 22.15 or later
     stet test           # runs the tests, some of them in Chromium
-    stet test --scripts # also measures the circles' colors, and needs Python 3
+    stet test --scripts # also measures the circles' colors and the caterer's pages, and needs Python 3
     stet prove          # proves the claims
     stet release        # writes the site to site/dist
 
@@ -73,8 +73,8 @@ The proofs are about the functions in site/src/rules/, and the one in store.stet
 
 **Suggested repairs never split a party, move a pinned guest or take anyone from a top table.**
 - This is checked on every suggestion, and on Seat all. The search may propose anything, and what fails the check is dropped.
-- Proved: the check passes a change exactly when the guests, the pins and the tables are the same apart from numbers of chairs, pinned guests keep their chairs at unaltered tables, nobody loses a chair, everyone at a top table stays at it, on a chair or on a lap, housemates who shared a table still do, a waiting party is seated whole, and a latecomer joins a housemate. A repair is refused if the plan has changed since it was worked out.
-- Proved: accepting a repair leaves the couple's names and the feuds alone, and the search for one never so much as proposes a change to a guest, a pin, or a table's name, shape or place.
+- Proved: the check passes a change exactly when the guests, the menu, the pins and the tables are the same apart from numbers of chairs, pinned guests keep their chairs at unaltered tables, nobody loses a chair, everyone at a top table stays at it, on a chair or on a lap, housemates who shared a table still do, a waiting party is seated whole, and a latecomer joins a housemate. A repair is refused if the plan has changed since it was worked out.
+- Proved: accepting a repair leaves the couple's names and the feuds alone, and the search for one never so much as proposes a change to a guest, the menu, a pin, or a table's name, shape or place.
 - Only tested: that the search finds repairs, and that they settle the concern, raise no flag for a feud or a child alone, move at most two households between tables, and are described truly. It tries the likeliest changes, so it can miss one.
 - Only tested: that Seat all moves nobody who has a chair, and brings no feud between two households within earshot.
 
@@ -86,9 +86,32 @@ The proofs are about the functions in site/src/rules/, and the one in store.stet
 - Only tested: that it unseats no more than it must, which chairs a party gets, that a refusal names a pinned member who's in the way, and working out who was picked up, whether as a household, and where they were dropped.
 
 **Notes about who should be kept apart never appear in print.**
-- Proved: a printout depends on nothing in the wedding but the couple's names and the plan, so it's the same whoever is feuding, and whatever the notes say.
+- Proved: a printout depends on nothing in the wedding but the couple's names and the plan, so it's the same whoever is feuding, and whatever their notes say.
 - Enforced by the compiler: only that proved function can make a printout, and by the `only` line in package.stet, neither the sheet nor the rules can read the store, another screen or the browser. So the sheet knows only what it's handed, which is one printout.
-- Only tested, in Chromium: that the function is given the saved wedding, and that the sheet is all that's printed, even by the browser's own Print command, on any screen and with a dialog or a menu open. Each of the three sheets is compared with feuds and without.
+- Only tested, in Chromium: that the function is given the saved wedding, and that the sheet is all that's printed, even by the browser's own Print command, on any screen and with a dialog or a menu open. Each of the five printouts is compared with feuds and without.
+
+**Everyone who is coming, and nobody else, is on the caterer's sheet exactly once, with their own dish and note, and the totals are the sums of those lines.**
+- Proved: each guest who is coming, and no other, has a line, with their own name, age, dish, note, table and chair. A baby's has the chair of an adult who holds them, if that adult has one.
+- Proved: every table is there once, in the order added. Each of those guests is listed once, under the table where they have a chair or a lap, or else under Not yet seated.
+- Proved: there's a total for each dish on the menu, for Not chosen and for each age, and it's the number of such lines, where no baby is Not chosen. Each table's counts are the sums of its own lines, and the number who haven't replied is right.
+- Only tested: the order of the totals and of the lines, and that a baby's follows their adult's.
+- Only tested, in Chromium: that a drawing faces as on the plan and is numbered clockwise, and that a long note is whole and within the page. A script prints 564 guests on A4 and Letter, and checks that no table is split unless it's too tall for a page.
+
+**The lines and totals last handed over, with the listed changes made, are today's.**
+- Proved: that holds for any record and any plan, including when there's nothing to print. A guest or a total is listed once if it reads differently, and not otherwise, with what's on record and what it is today.
+- Proved: what either printout offers to be recorded is all the lines and totals of the plan that it was made from, and yes records just what was sent.
+- Proved: opening a backup with exactly the same names keeps one of the two records, with its own question, and never the older.
+- Only tested: the order of the changes, asking the question, how records are ranked by age, and Undo, reloads, backups with other names and starting afresh.
+
+**Dietary notes never appear on the seating list or a place card.**
+- Proved: two plans that differ only in their dietary notes give the same list, the same cards and the same changed cards.
+- Only tested, in Chromium: that no note reaches the paper when one of those is chosen.
+
+**A guest's dish is on the menu, and suits their age.**
+- Proved: in every plan, each guest's dish is on the menu, no baby has one, only a child has a children's dish, and no two dishes share a name. A saved plan or a backup that breaks this isn't loaded.
+- Proved: a name that isn't blank is refused exactly when it's another dish's. A new dish goes last, renaming one changes only its name, and removing one takes it from just the guests who chose it.
+- Proved: saving a guest keeps their note, and keeps their dish unless it has left the menu or their age rules it out, whatever they've replied.
+- Only tested: refusing a blank name, what the page offers and says, the filter, and that dishes and notes change no flag, repair or seat.
 
 **Adding a pasted list adds exactly the guests that its preview showed, and nobody while a line is unreadable.**
 - Proved: once the lines have been read, adding them changes nothing if one is unreadable. Otherwise it adds just the guests on those lines, with their names, ages and replies, and leaves the other guests and every chair as they were.
@@ -111,9 +134,9 @@ The proofs are about the functions in site/src/rules/, and the one in store.stet
 
 **The paper.**
 - Proved: the list has one line for each guest who is coming, and no other. It bears their name, last name first, and the table where they have a chair. A baby's has the table of the adult who holds them. Anyone with no such table is given none.
-- Proved: there's one card for each seated guest, and no other, with their name and their table.
+- Proved: there's one card for each seated guest, and no other, with their name, their table and their dish.
 - Proved: the changed cards are exactly those that differ from what's recorded as printed, and recording them leaves none to print. The cards to throw away are exactly the recorded ones that are no longer right.
-- Proved: any change to the record makes it newer than it was, whatever the clock says. Opening a backup with exactly the same names keeps one of the two records, with its own question, and never the older. All else comes from the backup.
+- Proved: any change to the record makes it newer than it was, whatever the clock says. Opening a backup with exactly the same names keeps one of the two records, with its own question, and never the older. All else but the caterer's record comes from the backup.
 - Only tested: how records are ranked by age, ties, and backups with other names.
 - Only tested: that the order is alphabetical, that each choice prints its own sheet, and recording a printing from the page.
 
@@ -133,12 +156,13 @@ The proofs are about the functions in site/src/rules/, and the one in store.stet
 - The list goes by the letters of the last name and then the first, leaving aside accents, spaces and punctuation. Robert Hall Jr. comes after the other Halls, and before Halliday.
 - The flag for a table's canceled chairs goes when a repair fills one of them, or leaves fewer chairs empty there. A guest who goes to No reply yet before canceling leaves no such flag, since they gave up their chair at the first step.
 - A card names the table and not the chair, so shifting along needs no new card. Undo can't unprint one.
+- The caterer's sheet can be printed even if nobody is coming. In the changes, a guest who is removed and entered again is one who is gone and one who is new. If two devices each add a guest to the same backup, those two can show as one guest's old line and new one.
 
 ## The code
 
 - site/src/rules/ has the rules, with no vars or views. Start with plan.stet and repair.stet.
 - site/src/store.stet saves the wedding, and every change goes through it.
 - site/src/seating/, guests/, ties/ and print/ are the four screens.
-- package.stet lists the modules that may use the store, the screens or the browser. Add a new screen to both halves of that line, but never print/sheet or rules/.
+- package.stet lists the modules that may use the store, the screens or the browser. Add a new screen to both halves of that line, but never print/sheet, print/caterer, table_top or rules/.
 
-It uses Stet's look, data_table, panes, zoomable, undo, uploads, icons, dialog, toasts, tabs, menus, tooltips, shortcuts and MultiSelect. From extra/sortable it uses only `dragging`, since that package's lists put rows in order, and here guests go to places on a drawing.
+It uses Stet's look, data_table, panes, zoomable, undo, uploads, icons, dialog, toasts, tabs, menus, tooltips, shortcuts and MultiSelect. From extra/sortable it uses only `dragging`, since that package's lists put rows in order, and here guests go to places on a drawing. The caterer's printouts leave out data_table, since paper has nothing to sort or filter and the sheet may not use the browser, and diff_view, which marks changed words where the caterer needs whole lines.
