@@ -10,6 +10,10 @@ A seating page that keeps couples together and feuds apart, notices guests who w
 
 It's written in Stet, whose pages are experimental. It has only been tried in Chromium.
 
+## An open question
+
+**Should the checklist mention feuds?** Its ticket asks for the flags under Worth a look, and some of those name two people who are to be kept apart. SPEC.md says that never appears in print, and the ticket doesn't lift that rule. So the checklist leaves feuds out of its lines and its counts, and can have fewer of either than the screen does.
+
 ## Using it
 
 A first visit shows a sample wedding to play with. **Start your own** replaces it.
@@ -18,7 +22,7 @@ A first visit shows a sample wedding to play with. **Start your own** replaces i
 - **Friends & feuds.** Gather guests into circles, and note who is best kept apart.
 - **Seating.** Drag a household or one guest to a table or a chair, or click them and then the place. Shift switches between the two kinds of drag. Click a seated guest to pin them, cancel them or add a partner. Drag a table, or use the arrow keys, to move it, and click it to change it. **Seat all** places whoever is waiting. When the plan is zoomed in, it pans to show the chair or table that has the keyboard's focus.
 - **Worth a look** lists feuds, lonely guests, children without their adults and divided households, with up to three repairs for each. Point at a repair to see it on the plan, and click to accept it.
-- **Print** an alphabetical list, or only the place cards that changed. Say that the cards came out, and they count as printed. The question is saved with the wedding until it's answered. The caterer gets a sheet of their own, and later just the changes.
+- **Print** an alphabetical list, or only the place cards that changed. Say that the cards came out, and they count as printed. The question is saved with the wedding until it's answered. The caterer gets a sheet of their own, and later just the changes. The checklist takes what's worth a look away from the screen.
 
 Undo takes back the last hundred changes, until the page is reloaded, another tab saves or another wedding is opened. If another tab changes a guest, a dish, a table or a circle while its form is open, saving changes only what was edited in the form. The ⋮ menu downloads a backup, which does include the private notes.
 
@@ -34,6 +38,15 @@ Undo takes back the last hundred changes, until the page is reloaded, another ta
 - **Changes for the caterer** gives the old and the new line of each guest who is new, is gone or reads differently, and then each opening total that differs. The number who haven't replied isn't a total, and nor are a table's counts.
 - **Totals go by a dish's name,** since that's all the caterer knows. So a renamed dish is one that has left the menu and one that has joined it, and a dish that joins or leaves is a change even at zero.
 - **After either is printed,** the page asks whether it was handed over. Yes records every line and total as it stood at printing. That record and its question are separate from the cards'. They last through Undo and reloads, and go when a new wedding is started.
+
+## The checklist
+
+- **It opens** with the couple's names, the word Checklist and its number of lines. Each flag under Worth a look follows, in the same words and order, with a number and a box to tick. Repairs aren't printed. A long line wraps, and isn't split across pages.
+- **There's no line** for a flag that's waved away, until it comes back, or for a household that's all waiting, even while Worth a look has brought it up.
+- **A feud leaves no trace.** It has no line, and isn't counted under Not listed if it's waved away.
+- **Below the lines,** it counts everyone under Unseated, and then the flags that are waved away. Each sentence is left out at zero.
+- **With no lines there's nothing to print,** even if guests are unseated, and the browser's own Print gives a blank page.
+- **Printing it** asks no question and changes nothing that's saved, so the cards' question and the caterer's stay as they were.
 
 ## Opening a backup
 
