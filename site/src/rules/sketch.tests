@@ -115,6 +115,18 @@ pub fn dinner() -> Wedding {
   wedding
 }
 
+// The wedding that the tests of the checklist start from. Ali, the Lees and Cy are flagged.
+pub fn first_draft() -> Wedding {
+  var wedding = sketch(["Ada Abe Cy1 _", "Ali- Bo1 Bea _", "Gus Gwen _ _"], unseated: "Di")
+  wedding.couple = "Sam & Alex"
+  households = [("Ada Abe Ali", "Lee"), ("Bo Bea", "Ray"), ("Cy", "Fox"), ("Di", "Orr"), ("Gus Gwen", "Hale")]
+  for (names, last_name) in households {
+    for name in names.words() { change(edit wedding, name, it => it.last_name = last_name) }
+  }
+
+  wedding
+}
+
 // Few of everything, so that households, circles and feuds overlap.
 pub type Few = Int where 0 <= it <= 3
 pub type Twelfth = Int where 0 <= it <= 11

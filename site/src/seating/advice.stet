@@ -1,6 +1,5 @@
 // Which concerns are listed, and the repairs for the one that's open.
 import ../rules/concerns { Concern }
-import ../rules/parties
 import ../rules/repair { Repair }
 import ../rules/suggestions
 import ../rules/waivers
@@ -11,7 +10,9 @@ var chosen: Concern? = none
 var pointed_at: Repair? = none
 
 pub live outstanding = concerns.outstanding(store.wedding)
-pub live listed = @outstanding.filter(concern => @chosen == concern or not is_routine(concern))
+
+pub live listed =
+  @outstanding.filter(concern => @chosen == concern or not concerns.is_routine(store.plan, concern))
 
 // The search is too slow to run for every concern after every change, so one is open at a time.
 pub live opened = if @chosen is some(concern) and @listed.has(concern) {
@@ -30,12 +31,6 @@ pub live previewed = if @offered.any(it => @pointed_at == it.repair) { @pointed_
 
 // While a repair is pointed at, the room is drawn as it would be afterward.
 pub live shown_plan = @previewed?.after else store.plan
-
-// A whole household that's waiting is already in the Unseated list, and there may be dozens.
-fn is_routine(concern: Concern) -> Bool {
-  concern is :waiting(household)
-    and not parties.party(store.plan, household).any(id => store.plan.seats.has(id))
-}
 
 pub fn open(concern: Concern) {
   (@chosen, @pointed_at) = (concern, none)
