@@ -176,6 +176,6 @@ The proofs are about the functions in site/src/rules/, and the one in store.stet
 - site/src/rules/ has the rules, with no vars or views. Start with plan.stet and repair.stet.
 - site/src/store.stet saves the wedding, and every change goes through it.
 - site/src/seating/, guests/, ties/ and print/ are the four screens.
-- package.stet lists the modules that may use the store, the screens or the browser. Add a new screen to both halves of that line, but never print/sheet, print/caterer, table_top or rules/.
+- package.stet lists the modules that may use the store, the screens or the browser. Add a new screen to both halves of that line, but never print/sheet, print/caterer, print/checklist, table_top, wording or rules/.
 
 It uses Stet's look, data_table, panes, zoomable, undo, uploads, icons, dialog, toasts, tabs, menus, tooltips, shortcuts and MultiSelect. From extra/sortable it uses only `dragging`, since that package's lists put rows in order, and here guests go to places on a drawing. The caterer's printouts leave out data_table, since paper has nothing to sort or filter and the sheet may not use the browser, and diff_view, which marks changed words where the caterer needs whole lines.

@@ -46,6 +46,19 @@ pub fn hand_over(tab: BrowserTab, choice: Str) {
   for label in ["Print", choice, "Print this", "Yes, handed over"] { tab.click(label) }
 }
 
+pub fn wave_away(tab: BrowserTab, headline: Str) {
+  tab.click(css(".headline", showing: headline))
+  tab.click("It's fine as it is")
+}
+
+// All the text that the browser would put on paper.
+pub fn on_paper(tab: BrowserTab) -> List<Text> {
+  tab.set_printing(true)
+  text = tab.texts(css("body"))
+  tab.set_printing(false)
+  text
+}
+
 // Downloads a backup, and returns what's in the file.
 pub fn back_up(tab: BrowserTab) -> Text {
   tab.click("More")

@@ -73,6 +73,15 @@ pub fn headline(plan: Plan, concern: Concern) -> Text {
   }
 }
 
+pub fn things_to_look_at(count: Int) -> Text {
+  if count == 0 { return "Nothing for the checklist" }
+  "{count.with_noun("thing", "things")} to look at"
+}
+
+pub fn said_to_be_fine(count: Int) -> Text {
+  "{count} that you said {if count == 1 { "was" } else { "were" }} fine"
+}
+
 // What a repair does. It's read from the two plans, so it can't leave a move out.
 pub fn steps(repair: Repair) -> List<Text> {
   chair_steps(repair) + move_steps(repair) + shift_steps(repair)

@@ -1,10 +1,12 @@
 // The screen for choosing what to print, and for keeping track of what has been printed.
 import icons { Icon }
 import ../rules/catering
+import ../rules/checklist
 import ../rules/handover
 import ../rules/paper
 import ../rules/printout { Choice }
 import ../store
+import ../wording
 import ./sheet { Sheet }
 
 var choice = Choice.seating_list
@@ -16,8 +18,8 @@ live outdated = paper.outdated_cards(store.plan, store.printed)
 live is_blank = match @chosen.content {
   :list(_, entries) => entries.is_empty()
   :cards(cards) => cards.is_empty()
-  :overview(_, _) | :changes(_, _, _) => false
-  :no_changes => true
+  :overview(_, _) | :changes(_, _, _) | :checklist(_, _, _) => false
+  :no_changes | :no_flags => true
 }
 
 // The browser's own Print command prints the same sheet as the button does.
@@ -75,6 +77,7 @@ fn summary(option: Choice) -> Text {
     :all_cards => "{store.plan.seats.size.with_noun("card", "cards")}, to cut and fold"
     :caterers_sheet => "Dishes and dietary notes, table by table"
     :caterers_changes => changes_summary()
+    :checklist => wording.things_to_look_at(checklist.of(store.wedding).flags.size)
   }
 }
 
@@ -93,6 +96,7 @@ fn why_blank() -> Text {
     }
   }
 
+  if @choice == :checklist { return wording.things_to_look_at(0) }
   if @choice == :seating_list { return "Nobody has said that they're coming yet." }
   if store.plan.seats.is_empty() {
     "Nobody has a chair yet."

@@ -1,7 +1,7 @@
 import test_tabs { BrowserTab, css, open_tab }
 import ../helpers {
-  add_dish, back_up, chair_of, change_detail, hand_over, open_backup, open_with, rename_dish,
-  save_before_meals,
+  add_dish, back_up, chair_of, change_detail, hand_over, on_paper, open_backup, open_with,
+  rename_dish, save_before_meals,
 }
 import ../rules/sketch { dinner, id_of, sketch }
 import ../rules/wedding { Feud, Wedding }
@@ -35,6 +35,7 @@ test "the list is alphabetical, and has babies and the unseated" {
     "3 cards, to cut and fold",
     "Dishes and dietary notes, table by table",
     "Nothing handed over yet",
+    "3 things to look at",
   ]
   expect tab.is_visible("1 guest is still unseated.")
 }
@@ -169,14 +170,6 @@ test "an empty wedding has nothing to print" {
     and tab.is_disabled("Print this")
 }
 
-// All the text that the browser would put on paper.
-fn on_paper(tab: BrowserTab) -> List<Text> {
-  tab.set_printing(true)
-  text = tab.texts(css("body"))
-  tab.set_printing(false)
-  text
-}
-
 test "the browser's own Print gives only the sheet, whatever is on the screen" {
   set_time_limit(120s)
   tab = open_tab("/")
@@ -223,7 +216,7 @@ fn every_printing(wedding: Wedding) -> List<List<Text>> {
 
 test "the paper is the same with feuds as without, whichever sheet is chosen" {
   set_time_limit(120s)
-  calm = sketch(["Ada1 Bo1", "Cy1 Di1"], unseated: "Eve")
+  calm = sketch(["Ada Bo1", "Cy1 Di1"], unseated: "Eve")
   var feuding = copy calm
   for other in ["Bo", "Cy", "Eve"] {
     feuding.keep_apart(Feud {
@@ -247,10 +240,12 @@ test "a long dietary note is whole on the caterer's printouts alone, and a feud 
   printings = printings_in(tab)
   expect note.size == 300
   for secret in [note, "No nuts"] {
-    expect printings[..3].all(text => text[0].contains("Bea") and not text[0].contains(secret))
+    expect (printings[..3] + printings[5..]).all(
+      text => text[0].contains("Bea") and not text[0].contains(secret)
+    )
   }
 
-  expect printings[3..].all(text => text[0].contains(note))
+  expect printings[3..5].all(text => text[0].contains(note))
 
   tab.click("Friends & feuds")
   for (field, name) in [("#ones", "Ada"), ("#others", "Bo")] {

@@ -2,6 +2,7 @@
 import ../rules/paper { Card, Entry }
 import ../rules/printout { Printout }
 import ./caterer { CaterersChanges, CaterersSheet }
+import ./checklist { ChecklistSheet }
 
 // This is all that the print styles leave showing, whichever screen is open.
 pub view OnPaper(printout: Printout) {
@@ -23,7 +24,11 @@ pub view Sheet(printout: Printout) {
         <Header couple={couple} greeting="Changes for the caterer"/>
         <CaterersChanges changes={changes}/>
       }
-      :no_changes => {}
+      :checklist(couple, listed, plan) => {
+        <Header couple={couple} greeting="Checklist"/>
+        <ChecklistSheet listed={listed} plan={plan}/>
+      }
+      :no_changes | :no_flags => {}
     }
   </div>
 }

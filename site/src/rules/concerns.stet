@@ -138,7 +138,8 @@ pub fn outstanding(wedding: Wedding) -> List<Concern> {
 
 // A whole household that's waiting is already in the Unseated list, and there may be dozens.
 pub fn is_routine(plan: Plan, concern: Concern) -> Bool {
-  concern is :waiting(household) and not parties.party(plan, household).any(id => plan.seats.has(id))
+  concern is :waiting(household)
+    and not parties.party(plan, household).any(id => plan.seats.has(id))
 }
 
 // Whether a concern that's waved away would be flagged in a later plan, however that came about.

@@ -1,7 +1,10 @@
 // The one value that the printed page is drawn from.
 import ./catering { Order, Overview }
+import ./checklist { Checklist }
+import ./concerns { Concern }
 import ./handover { Changes }
 import ./paper { Card, Entry, Printed }
+import ./plan { Plan }
 import ./wedding { Wedding }
 
 pub table Choice   | label: Str {
@@ -10,6 +13,7 @@ pub table Choice   | label: Str {
   all_cards        | "All place cards"
   caterers_sheet   | "Caterer's sheet"
   caterers_changes | "Changes for the caterer"
+  checklist        | "Checklist"
 }
 
 pub type Content =
@@ -18,6 +22,8 @@ pub type Content =
   | overview(couple: Text, overview: Overview)
   | changes(couple: Text, changes: Changes, today: Order)
   | no_changes
+  | checklist(couple: Text, checklist: Checklist, plan: Plan)
+  | no_flags
 
 // Only `of` can make one, so no screen can hand the sheet words of its own.
 pub type Printout { pub readonly content: Content }
@@ -44,6 +50,14 @@ pub fn of(wedding: Wedding, printed: Printed, handed: Order?, choice: Choice) ->
     :all_cards => :cards(paper.cards(wedding.plan))
     :caterers_sheet => :overview(wedding.couple, catering.overview(wedding.plan))
     :caterers_changes => changes_since(handed, wedding.couple, catering.order(wedding.plan))
+    :checklist => {
+      listed = checklist.of(wedding)
+      if listed.flags.is_empty() {
+        :no_flags
+      } else {
+        :checklist(wedding.couple, listed, wedding.plan)
+      }
+    }
   }
 
   Printout { content }
@@ -59,7 +73,7 @@ pub fn Printout.order(self) -> Order? {
   match @content {
     :overview(_, overview) => overview.order
     :changes(_, _, today) => today
-    :list(_, _) | :cards(_) | :no_changes => none
+    :list(_, _) | :cards(_) | :no_changes | :checklist(_, _, _) | :no_flags => none
   }
 }
 
@@ -71,6 +85,27 @@ pub proof fn feuds_leave_no_trace(
   handed: Order?,
   choice: Choice,
 ) {
-  claim of(wedding, printed, handed, choice)
-    == of(Wedding { couple: wedding.couple, plan: wedding.plan }, printed, handed, choice)
+  claim if choice != :checklist {
+    of(wedding, printed, handed, choice)
+      == of(Wedding { couple: wedding.couple, plan: wedding.plan }, printed, handed, choice)
+  }
+}
+
+// The checklist may also depend on cancellations, and on which flags other than feuds are waved
+// away.
+pub proof fn feuds_leave_no_trace_on_the_checklist(
+  one: Wedding,
+  other: Wedding,
+  printed: Printed,
+  handed: Order?,
+) {
+  require one.couple == other.couple and identical(one.plan, other.plan)
+  require one.vacancies == other.vacancies
+  require every flag: Concern {
+    flag is :feud(_, _, _)
+      or (one.dismissed.has(flag) == other.dismissed.has(flag)
+        and identical(one.agreed.get(flag), other.agreed.get(flag)))
+  }
+
+  claim of(one, printed, handed, :checklist) == of(other, printed, handed, :checklist)
 }

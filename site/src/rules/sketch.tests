@@ -119,7 +119,9 @@ pub fn dinner() -> Wedding {
 pub fn first_draft() -> Wedding {
   var wedding = sketch(["Ada Abe Cy1 _", "Ali- Bo1 Bea _", "Gus Gwen _ _"], unseated: "Di")
   wedding.couple = "Sam & Alex"
-  households = [("Ada Abe Ali", "Lee"), ("Bo Bea", "Ray"), ("Cy", "Fox"), ("Di", "Orr"), ("Gus Gwen", "Hale")]
+  households = [
+    ("Ada Abe Ali", "Lee"), ("Bo Bea", "Ray"), ("Cy", "Fox"), ("Di", "Orr"), ("Gus Gwen", "Hale"),
+  ]
   for (names, last_name) in households {
     for name in names.words() { change(edit wedding, name, it => it.last_name = last_name) }
   }

@@ -20,7 +20,7 @@ pub view ConcernList() {
     </ul>
     if dismissed > 0 {
       <button class="link restore" on.click={advice.restore_dismissed()}>
-        "Show {dismissed} that you said {if dismissed == 1 { "was" } else { "were" }} fine"
+        "Show {wording.said_to_be_fine(dismissed)}"
       </button>
     }
   </section>

@@ -1,6 +1,6 @@
 import json
 import test_tabs { BrowserTab, css, open_tab }
-import ../helpers { back_up, chair_of, open_backup, open_with, rows_shown }
+import ../helpers { back_up, chair_of, open_backup, open_with, rows_shown, wave_away }
 import ../rules/sketch { id_of, sketch, table_named }
 import ../rules/wedding { Wedding }
 
@@ -10,11 +10,6 @@ const ali_alone = "Ali has none of their adults at Elm"
 
 fn is_flagged(tab: BrowserTab, ending: Str) -> Bool {
   tab.texts(css(".headline")).any(headline => headline.ends_with(ending))
-}
-
-fn wave_away(tab: BrowserTab, headline: Str) {
-  tab.click(css(".headline", showing: headline))
-  tab.click("It's fine as it is")
 }
 
 fn choose(tab: BrowserTab, name: Str, item: Str) {
