@@ -14,7 +14,7 @@ CHAIRS = [30] * 4 + [1, 8, 10, 12, 17] * 8  # 504 in all.
 TOO_TALL = 10  # The table where a note is longer than a page.
 UNSEATED = 60
 
-OPEN_SHEET = """async backup => {
+OPEN_SHEET = """async (backup, choice, linked) => {
   async function find(selector, text = "") {
     for (;;) {
       const found = [...document.querySelectorAll(selector)].find(it => it.textContent.includes(text))
@@ -30,9 +30,9 @@ OPEN_SHEET = """async backup => {
   input.dispatchEvent(new Event("change", {bubbles: true}))
   await find("h1", "Sam & Alex")
   ;(await find("[role=tab]", "Print")).click()
-  ;(await find(".choice", "Caterer's sheet")).click()
-  await find(".on-paper .part")
-  for (const it of document.querySelectorAll(".on-paper :is(.title, .who, .diet)")) {
+  ;(await find(".choice", choice)).click()
+  await find(linked)
+  for (const it of document.querySelectorAll(linked)) {
     it.replaceChildren(...it.textContent.split(/( )/).map(word => {
       if (word == " ") return word
       const link = Object.assign(document.createElement("a"), {href: `/${word}`, textContent: word})
@@ -128,25 +128,31 @@ class Site(http.server.SimpleHTTPRequestHandler):
         pass
 
 
-def main():
+def print_on_each_paper(backup, choice, linked):
+    """Yields each paper and its PDF, with a link for each word that the selector `linked` finds."""
     signal.signal(signal.SIGALRM, lambda *_: sys.exit("it took too long"))
     signal.alarm(240)
     handler = functools.partial(Site, directory=os.environ["SITE"])
     server = http.server.ThreadingHTTPServer(("127.0.0.1", 0), handler)
     threading.Thread(target=server.serve_forever, daemon=True).start()
-    backup, words = wedding()
     with tempfile.TemporaryDirectory(ignore_cleanup_errors=True) as profile:
         chromium = Chromium(profile, f"http://127.0.0.1:{server.server_port}/")
         try:
-            script = f"({OPEN_SHEET})({json.dumps(json.dumps(backup))})"
+            script = f"({OPEN_SHEET})(...{json.dumps([json.dumps(backup), choice, linked])})"
             outcome = chromium.call("Runtime.evaluate", expression=script, awaitPromise=True)
             if "exceptionDetails" in outcome:
                 sys.exit(outcome["result"]["description"])
             for paper, (width, height) in PAPERS.items():
                 pdf = chromium.call("Page.printToPDF", paperWidth=width, paperHeight=height)["data"]
-                yield from faults(base64.b64decode(pdf), words, paper)
+                yield paper, base64.b64decode(pdf)
         finally:
             chromium.close()
+
+
+def main():
+    backup, words = wedding()
+    for paper, pdf in print_on_each_paper(backup, "Caterer's sheet", ".on-paper :is(.title, .who, .diet)"):
+        yield from faults(pdf, words, paper)
 
 
 if __name__ == "__main__":

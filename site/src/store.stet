@@ -55,9 +55,11 @@ pub live is_sample = @slot.value.is_sample
 pub live is_untouched = @wedding == first_visit.wedding
 pub live is_unreadable = @slot.is_unreadable
 
-// The plan, with any change from another tab that this one hasn't yet heard of.
+// Takes in any change from another tab that this one hasn't yet heard of.
+pub fn catch_up() { @slot.read_again() }
+
 pub fn latest_plan() -> Plan {
-  @slot.read_again()
+  catch_up()
   @plan
 }
 

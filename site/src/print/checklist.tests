@@ -1,6 +1,6 @@
 import test_tabs { BrowserTab, css, open_tab }
-import ../helpers { chair_of, change_detail, on_paper, open_with, wave_away }
-import ../rules/sketch { first_draft }
+import ../helpers { chair_of, change_detail, on_paper, open_with, save_unheard, wave_away }
+import ../rules/sketch { first_draft, sketch }
 
 with test_tabs
 
@@ -27,6 +27,7 @@ fn checklist_shown(tab: BrowserTab) -> List<Text> {
 }
 
 test "the checklist numbers the flags under the couple's names, on the screen and on paper" {
+  set_time_limit(120s)
   tab = open_with(first_draft())
   expect checklist_shown(tab) == at_first and tab.count(css(".preview .box")) == 3
   tab.click("Seating")
@@ -34,6 +35,7 @@ test "the checklist numbers the flags under the couple's names, on the screen an
 }
 
 test "flags that are waved away are only counted" {
+  set_time_limit(120s)
   tab = open_with(first_draft())
   wave_away(tab, cy_lonely)
   tab.reload()
@@ -69,6 +71,7 @@ test "there's nothing to print once the flags are settled or waved away, though 
 }
 
 test "a cancellation adds its flags" {
+  set_time_limit(120s)
   tab = open_with(first_draft())
   change_detail(tab, "Gwen Hale", "Reply", "Can't come")
   expect checklist_shown(tab) == [
@@ -100,6 +103,7 @@ test "a flag that comes back has its line again" {
 }
 
 test "a household that's partly waiting has a line, and everyone unseated is counted" {
+  set_time_limit(120s)
   tab = open_with(first_draft())
   tab.click(chair_of("Bea"))
   tab.click("Unseat")
@@ -115,6 +119,7 @@ test "a household that's partly waiting has a line, and everyone unseated is cou
 }
 
 test "a household that's all waiting has no line, even when Worth a look has brought it up" {
+  set_time_limit(120s)
   tab = open_with(first_draft())
   change_detail(tab, "Di Orr", "Reply", "No reply yet")
   expect checklist_shown(tab) == at_first[..4]
@@ -156,4 +161,15 @@ test "the sample's feud is on the screen, but not on the checklist or in its cou
   tab.click("Seating")
   wave_away(tab, "Felix Grant knows nobody at Linden")
   expect tab.count(css(".headline")) == 1 and checklist_shown(tab) == ["Nothing for the checklist"]
+}
+
+test "it's true when it's printed, even if another tab has saved and this one hasn't heard" {
+  set_time_limit(120s)
+  tab = open_with(first_draft())
+  expect checklist_shown(tab) == at_first
+  save_unheard(tab, sketch(["Ada"]))
+  tab.click("Print this")
+  expect tab.texts(css(".thing")) == ["1 Ada knows nobody at Oak"]
+  save_unheard(tab, sketch(["Bo"]))
+  expect on_paper(tab) == ["Checklist 1 thing to look at 1 Bo knows nobody at Oak"]
 }

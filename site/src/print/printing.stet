@@ -26,18 +26,20 @@ live is_blank = match @chosen.content {
 task notice_printing {
   loop {
     await Window.wait_for(["beforeprint"])
-    note_sent()
+    get_ready()
   }
 }
 
-fn note_sent() {
+fn get_ready() {
+  // Its flags have to be true when it's printed, and another tab may have settled some.
+  if @choice == :checklist { store.catch_up() }
   if @chosen.content is :cards(cards) { store.set_sent(cards) }
   if @chosen.order() is some(order) { store.set_sent_to_caterer(order) }
 }
 
 fn print() {
-  note_sent()
-  Window.print()
+  get_ready()
+  if not @is_blank { Window.print() }
 }
 
 pub view Printing() {
