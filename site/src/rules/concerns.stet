@@ -36,7 +36,7 @@ pub table weight(concern: Concern) -> Int {
 
 // What each concern means. It's kept apart from the code that finds them, so that one slip can't
 // change both.
-spec fn is_real(wedding: Wedding, concern: Concern) -> Bool {
+pub spec fn is_real(wedding: Wedding, concern: Concern) -> Bool {
   plan = wedding.plan
   match concern {
     :feud(one, other, near) => (any feud in wedding.feuds {
@@ -52,7 +52,9 @@ spec fn is_real(wedding: Wedding, concern: Concern) -> Bool {
 }
 
 // These two have no definition here, and are compared with a model in concerns.tests instead.
-spec fn is_only_tested(concern: Concern) -> Bool { concern is :scattered(_) | :empty_chairs(_, _) }
+pub spec fn is_only_tested(concern: Concern) -> Bool {
+  concern is :scattered(_) | :empty_chairs(_, _)
+}
 
 spec fn sit_near(plan: Plan, one: GuestId, other: GuestId, near: Nearness) -> Bool {
   parties.whereabouts(plan, one) is some(here)
@@ -114,6 +116,9 @@ pub fn find(wedding: Wedding) -> List<Concern> {
     is_only_tested(concern) or result.has(concern) == is_real(wedding, concern)
   }
 
+  // Nothing is there twice, though a backup that was written by hand could repeat a feud.
+  claim if wedding.feuds.is_empty() { result.all_distinct(it => it) }
+
   var found = feuds(wedding) + about_guests(wedding.plan) + about_households(wedding.plan)
   found.append(babies_without_laps(wedding.plan) + empty_chairs(wedding))
   found.sorted_by(concern => -weight(concern))
@@ -138,6 +143,10 @@ pub fn outstanding(wedding: Wedding) -> List<Concern> {
 
 // A whole household that's waiting is already in the Unseated list, and there may be dozens.
 pub fn is_routine(plan: Plan, concern: Concern) -> Bool {
+  claim result
+    == (concern is :waiting(household)
+      and every id, _ in plan.seats { plan.guests[id].household != household })
+
   concern is :waiting(household)
     and not parties.party(plan, household).any(id => plan.seats.has(id))
 }
@@ -212,6 +221,7 @@ fn flare_up(plan: Plan, feud: Feud) -> Concern? {
 }
 
 fn about_guests(plan: Plan) -> List<Concern> {
+  claim result.all_distinct(it => it)
   claim every concern: Concern {
     result.has(concern) == match concern {
       :child_alone(id, table) => is_child_alone(plan, id, table)
@@ -260,6 +270,7 @@ fn is_company_for(guest: Guest, other: Guest) -> Bool {
 }
 
 fn about_households(plan: Plan) -> List<Concern> {
+  claim result.all_distinct(it => it)
   claim every concern in result { concern is :waiting(_) | :split(_) | :scattered(_) }
   claim every household: HouseholdId {
     result.has(:waiting(household)) == is_waiting(plan, household)
@@ -270,6 +281,8 @@ fn about_households(plan: Plan) -> List<Concern> {
   needing_chairs = plan.guests.keys().filter(id => plan.guests[id].needs_chair())
   households = parties.by_household(plan, needing_chairs)
   for household, ids in households {
+    invariant found.all_distinct(it => it)
+    invariant every it: HouseholdId { not (found.has(:scattered(it)) and _rest.has(it)) }
     invariant every concern in found { concern is :waiting(_) | :split(_) | :scattered(_) }
     invariant every it: HouseholdId {
       found.has(:waiting(it)) == (not _rest.has(it) and is_waiting(plan, it))
@@ -308,6 +321,7 @@ fn about_households(plan: Plan) -> List<Concern> {
 }
 
 fn babies_without_laps(plan: Plan) -> List<Concern> {
+  claim result.all_distinct(it => it)
   claim every concern: Concern {
     result.has(concern) == (concern is :no_lap(id) and has_no_lap(plan, id))
   }
@@ -318,6 +332,7 @@ fn babies_without_laps(plan: Plan) -> List<Concern> {
 }
 
 fn empty_chairs(wedding: Wedding) -> List<Concern> {
+  claim result.all_distinct(it => it)
   claim every concern in result { concern is :empty_chairs(_, _) }
 
   wedding.open_vacancies()

@@ -5,6 +5,7 @@ import ./concerns { Concern }
 import ./handover { Changes }
 import ./paper { Card, Entry, Printed }
 import ./plan { Plan }
+import ./waivers
 import ./wedding { Wedding }
 
 pub table Choice   | label: Str {
@@ -44,20 +45,23 @@ pub fn of(wedding: Wedding, printed: Printed, handed: Order?, choice: Choice) ->
     handover.leads_to(record, listed, catering.order(wedding.plan))
   }
 
+  // The checklist is never cards or an order, which are all that printing can put on record.
+  claim if choice == :checklist {
+    match result.content {
+      :checklist(_, listed, plan) =>
+        listed == checklist.of(wedding) and not listed.flags.is_empty() and plan == wedding.plan
+      :no_flags => checklist.of(wedding).flags.is_empty()
+      else => false
+    }
+  }
+
   content: Content = match choice {
     :seating_list => :list(wedding.couple, paper.seating_list(wedding.plan))
     :changed_cards => :cards(paper.changed_cards(wedding.plan, printed))
     :all_cards => :cards(paper.cards(wedding.plan))
     :caterers_sheet => :overview(wedding.couple, catering.overview(wedding.plan))
     :caterers_changes => changes_since(handed, wedding.couple, catering.order(wedding.plan))
-    :checklist => {
-      listed = checklist.of(wedding)
-      if listed.flags.is_empty() {
-        :no_flags
-      } else {
-        :checklist(wedding.couple, listed, wedding.plan)
-      }
-    }
+    :checklist => checklist_of(wedding)
   }
 
   Printout { content }
@@ -66,6 +70,11 @@ pub fn of(wedding: Wedding, printed: Printed, handed: Order?, choice: Choice) ->
 fn changes_since(handed: Order?, couple: Text, today: Order) -> Content {
   changes = handover.changes(handed else return :no_changes, today)
   if changes.is_empty() { :no_changes } else { :changes(couple, changes, today) }
+}
+
+fn checklist_of(wedding: Wedding) -> Content {
+  listed = checklist.of(wedding)
+  if listed.flags.is_empty() { :no_flags } else { :checklist(wedding.couple, listed, wedding.plan) }
 }
 
 // The lines and totals that the caterer would have, once they were handed this.
@@ -85,9 +94,15 @@ pub proof fn feuds_leave_no_trace(
   handed: Order?,
   choice: Choice,
 ) {
-  claim if choice != :checklist {
-    of(wedding, printed, handed, choice)
-      == of(Wedding { couple: wedding.couple, plan: wedding.plan }, printed, handed, choice)
+  require choice != :checklist
+  claim if of(wedding, printed, handed, choice) returns first
+      and of(
+        Wedding { couple: wedding.couple, plan: wedding.plan },
+        printed,
+        handed,
+        choice,
+      ) returns second {
+    identical(first, second)
   }
 }
 
@@ -107,5 +122,23 @@ pub proof fn feuds_leave_no_trace_on_the_checklist(
         and identical(one.agreed.get(flag), other.agreed.get(flag)))
   }
 
-  claim of(one, printed, handed, :checklist) == of(other, printed, handed, :checklist)
+  claim if of(one, printed, handed, :checklist) returns first
+      and of(other, printed, handed, :checklist) returns second {
+    identical(first, second)
+  }
+
+  found = concerns.find(Wedding { plan: one.plan, vacancies: one.vacancies })
+  prove every flag in found { flag is not :feud(_, _, _) }
+  prove every flag in found {
+    waivers.is_waved_away(one, flag) == waivers.is_waved_away(other, flag)
+  }
+
+  filter_same(
+    found,
+    it => not waivers.is_waved_away(one, it) and not concerns.is_routine(one.plan, it),
+    it => not waivers.is_waved_away(other, it) and not concerns.is_routine(other.plan, it),
+  )
+  count_same(found, it => waivers.is_waved_away(one, it), it => waivers.is_waved_away(other, it))
+  prove checklist.of(one) == checklist.of(other)
+  prove identical(checklist_of(one), checklist_of(other))
 }
