@@ -4,7 +4,7 @@ A seating page that keeps couples together and feuds apart, notices guests who w
 
     stet run --watch    # serves it at http://127.0.0.1:8080, and needs Node 22.15 or later
     stet test           # runs the tests, some of them in Chromium
-    stet test --scripts # also measures the circles' colors and the caterer's pages, and needs Python 3
+    stet test --scripts # also measures the circles' colors and the printed pages, and needs Python 3
     stet prove          # proves the claims
     stet release        # writes the site to site/dist
 
@@ -99,9 +99,9 @@ The proofs are about the functions in site/src/rules/, and the one in store.stet
 - Only tested: that it unseats no more than it must, which chairs a party gets, that a refusal names a pinned member who's in the way, and working out who was picked up, whether as a household, and where they were dropped.
 
 **Notes about who should be kept apart never appear in print.**
-- Proved: a printout depends on nothing in the wedding but the couple's names and the plan, so it's the same whoever is feuding, and whatever their notes say.
+- Proved: a printout depends on nothing in the wedding but the couple's names and the plan, and for the checklist, the chairs left by cancellations and which flags other than feuds are waved away. So it's the same whoever is feuding, whatever their notes say, and whether or not their flag is waved away.
 - Enforced by the compiler: only that proved function can make a printout, and by the `only` line in package.stet, neither the sheet nor the rules can read the store, another screen or the browser. So the sheet knows only what it's handed, which is one printout.
-- Only tested, in Chromium: that the function is given the saved wedding, and that the sheet is all that's printed, even by the browser's own Print command, on any screen and with a dialog or a menu open. Each of the five printouts is compared with feuds and without.
+- Only tested, in Chromium: that the function is given the saved wedding, and that the sheet is all that's printed, even by the browser's own Print command, on any screen and with a dialog or a menu open. Each of the six printouts is compared with feuds and without.
 
 **Everyone who is coming, and nobody else, is on the caterer's sheet exactly once, with their own dish and note, and the totals are the sums of those lines.**
 - Proved: each guest who is coming, and no other, has a line, with their own name, age, dish, note, table and chair. A baby's has the chair of an adult who holds them, if that adult has one.
@@ -118,7 +118,14 @@ The proofs are about the functions in site/src/rules/, and the one in store.stet
 
 **Dietary notes never appear on the seating list or a place card.**
 - Proved: two plans that differ only in their dietary notes give the same list, the same cards and the same changed cards.
-- Only tested, in Chromium: that no note reaches the paper when one of those is chosen.
+- Only tested, in Chromium: that no note reaches the paper when one of those, or the checklist, is chosen.
+
+**Every line on the checklist is a flag that's true and isn't waved away, and none is there twice. The number at the top is the number of lines, and printing it saves nothing.**
+- Proved: no flag is listed twice, and none that's listed is waved away or is a feud. Two guests with one name can still have lines that read alike.
+- Proved: a lonely adult, a child without their adults, a baby with no lap, a divided household and one that's partly waiting are each listed exactly when that's true and isn't waved away. A household that's all waiting never is.
+- Proved: there's nothing to print exactly when there are no lines, and the checklist holds no cards and nothing for the caterer's record.
+- Only tested: that the lines for a household that isn't side by side and for canceled chairs are true and are all there, the words and the order, the number at the top and the two counts below.
+- Only tested, in Chromium: that printing it leaves what's saved as it was, and first takes in another tab's save. A script prints 500 lines on A4 and Letter, and checks that none is cut off or split.
 
 **A guest's dish is on the menu, and suits their age.**
 - Proved: in every plan, each guest's dish is on the menu, no baby has one, only a child has a children's dish, and no two dishes share a name. A saved plan or a backup that breaks this isn't loaded.
@@ -178,4 +185,4 @@ The proofs are about the functions in site/src/rules/, and the one in store.stet
 - site/src/seating/, guests/, ties/ and print/ are the four screens.
 - package.stet lists the modules that may use the store, the screens or the browser. Add a new screen to both halves of that line, but never print/sheet, print/caterer, print/checklist, table_top, wording or rules/.
 
-It uses Stet's look, data_table, panes, zoomable, undo, uploads, icons, dialog, toasts, tabs, menus, tooltips, shortcuts and MultiSelect. From extra/sortable it uses only `dragging`, since that package's lists put rows in order, and here guests go to places on a drawing. The caterer's printouts leave out data_table, since paper has nothing to sort or filter and the sheet may not use the browser, and diff_view, which marks changed words where the caterer needs whole lines.
+It uses Stet's look, data_table, panes, zoomable, undo, uploads, icons, dialog, toasts, tabs, menus, tooltips, shortcuts and MultiSelect. From extra/sortable it uses only `dragging`, since that package's lists put rows in order, and here guests go to places on a drawing. The caterer's printouts leave out data_table, since paper has nothing to sort or filter and the sheet may not use the browser, and diff_view, which marks changed words where the caterer needs whole lines. The checklist is a numbered list on paper, so it needs none of them.
