@@ -297,6 +297,7 @@ fn about_households(plan: Plan) -> List<Concern> {
           and guest.household == household)
     }
 
+    prove (seats.size < ids.size) == any id in ids { not plan.seats.has(id) }
     prove (seats.size < ids.size) == is_waiting(plan, household)
     prove every id, seat in plan.seats { plan.guests[id].household != household or seats.has(seat) }
     prove every seat in seats {
