@@ -77,7 +77,7 @@ Each line is a household. Commas, semicolons, `&` and the word `and`, in any cap
 
 ## The rules, and how they're checked
 
-The proofs are about the functions in site/src/rules/, and the one in store.stet that takes in a backup, for calls that don't panic. None says what a screen draws, or that a screen passes those functions the right guests, so that's only tested throughout.
+The proofs are about the functions in site/src/rules/, and the one in store.stet that takes in a backup, for calls that don't panic. None says what a screen draws, how it's laid out on paper, or that a screen passes those functions the right guests, so that's only tested throughout. REVIEWS.md lists the bugs that are known.
 
 **Every attending guest has exactly one chair or appears as unseated, and babies on laps take none.**
 - Proved: in every plan, nobody has two chairs, no chair has two guests, every chair that's taken exists, and only adults and children who are coming have one. Each of those either has a chair or is on the unseated list once, and never both.
@@ -86,8 +86,16 @@ The proofs are about the functions in site/src/rules/, and the one in store.stet
 
 **Suggested repairs never split a party, move a pinned guest or take anyone from a top table.**
 - This is checked on every suggestion, and on Seat all. The search may propose anything, and what fails the check is dropped.
-- Proved: the check passes a change exactly when the guests, the menu, the pins and the tables are the same apart from numbers of chairs, pinned guests keep their chairs at unaltered tables, nobody loses a chair, everyone at a top table stays at it, on a chair or on a lap, housemates who shared a table still do, a waiting party is seated whole, and a latecomer joins a housemate. A repair is refused if the plan has changed since it was worked out.
-- Proved: accepting a repair leaves the couple's names and the feuds alone, and the search for one never so much as proposes a change to a guest, the menu, a pin, or a table's name, shape or place.
+- Proved: the check passes a change exactly when all of these hold:
+  - only who sits where, and the numbers of chairs, have changed
+  - nobody loses a chair
+  - pinned guests keep their chairs, and their tables aren't altered
+  - everyone at a top table stays at it, on a chair or on a lap
+  - housemates who had chairs at one table still share a table
+  - a waiting party is seated whole or not at all, and a latecomer joins a housemate
+- Not covered: a baby at any other table. If no lap was chosen, seating a latecomer can take the baby to the latecomer's table, and the repair doesn't say so.
+- Proved: a repair is refused if the plan has changed since it was worked out.
+- Proved: accepting a repair leaves the couple's names and the feuds alone. The search never even proposes a change to a guest, the menu, a pin, or a table's name, shape or place.
 - Only tested: that the search finds repairs, and that they settle the concern, raise no flag for a feud or a child alone, move at most two households between tables, and are described truly. It tries the likeliest changes, so it can miss one.
 - Only tested: that Seat all moves nobody who has a chair, and brings no feud between two households within earshot.
 
@@ -99,9 +107,9 @@ The proofs are about the functions in site/src/rules/, and the one in store.stet
 - Only tested: that it unseats no more than it must, which chairs a party gets, that a refusal names a pinned member who's in the way, and working out who was picked up, whether as a household, and where they were dropped.
 
 **Notes about who should be kept apart never appear in print.**
-- Proved: a printout depends on nothing in the wedding but the couple's names and the plan, and for the checklist, the chairs left by cancellations and which flags other than feuds are waved away. So it's the same whoever is feuding, whatever their notes say, and whether or not their flag is waved away.
-- Enforced by the compiler: only that proved function can make a printout, and by the `only` line in package.stet, neither the sheet nor the rules can read the store, another screen or the browser. So the sheet knows only what it's handed, which is one printout.
-- Only tested, in Chromium: that the function is given the saved wedding, and that the sheet is all that's printed, even by the browser's own Print command, on any screen and with a dialog or a menu open. Each of the six printouts is compared with feuds and without.
+- Proved: every printout is the same whoever is feuding, whatever their notes say, and whether or not their flag is waved away. Of the wedding, it uses only the couple's names, the guests, the menu and the seating. The checklist also uses the chairs left by cancellations, and which other flags are waved away.
+- Enforced by the compiler: only the proved code can make a printout, and the sheet knows nothing but the printout that it's handed. The `only` line in package.stet keeps the sheet and the rules from reading the store, another screen or the browser.
+- Only tested, in Chromium: that the printout is made from the saved wedding, and that the sheet is all that's printed, even by the browser's own Print command, on any screen and with a dialog or a menu open. Each of the six printouts is compared with feuds and without.
 
 **Everyone who is coming, and nobody else, is on the caterer's sheet exactly once, with their own dish and note, and the totals are the sums of those lines.**
 - Proved: each guest who is coming, and no other, has a line, with their own name, age, dish, note, table and chair. A baby's has the chair of an adult who holds them, if that adult has one.
@@ -112,9 +120,9 @@ The proofs are about the functions in site/src/rules/, and the one in store.stet
 
 **The lines and totals last handed over, with the listed changes made, are today's.**
 - Proved: that holds for any record and any plan, including when there's nothing to print. A guest or a total is listed once if it reads differently, and not otherwise, with what's on record and what it is today.
-- Proved: what either printout offers to be recorded is all the lines and totals of the plan that it was made from, and yes records just what was sent.
-- Proved: opening a backup with exactly the same names keeps one of the two records, with its own question, and never the older.
-- Only tested: the order of the changes, asking the question, how records are ranked by age, and Undo, reloads, backups with other names and starting afresh.
+- Proved: either printout carries all the lines and totals of the plan that it was made from, and saying that it was handed over records just what the page noted as sent to the printer.
+- Not covered: that this is the paper which the caterer has. Printing again before you answer, even if you cancel it, makes the question about the later printout.
+- Only tested: the order of the changes, noting what was sent, asking the question, and Undo, reloads and starting afresh.
 
 **Dietary notes never appear on the seating list or a place card.**
 - Proved: two plans that differ only in their dietary notes give the same list, the same cards and the same changed cards.
@@ -123,7 +131,7 @@ The proofs are about the functions in site/src/rules/, and the one in store.stet
 **Every line on the checklist is a flag that's true and isn't waved away, and none is there twice. The number at the top is the number of lines, and printing it saves nothing.**
 - Proved: no flag is listed twice, and none that's listed is waved away or is a feud. Two guests with one name can still have lines that read alike.
 - Proved: a lonely adult, a child without their adults, a baby with no lap, a divided household and one that's partly waiting are each listed exactly when that's true and isn't waved away. A household that's all waiting never is.
-- Proved: there's nothing to print exactly when there are no lines, and the checklist holds no cards and nothing for the caterer's record.
+- Proved: there's nothing to print exactly when there are no lines, and the checklist has nothing that could be recorded as a printed card or as handed to the caterer.
 - Only tested: that the lines for a household that isn't side by side and for canceled chairs are true and are all there, the words and the order, the number at the top and the two counts below.
 - Only tested, in Chromium: that printing it leaves what's saved as it was, and first takes in another tab's save. A script prints 500 lines on A4 and Letter, and checks that none is cut off or split.
 
@@ -146,23 +154,29 @@ The proofs are about the functions in site/src/rules/, and the one in store.stet
   - a child with no adult of their household there
   - a baby who is coming, when no adult of their household is
   - a household that's at more than one table
-  - a household with someone still to be seated
+  - a household with someone still to be seated, though one that's all waiting is shown under Unseated instead
 - Proved: a child who is still without their own adults is flagged again exactly when an adult who had a chair at their table, when that was waved away, no longer has. A divided household is flagged again once two of it who then shared a table are at different ones. No other kind of flag comes back while it's true.
+- Not covered: what counts as the same flag. A feud that's entered again the other way round with a note is flagged afresh, and so are canceled chairs when their number changes.
 - Only tested, against a model: that a household's flag also comes back at more tables, and for no other reason, that a flag which has come back stays, and that no repair brings one back. Undo, reloads, backups and older saves are tested on the page.
 - Proved: no feud is lost by entering another, changing a guest, removing someone else or accepting a repair. Entering one again with no note leaves its old note.
-- Only tested: measuring which tables adjoin, the flags for a household that isn't side by side and for chairs left by cancellations, and the order of the flags. A household that's all waiting is shown under Unseated, and not as a flag.
+- Only tested: measuring which tables adjoin, the flags for a household that isn't side by side and for chairs left by cancellations, and the order of the flags.
 
 **The paper.**
 - Proved: the list has one line for each guest who is coming, and no other. It bears their name, last name first, and the table where they have a chair. A baby's has the table of the adult who holds them. Anyone with no such table is given none.
 - Proved: there's one card for each seated guest, and no other, with their name, their table and their dish.
-- Proved: the changed cards are exactly those that differ from what's recorded as printed, and recording them leaves none to print. The cards to throw away are exactly the recorded ones that are no longer right.
-- Proved: any change to the record makes it newer than it was, whatever the clock says. Opening a backup with exactly the same names keeps one of the two records, with its own question, and never the older. All else but the caterer's record comes from the backup.
-- Only tested: how records are ranked by age, ties, and backups with other names.
+- Proved: the changed cards are exactly those that differ from what's recorded as printed, and recording them leaves none to print. The cards to throw away are exactly the recorded ones that are no longer right. A guest who is removed and entered again counts as someone new, so their card is replaced even if it reads the same.
 - Only tested: that the order is alphabetical, that each choice prints its own sheet, and recording a printing from the page.
+
+**Opening a backup with the same couple's names doesn't forget what has been printed or handed over.**
+- Proved: if the couple's names are exactly the same, the record of printed cards is the page's or the backup's, with its own question, and never the older of the two. So is the caterer's record. Everything else comes from the backup.
+- Proved: marking cards as printed or thrown away, or the caterer's printout as handed over, makes that record newer than it was, whatever the clock says.
+- Only tested: which of two records counts as older, ties, backups with other names, and telling a backup from another file. Some other files are taken for an empty wedding.
 
 **Several tabs, changing weddings and the keyboard.**
 - Only tested, in Chromium: that the plan pans to show the focus.
-- Only tested: that a form saves just what was edited in it, and that nothing begun in one wedding shows in the next. If two tabs edit the same field, the later save wins.
+- Only tested: that a form saves just what was edited in it. If two tabs edit the same field, the later save wins.
+- Only tested, in one tab: that nothing begun in one wedding shows in the next. The search and a list that's waiting to be pasted do still show.
+- Not covered: a form that's left open while another tab takes its guest away, by Undo or by opening another wedding. It can then save onto someone else.
 
 ## What the brief left open
 
