@@ -20,6 +20,25 @@ pub fn save_unheard(tab: BrowserTab, wedding: Wedding) {
   tab.store(:unsent, "wedding", "\{\"wedding\": {json.encode(wedding)}}", is_heard: false)
 }
 
+pub fn start_wedding(tab: BrowserTab, tables: Int = 6) {
+  tab.click("More")
+  tab.click("Start a new wedding")
+  tab.type("Round tables", "{tables}")
+  tab.click("Start")
+}
+
+pub fn paste(tab: BrowserTab, lines: Str) {
+  tab.click("Guests")
+  tab.click("Paste a list")
+  tab.type(css("textarea"), lines)
+  tab.click(css("dialog .primary"))
+}
+
+pub fn guests_shown(tab: BrowserTab) -> List<Text> {
+  tab.click("Guests")
+  tab.texts(css("tbody .link"))
+}
+
 pub fn add_dish(tab: BrowserTab, name: Str) {
   tab.click("Guests")
   tab.click("Add a dish")

@@ -1,8 +1,13 @@
 import test_tabs { BrowserTab, css, open_tab }
-import ./helpers { open_with, rows_shown }
+import ./helpers {
+  back_up, guests_shown, open_backup, open_with, paste, rows_shown, save_before_meals,
+  start_wedding,
+}
 import ./rules/sketch { sketch }
 
 with test_tabs
+
+const not_a_backup = "That file isn't a backup from this page. Nothing has changed."
 
 fn from_menu(tab: BrowserTab, item: Str) {
   tab.click("More")
@@ -38,10 +43,39 @@ test "a backup brings everything back, and any other file changes nothing" {
 
   from_menu(tab, "Open a backup")
   tab.drop_files(css(".drop-zone"), ["other.json"])
-  expect tab.is_visible("That file isn't a backup from this page. Nothing has changed.")
+  expect tab.is_visible(not_a_backup)
   expect tab.count(css(".table")) == 6
   tab.drop_files(css(".drop-zone"), ["backup.json"])
   expect rows_shown(tab) == ["Ada Abe _"] and tab.is_disabled("Undo")
+}
+
+test "another planner's export is refused, and Undo still works" {
+  tab = open_tab("/")
+  start_wedding(tab)
+  paste(tab, "Ann Lee")
+  open_backup(
+    tab,
+    each(
+      `{"wedding": {"date": "2027-06-01", "venue": "Barn"}, "guests": [{"name": "Ann"}]}`,
+      `{"wedding": {}}`,
+      `{"wedding": {"couple": "Sam & Alex", "venue": "Barn"}}`,
+    ),
+  )
+  expect tab.is_visible(not_a_backup)
+  tab.click("Cancel")
+  expect guests_shown(tab) == ["Ann Lee"]
+  tab.click("Undo")
+  expect guests_shown(tab) == []
+}
+
+test "a backup of an empty wedding opens, and so does one from before there were meals" {
+  tab = open_tab("/")
+  start_wedding(tab, tables: 0)
+  empty = back_up(tab)
+  open_backup(tab, save_before_meals)
+  expect rows_shown(tab) == ["Ada Bo"]
+  open_backup(tab, empty)
+  expect tab.is_visible("The room is empty") and guests_shown(tab) == []
 }
 
 test "the page says so when what was saved can't be read" {
