@@ -1,5 +1,5 @@
 import test_tabs { BrowserTab, css, open_tab, wait }
-import ./helpers { large_wedding, open_with, save_before_meals }
+import ./helpers { large_wedding, open_backup, open_with, save_before_meals }
 import ./rules/catering
 import ./rules/circles { Circle }
 import ./rules/guests { Guest, HouseholdId }
@@ -16,6 +16,35 @@ fn saved_in(tab: BrowserTab) -> Saved {
 test "a save from before there were meals opens with an empty menu" {
   saved = read_saved(save_before_meals) else panic("it can't be read")
   expect saved.wedding == sketch(["Ada Bo"]) and saved.wedding.plan.menu.is_empty()
+}
+
+test "a file opens just if it has both lists where the page writes them, and else changes nothing" {
+  set_time_limit(120s)
+  (opening, closing, is_in_place) = each(
+    (`{"wedding": {"plan": {`, "}}}", true),
+    (`{"wedding": {`, "}}", false),
+    (`{"wedding": {"plan": {}}, "plan": {`, "}}", false),
+    (`{"wedding": {}, `, "}", false),
+  )
+
+  tab = open_with(sketch(["Ada"]))
+  saved = tab.stored(:unsent, "wedding")
+  values: List<Text?> = [none, "null", `{}`, `"[]"`, "[]"]
+  for guests in values {
+    for tables in values {
+      lists = [guests.map(it => `"guests": ` + it), tables.map(it => `"tables": ` + it)]
+      open_backup(
+        tab,
+        opening + (lists.filter_map(it => it) + [`"next_id": 1`]).join(", ") + closing,
+      )
+      if is_in_place and guests == "[]" and tables == "[]" {
+        expect saved_in(tab).wedding == Wedding {}
+      } else {
+        expect tab.stored(:unsent, "wedding") == saved and tab.is_visible(css("dialog .danger"))
+        tab.click("Cancel")
+      }
+    }
+  }
 }
 
 // Changes something in every field that a form shows.
