@@ -50,6 +50,8 @@ Undo takes back the last hundred changes, until the page is reloaded, another ta
 
 ## Opening a backup
 
+A file is a backup only if it has a list of guests and a list of tables where this page writes them, at `wedding.plan.guests` and `wedding.plan.tables`. The lists may be empty, and older backups have them too. Any other file is refused, and changes nothing.
+
 If the backup has the same couple's names as the open wedding, give or take capitals, whichever record of printed cards was changed last is kept, with its unanswered question. So is whichever record of what the caterer has was changed last, and the two are judged separately. Everything else comes from the backup. Two weddings with no names count as the same.
 
 - A record changes when cards are marked as printed or thrown away, or the caterer's is marked as handed over, and not when something is only sent to the printer. It goes by the clock of the device that made the change.
@@ -170,7 +172,7 @@ The proofs are about the functions in site/src/rules/, and the one in store.stet
 **Opening a backup with the same couple's names doesn't forget what has been printed or handed over.**
 - Proved: if the couple's names are exactly the same, the record of printed cards is the page's or the backup's, with its own question, and never the older of the two. So is the caterer's record. Everything else comes from the backup.
 - Proved: marking cards as printed or thrown away, or the caterer's printout as handed over, makes that record newer than it was, whatever the clock says.
-- Only tested: which of two records counts as older, ties, backups with other names, and telling a backup from another file. Some other files are taken for an empty wedding.
+- Only tested: which of two records counts as older, ties, backups with other names, that a file without both lists is refused and changes nothing, and that the page's own backups open.
 
 **Several tabs, changing weddings and the keyboard.**
 - Only tested, in Chromium: that the plan pans to show the focus.

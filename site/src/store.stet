@@ -34,6 +34,13 @@ fn read_saved(text: Str) -> Saved? {
   saved
 }
 
+// Nearly all that's saved has a default, so another program's file could read as an empty wedding.
+fn read_backup(text: Str) -> Saved? {
+  file = json.parse(text) catch _ { return none }
+  lists = ["guests", "tables"].map(name => file.at("wedding").at("plan").at(name).as_list())
+  if lists.all(list => list is not none) { read_saved(text) } else { none }
+}
+
 live slot = storage.slot(
   "wedding",
   first_visit,
@@ -127,7 +134,7 @@ pub fn backup() -> Text { json.encode(@slot.value) }
 
 // Returns false, and changes nothing, if the text isn't a backup.
 pub fn restore(text: Str) -> Bool {
-  opened = read_saved(text) else return false
+  opened = read_backup(text) else return false
   @slot.change(saved => {
     saved.replace_with(opened)
     saved.retire_caterers_ids()

@@ -4,7 +4,7 @@ import ./rules/catering
 import ./rules/circles { Circle }
 import ./rules/guests { Guest, HouseholdId }
 import ./rules/paper
-import ./rules/sketch { id_of, sketch, table_named }
+import ./rules/sketch { DrawnDinner, id_of, sketch, table_named }
 import ./rules/tables { Table }
 
 with test_tabs
@@ -45,6 +45,19 @@ test "a file opens just if it has both lists where the page writes them, and els
       }
     }
   }
+}
+
+test "every backup that the page writes is read back whole" (drawn: DrawnDinner, couple: Text) {
+  named = Wedding { ..drawn.wedding(), couple }
+  (cards, order) = (paper.cards(named.plan), catering.order(named.plan))
+  saved = Saved {
+    wedding: named,
+    printed: Printed { latest: cards },
+    sent: cards,
+    caterer: Handover { handed: order, sent: order },
+  }
+
+  expect read_backup(json.encode(saved)) == saved
 }
 
 // Changes something in every field that a form shows.
