@@ -1,8 +1,10 @@
 // What's begun in one tab, and finished after another tab has changed the wedding.
-import test_tabs { BrowserTab, css, open_tab }
+import test_tabs { BrowserTab, css, open_tab, role }
 import ./helpers {
-  add_dish, back_up, chair_of, guests_shown, open_backup, paste, start_wedding, toasts_shown,
+  add_dish, back_up, chair_of, guests_shown, open_backup, open_with, paste, start_wedding,
+  toasts_shown,
 }
+import ./rules/sketch { sketch }
 
 with test_tabs
 
@@ -85,4 +87,205 @@ test "a partner for a guest who was removed doesn't join the next household" {
   paste(first, "Di Orr")
   second.click("Save")
   expect guests_shown(first) == ["Di Orr"] and toasts_shown(second).contains(refusal)
+}
+
+const steps_to_add = 7
+
+// Adds one of everything that a form can be begun for.
+fn add_one_of_each(tab: BrowserTab) {
+  for label in ["Seating", "Add a table"] { tab.click(label) }
+  tab.type("Name", "Ash")
+  tab.click("Save")
+  add_dish(tab, "Beef")
+  tab.click("Add a guest")
+  tab.type("First name", "Al")
+  tab.type(role(:field, "Household"), "Ada & Ari")
+  tab.click("Save")
+  paste(tab, "Cy Fox")
+  paste(tab, "Di Orr")
+  for label in ["Seating", "Seat Cy Fox", "Table Oak", "Friends & feuds", "Add a circle"] {
+    tab.click(label)
+  }
+
+  tab.type("Name", "Choir")
+  pick(tab, "members", "Ada")
+  tab.click("Save")
+}
+
+fn remove_one_of_each(tab: BrowserTab) {
+  for label in ["Change Choir", "Remove", "Guests"] { tab.click(label) }
+  for label in ["Di Orr", "Cy Fox", "Al", "Change Beef"] {
+    tab.click(role(:button, label))
+    tab.click("Remove")
+  }
+
+  tab.click("Seating")
+  tab.press_in("Table Ash", "enter")
+  tab.click("Remove")
+}
+
+// What the other tab does. Whatever takes the place of something has its name too.
+type Upset = unrelated | undone | removed | undone_and_redone | backup | new_wedding
+
+// Returns what's saved before it and after it.
+fn Upset.carry_out(self) -> (Text, Text) {
+  tab = open_with(sketch(["Ada _", "Bo1 _"], unseated: "Ari~"))
+  add_one_of_each(tab)
+  before = saved_in(tab)
+  if self is :undone | :undone_and_redone {
+    for _ in 0..steps_to_add { tab.click("Undo") }
+  }
+
+  match self {
+    :unrelated => {
+      paste(tab, "Eve #Band")
+      tab.click("Undo")
+    }
+    :undone => add_one_of_each(tab)
+    :removed => {
+      remove_one_of_each(tab)
+      add_one_of_each(tab)
+    }
+    :undone_and_redone => for _ in 0..steps_to_add { tab.click("Redo") }
+    :backup => open_backup(tab, back_up(tab))
+    :new_wedding => {
+      start_wedding(tab, tables: 2)
+      paste(tab, "Ed\nFlo\nGus #Choir")
+      add_dish(tab, "Fish")
+      paste(tab, "Hal\nIda\nJo")
+    }
+  }
+
+  after = saved_in(tab)
+  tab.close()
+  (before, after)
+}
+
+fn saved_in(tab: BrowserTab) -> Text {
+  tab.stored(:unsent, "wedding") else panic("nothing is saved")
+}
+
+table Unfinished | button: Str {
+  guest          | "Save"
+  guest_removal  | "Remove"
+  partner        | "Save"
+  housemate      | "Save, and add a housemate"
+  household      | "Save"
+  lap            | "Save"
+  guests_circle  | "Save"
+  dish           | "Save"
+  dish_removal   | "Remove"
+  table          | "Save"
+  table_removal  | "Remove"
+  circle         | "Save"
+  circle_removal | "Remove"
+  member         | "Save"
+  feud           | "Keep them apart"
+  move           | "Empty, Elm chair 2"
+  guest_menu     | "Can't come"
+}
+
+fn Unfinished.begin(self, tab: BrowserTab) {
+  path: List<Text> = match self {
+    :guest | :guest_removal => [chair_of("Cy"), "Change details"]
+    :partner => [chair_of("Cy"), "Add a partner"]
+    :housemate => ["Guests", "Add a guest"]
+    :household | :guests_circle => [chair_of("Bo"), "Change details"]
+    :lap => ["Guests", role(:button, "Ari")]
+    :dish | :dish_removal => ["Guests", "Change Beef"]
+    :table | :table_removal => []
+    :circle | :circle_removal => ["Friends & feuds", "Change Choir"]
+    :member => ["Friends & feuds", "Change Circle 1"]
+    :feud => ["Friends & feuds"]
+    :move => [chair_of("Cy"), "Move Cy"]
+    :guest_menu => [chair_of("Cy")]
+  }
+
+  for target in path { tab.click(target) }
+  if self is :table | :table_removal { tab.press_in("Table Ash", "enter") }
+  if self is :guest | :partner | :housemate { tab.type("First name", "Pat") }
+  match self {
+    :housemate | :household => tab.type(role(:field, "Household"), "Di Orr")
+    :lap => tab.type("On whose lap", "Al")
+    :guests_circle => pick(tab, "guest-circles", "Choir")
+    :dish => tab.type("Name of the dish", "BEEF")
+    :table => tab.type("Chairs", "5")
+    :circle => tab.type("Name", "Band")
+    :member => pick(tab, "members", "Cy")
+    :feud => for (field, name) in [("ones", "Cy"), ("others", "Bo")] { pick(tab, field, name) }
+    else => {}
+  }
+}
+
+fn Unfinished.is_showing(self, tab: BrowserTab) -> Bool {
+  match self {
+    :feud => tab.has_text(css("form"), "Cy Fox") or tab.has_text(css("form"), "Someone")
+    :move => tab.is_visible(css(".prompt"))
+    else => tab.is_visible(@button)
+  }
+}
+
+// A tab that's frozen in the background doesn't hear of another's changes.
+test "whatever was begun changes nothing once its subject has gone, and otherwise is saved" {
+  set_time_limit(180s)
+  (upset, is_heard) = (each(Upset.all), each(true, false))
+  (before, after) = upset.carry_out()
+  tab = open_tab("/")
+  for unfinished in Unfinished.all {
+    tab.store(:unsent, "wedding", before)
+    tab.reload()
+    unfinished.begin(tab)
+    expect (unfinished, unfinished.is_showing(tab)) == (unfinished, true)
+    tab.store(:unsent, "wedding", after, is_heard: is_heard)
+    is_showing = unfinished.is_showing(tab)
+    if is_showing or (unfinished == :feud) { tab.click(unfinished.button) }
+    expect (unfinished, saved_in(tab) != after) == (unfinished, upset == :unrelated)
+    expect (unfinished, toasts_shown(tab).contains(refusal))
+      == (unfinished, is_showing and upset != :unrelated)
+  }
+}
+
+test "a click in a frozen tab doesn't act on whatever has taken its subject's place" {
+  set_time_limit(180s)
+  (before, after) = each(Upset.undone, :removed, :backup, :new_wedding).carry_out()
+  tab = open_tab("/")
+  for (screen, target, choice) in [
+    ("Guests", "Reply from Cy Fox", "Can't come"),
+    ("Guests", "Dish for Bo", "Beef"),
+    ("Seating", "Table Ash", "left"),
+  ] {
+    tab.store(:unsent, "wedding", before)
+    tab.reload()
+    tab.click(screen)
+    tab.store(:unsent, "wedding", after, is_heard: false)
+    if screen == "Guests" { tab.type(target, choice) } else { tab.press_in(target, choice) }
+    expect saved_in(tab) == after and toasts_shown(tab).starts_with(refusal)
+  }
+}
+
+test "a dish that's chosen in a form is cleared, if another has taken its place" {
+  set_time_limit(120s)
+  (before, after) = Upset.undone.carry_out()
+  tab = open_tab("/")
+  tab.store(:unsent, "wedding", before)
+  for target in [chair_of("Bo"), "Change details"] { tab.click(target) }
+  tab.type(role(:field, "Dish"), "Beef")
+  tab.store(:unsent, "wedding", after, is_heard: each(true, false))
+  tab.click("Save")
+  expect toasts_shown(tab).contains("Bo's dish was cleared, since it's no longer on the menu.")
+  tab.click("Guests")
+  expect tab.count(css("option:checked", text: "Beef")) == 0
+}
+
+test "a table that's being dragged moves none in a backup that's opened meanwhile" {
+  set_time_limit(120s)
+  (tab, other) = (open_with(sketch(["_", "_", "_"])), open_tab("/"))
+  backup = back_up(other)
+  tab.point_at(css(".plan"), 0.0, 0.0)
+  tab.pointer_down()
+  tab.point_at(css(".plan"), 520.0, 250.0)
+  expect tab.texts(css(".adjoining .name")) == ["Ash"]
+  open_backup(other, backup)
+  tab.pointer_up()
+  expect back_up(other) == backup
 }
