@@ -59,8 +59,15 @@ pub live printed = @slot.value.printed
 pub live sent = @slot.value.sent
 pub live caterer = @slot.value.caterer
 pub live is_sample = @slot.value.is_sample
-pub live is_untouched = @wedding == first_visit.wedding
+pub live is_untouched = is_as_first_shown(@wedding)
 pub live is_unreadable = @slot.is_unreadable
+
+// Something that was added and then undone has only used up an id.
+fn is_as_first_shown(current: Wedding) -> Bool {
+  var first = copy first_visit.wedding
+  first.plan.retire_ids_of(current.plan)
+  first == current
+}
 
 // Takes in any change from another tab that this one hasn't yet heard of.
 pub fn catch_up() { @slot.read_again() }
@@ -79,7 +86,7 @@ pub fn change(make_change: pure fn(edit Wedding) fails Refusal) -> ignorable Boo
 
     // Some people will make the sample their own, instead of starting afresh.
     if draft.couple != saved.wedding.couple { saved.is_sample = false }
-    replace(edit saved.wedding, draft)
+    saved.move_on_to(draft)
   }) catch refusal {
     toasts.show(wording.refusal(@plan, refusal))
     return false
@@ -101,13 +108,16 @@ pub fn step(direction: Direction) {
   }
 
   if not has_moved { return }
-  @slot.change(saved => {
-    saved.wedding = copy restored
-    saved.retire_caterers_ids()
-  })
+  _ = @slot.change(saved => saved.move_on_to(restored))
 }
 
-// Going back to an earlier plan frees the ids of the guests who were added since. If someone new
+// Every change to the open wedding, and every Undo, ends here. Returns the wedding as it was.
+fn Saved.move_on_to(edit self, take next: Wedding) -> Wedding {
+  next.plan.retire_ids_of(@wedding.plan)
+  replace(edit @wedding, next)
+}
+
+// Going back to a backup frees the ids of the guests who were added since. If someone new
 // got one, the caterer would be told of a change of name, and not that one is gone and one is new.
 fn Saved.retire_caterers_ids(edit self) { @wedding.plan.retire(@caterer.guests()) }
 

@@ -90,6 +90,10 @@ test "work that was done on the sample isn't replaced without a warning" {
   tab.click("Start your own")
   expect not tab.is_visible("Download a backup first")
   tab.click("Cancel")
+  paste(tab, "Ann Lee")
+  for label in ["Undo", "Seating", "Start your own"] { tab.click(label) }
+  expect not tab.is_visible("Download a backup first")
+  tab.click("Cancel")
   tab.click("Seat all")
   tab.click("Start your own")
   expect tab.is_visible("Download a backup first")

@@ -14,6 +14,7 @@ pub type Plan {
   pub readonly pinned: Set<GuestId> = Set(),
   pub readonly menu: Map<DishId, Dish> = Map(),
   next_id: Int = 1,
+  next_household: Int = 1,  // A lower id may have been that of a household which has gone.
 }
   // Babies, and guests who haven't said that they're coming, take no chair.
   claim every id, _ in @seats { @guests.get(id) is some(guest) and guest.needs_chair() }
@@ -100,10 +101,11 @@ pub fn Plan.unseated(self) -> List<GuestId> {
 }
 
 pub fn Plan.unused_household(self) -> HouseholdId {
-  claim every _, guest in @guests { guest.household != result }
+  claim every _, guest in @guests { Int(guest.household) < Int(result) }
+  claim Int(result) >= @next_household
 
   highest = @guests.values().map(guest => Int(guest.household)).max() else 0
-  HouseholdId(highest + 1)
+  HouseholdId(max(highest + 1, @next_household))
 }
 
 // No guest who is added from now on gets any of these ids.
@@ -112,6 +114,18 @@ pub fn Plan.retire(edit self, ids: [GuestId]) {
   claim every id in ids { Int(id) < @next_id }
 
   if ids.map(id => Int(id)).max() is some(highest) { @next_id = max(@next_id, highest + 1) }
+}
+
+// This plan is taking the place of another. A form or another tab may still hold that one's ids, so
+// no guest, household, table or dish that's added from now on gets one of them.
+pub fn Plan.retire_ids_of(edit self, replaced: Plan) {
+  claim identical(self, Plan { ..old self, next_id: @next_id, next_household: @next_household })
+  claim @next_id >= old @next_id and @next_id >= replaced.next_id
+  claim Int(@unused_household()) >= Int(replaced.unused_household())
+
+  @next_id = max(@next_id, replaced.next_id)
+  unused = Int(replaced.unused_household())
+  if unused > Int(@unused_household()) { @next_household = unused }
 }
 
 // Whether a dish is on the menu for a guest of this age.
