@@ -26,6 +26,14 @@ A first visit shows a sample wedding to play with. **Start your own** replaces i
 
 Undo takes back the last hundred changes, until the page is reloaded, another tab saves or another wedding is opened. If another tab changes a guest, a dish, a table or a circle while its form is open, saving changes only what was edited in the form. The ⋮ menu downloads a backup, which does include the private notes.
 
+## When something goes while it's being worked on
+
+Nothing that's begun for a guest, household, table, dish or circle acts on another, even one with the same name.
+
+- **Once what it was begun for has gone,** it changes nothing, even if Undo or Redo brings that back. A form stays open, so that what was typed can still be read, and is refused with "The plan has changed, so that can't be done any more." A guest who was picked up is let go, a guest's menu closes, and a feud that's refused is cleared. A circle that's renamed counts as gone.
+- **What's chosen in a form counts too:** a household, a lap, a circle's new members, and a guest's circles if they were edited. A chosen dish that has gone is cleared instead, as Meals says. A new partner is for their guest as well as the household.
+- **Once another tab has opened a backup or started a wedding,** every open form is refused, including those for something new, for your names and for a pasted list, whose text is kept. A half-entered feud is cleared.
+
 ## Meals
 
 - **The menu** stays in the order that its dishes were added. A name is refused if it's blank or another dish's, give or take capitals, the spaces round it and how an accent was typed. Whether a dish is for children only is settled when it's added. Renaming one keeps everyone's choice. Removing one leaves its guests with no dish, and says how many, whatever they've replied.
@@ -178,7 +186,8 @@ The proofs are about the functions in site/src/rules/, and the one in store.stet
 - Only tested, in Chromium: that the plan pans to show the focus.
 - Only tested: that a form saves just what was edited in it. If two tabs edit the same field, the later save wins.
 - Only tested, in one tab: that nothing begun in one wedding shows in the next. The search and a list that's waiting to be pasted do still show.
-- Not covered: a form that's left open while another tab takes its guest away, by Undo or by opening another wedding. It can then save onto someone else.
+- Proved: the check on something that was begun fails, for good, once a change takes away a guest, household, table, dish or circle that it's for, and no other change makes it fail. It also fails in the wedding that's opened or started next.
+- Only tested: that each form, menu and move makes that check, for the right things, even in a frozen tab, and that no id is given out twice in one wedding.
 
 ## What the brief left open
 
@@ -197,7 +206,7 @@ The proofs are about the functions in site/src/rules/, and the one in store.stet
 ## The code
 
 - site/src/rules/ has the rules, with no vars or views. Start with plan.stet and repair.stet.
-- site/src/store.stet saves the wedding, and every change goes through it.
+- site/src/store.stet saves the wedding, and every change goes through it. A form or a move gets an errand from `store.begin`, and saves with `store.finish`. `store.change` is only for a single click.
 - site/src/seating/, guests/, ties/ and print/ are the four screens.
 - package.stet lists the modules that may use the store, the screens or the browser. Add a new screen to both halves of that line, but never print/sheet, print/caterer, print/checklist, table_top, wording or rules/.
 

@@ -6,6 +6,7 @@ import extra/undo
 import widgets/toasts
 import ./rules/catering { Order }
 import ./rules/concerns
+import ./rules/errands { Departures, Errand, Subject }
 import ./rules/handover { Handover }
 import ./rules/paper { Card, Printed }
 import ./rules/plan { Plan, Refusal }
@@ -24,6 +25,7 @@ data Saved is Json {
   sent: List<Card> = [],
   caterer: Handover = Handover {},
   is_sample: Bool = false,
+  departures: Departures = Departures(),  // It's for this browser's tabs, so it isn't backed up.
 }
 
 const first_visit = Saved { wedding: sample(), is_sample: true }
@@ -58,6 +60,7 @@ pub live plan = @wedding.plan
 pub live printed = @slot.value.printed
 pub live sent = @slot.value.sent
 pub live caterer = @slot.value.caterer
+pub live opened_at = @slot.value.departures.opened_at
 pub live is_sample = @slot.value.is_sample
 pub live is_untouched = is_as_first_shown(@wedding)
 pub live is_unreadable = @slot.is_unreadable
@@ -77,9 +80,20 @@ pub fn latest_plan() -> Plan {
   @plan
 }
 
-// Returns false if the change was refused. Then none of it is made, and the person is told why.
+// A form or a move calls this when it's begun, and passes the errand to `finish`.
+pub fn begin(subjects: [Subject] = []) -> Errand { @slot.value.departures.begin(subjects) }
+
+pub fn allows(errand: Errand) -> Bool { @slot.value.departures.allows(errand) }
+
+// This is for a single click. Even that is refused if this tab still shows an earlier wedding.
 pub fn change(make_change: pure fn(edit Wedding) fails Refusal) -> ignorable Bool {
+  finish(begin(), make_change)
+}
+
+// Returns false if the change was refused. Then none of it is made, and the person is told why.
+pub fn finish(errand: Errand, make_change: pure fn(edit Wedding) fails Refusal) -> ignorable Bool {
   before = @slot.change(saved => {
+    if not saved.departures.allows(errand) { fail Refusal.gone }
     var draft = copy saved.wedding
     make_change(edit draft)
     concerns.forget_settled(edit draft)
@@ -114,6 +128,7 @@ pub fn step(direction: Direction) {
 // Every change to the open wedding, and every Undo, ends here. Returns the wedding as it was.
 fn Saved.move_on_to(edit self, take next: Wedding) -> Wedding {
   next.plan.retire_ids_of(@wedding.plan)
+  @departures.note_change(@wedding.plan, next.plan)
   replace(edit @wedding, next)
 }
 
@@ -140,13 +155,16 @@ pub fn mark_as_handed_over() {
   @slot.change(saved => saved.caterer.confirm(now))
 }
 
-pub fn backup() -> Text { json.encode(@slot.value) }
+pub fn backup() -> Text {
+  json.encode(Saved { ..@slot.value, departures: Departures() })
+}
 
 // Returns false, and changes nothing, if the text isn't a backup.
 pub fn restore(text: Str) -> Bool {
   opened = read_backup(text) else return false
+  now = Clock.now()
   @slot.change(saved => {
-    saved.replace_with(opened)
+    saved.replace_with(Saved { ..opened, departures: saved.departures.for_other_wedding(now) })
     saved.retire_caterers_ids()
   })
 
@@ -179,6 +197,11 @@ fn Saved.replace_with(edit self, backup: Saved) {
 }
 
 pub fn start(wedding: Wedding) {
-  @slot.set(Saved { wedding })
+  now = Clock.now()
+  @slot.change(saved => saved = Saved {
+    wedding,
+    departures: saved.departures.for_other_wedding(now),
+  })
+
   @history.clear()
 }

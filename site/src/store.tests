@@ -2,6 +2,7 @@ import test_tabs { BrowserTab, css, open_tab, wait }
 import ./helpers { large_wedding, open_backup, open_with, save_before_meals }
 import ./rules/catering
 import ./rules/circles { Circle }
+import ./rules/dishes { Dish }
 import ./rules/guests { Guest, HouseholdId }
 import ./rules/paper
 import ./rules/sketch { DrawnDinner, id_of, sketch, table_named }
@@ -149,6 +150,36 @@ test "a form saves the same whether another tab's change came before it or while
   }
 }
 
+type Step = add_guest | add_table | add_dish | remove_last | join_first | go_back
+
+test "whatever is added has ids that nothing has had before" (steps: List<Step>) {
+  var saved = Saved { wedding: Wedding {} }, earlier = List<Wedding>(), given = List<Subject>()
+  for step in steps {
+    var next = copy saved.wedding
+    ids = next.plan.guests.keys()
+    match step {
+      :add_guest => {
+        household = next.plan.unused_household()
+        id = next.plan.add_guest(Guest { first_name: "Ann", household })
+        given.extend([:guest(id), :household(household)])
+      }
+      :add_table => {
+        table = Table { name: "Oak", shape: :round, chairs: 1, x: 0, y: 0 }
+        given.push(:table(next.plan.add_table(table)))
+      }
+      :add_dish => given.push(:dish(next.plan.add_dish(Dish { name: "Dish {given.size}" })))
+      :remove_last => next.remove_guest(ids.last() else continue)
+      :join_first => next.change_guest(ids.last() else continue, copy next.plan.guests[ids[0]])
+      :go_back => next = earlier.pop() else continue
+    }
+
+    was = saved.move_on_to(next)
+    if step != :go_back { earlier.push(was) }
+  }
+
+  expect Set.of(given).size == given.size
+}
+
 // Something that has been begun on the sample, and that holds some of its guests.
 type Unfinished = printing | move | feud
 
@@ -241,7 +272,9 @@ test "a backup replaces everything but a record of the same couple's cards that'
       tab.click("Open a backup")
       tab.type(css("input[type=file]"), "it.json")
       kept = if couple != "Nora & Theo" and open_rank >= backup_rank { open } else { backup }
-      expect saved_in(tab) == Saved { ..backup, printed: kept.printed, sent: kept.sent }
+      saved = saved_in(tab)
+      expect saved
+        == Saved { ..backup, printed: kept.printed, sent: kept.sent, departures: saved.departures }
     }
   }
 }

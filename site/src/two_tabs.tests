@@ -289,3 +289,53 @@ test "a table that's being dragged moves none in a backup that's opened meanwhil
   tab.pointer_up()
   expect back_up(other) == backup
 }
+
+test "a form for something new is refused in another wedding, and a pasted list is kept" {
+  set_time_limit(120s)
+  (tab, other) = (new_wedding("Cy Fox"), open_tab("/"))
+  (path, field) = each(
+    ("Add a guest", "First name"),
+    ("Add a dish", "Name of the dish"),
+    ("Seating/Add a table", "Name"),
+    ("Paste a list", css("textarea")),
+    ("More/Change your names", "Your names"),
+  )
+
+  for label in path.split('/') { tab.click(label) }
+  tab.type(field, "Pat")
+  start_wedding(other)
+  saved = saved_in(other)
+  tab.click(css("dialog .primary"))
+  expect saved_in(other) == saved and toasts_shown(tab).contains(refusal)
+  if path != "Paste a list" { return }
+  for label in ["Cancel", "Paste a list", "Add 1 guest"] { tab.click(label) }
+  expect guests_shown(other) == ["Pat"]
+}
+
+test "a circle's form doesn't act on one that has been given its name" {
+  set_time_limit(120s)
+  (tab, other) = (new_wedding("Ann #Choir\nBo #Work"), open_tab("/"))
+  for it in [tab, other] { it.click("Friends & feuds") }
+  tab.click("Change Choir")
+  for (name, to) in [("Choir", "Band"), ("Work", "Choir")] {
+    other.click("Change {name}")
+    other.type("Name", to)
+    other.click("Save")
+  }
+
+  tab.click("Remove")
+  expect other.texts(css(".circle")) == ["Band 1 Ann", "Choir 1 Bo"]
+}
+
+test "a feud can name a guest who came back before it was begun, and one who was added after" {
+  set_time_limit(120s)
+  (tab, other) = (new_wedding("Cy Fox"), open_tab("/"))
+  for label in ["Friends & feuds", "Undo", "Redo"] { tab.click(label) }
+  pick(tab, "ones", "Cy")
+  paste(other, "Ann Lee")
+  other.click("Undo")
+  paste(other, "Di Orr")
+  pick(tab, "others", "Di")
+  tab.click("Keep them apart")
+  expect tab.texts(css(".feud > div")) == ["Cy Fox and Di Orr"]
+}

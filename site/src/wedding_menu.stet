@@ -65,12 +65,13 @@ fn download() {
 }
 
 view NamesForm() {
+  var errand = store.begin()
   var as_opened = store.wedding.couple
   var couple = store.wedding.couple
 
   fn save() {
     (opened, entered) = (copy @as_opened, unicode.trim(@couple))
-    store.change(it => it.couple = edits.field(opened, Text(entered), it.couple))
+    store.finish(@errand, it => it.couple = edits.field(opened, Text(entered), it.couple))
     close()
   }
 

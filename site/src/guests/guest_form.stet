@@ -8,6 +8,7 @@ import widgets/toasts
 import ../rules/circles
 import ../rules/dishes { DishId }
 import ../rules/edits
+import ../rules/errands { Errand, Subject }
 import ../rules/guests { Age, Guest, GuestId, HouseholdId, Name, Reply }
 import ../rules/parties
 import ../rules/plan { Plan, Refusal }
@@ -18,6 +19,7 @@ import ./replies
 
 // The ids that a <select> chooses are plain numbers here. No household means a new one.
 data Draft {
+  errand: Errand,
   opened: (GuestId, Guest)? = none,
   title: Text = "Add a guest",
   first_name: Text = "",
@@ -34,17 +36,22 @@ data Draft {
 var draft: Draft? = none
 var lacks_name = false
 
-pub fn add() { show(Draft {}) }
+pub fn add() { show(Draft { errand: store.begin() }) }
 
 // A partner isn't put in the guest's circles, since they may not know anyone there.
 pub fn add_partner(id: GuestId) {
   guest = store.plan.guests.get(id) else return
-  show(Draft { title: "Add a partner for {guest.first_name}", household: Int(guest.household) })
+  show(Draft {
+    errand: store.begin([:guest(id)]),
+    title: "Add a partner for {guest.first_name}",
+    household: Int(guest.household),
+  })
 }
 
 pub fn open(id: GuestId) {
   guest = store.plan.guests.get(id) else return
   show(Draft {
+    errand: store.begin([:guest(id)]),
     opened: (id, guest),
     title: "Change {guest.first_name}'s details",
     first_name: guest.first_name,
@@ -71,7 +78,7 @@ fn save() -> Bool {
   }
 
   before = store.latest_plan()
-  is_saved = replies.record(it => {
+  is_saved = replies.record(entered.errand.also_for(entered.chosen()), it => {
     guest = entered.guest_in(it.plan, first_name) else fail Refusal.gone
     if entered.opened is some((id, _)) {
       it.change_guest(id, guest)
@@ -87,6 +94,23 @@ fn save() -> Bool {
   }
 
   is_saved
+}
+
+// The household, the lap and the circles, where saving would set them. A dish isn't among them,
+// since one that has gone is cleared instead.
+fn Draft.chosen(self) -> List<Subject> {
+  was = copy @opened?.1
+  var chosen = List<Subject>()
+  if @household.map(id => HouseholdId(id)) is some(id) and was?.household != id {
+    chosen.push(:household(id))
+  }
+
+  if @age == :baby and @lap.map(id => GuestId(id)) is some(id) and was?.lap != id {
+    chosen.push(:guest(id))
+  }
+
+  if was?.circles != @circles { chosen.append(@circles.map(name => Subject.circle(name))) }
+  chosen
 }
 
 // The guest that saving would put in this plan. It's none if they've been removed from it.
@@ -117,6 +141,7 @@ fn save_and_go_on() {
   saved = copy (@draft else return)
   show(Draft {
     ..saved,
+    errand: store.begin(),
     title: "Add to the household",
     first_name: "",
     household: Int(household),
@@ -128,8 +153,8 @@ fn save_and_go_on() {
   Window.focus("first-name")
 }
 
-fn remove(id: GuestId) {
-  replies.record(it => it.remove_guest(id))
+fn remove(errand: Errand, id: GuestId) {
+  replies.record(errand, it => it.remove_guest(id))
   @draft = none
 }
 
@@ -178,7 +203,9 @@ pub view GuestForm() {
         <MealFields age={draft.age} dish={edit draft.dish} note={edit draft.dietary_note}/>
         <footer>
           if draft.opened is some((id, _)) {
-            <button type="button" class="ghost danger apart" on.click={remove(id)}>"Remove"</button>
+            <button type="button" class="ghost danger apart" on.click={remove(draft.errand, id)}>
+              "Remove"
+            </button>
           } else {
             <button type="button" class="ghost apart" on.click={save_and_go_on()}>
               "Save, and add a housemate"

@@ -4,12 +4,18 @@ import unicode
 import widgets/dialog
 import widgets/toasts
 import ../rules/dishes { Dish, DishId }
+import ../rules/errands { Errand }
 import ../rules/guests { Name }
 import ../store
 import ../wording
 
 // `opened` is none for a new dish.
-data Draft { opened: (DishId, Dish)? = none, name: Text = "", is_for_children: Bool = false }
+data Draft {
+  errand: Errand,
+  opened: (DishId, Dish)? = none,
+  name: Text = "",
+  is_for_children: Bool = false,
+}
 
 var draft: Draft? = none
 var problem: Text? = none
@@ -20,14 +26,17 @@ fn save(entered: Draft) {
   name = Name.of(unicode.trim(entered.name)) else return complain("Give the dish a name.")
 
   // A name that wasn't edited isn't saved, since another tab may have changed it.
-  if entered.opened is some((_, opened)) and opened.name == name { return close() }
-  if store.plan.dish_named(name) is some(other) and entered.opened?.0 != other {
+  is_edited = entered.opened is not some((_, opened)) or opened.name != name
+  if is_edited
+      and store.allows(entered.errand)
+      and store.plan.dish_named(name) is some(other)
+      and entered.opened?.0 != other {
     return complain(wording.refusal(store.plan, :dish_name_taken(store.plan.menu[other].name)))
   }
 
-  is_saved = store.change(it => {
+  is_saved = store.finish(entered.errand, it => {
     if entered.opened is some((id, _)) {
-      it.plan.rename_dish(id, name)
+      if is_edited { it.plan.rename_dish(id, name) }
     } else {
       _ = it.plan.add_dish(Dish { name, is_for_children: entered.is_for_children })
     }
@@ -40,10 +49,12 @@ fn complain(message: Text) { @problem = message }
 
 fn close() { @draft = none }
 
-fn remove(id: DishId) {
+fn remove(errand: Errand, id: DishId) {
   losers = store.latest_plan().guests.count((_, guest) => guest.dish == id)
-  store.change(it => it.plan.remove_dish(id))
-  toasts.show("{losers.with_noun("guest", "guests")} lost their dish.")
+  if store.finish(errand, it => it.plan.remove_dish(id)) {
+    toasts.show("{losers.with_noun("guest", "guests")} lost their dish.")
+  }
+
   close()
 }
 
@@ -54,7 +65,11 @@ pub view Menu() {
       <button
         class="small dish"
         aria-label="Change {dish.name}"
-        on.click={show(Draft { opened: (id, dish), name: dish.name })}
+        on.click={show(Draft {
+          errand: store.begin([:dish(id)]),
+          opened: (id, dish),
+          name: dish.name,
+        })}
       >
         <span>
           {dish.name}
@@ -63,7 +78,7 @@ pub view Menu() {
         <Icon name={icons.pencil}/>
       </button>
     }
-    <button class="ghost small" on.click={show(Draft {})}>
+    <button class="ghost small" on.click={show(Draft { errand: store.begin() })}>
       <Icon name={icons.plus}/>"Add a dish"
     </button>
   </div>
@@ -88,7 +103,9 @@ view DishForm() {
         if @problem is some(message) { <p class="alert danger" role="alert">{message}</p> }
         <footer>
           if draft.opened is some((id, _)) {
-            <button type="button" class="ghost danger apart" on.click={remove(id)}>"Remove"</button>
+            <button type="button" class="ghost danger apart" on.click={remove(draft.errand, id)}>
+              "Remove"
+            </button>
           }
           <button type="button" on.click={close()}>"Cancel"</button>
           <button class="primary">"Save"</button>

@@ -1,13 +1,15 @@
 // The dialog that adds many guests at once.
 import widgets/dialog
 import widgets/toasts
+import ../rules/errands { Errand }
 import ../rules/guests { Guest, Reply }
 import ../rules/typed_list { Mistake }
 import ../store
 
 const example = "Ada & Ben Okafor, Cleo (child), Dot (baby) #Cousins\nSam Ortiz & Jo Baker #Work #Choir\nIris Novak +1 #Choir"
 
-var is_open = false
+// It's none while the dialog is closed.
+var errand: Errand? = none
 
 // What has been typed is kept if the dialog is closed, since it may be a long list.
 var text = ""
@@ -17,13 +19,13 @@ live lines = typed_list.read_lines(@text, @reply)
 live is_readable = not @lines.any(line => line.is_unreadable())
 live count = @lines.sum(line => line.members().size)
 
-pub fn open() { @is_open = true }
+pub fn open() { @errand = store.begin() }
 
-fn add() {
+fn add(begun: Errand) {
   (added, news) = (copy @lines, "Added {@count.with_noun("guest", "guests")}.")
-  if not store.change(it => typed_list.add_households(edit it.plan, added)) { return }
+  if not store.finish(begun, it => typed_list.add_households(edit it.plan, added)) { return }
   toasts.show(news, kind: :success)
-  (@is_open, @text) = (false, "")
+  (@errand, @text) = (none, "")
 }
 
 table advice(mistake: Mistake) -> Str {
@@ -37,10 +39,10 @@ table advice(mistake: Mistake) -> Str {
 }
 
 pub view PasteForm() {
-  if not @is_open { return }
+  begun = @errand else return
 
-  <dialog.Dialog aria-label="Paste a list" on.close={@is_open = false}>
-    <form on.submit={add()}>
+  <dialog.Dialog aria-label="Paste a list" on.close={@errand = none}>
+    <form on.submit={add(begun)}>
       <h2>"Paste a list"</h2>
       <label>
         "One household on each line"
@@ -58,7 +60,7 @@ pub view PasteForm() {
         </select>
       </label>
       <footer>
-        <button type="button" on.click={@is_open = false}>"Cancel"</button>
+        <button type="button" on.click={@errand = none}>"Cancel"</button>
         <button class="primary" disabled={@count == 0 or not @is_readable}>
           "Add {@count.with_noun("guest", "guests")}"
         </button>

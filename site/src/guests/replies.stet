@@ -2,6 +2,7 @@
 import widgets/toasts
 import ../navigation
 import ../rules/concerns { Concern }
+import ../rules/errands { Errand }
 import ../rules/guests { Guest, GuestId, Reply }
 import ../rules/plan { Refusal }
 import ../rules/wedding { Wedding }
@@ -10,9 +11,9 @@ import ../store
 import ../wording
 
 // Makes a change, and brings up the weightiest concern that it raises.
-pub fn record(make_change: pure fn(edit Wedding) fails Refusal) -> ignorable Bool {
+pub fn record(errand: Errand, make_change: pure fn(edit Wedding) fails Refusal) -> ignorable Bool {
   before = copy advice.outstanding
-  if not store.change(make_change) { return false }
+  if not store.finish(errand, make_change) { return false }
 
   // Until the seating has begun, there's nothing to repair.
   if not store.plan.seats.is_empty()
@@ -24,7 +25,7 @@ pub fn record(make_change: pure fn(edit Wedding) fails Refusal) -> ignorable Boo
 }
 
 pub fn set(ids: List<GuestId>, reply: Reply) {
-  record(it => {
+  record(store.begin(errands.for_guests(ids)), it => {
     for id in ids {
       guest = copy it.plan.guests.get(id) else fail Refusal.gone
       it.change_guest(id, Guest { ..guest, reply })

@@ -1,5 +1,6 @@
 // Moving the tables round the room.
 import extra/sortable/dragging
+import ../rules/errands { Errand }
 import ../rules/plan { Refusal }
 import ../rules/tables { Coordinate, Table, TableId, room_limit }
 import ../store
@@ -10,7 +11,7 @@ import ./hand
 const grid = 10
 
 // A table that's being dragged, and the point of the room at which it was taken hold of.
-data Grip { table: TableId, from_x: F64, from_y: F64 }
+data Grip { errand: Errand, table: TableId, from_x: F64, from_y: F64 }
 
 var grip: Grip? = none
 
@@ -50,7 +51,8 @@ pub fn press(table: TableId, event: PointerEvent) {
   event.stop_propagation()
   if hand.is_choosing { return }
   from = hand.in_room(dragging.Point { x: event.client_x, y: event.client_y }) else return
-  @drag.begin(Grip { table, from_x: from.x, from_y: from.y }, event.handle)
+  errand = store.begin([:table(table)])
+  @drag.begin(Grip { errand, table, from_x: from.x, from_y: from.y }, event.handle)
 }
 
 pub fn press_key(id: TableId, event: KeyEvent) {
@@ -65,7 +67,7 @@ pub fn press_key(id: TableId, event: KeyEvent) {
   event.prevent_default()
   event.stop_propagation()
   @nudged = id
-  move(id, across, down)
+  move(store.begin([:table(id)]), id, across, down)
 }
 
 pub fn stop_nudging() { @nudged = none }
@@ -84,11 +86,11 @@ fn follow() {
 
 fn drop() {
   taken = replace(edit @grip, none) else return
-  move(taken.table, @shift.0, @shift.1)
+  move(taken.errand, taken.table, @shift.0, @shift.1)
 }
 
-fn move(id: TableId, across: Int, down: Int) {
-  store.change(it => {
+fn move(errand: Errand, id: TableId, across: Int, down: Int) {
+  store.finish(errand, it => {
     moved = shifted(it.plan.tables.get(id) else fail Refusal.gone, across, down)
     it.plan.change_table(id, moved)
   })

@@ -3,18 +3,22 @@ import icons { Icon }
 import widgets/menus { MenuItem }
 import ../guests/guest_form
 import ../guests/replies
+import ../rules/errands { Errand }
 import ../rules/guests { GuestId }
 import ../rules/parties
 import ../store
 import ./hand { Handful }
 
-// The guest, and a selector for their chair.
-var opened: (GuestId, Text)? = none
+// The text is a selector for the guest's chair.
+var opened: (Errand, GuestId, Text)? = none
 
-pub fn open(id: GuestId, chair: Text) { @opened = (id, chair) }
+pub fn open(id: GuestId, chair: Text) { @opened = (store.begin([:guest(id)]), id, chair) }
 
 pub view GuestMenu() {
-  (id, chair) = @opened else return
+  (errand, id, chair) = @opened else return
+
+  if not store.allows(errand) { return }
+
   guest = store.plan.guests.get(id) else return
   party = hand.party_led_by(id)
 
@@ -28,13 +32,15 @@ pub view GuestMenu() {
       <small>{guest.circles.join(" · ")}</small>
     </p>
     if store.plan.pinned.has(id) {
-      <MenuItem on.click={set_pinned(id, false)}><Icon name={icons.pin_off}/>"Unpin"</MenuItem>
+      <MenuItem on.click={set_pinned(errand, id, false)}>
+        <Icon name={icons.pin_off}/>"Unpin"
+      </MenuItem>
     } else {
       <Moves id={id} party={party} name={guest.first_name}/>
-      <MenuItem on.click={set_pinned(id, true)}>
+      <MenuItem on.click={set_pinned(errand, id, true)}>
         <Icon name={icons.pin}/>"Pin to this chair"
       </MenuItem>
-      <MenuItem on.click={store.change(it => it.plan.unseat(id))}>
+      <MenuItem on.click={store.finish(errand, it => it.plan.unseat(id))}>
         <Icon name={icons.log_out}/>"Unseat"
       </MenuItem>
     }
@@ -66,6 +72,6 @@ view Moves(id: GuestId, party: Handful, name: Text) {
   </MenuItem>
 }
 
-fn set_pinned(id: GuestId, is_pinned: Bool) {
-  store.change(it => it.plan.set_pinned(id, is_pinned))
+fn set_pinned(errand: Errand, id: GuestId, is_pinned: Bool) {
+  store.finish(errand, it => it.plan.set_pinned(id, is_pinned))
 }

@@ -3,10 +3,11 @@ import browser
 import page
 import extra/sortable/dragging { Point }
 import widgets/toasts
+import ../rules/errands { Errand }
 import ../rules/guests { GuestId, HouseholdId }
 import ../rules/parties
 import ../rules/placing
-import ../rules/plan { Plan }
+import ../rules/plan { Plan, Refusal }
 import ../rules/room { Spot }
 import ../rules/tables { Seat }
 import ../rules/welcome
@@ -19,10 +20,11 @@ pub data Handful { ids: List<GuestId> = [], household: HouseholdId? = none }
 pub var drags_households = true
 
 var held = Handful {}
+var errand = store.begin()
 var aim: Spot? = none
 
-live drag = dragging.drag<Handful>(
-  on.lift: lift(value),
+live drag = dragging.drag<(Errand, Handful)>(
+  on.lift: lift(value.0, value.1),
   on.follow: @aim = spot_under(@drag.pointer),
   on.drop: drop(),
   on.cancel: let_go(),
@@ -31,7 +33,10 @@ live drag = dragging.drag<Handful>(
 pub live bounds = room.bounds(store.plan)
 
 // The plan can change while they're held, by Undo or from another tab.
-pub live movers = @held.ids.filter(id => store.plan.is_free_to_move(id))
+pub live movers = @held.ids.filter(id => {
+  store.plan.is_free_to_move(id) and store.allows(@errand.also_for([:guest(id)]))
+})
+
 live moving = Handful { ..@held, ids: @movers }
 pub live held_name = parties.name(store.plan, @movers)
 pub live is_dragging = @drag.is_lifted and not @movers.is_empty()
@@ -84,12 +89,12 @@ pub fn press_guest(id: GuestId, event: PointerEvent) {
 pub fn press(handful: Handful, event: PointerEvent) {
   // Otherwise the floor plan would pan too.
   event.stop_propagation()
-  @drag.begin(handful, event.handle)
+  @drag.begin((store.begin(), copy handful), event.handle)
 }
 
-fn lift(handful: Handful) {
+fn lift(begun: Errand, handful: Handful) {
   @drag.capture_in(floor_element())
-  pick_up(handful)
+  hold(begun, handful)
   @aim = spot_under(@drag.pointer)
 }
 
@@ -99,10 +104,14 @@ pub fn floor_element() -> HTMLElement {
     else panic("a drag begins beside the floor")
 }
 
-pub fn pick_up(handful: Handful) {
-  (@held, @aim) = (handful, none)
+pub fn pick_up(handful: Handful) { hold(store.begin(), handful) }
+
+fn hold(begun: Errand, handful: Handful) {
+  (@errand, @held, @aim) = (begun, handful, none)
   if @movers.is_empty() and handful.ids.first() is some(id) {
-    toasts.show(wording.refusal(store.plan, :pinned(id)))
+    toasts.show(
+      wording.refusal(store.plan, if store.plan.pinned.has(id) { :pinned(id) } else { :gone })
+    )
   }
 }
 
@@ -115,10 +124,19 @@ pub fn let_go() {
   (@held, @aim) = (Handful {}, none)
 }
 
+fn move_held(make_move: pure fn(Handful, edit Plan) fails Refusal) -> ignorable Bool {
+  handful = copy @moving
+  not handful.ids.is_empty()
+    and store.finish(
+      @errand.also_for(errands.for_guests(handful.ids)),
+      it => make_move(handful, edit it.plan),
+    )
+}
+
 // If they don't fit, they're still held, so that another place can be chosen.
 pub fn put_down(spot: Spot) {
-  (handful, were_seated) = (copy @moving, store.plan.seats.keys())
-  if handful.ids.is_empty() or not store.change(it => handful.drop(edit it.plan, spot)) { return }
+  were_seated = store.plan.seats.keys()
+  if not move_held((handful, plan) => handful.drop(edit plan, spot)) { return }
   let_go()
   for id in were_seated.filter(id => not store.plan.seats.has(id)) {
     toasts.show("{wording.short_name(store.plan, id)} gave up that chair, and is now unseated.")
@@ -126,11 +144,10 @@ pub fn put_down(spot: Spot) {
 }
 
 fn drop() {
-  handful = copy @moving
   if spot_under(@drag.pointer) is some(spot) {
     put_down(spot)
   } else if is_over("#waiting", @drag.pointer) {
-    store.change(it => handful.unseat(edit it.plan))
+    move_held((handful, plan) => handful.unseat(edit plan))
   }
 
   let_go()

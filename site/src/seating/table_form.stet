@@ -2,6 +2,7 @@
 import unicode
 import widgets/dialog
 import ../rules/edits
+import ../rules/errands { Errand }
 import ../rules/guests { Name }
 import ../rules/parties
 import ../rules/placing
@@ -11,7 +12,13 @@ import ../rules/tables { ChairCount, Shape, Table, TableId }
 import ../store
 
 // `opened` is none for a new table.
-data Draft { opened: (TableId, Table)?, name: Text, shape: Shape, chairs: ChairCount? }
+data Draft {
+  errand: Errand,
+  opened: (TableId, Table)?,
+  name: Text,
+  shape: Shape,
+  chairs: ChairCount?,
+}
 
 fn Draft.id(self) -> TableId? { (try @opened).0 }
 
@@ -24,6 +31,7 @@ pub fn add() {
   var number = store.plan.tables.size + 1
   while is_taken("Table {number}", none) { number += 1 }
   show(Draft {
+    errand: store.begin(),
     opened: none,
     name: "Table {number}",
     shape: last?.shape else :round,
@@ -33,7 +41,13 @@ pub fn add() {
 
 pub fn open(id: TableId) {
   table = store.plan.tables.get(id) else return
-  show(Draft { opened: (id, table), name: table.name, shape: table.shape, chairs: table.chairs })
+  show(Draft {
+    errand: store.begin([:table(id)]),
+    opened: (id, table),
+    name: table.name,
+    shape: table.shape,
+    chairs: table.chairs,
+  })
 }
 
 fn show(opened: Draft) { (@draft, @problem) = (opened, none) }
@@ -48,9 +62,11 @@ fn is_taken(name: Str, own_id: TableId?) -> Bool {
 fn save(entered: Draft) {
   name = Name.of(unicode.trim(entered.name)) else return complain("Give the table a name.")
   chairs = entered.chairs else return complain("Say how many chairs it has.")
-  if is_taken(name, entered.id()) { return complain("Another table is called {name}.") }
+  if store.allows(entered.errand) and is_taken(name, entered.id()) {
+    return complain("Another table is called {name}.")
+  }
 
-  is_saved = store.change(it => {
+  is_saved = store.finish(entered.errand, it => {
     table = Table { name, shape: entered.shape, chairs, x: 0, y: 0 }
     if entered.opened is some((id, opened)) {
       edited = edits.table(opened, table, it.plan.tables.get(id) else fail Refusal.gone)
@@ -65,8 +81,8 @@ fn save(entered: Draft) {
 
 fn complain(message: Text) { @problem = message }
 
-fn remove(id: TableId) {
-  store.change(it => it.plan.remove_table(id))
+fn remove(errand: Errand, id: TableId) {
+  store.finish(errand, it => it.plan.remove_table(id))
   @draft = none
 }
 
@@ -100,7 +116,7 @@ pub view TableForm() {
         if @problem is some(message) { <p class="alert danger" role="alert">{message}</p> }
         <footer>
           if draft.id() is some(id) {
-            <button type="button" class="ghost danger apart" on.click={remove(id)}>
+            <button type="button" class="ghost danger apart" on.click={remove(draft.errand, id)}>
               if seated == 0 { "Remove" } else { "Remove, and unseat {seated}" }
             </button>
           }

@@ -3,6 +3,7 @@ import icons { Icon }
 import widgets/dialog
 import ../rules/circles { Circle }
 import ../rules/edits
+import ../rules/errands { Errand }
 import ../rules/guests { GuestId }
 import ../rules/plan { Refusal }
 import ../seating/colors
@@ -11,7 +12,7 @@ import ../wording
 import ./guest_picker { GuestPicker }
 
 // `opened` is none for a new circle.
-data Draft { opened: Circle? = none, name: Text = "", members: List<GuestId> = [] }
+data Draft { errand: Errand, opened: Circle? = none, name: Text = "", members: List<GuestId> = [] }
 
 var draft: Draft? = none
 
@@ -29,7 +30,9 @@ pub view CircleList() {
           "Everyone in a circle knows everyone else in it. That's how lonely guests are noticed."
         </p>
       </hgroup>
-      <button on.click={@draft = Draft {}}><Icon name={icons.plus}/>"Add a circle"</button>
+      <button on.click={@draft = Draft { errand: store.begin() }}>
+        <Icon name={icons.plus}/>"Add a circle"
+      </button>
     </header>
     <ul class="circles">
       for circle in circles.all(store.plan) { <CircleCard circle={circle}/> }
@@ -46,19 +49,21 @@ fn names_of(ids: [GuestId]) -> Text { ids.map(id => wording.full_name(store.plan
 view CircleCard(circle: Circle) {
   <li class="circle tone-{colors.hue_of_circle(circle.name)}">
     <h3>{circle.name} " " <small>"{circle.members.size}"</small></h3>
-    <button
-      class="ghost icon small"
-      aria-label="Change {circle.name}"
-      on.click={@draft = Draft { opened: circle, name: circle.name, members: circle.members }}
-    >
+    <button class="ghost icon small" aria-label="Change {circle.name}" on.click={open(circle)}>
       <Icon name={icons.pencil}/>
     </button>
     <p>{names_of(circle.members)}</p>
   </li>
 }
 
+fn open(circle: Circle) {
+  errand = store.begin([:circle(circle.name)])
+  @draft = Draft { errand, opened: circle, name: circle.name, members: circle.members }
+}
+
 fn save(entered: Draft) {
-  is_saved = store.change(it => {
+  joining = entered.members.filter(id => entered.opened is not some(it) or not it.members.has(id))
+  is_saved = store.finish(entered.errand.also_for(errands.for_guests(joining)), it => {
     var circle = Circle { name: entered.name, members: entered.members }
     if entered.opened is some(opened) {
       all = circles.all(it.plan)
@@ -72,8 +77,11 @@ fn save(entered: Draft) {
   if is_saved { @draft = none }
 }
 
-fn remove(name: Text) {
-  store.change(it => circles.save(edit it.plan, Circle { name, members: [] }, replaces: name))
+fn remove(errand: Errand, name: Text) {
+  store.finish(
+    errand,
+    it => circles.save(edit it.plan, Circle { name, members: [] }, replaces: name),
+  )
   @draft = none
 }
 
@@ -90,7 +98,11 @@ view CircleForm() {
         <GuestPicker id="members" label="Who is in it" chosen={edit draft.members}/>
         <footer>
           if draft.opened is some(opened) {
-            <button type="button" class="ghost danger apart" on.click={remove(opened.name)}>
+            <button
+              type="button"
+              class="ghost danger apart"
+              on.click={remove(draft.errand, opened.name)}
+            >
               "Remove"
             </button>
           }

@@ -1,6 +1,7 @@
 // The people who are best kept apart.
 import icons { Icon }
 import ../rules/concerns
+import ../rules/errands
 import ../rules/guests { GuestId }
 import ../rules/parties
 import ../rules/wedding { Feud }
@@ -19,7 +20,7 @@ pub view FeudList() {
     <ul class="list" tabindex="-1">
       for feud in store.wedding.feuds key (feud.one, feud.other) { <FeudRow feud={feud}/> }
     </ul>
-    <FeudForm/>
+    <FeudForm key={store.opened_at}/>
   </section>
 }
 
@@ -57,14 +58,22 @@ view FeudForm() {
   var others = List<GuestId>()
   var note = ""
   var problem: Text? = none
+  var errand = store.begin()
+
+  // This form is always showing, so it's begun only when its first guest is chosen.
+  task begin_with_first_guest {
+    run while not @ones.is_empty() or not @others.is_empty()
+
+    @errand = store.begin()
+  }
 
   fn add() {
     @problem = problem_with(@ones, @others)
     if @problem is not none { return }
     feuds = @ones.flat_map(one => @others.map(other => Feud { one, other, note: @note.trim() }))
-    if store.change(it => for feud in feuds { it.keep_apart(feud) }) {
-      (@ones, @others, @note) = ([], [], "")
-    }
+    chosen = errands.for_guests(@ones + @others)
+    store.finish(@errand.also_for(chosen), it => for feud in feuds { it.keep_apart(feud) })
+    (@ones, @others, @note) = ([], [], "")
   }
 
   <form class="card" on.submit={add()}>

@@ -1,0 +1,134 @@
+// A form or a move is begun at one time and finished at another, and meanwhile another tab may take
+// away what it was begun for. The plan alone can't show that, since a circle has only its name, and
+// another wedding has the same ids.
+import json { Json }
+import ./dishes { DishId }
+import ./guests { GuestId, HouseholdId }
+import ./paper
+import ./plan { Plan }
+import ./tables { TableId }
+
+pub type Subject =
+  | guest(GuestId)
+  | household(HouseholdId)
+  | table(TableId)
+  | dish(DishId)
+  | circle(Text)
+
+pub Subject is Json
+
+// Something that has been begun: in which wedding, after how many changes, and for what.
+pub type Errand { opened_at: Moment?, begun_after: Int, subjects: List<Subject> }
+
+// The same errand, once more has been chosen for it.
+pub fn Errand.also_for(self, chosen: [Subject]) -> Errand {
+  Errand { ..self, subjects: @subjects + chosen }
+}
+
+pub fn for_guests(ids: [GuestId]) -> List<Subject> { ids.map(id => Subject.guest(id)) }
+
+// What has gone since the wedding was started, or opened from a backup.
+pub type Departures {
+  pub readonly opened_at: Moment? = none,  // It's none for the sample, and in an older save.
+  changes: Int = 0,                        // Only those that took something away are counted.
+  last_gone_in: Map<Subject, Int> = Map(),
+}
+  claim every _, change in @last_gone_in { change <= @changes }
+
+pub Departures is Json
+
+pub fn Departures.new() -> Departures { Departures {} }
+
+pub fn Departures.begin(self, subjects: [Subject]) -> Errand {
+  claim @allows(result) and result.subjects == subjects and result.begun_after == @changes
+
+  Errand { opened_at: @opened_at, begun_after: @changes, subjects }
+}
+
+// Whether it's still the errand's wedding, and none of its subjects has gone since it was begun.
+pub fn Departures.allows(self, errand: Errand) -> Bool {
+  errand.opened_at == @opened_at and errand.subjects.all(subject => {
+    @last_gone_in.get(subject) is not some(change) or change <= errand.begun_after
+  })
+}
+
+pub fn Departures.note_change(edit self, before: Plan, after: Plan) {
+  // An errand ends when any of its subjects goes, and for good. No other errand ends.
+  claim every errand: Errand {
+    errand.begun_after > old @changes
+      or @allows(errand)
+        == ((old self).allows(errand) and every subject in errand.subjects {
+          is_in(after, subject) or not is_in(before, subject)
+        })
+  }
+
+  claim @changes >= old @changes
+
+  staying = Set.of(subjects_of(after))
+  gone = subjects_of(before).filter(subject => not staying.has(subject))
+  if gone.is_empty() { return }
+  @changes += 1
+  for done, subject in gone {
+    invariant every it: Subject {
+      @last_gone_in.get(it)
+        == if gone[..done].has(it) { some(@changes) } else { (old @last_gone_in).get(it) }
+    }
+
+    @last_gone_in[subject] = @changes
+  }
+}
+
+pub fn Departures.for_other_wedding(self, now: Moment) -> Departures {
+  claim every errand: Errand { not (@allows(errand) and result.allows(errand)) }
+
+  Departures { opened_at: paper.time_of_change(@opened_at, now) }
+}
+
+spec fn is_in(plan: Plan, subject: Subject) -> Bool {
+  match subject {
+    :guest(id) => plan.guests.has(id)
+    :household(id) => any _, guest in plan.guests { guest.household == id }
+    :table(id) => plan.tables.has(id)
+    :dish(id) => plan.menu.has(id)
+    :circle(name) => any _, guest in plan.guests { guest.circles.has(name) }
+  }
+}
+
+fn subjects_of(plan: Plan) -> List<Subject> {
+  claim every subject: Subject { result.has(subject) == is_in(plan, subject) }
+
+  guests = for_guests(plan.guests.keys())
+  households = plan.guests.map((_, guest) => Subject.household(guest.household))
+  tables = plan.tables.keys().map(id => Subject.table(id))
+  dishes = plan.menu.keys().map(id => Subject.dish(id))
+  circles = circle_names(plan).map(name => Subject.circle(name))
+  prove every it in guests { is_in(plan, it) }
+  prove every it in households { is_in(plan, it) }
+  prove every it in tables { is_in(plan, it) }
+  prove every it in dishes { is_in(plan, it) }
+  prove every it in circles { is_in(plan, it) }
+  all = guests + households + tables + dishes + circles
+  prove every it in all { is_in(plan, it) }
+  prove every id, _ in plan.guests { all.has(:guest(id)) }
+  prove every _, guest in plan.guests { all.has(:household(guest.household)) }
+  prove every id, _ in plan.tables { all.has(:table(id)) }
+  prove every id, _ in plan.menu { all.has(:dish(id)) }
+  prove every name in circle_names(plan) { all.has(:circle(name)) }
+  prove every it: Subject { all.has(it) or not is_in(plan, it) } by {
+    match it {
+      :guest(id) => prove it == :guest(id)
+      :household(id) => prove it == :household(id)
+      :table(id) => prove it == :table(id)
+      :dish(id) => prove it == :dish(id)
+      :circle(name) => prove it == :circle(name)
+    }
+  }
+
+  all
+}
+
+fn circle_names(plan: Plan) -> List<Text> {
+  claim every name: Text { result.has(name) == is_in(plan, :circle(name)) }
+
+  plan.guests.values().flat_map(guest => copy guest.circles)
+}
