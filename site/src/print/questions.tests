@@ -1,6 +1,9 @@
 // The questions that follow a printing, when there's another before they're answered.
-import test_tabs { BrowserTab, css }
-import ../helpers { chair_of, change_detail, on_paper, open_with }
+import random
+import test_tabs { BrowserTab, css, open_tab }
+import ../helpers {
+  back_up, chair_of, change_detail, on_paper, open_backup, open_with, save_unheard,
+}
 import ../rules/sketch { change, sketch }
 import ../rules/wedding { Wedding }
 
@@ -63,4 +66,116 @@ test "the cards' question is judged apart from the caterer's" {
   expect warnings(tab) == (true, false)
   tab.click("Yes, mark as printed")
   expect tab.is_visible("Every place card is up to date.")
+}
+
+// What a question should say, going by each printing since it was last answered.
+fn due(printings: [List<Text>]) -> Bool? {
+  first = try printings.first()
+  printings.any(other => other != first)
+}
+
+fn read_off(tab: BrowserTab, choice: Str, parts: Str) -> List<Text> {
+  for label in ["Print", choice] { tab.click(label) }
+  tab.texts(css(parts)).sorted()
+}
+
+table Step      | label: Str {
+  changed_cards | "Changed place cards"
+  all_cards     | "All place cards"
+  sheet         | "Caterer's sheet"
+  changes       | "Changes for the caterer"
+  list          | "Seating list"
+  cards_yes     | "Yes, mark as printed"
+  cards_no      | "No"
+  caterer_yes   | "Yes, handed over"
+  caterer_no    | "No, it wasn't"
+  undo          | "Undo"
+  reload        | ""
+  note          | ""
+  move          | ""
+  trade         | ""
+}
+
+test "a question warns just when the printings since it was last answered aren't all alike" {
+  set_time_limit(180s)
+  var dice = random.new(each(1, 2, 3, 4))
+  var cards = List<List<Text>>(), orders = List<List<Text>>()
+  tab = open_with(three_at_oak())
+  for turn in 0..70 {
+    step = Step.all[dice.below(Step.all.size)]
+    match step {
+      :changed_cards | :all_cards | :sheet | :changes | :list => {
+        order = read_off(tab, "Caterer's sheet", ".line")
+        fronts = read_off(tab, step.label, ".front")
+        if not fronts.is_empty() { cards.push(fronts) }
+        if tab.is_visible(css(".caterer")) { orders.push(order) }
+        _ = on_paper(tab)
+      }
+      :cards_yes | :cards_no => if not replace(edit cards, []).is_empty() { tab.click(step.label) }
+      :caterer_yes | :caterer_no => if not replace(edit orders, []).is_empty() {
+        tab.click(step.label)
+      }
+      :undo => if not tab.is_disabled(step.label) { tab.click(step.label) }
+      :reload => tab.reload()
+      :note => change_detail(tab, "Tom Hill", "Dietary note", "Note {dice.below(2)}")
+      :move => {
+        tab.click("Seating")
+        to = if tab.is_visible(css("[aria-label^='Bo Ray, Oak']")) {
+          "Table Elm"
+        } else {
+          "Table Oak"
+        }
+
+        for target in [chair_of("Bo"), "Move Bo", to] { tab.click(target) }
+      }
+      :trade => for target in ["Seating", chair_of("Ann"), "Move Ann", chair_of("Tom")] {
+        tab.click(target)
+      }
+    }
+
+    expect (turn, step, warnings(tab)) == (turn, step, (due(cards), due(orders)))
+  }
+}
+
+test "the warnings outlast Undo and a blank page, and go into a backup with their questions" {
+  set_time_limit(120s)
+  tab = open_with(Wedding { ..three_at_oak(), couple: "Sam & Alex" })
+  print(tab, "All place cards")
+  tab.click("Yes, mark as printed")
+  for choice in ["All place cards", "Caterer's sheet"] { print(tab, choice) }
+  change_detail(tab, "Tom Hill", "Last name", "Dale")
+  for choice in ["Caterer's sheet", "Changed place cards"] { print(tab, choice) }
+  tab.click("Undo")
+  expect on_paper(tab).join("") == "" and warnings(tab) == (true, true)
+
+  backup = back_up(tab)
+  phone = open_tab("/", browser: "phone")
+  open_backup(phone, backup)
+  expect warnings(phone) == (true, true)
+
+  // In a tie, the page's own records stay, and its own questions.
+  for label in ["No", "No, it wasn't"] { tab.click(label) }
+  for choice in ["All place cards", "Caterer's sheet"] { print(tab, choice) }
+  open_backup(tab, backup)
+  expect warnings(tab) == (false, false)
+}
+
+test "a question from an older save starts without the warning" {
+  set_time_limit(120s)
+  tab = open_tab("/")
+  cards = `"sent": [{"guest": 1, "name": "Ann", "table": "Oak"}]`
+  order = `"caterer": {"sent": {"lines": [], "totals": []}}`
+  tab.store(:unsent, "wedding", `{"wedding": {}, ` + [cards, order].join(", ") + "}")
+  expect warnings(tab) == (false, false)
+  print(tab, "Caterer's sheet")
+  expect warnings(tab) == (false, true)
+}
+
+test "one printing from a tab that hasn't heard of a change doesn't count as two" {
+  set_time_limit(120s)
+  tab = open_with(three_at_oak())
+  for label in ["Print", "Caterer's sheet"] { tab.click(label) }
+  save_unheard(tab, sketch(["Cy"]))
+  tab.click("Print this")
+  expect on_paper(tab)[0].contains("Cy") and warnings(tab) == (none, false)
 }
