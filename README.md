@@ -47,6 +47,14 @@ Nothing that's begun for a guest, household, table, dish or circle acts on anoth
 - **Totals go by a dish's name,** since that's all the caterer knows. So a renamed dish is one that has left the menu and one that has joined it, and a dish that joins or leaves is a change even at zero.
 - **After either is printed,** the page asks whether it was handed over. Yes records every line and total as it stood at printing. That record and its question are separate from the cards'. They last through Undo and reloads, and go when a new wedding is started.
 
+## Printing again before you answer
+
+The cards' question and the caterer's are each about the latest printing, even one that you canceled, which the page can't tell. **An earlier printing can't be recorded.** If that's the one you mean, answer No, and print again.
+
+- If a printing would record anything different from the one that's still unanswered, its question gains a warning that the printouts differ. The two questions are judged separately.
+- The same cards in another order aren't different, and nor are the caterer's sheet and the changes for one plan. All the cards and just some of them are. A blank page isn't a printing, and leaves the question as it was.
+- The warning stays until the question is answered either way, through further printings, Undo and reloads, and goes with it into a backup. A question from an older save starts without it.
+
 ## The checklist
 
 - **It opens** with the couple's names, the word Checklist and its number of lines. Each flag under Worth a look follows, in the same words and order, with a number and a box to tick. Repairs aren't printed. A long line wraps, and isn't split across pages.
@@ -131,8 +139,9 @@ The proofs are about the functions in site/src/rules/, and the one in store.stet
 **The lines and totals last handed over, with the listed changes made, are today's.**
 - Proved: that holds for any record and any plan, including when there's nothing to print. A guest or a total is listed once if it reads differently, and not otherwise, with what's on record and what it is today.
 - Proved: either printout carries all the lines and totals of the plan that it was made from, and saying that it was handed over records just what the page noted as sent to the printer.
-- Not covered: that this is the paper which the caterer has. Printing again before you answer, even if you cancel it, makes the question about the later printout.
-- Only tested: the order of the changes, noting what was sent, asking the question, and Undo, reloads and starting afresh.
+- Proved: noting a printing, for the caterer or of cards, sets its question's warning exactly when that question was unanswered, and was about something different or already had the warning.
+- Not covered: that this is the paper which the caterer has, since only you can say so.
+- Only tested: the order of the changes, that each printing is noted, showing the question and its warning, that an answer ends both, and Undo, reloads and starting afresh.
 
 **Dietary notes never appear on the seating list or a place card.**
 - Proved: two plans that differ only in their dietary notes give the same list, the same cards and the same changed cards.

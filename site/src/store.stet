@@ -23,6 +23,7 @@ data Saved is Json {
   // The cards that were last sent to the printer. A browser doesn't say whether they came out, so
   // they count as printed only when the person says so.
   sent: List<Card> = [],
+  cards_differ: Bool = false,  // Others were sent before those, and weren't answered for.
   caterer: Handover = Handover {},
   is_sample: Bool = false,
   departures: Departures = Departures(),  // It's for this browser's tabs, so it isn't backed up.
@@ -59,6 +60,7 @@ pub live wedding = @slot.value.wedding
 pub live plan = @wedding.plan
 pub live printed = @slot.value.printed
 pub live sent = @slot.value.sent
+pub live cards_differ = @slot.value.cards_differ
 pub live caterer = @slot.value.caterer
 pub live opened_at = @slot.value.departures.opened_at
 pub live is_sample = @slot.value.is_sample
@@ -136,11 +138,43 @@ fn Saved.move_on_to(edit self, take next: Wedding) -> Wedding {
 // got one, the caterer would be told of a change of name, and not that one is gone and one is new.
 fn Saved.retire_caterers_ids(edit self) { @wedding.plan.retire(@caterer.guests()) }
 
-pub fn set_sent(cards: List<Card>) { @slot.change(saved => saved.sent = copy cards) }
+pub fn send_cards(cards: List<Card>) { @slot.change(saved => saved.send_cards(cards)) }
+
+// The order of the cards makes no difference to what would be recorded.
+fn Saved.send_cards(edit self, cards: [Card]) {
+  claim if cards.is_empty() {
+    self == old self
+  } else {
+    self == Saved { ..old self, sent: cards, cards_differ: @cards_differ }
+  }
+
+  // An unanswered question is never taken over without a warning, and never loses one.
+  claim if not cards.is_empty() {
+    @cards_differ
+      == (not (old @sent).is_empty()
+        and (old @cards_differ or any card: Card { cards.has(card) != (old @sent).has(card) }))
+  }
+
+  if cards.is_empty() { return }
+  are_same = cards.all(card => @sent.has(card)) and @sent.all(card => cards.has(card))
+  @cards_differ = not @sent.is_empty() and (@cards_differ or not are_same)
+  @sent = cards
+}
+
+// Ends the cards' question, and returns those that it was about.
+fn Saved.take_sent(edit self) -> List<Card> {
+  @cards_differ = false
+  replace(edit @sent, [])
+}
+
+pub fn mark_sent_as_not_printed() { _ = @slot.change(saved => saved.take_sent()) }
 
 pub fn mark_sent_as_printed() {
   now = Clock.now()
-  @slot.change(saved => saved.printed.add(replace(edit saved.sent, []), now))
+  @slot.change(saved => {
+    cards = saved.take_sent()
+    saved.printed.add(cards, now)
+  })
 }
 
 pub fn throw_away_outdated_cards() {
@@ -148,7 +182,9 @@ pub fn throw_away_outdated_cards() {
   @slot.change(saved => saved.printed.throw_away_outdated(saved.wedding.plan, now))
 }
 
-pub fn set_sent_to_caterer(order: Order?) { @slot.change(saved => saved.caterer.sent = copy order) }
+pub fn send_to_caterer(order: Order) { @slot.change(saved => saved.caterer.send(order)) }
+
+pub fn mark_as_not_handed_over() { @slot.change(saved => saved.caterer.deny()) }
 
 pub fn mark_as_handed_over() {
   now = Clock.now()
@@ -175,11 +211,19 @@ pub fn restore(text: Str) -> Bool {
 // A backup can't unprint a card any more than Undo can, take one back out of the bin, or make the
 // caterer forget what they were told.
 fn Saved.replace_with(edit self, backup: Saved) {
-  claim self == Saved { ..backup, printed: @printed, sent: @sent, caterer: @caterer }
+  claim self == Saved {
+    ..backup,
+    printed: @printed,
+    sent: @sent,
+    cards_differ: @cards_differ,
+    caterer: @caterer,
+  }
 
   // Each record is one of the two, with its own question.
-  claim (@printed == backup.printed and @sent == backup.sent)
-    or (@printed == old @printed and @sent == old @sent)
+  claim (@printed == backup.printed
+      and @sent == backup.sent
+      and @cards_differ == backup.cards_differ)
+    or (@printed == old @printed and @sent == old @sent and @cards_differ == old @cards_differ)
   claim @caterer == backup.caterer or @caterer == old @caterer
   claim if (old @wedding).couple == backup.wedding.couple {
     not (old @printed).is_newer_than(@printed) and not backup.printed.is_newer_than(@printed)
@@ -192,7 +236,10 @@ fn Saved.replace_with(edit self, backup: Saved) {
   is_same_couple = unicode.name_key(@wedding.couple) == unicode.name_key(backup.wedding.couple)
   was = replace(edit self, backup)
   if not is_same_couple { return }
-  if not backup.printed.is_newer_than(was.printed) { (@printed, @sent) = (was.printed, was.sent) }
+  if not backup.printed.is_newer_than(was.printed) {
+    (@printed, @sent, @cards_differ) = (was.printed, was.sent, was.cards_differ)
+  }
+
   if not backup.caterer.is_newer_than(was.caterer) { @caterer = was.caterer }
 }
 

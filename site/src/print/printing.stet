@@ -31,10 +31,11 @@ task notice_printing {
 }
 
 fn get_ready() {
-  // Its flags have to be true when it's printed, and another tab may have settled some.
-  if @choice == :checklist { store.catch_up() }
-  if @chosen.content is :cards(cards) { store.set_sent(cards) }
-  if @chosen.order() is some(order) { store.set_sent_to_caterer(order) }
+  // Another tab may have settled a flag. And if its change came in only as this printing was noted,
+  // the paper would differ from the note.
+  store.catch_up()
+  if @chosen.content is :cards(cards) { store.send_cards(cards) }
+  if @chosen.order() is some(order) { store.send_to_caterer(order) }
 }
 
 fn print() {
@@ -113,22 +114,24 @@ view Reminders() {
   if not store.sent.is_empty() {
     <div class="card stack" role="status">
       <p>"Did the {store.sent.size.with_noun("card", "cards")} come out properly?"</p>
+      if store.cards_differ { <PrintoutsDiffer/> }
       <div class="row">
         <button class="primary small" on.click={store.mark_sent_as_printed()}>
           "Yes, mark as printed"
         </button>
-        <button class="ghost small" on.click={store.set_sent([])}>"No"</button>
+        <button class="ghost small" on.click={store.mark_sent_as_not_printed()}>"No"</button>
       </div>
     </div>
   }
   if store.caterer.sent is not none {
     <div class="card stack" role="status">
       <p>"Was the caterer's printout handed over?"</p>
+      if store.caterer.printouts_differ { <PrintoutsDiffer/> }
       <div class="row">
         <button class="primary small" on.click={store.mark_as_handed_over()}>
           "Yes, handed over"
         </button>
-        <button class="ghost small" on.click={store.set_sent_to_caterer(none)}>
+        <button class="ghost small" on.click={store.mark_as_not_handed_over()}>
           "No, it wasn't"
         </button>
       </div>
@@ -153,4 +156,10 @@ view Reminders() {
       </button>
     </div>
   }
+}
+
+view PrintoutsDiffer() {
+  <p class="alert warning">
+    "You've printed more than once since you last answered, and the printouts differ. Say yes only for the latest."
+  </p>
 }

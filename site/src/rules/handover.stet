@@ -9,6 +9,7 @@ pub data Handover is Json {
   changed_at: Moment? = none,
   // What was last sent to the printer. The caterer has it only when the person says so.
   sent: Order? = none,
+  printouts_differ: Bool = false,  // Something else was sent before that, and wasn't answered for.
 }
 
 // A record with nothing ever handed over is oldest.
@@ -22,6 +23,19 @@ pub fn Handover.guests(self) -> List<GuestId> {
   (@handed?.lines.keys() else []) + (@sent?.lines.keys() else [])
 }
 
+pub fn Handover.send(edit self, order: Order) {
+  claim self == Handover { ..old self, sent: order, printouts_differ: @printouts_differ }
+
+  // An unanswered question is never taken over without a warning, and never loses one.
+  claim @printouts_differ
+    == ((old @sent) is some(earlier) and (earlier != order or old @printouts_differ))
+
+  @printouts_differ = @sent is not none and (@printouts_differ or @sent != order)
+  @sent = copy order
+}
+
+pub fn Handover.deny(edit self) { (@sent, @printouts_differ) = (none, false) }
+
 pub fn Handover.confirm(edit self, now: Moment) {
   claim if (old @sent) is none {
     self == old self
@@ -32,7 +46,7 @@ pub fn Handover.confirm(edit self, now: Moment) {
   claim @sent is none
 
   if @sent is none { return }
-  @handed = @sent.take()
+  (@handed, @printouts_differ) = (@sent.take(), false)
   @changed_at = paper.time_of_change(@changed_at, now)
 }
 
