@@ -1,6 +1,7 @@
 import test_tabs { BrowserTab, css, open_tab }
 import ../helpers { chair_of, open_with, rows_shown }
-import ../rules/sketch { sketch, with_feud, with_top_table }
+import ../rules/sketch { change, id_of, sketch, with_feud, with_top_table }
+import ../rules/wedding { Wedding }
 
 with test_tabs
 
@@ -114,4 +115,44 @@ test "the couple aren't taken from the top table to keep a lonely guest company"
   tab.type("Shape", "Round")
   tab.click("Save")
   expect tab.texts(css(".step")).has("Move Nora and Ned from Elm to Oak.")
+}
+
+// Dot has no lap chosen. She's with Abe, until Ada, who was entered first, has a chair.
+fn baby_at_elm() -> Wedding {
+  var wedding = sketch(["Ada Ali- Gus Gwen _", "Abe Bo Bea"], unseated: "Adot~")
+  wedding.plan.unseat(id_of(wedding, "Ada"))
+  change(edit wedding, "Adot", it => it.first_name = "Dot")
+  for name in ["Ada", "Abe", "Ali", "Dot"] {
+    change(edit wedding, name, it => it.last_name = "Lee")
+  }
+
+  wedding
+}
+
+// Abe's table and Dot's, on the seating list.
+fn listed_tables(tab: BrowserTab) -> List<Text> {
+  tab.click("Print")
+  entries = tab.texts(css(".entry")).filter(it => it.contains("Abe") or it.contains("Dot"))
+  tab.click("Seating")
+  entries.map(entry => Text(entry.cut_last(' ').1 else ""))
+}
+
+test "neither a repair nor Seat all takes a baby from the adult she was with" {
+  set_time_limit(120s)
+  tab = open_with(baby_at_elm())
+  expect listed_tables(tab) == ["Elm", "Elm"]
+  flag = css(".headline", showing: "Ada Lee needs a chair")
+  tab.click(flag)
+  repairs = tab.count(css(".offer"))
+  expect repairs > 0
+  for place in 1..=repairs {
+    tab.click(flag)
+    tab.click(css(".offer:nth-of-type({place})"))
+    [abe, dot] = listed_tables(tab) else panic("both are listed")
+    expect dot == abe
+    tab.click("Undo")
+  }
+
+  tab.click("Seat all")
+  expect listed_tables(tab) == ["Elm", "Elm"]
 }
