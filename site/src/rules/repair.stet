@@ -9,7 +9,7 @@ pub type Repair { pub readonly before: Plan, pub readonly after: Plan }
   claim keeps_pins(@before, @after) and leaves_pinned_tables(@before, @after)
   claim keeps_everyone_seated(@before, @after) and keeps_top_tables_guests(@before, @after)
   claim splits_no_party(@before, @after) and strands_no_latecomer(@before, @after)
-  claim changes_only_seats_and_chairs(@before, @after)
+  claim changes_only_seats_and_chairs(@before, @after) and parts_no_housemates(@before, @after)
 
 // The guests, the menu, the pins and the tables are the same, apart from each table's chairs.
 pub spec fn changes_only_seats_and_chairs(before: Plan, after: Plan) -> Bool {
@@ -56,6 +56,19 @@ spec fn splits_no_party(before: Plan, after: Plan) -> Bool {
   }
 }
 
+// Housemates who were found at one table, on chairs or on laps, are still found at one.
+spec fn parts_no_housemates(before: Plan, after: Plan) -> Bool {
+  every one, first in before.guests {
+    every other, second in before.guests {
+      first.household != second.household
+        or parties.whereabouts(before, one) is none
+        or parties.whereabouts(before, one) != parties.whereabouts(before, other)
+        or (parties.whereabouts(after, one) is not none
+          and parties.whereabouts(after, one) == parties.whereabouts(after, other))
+    }
+  }
+}
+
 // A latecomer joins someone of their household, if any of it was already seated.
 spec fn strands_no_latecomer(before: Plan, after: Plan) -> Bool {
   every id, _ in after.seats {
@@ -95,6 +108,7 @@ pub fn Repair.of(take before: Plan, take after: Plan) -> Repair? {
       and keeps_everyone_seated(old before, old after)
       and keeps_top_tables_guests(old before, old after)
       and splits_no_party(old before, old after)
+      and parts_no_housemates(old before, old after)
       and strands_no_latecomer(old before, old after)
       and changes_only_seats_and_chairs(old before, old after))
   claim if result is some(repair) { repair.before == old before and repair.after == old after }
