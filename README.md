@@ -109,9 +109,8 @@ The proofs are about the functions in site/src/rules/, and the one in store.stet
   - nobody loses a chair
   - pinned guests keep their chairs, and their tables aren't altered
   - everyone at a top table stays at it, on a chair or on a lap
-  - housemates who had chairs at one table still share a table
+  - housemates who shared a table, on chairs or on laps, still share one
   - a waiting party is seated whole or not at all, and a latecomer joins a housemate
-- Not covered: a baby at any other table. If no lap was chosen, seating a latecomer can take the baby to the latecomer's table, and the repair doesn't say so.
 - Proved: a repair is refused if the plan has changed since it was worked out.
 - Proved: accepting a repair leaves the couple's names and the feuds alone. The search never even proposes a change to a guest, the menu, a pin, or a table's name, shape or place.
 - Only tested: that the search finds repairs, and that they settle the concern, raise no flag for a feud or a child alone, move at most two households between tables, and are described truly. It tries the likeliest changes, so it can miss one.
@@ -206,6 +205,7 @@ The proofs are about the functions in site/src/rules/, and the one in store.stet
 - A guest wears the color of their first circle, and colors go to circles in alphabetical order. Up to sixteen each look different, in light and dark mode, which is tested by measuring them in Chromium. Beyond that they start over, so the seventeenth looks like the first.
 - A pin holds against drags too. It goes if its guest cancels or otherwise needs no chair, or its table is removed.
 - One guest who is dropped on a taken chair trades places. A party takes only empty chairs, and isn't seated unless it all fits. A pin doesn't hold its guest's housemates when they're moved one at a time, or seated from Unseated.
+- A baby with no lap chosen is with the household's first adult who has a chair. So a latecomer who would take the baby from another table is left waiting by Seat all, and isn't offered that chair by a repair. A drag can still do it.
 - Only the housemates of those at a top table are suggested for it. A repair may shift guests along there, or add or remove chairs, as at any table.
 - The list goes by the letters of the last name and then the first, leaving aside accents, spaces and punctuation. Robert Hall Jr. comes after the other Halls, and before Halliday.
 - The flag for a table's canceled chairs goes when a repair fills one of them, or leaves fewer chairs empty there. A guest who goes to No reply yet before canceling leaves no such flag, since they gave up their chair at the first step.

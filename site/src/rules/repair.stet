@@ -60,13 +60,16 @@ spec fn splits_no_party(before: Plan, after: Plan) -> Bool {
 spec fn parts_no_housemates(before: Plan, after: Plan) -> Bool {
   every one, first in before.guests {
     every other, second in before.guests {
-      first.household != second.household
-        or parties.whereabouts(before, one) is none
-        or parties.whereabouts(before, one) != parties.whereabouts(before, other)
-        or (parties.whereabouts(after, one) is not none
-          and parties.whereabouts(after, one) == parties.whereabouts(after, other))
+      first.household != second.household or stay_together(before, after, one, other)
     }
   }
+}
+
+spec fn stay_together(before: Plan, after: Plan, one: GuestId, other: GuestId) -> Bool {
+  (was, now) = (parties.whereabouts(before, one), parties.whereabouts(after, one))
+  was is none
+    or was != parties.whereabouts(before, other)
+    or (now is not none and now == parties.whereabouts(after, other))
 }
 
 // A latecomer joins someone of their household, if any of it was already seated.
@@ -121,8 +124,26 @@ pub fn Repair.of(take before: Plan, take after: Plan) -> Repair? {
     and has_same_tables(before, after)
     and after.seats.all((id, _) => stays_with_party(before, after, id))
     and before.guests.all((id, _) => not leaves_top_table(before, after, id))
+    and parties.babies(before).all(baby => stays_with_housemates(before, after, baby))
 
-  if is_gentle { Repair { before, after } } else { none }
+  if not is_gentle { return none }
+  prove splits_no_party(before, after)
+  proof babies_are_enough(before, after)
+  Repair { before, after }
+}
+
+// Those who have chairs are kept together already, so it's only the babies who need looking at.
+proof fn babies_are_enough(before: Plan, after: Plan) {
+  require after.guests == before.guests
+  require keeps_everyone_seated(before, after) and splits_no_party(before, after)
+  require every baby in parties.babies(before) { stays_with_housemates(before, after, baby) }
+  claim parts_no_housemates(before, after)
+
+  prove every id, _ in before.guests {
+    parties.babies(before).has(id)
+      or (parties.whereabouts(before, id) == before.table_of(id)
+        and parties.whereabouts(after, id) == after.table_of(id))
+  }
 }
 
 fn stays_put(before: Plan, after: Plan, id: GuestId) -> Bool {
@@ -141,6 +162,20 @@ fn has_same_tables(before: Plan, after: Plan) -> Bool {
 fn leaves_top_table(before: Plan, after: Plan, id: GuestId) -> Bool {
   table = parties.whereabouts(before, id) else return false
   before.tables[table].shape == :top and parties.whereabouts(after, id) != table
+}
+
+// A baby with no lap chosen goes to the first adult who has a chair, so a latecomer can take one.
+fn stays_with_housemates(before: Plan, after: Plan, baby: GuestId) -> Bool {
+  require before.guests.has(baby)
+  claim result == every other, guest in before.guests {
+    guest.household != before.guests[baby].household or stay_together(before, after, baby, other)
+  }
+
+  was = parties.whereabouts(before, baby) else return true
+  now = parties.whereabouts(after, baby) else return false
+  parties.members(before, before.guests[baby].household).all(other => {
+    parties.whereabouts(before, other) != was or parties.whereabouts(after, other) == now
+  })
 }
 
 fn stays_with_party(before: Plan, after: Plan, id: GuestId) -> Bool {

@@ -88,7 +88,7 @@ pub fn seat_everyone(wedding: Wedding) -> Repair? {
 }
 
 // Latecomers to a divided household can do harm at one of its tables and not at another, as by
-// taking its baby from a top table, or bringing back a flag that was waved away.
+// taking its baby from another adult, or bringing back a flag that was waved away.
 fn may_join(wedding: Wedding, movers: [GuestId], table: TableId) -> Bool {
   var after = copy wedding.plan
   placing.seat_together(edit after, movers, table) catch _ { return false }

@@ -76,3 +76,11 @@ test "Seat all moves nobody who has a chair, and brings no feud together" (drawn
       or before.plan.guests[one].household == before.plan.guests[other].household
   }
 }
+
+test "a latecomer joins the adult who has the baby, or else waits while others are seated" {
+  for (elm, expected) in [("Abe _", "Bo Ali _ | Abe Ada"), ("Abe", "Bo Ali _ | Abe")] {
+    var wedding = sketch(["Ada Ali- _", elm], unseated: "Ari~ Bo")
+    wedding.plan.unseat(id_of(wedding, "Ada"))
+    expect after_seating_everyone(wedding).join(" | ") == expected
+  }
+}
