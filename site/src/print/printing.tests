@@ -3,7 +3,9 @@ import ../helpers {
   add_dish, back_up, chair_of, change_detail, hand_over, on_paper, open_backup, open_with,
   rename_dish, save_before_meals,
 }
-import ../rules/sketch { dinner, id_of, sketch }
+import ../rules/guests { Guest }
+import ../rules/sketch { change, dinner, id_of, sketch, table_named }
+import ../rules/tables { Table }
 import ../rules/wedding { Feud, Wedding }
 
 with test_tabs
@@ -38,6 +40,36 @@ test "the list is alphabetical, and has babies and the unseated" {
     "3 things to look at",
   ]
   expect tab.is_visible("1 guest is still unseated.")
+}
+
+test "beside a long name, a table's name stays on one line of the list" {
+  set_time_limit(120s)
+  var wedding = sketch(["Maria", "Ann"], unseated: "Ana~")
+  for (name, first_name, last_name) in [
+    ("Maria", "María Guadalupe", "Rodríguez Hernández de la Cruz"),
+    ("Ann", "Ann", "Montgomery-Fitzgerald"),
+    ("Ana", "Anastasia", "Montgomery-Fitzgerald"),
+  ] {
+    change(edit wedding, name, it => it = Guest { ..it, first_name: "{first_name}", last_name })
+  }
+
+  for (was, name) in [("Oak", "12"), ("Elm", "Juniper")] {
+    id = table_named(wedding, was)
+    wedding.plan.change_table(id, Table { ..wedding.plan.tables[id], name: "{name}" })
+  }
+
+  // These are the widths of A4 and Letter, less their margins.
+  tab = open_with(wedding)
+  tab.resize(each(688, 710), 1000)
+  tab.set_printing(true)
+  expect tab.texts(css(".entry")) == [
+    "Montgomery-Fitzgerald, Anastasia (on a lap) Juniper",
+    "Montgomery-Fitzgerald, Ann Juniper",
+    "Rodríguez Hernández de la Cruz, María Guadalupe 12",
+  ]
+
+  expect tab.bounding_boxes(css(".entry i")).map(it => it.height < 25.0) == [true, true, true]
+  expect not tab.overflows_horizontally(css("html, .entry, .entry > *"))
 }
 
 test "only the cards that changed are printed again, and the old ones are listed" {
