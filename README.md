@@ -183,7 +183,7 @@ The proofs are about the functions in site/src/rules/, and the one in store.stet
 - Proved: the list has one line for each guest who is coming, and no other. It bears their name, last name first, and the table where they have a chair. A baby's has the table of the adult who holds them. Anyone with no such table is given none.
 - Proved: there's one card for each seated guest, and no other, with their name, their table and their dish.
 - Proved: the changed cards are exactly those that differ from what's recorded as printed, and recording them leaves none to print. The cards to throw away are exactly the recorded ones that are no longer right. A guest who is removed and entered again counts as someone new, so their card is replaced even if it reads the same.
-- Only tested: that the order is alphabetical, that each choice prints its own sheet, and recording a printing from the page.
+- Only tested: that the order is alphabetical, that each choice prints its own sheet, and recording a printing from the page. A script prints the list on A4 and Letter, with names of many lengths, and checks where they wrap.
 
 **Opening a backup with the same couple's names doesn't forget what has been printed or handed over.**
 - Proved: if the couple's names are exactly the same, the record of printed cards is the page's or the backup's, with its own question, and never the older of the two. So is the caterer's record. Everything else comes from the backup.
@@ -208,6 +208,7 @@ The proofs are about the functions in site/src/rules/, and the one in store.stet
 - A baby with no lap chosen is with the household's first adult who has a chair. So a latecomer who would take the baby from another table is left waiting by Seat all, and isn't offered that chair by a repair. A drag can still do it.
 - Only the housemates of those at a top table are suggested for it. A repair may shift guests along there, or add or remove chairs, as at any table.
 - The list goes by the letters of the last name and then the first, leaving aside accents, spaces and punctuation. Robert Hall Jr. comes after the other Halls, and before Halliday.
+- On the list, a guest's name may wrap. A table's name that's up to half a column wide stays on one line, and a longer one wraps between words where it can. Nothing is cut off.
 - The flag for a table's canceled chairs goes when a repair fills one of them, or leaves fewer chairs empty there. A guest who goes to No reply yet before canceling leaves no such flag, since they gave up their chair at the first step.
 - A card names the table and not the chair, so shifting along needs no new card. Undo can't unprint one.
 - The caterer's sheet can be printed even if nobody is coming. In the changes, a guest who is removed and entered again is one who is gone and one who is new. If two devices each add a guest to the same backup, those two can show as one guest's old line and new one.

@@ -43,7 +43,18 @@ header {
 }
 
 .leader { flex: 1; min-width: 4mm; border-bottom: 1px dotted #aaa; }
-.entry i { text-align: end; }
+
+/*
+ * It's the guest's name that gives way, since table 12 on two lines would read as table 1. A table
+ * gets up to half the column, or somewhat more if that keeps a word whole.
+ */
+.entry i {
+  flex: none;
+  min-width: calc-size(min-content, min(size, 70%));
+  max-width: 50%;
+  overflow-wrap: break-word;
+  text-align: end;
+}
 
 /* Two across and three down fit both A4 and US Letter. */
 .cards { font-size: 0; text-align: center; }
