@@ -10,10 +10,6 @@ A seating page that keeps couples together and feuds apart, notices guests who w
 
 It's written in Stet, whose pages are experimental. It has only been tried in Chromium.
 
-## An open question
-
-**Should the checklist mention feuds?** Its ticket asks for the flags under Worth a look, and some of those name two people who are to be kept apart. SPEC.md says that never appears in print, and the ticket doesn't lift that rule. So the checklist leaves feuds out of its lines and its counts, and can have fewer of either than the screen does.
-
 ## Using it
 
 A first visit shows a sample wedding to play with. **Start your own** replaces it.
@@ -59,7 +55,7 @@ The cards' question and the caterer's are each about the latest printing, even o
 
 - **It opens** with the couple's names, the word Checklist and its number of lines. Each flag under Worth a look follows, in the same words and order, with a number and a box to tick. Repairs aren't printed. A long line wraps, and isn't split across pages.
 - **There's no line** for a flag that's waved away, until it comes back, or for a household that's all waiting, even while Worth a look has brought it up.
-- **A feud leaves no trace.** It has no line, and isn't counted under Not listed if it's waved away.
+- **A feud leaves no trace.** It has no line, and isn't counted under Not listed if it's waved away. So the checklist can have fewer of either than the screen does.
 - **Below the lines,** it counts everyone under Unseated, and then the flags that are waved away. Each sentence is left out at zero.
 - **With no lines there's nothing to print,** even if guests are unseated, and the browser's own Print gives a blank page.
 - **Printing it** asks no question and changes nothing that's saved, so the cards' question and the caterer's stay as they were.

@@ -1,5 +1,7 @@
 # Reviews
 
+From the first review, bugs 1 to 4 have since been fixed, a second printing now brings a warning, and the owner has settled that feuds stay off the checklist. The rest of both reviews stands.
+
 ## 2027-01-09, of commit 9175a69
 
 I drove the built page in Chromium with real mouse events. I tried two and three tabs, a frozen tab, Back, full storage, backups and other files, double clicks, odd pasted lines and alphabets, and long names on paper. I printed 500 guests' list and cards to PDF on A4 and Letter. With 500 guests, a drag and its repairs took under a second.
