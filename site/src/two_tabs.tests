@@ -260,6 +260,10 @@ test "a click in a frozen tab doesn't act on whatever has taken its subject's pl
     tab.store(:unsent, "wedding", after, is_heard: false)
     if screen == "Guests" { tab.type(target, choice) } else { tab.press_in(target, choice) }
     expect saved_in(tab) == after and toasts_shown(tab).starts_with(refusal)
+
+    // The tab has now caught up, so it isn't refused for ever.
+    paste(tab, "Zed")
+    expect guests_shown(tab).has("Zed")
   }
 }
 

@@ -79,7 +79,7 @@ pub fn Departures.note_change(edit self, before: Plan, after: Plan) {
 }
 
 pub fn Departures.for_other_wedding(self, now: Moment) -> Departures {
-  claim every errand: Errand { not (@allows(errand) and result.allows(errand)) }
+  claim every errand: Errand { errand.opened_at != @opened_at or not result.allows(errand) }
 
   Departures { opened_at: paper.time_of_change(@opened_at, now) }
 }
@@ -97,23 +97,13 @@ spec fn is_in(plan: Plan, subject: Subject) -> Bool {
 fn subjects_of(plan: Plan) -> List<Subject> {
   claim every subject: Subject { result.has(subject) == is_in(plan, subject) }
 
-  guests = for_guests(plan.guests.keys())
-  households = plan.guests.map((_, guest) => Subject.household(guest.household))
-  tables = plan.tables.keys().map(id => Subject.table(id))
-  dishes = plan.menu.keys().map(id => Subject.dish(id))
-  circles = circle_names(plan).map(name => Subject.circle(name))
-  prove every it in guests { is_in(plan, it) }
-  prove every it in households { is_in(plan, it) }
-  prove every it in tables { is_in(plan, it) }
-  prove every it in dishes { is_in(plan, it) }
-  prove every it in circles { is_in(plan, it) }
-  all = guests + households + tables + dishes + circles
+  all = for_guests(plan.guests.keys())
+    + plan.guests.map((_, guest) => Subject.household(guest.household))
+    + plan.tables.keys().map(id => Subject.table(id))
+    + plan.menu.keys().map(id => Subject.dish(id))
+    + circle_names(plan).map(name => Subject.circle(name))
+
   prove every it in all { is_in(plan, it) }
-  prove every id, _ in plan.guests { all.has(:guest(id)) }
-  prove every _, guest in plan.guests { all.has(:household(guest.household)) }
-  prove every id, _ in plan.tables { all.has(:table(id)) }
-  prove every id, _ in plan.menu { all.has(:dish(id)) }
-  prove every name in circle_names(plan) { all.has(:circle(name)) }
   prove every it: Subject { all.has(it) or not is_in(plan, it) } by {
     match it {
       :guest(id) => prove it == :guest(id)
