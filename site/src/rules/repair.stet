@@ -1,6 +1,6 @@
 // What a suggestion may and may not do. The search in suggestions.stet can propose anything, but
 // only this file can make a Repair, and only a Repair can be offered or accepted.
-import ./guests { GuestId }
+import ./guests { GuestId, HouseholdId }
 import ./parties
 import ./plan { Plan, Refusal, keeps_pins }
 import ./tables { Table }
@@ -124,7 +124,7 @@ pub fn Repair.of(take before: Plan, take after: Plan) -> Repair? {
     and has_same_tables(before, after)
     and after.seats.all((id, _) => stays_with_party(before, after, id))
     and before.guests.all((id, _) => not leaves_top_table(before, after, id))
-    and parties.babies(before).all(baby => stays_with_housemates(before, after, baby))
+    and babies_stay(before, after)
 
   if not is_gentle { return none }
   prove splits_no_party(before, after)
@@ -162,6 +162,82 @@ fn has_same_tables(before: Plan, after: Plan) -> Bool {
 fn leaves_top_table(before: Plan, after: Plan, id: GuestId) -> Bool {
   table = parties.whereabouts(before, id) else return false
   before.tables[table].shape == :top and parties.whereabouts(after, id) != table
+}
+
+// Finding a lap is slow, so this passes over the households in which nobody changes tables.
+fn babies_stay(before: Plan, after: Plan) -> Bool {
+  require after.guests == before.guests
+  claim result
+    == every baby in parties.babies(before) { stays_with_housemates(before, after, baby) }
+
+  // The order of the guests decides whose lap it is.
+  is_reordered = after.guests.keys() != before.guests.keys()
+  stirred = stirred_households(before, after)
+  for baby in parties.babies(before) {
+    if is_reordered or stirred.has(before.guests[baby].household) {
+      if not stays_with_housemates(before, after, baby) { return false }
+    } else {
+      prove every id, guest in before.guests {
+        guest.household != before.guests[baby].household
+          or parties.whereabouts(after, id) == parties.whereabouts(before, id)
+      } by {
+        if guest.household == before.guests[baby].household {
+          is_found_as_before(before, after, id)
+        }
+      }
+
+      prove stays_with_housemates(before, after, baby)
+    }
+  }
+
+  true
+}
+
+fn stirred_households(before: Plan, after: Plan) -> List<HouseholdId> {
+  claim every id, guest in before.guests {
+    result.has(guest.household) or after.table_of(id) == before.table_of(id)
+  }
+
+  before.guests.filter_map((id, guest) => {
+    if after.table_of(id) != before.table_of(id) { guest.household } else { none }
+  })
+}
+
+proof fn is_found_as_before(before: Plan, after: Plan, id: GuestId) {
+  require after.guests == before.guests and after.guests.keys() == before.guests.keys()
+  require before.guests.has(id)
+  require every other, guest in before.guests {
+    guest.household != before.guests[id].household
+      or after.table_of(other) == before.table_of(other)
+  }
+
+  claim parties.whereabouts(after, id) == parties.whereabouts(before, id)
+
+  household = before.guests[id].household
+  prove every it in parties.party(before, household) {
+    before.guests.has(it) and before.guests[it].household == household
+  }
+
+  prove every it in parties.party(before, household) { after.table_of(it) == before.table_of(it) }
+  prove every it in parties.party(before, household) { before.seats.has(it) == after.seats.has(it) }
+  filter_same(
+    before.guests.keys(),
+    it => before.guests[it].household == household,
+    it => after.guests[it].household == household,
+  )
+  prove parties.members(before, household) == parties.members(after, household)
+  filter_same(
+    parties.members(before, household),
+    it => before.guests[it].needs_chair(),
+    it => after.guests[it].needs_chair(),
+  )
+  prove parties.party(before, household) == parties.party(after, household)
+  filter_same(
+    parties.party(before, household),
+    it => before.guests[it].age == :adult,
+    it => after.guests[it].age == :adult,
+  )
+  prove parties.lap_of(before, before.guests[id]) == parties.lap_of(after, after.guests[id])
 }
 
 // A baby with no lap chosen goes to the first adult who has a chair, so a latecomer can take one.
