@@ -26,9 +26,9 @@ Undo takes back the last hundred changes, until the page is reloaded, another ta
 
 Nothing that's begun for a guest, household, table, dish or circle acts on another, even one with the same name.
 
-- **Once what it was begun for has gone,** it changes nothing, even if Undo or Redo brings that back. A form stays open, so that what was typed can still be read, and is refused with "The plan has changed, so that can't be done any more." A guest who was picked up is let go, a guest's menu closes, and a feud that's refused is cleared. A circle that's renamed counts as gone.
+- **Once what it was begun for has gone,** it changes nothing, even if Undo or Redo brings that back. A form stays open, so that what was typed can still be read, but its Save and Remove are refused with "The plan has changed, so that can't be done any more." A guest who was picked up is let go, a guest's menu closes, and a feud that's refused is cleared. A circle that's renamed counts as gone.
 - **What's chosen in a form counts too:** a household, a lap, a circle's new members, and a guest's circles if they were edited. A chosen dish that has gone is cleared instead, as Meals says. A new partner is for their guest as well as the household.
-- **Once another tab has opened a backup or started a wedding,** every open form is refused, including those for something new, for your names and for a pasted list, whose text is kept. A half-entered feud is cleared.
+- **Once another tab has opened a backup or started a wedding,** every open form that would change the old one is refused, including those for something new, for your names and for a pasted list, whose text is kept. A half-entered feud is cleared.
 
 ## Meals
 
@@ -91,7 +91,7 @@ Each line is a household. Commas, semicolons, `&` and the word `and`, in any cap
 
 ## The rules, and how they're checked
 
-The proofs are about the functions in site/src/rules/, and the one in store.stet that takes in a backup, for calls that don't panic. None says what a screen draws, how it's laid out on paper, or that a screen passes those functions the right guests, so that's only tested throughout. REVIEWS.md lists the bugs that are known.
+The proofs are about the functions in site/src/rules/, and the two in store.stet that take in a backup and note a printing of cards, for calls that don't panic. None says what a screen draws, how it's laid out on paper, or that a screen passes those functions the right guests, so that's only tested throughout. REVIEWS.md lists the bugs that are known.
 
 **Every attending guest has exactly one chair or appears as unseated, and babies on laps take none.**
 - Proved: in every plan, nobody has two chairs, no chair has two guests, every chair that's taken exists, and only adults and children who are coming have one. Each of those either has a chair or is on the unseated list once, and never both.
@@ -191,7 +191,7 @@ The proofs are about the functions in site/src/rules/, and the one in store.stet
 - Only tested: that a form saves just what was edited in it. If two tabs edit the same field, the later save wins.
 - Only tested, in one tab: that nothing begun in one wedding shows in the next. The search and a list that's waiting to be pasted do still show.
 - Proved: the check on something that was begun fails, for good, once a change takes away a guest, household, table, dish or circle that it's for, and no other change makes it fail. It also fails in the wedding that's opened or started next.
-- Only tested: that each form, menu and move makes that check, for the right things, even in a frozen tab, and that no id is given out twice in one wedding.
+- Only tested: that the store notes every change, that each form, menu and move makes that check, for the right things, even in a frozen tab, and that no id is given out twice in one wedding.
 
 ## What the brief left open
 
