@@ -32,6 +32,15 @@ test "Undo and Redo go a change at a time, by button or by key" {
   expect rows_shown(tab) == ["Ada Bo"] and tab.is_disabled("Redo")
 }
 
+test "Undo takes back the last hundred changes, and no more" {
+  set_time_limit(120s)
+  tab = open_with(sketch(["_"]))
+  for _ in 0..101 { tab.press_in("Table Oak", "left") }
+  for _ in 0..100 { tab.click("Undo") }
+  expect tab.is_disabled("Undo")
+  expect tab.attribute(css(".furniture"), "transform") == "translate(-10 0)"
+}
+
 test "Undo doesn't erase what another tab has done" {
   tab = open_with(sketch(["_ _"], unseated: "Ada Bo"))
   other = open_tab("/")

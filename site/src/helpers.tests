@@ -145,3 +145,8 @@ pub fn large_wedding(households: Int) -> Wedding {
 
 // What the page saved before it had meals, once Ada's and Bo's cards had been printed.
 pub const save_before_meals = `{"wedding":{"couple":"","plan":{"guests":[[2,{"first_name":"Ada","last_name":"","household":65,"age":"adult","reply":"attending","circles":[]}],[3,{"first_name":"Bo","last_name":"","household":66,"age":"adult","reply":"attending","circles":[]}]],"tables":[[1,{"name":"Oak","shape":"round","chairs":2,"x":0,"y":0}]],"seats":[[2,{"table":1,"chair":0}],[3,{"table":1,"chair":1}]],"pinned":[],"next_id":4},"feuds":[],"vacancies":[],"dismissed":[],"agreed":[]},"printed":{"latest":[{"guest":2,"name":"Ada","table":"Oak"},{"guest":3,"name":"Bo","table":"Oak"}],"replaced":[],"changed_at":"2027-01-01T09:00:00Z"},"sent":[],"is_sample":false}`
+
+// A backup with something in every record: Bo has moved to Elm since the cards and the caterer's
+// sheet were recorded, his flag is waved away, and both questions are waiting with their warnings.
+// The page wrote it while it kept the cards' question, and what's waved away, in two fields each.
+pub const save_with_open_questions = `{"wedding":{"couple":"Sam & Alex","plan":{"guests":[[3,{"first_name":"Ann","last_name":"Lee","household":1,"age":"adult","reply":"attending","circles":[],"dietary_note":""}],[4,{"first_name":"Bo","last_name":"Ray","household":2,"age":"adult","reply":"attending","circles":[],"dietary_note":""}],[5,{"first_name":"Tom","last_name":"Hill","household":3,"age":"adult","reply":"attending","circles":[],"dietary_note":""}]],"tables":[[1,{"name":"Oak","shape":"round","chairs":4,"x":0,"y":0}],[2,{"name":"Elm","shape":"round","chairs":2,"x":260,"y":0}]],"seats":[[3,{"table":1,"chair":0}],[4,{"table":2,"chair":0}],[5,{"table":1,"chair":2}]],"pinned":[],"menu":[],"next_id":6,"next_household":1},"feuds":[],"vacancies":[],"dismissed":[{"lonely":[4,2]}],"agreed":[[{"lonely":[4,2]},[]]]},"printed":{"latest":[{"guest":3,"name":"Ann Lee","table":"Oak"},{"guest":4,"name":"Bo Ray","table":"Oak"},{"guest":5,"name":"Tom Hill","table":"Oak"}],"replaced":[],"changed_at":"2027-03-01T09:00:00.000252Z"},"sent":[{"guest":4,"name":"Bo Ray","table":"Elm"}],"cards_differ":true,"caterer":{"handed":{"lines":[[5,{"name":"Tom Hill","age":"adult","place":{"table":"Oak","chair":3},"note":"","sort_key":"hill!,!,tom!,"}],[3,{"name":"Ann Lee","age":"adult","place":{"table":"Oak","chair":1},"note":"","sort_key":"lee!,!,ann!,"}],[4,{"name":"Bo Ray","age":"adult","place":{"table":"Oak","chair":2},"note":"","sort_key":"ray!,!,bo!,"}]],"totals":[["not_chosen",3],[{"age":"adult"},3],[{"age":"child"},0],[{"age":"baby"},0]]},"changed_at":"2027-03-01T09:00:00.000252Z","sent":{"lines":[[5,{"name":"Tom Hill","age":"adult","place":{"table":"Oak","chair":3},"note":"","sort_key":"hill!,!,tom!,"}],[3,{"name":"Ann Lee","age":"adult","place":{"table":"Oak","chair":1},"note":"","sort_key":"lee!,!,ann!,"}],[4,{"name":"Bo Ray","age":"adult","place":{"table":"Elm","chair":1},"note":"","sort_key":"ray!,!,bo!,"}]],"totals":[["not_chosen",3],[{"age":"adult"},3],[{"age":"child"},0],[{"age":"baby"},0]]},"printouts_differ":true},"is_sample":false,"departures":{"changes":0,"last_gone_in":[]}}`

@@ -1,10 +1,11 @@
-// The questions that follow a printing, when there's another before they're answered.
+// The questions that follow a printing, and their warning when there's another before an answer.
 import random
 import test_tabs { BrowserTab, css, open_tab }
 import ../helpers {
-  back_up, chair_of, change_detail, on_paper, open_backup, open_with, save_unheard,
+  back_up, chair_of, change_detail, hand_over, on_paper, open_backup, open_with, save_unheard,
+  save_with_open_questions,
 }
-import ../rules/sketch { change, sketch }
+import ../rules/sketch { sketch, with_last_names }
 import ../rules/wedding { Wedding }
 
 with test_tabs
@@ -12,12 +13,8 @@ with test_tabs
 const warning = "You've printed more than once since you last answered, and the printouts differ. Say yes only for the latest."
 
 fn three_at_oak() -> Wedding {
-  var wedding = sketch(["Ann Bo Tom", "_ _"])
-  for (name, last_name) in [("Ann", "Lee"), ("Bo", "Ray"), ("Tom", "Hill")] {
-    change(edit wedding, name, it => it.last_name = last_name)
-  }
-
-  wedding
+  wedding = Wedding { ..sketch(["Ann Bo Tom _", "_ _"]), couple: "Sam & Alex" }
+  with_last_names(wedding, [("Ann", "Lee"), ("Bo", "Ray"), ("Tom", "Hill")])
 }
 
 fn print(tab: BrowserTab, choice: Str) {
@@ -33,6 +30,36 @@ fn warnings(tab: BrowserTab) -> (Bool?, Bool?) {
     asked.first_where(it => it.starts_with("Did the")).map(it => it.contains(warning)),
     asked.first_where(it => it.starts_with("Was the caterer's")).map(it => it.contains(warning)),
   )
+}
+
+test "No ends the caterer's question, and leaves the changes still to be handed over" {
+  set_time_limit(120s)
+  tab = open_with(three_at_oak())
+  hand_over(tab, "Caterer's sheet")
+  change_detail(tab, "Tom Hill", "Dietary note", "Shellfish")
+  print(tab, "Changes for the caterer")
+  expect warnings(tab) == (none, false)
+  tab.click("No, it wasn't")
+  expect warnings(tab) == (none, none)
+  expect tab.texts(css(".line")) == [
+    "Was Oak, chair 3 Tom Hill Not chosen",
+    "Now Oak, chair 3 Tom Hill Not chosen Shellfish",
+    "No total has changed.",
+  ]
+}
+
+test "No ends the cards' question, and leaves the changed cards still to be printed" {
+  set_time_limit(120s)
+  tab = open_with(three_at_oak())
+  print(tab, "Changed place cards")
+  tab.click("Yes, mark as printed")
+  for target in ["Seating", chair_of("Bo"), "Move Bo", "Table Elm"] { tab.click(target) }
+  print(tab, "Changed place cards")
+  expect warnings(tab) == (false, none)
+  tab.click("No")
+  expect warnings(tab) == (none, none)
+  expect tab.texts(css(".front")) == ["Bo Ray Elm"]
+  expect tab.texts(css(".outdated li")) == ["Bo Ray, Oak"]
 }
 
 test "the caterer's question warns of a different printing, until it's answered" {
@@ -139,7 +166,7 @@ test "a question warns just when the printings since it was last answered aren't
 
 test "the warnings outlast Undo and a blank page, and go into a backup with their questions" {
   set_time_limit(120s)
-  tab = open_with(Wedding { ..three_at_oak(), couple: "Sam & Alex" })
+  tab = open_with(three_at_oak())
   print(tab, "All place cards")
   tab.click("Yes, mark as printed")
   for choice in ["All place cards", "Caterer's sheet"] { print(tab, choice) }
@@ -169,6 +196,30 @@ test "a question from an older save starts without the warning" {
   expect warnings(tab) == (false, false)
   print(tab, "Caterer's sheet")
   expect warnings(tab) == (false, true)
+}
+
+test "a save or a backup opens with its records, its questions and what was waved away" {
+  set_time_limit(120s)
+  tab = open_tab("/")
+  if each(true, false) {
+    open_backup(tab, save_with_open_questions)
+  } else {
+    tab.store(:unsent, "wedding", save_with_open_questions)
+    tab.reload()
+  }
+
+  expect tab.texts(css(".headline"))
+    == ["Ann Lee knows nobody at Oak", "Tom Hill knows nobody at Oak"]
+  expect tab.is_visible("Show 1 that you said was fine")
+  expect warnings(tab) == (true, true) and tab.is_visible("Did the 1 card come out properly?")
+
+  // It's written as it was, so a tab that still has the earlier page loses nothing.
+  expect back_up(tab) == save_with_open_questions
+
+  for label in ["Yes, mark as printed", "Yes, handed over"] { tab.click(label) }
+  expect tab.is_visible("0 cards not yet printed")
+    and tab.is_visible("0 guests and 0 totals changed")
+  expect tab.texts(css(".outdated li")) == ["Bo Ray, Oak"]
 }
 
 test "one printing from a tab that hasn't heard of a change doesn't count as two" {

@@ -75,6 +75,15 @@ pub fn with_top_table(take wedding: Wedding, name: Str) -> Wedding {
   wedding
 }
 
+// Each pair is some first names, and the last name that they share.
+pub fn with_last_names(take wedding: Wedding, families: [(Str, Str)]) -> Wedding {
+  for (names, last_name) in families {
+    for name in names.words() { change(edit wedding, name, it => it.last_name = last_name) }
+  }
+
+  wedding
+}
+
 pub fn cancel(edit wedding: Wedding, name: Str) {
   id = id_of(wedding, name)
   wedding.change_guest(id, Guest { ..wedding.plan.guests[id], reply: :declined })
@@ -119,14 +128,9 @@ pub fn dinner() -> Wedding {
 pub fn first_draft() -> Wedding {
   var wedding = sketch(["Ada Abe Cy1 _", "Ali- Bo1 Bea _", "Gus Gwen _ _"], unseated: "Di")
   wedding.couple = "Sam & Alex"
-  households = [
+  with_last_names(wedding, [
     ("Ada Abe Ali", "Lee"), ("Bo Bea", "Ray"), ("Cy", "Fox"), ("Di", "Orr"), ("Gus Gwen", "Hale"),
-  ]
-  for (names, last_name) in households {
-    for name in names.words() { change(edit wedding, name, it => it.last_name = last_name) }
-  }
-
-  wedding
+  ])
 }
 
 // Few of everything, so that households, circles and feuds overlap.

@@ -1,6 +1,6 @@
 import test_tabs { BrowserTab, css, open_tab }
 import ../helpers { chair_of, open_with, rows_shown }
-import ../rules/sketch { change, id_of, sketch, with_feud, with_top_table }
+import ../rules/sketch { change, id_of, sketch, with_feud, with_last_names, with_top_table }
 import ../rules/wedding { Wedding }
 
 with test_tabs
@@ -122,11 +122,7 @@ fn baby_at_elm() -> Wedding {
   var wedding = sketch(["Ada Ali- Gus Gwen _", "Abe Bo Bea"], unseated: "Adot~")
   wedding.plan.unseat(id_of(wedding, "Ada"))
   change(edit wedding, "Adot", it => it.first_name = "Dot")
-  for name in ["Ada", "Abe", "Ali", "Dot"] {
-    change(edit wedding, name, it => it.last_name = "Lee")
-  }
-
-  wedding
+  with_last_names(wedding, [("Ada Abe Ali Dot", "Lee"), ("Gus Gwen", "Hale"), ("Bo Bea", "Ray")])
 }
 
 // Abe's table and Dot's, on the seating list.
@@ -155,4 +151,13 @@ test "neither a repair nor Seat all takes a baby from the adult she was with" {
 
   tab.click("Seat all")
   expect listed_tables(tab) == ["Elm", "Elm"]
+}
+
+test "a drag can take a baby from the adult she was with" {
+  set_time_limit(120s)
+  tab = open_with(baby_at_elm())
+  tab.drag("Seat Ada Lee", "Table Oak")
+  tab.click("Print")
+  expect tab.texts(css(".entry")).filter(it => it.starts_with("Lee"))
+    == ["Lee, Abe Elm", "Lee, Ada Oak", "Lee, Ali Oak", "Lee, Dot (on a lap) Oak"]
 }

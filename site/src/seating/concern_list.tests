@@ -1,7 +1,7 @@
 import json
 import test_tabs { BrowserTab, css, open_tab }
 import ../helpers { back_up, chair_of, open_backup, open_with, rows_shown, wave_away }
-import ../rules/sketch { id_of, sketch, table_named }
+import ../rules/sketch { id_of, sketch, table_named, with_last_names }
 import ../rules/wedding { Wedding }
 
 with test_tabs
@@ -92,4 +92,21 @@ test "a divided household is flagged again once it's divided further" {
   choose(tab, "Al", "Move only Al")
   tab.click(each("Table Oak", "Table Ash"))
   expect is_flagged(tab, "are at different tables")
+}
+
+test "showing the flags that were waved away can be undone, with whom the child was left with" {
+  set_time_limit(120s)
+  wedding = sketch(["Ada Abe", "Ali- Gus Gwen", "_ _"])
+  tab = open_with(with_last_names(wedding, [("Ada Abe Ali", "Lee"), ("Gus Gwen", "Hale")]))
+  flags: List<Text> = [
+    "Ali Lee has none of their adults at Elm",
+    "The Lee family are at different tables",
+  ]
+  for flag in flags { wave_away(tab, flag) }
+  tab.click("Show 2 that you said were fine")
+  expect tab.texts(css(".headline")) == flags
+  tab.click("Undo")
+  expect tab.count(css(".headline")) == 0
+  tab.drag(chair_of("Gus"), "Table Ash")
+  expect tab.texts(css(".headline")) == flags[..1]
 }
