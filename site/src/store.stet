@@ -4,11 +4,12 @@ import storage
 import unicode
 import extra/undo
 import widgets/toasts
+import ./rules/card_record { Printed }
 import ./rules/catering { Order }
 import ./rules/concerns
 import ./rules/errands { Departures, Errand, Subject }
 import ./rules/handover { Handover }
-import ./rules/paper { Card, Printed }
+import ./rules/place_cards { Card }
 import ./rules/plan { Plan, Refusal }
 import ./rules/sample { sample }
 import ./rules/waivers

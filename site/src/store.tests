@@ -4,7 +4,6 @@ import ./rules/catering
 import ./rules/circles { Circle }
 import ./rules/dishes { Dish }
 import ./rules/guests { Guest, HouseholdId }
-import ./rules/paper
 import ./rules/sketch { DrawnDinner, id_of, sketch, table_named }
 import ./rules/tables { Table }
 
@@ -50,7 +49,7 @@ test "a file opens just if it has both lists where the page writes them, and els
 
 test "every backup that the page writes is read back whole" (drawn: DrawnDinner, couple: Text) {
   named = Wedding { ..drawn.wedding(), couple }
-  (cards, order) = (paper.cards(named.plan), catering.order(named.plan))
+  (cards, order) = (place_cards.of(named.plan), catering.order(named.plan))
   saved = Saved {
     wedding: named,
     printed: Printed { latest: cards },
@@ -237,7 +236,7 @@ fn after_pressing(tab: BrowserTab, saved: Saved, button: Str) -> Saved {
 // Every kind of record of printed cards, each with its rank by age, where 0 is the oldest.
 fn records(tab: BrowserTab) -> List<(Int, Saved)> {
   blank = Saved { wedding: sketch(["Ada Bo"]) }
-  [ada, bo] = paper.cards(blank.wedding.plan) else panic("there are two cards")
+  [ada, bo] = place_cards.of(blank.wedding.plan) else panic("there are two cards")
   mark = "Yes, mark as printed"
   marked = after_pressing(tab, Saved { ..blank, sent: [ada, bo] }, mark)
   marked_elsewhere = after_pressing(tab, Saved { ..blank, sent: [bo] }, mark)

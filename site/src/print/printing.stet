@@ -1,10 +1,11 @@
 // The screen for choosing what to print, and for keeping track of what has been printed.
 import icons { Icon }
+import ../rules/card_record
 import ../rules/catering
 import ../rules/checklist
 import ../rules/handover
-import ../rules/paper
 import ../rules/printout { Choice }
+import ../rules/seating_list
 import ../store
 import ../wording
 import ./sheet { Sheet }
@@ -12,8 +13,8 @@ import ./sheet { Sheet }
 var choice = Choice.seating_list
 
 pub live chosen = printout.of(store.wedding, store.printed, store.caterer.handed, @choice)
-live changed = paper.changed_cards(store.plan, store.printed)
-live outdated = paper.outdated_cards(store.plan, store.printed)
+live changed = card_record.changed_cards(store.plan, store.printed)
+live outdated = card_record.outdated_cards(store.plan, store.printed)
 
 live is_blank = match @chosen.content {
   :list(_, entries) => entries.is_empty()
@@ -74,8 +75,7 @@ pub view Printing() {
 
 fn summary(option: Choice) -> Text {
   match option {
-    :seating_list =>
-      "{paper.seating_list(store.plan).size.with_noun("guest", "guests")}, from A to Z"
+    :seating_list => "{seating_list.of(store.plan).size.with_noun("guest", "guests")}, from A to Z"
     :changed_cards => "{@changed.size.with_noun("card", "cards")} not yet printed"
     :all_cards => "{store.plan.seats.size.with_noun("card", "cards")}, to cut and fold"
     :caterers_sheet => "Dishes and dietary notes, table by table"

@@ -1,6 +1,7 @@
 // What goes on paper. It's drawn from a Printout alone, since package.stet lets it read no more.
-import ../rules/paper { Card, Entry }
+import ../rules/place_cards { Card }
 import ../rules/printout { Printout }
+import ../rules/seating_list { Entry }
 import ./caterer { CaterersChanges, CaterersSheet }
 import ./checklist { ChecklistSheet }
 

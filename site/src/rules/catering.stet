@@ -1,10 +1,12 @@
 // What the caterer is told. Like the rest of the paper, it's all worked out from a Plan.
 import json { Json }
+import ./alphabet
 import ./dishes
 import ./guests { Age, Guest, GuestId }
-import ./paper
 import ./parties
+import ./place_cards
 import ./plan { Plan }
+import ./seating_list
 import ./tables { Seat, Table, TableId }
 
 // On paper, chairs are numbered from 1.
@@ -76,7 +78,7 @@ spec fn sum_of(heading: Heading, lines: [Line]) -> Int {
 // A line has its guest's own name, age, dish and note, and the chair that they're on or held at.
 spec fn is_true_line(plan: Plan, id: GuestId, line: Line) -> Bool {
   guest = plan.guests.get(id) else return false
-  line.name == paper.name_on_card(guest)
+  line.name == place_cards.name_on_card(guest)
     and line.age == guest.age
     and line.note == guest.dietary_note
     and (match guest.dish {
@@ -103,7 +105,7 @@ fn lines_of(plan: Plan) -> Map<GuestId, Line> {
   claim every id: GuestId { result.has(id) == is_coming(plan, id) }
   claim every id, line in result { is_true_line(plan, id, line) }
 
-  Map.of(paper.seating_list(plan), entry => (entry.guest, line_for(plan, entry.guest)))
+  Map.of(seating_list.of(plan), entry => (entry.guest, line_for(plan, entry.guest)))
 }
 
 fn line_for(plan: Plan, id: GuestId) -> Line {
@@ -117,7 +119,7 @@ fn line_for(plan: Plan, id: GuestId) -> Line {
       .map(seat => Place { table: plan.tables[seat.table].name, chair: seat.chair + 1 }),
     dish: plan.dish_name(guest),
     note: guest.dietary_note,
-    sort_key: paper.sort_key(guest),
+    sort_key: alphabet.sort_key(guest),
   }
 }
 

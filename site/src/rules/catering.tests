@@ -72,7 +72,7 @@ test "the sheet has everyone who is coming once, in order, and a plate for each 
 
   // This walks round the room, as a waiter would.
   var walked = List<GuestId>()
-  listed = paper.seating_list(plan).map(entry => entry.guest)
+  listed = seating_list.of(plan).map(entry => entry.guest)
   for table in plan.tables.keys() {
     for sitter in parties.seated_at(plan, table) {
       walked.push(sitter)

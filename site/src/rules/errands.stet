@@ -2,9 +2,9 @@
 // away what it was begun for. The plan alone can't show that, since a circle has only its name, and
 // another wedding has the same ids.
 import json { Json }
+import ./change_times { time_of_change }
 import ./dishes { DishId }
 import ./guests { GuestId, HouseholdId }
-import ./paper
 import ./plan { Plan }
 import ./tables { TableId }
 
@@ -81,7 +81,7 @@ pub fn Departures.note_change(edit self, before: Plan, after: Plan) {
 pub fn Departures.for_other_wedding(self, now: Moment) -> Departures {
   claim every errand: Errand { errand.opened_at != @opened_at or not result.allows(errand) }
 
-  Departures { opened_at: paper.time_of_change(@opened_at, now) }
+  Departures { opened_at: time_of_change(@opened_at, now) }
 }
 
 spec fn is_in(plan: Plan, subject: Subject) -> Bool {

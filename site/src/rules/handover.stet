@@ -1,8 +1,8 @@
 // What the caterer was last given, and what has changed since.
 import json { Json }
 import ./catering { Heading, Line, Order, Place }
+import ./change_times { time_of_change }
 import ./guests { Age, GuestId }
-import ./paper
 
 pub data Handover is Json {
   handed: Order? = none,
@@ -47,7 +47,7 @@ pub fn Handover.confirm(edit self, now: Moment) {
 
   if @sent is none { return }
   (@handed, @printouts_differ) = (@sent.take(), false)
-  @changed_at = paper.time_of_change(@changed_at, now)
+  @changed_at = time_of_change(@changed_at, now)
 }
 
 // `was` is none for a guest who is new, and `now` for one who is gone.

@@ -1,5 +1,5 @@
 import ./dishes { Dish }
-import ./paper
+import ./seating_list
 import ./sketch { DrawnDinner, cancel, change, dinner, dish_named, id_of, table_named }
 import ./tables { Seat, Table }
 import ./wedding { Wedding }
@@ -88,6 +88,6 @@ test "making the listed changes to one wedding's lines and totals gives another'
 
   expect amended == today
   staying = listed.lines.filter(it => it.now is not none).map(it => it.guest)
-  in_list = paper.seating_list(second.wedding().plan).map(entry => entry.guest)
+  in_list = seating_list.of(second.wedding().plan).map(entry => entry.guest)
   expect staying == in_list.filter(id => staying.has(id))
 }

@@ -370,3 +370,15 @@ pub spec fn keeps_pins(before: Plan, after: Plan) -> Bool {
     after.pinned.has(id) and after.seats.get(id) == before.seats.get(id)
   }
 }
+
+// The notes here are the dietary ones, which only the caterer may see.
+pub spec fn differ_only_in_notes(one: Plan, other: Plan) -> Bool {
+  identical(one.tables, other.tables)
+    and identical(one.seats, other.seats)
+    and identical(one.menu, other.menu)
+    and one.guests.keys() == other.guests.keys()
+    and every id, guest in one.guests {
+      other.guests.get(id) is some(twin)
+        and twin == Guest { ..guest, dietary_note: twin.dietary_note }
+    }
+}

@@ -1,10 +1,12 @@
 // The one value that the printed page is drawn from.
+import ./card_record { Printed, changed_cards }
 import ./catering { Order, Overview }
 import ./checklist { Checklist }
 import ./concerns { Concern }
 import ./handover { Changes }
-import ./paper { Card, Entry, Printed }
-import ./plan { Plan }
+import ./place_cards { Card }
+import ./plan { Plan, differ_only_in_notes }
+import ./seating_list { Entry }
 import ./waivers
 import ./wedding { Wedding }
 
@@ -56,9 +58,9 @@ pub fn of(wedding: Wedding, printed: Printed, handed: Order?, choice: Choice) ->
   }
 
   content: Content = match choice {
-    :seating_list => :list(wedding.couple, paper.seating_list(wedding.plan))
-    :changed_cards => :cards(paper.changed_cards(wedding.plan, printed))
-    :all_cards => :cards(paper.cards(wedding.plan))
+    :seating_list => :list(wedding.couple, seating_list.of(wedding.plan))
+    :changed_cards => :cards(changed_cards(wedding.plan, printed))
+    :all_cards => :cards(place_cards.of(wedding.plan))
     :caterers_sheet => :overview(wedding.couple, catering.overview(wedding.plan))
     :caterers_changes => changes_since(handed, wedding.couple, catering.order(wedding.plan))
     :checklist => checklist_of(wedding)
@@ -84,6 +86,19 @@ pub fn Printout.order(self) -> Order? {
     :changes(_, _, today) => today
     :list(_, _) | :cards(_) | :no_changes | :checklist(_, _, _) | :no_flags => none
   }
+}
+
+// The list and the cards are the same whatever the dietary notes say, so they can't reveal one.
+pub proof fn dietary_notes_leave_no_trace(one: Plan, other: Plan, printed: Printed) {
+  require differ_only_in_notes(one, other)
+  claim if seating_list.of(one) returns first and seating_list.of(other) returns second {
+    first == second
+  }
+
+  claim place_cards.of(one) == place_cards.of(other)
+    and changed_cards(one, printed) == changed_cards(other, printed)
+
+  seating_list.ignores_notes(one, other)
 }
 
 // A printout is the same whoever is feuding, and whatever their notes say, so it can't reveal them.

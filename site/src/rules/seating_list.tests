@@ -1,10 +1,5 @@
 import ./guests { HouseholdId }
-import ./sketch { cancel, id_of, sketch, table_named }
-import ./tables { Seat, Table }
-
-const noon = Moment.from_seconds(43_200)
-
-fn words(batch: [Card]) -> List<Text> { batch.map(card => "{card.name} at {card.table}") }
+import ./sketch { cancel, sketch }
 
 test "the list is in order of last name, whatever the accents, capitals and punctuation" {
   var plan = Plan()
@@ -17,7 +12,7 @@ test "the list is in order of last name, whatever the accents, capitals and punc
     _ = plan.add_guest(Guest { first_name: "{first}", last_name: last, household: HouseholdId(1) })
   }
 
-  list = seating_list(plan)
+  list = of(plan)
   expect list.map(it => it.name).join("; ")
     == "Dean, Tom; de Wit, Eva; Émond, Luc; Evans, Fay; Gran; Li, Amy; Li, Zoe; Lin, Al; Okafor, Ada; O'Neill, Sean"
   expect list.map(it => it.initial()).join("") == "DDEEGLLLOO"
@@ -30,7 +25,7 @@ fn list_of(names: [(Str, Str)]) -> List<Entry> {
     _ = plan.add_guest(Guest { first_name: "{first}", last_name: last, household: HouseholdId(1) })
   }
 
-  seating_list(plan)
+  of(plan)
 }
 
 test "a Jr. is listed with their family, and any dash or apostrophe is passed over" {
@@ -46,51 +41,8 @@ test "a Jr. is listed with their family, and any dash or apostrophe is passed ov
 test "the list has babies and the unseated, but nobody who isn't coming" {
   var wedding = sketch(["Bo Cy", "Ada"], unseated: "Ari~ Di")
   cancel(edit wedding, "Cy")
-  lines = seating_list(wedding.plan).map(it => "{it.name} {it.table else "-"} {it.is_on_lap}")
+  lines = of(wedding.plan).map(it => "{it.name} {it.table else "-"} {it.is_on_lap}")
   expect lines == ["Ada Elm false", "Ari Elm true", "Bo Oak false", "Di - false"]
-  expect words(cards(wedding.plan)) == ["Bo at Oak", "Ada at Elm"]
-}
-
-test "only a new name or a new table means a new card" {
-  var wedding = sketch(["Ada Bo Cy Di _", "Eve _"]), printed = Printed {}
-  (oak, elm) = (table_named(wedding, "Oak"), table_named(wedding, "Elm"))
-  printed.add(cards(wedding.plan), noon)
-  wedding.plan.sit(id_of(wedding, "Ada"), Seat { table: oak, chair: 4 })
-  expect changed_cards(wedding.plan, printed) == []
-
-  wedding.plan.sit(id_of(wedding, "Bo"), Seat { table: elm, chair: 1 })
-  cancel(edit wedding, "Cy")
-  di = id_of(wedding, "Di")
-  wedding.change_guest(di, Guest { ..wedding.plan.guests[di], first_name: "Diana" })
-  expect words(changed_cards(wedding.plan, printed)) == ["Diana at Oak", "Bo at Elm"]
-  expect words(outdated_cards(wedding.plan, printed)) == ["Bo at Oak", "Cy at Oak", "Di at Oak"]
-
-  printed.add(changed_cards(wedding.plan, printed), noon)
-  wedding.plan.change_table(elm, Table { ..wedding.plan.tables[elm], name: "Larch" })
-  expect words(changed_cards(wedding.plan, printed)) == ["Eve at Larch", "Bo at Larch"]
-}
-
-test "a guest who moves back needs a card again, if theirs was replaced meanwhile" {
-  var wedding = sketch(["Ada", "_"]), printed = Printed {}
-  ada = id_of(wedding, "Ada")
-  for table in ["Oak", "Elm", "Oak"] {
-    wedding.plan.sit(ada, Seat { table: table_named(wedding, table), chair: 0 })
-    expect words(changed_cards(wedding.plan, printed)) == ["Ada at {table}"]
-    printed.add(changed_cards(wedding.plan, printed), noon)
-  }
-
-  expect words(outdated_cards(wedding.plan, printed)) == ["Ada at Elm"]
-  printed.throw_away_outdated(wedding.plan, noon)
-  expect outdated_cards(wedding.plan, printed) == [] and changed_cards(wedding.plan, printed) == []
-}
-
-test "a record that's changed is newer than it was, even by a clock that's behind" {
-  plan = sketch(["Ada"]).plan
-  var printed = Printed {}
-  printed.add(cards(plan), noon)
-  earlier = copy printed
-  printed.throw_away_outdated(Plan(), noon - 1h)
-  expect printed.is_newer_than(earlier) and not earlier.is_newer_than(printed)
 }
 
 type Stem = Int where 0 <= it <= 5
