@@ -1,10 +1,11 @@
 // The wedding, as it's saved in the browser. Every change to it goes through this file.
+import format { Flat }
 import json { Json }
 import storage
 import unicode
 import extra/undo
 import widgets/toasts
-import ./rules/card_record { Printed }
+import ./rules/card_record { CardRecord }
 import ./rules/catering { Order }
 import ./rules/concerns
 import ./rules/errands { Departures, Errand, Subject }
@@ -16,15 +17,11 @@ import ./rules/waivers
 import ./rules/wedding { Wedding }
 import ./wording
 
-// `printed` and `caterer` are beside the wedding so that Undo, which can't take back what's on
-// paper, leaves them alone.
+// `cards` and `caterer` are beside the wedding so that Undo, which can't take back what's on paper,
+// leaves them alone.
 data Saved is Json {
   wedding: Wedding,
-  printed: Printed = Printed {},
-  // The cards that were last sent to the printer. A browser doesn't say whether they came out, so
-  // they count as printed only when the person says so.
-  sent: List<Card> = [],
-  cards_differ: Bool = false,  // Others were sent before those, and weren't answered for.
+  cards: Flat<CardRecord> = Flat(CardRecord {}),  // Saves have its fields at their top level.
   caterer: Handover = Handover {},
   is_sample: Bool = false,
   departures: Departures = Departures(),  // It's for this browser's tabs, so it isn't backed up.
@@ -59,9 +56,7 @@ pub live can_undo = @history.can_undo()
 pub live can_redo = @history.can_redo()
 pub live wedding = @slot.value.wedding
 pub live plan = @wedding.plan
-pub live printed = @slot.value.printed
-pub live sent = @slot.value.sent
-pub live cards_differ = @slot.value.cards_differ
+pub live cards = @slot.value.cards.value
 pub live caterer = @slot.value.caterer
 pub live opened_at = @slot.value.departures.opened_at
 pub live is_sample = @slot.value.is_sample
@@ -139,48 +134,18 @@ fn Saved.move_on_to(edit self, take next: Wedding) -> Wedding {
 // got one, the caterer would be told of a change of name, and not that one is gone and one is new.
 fn Saved.retire_caterers_ids(edit self) { @wedding.plan.retire(@caterer.guests()) }
 
-pub fn send_cards(cards: List<Card>) { @slot.change(saved => saved.send_cards(cards)) }
+pub fn send_cards(sent: List<Card>) { @slot.change(saved => saved.cards.value.send(sent)) }
 
-// The order of the cards makes no difference to what would be recorded.
-fn Saved.send_cards(edit self, cards: [Card]) {
-  claim if cards.is_empty() {
-    self == old self
-  } else {
-    self == Saved { ..old self, sent: cards, cards_differ: @cards_differ }
-  }
+pub fn mark_as_not_printed() { @slot.change(saved => saved.cards.value.deny()) }
 
-  // An unanswered question is never taken over without a warning, and never loses one.
-  claim if not cards.is_empty() {
-    @cards_differ
-      == (not (old @sent).is_empty()
-        and (old @cards_differ or any card: Card { cards.has(card) != (old @sent).has(card) }))
-  }
-
-  if cards.is_empty() { return }
-  are_same = cards.all(card => @sent.has(card)) and @sent.all(card => cards.has(card))
-  @cards_differ = not @sent.is_empty() and (@cards_differ or not are_same)
-  @sent = cards
-}
-
-// Ends the cards' question, and returns those that it was about.
-fn Saved.take_sent(edit self) -> List<Card> {
-  @cards_differ = false
-  replace(edit @sent, [])
-}
-
-pub fn mark_sent_as_not_printed() { _ = @slot.change(saved => saved.take_sent()) }
-
-pub fn mark_sent_as_printed() {
+pub fn mark_as_printed() {
   now = Clock.now()
-  @slot.change(saved => {
-    cards = saved.take_sent()
-    saved.printed.add(cards, now)
-  })
+  @slot.change(saved => saved.cards.value.confirm(now))
 }
 
 pub fn throw_away_outdated_cards() {
   now = Clock.now()
-  @slot.change(saved => saved.printed.throw_away_outdated(saved.wedding.plan, now))
+  @slot.change(saved => saved.cards.value.printed.throw_away_outdated(saved.wedding.plan, now))
 }
 
 pub fn send_to_caterer(order: Order) { @slot.change(saved => saved.caterer.send(order)) }
@@ -212,22 +177,14 @@ pub fn restore(text: Str) -> Bool {
 // A backup can't unprint a card any more than Undo can, take one back out of the bin, or make the
 // caterer forget what they were told.
 fn Saved.replace_with(edit self, backup: Saved) {
-  claim self == Saved {
-    ..backup,
-    printed: @printed,
-    sent: @sent,
-    cards_differ: @cards_differ,
-    caterer: @caterer,
-  }
+  claim self == Saved { ..backup, cards: @cards, caterer: @caterer }
 
   // Each record is one of the two, with its own question.
-  claim (@printed == backup.printed
-      and @sent == backup.sent
-      and @cards_differ == backup.cards_differ)
-    or (@printed == old @printed and @sent == old @sent and @cards_differ == old @cards_differ)
+  claim @cards == backup.cards or @cards == old @cards
   claim @caterer == backup.caterer or @caterer == old @caterer
   claim if (old @wedding).couple == backup.wedding.couple {
-    not (old @printed).is_newer_than(@printed) and not backup.printed.is_newer_than(@printed)
+    not (old @cards).value.is_newer_than(@cards.value)
+      and not backup.cards.value.is_newer_than(@cards.value)
   }
 
   claim if (old @wedding).couple == backup.wedding.couple {
@@ -237,10 +194,7 @@ fn Saved.replace_with(edit self, backup: Saved) {
   is_same_couple = unicode.name_key(@wedding.couple) == unicode.name_key(backup.wedding.couple)
   was = replace(edit self, backup)
   if not is_same_couple { return }
-  if not backup.printed.is_newer_than(was.printed) {
-    (@printed, @sent, @cards_differ) = (was.printed, was.sent, was.cards_differ)
-  }
-
+  if not backup.cards.value.is_newer_than(was.cards.value) { @cards = was.cards }
   if not backup.caterer.is_newer_than(was.caterer) { @caterer = was.caterer }
 }
 

@@ -1,5 +1,6 @@
 import test_tabs { BrowserTab, css, open_tab, wait }
 import ./helpers { large_wedding, open_backup, open_with, save_before_meals }
+import ./rules/card_record { Printed }
 import ./rules/catering
 import ./rules/circles { Circle }
 import ./rules/dishes { Dish }
@@ -49,11 +50,10 @@ test "a file opens just if it has both lists where the page writes them, and els
 
 test "every backup that the page writes is read back whole" (drawn: DrawnDinner, couple: Text) {
   named = Wedding { ..drawn.wedding(), couple }
-  (cards, order) = (place_cards.of(named.plan), catering.order(named.plan))
+  (batch, order) = (place_cards.of(named.plan), catering.order(named.plan))
   saved = Saved {
     wedding: named,
-    printed: Printed { latest: cards },
-    sent: cards,
+    cards: Flat(CardRecord { printed: Printed { latest: batch }, sent: batch }),
     caterer: Handover { handed: order, sent: order },
   }
 
@@ -224,30 +224,30 @@ test "a backup that's opened looks as it would on a fresh page, whatever had bee
   expect shown == every_screen(tab, first)
 }
 
-// Presses a button of the Print screen a minute later, and returns what's then saved.
-fn after_pressing(tab: BrowserTab, saved: Saved, button: Str) -> Saved {
-  tab.store(:unsent, "wedding", json.encode(saved))
+// Presses a button of the Print screen a minute later, and returns the record that's then saved.
+fn after_pressing(tab: BrowserTab, wedding: Wedding, cards: CardRecord, button: Str) -> CardRecord {
+  tab.store(:unsent, "wedding", json.encode(Saved { wedding, cards: Flat(cards) }))
   wait(1m)
   tab.click("Print")
   tab.click(button)
-  saved_in(tab)
+  saved_in(tab).cards.value
 }
 
 // Every kind of record of printed cards, each with its rank by age, where 0 is the oldest.
-fn records(tab: BrowserTab) -> List<(Int, Saved)> {
-  blank = Saved { wedding: sketch(["Ada Bo"]) }
-  [ada, bo] = place_cards.of(blank.wedding.plan) else panic("there are two cards")
+fn records(tab: BrowserTab) -> List<(Int, CardRecord)> {
+  seated = sketch(["Ada Bo"])
+  [ada, bo] = place_cards.of(seated.plan) else panic("there are two cards")
   mark = "Yes, mark as printed"
-  marked = after_pressing(tab, Saved { ..blank, sent: [ada, bo] }, mark)
-  marked_elsewhere = after_pressing(tab, Saved { ..blank, sent: [bo] }, mark)
-  emptied = after_pressing(tab, Saved { ..marked, wedding: Wedding {} }, "I've thrown them away")
-  not_marked = after_pressing(tab, Saved { ..marked, sent: [ada] }, "No")
+  marked = after_pressing(tab, seated, CardRecord { sent: [ada, bo] }, mark)
+  marked_elsewhere = after_pressing(tab, seated, CardRecord { sent: [bo] }, mark)
+  emptied = after_pressing(tab, Wedding {}, marked, "I've thrown them away")
+  not_marked = after_pressing(tab, seated, CardRecord { ..marked, sent: [ada] }, "No")
   [
-    (0, blank),
-    (0, Saved { ..blank, sent: [ada] }),
-    (1, Saved { ..blank, printed: Printed { latest: [ada] } }),
-    (1, Saved { ..blank, printed: Printed { latest: [bo] }, sent: [ada] }),
-    (2, Saved { ..marked, sent: [bo] }),
+    (0, CardRecord {}),
+    (0, CardRecord { sent: [ada] }),
+    (1, CardRecord { printed: Printed { latest: [ada] } }),
+    (1, CardRecord { printed: Printed { latest: [bo] }, sent: [ada] }),
+    (2, CardRecord { ..marked, sent: [bo] }),
     (2, not_marked),
     (3, marked_elsewhere),
     (4, emptied),
@@ -261,8 +261,13 @@ test "a backup replaces everything but a record of the same couple's cards that'
   couple = each("Sam & Alex", "SAM & ALEX", "Nora & Theo")
   for (open_rank, open_record) in all {
     for (backup_rank, backup_record) in all {
-      open = Saved { ..open_record, wedding: Wedding { couple: "Sam & Alex" }, is_sample: true }
-      backup = Saved { ..backup_record, wedding: Wedding { ..sketch(["Cy"]), couple } }
+      open = Saved {
+        wedding: Wedding { couple: "Sam & Alex" },
+        cards: Flat(open_record),
+        is_sample: true,
+      }
+
+      backup = Saved { wedding: Wedding { ..sketch(["Cy"]), couple }, cards: Flat(backup_record) }
 
       // Another tab saved it, and this one hasn't heard.
       tab.store(:unsent, "wedding", json.encode(open), is_heard: false)
@@ -272,8 +277,7 @@ test "a backup replaces everything but a record of the same couple's cards that'
       tab.type(css("input[type=file]"), "it.json")
       kept = if couple != "Nora & Theo" and open_rank >= backup_rank { open } else { backup }
       saved = saved_in(tab)
-      expect saved
-        == Saved { ..backup, printed: kept.printed, sent: kept.sent, departures: saved.departures }
+      expect saved == Saved { ..backup, cards: kept.cards, departures: saved.departures }
     }
   }
 }
@@ -298,21 +302,22 @@ fn handovers() -> List<(Int, Handover)> {
 
 test "the caterer's record is kept by the same rule, whichever record of cards is newer" {
   couple = each("Sam & Alex", "SAM & ALEX", "Nora & Theo")
-  marked = Printed { changed_at: Moment.from_seconds(30) }
-  (open_cards, backup_cards) = each((marked, Printed {}), (Printed {}, marked))
+  marked = Flat(CardRecord { printed: Printed { changed_at: Moment.from_seconds(30) } })
+  blank = Flat(CardRecord {})
+  (open_cards, backup_cards) = each((marked, blank), (blank, marked))
   for (open_rank, open) in handovers() {
     for (backup_rank, caterer) in handovers() {
       var saved = Saved {
         wedding: Wedding { couple: "Sam & Alex" },
-        printed: open_cards,
+        cards: open_cards,
         caterer: open,
       }
 
-      backup = Saved { wedding: Wedding { couple }, printed: backup_cards, caterer }
+      backup = Saved { wedding: Wedding { couple }, cards: backup_cards, caterer }
       saved.replace_with(read_saved(json.encode(backup)) else panic("it can't be read"))
       is_same = couple != "Nora & Theo"
       expect saved.caterer == if is_same and open_rank >= backup_rank { open } else { caterer }
-      expect saved.printed == if is_same { marked } else { backup_cards }
+      expect saved.cards == if is_same { marked } else { backup_cards }
     }
   }
 }

@@ -12,9 +12,12 @@ import ./sheet { Sheet }
 
 var choice = Choice.seating_list
 
-pub live chosen = printout.of(store.wedding, store.printed, store.caterer.handed, @choice)
-live changed = card_record.changed_cards(store.plan, store.printed)
-live outdated = card_record.outdated_cards(store.plan, store.printed)
+// What's on paper has a value of its own, so that a question doesn't have the sheet made again.
+live printed = store.cards.printed
+
+pub live chosen = printout.of(store.wedding, @printed, store.caterer.handed, @choice)
+live changed = card_record.changed_cards(store.plan, @printed)
+live outdated = card_record.outdated_cards(store.plan, @printed)
 
 live is_blank = match @chosen.content {
   :list(_, entries) => entries.is_empty()
@@ -111,31 +114,27 @@ fn why_blank() -> Text {
 view Reminders() {
   unseated = store.plan.unseated().size
 
-  if not store.sent.is_empty() {
-    <div class="card stack" role="status">
-      <p>"Did the {store.sent.size.with_noun("card", "cards")} come out properly?"</p>
-      if store.cards_differ { <PrintoutsDiffer/> }
-      <div class="row">
-        <button class="primary small" on.click={store.mark_sent_as_printed()}>
-          "Yes, mark as printed"
-        </button>
-        <button class="ghost small" on.click={store.mark_sent_as_not_printed()}>"No"</button>
-      </div>
-    </div>
+  if not store.cards.sent.is_empty() {
+    <Question
+      yes="Yes, mark as printed"
+      no="No"
+      printouts_differ={store.cards.printouts_differ}
+      on.yes={store.mark_as_printed()}
+      on.no={store.mark_as_not_printed()}
+    >
+      "Did the {store.cards.sent.size.with_noun("card", "cards")} come out properly?"
+    </Question>
   }
   if store.caterer.sent is not none {
-    <div class="card stack" role="status">
-      <p>"Was the caterer's printout handed over?"</p>
-      if store.caterer.printouts_differ { <PrintoutsDiffer/> }
-      <div class="row">
-        <button class="primary small" on.click={store.mark_as_handed_over()}>
-          "Yes, handed over"
-        </button>
-        <button class="ghost small" on.click={store.mark_as_not_handed_over()}>
-          "No, it wasn't"
-        </button>
-      </div>
-    </div>
+    <Question
+      yes="Yes, handed over"
+      no="No, it wasn't"
+      printouts_differ={store.caterer.printouts_differ}
+      on.yes={store.mark_as_handed_over()}
+      on.no={store.mark_as_not_handed_over()}
+    >
+      "Was the caterer's printout handed over?"
+    </Question>
   }
   if unseated > 0 {
     <p class="alert warning">"{unseated.with_noun("guest is", "guests are")} still unseated."</p>
@@ -158,8 +157,18 @@ view Reminders() {
   }
 }
 
-view PrintoutsDiffer() {
-  <p class="alert warning">
-    "You've printed more than once since you last answered, and the printouts differ. Say yes only for the latest."
-  </p>
+// Asks whether the latest printing should go on record.
+view Question(yes: Str, no: Str, printouts_differ: Bool, on.yes, on.no, children: view()) {
+  <div class="card stack" role="status">
+    <p>children()</p>
+    if printouts_differ {
+      <p class="alert warning">
+        "You've printed more than once since you last answered, and the printouts differ. Say yes only for the latest."
+      </p>
+    }
+    <div class="row">
+      <button class="primary small" on.click={on.yes()}>{yes}</button>
+      <button class="ghost small" on.click={on.no()}>{no}</button>
+    </div>
+  </div>
 }

@@ -5,6 +5,49 @@ import ./guests { GuestId }
 import ./place_cards { Card }
 import ./plan { Plan }
 
+// The cards' counterpart of the caterer's Handover: what's on paper, and the question about it.
+pub data CardRecord {
+  printed: Printed = Printed {},
+  // What was last sent to the printer. A browser doesn't say whether the cards came out, so they
+  // count as printed only when the person says so.
+  sent: List<Card> = [],
+  printouts_differ: Bool = false,  // Others were sent before those, and weren't answered for.
+}
+
+pub CardRecord is Json { printouts_differ as "cards_differ" }
+
+pub fn CardRecord.is_newer_than(self, other: CardRecord) -> Bool {
+  @printed.is_newer_than(other.printed)
+}
+
+// The order of the cards makes no difference to what would be recorded.
+pub fn CardRecord.send(edit self, cards: [Card]) {
+  claim if cards.is_empty() {
+    self == old self
+  } else {
+    self == CardRecord { ..old self, sent: cards, printouts_differ: @printouts_differ }
+  }
+
+  // An unanswered question is never taken over without a warning, and never loses one.
+  claim if not cards.is_empty() {
+    @printouts_differ
+      == (not (old @sent).is_empty()
+        and (old @printouts_differ or any card: Card { cards.has(card) != (old @sent).has(card) }))
+  }
+
+  if cards.is_empty() { return }
+  are_same = cards.all(card => @sent.has(card)) and @sent.all(card => cards.has(card))
+  @printouts_differ = not @sent.is_empty() and (@printouts_differ or not are_same)
+  @sent = cards
+}
+
+pub fn CardRecord.deny(edit self) { (@sent, @printouts_differ) = ([], false) }
+
+pub fn CardRecord.confirm(edit self, now: Moment) {
+  @printed.add(@sent, now)
+  @deny()
+}
+
 // The cards that exist on paper. Once a card has been replaced it never counts again, even if its
 // guest moves back, since it may be in the bin by then.
 pub data Printed is Json {
