@@ -61,9 +61,42 @@ pub fn change_detail(tab: BrowserTab, guest: Str, field: Str, to: Str) {
   tab.click("Save")
 }
 
-pub fn hand_over(tab: BrowserTab, choice: Str) {
-  for label in ["Print", choice, "Print this", "Yes, handed over"] { tab.click(label) }
+// Takes the first guest or circle that a picker offers for this name. `field` is the picker's id.
+pub fn pick(tab: BrowserTab, field: Str, name: Str) {
+  tab.type(css("#{field}"), name)
+  tab.press("enter")
 }
+
+pub fn from_guest_menu(tab: BrowserTab, name: Str, item: Str) {
+  tab.click(chair_of(name))
+  tab.click(item)
+}
+
+// Moves a seated guest who has no housemate, by clicks.
+pub fn move(tab: BrowserTab, name: Str, to: Str) {
+  tab.click("Seating")
+  from_guest_menu(tab, name, "Move {name}")
+  tab.click(to)
+}
+
+// Shows one of the printouts on the Print screen.
+pub fn preview(tab: BrowserTab, choice: Str) {
+  tab.click("Print")
+  tab.click(choice)
+}
+
+// This leaves the question that follows unanswered.
+pub fn print_out(tab: BrowserTab, choice: Str) {
+  preview(tab, choice)
+  tab.click("Print this")
+}
+
+pub fn hand_over(tab: BrowserTab, choice: Str) {
+  print_out(tab, choice)
+  tab.click("Yes, handed over")
+}
+
+pub fn names_on_cards(tab: BrowserTab) -> List<Text> { tab.texts(css(".front .guest")) }
 
 pub fn wave_away(tab: BrowserTab, headline: Str) {
   tab.click(css(".headline", showing: headline))

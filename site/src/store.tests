@@ -1,5 +1,5 @@
 import test_tabs { BrowserTab, css, open_tab, wait }
-import ./helpers { large_wedding, open_backup, open_with, save_before_meals }
+import ./helpers { large_wedding, open_backup, open_with, pick, print_out, save_before_meals }
 import ./rules/card_record { Printed }
 import ./rules/catering
 import ./rules/circles { Circle }
@@ -116,8 +116,7 @@ fn Form.fill_in(self, tab: BrowserTab) {
       tab.click("Friends & feuds")
       tab.click("Change Circle 1")
       if self == :circle_name { return tab.type("Name", "Band") }
-      tab.type(css("#members"), "Di")
-      tab.press("enter")
+      pick(tab, "members", "Di")
     }
     :couple => {
       tab.click("More")
@@ -184,14 +183,14 @@ type Unfinished = printing | move | feud
 
 fn Unfinished.begin(self, tab: BrowserTab) {
   match self {
-    :printing => for label in ["Print", "All place cards", "Print this", "Seating list"] {
-      tab.click(label)
+    :printing => {
+      print_out(tab, "All place cards")
+      tab.click("Seating list")
     }
     :move => tab.click("Seat Iris Novak")
     :feud => {
       tab.click("Friends & feuds")
-      tab.type(css("#ones"), "Iris")
-      tab.press("enter")
+      pick(tab, "ones", "Iris")
     }
   }
 }

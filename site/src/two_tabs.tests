@@ -1,7 +1,7 @@
 // What's begun in one tab, and finished after another tab has changed the wedding.
 import test_tabs { BrowserTab, css, open_tab, role }
 import ./helpers {
-  add_dish, back_up, chair_of, guests_shown, open_backup, open_with, paste, start_wedding,
+  add_dish, back_up, chair_of, guests_shown, open_backup, open_with, paste, pick, start_wedding,
   toasts_shown,
 }
 import ./rules/sketch { sketch }
@@ -15,11 +15,6 @@ fn new_wedding(guests: Str) -> BrowserTab {
   start_wedding(tab)
   paste(tab, guests)
   tab
-}
-
-fn pick(tab: BrowserTab, field: Str, name: Str) {
-  tab.type(css("#{field}"), name)
-  tab.press("enter")
 }
 
 fn begin_note(tab: BrowserTab, guest: Str) {

@@ -1,5 +1,5 @@
 import test_tabs { BrowserTab, css }
-import ../helpers { open_with }
+import ../helpers { names_on_cards, open_with, preview }
 import ../rules/wedding { Wedding }
 
 with test_tabs
@@ -19,11 +19,6 @@ fn seat_all(tab: BrowserTab) {
   tab.click("Seat all")
 }
 
-fn cards_shown(tab: BrowserTab) -> List<Text> {
-  tab.click("All place cards")
-  tab.texts(css(".front .guest")).sorted()
-}
-
 test "a plus-one gets a chair, a line in the list and a card" {
   set_time_limit(120s)
   tab = paste_into_new_wedding("Ann Lee +1 #Work")
@@ -36,7 +31,8 @@ test "a plus-one gets a chair, a line in the list and a card" {
   tab.click("Print")
   expect tab.texts(css(".initial")) == ["L"]
   expect tab.texts(css(".entry > :first-child")) == ["Lee, Ann", "Lee, Guest of Ann"]
-  expect cards_shown(tab) == ["Ann Lee", "Guest of Ann Lee"]
+  preview(tab, "All place cards")
+  expect names_on_cards(tab).sorted() == ["Ann Lee", "Guest of Ann Lee"]
 }
 
 test "a junior is listed with his family" {
@@ -47,7 +43,8 @@ test "a junior is listed with his family" {
   tab.click("Print")
   expect tab.texts(css(".initial")) == ["H"]
   expect tab.texts(css(".entry > :first-child")) == ["Hale, Mary", "Hale, Tim", "Hale Jr., Robert"]
-  expect cards_shown(tab) == ["Mary Hale", "Robert Hale Jr.", "Tim Hale"]
+  preview(tab, "All place cards")
+  expect names_on_cards(tab).sorted() == ["Mary Hale", "Robert Hale Jr.", "Tim Hale"]
 }
 
 test "a child and a baby are counted as such" {

@@ -1,19 +1,16 @@
 import test_tabs { BrowserTab, css, open_tab }
-import ../helpers { back_up, chair_of, change_detail, hand_over, open_backup, open_with }
+import ../helpers {
+  back_up, chair_of, change_detail, hand_over, open_backup, open_with, preview, print_out,
+}
 import ../rules/sketch { dinner, sketch, table_named }
 import ../rules/tables { Shape }
 import ../rules/wedding { Wedding }
 
 with test_tabs
 
-fn choose(tab: BrowserTab, choice: Str) {
-  tab.click("Print")
-  tab.click(choice)
-}
-
 test "the caterer's sheet has the totals, then each table, and then those who aren't seated" {
   tab = open_with(dinner())
-  choose(tab, "Caterer's sheet")
+  preview(tab, "Caterer's sheet")
   expect tab.texts(css(".couple")) == ["Sam & Alex"]
   expect tab.texts(css(".total")).join(", ")
     == "Beef 2, Risotto 2, Pasta 1, Not chosen 1, Adults 5, Children 1, Babies 1"
@@ -36,7 +33,7 @@ test "the caterer's sheet has the totals, then each table, and then those who ar
 
 test "an empty wedding's sheet has its totals at zero" {
   tab = open_with(Wedding {})
-  choose(tab, "Caterer's sheet")
+  preview(tab, "Caterer's sheet")
   expect tab.texts(css(".total")) == ["Not chosen 0", "Adults 0", "Children 0", "Babies 0"]
   expect tab.count(css(".part")) == 0
 }
@@ -56,7 +53,7 @@ test "a table's drawing faces as on the plan, with its chairs numbered clockwise
   wedding.plan.change_table(oak, Table { ..wedding.plan.tables[oak], shape: each(Shape.all) })
   tab = open_with(wedding)
   on_plan = layout_of(tab, css(".chair .vacant"))
-  choose(tab, "Caterer's sheet")
+  preview(tab, "Caterer's sheet")
   drawn = layout_of(tab, css(".seat circle"))
   expect tab.texts(css(".seat")) == ["1", "2", "3", "4", "5"] and drawn.size == 5
   for at, (x, y) in drawn { expect (x - on_plan[at].0).hypot(y - on_plan[at].1) < 0.05 }
@@ -76,7 +73,7 @@ test "a table's drawing faces as on the plan, with its chairs numbered clockwise
 }
 
 fn changes_shown(tab: BrowserTab) -> List<Text> {
-  choose(tab, "Changes for the caterer")
+  preview(tab, "Changes for the caterer")
   tab.texts(css(".line"))
 }
 
@@ -141,11 +138,10 @@ test "yes records the sheet as it was printed, after a reload, and an older back
   set_time_limit(120s)
   tab = open_with(dinner())
   backup = back_up(tab)
-  choose(tab, "Caterer's sheet")
-  tab.click("Print this")
+  print_out(tab, "Caterer's sheet")
   change_detail(tab, "Ada Lee", "Dietary note", "No nuts or sesame")
   tab.reload()
-  choose(tab, "Yes, handed over")
+  for label in ["Print", "Yes, handed over"] { tab.click(label) }
   expect changes_shown(tab) == [
     "Was Oak, chair 1 Ada Lee Beef No nuts",
     "Now Oak, chair 1 Ada Lee Beef No nuts or sesame",
@@ -175,12 +171,14 @@ test "a guest who is added after Undo or a backup isn't taken for the one that i
   tab = open_with(dinner())
   backup = back_up(tab)
   add_guest(tab, "Flo")
-  choose(tab, "Caterer's sheet")
-  tab.click("Print this")
+  print_out(tab, "Caterer's sheet")
   if is_answered_first { tab.click("Yes, handed over") }
   if is_undone { tab.click("Undo") } else { open_backup(tab, backup) }
   add_guest(tab, "Zed")
-  if not is_answered_first { choose(tab, "Yes, handed over") }
+  if not is_answered_first {
+    for label in ["Print", "Yes, handed over"] { tab.click(label) }
+  }
+
   expect changes_shown(tab) == [
     "Gone Not yet seated Flo Not chosen",
     "New Not yet seated Zed Not chosen",
@@ -191,10 +189,7 @@ test "a guest who is added after Undo or a backup isn't taken for the one that i
 test "the caterer's question and the cards' are answered separately, in any tab" {
   set_time_limit(120s)
   tab = open_with(dinner())
-  for label in ["Print", "All place cards", "Print this", "Caterer's sheet", "Print this"] {
-    tab.click(label)
-  }
-
+  for choice in ["All place cards", "Caterer's sheet"] { print_out(tab, choice) }
   other = open_tab("/")
   other.click("Print")
   other.click("No, it wasn't")
@@ -208,7 +203,7 @@ test "the browser's own Print asks too, unless there was nothing to print" {
   set_time_limit(120s)
   tab = open_with(dinner())
   for (choice, is_asked) in [("Changes for the caterer", false), ("Caterer's sheet", true)] {
-    choose(tab, choice)
+    preview(tab, choice)
     tab.set_printing(true)
     tab.set_printing(false)
     expect tab.is_visible("Yes, handed over") == is_asked
@@ -230,7 +225,7 @@ test "a note of 300 characters stays within the page and its frame, on paper and
   hand_over(tab, "Caterer's sheet")
   change_detail(tab, "Bea Ray", "Dietary note", each("No nut oil. ".repeat(25), "W".repeat(300)))
   for choice in ["Caterer's sheet", "Changes for the caterer"] {
-    choose(tab, choice)
+    preview(tab, choice)
 
     // The first is the width of A4, less its margins.
     for (width, is_on_paper) in [(688, true), (360, false)] {

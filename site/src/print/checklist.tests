@@ -1,5 +1,7 @@
 import test_tabs { BrowserTab, css, open_tab }
-import ../helpers { chair_of, change_detail, on_paper, open_with, save_unheard, wave_away }
+import ../helpers {
+  chair_of, change_detail, on_paper, open_with, preview, print_out, save_unheard, wave_away,
+}
 import ../rules/sketch { first_draft, sketch }
 
 with test_tabs
@@ -19,8 +21,7 @@ const at_first: List<Text> = [
 
 // All that the preview has below its heading. The choice has to show the same opening words.
 fn checklist_shown(tab: BrowserTab) -> List<Text> {
-  tab.click("Print")
-  tab.click("Checklist")
+  preview(tab, "Checklist")
   shown = tab.texts(css(".checklist p, .nothing"))
   expect tab.texts(css(".choice:last-child small")) == [shown[0]]
   shown
@@ -132,13 +133,9 @@ test "a household that's all waiting has no line, even when Worth a look has bro
 test "printing it saves nothing, and leaves the other questions to be answered" {
   set_time_limit(120s)
   tab = open_with(first_draft())
-  for label in ["Print", "All place cards", "Print this", "Caterer's sheet", "Print this"] {
-    tab.click(label)
-  }
-
+  for choice in ["All place cards", "Caterer's sheet"] { print_out(tab, choice) }
   saved = tab.stored(:unsent, "wedding")
-  tab.click("Checklist")
-  tab.click("Print this")
+  print_out(tab, "Checklist")
   expect on_paper(tab)[0].contains(ali_alone) and tab.stored(:unsent, "wedding") == saved
   expect tab.texts(css(".controls [role=status] p"))
     == ["Did the 8 cards come out properly?", "Was the caterer's printout handed over?"]

@@ -1,7 +1,7 @@
 import test_tabs { BrowserTab, css, open_tab }
 import ../helpers {
-  add_dish, back_up, chair_of, change_detail, hand_over, on_paper, open_backup, open_with,
-  rename_dish, save_before_meals,
+  add_dish, back_up, chair_of, change_detail, hand_over, move, names_on_cards, on_paper,
+  open_backup, open_with, pick, preview, print_out, rename_dish, save_before_meals,
 }
 import ../rules/guests { Guest }
 import ../rules/sketch { change, dinner, id_of, sketch, table_named }
@@ -9,21 +9,6 @@ import ../rules/tables { Table }
 import ../rules/wedding { Feud, Wedding }
 
 with test_tabs
-
-fn cards_shown(tab: BrowserTab) -> List<Text> { tab.texts(css(".front .guest")) }
-
-fn print_changed_cards(tab: BrowserTab) {
-  tab.click("Print")
-  tab.click("Changed place cards")
-  tab.click("Print this")
-}
-
-fn move(tab: BrowserTab, name: Str, to: Str) {
-  tab.click("Seating")
-  tab.click(chair_of(name))
-  tab.click("Move {name}")
-  tab.click(to)
-}
 
 test "the list is alphabetical, and has babies and the unseated" {
   tab = open_with(sketch(["Cy Bo", "Ada"], unseated: "Di Ari~"))
@@ -75,9 +60,9 @@ test "beside a long name, a table's name stays on one line of the list" {
 test "only the cards that changed are printed again, and the old ones are listed" {
   set_time_limit(120s)
   tab = open_with(sketch(["Ada Bo Cy _", "_"]))
-  print_changed_cards(tab)
+  print_out(tab, "Changed place cards")
   tab.click("No")
-  expect cards_shown(tab) == ["Ada", "Bo", "Cy"]
+  expect names_on_cards(tab) == ["Ada", "Bo", "Cy"]
   tab.click("Print this")
   tab.click("Yes, mark as printed")
   expect tab.is_visible("Every place card is up to date.") and tab.is_disabled("Print this")
@@ -85,8 +70,8 @@ test "only the cards that changed are printed again, and the old ones are listed
   tab.reload()
   move(tab, "Ada", "Empty, Oak chair 4")
   move(tab, "Bo", "Table Elm")
-  print_changed_cards(tab)
-  expect cards_shown(tab) == ["Bo"] and tab.has_text(css(".front .at"), "Elm")
+  print_out(tab, "Changed place cards")
+  expect names_on_cards(tab) == ["Bo"] and tab.has_text(css(".front .at"), "Elm")
   tab.click("Yes, mark as printed")
   expect tab.texts(css(".outdated li")) == ["Bo, Oak"]
   tab.click("I've thrown them away")
@@ -94,23 +79,23 @@ test "only the cards that changed are printed again, and the old ones are listed
 
   // Undo takes back the move, but it can't unprint a card.
   tab.click("Undo")
-  expect cards_shown(tab) == ["Bo"] and tab.texts(css(".outdated li")) == ["Bo, Elm"]
+  expect names_on_cards(tab) == ["Bo"] and tab.texts(css(".outdated li")) == ["Bo, Elm"]
   tab.click("All place cards")
-  expect cards_shown(tab) == ["Bo", "Cy", "Ada"]
+  expect names_on_cards(tab) == ["Bo", "Cy", "Ada"]
 }
 
 test "a card that changes between printing and saying so is still to be printed" {
   tab = open_with(sketch(["Ada Bo", "_"]))
-  print_changed_cards(tab)
+  print_out(tab, "Changed place cards")
   move(tab, "Bo", "Table Elm")
   tab.click("Print")
   tab.click("Yes, mark as printed")
-  expect cards_shown(tab) == ["Bo"]
+  expect names_on_cards(tab) == ["Bo"]
 }
 
 test "a new wedding isn't asked about the sample's cards" {
   tab = open_tab("/")
-  print_changed_cards(tab)
+  print_out(tab, "Changed place cards")
   expect tab.is_visible("Did the 42 cards come out properly?")
   tab.click("Start your own")
   tab.click("Start")
@@ -120,7 +105,7 @@ test "a new wedding isn't asked about the sample's cards" {
 
 test "cards can still be marked as printed after a reload" {
   tab = open_with(sketch(["Ada Bo"]))
-  print_changed_cards(tab)
+  print_out(tab, "Changed place cards")
   tab.reload()
   tab.click("Print")
   tab.click("Yes, mark as printed")
@@ -136,7 +121,7 @@ fn cards_to_replace(tab: BrowserTab) -> (List<Text>, List<Text>) {
 test "a card shows its dish, and has changed only if that would read differently" {
   set_time_limit(120s)
   tab = open_with(dinner())
-  print_changed_cards(tab)
+  print_out(tab, "Changed place cards")
   expect tab.texts(css(".front")) == [
     "Ada Lee Oak Beef",
     "Abe Lee Oak Risotto",
@@ -160,27 +145,25 @@ test "an older save's cards are still up to date once it has a menu" {
   tab.store(:unsent, "wedding", save_before_meals)
   tab.reload()
   add_dish(tab, "Beef")
-  tab.click("Print")
-  tab.click("Changed place cards")
+  preview(tab, "Changed place cards")
   expect tab.is_visible("Every place card is up to date.") and cards_to_replace(tab) == ([], [])
 }
 
 // Whether Bo is at Oak, the changed cards, and those to throw away.
 fn state_of_cards(tab: BrowserTab) -> (Bool, List<Text>, List<Text>) {
   is_at_oak = tab.is_visible("Bo, Oak chair 2")
-  tab.click("Print")
-  tab.click("Changed place cards")
-  (is_at_oak, cards_shown(tab), tab.texts(css(".outdated li")))
+  preview(tab, "Changed place cards")
+  (is_at_oak, names_on_cards(tab), tab.texts(css(".outdated li")))
 }
 
 test "opening a backup doesn't bring back a card that was thrown away" {
   set_time_limit(120s)
   tab = open_with(Wedding { ..sketch(["Ada Bo", "_"]), couple: "Sam & Alex" })
-  print_changed_cards(tab)
+  print_out(tab, "Changed place cards")
   tab.click("Yes, mark as printed")
   first = back_up(tab)
   move(tab, "Bo", "Table Elm")
-  print_changed_cards(tab)
+  print_out(tab, "Changed place cards")
   tab.click("Yes, mark as printed")
   tab.click("I've thrown them away")
   second = back_up(tab)
@@ -228,8 +211,7 @@ test "the browser's own Print gives only the sheet, whatever is on the screen" {
 // What each choice puts on paper, while the Seating screen shows the flags and their notes.
 fn printings_in(tab: BrowserTab) -> List<List<Text>> {
   Choice.all.map(choice => {
-    tab.click("Print")
-    tab.click(choice.label)
+    preview(tab, choice.label)
     tab.click("Seating")
     on_paper(tab)
   })
@@ -280,11 +262,8 @@ test "a long dietary note is whole on the caterer's printouts alone, and a feud 
   expect printings[3..5].all(text => text[0].contains(note))
 
   tab.click("Friends & feuds")
-  for (field, name) in [("#ones", "Ada"), ("#others", "Bo")] {
-    tab.type(css(field), name)
-    tab.press("enter")
-  }
-
+  pick(tab, "ones", "Ada")
+  pick(tab, "others", "Bo")
   tab.type("A note to yourselves", "The will")
   tab.click("Keep them apart")
   expect tab.has_text(css(".screen"), "The will") and printings_in(tab) == printings

@@ -2,8 +2,8 @@
 import random
 import test_tabs { BrowserTab, css, open_tab }
 import ../helpers {
-  back_up, chair_of, change_detail, hand_over, on_paper, open_backup, open_with, save_unheard,
-  save_with_open_questions,
+  back_up, chair_of, change_detail, hand_over, move, on_paper, open_backup, open_with, preview,
+  print_out, save_unheard, save_with_open_questions,
 }
 import ../rules/sketch { sketch, with_last_names }
 import ../rules/wedding { Wedding }
@@ -15,10 +15,6 @@ const warning = "You've printed more than once since you last answered, and the 
 fn three_at_oak() -> Wedding {
   wedding = Wedding { ..sketch(["Ann Bo Tom _", "_ _"]), couple: "Sam & Alex" }
   with_last_names(wedding, [("Ann", "Lee"), ("Bo", "Ray"), ("Tom", "Hill")])
-}
-
-fn print(tab: BrowserTab, choice: Str) {
-  for label in ["Print", choice, "Print this"] { tab.click(label) }
 }
 
 // Whether the cards' question has the warning, and the caterer's. It's none for one that isn't
@@ -37,7 +33,7 @@ test "No ends the caterer's question, and leaves the changes still to be handed 
   tab = open_with(three_at_oak())
   hand_over(tab, "Caterer's sheet")
   change_detail(tab, "Tom Hill", "Dietary note", "Shellfish")
-  print(tab, "Changes for the caterer")
+  print_out(tab, "Changes for the caterer")
   expect warnings(tab) == (none, false)
   tab.click("No, it wasn't")
   expect warnings(tab) == (none, none)
@@ -51,10 +47,10 @@ test "No ends the caterer's question, and leaves the changes still to be handed 
 test "No ends the cards' question, and leaves the changed cards still to be printed" {
   set_time_limit(120s)
   tab = open_with(three_at_oak())
-  print(tab, "Changed place cards")
+  print_out(tab, "Changed place cards")
   tab.click("Yes, mark as printed")
-  for target in ["Seating", chair_of("Bo"), "Move Bo", "Table Elm"] { tab.click(target) }
-  print(tab, "Changed place cards")
+  move(tab, "Bo", "Table Elm")
+  print_out(tab, "Changed place cards")
   expect warnings(tab) == (false, none)
   tab.click("No")
   expect warnings(tab) == (none, none)
@@ -65,7 +61,7 @@ test "No ends the cards' question, and leaves the changed cards still to be prin
 test "the caterer's question warns of a different printing, until it's answered" {
   set_time_limit(120s)
   tab = open_with(three_at_oak())
-  for _ in 0..2 { print(tab, "Caterer's sheet") }
+  for _ in 0..2 { print_out(tab, "Caterer's sheet") }
   expect warnings(tab) == (none, false)
   change_detail(tab, "Tom Hill", "Dietary note", "Shellfish")
   tab.click("Seating")
@@ -73,7 +69,7 @@ test "the caterer's question warns of a different printing, until it's answered"
   expect warnings(tab) == (none, true)
   tab.reload()
   expect warnings(tab) == (none, true)
-  print(tab, "Caterer's sheet")
+  print_out(tab, "Caterer's sheet")
   expect warnings(tab) == (none, true)
 
   tab.click("No, it wasn't")
@@ -87,9 +83,9 @@ test "the caterer's question warns of a different printing, until it's answered"
 test "the cards' question is judged apart from the caterer's" {
   set_time_limit(120s)
   tab = open_with(three_at_oak())
-  for choice in ["Caterer's sheet", "Changed place cards"] { print(tab, choice) }
-  for target in ["Seating", chair_of("Bo"), "Move Bo", "Table Elm"] { tab.click(target) }
-  print(tab, "Changed place cards")
+  for choice in ["Caterer's sheet", "Changed place cards"] { print_out(tab, choice) }
+  move(tab, "Bo", "Table Elm")
+  print_out(tab, "Changed place cards")
   expect warnings(tab) == (true, false)
   tab.click("Yes, mark as printed")
   expect tab.is_visible("Every place card is up to date.")
@@ -102,7 +98,7 @@ fn due(printings: [List<Text>]) -> Bool? {
 }
 
 fn read_off(tab: BrowserTab, choice: Str, parts: Str) -> List<Text> {
-  for label in ["Print", choice] { tab.click(label) }
+  preview(tab, choice)
   tab.texts(css(parts)).sorted()
 }
 
@@ -153,11 +149,9 @@ test "a question warns just when the printings since it was last answered aren't
           "Table Oak"
         }
 
-        for target in [chair_of("Bo"), "Move Bo", to] { tab.click(target) }
+        move(tab, "Bo", to)
       }
-      :trade => for target in ["Seating", chair_of("Ann"), "Move Ann", chair_of("Tom")] {
-        tab.click(target)
-      }
+      :trade => move(tab, "Ann", chair_of("Tom"))
     }
 
     expect (turn, step, warnings(tab)) == (turn, step, (due(cards), due(orders)))
@@ -167,11 +161,11 @@ test "a question warns just when the printings since it was last answered aren't
 test "the warnings outlast Undo and a blank page, and go into a backup with their questions" {
   set_time_limit(120s)
   tab = open_with(three_at_oak())
-  print(tab, "All place cards")
+  print_out(tab, "All place cards")
   tab.click("Yes, mark as printed")
-  for choice in ["All place cards", "Caterer's sheet"] { print(tab, choice) }
+  for choice in ["All place cards", "Caterer's sheet"] { print_out(tab, choice) }
   change_detail(tab, "Tom Hill", "Last name", "Dale")
-  for choice in ["Caterer's sheet", "Changed place cards"] { print(tab, choice) }
+  for choice in ["Caterer's sheet", "Changed place cards"] { print_out(tab, choice) }
   tab.click("Undo")
   expect on_paper(tab).join("") == "" and warnings(tab) == (true, true)
 
@@ -182,7 +176,7 @@ test "the warnings outlast Undo and a blank page, and go into a backup with thei
 
   // In a tie, the page's own records stay, and its own questions.
   for label in ["No", "No, it wasn't"] { tab.click(label) }
-  for choice in ["All place cards", "Caterer's sheet"] { print(tab, choice) }
+  for choice in ["All place cards", "Caterer's sheet"] { print_out(tab, choice) }
   open_backup(tab, backup)
   expect warnings(tab) == (false, false)
 }
@@ -194,7 +188,7 @@ test "a question from an older save starts without the warning" {
   order = `"caterer": {"sent": {"lines": [], "totals": []}}`
   tab.store(:unsent, "wedding", `{"wedding": {}, ` + [cards, order].join(", ") + "}")
   expect warnings(tab) == (false, false)
-  print(tab, "Caterer's sheet")
+  print_out(tab, "Caterer's sheet")
   expect warnings(tab) == (false, true)
 }
 
@@ -225,7 +219,7 @@ test "a save or a backup opens with its records, its questions and what was wave
 test "one printing from a tab that hasn't heard of a change doesn't count as two" {
   set_time_limit(120s)
   tab = open_with(three_at_oak())
-  for label in ["Print", "Caterer's sheet"] { tab.click(label) }
+  preview(tab, "Caterer's sheet")
   save_unheard(tab, sketch(["Cy"]))
   tab.click("Print this")
   expect on_paper(tab)[0].contains("Cy") and warnings(tab) == (none, false)

@@ -1,6 +1,8 @@
 import json
 import test_tabs { BrowserTab, css, open_tab }
-import ../helpers { back_up, chair_of, open_backup, open_with, rows_shown, wave_away }
+import ../helpers {
+  back_up, chair_of, from_guest_menu, open_backup, open_with, rows_shown, wave_away,
+}
 import ../rules/sketch { id_of, sketch, table_named, with_last_names }
 import ../rules/wedding { Wedding }
 
@@ -10,11 +12,6 @@ const ali_alone = "Ali has none of their adults at Elm"
 
 fn is_flagged(tab: BrowserTab, ending: Str) -> Bool {
   tab.texts(css(".headline")).any(headline => headline.ends_with(ending))
-}
-
-fn choose(tab: BrowserTab, name: Str, item: Str) {
-  tab.click(chair_of("{name},"))
-  tab.click(item)
 }
 
 fn with_grandparents() -> Wedding {
@@ -50,7 +47,7 @@ test "a child is flagged again once those adults go, until that's undone or wave
   expect rows_shown(tab)[2] == "Cy Di Dot _ _" and is_flagged(tab, ali_alone)
   wave_away(tab, ali_alone)
   expect not is_flagged(tab, ali_alone)
-  choose(tab, "Bo", "Can't come")
+  from_guest_menu(tab, "Bo", "Can't come")
   expect is_flagged(tab, ali_alone)
 }
 
@@ -62,9 +59,9 @@ test "a backup remembers whom a child was left with" {
   tab.click("Table Elm")
   other = open_tab("/", browser: "phone")
   open_backup(other, back_up(tab))
-  choose(other, "Cy", "Unseat")
+  from_guest_menu(other, "Cy", "Unseat")
   expect not is_flagged(other, ali_alone)
-  choose(other, "Gus", "Unseat")
+  from_guest_menu(other, "Gus", "Unseat")
   expect is_flagged(other, ali_alone)
 }
 
@@ -78,7 +75,7 @@ test "in an older save or backup, what's waved away counts from the plan as it's
   if each(true, false) { open_backup(tab, older) } else { tab.store(:unsent, "wedding", older) }
   expect tab.texts(css(".headline")) == ["Cy knows nobody at Ash"]
   expect tab.texts(css(".step")) == ["Add a chair at Elm.", "Move Cy from Ash to Elm."]
-  choose(tab, "Bo", "Can't come")
+  from_guest_menu(tab, "Bo", "Can't come")
   expect is_flagged(tab, ali_alone) and not is_flagged(tab, "are at different tables")
 }
 
@@ -86,10 +83,10 @@ test "a divided household is flagged again once it's divided further" {
   set_time_limit(120s)
   tab = open_with(sketch(["Ada Abe _", "Al Amy _", "_ _"]))
   wave_away(tab, "are at different tables")
-  choose(tab, "Al", "Move only Al")
+  from_guest_menu(tab, "Al", "Move only Al")
   tab.click("Empty, Elm chair 3")
   expect rows_shown(tab)[1] == "_ Amy Al" and not is_flagged(tab, "are at different tables")
-  choose(tab, "Al", "Move only Al")
+  from_guest_menu(tab, "Al", "Move only Al")
   tab.click(each("Table Oak", "Table Ash"))
   expect is_flagged(tab, "are at different tables")
 }

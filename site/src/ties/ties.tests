@@ -1,13 +1,8 @@
 import test_tabs { BrowserTab, css }
-import ../helpers { open_with }
+import ../helpers { open_with, pick }
 import ../rules/sketch { sketch }
 
 with test_tabs
-
-fn pick(tab: BrowserTab, field: Str, name: Str) {
-  tab.type(css("#{field}"), name)
-  tab.press("enter")
-}
 
 test "a circle makes friends of strangers, until it's removed" {
   tab = open_with(sketch(["Ada Bo Cy"]))
