@@ -7,22 +7,37 @@ import ./rules/tables { Table }
 import ./rules/typed_list
 import ./rules/wedding { Wedding }
 
+pub fn saved_text(tab: BrowserTab) -> Text {
+  tab.stored(:unsent, "wedding") else panic("nothing is saved")
+}
+
+// Saves as another tab would. A tab that's frozen in the background doesn't hear of it.
+pub fn save_text(tab: BrowserTab, text: Str, is_heard: Bool = true) {
+  tab.store(:unsent, "wedding", text, is_heard: is_heard)
+}
+
+// A save, or a backup, with nothing in it but this wedding.
+pub fn as_save(wedding: Wedding) -> Text { "\{\"wedding\": {json.encode(wedding)}}" }
+
 // Opens the page with this wedding already saved.
 pub fn open_with(wedding: Wedding) -> BrowserTab {
   tab = open_tab("/")
-  tab.store(:unsent, "wedding", "\{\"wedding\": {json.encode(wedding)}}")
+  save_text(tab, as_save(wedding))
   tab.reload()
   tab
 }
 
-// Saves a wedding as another tab would, while this one is frozen and doesn't hear of it.
 pub fn save_unheard(tab: BrowserTab, wedding: Wedding) {
-  tab.store(:unsent, "wedding", "\{\"wedding\": {json.encode(wedding)}}", is_heard: false)
+  save_text(tab, as_save(wedding), is_heard: false)
+}
+
+pub fn from_wedding_menu(tab: BrowserTab, item: Str) {
+  tab.click("More")
+  tab.click(item)
 }
 
 pub fn start_wedding(tab: BrowserTab, tables: Int = 6) {
-  tab.click("More")
-  tab.click("Start a new wedding")
+  from_wedding_menu(tab, "Start a new wedding")
   tab.type("Round tables", "{tables}")
   tab.click("Start")
 }
@@ -113,16 +128,14 @@ pub fn on_paper(tab: BrowserTab) -> List<Text> {
 
 // Downloads a backup, and returns what's in the file.
 pub fn back_up(tab: BrowserTab) -> Text {
-  tab.click("More")
-  tab.click("Download a backup")
+  from_wedding_menu(tab, "Download a backup")
   tab.downloads().last()?.text() else panic("nothing was downloaded")
 }
 
 pub fn open_backup(tab: BrowserTab, backup: Str) {
   tab.add_file("backup.json", "application/json", backup.bytes)
-  tab.click("More")
-  tab.click("Open a backup")
-  tab.drop_files(css(".drop-zone"), ["backup.json"])
+  from_wedding_menu(tab, "Open a backup")
+  tab.type(css("input[type=file]"), "backup.json")
 }
 
 // The chair that a guest is on.

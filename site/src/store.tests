@@ -1,17 +1,19 @@
 import test_tabs { BrowserTab, css, open_tab, wait }
-import ./helpers { large_wedding, open_backup, open_with, pick, print_out, save_before_meals }
+import ./helpers {
+  as_save, large_wedding, open_backup, open_with, pick, print_out, save_before_meals, save_text,
+  saved_text,
+}
 import ./rules/card_record { Printed }
 import ./rules/catering
-import ./rules/circles { Circle }
 import ./rules/dishes { Dish }
-import ./rules/guests { Guest, HouseholdId }
-import ./rules/sketch { DrawnDinner, id_of, sketch, table_named }
+import ./rules/guests { Guest }
+import ./rules/sketch { DrawnDinner, sketch }
 import ./rules/tables { Table }
 
 with test_tabs
 
 fn saved_in(tab: BrowserTab) -> Saved {
-  json.try_decode<Saved>(tab.stored(:unsent, "wedding") else "") else panic("nothing is saved")
+  json.try_decode<Saved>(saved_text(tab)) else panic("the save can't be read")
 }
 
 test "a save from before there were meals opens with an empty menu" {
@@ -29,7 +31,7 @@ test "a file opens just if it has both lists where the page writes them, and els
   )
 
   tab = open_with(sketch(["Ada"]))
-  saved = tab.stored(:unsent, "wedding")
+  saved = saved_text(tab)
   values: List<Text?> = [none, "null", `{}`, `"[]"`, "[]"]
   for guests in values {
     for tables in values {
@@ -41,7 +43,7 @@ test "a file opens just if it has both lists where the page writes them, and els
       if is_in_place and guests == "[]" and tables == "[]" {
         expect saved_in(tab).wedding == Wedding {}
       } else {
-        expect tab.stored(:unsent, "wedding") == saved and tab.is_visible(css("dialog .danger"))
+        expect saved_text(tab) == saved and tab.is_visible(css("dialog .danger"))
         tab.click("Cancel")
       }
     }
@@ -58,94 +60,6 @@ test "every backup that the page writes is read back whole" (drawn: DrawnDinner,
   }
 
   expect read_backup(json.encode(saved)) == saved
-}
-
-// Changes something in every field that a form shows.
-fn changed_elsewhere(take wedding: Wedding) -> Wedding {
-  (ada, bo, cy) = (id_of(wedding, "Ada"), id_of(wedding, "Bo"), id_of(wedding, "Cy"))
-  oak = table_named(wedding, "Oak")
-  wedding.couple = "Sam & Alex"
-  wedding.change_guest(ada, Guest {
-    first_name: "Adah",
-    last_name: "Ek",
-    household: wedding.plan.guests[bo].household,
-    age: :baby,
-    reply: :awaited,
-    circles: ["Choir"],
-    lap: bo,
-    dietary_note: "No egg",
-  })
-
-  circles.save(edit wedding.plan, Circle { name: "Circle 1", members: [cy] })
-  wedding.plan.change_table(oak, Table { name: "Larch", shape: :top, chairs: 6, x: 10, y: 0 })
-  _ = wedding.plan.add_guest(Guest {
-    first_name: "Eve",
-    household: wedding.plan.unused_household(),
-  })
-
-  wedding
-}
-
-type Form =
-  | first_name
-  | last_name
-  | new_guest
-  | table_name
-  | chairs
-  | circle_name
-  | members
-  | couple
-
-fn Form.fill_in(self, tab: BrowserTab) {
-  match self {
-    :first_name | :last_name => {
-      tab.click("Guests")
-      tab.click(css("tbody .link", showing: "Ada"))
-      tab.type(if self == :first_name { "First name" } else { "Last name" }, "Zed")
-    }
-    :new_guest => {
-      tab.click("Guests")
-      tab.click("Add a guest")
-      tab.type("First name", "Zed")
-    }
-    :table_name | :chairs => {
-      tab.press_in(css(".table"), "enter")
-      if self == :chairs { tab.type("Chairs", "7") } else { tab.type("Name", "Elm") }
-    }
-    :circle_name | :members => {
-      tab.click("Friends & feuds")
-      tab.click("Change Circle 1")
-      if self == :circle_name { return tab.type("Name", "Band") }
-      pick(tab, "members", "Di")
-    }
-    :couple => {
-      tab.click("More")
-      tab.click("Change your names")
-    }
-  }
-}
-
-// A tab that's frozen in the background doesn't hear of another's changes.
-test "a form saves the same whether another tab's change came before it or while it was open" {
-  set_time_limit(120s)
-  form = each(Form.all)
-  before = sketch(["Ada1 Bo1 Cy Di"])
-  after = changed_elsewhere(before)
-
-  in_turn = open_with(after)
-  form.fill_in(in_turn)
-  in_turn.click("Save")
-  expected = saved_in(in_turn).wedding
-  in_turn.close()
-
-  for is_heard in [true, false] {
-    tab = open_with(before)
-    form.fill_in(tab)
-    tab.store(:unsent, "wedding", json.encode(Saved { wedding: after }), is_heard: is_heard)
-    tab.click("Save")
-    expect saved_in(tab).wedding == expected
-    tab.close()
-  }
 }
 
 type Step = add_guest | add_table | add_dish | remove_last | join_first | go_back
@@ -179,9 +93,9 @@ test "whatever is added has ids that nothing has had before" (steps: List<Step>)
 }
 
 // Something that has been begun on the sample, and that holds some of its guests.
-type Unfinished = printing | move | feud
+type Leftover = printing | move | feud
 
-fn Unfinished.begin(self, tab: BrowserTab) {
+fn Leftover.begin(self, tab: BrowserTab) {
   match self {
     :printing => {
       print_out(tab, "All place cards")
@@ -206,17 +120,10 @@ fn every_screen(tab: BrowserTab, first: Str) -> List<List<Text>> {
 test "a backup that's opened looks as it would on a fresh page, whatever had been begun" {
   set_time_limit(120s)
   tab = open_tab("/")
-  each(Unfinished.all).begin(tab)
+  each(Leftover.all).begin(tab)
 
   // It's as large as the sample, so that the sample's ids mean other people here.
-  tab.add_file(
-    "it.json",
-    "application/json",
-    json.encode(Saved { wedding: large_wedding(28) }).bytes,
-  )
-  tab.click("More")
-  tab.click("Open a backup")
-  tab.drop_files(css(".drop-zone"), ["it.json"])
+  open_backup(tab, as_save(large_wedding(28)))
   first = copy tab.texts(css("[role=tab][aria-selected=true]"))[0]
   shown = every_screen(tab, first)
   tab.reload()
@@ -225,7 +132,7 @@ test "a backup that's opened looks as it would on a fresh page, whatever had bee
 
 // Presses a button of the Print screen a minute later, and returns the record that's then saved.
 fn after_pressing(tab: BrowserTab, wedding: Wedding, cards: CardRecord, button: Str) -> CardRecord {
-  tab.store(:unsent, "wedding", json.encode(Saved { wedding, cards: Flat(cards) }))
+  save_text(tab, json.encode(Saved { wedding, cards: Flat(cards) }))
   wait(1m)
   tab.click("Print")
   tab.click(button)
@@ -269,11 +176,8 @@ test "a backup replaces everything but a record of the same couple's cards that'
       backup = Saved { wedding: Wedding { ..sketch(["Cy"]), couple }, cards: Flat(backup_record) }
 
       // Another tab saved it, and this one hasn't heard.
-      tab.store(:unsent, "wedding", json.encode(open), is_heard: false)
-      tab.add_file("it.json", "application/json", json.encode(backup).bytes)
-      tab.click("More")
-      tab.click("Open a backup")
-      tab.type(css("input[type=file]"), "it.json")
+      save_text(tab, json.encode(open), is_heard: false)
+      open_backup(tab, json.encode(backup))
       kept = if couple != "Nora & Theo" and open_rank >= backup_rank { open } else { backup }
       saved = saved_in(tab)
       expect saved == Saved { ..backup, cards: kept.cards, departures: saved.departures }

@@ -1,10 +1,15 @@
 // What's begun in one tab, and finished after another tab has changed the wedding.
+import json
 import test_tabs { BrowserTab, css, open_tab, role }
 import ./helpers {
-  add_dish, back_up, chair_of, guests_shown, open_backup, open_with, paste, pick, start_wedding,
-  toasts_shown,
+  add_dish, as_save, back_up, chair_of, from_wedding_menu, guests_shown, open_backup, open_with,
+  paste, pick, save_text, saved_text, start_wedding, toasts_shown,
 }
-import ./rules/sketch { sketch }
+import ./rules/circles { Circle }
+import ./rules/guests { Guest }
+import ./rules/sketch { id_of, sketch, table_named }
+import ./rules/tables { Table }
+import ./rules/wedding { Wedding }
 
 with test_tabs
 
@@ -126,7 +131,7 @@ type Upset = unrelated | undone | removed | undone_and_redone | backup | new_wed
 fn Upset.carry_out(self) -> (Text, Text) {
   tab = open_with(sketch(["Ada _", "Bo1 _"], unseated: "Ari~"))
   add_one_of_each(tab)
-  before = saved_in(tab)
+  before = saved_text(tab)
   if self is :undone | :undone_and_redone {
     for _ in 0..steps_to_add { tab.click("Undo") }
   }
@@ -151,13 +156,9 @@ fn Upset.carry_out(self) -> (Text, Text) {
     }
   }
 
-  after = saved_in(tab)
+  after = saved_text(tab)
   tab.close()
   (before, after)
-}
-
-fn saved_in(tab: BrowserTab) -> Text {
-  tab.stored(:unsent, "wedding") else panic("nothing is saved")
 }
 
 table Unfinished | button: Str {
@@ -220,21 +221,20 @@ fn Unfinished.is_showing(self, tab: BrowserTab) -> Bool {
   }
 }
 
-// A tab that's frozen in the background doesn't hear of another's changes.
 test "whatever was begun changes nothing once its subject has gone, and otherwise is saved" {
   set_time_limit(180s)
   (upset, is_heard) = (each(Upset.all), each(true, false))
   (before, after) = upset.carry_out()
   tab = open_tab("/")
   for unfinished in Unfinished.all {
-    tab.store(:unsent, "wedding", before)
+    save_text(tab, before)
     tab.reload()
     unfinished.begin(tab)
     expect (unfinished, unfinished.is_showing(tab)) == (unfinished, true)
-    tab.store(:unsent, "wedding", after, is_heard: is_heard)
+    save_text(tab, after, is_heard: is_heard)
     is_showing = unfinished.is_showing(tab)
     if is_showing or (unfinished == :feud) { tab.click(unfinished.button) }
-    expect (unfinished, saved_in(tab) != after) == (unfinished, upset == :unrelated)
+    expect (unfinished, saved_text(tab) != after) == (unfinished, upset == :unrelated)
     expect (unfinished, toasts_shown(tab).contains(refusal))
       == (unfinished, is_showing and upset != :unrelated)
   }
@@ -249,12 +249,12 @@ test "a click in a frozen tab doesn't act on whatever has taken its subject's pl
     ("Guests", "Dish for Bo", "Beef"),
     ("Seating", "Table Ash", "left"),
   ] {
-    tab.store(:unsent, "wedding", before)
+    save_text(tab, before)
     tab.reload()
     tab.click(screen)
-    tab.store(:unsent, "wedding", after, is_heard: false)
+    save_text(tab, after, is_heard: false)
     if screen == "Guests" { tab.type(target, choice) } else { tab.press_in(target, choice) }
-    expect saved_in(tab) == after and toasts_shown(tab).starts_with(refusal)
+    expect saved_text(tab) == after and toasts_shown(tab).starts_with(refusal)
 
     // The tab has now caught up, so it isn't refused for ever.
     paste(tab, "Zed")
@@ -266,10 +266,10 @@ test "a dish that's chosen in a form is cleared, if another has taken its place"
   set_time_limit(120s)
   (before, after) = Upset.undone.carry_out()
   tab = open_tab("/")
-  tab.store(:unsent, "wedding", before)
+  save_text(tab, before)
   for target in [chair_of("Bo"), "Change details"] { tab.click(target) }
   tab.type(role(:field, "Dish"), "Beef")
-  tab.store(:unsent, "wedding", after, is_heard: each(true, false))
+  save_text(tab, after, is_heard: each(true, false))
   tab.click("Save")
   expect toasts_shown(tab).contains("Bo's dish was cleared, since it's no longer on the menu.")
   tab.click("Guests")
@@ -303,9 +303,9 @@ test "a form for something new is refused in another wedding, and a pasted list 
   for label in path.split('/') { tab.click(label) }
   tab.type(field, "Pat")
   start_wedding(other)
-  saved = saved_in(other)
+  saved = saved_text(other)
   tab.click(css("dialog .primary"))
-  expect saved_in(other) == saved and toasts_shown(tab).contains(refusal)
+  expect saved_text(other) == saved and toasts_shown(tab).contains(refusal)
   if path != "Paste a list" { return }
   for label in ["Cancel", "Paste a list", "Add 1 guest"] { tab.click(label) }
   expect guests_shown(other) == ["Pat"]
@@ -337,4 +337,92 @@ test "a feud can name a guest who came back before it was begun, and one who was
   pick(tab, "others", "Di")
   tab.click("Keep them apart")
   expect tab.texts(css(".feud > div")) == ["Cy Fox and Di Orr"]
+}
+
+// Changes something in every field that a form shows.
+fn changed_elsewhere(take wedding: Wedding) -> Wedding {
+  (ada, bo, cy) = (id_of(wedding, "Ada"), id_of(wedding, "Bo"), id_of(wedding, "Cy"))
+  oak = table_named(wedding, "Oak")
+  wedding.couple = "Sam & Alex"
+  wedding.change_guest(ada, Guest {
+    first_name: "Adah",
+    last_name: "Ek",
+    household: wedding.plan.guests[bo].household,
+    age: :baby,
+    reply: :awaited,
+    circles: ["Choir"],
+    lap: bo,
+    dietary_note: "No egg",
+  })
+
+  circles.save(edit wedding.plan, Circle { name: "Circle 1", members: [cy] })
+  wedding.plan.change_table(oak, Table { name: "Larch", shape: :top, chairs: 6, x: 10, y: 0 })
+  _ = wedding.plan.add_guest(Guest {
+    first_name: "Eve",
+    household: wedding.plan.unused_household(),
+  })
+
+  wedding
+}
+
+type Form =
+  | first_name
+  | last_name
+  | new_guest
+  | table_name
+  | chairs
+  | circle_name
+  | members
+  | couple
+
+fn Form.fill_in(self, tab: BrowserTab) {
+  match self {
+    :first_name | :last_name => {
+      tab.click("Guests")
+      tab.click(css("tbody .link", showing: "Ada"))
+      tab.type(if self == :first_name { "First name" } else { "Last name" }, "Zed")
+    }
+    :new_guest => {
+      tab.click("Guests")
+      tab.click("Add a guest")
+      tab.type("First name", "Zed")
+    }
+    :table_name | :chairs => {
+      tab.press_in(css(".table"), "enter")
+      if self == :chairs { tab.type("Chairs", "7") } else { tab.type("Name", "Elm") }
+    }
+    :circle_name | :members => {
+      tab.click("Friends & feuds")
+      tab.click("Change Circle 1")
+      if self == :circle_name { return tab.type("Name", "Band") }
+      pick(tab, "members", "Di")
+    }
+    :couple => { from_wedding_menu(tab, "Change your names") }
+  }
+}
+
+fn saved_wedding(tab: BrowserTab) -> Wedding {
+  json.parse(saved_text(tab)).at("wedding").decode<Wedding>()
+}
+
+test "a form saves the same whether another tab's change came before it or while it was open" {
+  set_time_limit(120s)
+  form = each(Form.all)
+  before = sketch(["Ada1 Bo1 Cy Di"])
+  after = changed_elsewhere(before)
+
+  in_turn = open_with(after)
+  form.fill_in(in_turn)
+  in_turn.click("Save")
+  expected = saved_wedding(in_turn)
+  in_turn.close()
+
+  for is_heard in [true, false] {
+    tab = open_with(before)
+    form.fill_in(tab)
+    save_text(tab, as_save(after), is_heard: is_heard)
+    tab.click("Save")
+    expect saved_wedding(tab) == expected
+    tab.close()
+  }
 }

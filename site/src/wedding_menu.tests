@@ -1,18 +1,13 @@
 import test_tabs { BrowserTab, css, open_tab }
 import ./helpers {
-  back_up, guests_shown, open_backup, open_with, paste, rows_shown, save_before_meals,
-  start_wedding,
+  back_up, from_wedding_menu, guests_shown, open_backup, open_with, paste, rows_shown,
+  save_before_meals, save_text, start_wedding,
 }
 import ./rules/sketch { sketch }
 
 with test_tabs
 
 const not_a_backup = "That file isn't a backup from this page. Nothing has changed."
-
-fn from_menu(tab: BrowserTab, item: Str) {
-  tab.click("More")
-  tab.click(item)
-}
 
 test "a new wedding replaces the sample, with the tables that were asked for" {
   tab = open_tab("/")
@@ -26,7 +21,7 @@ test "a new wedding replaces the sample, with the tables that were asked for" {
   expect tab.texts(css("h1")) == ["Sam & Alex"] and not tab.is_visible("Start your own")
   expect rows_shown(tab) == ["_ _ _", "_ _ _"]
 
-  from_menu(tab, "Change your names")
+  from_wedding_menu(tab, "Change your names")
   tab.type("Your names", " ")
   tab.press("enter")
   expect tab.texts(css("h1")) == ["Our wedding"]
@@ -34,14 +29,14 @@ test "a new wedding replaces the sample, with the tables that were asked for" {
 
 test "a backup brings everything back, and any other file changes nothing" {
   tab = open_with(sketch(["Ada Abe _"]))
-  from_menu(tab, "Start a new wedding")
+  from_wedding_menu(tab, "Start a new wedding")
   tab.click("Download a backup first")
   tab.click("Start")
   tab.click("Seating")
   tab.add_file("backup.json", "application/json", tab.downloads()[0].body)
   tab.add_file("other.json", "application/json", "\{}".bytes)
 
-  from_menu(tab, "Open a backup")
+  from_wedding_menu(tab, "Open a backup")
   tab.drop_files(css(".drop-zone"), ["other.json"])
   expect tab.is_visible(not_a_backup)
   expect tab.count(css(".table")) == 6
@@ -80,7 +75,7 @@ test "a backup of an empty wedding opens, and so does one from before there were
 
 test "the page says so when what was saved can't be read" {
   tab = open_tab("/")
-  tab.store(:unsent, "wedding", "not a wedding")
+  save_text(tab, "not a wedding")
   tab.reload()
   expect tab.has_text(css(".sample"), "Your saved wedding couldn't be read")
 }
@@ -98,7 +93,7 @@ test "work that was done on the sample isn't replaced without a warning" {
   tab.click("Start your own")
   expect tab.is_visible("Download a backup first")
   tab.click("Cancel")
-  from_menu(tab, "Change your names")
+  from_wedding_menu(tab, "Change your names")
   tab.type("Your names", "Sam & Alex")
   tab.press("enter")
   expect not tab.is_visible("Start your own")

@@ -1,6 +1,7 @@
 import test_tabs { BrowserTab, css, open_tab }
 import ../helpers {
-  chair_of, change_detail, on_paper, open_with, preview, print_out, save_unheard, wave_away,
+  chair_of, change_detail, on_paper, open_with, preview, print_out, save_unheard, saved_text,
+  wave_away,
 }
 import ../rules/sketch { first_draft, sketch }
 
@@ -134,9 +135,9 @@ test "printing it saves nothing, and leaves the other questions to be answered" 
   set_time_limit(120s)
   tab = open_with(first_draft())
   for choice in ["All place cards", "Caterer's sheet"] { print_out(tab, choice) }
-  saved = tab.stored(:unsent, "wedding")
+  saved = saved_text(tab)
   print_out(tab, "Checklist")
-  expect on_paper(tab)[0].contains(ali_alone) and tab.stored(:unsent, "wedding") == saved
+  expect on_paper(tab)[0].contains(ali_alone) and saved_text(tab) == saved
   expect tab.texts(css(".controls [role=status] p"))
     == ["Did the 8 cards come out properly?", "Was the caterer's printout handed over?"]
   tab.click("Yes, mark as printed")

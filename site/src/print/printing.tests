@@ -1,7 +1,7 @@
 import test_tabs { BrowserTab, css, open_tab }
 import ../helpers {
   add_dish, back_up, chair_of, change_detail, hand_over, move, names_on_cards, on_paper,
-  open_backup, open_with, pick, preview, print_out, rename_dish, save_before_meals,
+  open_backup, open_with, pick, preview, print_out, rename_dish, save_before_meals, save_text,
 }
 import ../rules/guests { Guest }
 import ../rules/sketch { change, dinner, id_of, sketch, table_named }
@@ -142,7 +142,7 @@ test "a card shows its dish, and has changed only if that would read differently
 
 test "an older save's cards are still up to date once it has a menu" {
   tab = open_tab("/")
-  tab.store(:unsent, "wedding", save_before_meals)
+  save_text(tab, save_before_meals)
   tab.reload()
   add_dish(tab, "Beef")
   preview(tab, "Changed place cards")

@@ -3,7 +3,7 @@ import random
 import test_tabs { BrowserTab, css, open_tab }
 import ../helpers {
   back_up, chair_of, change_detail, hand_over, move, on_paper, open_backup, open_with, preview,
-  print_out, save_unheard, save_with_open_questions,
+  print_out, save_text, save_unheard, save_with_open_questions,
 }
 import ../rules/sketch { sketch, with_last_names }
 import ../rules/wedding { Wedding }
@@ -186,7 +186,7 @@ test "a question from an older save starts without the warning" {
   tab = open_tab("/")
   cards = `"sent": [{"guest": 1, "name": "Ann", "table": "Oak"}]`
   order = `"caterer": {"sent": {"lines": [], "totals": []}}`
-  tab.store(:unsent, "wedding", `{"wedding": {}, ` + [cards, order].join(", ") + "}")
+  save_text(tab, `{"wedding": {}, ` + [cards, order].join(", ") + "}")
   expect warnings(tab) == (false, false)
   print_out(tab, "Caterer's sheet")
   expect warnings(tab) == (false, true)
@@ -198,7 +198,7 @@ test "a save or a backup opens with its records, its questions and what was wave
   if each(true, false) {
     open_backup(tab, save_with_open_questions)
   } else {
-    tab.store(:unsent, "wedding", save_with_open_questions)
+    save_text(tab, save_with_open_questions)
     tab.reload()
   }
 

@@ -1,7 +1,7 @@
 import json
 import test_tabs { BrowserTab, css, open_tab }
 import ../helpers {
-  back_up, chair_of, from_guest_menu, open_backup, open_with, rows_shown, wave_away,
+  back_up, chair_of, from_guest_menu, open_backup, open_with, rows_shown, save_text, wave_away,
 }
 import ../rules/sketch { id_of, sketch, table_named, with_last_names }
 import ../rules/wedding { Wedding }
@@ -72,7 +72,7 @@ test "in an older save or backup, what's waved away counts from the plan as it's
   dismissed = "[\{\"child_alone\": [{ali}, {elm}]}, \{\"split\": 65}]"
   older = "\{\"wedding\": \{\"plan\": {json.encode(wedding.plan)}, \"dismissed\": {dismissed}}}"
   tab = open_tab("/")
-  if each(true, false) { open_backup(tab, older) } else { tab.store(:unsent, "wedding", older) }
+  if each(true, false) { open_backup(tab, older) } else { save_text(tab, older) }
   expect tab.texts(css(".headline")) == ["Cy knows nobody at Ash"]
   expect tab.texts(css(".step")) == ["Add a chair at Elm.", "Move Cy from Ash to Elm."]
   from_guest_menu(tab, "Bo", "Can't come")
