@@ -1,9 +1,9 @@
 #!/usr/bin/env python3
-"""Prints a long checklist to PDF, as caterer_pages.py does, and checks that no line is cut or split."""
+"""Prints a long checklist to PDF, and checks that no line is cut or split."""
 import collections, itertools, sys
 
 sys.dont_write_bytecode = True
-from caterer_pages import MARGIN, PAPERS, links_in, print_on_each_paper
+from pdf_printing import MARGIN, PAPERS, links_in, print_on_each_paper
 
 TABLES, CHAIRS = 50, 10
 

@@ -1,10 +1,10 @@
 #!/usr/bin/env python3
-"""Prints a seating list to PDF, as caterer_pages.py does, with guests' and tables' names of every
-length, and checks where they wrap."""
+"""Prints a seating list to PDF, with guests' and tables' names of every length, and checks
+where they wrap."""
 import collections, itertools, sys
 
 sys.dont_write_bytecode = True
-from caterer_pages import MARGIN, PAPERS, links_in, print_on_each_paper
+from pdf_printing import MARGIN, PAPERS, links_in, print_on_each_paper
 
 GUTTER = 12 / 25.4 * 72  # The gap between the two columns, in a PDF's points.
 SPACE = 4  # A space is narrower than this.
