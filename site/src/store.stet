@@ -58,7 +58,7 @@ pub live wedding = @slot.value.wedding
 pub live plan = @wedding.plan
 pub live cards = @slot.value.cards.value
 pub live caterer = @slot.value.caterer
-pub live opened_at = @slot.value.departures.opened_at
+pub live wedding_id = @slot.value.departures.wedding_id
 pub live is_sample = @slot.value.is_sample
 pub live is_untouched = is_as_first_shown(@wedding)
 pub live is_unreadable = @slot.is_unreadable
@@ -66,7 +66,7 @@ pub live is_unreadable = @slot.is_unreadable
 // Something that was added and then undone has only used up an id.
 fn is_as_first_shown(current: Wedding) -> Bool {
   var first = copy first_visit.wedding
-  first.plan.retire_ids_of(current.plan)
+  first.plan.continue_ids_from(current.plan)
   first == current
 }
 
@@ -78,7 +78,8 @@ pub fn latest_plan() -> Plan {
   @plan
 }
 
-// A form or a move calls this when it's begun, and passes the errand to `finish`.
+// A form or a move calls this when it's begun, and passes the errand to `finish`. The top of
+// rules/errands.stet says why.
 pub fn begin(subjects: [Subject] = []) -> Errand { @slot.value.departures.begin(subjects) }
 
 pub fn allows(errand: Errand) -> Bool { @slot.value.departures.allows(errand) }
@@ -125,14 +126,10 @@ pub fn step(direction: Direction) {
 
 // Every change to the open wedding, and every Undo, ends here. Returns the wedding as it was.
 fn Saved.move_on_to(edit self, take next: Wedding) -> Wedding {
-  next.plan.retire_ids_of(@wedding.plan)
+  next.plan.continue_ids_from(@wedding.plan)
   @departures.note_change(@wedding.plan, next.plan)
   replace(edit @wedding, next)
 }
-
-// Going back to a backup frees the ids of the guests who were added since. If someone new
-// got one, the caterer would be told of a change of name, and not that one is gone and one is new.
-fn Saved.retire_caterers_ids(edit self) { @wedding.plan.retire(@caterer.guests()) }
 
 pub fn send_cards(sent: List<Card>) { @slot.change(saved => saved.cards.value.send(sent)) }
 
@@ -167,7 +164,10 @@ pub fn restore(text: Str) -> Bool {
   now = Clock.now()
   @slot.change(saved => {
     saved.replace_with(Saved { ..opened, departures: saved.departures.for_other_wedding(now) })
-    saved.retire_caterers_ids()
+
+    // Going back to a backup frees the ids of the guests who were added since. If someone new got
+    // one, the caterer would be told of a change of name, and not that one is gone and one is new.
+    saved.wedding.plan.reserve_guest_ids(saved.caterer.guests())
   })
 
   @history.clear()

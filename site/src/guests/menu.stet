@@ -27,6 +27,9 @@ fn save(entered: Draft) {
 
   // A name that wasn't edited isn't saved, since another tab may have changed it.
   is_edited = entered.opened is not some((_, opened)) or opened.name != name
+
+  // If this dish or its wedding has gone, the one with its name may be what took its place. The
+  // true reason to refuse is then the one that `finish` gives.
   if is_edited
       and store.allows(entered.errand)
       and store.plan.dish_named(name) is some(other)

@@ -1,6 +1,17 @@
-// A form or a move is begun at one time and finished at another, and meanwhile another tab may take
-// away what it was begun for. The plan alone can't show that, since a circle has only its name, and
-// another wedding has the same ids.
+// Nothing acts on the wrong guest, household, table, dish or circle. A form or a move is begun at
+// one time and finished at another, and meanwhile Undo or another tab may take away what it was
+// begun for. Two things share the job of making that safe.
+//
+// First, an id isn't given out twice in a wedding, so one that's stale finds nothing.
+// - `Plan.continue_ids_from` sees to that at every change and every Undo, either of which could
+//   otherwise free an id. The store calls it in `Saved.move_on_to`.
+// - `Plan.reserve_guest_ids` does when a backup is opened, for the ids in the caterer's record,
+//   which can outlast the wedding that it was made from. The store calls it in `restore`.
+//
+// Second, an errand is refused once its subject or its wedding has gone. Ids can't show that, since
+// a circle has only its name, Redo can bring a subject back, and another wedding has the same ids.
+// - A screen gets an Errand from `store.begin`, and hands it to `store.finish` with its change.
+// - `Departures` notes what each change takes away, and says whether an errand is still allowed.
 import json { Json }
 import ./change_times { time_of_change }
 import ./dishes { DishId }
@@ -17,8 +28,12 @@ pub type Subject =
 
 pub Subject is Json
 
+// A wedding gets a new id each time that it's started or opened from a backup. That's the time at
+// which it happened, only so that it differs from every earlier one.
+pub type WeddingId = distinct Moment
+
 // Something that has been begun: in which wedding, after how many changes, and for what.
-pub type Errand { opened_at: Moment?, begun_after: Int, subjects: List<Subject> }
+pub type Errand { wedding_id: WeddingId?, begun_after: Int, subjects: List<Subject> }
 
 // The same errand, once more has been chosen for it.
 pub fn Errand.also_for(self, chosen: [Subject]) -> Errand {
@@ -29,25 +44,25 @@ pub fn for_guests(ids: [GuestId]) -> List<Subject> { ids.map(id => Subject.guest
 
 // What has gone since the wedding was started, or opened from a backup.
 pub type Departures {
-  pub readonly opened_at: Moment? = none,  // It's none for the sample, and in an older save.
-  changes: Int = 0,                        // Only those that took something away are counted.
+  pub readonly wedding_id: WeddingId? = none,  // It's none for the sample, and in an older save.
+  changes: Int = 0,                            // Only those that took something away are counted.
   last_gone_in: Map<Subject, Int> = Map(),
 }
   claim every _, change in @last_gone_in { change <= @changes }
 
-pub Departures is Json
+pub Departures is Json { wedding_id as "opened_at" }
 
 pub fn Departures.new() -> Departures { Departures {} }
 
 pub fn Departures.begin(self, subjects: [Subject]) -> Errand {
   claim @allows(result) and result.subjects == subjects and result.begun_after == @changes
 
-  Errand { opened_at: @opened_at, begun_after: @changes, subjects }
+  Errand { wedding_id: @wedding_id, begun_after: @changes, subjects }
 }
 
 // Whether it's still the errand's wedding, and none of its subjects has gone since it was begun.
 pub fn Departures.allows(self, errand: Errand) -> Bool {
-  errand.opened_at == @opened_at and errand.subjects.all(subject => {
+  errand.wedding_id == @wedding_id and errand.subjects.all(subject => {
     @last_gone_in.get(subject) is not some(change) or change <= errand.begun_after
   })
 }
@@ -79,9 +94,11 @@ pub fn Departures.note_change(edit self, before: Plan, after: Plan) {
 }
 
 pub fn Departures.for_other_wedding(self, now: Moment) -> Departures {
-  claim every errand: Errand { errand.opened_at != @opened_at or not result.allows(errand) }
+  claim every errand: Errand {
+    errand.wedding_id != @wedding_id or not result.allows(errand)
+  }
 
-  Departures { opened_at: time_of_change(@opened_at, now) }
+  Departures { wedding_id: WeddingId(time_of_change(@wedding_id?.value, now)) }
 }
 
 spec fn is_in(plan: Plan, subject: Subject) -> Bool {

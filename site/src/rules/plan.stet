@@ -55,7 +55,13 @@ pub type Plan {
 pub Plan is Json
 
 pub type Refusal =
-  | gone  // The guest, the table, the chair or the dish has been removed, perhaps in another tab.
+  // The change doesn't fit the plan as it now is, most often because another tab got there first:
+  // - A guest, household, table, chair, dish or circle that it's for has gone, or its errand has
+  //   ended because one went and came back, or because another wedding has been opened or started.
+  // - A repair was worked out for an earlier plan.
+  // - A guest who is picked up no longer needs a chair, or a dish no longer suits its guest's age.
+  // - The search for repairs tried to give a table too many chairs, or none.
+  | gone
   | needs_no_chair(GuestId)
   | pinned(GuestId)
   | pinned_housemate(GuestId)  // The rest of their household would be leaving them.
@@ -108,8 +114,9 @@ pub fn Plan.unused_household(self) -> HouseholdId {
   HouseholdId(max(highest + 1, @next_household))
 }
 
-// No guest who is added from now on gets any of these ids.
-pub fn Plan.retire(edit self, ids: [GuestId]) {
+// No guest who is added from now on gets any of these ids. The top of errands.stet says where this
+// and the next function fit in.
+pub fn Plan.reserve_guest_ids(edit self, ids: [GuestId]) {
   claim identical(self, Plan { ..old self, next_id: @next_id })
   claim every id in ids { Int(id) < @next_id }
 
@@ -118,7 +125,7 @@ pub fn Plan.retire(edit self, ids: [GuestId]) {
 
 // This plan is taking the place of another. A form or another tab may still hold that one's ids, so
 // no guest, household, table or dish that's added from now on gets one of them.
-pub fn Plan.retire_ids_of(edit self, replaced: Plan) {
+pub fn Plan.continue_ids_from(edit self, replaced: Plan) {
   claim identical(self, Plan { ..old self, next_id: @next_id, next_household: @next_household })
   claim @next_id >= old @next_id and @next_id >= replaced.next_id
   claim Int(@unused_household()) >= Int(replaced.unused_household())

@@ -62,6 +62,9 @@ fn is_taken(name: Str, own_id: TableId?) -> Bool {
 fn save(entered: Draft) {
   name = Name.of(unicode.trim(entered.name)) else return complain("Give the table a name.")
   chairs = entered.chairs else return complain("Say how many chairs it has.")
+
+  // If this table or its wedding has gone, the one with its name may be what took its place. The
+  // true reason to refuse is then the one that `finish` gives.
   if store.allows(entered.errand) and is_taken(name, entered.id()) {
     return complain("Another table is called {name}.")
   }

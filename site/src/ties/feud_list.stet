@@ -20,7 +20,9 @@ pub view FeudList() {
     <ul class="list" tabindex="-1">
       for feud in store.wedding.feuds key (feud.one, feud.other) { <FeudRow feud={feud}/> }
     </ul>
-    <FeudForm key={store.opened_at}/>
+    // The form is always showing, and in another wedding the ids chosen in it would show as other
+    // people. The key clears it then.
+    <FeudForm key={store.wedding_id}/>
   </section>
 }
 
