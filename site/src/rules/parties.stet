@@ -139,3 +139,46 @@ pub spec fn is_found_at(plan: Plan, id: GuestId, table: TableId?) -> Bool {
     plan.seats.get(id)?.table == table
   }
 }
+
+// Where a guest is found depends only on their household: who is in it and in what order, their
+// ages, replies and chosen laps, and their tables.
+pub proof fn is_found_alike(one: Plan, other: Plan, id: GuestId) {
+  require one.guests.has(id) and one.guests.keys() == other.guests.keys()
+  require every it, guest in one.guests {
+    other.guests.get(it) is some(twin)
+      and (twin.household, twin.age, twin.reply, twin.lap)
+        == (guest.household, guest.age, guest.reply, guest.lap)
+  }
+
+  require every it, guest in one.guests {
+    guest.household != one.guests[id].household or one.table_of(it) == other.table_of(it)
+  }
+
+  claim whereabouts(one, id) == whereabouts(other, id)
+
+  household = one.guests[id].household
+  prove every it in party(one, household) {
+    one.guests.has(it) and one.guests[it].household == household
+  }
+
+  prove every it in party(one, household) { one.table_of(it) == other.table_of(it) }
+  prove every it in party(one, household) { one.seats.has(it) == other.seats.has(it) }
+  filter_same(
+    one.guests.keys(),
+    it => one.guests[it].household == household,
+    it => other.guests[it].household == household,
+  )
+  prove members(one, household) == members(other, household)
+  filter_same(
+    members(one, household),
+    it => one.guests[it].needs_chair(),
+    it => other.guests[it].needs_chair(),
+  )
+  prove party(one, household) == party(other, household)
+  filter_same(
+    party(one, household),
+    it => one.guests[it].age == :adult,
+    it => other.guests[it].age == :adult,
+  )
+  prove lap_of(one, one.guests[id]) == lap_of(other, other.guests[id])
+}

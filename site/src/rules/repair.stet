@@ -182,7 +182,7 @@ fn babies_stay(before: Plan, after: Plan) -> Bool {
           or parties.whereabouts(after, id) == parties.whereabouts(before, id)
       } by {
         if guest.household == before.guests[baby].household {
-          is_found_as_before(before, after, id)
+          parties.is_found_alike(before, after, id)
         }
       }
 
@@ -201,43 +201,6 @@ fn stirred_households(before: Plan, after: Plan) -> List<HouseholdId> {
   before.guests.filter_map((id, guest) => {
     if after.table_of(id) != before.table_of(id) { guest.household } else { none }
   })
-}
-
-proof fn is_found_as_before(before: Plan, after: Plan, id: GuestId) {
-  require after.guests == before.guests and after.guests.keys() == before.guests.keys()
-  require before.guests.has(id)
-  require every other, guest in before.guests {
-    guest.household != before.guests[id].household
-      or after.table_of(other) == before.table_of(other)
-  }
-
-  claim parties.whereabouts(after, id) == parties.whereabouts(before, id)
-
-  household = before.guests[id].household
-  prove every it in parties.party(before, household) {
-    before.guests.has(it) and before.guests[it].household == household
-  }
-
-  prove every it in parties.party(before, household) { after.table_of(it) == before.table_of(it) }
-  prove every it in parties.party(before, household) { before.seats.has(it) == after.seats.has(it) }
-  filter_same(
-    before.guests.keys(),
-    it => before.guests[it].household == household,
-    it => after.guests[it].household == household,
-  )
-  prove parties.members(before, household) == parties.members(after, household)
-  filter_same(
-    parties.members(before, household),
-    it => before.guests[it].needs_chair(),
-    it => after.guests[it].needs_chair(),
-  )
-  prove parties.party(before, household) == parties.party(after, household)
-  filter_same(
-    parties.party(before, household),
-    it => before.guests[it].age == :adult,
-    it => after.guests[it].age == :adult,
-  )
-  prove parties.lap_of(before, before.guests[id]) == parties.lap_of(after, after.guests[id])
 }
 
 // A baby with no lap chosen goes to the first adult who has a chair, so a latecomer can take one.

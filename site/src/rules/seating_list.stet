@@ -114,25 +114,6 @@ proof fn has_same_entry(one: Plan, other: Plan, id: GuestId) {
     identical(first, second)
   }
 
-  household = one.guests[id].household
-  filter_same(
-    one.guests.keys(),
-    it => one.guests[it].household == household,
-    it => other.guests[it].household == household,
-  )
-  prove parties.members(one, household) == parties.members(other, household)
-  filter_same(
-    parties.members(one, household),
-    it => one.guests[it].needs_chair(),
-    it => other.guests[it].needs_chair(),
-  )
-  prove parties.party(one, household) == parties.party(other, household)
-  filter_same(
-    parties.party(one, household),
-    it => one.guests[it].age == :adult,
-    it => other.guests[it].age == :adult,
-  )
-  prove parties.lap_of(one, one.guests[id]) == parties.lap_of(other, other.guests[id])
-  prove parties.whereabouts(one, id) == parties.whereabouts(other, id)
+  parties.is_found_alike(one, other, id)
   prove sort_key(one.guests[id]) == sort_key(other.guests[id])
 }
