@@ -4,7 +4,7 @@ import ./guests { GuestId }
 import ./parties
 import ./placing
 import ./plan { Plan, Refusal }
-import ./repair
+import ./promises
 import ./tables { ChairCount, Seat, Table, TableId }
 import ./wedding { Wedding }
 import ./welcome
@@ -43,7 +43,7 @@ fn rank(wedding: Wedding, move: Move) -> (Bool, Bool, Int) {
 // The plan that an idea would lead to.
 pub fn Idea.outcome(self, take plan: Plan) -> Plan {
   // The check would drop an idea that did more, and a good repair would then go missing unnoticed.
-  claim if succeeds { repair.changes_only_seats_and_chairs(old plan, result) }
+  claim if succeeds { promises.changes_only_seats_and_chairs(old plan, result) }
 
   match self {
     :move(move) => move.make(edit plan)

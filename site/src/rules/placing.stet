@@ -2,7 +2,7 @@
 import ./guests { GuestId, HouseholdId }
 import ./parties
 import ./plan { Plan, Refusal, keeps_pins }
-import ./repair
+import ./promises
 import ./room { Spot }
 import ./tables { ChairCount, Seat, Table, TableId }
 
@@ -252,7 +252,7 @@ pub fn change_table(edit plan: Plan, id: TableId, take table: Table) {
 // Takes one empty chair away from a table.
 pub fn remove_chair(edit plan: Plan, seat: Seat) {
   claim keeps_pins(old plan, plan)
-  claim repair.changes_only_seats_and_chairs(old plan, plan)
+  claim promises.changes_only_seats_and_chairs(old plan, plan)
 
   table = copy plan.tables[seat.table]
   chairs = ChairCount.of(table.chairs - 1) else fail Refusal.gone
