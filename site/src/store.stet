@@ -13,7 +13,6 @@ import ./rules/handover { Handover }
 import ./rules/place_cards { Card }
 import ./rules/plan { Plan, Refusal }
 import ./rules/sample { sample }
-import ./rules/waivers
 import ./rules/wedding { Wedding }
 import ./wording
 
@@ -29,26 +28,14 @@ data Saved is Json {
 
 const first_visit = Saved { wedding: sample(), is_sample: true }
 
-fn read_saved(text: Str) -> Saved? {
-  var saved = try json.try_decode<Saved>(text)
-  waivers.complete_older(edit saved.wedding)
-  saved
-}
-
 // Nearly all that's saved has a default, so another program's file could read as an empty wedding.
 fn read_backup(text: Str) -> Saved? {
   file = json.parse(text) catch _ { return none }
   lists = ["guests", "tables"].map(name => file.at("wedding").at("plan").at(name).as_list())
-  if lists.all(list => list is not none) { read_saved(text) } else { none }
+  if lists.all(list => list is not none) { json.try_decode<Saved>(text) } else { none }
 }
 
-live slot = storage.slot(
-  "wedding",
-  first_visit,
-  from_text: read_saved,
-  area: :unsent,
-  on.outside_change: @history.clear(),
-)
+live slot = storage.slot("wedding", first_visit, area: :unsent, on.outside_change: @history.clear())
 
 var history = undo.History<Wedding>.new(max_steps: 100)
 

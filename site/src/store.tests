@@ -9,6 +9,7 @@ import ./rules/dishes { Dish }
 import ./rules/guests { Guest }
 import ./rules/sketch { DrawnDinner, sketch }
 import ./rules/tables { Table }
+import ./rules/waving
 
 with test_tabs
 
@@ -17,7 +18,7 @@ fn saved_in(tab: BrowserTab) -> Saved {
 }
 
 test "a save from before there were meals opens with an empty menu" {
-  saved = read_saved(save_before_meals) else panic("it can't be read")
+  saved = read_backup(save_before_meals) else panic("it can't be read")
   expect saved.wedding == sketch(["Ada Bo"]) and saved.wedding.plan.menu.is_empty()
 }
 
@@ -51,7 +52,11 @@ test "a file opens just if it has both lists where the page writes them, and els
 }
 
 test "every backup that the page writes is read back whole" (drawn: DrawnDinner, couple: Text) {
-  named = Wedding { ..drawn.wedding(), couple }
+  var named = Wedding { ..drawn.wedding(), couple }
+  for flag in concerns.find(named) { waving.wave_away(edit named, flag) }
+
+  // What was waved away is now about an earlier seating.
+  if named.plan.seats.keys().first() is some(id) { named.remove_guest(id) }
   (batch, order) = (place_cards.of(named.plan), catering.order(named.plan))
   saved = Saved {
     wedding: named,
@@ -217,7 +222,7 @@ test "the caterer's record is kept by the same rule, whichever record of cards i
       }
 
       backup = Saved { wedding: Wedding { couple }, cards: backup_cards, caterer }
-      saved.replace_with(read_saved(json.encode(backup)) else panic("it can't be read"))
+      saved.replace_with(read_backup(json.encode(backup)) else panic("it can't be read"))
       is_same = couple != "Nora & Theo"
       expect saved.caterer == if is_same and open_rank >= backup_rank { open } else { caterer }
       expect saved.cards == if is_same { marked } else { backup_cards }

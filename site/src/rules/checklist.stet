@@ -1,6 +1,6 @@
 // What's worth a look, for going over away from the screen.
 import ./concerns { Concern, is_only_tested, is_real, is_routine }
-import ./waivers { is_waved_away }
+import ./waving { is_waved_away }
 import ./wedding { Wedding }
 
 pub data Checklist { flags: List<Concern>, unseated: Int, waved_away: Int }

@@ -5,7 +5,7 @@ expect of(Wedding {}) == Checklist { flags: [], unseated: 0, waved_away: 0 }
 test "a flag that's waved away, or a household that's all waiting, is counted and not listed" {
   var wedding = first_draft()
   ali = id_of(wedding, "Ali")
-  waivers.wave_away(edit wedding, :lonely(id_of(wedding, "Cy"), table_named(wedding, "Oak")))
+  waving.wave_away(edit wedding, :lonely(id_of(wedding, "Cy"), table_named(wedding, "Oak")))
   expect of(wedding) == Checklist {
     flags: [
       :child_alone(ali, table_named(wedding, "Elm")),
@@ -20,7 +20,7 @@ test "a feud is neither listed nor counted, even once it's waved away" {
   var wedding = with_feud(first_draft(), "Ada", each("Cy", "Bo"))
   feud = copy concerns.find(wedding).first_where(it => it is :feud(_, _, _)) else panic("no feud")
   expect of(wedding) == of(first_draft())
-  waivers.wave_away(edit wedding, feud)
+  waving.wave_away(edit wedding, feud)
   expect of(wedding) == of(first_draft())
 }
 
@@ -37,7 +37,7 @@ test "it has the screen's flags in the screen's order, whichever are waved away"
       expected.unseated += party.count(id => not plan.seats.has(id))
       if party.any(id => plan.seats.has(id)) { expected.flags.push(flag) }
     } else if is_fine[at % 7] {
-      waivers.wave_away(edit wedding, flag)
+      waving.wave_away(edit wedding, flag)
       if flag is not :feud(_, _, _) { expected.waved_away += 1 }
     } else if flag is not :feud(_, _, _) {
       expected.flags.push(flag)

@@ -4,7 +4,7 @@ import ./guests { Guest, GuestId, HouseholdId }
 import ./parties
 import ./plan { Plan }
 import ./tables { TableId }
-import ./waivers { is_waved_away, wave_away }
+import ./waving { is_waved_away, wave_away }
 import ./wedding { Feud, Wedding }
 
 pub type Nearness = same_table | adjoining_tables
@@ -135,7 +135,7 @@ pub fn outstanding(wedding: Wedding) -> List<Concern> {
   // No other kind of flag comes back while it's true.
   claim every concern in find(wedding) {
     concern is :child_alone(_, _) | :split(_)
-      or result.has(concern) != wedding.dismissed.has(concern)
+      or result.has(concern) != wedding.waved_away.has(concern)
   }
 
   find(wedding).filter(concern => not is_waved_away(wedding, concern))
@@ -342,25 +342,23 @@ fn empty_chairs(wedding: Wedding) -> List<Concern> {
 }
 
 // Forgets what has stopped being true, so that a concern which comes back is flagged afresh. It
-// forgets a waiver that has lapsed too, so that putting the guests back doesn't hide the flag
-// again.
+// also forgets that a flag was waved away once that has lapsed, so that putting the guests back
+// doesn't hide it again.
 pub fn forget_settled(edit wedding: Wedding) {
   // It follows every change, so it mustn't be a way round the rules for one.
   claim identical(wedding.plan, (old wedding).plan) and wedding.feuds == (old wedding).feuds
   claim every concern: Concern {
     is_only_tested(concern)
-      or wedding.dismissed.has(concern)
+      or wedding.waved_away.has(concern)
         == (is_waved_away(old wedding, concern) and is_real(wedding, concern))
   }
 
-  claim every concern in wedding.dismissed {
-    wedding.agreed.get(concern) == (old wedding).agreed.get(concern)
+  claim every concern, places in wedding.waved_away {
+    (old wedding).waved_away.get(concern) == places
   }
 
   wedding.vacancies = wedding.open_vacancies()
   current = find(wedding)
-  kept =
-    wedding.dismissed.filter(concern => current.has(concern) and is_waved_away(wedding, concern))
-  wedding.agreed.retain((concern, _) => kept.has(concern))
-  wedding.dismissed = kept
+  kept = current.filter(concern => is_waved_away(wedding, concern))
+  wedding.waved_away.retain((concern, _) => kept.has(concern))
 }

@@ -52,7 +52,7 @@ test "a cancellation can leave a baby without a lap, as well as an empty chair" 
     == [:no_lap(id_of(wedding, "Ari")), :empty_chairs(table_named(wedding, "Oak"), 1)]
 }
 
-test "a dismissed concern stays quiet until it has been settled and comes back" {
+test "a concern that's waved away stays quiet until it has been settled and comes back" {
   var wedding = sketch(["Ada Bo1 Cy1 _"], unseated: "Abe")
   lonely = Concern.lonely(id_of(wedding, "Ada"), table_named(wedding, "Oak"))
   wave_away(edit wedding, lonely)
@@ -184,7 +184,7 @@ test "a flag that's waved away comes back just when the model says" (
       (concern, then) => found.has(concern) and not comes_back(concern, then, wedding.plan)
     )
     expect outstanding(wedding) == found.filter(concern => not waved.has(concern))
-    expect wedding.dismissed.size == waved.size
+    expect wedding.waved_away.size == waved.size
   }
 }
 
@@ -200,6 +200,7 @@ test "neither a repair nor Seat all would bring such a flag back" (drawn: Drawn,
     + [welcome.seat_everyone(wedding)].filter_map(it => copy it)
   for repair in repairs {
     left = find(Wedding { ..wedding, plan: repair.after })
-    expect not wedding.dismissed.any(it => left.has(it) and comes_back(it, waved[it], repair.after))
+    expect not wedding.waved_away.keys()
+      .any(it => left.has(it) and comes_back(it, waved[it], repair.after))
   }
 }

@@ -7,7 +7,7 @@ import ./handover { Changes }
 import ./place_cards { Card }
 import ./plan { Plan, differ_only_in_notes }
 import ./seating_list { Entry }
-import ./waivers
+import ./waving
 import ./wedding { Wedding }
 
 pub table Choice   | label: Str {
@@ -132,9 +132,7 @@ pub proof fn feuds_leave_no_trace_on_the_checklist(
   require one.couple == other.couple and identical(one.plan, other.plan)
   require one.vacancies == other.vacancies
   require every flag: Concern {
-    flag is :feud(_, _, _)
-      or (one.dismissed.has(flag) == other.dismissed.has(flag)
-        and identical(one.agreed.get(flag), other.agreed.get(flag)))
+    flag is :feud(_, _, _) or identical(one.waved_away.get(flag), other.waved_away.get(flag))
   }
 
   claim if of(one, printed, handed, :checklist) returns first
@@ -147,9 +145,9 @@ pub proof fn feuds_leave_no_trace_on_the_checklist(
 
   filter_same(
     found,
-    it => not waivers.is_waved_away(one, it) and not concerns.is_routine(one.plan, it),
-    it => not waivers.is_waved_away(other, it) and not concerns.is_routine(other.plan, it),
+    it => not waving.is_waved_away(one, it) and not concerns.is_routine(one.plan, it),
+    it => not waving.is_waved_away(other, it) and not concerns.is_routine(other.plan, it),
   )
-  count_same(found, it => waivers.is_waved_away(one, it), it => waivers.is_waved_away(other, it))
+  count_same(found, it => waving.is_waved_away(one, it), it => waving.is_waved_away(other, it))
   prove identical(checklist_of(one), checklist_of(other))
 }

@@ -53,7 +53,7 @@ fn judge(wedding: Wedding, current: [Concern], concern: Concern, idea: Idea) -> 
 
   left = concerns.outstanding(repaired)
   raises = left.filter(it => not current.has(it))
-  known = current + wedding.dismissed
+  known = current + wedding.waved_away.keys()
   if left.has(concern) or raises.any(it => not is_tolerable(it, concern, known)) { return none }
   if left.sum(concerns.weight) >= current.sum(concerns.weight) { return none }
 

@@ -7,7 +7,7 @@ import ./placing
 import ./plan { Plan, Refusal }
 import ./repair { Repair }
 import ./tables { Seat, TableId }
-import ./waivers { Places }
+import ./waving { Places }
 
 // Two people who are best kept apart.
 pub data Feud is Json { one: GuestId, other: GuestId, note: Text = "" }
@@ -15,14 +15,46 @@ pub data Feud is Json { one: GuestId, other: GuestId, note: Text = "" }
 // The chair that a guest had when they canceled.
 pub data Vacancy is Json { guest: GuestId, seat: Seat }
 
-pub data Wedding is Json {
+pub data Wedding {
+  couple: Text = "",
+  plan: Plan = Plan(),
+  feuds: List<Feud> = [],
+  vacancies: List<Vacancy> = [],
+  // Each flag that has been waved away, and where the guests who matter to it sat at the time.
+  waved_away: Map<Concern, Places> = Map(),
+}
+
+// A wedding as saves and backups have it. The last two fields are what's waved away.
+pub data WrittenWedding is Json {
   couple: Text = "",
   plan: Plan = Plan(),
   feuds: List<Feud> = [],
   vacancies: List<Vacancy> = [],
   dismissed: List<Concern> = [],
-  // For each of those, where the guests who matter to it sat when it was waved away.
   agreed: Map<Concern, Places> = Map(),
+}
+
+pub Wedding is StandIn {
+  fn stand_in(self) -> WrittenWedding {
+    // This names every field, so that one which is added can't be left out of what's saved.
+    Wedding { couple, plan, feuds, vacancies, waved_away } = self
+    WrittenWedding {
+      couple,
+      plan,
+      feuds,
+      vacancies,
+      dismissed: waved_away.keys(),
+      agreed: waved_away,
+    }
+  }
+
+  // An older save doesn't say where the guests sat, so that's taken from the plan as it's loaded.
+  fn from_stand_in(take written: WrittenWedding) -> Wedding? {
+    WrittenWedding { couple, plan, feuds, vacancies, dismissed, agreed } = take written
+    waved_away =
+      Map.of(dismissed, flag => (flag, copy agreed.get(flag) else waving.places_for(plan, flag)))
+    Wedding { couple, plan, feuds, vacancies, waved_away }
+  }
 }
 
 pub fn Feud.is_between(self, first: GuestId, second: GuestId) -> Bool {

@@ -6,7 +6,7 @@ import ./placing
 import ./plan { Plan }
 import ./repair { Repair }
 import ./tables { TableId }
-import ./waivers
+import ./waving
 import ./wedding { Wedding }
 
 pub data Welcome {
@@ -93,5 +93,5 @@ fn may_join(wedding: Wedding, movers: [GuestId], table: TableId) -> Bool {
   var after = copy wedding.plan
   placing.seat_together(edit after, movers, table) catch _ { return false }
   Repair.of(wedding.plan, after) is not none
-    and not wedding.dismissed.any(concern => waivers.lapses(wedding, concern, after))
+    and not wedding.waved_away.any((concern, _) => waving.lapses(wedding, concern, after))
 }

@@ -51,9 +51,9 @@ test "a latecomer who would take the baby from a top table waits, and others are
   expect after_seating_everyone(wedding) == ["Bo Ali _", "Amy"]
 }
 
-test "Seat all doesn't divide a household further than was agreed to" {
+test "Seat all doesn't divide a household further than when that was waved away" {
   var wedding = sketch(["Ada Abe _ _", "Al Amy"])
-  waivers.wave_away(edit wedding, concerns.outstanding(wedding)[0])
+  waving.wave_away(edit wedding, concerns.outstanding(wedding)[0])
   wedding.plan.unseat(id_of(wedding, "Al"))
   expect after_seating_everyone(wedding) == ["Ada Abe _ _", "Al Amy"]
 }

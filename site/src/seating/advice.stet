@@ -2,7 +2,7 @@
 import ../rules/concerns { Concern }
 import ../rules/repair { Repair }
 import ../rules/suggestions
-import ../rules/waivers
+import ../rules/waving
 import ../store
 
 var chosen: Concern? = none
@@ -44,6 +44,6 @@ pub fn accept(repair: Repair) {
   (@chosen, @pointed_at) = (none, none)
 }
 
-pub fn dismiss(concern: Concern) { store.change(it => waivers.wave_away(edit it, concern)) }
+pub fn wave_away(concern: Concern) { store.change(it => waving.wave_away(edit it, concern)) }
 
-pub fn restore_dismissed() { store.change(it => it.dismissed.clear()) }
+pub fn show_waved_away() { store.change(it => it.waved_away.clear()) }

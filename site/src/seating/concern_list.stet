@@ -8,7 +8,7 @@ import ../wording
 import ./advice
 
 pub view ConcernList() {
-  dismissed = store.wedding.dismissed.size
+  waved_away = store.wedding.waved_away.size
 
   <section class="concerns" aria-label="Worth a look">
     <header class="panel-heading">
@@ -18,9 +18,9 @@ pub view ConcernList() {
     <ul tabindex="-1">
       for concern in advice.listed key concern { <Card concern={concern}/> }
     </ul>
-    if dismissed > 0 {
-      <button class="link restore" on.click={advice.restore_dismissed()}>
-        "Show {wording.said_to_be_fine(dismissed)}"
+    if waved_away > 0 {
+      <button class="link restore" on.click={advice.show_waved_away()}>
+        "Show {wording.said_to_be_fine(waved_away)}"
       </button>
     }
   </section>
@@ -93,7 +93,7 @@ view Repairs(concern: Concern) {
       </p>
     }
     if concern is not :waiting(_) {
-      <button class="ghost small" on.click={advice.dismiss(concern)}>"It's fine as it is"</button>
+      <button class="ghost small" on.click={advice.wave_away(concern)}>"It's fine as it is"</button>
     }
   </div>
 }

@@ -1,5 +1,5 @@
-// Waving a flag away agrees to the seating as it stands. For a child or a divided household, that
-// lapses once the seating has got worse.
+// Waving a flag away hides it for the seating as it stands. For a child or a divided household,
+// that lapses once the seating has got worse.
 import ./concerns { Concern }
 import ./guests { Guest, GuestId }
 import ./plan { Plan }
@@ -11,32 +11,22 @@ pub type Places = Map<GuestId, TableId>
 
 pub fn wave_away(edit wedding: Wedding, concern: Concern) {
   claim identical(wedding.plan, (old wedding).plan) and wedding.feuds == (old wedding).feuds
-  claim wedding.dismissed.has(concern) and wedding.agreed.has(concern)
-  claim are_places_for(wedding.agreed[concern], wedding.plan, concern)
+  claim wedding.waved_away.has(concern)
+  claim are_places_for(wedding.waved_away[concern], wedding.plan, concern)
   claim every other: Concern {
-    other == concern
-      or (wedding.dismissed.has(other) == (old wedding).dismissed.has(other)
-        and wedding.agreed.get(other) == (old wedding).agreed.get(other))
+    other == concern or wedding.waved_away.get(other) == (old wedding).waved_away.get(other)
   }
 
-  wedding.dismissed.push_unique(concern)
-  wedding.agreed[concern] = places_for(wedding.plan, concern)
-}
-
-// An older save doesn't say what was agreed to, so that's taken to be the plan as it's loaded.
-pub fn complete_older(edit wedding: Wedding) {
-  for concern in wedding.dismissed.filter(it => not wedding.agreed.has(it)) {
-    wave_away(edit wedding, concern)
-  }
+  wedding.waved_away[concern] = places_for(wedding.plan, concern)
 }
 
 pub fn is_waved_away(wedding: Wedding, concern: Concern) -> Bool {
-  wedding.dismissed.has(concern) and not lapses(wedding, concern, wedding.plan)
+  wedding.waved_away.has(concern) and not lapses(wedding, concern, wedding.plan)
 }
 
-// Whether what was agreed to for a concern no longer holds in this plan.
+// Whether a concern was waved away, and this plan is worse for it than the seating was then.
 pub fn lapses(wedding: Wedding, concern: Concern, plan: Plan) -> Bool {
-  then = wedding.agreed.get(concern) else return false
+  then = wedding.waved_away.get(concern) else return false
   match concern {
     :child_alone(_, _) => then.any((adult, table) => plan.table_of(adult) != table)
     :split(_) => is_divided_further(then, places_for(plan, concern))
@@ -58,7 +48,7 @@ fn is_divided_further(then: Places, now: Places) -> Bool {
     )
 }
 
-fn places_for(plan: Plan, concern: Concern) -> Places {
+pub fn places_for(plan: Plan, concern: Concern) -> Places {
   claim are_places_for(result, plan, concern)
 
   var places = Places()
