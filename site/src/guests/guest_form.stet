@@ -3,8 +3,8 @@ import text_search
 import unicode
 import extra/text_order
 import widgets/combobox { MultiSelect, Option }
-import widgets/dialog
 import widgets/toasts
+import ../form_dialog { FormDialog }
 import ../rules/circles
 import ../rules/dishes { DishId }
 import ../rules/edits
@@ -87,13 +87,17 @@ fn save() -> Bool {
     }
   })
 
-  if is_saved
-      and entered.guest_in(before, first_name) is some(guest)
-      and wording.why_ruled_out(before, guest.dish, guest.age) is some(why) {
-    toasts.show("{guest.first_name}'s dish was cleared, since {why}.")
-  }
-
+  if is_saved { say_if_dish_was_cleared(entered, first_name, before) }
   is_saved
+}
+
+// The guest that's saved is built inside the change, from the newest plan, and a change can't pass
+// anything out. By now their dish has gone from the plan too. So they're built again here, from the
+// plan as it was just before, to see which dish they would have had.
+fn say_if_dish_was_cleared(entered: Draft, first_name: Name, before: Plan) {
+  guest = entered.guest_in(before, first_name) else return
+  why = wording.why_ruled_out(before, guest.dish, guest.age) else return
+  toasts.show("{guest.first_name}'s dish was cleared, since {why}.")
 }
 
 // The household, the lap and the circles, where saving would set them. A dish isn't among them,
@@ -153,69 +157,64 @@ fn save_and_go_on() {
   Window.focus("first-name")
 }
 
-fn remove(errand: Errand, id: GuestId) {
-  replies.record(errand, it => it.remove_guest(id))
-  @draft = none
+fn remove(entered: Draft) {
+  (id, _) = entered.opened else return
+  replies.record(entered.errand, it => it.remove_guest(id))
 }
 
 pub view GuestForm() {
   if @draft is some(draft) {
-    <dialog.Dialog aria-label={draft.title} on.close={@draft = none}>
-      <form on.submit={save_and_close()}>
-        <h2>{draft.title}</h2>
-        <div class="pair">
-          <label>
-            "First name"
-            <input
-              id="first-name"
-              autofocus
-              autocomplete="off"
-              maxlength="60"
-              value={edit draft.first_name}
-            />
-          </label>
-          <label>
-            "Last name" <input autocomplete="off" maxlength="60" value={edit draft.last_name}/>
-          </label>
-        </div>
-        if @lacks_name {
-          <p class="alert danger" role="alert">"Give the guest a first name."</p>
-        }
-        <div class="pair">
-          <label>
-            "Age"
-            <select value={edit draft.age}>
-              for age in Age.all { <option value={age.name}>{age.label}</option> }
-            </select>
-          </label>
-          <label>
-            "Reply"
-            <select value={edit draft.reply}>
-              for reply in Reply.all { <option value={reply.name}>{reply.label}</option> }
-            </select>
-          </label>
-        </div>
-        <HouseholdField household={edit draft.household}/>
-        if draft.age == :baby and draft.household is some(household) {
-          <LapField household={HouseholdId(household)} lap={edit draft.lap}/>
-        }
-        <CirclesField chosen={edit draft.circles}/>
-        <MealFields age={draft.age} dish={edit draft.dish} note={edit draft.dietary_note}/>
-        <footer>
-          if draft.opened is some((id, _)) {
-            <button type="button" class="ghost danger apart" on.click={remove(draft.errand, id)}>
-              "Remove"
-            </button>
-          } else {
-            <button type="button" class="ghost apart" on.click={save_and_go_on()}>
-              "Save, and add a housemate"
-            </button>
-          }
-          <button type="button" on.click={@draft = none}>"Cancel"</button>
-          <button class="primary">"Save"</button>
-        </footer>
-      </form>
-    </dialog.Dialog>
+    <FormDialog
+      title={draft.title}
+      remove_label={if draft.opened is none { none } else { "Remove" }}
+      on.save={save_and_close()}
+      on.remove={remove(draft)}
+      on.close={@draft = none}
+    >
+      <div class="pair">
+        <label>
+          "First name"
+          <input
+            id="first-name"
+            autofocus
+            autocomplete="off"
+            maxlength="60"
+            value={edit draft.first_name}
+          />
+        </label>
+        <label>
+          "Last name" <input autocomplete="off" maxlength="60" value={edit draft.last_name}/>
+        </label>
+      </div>
+      if @lacks_name {
+        <p class="alert danger" role="alert">"Give the guest a first name."</p>
+      }
+      <div class="pair">
+        <label>
+          "Age"
+          <select value={edit draft.age}>
+            for age in Age.all { <option value={age.name}>{age.label}</option> }
+          </select>
+        </label>
+        <label>
+          "Reply"
+          <select value={edit draft.reply}>
+            for reply in Reply.all { <option value={reply.name}>{reply.label}</option> }
+          </select>
+        </label>
+      </div>
+      <HouseholdField household={edit draft.household}/>
+      if draft.age == :baby and draft.household is some(household) {
+        <LapField household={HouseholdId(household)} lap={edit draft.lap}/>
+      }
+      <CirclesField chosen={edit draft.circles}/>
+      <MealFields age={draft.age} dish={edit draft.dish} note={edit draft.dietary_note}/>
+      view other_button() {
+        <button type="button" class="ghost apart" on.click={save_and_go_on()}>
+          "Save, and add a housemate"
+        </button>
+      }
+    </FormDialog>
   }
 }
 

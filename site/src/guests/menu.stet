@@ -1,8 +1,8 @@
 // The menu, and the dialog that adds a dish, or changes one.
 import icons { Icon }
 import unicode
-import widgets/dialog
 import widgets/toasts
+import ../form_dialog { FormDialog }
 import ../rules/dishes { Dish, DishId }
 import ../rules/errands { Errand }
 import ../rules/guests { Name }
@@ -45,20 +45,17 @@ fn save(entered: Draft) {
     }
   })
 
-  if is_saved { close() }
+  if is_saved { @draft = none }
 }
 
 fn complain(message: Text) { @problem = message }
 
-fn close() { @draft = none }
-
-fn remove(errand: Errand, id: DishId) {
+fn remove(entered: Draft) {
+  (id, _) = entered.opened else return
   losers = store.latest_plan().guests.count((_, guest) => guest.dish == id)
-  if store.finish(errand, it => it.plan.remove_dish(id)) {
+  if store.finish(entered.errand, it => it.plan.remove_dish(id)) {
     toasts.show("{losers.with_noun("guest", "guests")} lost their dish.")
   }
-
-  close()
 }
 
 pub view Menu() {
@@ -90,30 +87,22 @@ pub view Menu() {
 
 view DishForm() {
   if @draft is some(draft) {
-    title = if draft.opened is none { "Add a dish" } else { "Change this dish" }
-
-    <dialog.Dialog aria-label={title} on.close={close()}>
-      <form on.submit={save(draft)}>
-        <h2>{title}</h2>
+    <FormDialog
+      title={if draft.opened is none { "Add a dish" } else { "Change this dish" }}
+      remove_label={if draft.opened is none { none } else { "Remove" }}
+      on.save={save(draft)}
+      on.remove={remove(draft)}
+      on.close={@draft = none}
+    >
+      <label>
+        "Name of the dish" <input autofocus autocomplete="off" value={edit draft.name}/>
+      </label>
+      if draft.opened is none {
         <label>
-          "Name of the dish" <input autofocus autocomplete="off" value={edit draft.name}/>
+          <input type="checkbox" checked={edit draft.is_for_children}/>"For children only"
         </label>
-        if draft.opened is none {
-          <label>
-            <input type="checkbox" checked={edit draft.is_for_children}/>"For children only"
-          </label>
-        }
-        if @problem is some(message) { <p class="alert danger" role="alert">{message}</p> }
-        <footer>
-          if draft.opened is some((id, _)) {
-            <button type="button" class="ghost danger apart" on.click={remove(draft.errand, id)}>
-              "Remove"
-            </button>
-          }
-          <button type="button" on.click={close()}>"Cancel"</button>
-          <button class="primary">"Save"</button>
-        </footer>
-      </form>
-    </dialog.Dialog>
+      }
+      if @problem is some(message) { <p class="alert danger" role="alert">{message}</p> }
+    </FormDialog>
   }
 }

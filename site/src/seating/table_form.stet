@@ -1,6 +1,6 @@
 // The dialog that adds a table, or changes one.
 import unicode
-import widgets/dialog
+import ../form_dialog { FormDialog }
 import ../rules/edits
 import ../rules/errands { Errand }
 import ../rules/guests { Name }
@@ -84,49 +84,44 @@ fn save(entered: Draft) {
 
 fn complain(message: Text) { @problem = message }
 
-fn remove(errand: Errand, id: TableId) {
-  store.finish(errand, it => it.plan.remove_table(id))
-  @draft = none
+fn remove(entered: Draft) {
+  id = entered.id() else return
+  store.finish(entered.errand, it => it.plan.remove_table(id))
 }
 
 pub view TableForm() {
   if @draft is some(draft) {
-    title = if draft.id() is none { "Add a table" } else { "Change this table" }
     seated = if draft.id() is some(id) and store.plan.tables.has(id) {
       parties.seated_at(store.plan, id).size
     } else {
       0
     }
 
-    <dialog.Dialog aria-label={title} on.close={@draft = none}>
-      <form on.submit={save(draft)}>
-        <h2>{title}</h2>
-        <label>"Name" <input autofocus maxlength="40" value={edit draft.name}/></label>
-        <label>
-          "Shape"
-          <select value={edit draft.shape}>
-            for shape in Shape.all { <option value={shape.name}>{shape.label}</option> }
-          </select>
-        </label>
-        <label>
-          "Chairs" <input type="number" min="1" max={tables.most_chairs} value={edit draft.chairs}/>
-        </label>
-        if draft.chairs is some(chairs) and chairs < seated {
-          <p class="alert warning">
-            "{(seated - chairs).with_noun("guest", "guests")} will become unseated."
-          </p>
-        }
-        if @problem is some(message) { <p class="alert danger" role="alert">{message}</p> }
-        <footer>
-          if draft.id() is some(id) {
-            <button type="button" class="ghost danger apart" on.click={remove(draft.errand, id)}>
-              if seated == 0 { "Remove" } else { "Remove, and unseat {seated}" }
-            </button>
-          }
-          <button type="button" on.click={@draft = none}>"Cancel"</button>
-          <button class="primary">"Save"</button>
-        </footer>
-      </form>
-    </dialog.Dialog>
+    removal: Text = if seated == 0 { "Remove" } else { "Remove, and unseat {seated}" }
+
+    <FormDialog
+      title={if draft.id() is none { "Add a table" } else { "Change this table" }}
+      remove_label={if draft.id() is none { none } else { removal }}
+      on.save={save(draft)}
+      on.remove={remove(draft)}
+      on.close={@draft = none}
+    >
+      <label>"Name" <input autofocus maxlength="40" value={edit draft.name}/></label>
+      <label>
+        "Shape"
+        <select value={edit draft.shape}>
+          for shape in Shape.all { <option value={shape.name}>{shape.label}</option> }
+        </select>
+      </label>
+      <label>
+        "Chairs" <input type="number" min="1" max={tables.most_chairs} value={edit draft.chairs}/>
+      </label>
+      if draft.chairs is some(chairs) and chairs < seated {
+        <p class="alert warning">
+          "{(seated - chairs).with_noun("guest", "guests")} will become unseated."
+        </p>
+      }
+      if @problem is some(message) { <p class="alert danger" role="alert">{message}</p> }
+    </FormDialog>
   }
 }

@@ -1,6 +1,6 @@
 // The circles of friends, and the dialog that changes one.
 import icons { Icon }
-import widgets/dialog
+import ../form_dialog { FormDialog }
 import ../rules/circles { Circle }
 import ../rules/edits
 import ../rules/errands { Errand }
@@ -77,41 +77,28 @@ fn save(entered: Draft) {
   if is_saved { @draft = none }
 }
 
-fn remove(errand: Errand, name: Text) {
+fn remove(entered: Draft) {
+  name = copy entered.opened?.name else return
   store.finish(
-    errand,
+    entered.errand,
     it => circles.save(edit it.plan, Circle { name, members: [] }, replaces: name),
   )
-  @draft = none
 }
 
 view CircleForm() {
   if @draft is some(draft) {
-    title = if draft.opened is none { "Add a circle" } else { "Change this circle" }
-
-    <dialog.Dialog aria-label={title} on.close={@draft = none}>
-      <form on.submit={save(draft)}>
-        <h2>{title}</h2>
-        <label>
-          "Name" <input autofocus maxlength="40" placeholder="University" value={edit draft.name}/>
-        </label>
-        <GuestPicker id="members" label="Who is in it" chosen={edit draft.members}/>
-        <footer>
-          if draft.opened is some(opened) {
-            <button
-              type="button"
-              class="ghost danger apart"
-              on.click={remove(draft.errand, opened.name)}
-            >
-              "Remove"
-            </button>
-          }
-          <button type="button" on.click={@draft = none}>"Cancel"</button>
-          <button class="primary" disabled={draft.name.is_blank() or draft.members.is_empty()}>
-            "Save"
-          </button>
-        </footer>
-      </form>
-    </dialog.Dialog>
+    <FormDialog
+      title={if draft.opened is none { "Add a circle" } else { "Change this circle" }}
+      remove_label={if draft.opened is none { none } else { "Remove" }}
+      can_save={not draft.name.is_blank() and not draft.members.is_empty()}
+      on.save={save(draft)}
+      on.remove={remove(draft)}
+      on.close={@draft = none}
+    >
+      <label>
+        "Name" <input autofocus maxlength="40" placeholder="University" value={edit draft.name}/>
+      </label>
+      <GuestPicker id="members" label="Who is in it" chosen={edit draft.members}/>
+    </FormDialog>
   }
 }
