@@ -1,5 +1,5 @@
 import test_tabs { css, open_tab }
-import ./helpers { chair_of, large_wedding, open_with, rows_shown }
+import ./helpers { chair_of, from_guest_menu, large_wedding, open_with, print_out, rows_shown }
 import ./rules/sketch { sketch }
 
 with test_tabs
@@ -13,6 +13,33 @@ test "a first visit shows the sample wedding" {
     == "full, 2 free, 1 free, full, 2 free, 3 free, 4 free"
   expect tab.count(css(".sitter")) == 42 and tab.count(css(".pin")) == 7
   expect tab.count(css(".baby")) == 1
+}
+
+test "the example in README.md works as shown" {
+  set_time_limit(120s)
+  tab = open_tab("/")
+  tab.click("Start your own")
+  tab.type("Round tables", "2")
+  tab.type("Chairs at each", "4")
+  for label in ["Start", "Paste a list"] { tab.click(label) }
+  tab.paste(
+    css("textarea"),
+    "Ada & Ben Okafor, Cleo (child) #Choir\nIris Novak #Choir #Work\nTom Hill #Work",
+  )
+  for label in ["Add 5 guests", "Seating"] { tab.click(label) }
+  tab.drag("Seat the Okafor family", "Table Table 1")
+  for name in ["Iris Novak", "Tom Hill"] { tab.drag("Seat {name}", "Table Table 2") }
+  print_out(tab, "Changed place cards")
+  expect tab.is_visible("Did the 5 cards come out properly?")
+  for label in ["Yes, mark as printed", "Seating"] { tab.click(label) }
+
+  from_guest_menu(tab, "Tom", "Can't come")
+  expect tab.texts(css(".open .headline")) == ["Iris Novak knows nobody at Table 2"]
+  expect tab.texts(css(".offer:first-of-type .step")) == ["Move Iris from Table 2 to Table 1."]
+  for target in [css(".offer:first-of-type"), "Print"] { tab.click(target) }
+  expect tab.texts(css(".front")) == ["Iris Novak Table 1"]
+  for label in ["Print this", "Yes, mark as printed"] { tab.click(label) }
+  expect tab.texts(css(".outdated li")).sorted() == ["Iris Novak, Table 2", "Tom Hill, Table 2"]
 }
 
 test "Undo and Redo go a change at a time, by button or by key" {
