@@ -99,7 +99,6 @@ pub proof fn ignores_notes(one: Plan, other: Plan) {
     prove attending(one) == attending(other)
     prove first.size == attending(one).size and second.size == attending(other).size
     prove every id in attending(one) { entry(one, id) returns _ }
-    prove every id in attending(other) { entry(other, id) returns _ }
     prove every id in attending(one) { identical(entry(one, id), entry(other, id)) } by {
       has_same_entry(one, other, id)
     }
@@ -115,5 +114,4 @@ proof fn has_same_entry(one: Plan, other: Plan, id: GuestId) {
   }
 
   parties.is_found_alike(one, other, id)
-  prove sort_key(one.guests[id]) == sort_key(other.guests[id])
 }
